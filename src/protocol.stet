@@ -1,0 +1,66 @@
+// Parses a line into a request. README.md lists the commands.
+import ./fields { Fields, parse_number, read_all }
+import ./refusal { Refusal }
+import ./setup { Overheads, Setup }
+import ./units { Step, max_dwell, max_side, max_time }
+
+const max_element_name_size = 16
+
+pub type Request = open(Setup)
+
+pub fn parse(line: [u8]) -> Request {
+  text = line.utf8() else fail Refusal.unknown
+  words = text.words().list()
+  command = words.first() else fail Refusal.unknown
+  arguments = words[1..]
+  match command {
+    "OPEN" => :open(read_all(arguments, read_setup))
+    else => fail Refusal.unknown
+  }
+}
+
+fn read_setup(edit given: Fields) -> Setup {
+  Setup {
+    elements: parse_elements(given.text("elements")),
+    steps: parse_steps(given.text("steps")),
+    columns: given.number("columns", 1, max_side),
+    rows: given.number("rows", 1, max_side),
+    survey_dwell: given.micros("dwell", 1, max_dwell),
+    exposure_limit: given.micros("limit", 0, max_time),
+    beam_time: given.micros("time", 0, max_time),
+    overheads: Overheads {
+      setup: given.micros("setup", 0, max_time),
+      turnaround: given.micros("turnaround", 0, max_time),
+    },
+  }
+}
+
+fn parse_elements(list: Str) -> List<Text> {
+  var names = List<Text>()
+  for name in list.split(',') {
+    if not is_element_name(name) {
+      fail Refusal.bad("an element's name is 1 to {max_element_name_size} letters or digits")
+    }
+
+    if names.has(name) { fail Refusal.bad("{name} is listed twice") }
+    if names.size == units.max_elements { fail Refusal.quota("elements") }
+    names.push(name)
+  }
+
+  names
+}
+
+fn is_element_name(name: Str) -> Bool {
+  1 <= name.size <= max_element_name_size and name.bytes.all(b => b.is_letter() or b.is_digit())
+}
+
+fn parse_steps(list: Str) -> List<Step> {
+  var steps = List<Step>()
+  for word in list.split(',') { steps.push(parse_number(word, "a step", 1, units.max_step)) }
+  if steps.size > units.max_steps { fail Refusal.quota("steps") }
+  if not setup.steps_nest(steps) {
+    fail Refusal.bad("each step must be finer than the one before, and divide it")
+  }
+
+  steps
+}

@@ -1,0 +1,26 @@
+// What a caller says about the sample and the beamline when a session opens. It never changes.
+import ./units { Dwell, Micros, Side, Step }
+
+pub data Setup {
+  elements: List<Text>,
+  steps: List<Step>,  // The pixel sizes on offer, from the survey's down to the finest.
+  columns: Side,      // The survey's size, which is also the sample's.
+  rows: Side,
+  survey_dwell: Dwell,
+  exposure_limit: Micros,
+  beam_time: Micros,
+  overheads: Overheads,
+} where 1 <= elements.size <= units.max_elements and 1 <= steps.size <= units.max_steps
+
+// The time that a scan loses once at its start, and again at the end of each row.
+pub data Overheads { setup: Micros, turnaround: Micros }
+
+// Each step has to divide the one before, so that a pixel lies inside one pixel of each coarser
+// step.
+pub fn steps_nest(steps: [Step]) -> Bool {
+  every i in 1..steps.size { steps[i] < steps[i - 1] and steps[i - 1] % steps[i] == 0 }
+}
+
+expect steps_nest([100, 20, 5])
+expect not steps_nest([100, 25, 10])
+expect not steps_nest([100, 100])

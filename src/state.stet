@@ -1,0 +1,28 @@
+// The stored data.
+import sha256
+import server/saved_state
+import server/store
+import ./refusal { Refusal }
+import ./session { Session }
+
+const max_sessions = 100_000
+
+// A session is stored under its token's hash, so that the data folder holds no tokens.
+pub type SessionKey = [u8; 32]
+
+pub fn key_for(token: Str) -> SessionKey { sha256.sha256(token) }
+
+pub type State { sessions: store.Table<SessionKey, Session> = store.Table(max_rows: max_sessions) }
+
+pub State is store.Tables
+
+pub State is saved_state.Stored {
+  fn rules(_before: State, _after: State, edit _tx: saved_state.Tx) {}
+}
+
+pub const database = saved_state.Database<State>.new()
+
+pub fn State.add_session(edit self, key: SessionKey, take added: Session) {
+  if @sessions.size() >= max_sessions { fail Refusal.quota("sessions") }
+  @sessions.insert(key, added)
+}
