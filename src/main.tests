@@ -1,5 +1,5 @@
 // These tests run the real main on a simulated network, disk and clock.
-import server/scenarios { set_disk_fault, write_bytes }
+import server/scenarios { power_loss, set_disk_fault, start, write_bytes }
 
 with scenarios
 
@@ -19,11 +19,36 @@ fn send(request: Str) -> Text { send_on("visitor", request) }
 const open_request = "OPEN elements=Fe,Cu columns=4 rows=3 steps=100,50,10 dwell=10ms limit=100ms"
   + " time=1m setup=2s turnaround=500ms"
 
+// Returns the token.
+fn open_session(request: Str = open_request) -> Text {
+  reply = send(request)
+  expect reply.ends_with(" state=scanning scan=0 next=0")
+  reply.trim_prefix("OK token=").cut(' ').0
+}
+
+// Two cells are rich in iron, one is rich in copper, and one wasn't measured.
+fn send_survey() {
+  expect send("ROW 0 0 10,5 10,5 10,5 10,5") == "OK state=scanning scan=0 next=1"
+  expect send("ROW 0 1 10,5 900,5 800,5 10,5") == "OK state=scanning scan=0 next=2"
+  expect send("ROW 0 2 10,400 10,5 10,5 -") == "OK state=ready"
+}
+
+// Runs `scenario` in a session that has its survey, and passes it the token.
+fn with_survey(scenario: fn(Text)) {
+  with_server(() => {
+    token = open_session()
+    send_survey()
+    scenario(token)
+  })
+}
+
+// ## Sessions
+
 test "each session gets a token of its own" {
   with_server(() => {
-    first = send(open_request)
-    expect first.starts_with("OK token=") and first.size == "OK token=".size + 32
-    expect send(open_request) != first
+    first = open_session()
+    expect first.size == 32
+    expect open_session() != first
   })
 }
 
@@ -63,5 +88,51 @@ test "a session that can't be saved isn't confirmed" {
   with_server(() => {
     set_disk_fault(:full)
     expect send(open_request) == "ERR down nothing was saved"
+  })
+}
+
+test "a session can only be reached by its token" {
+  with_survey(token => {
+    no_session = "ERR session OPEN a session, or RESUME one by its token"
+    for request in ["STATUS", "ROW 0 0 - - - -", "RESUME {token.first_bytes(31)}", "STATUS"] {
+      expect send_on("stranger", request) == no_session
+    }
+
+    expect send_on("colleague", "RESUME {token}") == "OK state=ready"
+  })
+}
+
+test "after a failed OPEN or RESUME, rows don't go to the previous session" {
+  with_server(() => {
+    _ = open_session()
+    expect send(each("OPEN rows=0", "RESUME wrong", "RESUME")).starts_with("ERR")
+    expect send("ROW 0 0 - - - -").starts_with("ERR session")
+  })
+}
+
+// ## The survey
+
+test "rows have to come in order and fit the scan" {
+  with_server(() => {
+    _ = open_session()
+    expect send("ROW 0 1 - - - -") == "ERR order the next row is 0"
+    expect send("ROW 1 0 - - - -") == "ERR state scan 1 isn't running"
+    expect send("ROW 0 0 - - -") == "ERR bad a row needs 4 pixels"
+    expect send("ROW 0 0 1,2 - - 3") == "ERR bad a pixel needs 2 readings, or -"
+    expect send("ROW 0 0 1,2 - - 3,-")
+      == "ERR bad a reading must be a whole number from 0 to 1000000000"
+    send_survey()
+    expect send("ROW 0 3 - - - -") == "ERR state scan 0 isn't running"
+  })
+}
+
+test "a survey carries on after a power failure" {
+  with_server(() => {
+    token = open_session()
+    expect send("ROW 0 0 - - - -") == "OK state=scanning scan=0 next=1"
+    power_loss()
+    start([])
+    expect send_on("later", "RESUME {token}") == "OK state=scanning scan=0 next=1"
+    expect send_on("later", "ROW 0 0 - - - -") == "ERR order the next row is 1"
   })
 }

@@ -1,12 +1,17 @@
 // Parses a line into a request. README.md lists the commands.
 import ./fields { Fields, parse_number, read_all }
+import ./readings { max_reading }
 import ./refusal { Refusal }
+import ./scan { ScanId }
 import ./setup { Overheads, Setup }
 import ./units { Step, max_dwell, max_side, max_time }
 
 const max_element_name_size = 16
 
-pub type Request = open(Setup)
+pub type Request = open(Setup) | resume(token: Text) | status | command(Command)
+
+// A request that changes the connection's session.
+pub type Command = row(id: ScanId, number: Int, pixels: List<List<u32>?>)
 
 pub fn parse(line: [u8]) -> Request {
   text = line.utf8() else fail Refusal.unknown
@@ -15,9 +20,27 @@ pub fn parse(line: [u8]) -> Request {
   arguments = words[1..]
   match command {
     "OPEN" => :open(read_all(arguments, read_setup))
+    "RESUME" => {
+      [token] = arguments else fail Refusal.bad("expected RESUME token")
+      :resume(token)
+    }
+    "STATUS" => without_arguments(arguments, :status)
+    "ROW" => :command(parse_row(arguments))
     else => fail Refusal.unknown
   }
 }
+
+// True of an OPEN or a RESUME, even one that doesn't parse.
+pub fn picks_a_session(line: [u8]) -> Bool {
+  line.words().first() is some(word) and (word == "OPEN" or word == "RESUME")
+}
+
+fn without_arguments(arguments: [Str], take request: Request) -> Request {
+  if not arguments.is_empty() { fail Refusal.bad("this command takes no arguments") }
+  request
+}
+
+// ## Setup
 
 fn read_setup(edit given: Fields) -> Setup {
   Setup {
@@ -63,4 +86,25 @@ fn parse_steps(list: Str) -> List<Step> {
   }
 
   steps
+}
+
+// ## Results
+
+fn parse_scan_id(word: Str) -> ScanId {
+  if word.parse_digits(10) is some(number) and ScanId.of(number) is some(id) { return id }
+  fail Refusal.bad("expected a scan's number")
+}
+
+fn parse_row(arguments: [Str]) -> Command {
+  [id, number, ..] = arguments else fail Refusal.bad("expected ROW scan row pixels")
+  :row(
+    parse_scan_id(id),
+    parse_number(number, "the row", 0, max_side - 1),
+    arguments[2..].map(parse_pixel),
+  )
+}
+
+fn parse_pixel(word: Str) -> List<u32>? {
+  if word == "-" { return none }
+  word.split(',').map(reading => u32(parse_number(reading, "a reading", 0, max_reading)))
 }

@@ -1,6 +1,12 @@
 // Why a request was refused. A refused request changes nothing.
 
-pub type Refusal = unknown | bad(problem: Text) | quota(what: Text)
+pub type Refusal =
+  | unknown
+  | bad(problem: Text)
+  | quota(what: Text)
+  | no_session
+  | not_running(id: Int)
+  | order(next_row: Int)
 
 // The words after ERR: a code for programs, and then the reason for people.
 pub fn Refusal.reply(self) -> Text {
@@ -8,5 +14,8 @@ pub fn Refusal.reply(self) -> Text {
     :unknown => "unknown there's no such command"
     :bad(problem) => "bad {problem}"
     :quota(what) => "quota too many {what}"
+    :no_session => "session OPEN a session, or RESUME one by its token"
+    :not_running(id) => "state scan {id} isn't running"
+    :order(next_row) => "order the next row is {next_row}"
   }
 }

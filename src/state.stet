@@ -2,7 +2,9 @@
 import sha256
 import server/saved_state
 import server/store
+import ./readings { Row }
 import ./refusal { Refusal }
+import ./scan { ScanId }
 import ./session { Session }
 
 const max_sessions = 100_000
@@ -12,7 +14,10 @@ pub type SessionKey = [u8; 32]
 
 pub fn key_for(token: Str) -> SessionKey { sha256.sha256(token) }
 
-pub type State { sessions: store.Table<SessionKey, Session> = store.Table(max_rows: max_sessions) }
+pub type State {
+  sessions: store.Table<SessionKey, Session> = store.Table(max_rows: max_sessions),
+  rows: store.Table<(SessionKey, Int, Int), Row> = store.Table(),  // By scan, and then row number.
+}
 
 pub State is store.Tables
 
@@ -25,4 +30,16 @@ pub const database = saved_state.Database<State>.new()
 pub fn State.add_session(edit self, key: SessionKey, take added: Session) {
   if @sessions.size() >= max_sessions { fail Refusal.quota("sessions") }
   @sessions.insert(key, added)
+}
+
+pub fn State.session(self, key: SessionKey) -> Session {
+  @sessions.get(key) else fail Refusal.no_session
+}
+
+pub fn State.save_session(edit self, key: SessionKey, take changed: Session) {
+  @sessions.put(key, changed)
+}
+
+pub fn State.add_row(edit self, key: SessionKey, id: ScanId, number: Int, take row: Row) {
+  @rows.insert((key, id, number), row)
 }

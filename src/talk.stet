@@ -4,13 +4,14 @@ import error
 import net
 import server/listener
 import server/rules
+import ./commands
 import ./protocol
 import ./refusal { Refusal }
+import ./replies
 import ./session { Session }
-import ./setup { Setup }
-import ./state { database }
+import ./state { SessionKey, database }
 
-const max_line_size = 4_096
+const max_line_size = 512 << 10  // The widest row, with the largest readings, takes 352 KiB.
 
 pub const options: listener.Options = listener.Options {
   idle_timeout: 1h,  // A row can take a long time to scan.
@@ -20,10 +21,11 @@ pub const options: listener.Options = listener.Options {
 }
 
 pub fn handle_connection(edit connection: listener.Connection) {
+  var current: SessionKey? = none
   loop {
     connection.mark_idle()  // A shutdown doesn't wait for a connection that is between requests.
     line = connection.read_line(max_line_size)
-    reply = respond(line) catch e {
+    reply = respond(line, edit current) catch e {
       match e {
         // The client may be speaking another protocol, so its later lines mustn't run as commands.
         Refusal(:unknown) => return connection.send("ERR {Refusal.unknown.reply()}\n")
@@ -51,16 +53,32 @@ pub fn send_goodbye(socket: net.Conn, reason: listener.EndReason) {
   }
 }
 
-fn respond(line: [u8]) -> Text {
+// `current` is the session that this connection has opened or resumed.
+fn respond(line: [u8], edit current: SessionKey?) -> Text {
+  // If an OPEN or a RESUME fails, the rows that follow it mustn't go to the previous sample.
+  if protocol.picks_a_session(line) { current = none }
+
   match protocol.parse(line) {
-    :open(given) => open(given)
+    :open(given) => {
+      token = codec.hex(Random.bytes(16))
+      key = state.key_for(token)
+      opened = Session(given)
+      database.change(rules.no_caller(), (draft, _) => draft.add_session(key, opened))
+      current = key
+      "OK token={token} {replies.progress(opened)}"
+    }
+    :resume(token) => {
+      key = state.key_for(token)
+      resumed = database.state().session(key)
+      current = key
+      "OK {replies.progress(resumed)}"
+    }
+    :status => replies.status(database.state().session(key_of(current)))
+    :command(command) => {
+      key = key_of(current)
+      database.change(rules.no_caller(), (draft, _) => commands.run(edit draft, key, command))
+    }
   }
 }
 
-fn open(given: Setup) -> Text {
-  token = codec.hex(Random.bytes(16))
-  key = state.key_for(token)
-  opened = Session(given)
-  database.change(rules.no_caller(), (draft, _) => draft.add_session(key, opened))
-  "OK token={token}"
-}
+fn key_of(current: SessionKey?) -> SessionKey { current else fail Refusal.no_session }

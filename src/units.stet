@@ -10,7 +10,11 @@ pub const max_steps = 6
 pub const max_step = 100_000
 pub type Step = Int where 1 <= it <= max_step
 
+pub const max_coordinate = max_side * max_step
+pub type Coordinate = Int where 0 <= it <= max_coordinate
+
 pub type Side = Int where 1 <= it <= max_side
+pub type RowCount = Int where 0 <= it <= max_side
 
 // Times are in microseconds.
 pub const second = 1_000_000

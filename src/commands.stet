@@ -1,0 +1,21 @@
+// The commands that change a session. Each edits a draft of the State, which is discarded if the
+// command is refused.
+import ./protocol { Command }
+import ./readings { Row }
+import ./replies
+import ./state { SessionKey, State }
+
+// Returns the reply.
+pub fn run(edit draft: State, key: SessionKey, command: Command) -> Text {
+  var session = draft.session(key)
+  reply = match command {
+    :row(id, number, pixels) => {
+      session.logbook.report_row(id, number, pixels.size)
+      draft.add_row(key, id, number, Row(pixels, session.logbook.setup.elements.size))
+      "OK {replies.progress(session)}"
+    }
+  }
+
+  draft.save_session(key, session)
+  reply
+}
