@@ -1,0 +1,40 @@
+// A rectangle of spots. It includes its left and top edges, and not its right and bottom ones.
+
+pub data Rect { left: Int, top: Int, right: Int, bottom: Int }
+
+pub fn Rect.is_empty(self) -> Bool { @left >= @right or @top >= @bottom }
+
+pub fn Rect.has(self, x: Int, y: Int) -> Bool { @left <= x < @right and @top <= y < @bottom }
+
+pub fn Rect.covers(self, other: Rect) -> Bool {
+  @left <= other.left and other.right <= @right and @top <= other.top and other.bottom <= @bottom
+}
+
+// This is empty if they share no spot.
+pub fn Rect.intersection(self, other: Rect) -> Rect {
+  Rect {
+    left: max(@left, other.left),
+    top: max(@top, other.top),
+    right: min(@right, other.right),
+    bottom: min(@bottom, other.bottom),
+  }
+}
+
+pub fn Rect.overlaps(self, other: Rect) -> Bool { not @intersection(other).is_empty() }
+
+pub fn Rect.cut_at_x(self, x: Int) -> (Rect, Rect) {
+  (Rect { ..self, right: x }, Rect { ..self, left: x })
+}
+
+pub fn Rect.cut_at_y(self, y: Int) -> (Rect, Rect) {
+  (Rect { ..self, bottom: y }, Rect { ..self, top: y })
+}
+
+// Cuts this in two along an edge of a rectangle that covers only part of it.
+pub fn Rect.cut_along(self, other: Rect) -> (Rect, Rect) {
+  require @overlaps(other) and not other.covers(self)
+
+  if other.left > @left { return @cut_at_x(other.left) }
+  if other.right < @right { return @cut_at_x(other.right) }
+  @cut_at_y(if other.top > @top { other.top } else { other.bottom })
+}
