@@ -9,6 +9,15 @@ import ./state { SessionKey, State }
 pub fn run(edit draft: State, key: SessionKey, command: Command) -> Text {
   var session = draft.session(key)
   reply = match command {
+    :quote(scan) => {
+      session.logbook.check(scan)
+      session.offer([scan])
+      replies.proposal(session)
+    }
+    :approve(id) => {
+      session.approve(id)
+      "OK {replies.progress(session)}"
+    }
     :row(id, number, pixels) => {
       session.logbook.report_row(id, number, pixels.size)
       draft.add_row(key, id, number, Row(pixels, session.logbook.setup.elements.size))

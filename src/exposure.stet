@@ -14,6 +14,7 @@ pub spec fn total_at(exposures: [Exposure], x: Int, y: Int) -> Int {
 // Returns the parts of an area that have had more than the allowance.
 pub fn parts_over(area: Rect, allowance: Int, exposures: [Exposure]) -> List<Rect> {
   require not area.is_empty()
+  decreases (area.right - area.left) + (area.bottom - area.top)
 
   // If it finds nothing, no spot is over.
   claim if result.is_empty() {

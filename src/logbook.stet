@@ -1,9 +1,12 @@
-// The record of every scan that the beam has been committed to.
+// The record of every scan that the beam has been committed to, and the rules on time and exposure.
+// A scan is charged in full when it's approved, so a lost connection can't hide any exposure.
 import server/store
+import ./exposure { Exposure }
+import ./rect { Rect }
 import ./refusal { Refusal }
 import ./scan { Scan, ScanId, survey_id }
-import ./setup { Setup }
-import ./units { RowCount }
+import ./setup { Overheads, Setup }
+import ./units { Dwell, RowCount, Step }
 
 pub type Status = running | done
 
@@ -13,10 +16,43 @@ pub data Run { id: ScanId, scan: Scan, status: Status = :running, reported_rows:
 
 // The first run is the survey. There's one beam, so only the last can be running.
 pub type Logbook { pub readonly setup: Setup, pub readonly runs: List<Run> } where runs.size >= 1
+  claim every method {
+    if (old self).is_within_limits() { @is_within_limits() }
+  }
 
 pub Logbook is store.Row
 
+// ## What the claims mean
+// These work from a scan's own numbers, and share no helper with the code.
+
+spec fn is_swept(scan: Scan, rows: Int, x: Int, y: Int) -> Bool {
+  scan.x <= x < scan.x + scan.columns * scan.step and scan.y <= y < scan.y + rows * scan.step
+}
+
+spec fn sweep_time(scan: Scan, rows: Int, overheads: Overheads) -> Int {
+  overheads.setup + rows * scan.columns * scan.dwell + rows * overheads.turnaround
+}
+
+spec fn Logbook.exposure_at(self, x: Int, y: Int) -> Int {
+  @runs.sum(run => if is_swept(run.scan, run.scan.rows, x, y) { run.scan.dwell } else { 0 })
+}
+
+spec fn Logbook.time_used(self) -> Int {
+  @runs.sum(run => {
+    if run.id == survey_id { 0 } else { sweep_time(run.scan, run.scan.rows, @setup.overheads) }
+  })
+}
+
+spec fn Logbook.is_within_limits(self) -> Bool {
+  @time_used() <= @setup.beam_time
+    and every x: Int, y: Int { @exposure_at(x, y) <= @setup.exposure_limit }
+}
+
+// ## Reading the record
+
 pub fn Logbook.new(setup: Setup) -> Logbook {
+  claim if succeeds { result.is_within_limits() }
+
   survey = Scan {
     x: 0,
     y: 0,
@@ -40,12 +76,119 @@ pub fn Logbook.running(self) -> Run? {
   if @latest().status is :running { @latest() } else { none }
 }
 
+pub fn Logbook.sample(self) -> Rect { @runs[0].scan.area() }
+
+pub fn Logbook.time_left(self) -> Int {
+  claim result == @setup.beam_time - @time_used()
+
+  @setup.beam_time - @runs.sum(run => run.charge(@setup.overheads))
+}
+
+// The survey was taken before the session, so it costs no beam time.
+pub fn Run.charge(self, overheads: Overheads) -> Int {
+  if @id == survey_id { 0 } else { @scan.time(overheads) }
+}
+
+pub fn Logbook.scans_left(self) -> Int { units.max_scans - (@runs.size - 1) }
+
+pub fn Logbook.pixels_left(self) -> Int {
+  units.max_pixels - @runs.sum(run => run.scan.pixel_count())
+}
+
+fn Logbook.exposures(self) -> List<Exposure> {
+  claim every x: Int, y: Int { exposure.total_at(result, x, y) == @exposure_at(x, y) }
+
+  @runs.map(run => Exposure { area: run.scan.area(), dwell: run.scan.dwell })
+}
+
+// Returns the parts of an area that one more dwell would take past their limit.
+pub fn Logbook.parts_without_room(self, area: Rect, dwell: Dwell) -> List<Rect> {
+  require not area.is_empty()
+  claim if result.is_empty() {
+    every x: Int, y: Int {
+      if area.has(x, y) { @exposure_at(x, y) + dwell <= @setup.exposure_limit }
+    }
+  }
+
+  claim if result.first() is some(part) {
+    area.has(part.left, part.top)
+      and @exposure_at(part.left, part.top) + dwell > @setup.exposure_limit
+  }
+
+  exposure.parts_over(area, @setup.exposure_limit - dwell, @exposures())
+}
+
+// ## Approval
+
+pub fn Logbook.check_idle(self) {
+  if @running() is some(run) { fail Refusal.running(run.id) }
+}
+
+pub fn Logbook.check_step(self, step: Step) {
+  if not @setup.steps.has(step) { fail Refusal.bad("step must be one of the session's steps") }
+}
+
+// Checks all but time and exposure.
+fn Logbook.check_possible(self, scan: Scan) {
+  @check_idle()
+  @check_step(scan.step)
+  if scan.x % scan.step != 0 or scan.y % scan.step != 0 {
+    fail Refusal.bad("x and y must be multiples of the step")
+  }
+
+  if not @sample().covers(scan.area()) { fail Refusal.bad("that reaches outside the sample") }
+  if @scans_left() < 1 { fail Refusal.quota("scans") }
+  if @pixels_left() < scan.pixel_count() { fail Refusal.quota("pixels") }
+}
+
+// Fails unless the scan could be approved now.
+pub fn Logbook.check(self, scan: Scan) {
+  spec time_needed = sweep_time(scan, scan.rows, @setup.overheads)
+
+  claim if succeeds { time_needed <= @setup.beam_time - @time_used() }
+  claim if succeeds {
+    every x: Int, y: Int {
+      if is_swept(scan, scan.rows, x, y) {
+        @exposure_at(x, y) + scan.dwell <= @setup.exposure_limit
+      }
+    }
+  }
+
+  // A refusal for time or for exposure is never a false alarm.
+  claim if fails :time(_, _) { time_needed > @setup.beam_time - @time_used() }
+  claim if fails :exposure(x, y) {
+    is_swept(scan, scan.rows, x, y) and @exposure_at(x, y) + scan.dwell > @setup.exposure_limit
+  }
+
+  @check_possible(scan)
+  needed = scan.time(@setup.overheads)
+  if needed > @time_left() { fail Refusal.time(needed, @time_left()) }
+  if @parts_without_room(scan.area(), scan.dwell).first() is some(part) {
+    fail Refusal.exposure(part.left, part.top)
+  }
+}
+
+pub fn Logbook.approve(edit self, id: ScanId, scan: Scan) {
+  require id != survey_id
+  claim if succeeds { @runs == old @runs + [Run { id, scan }] }
+  claim if fails { identical(self, old self) }
+
+  @check(scan)
+  @runs.push(Run { id, scan })
+}
+
+// ## Results
+
 fn Logbook.find_running(self, id: ScanId) -> Run {
   if @running() is some(run) and run.id == id { run } else { fail Refusal.not_running(id) }
 }
 
 // Records that a row's readings have arrived. The last row ends the scan.
 pub fn Logbook.report_row(edit self, id: ScanId, row: Int, pixel_count: Size) {
+  // Readings don't change what has been charged.
+  claim @time_used() == (old self).time_used()
+  claim every x: Int, y: Int { @exposure_at(x, y) == (old self).exposure_at(x, y) }
+
   run = @find_running(id)
   if row != run.reported_rows { fail Refusal.order(next_row: run.reported_rows) }
   if pixel_count != run.scan.columns {

@@ -1,4 +1,5 @@
 // These tests run the real main on a simulated network, disk and clock.
+import tasks
 import server/scenarios { power_loss, set_disk_fault, start, write_bytes }
 
 with scenarios
@@ -28,9 +29,9 @@ fn open_session(request: Str = open_request) -> Text {
 
 // Two cells are rich in iron, one is rich in copper, and one wasn't measured.
 fn send_survey() {
-  expect send("ROW 0 0 10,5 10,5 10,5 10,5") == "OK state=scanning scan=0 next=1"
-  expect send("ROW 0 1 10,5 900,5 800,5 10,5") == "OK state=scanning scan=0 next=2"
-  expect send("ROW 0 2 10,400 10,5 10,5 -") == "OK state=ready"
+  expect send("ROW 0 0 10,5 10,5 10,5 10,5") == "OK left=1m0s state=scanning scan=0 next=1"
+  expect send("ROW 0 1 10,5 900,5 800,5 10,5") == "OK left=1m0s state=scanning scan=0 next=2"
+  expect send("ROW 0 2 10,400 10,5 10,5 -") == "OK left=1m0s state=ready"
 }
 
 // Runs `scenario` in a session that has its survey, and passes it the token.
@@ -41,6 +42,8 @@ fn with_survey(scenario: fn(Text)) {
     scenario(token)
   })
 }
+
+fn last_line(reply: Str) -> Text { reply.lines().last() else "" }
 
 // ## Sessions
 
@@ -98,7 +101,7 @@ test "a session can only be reached by its token" {
       expect send_on("stranger", request) == no_session
     }
 
-    expect send_on("colleague", "RESUME {token}") == "OK state=ready"
+    expect send_on("colleague", "RESUME {token}") == "OK left=1m0s state=ready"
   })
 }
 
@@ -129,10 +132,111 @@ test "rows have to come in order and fit the scan" {
 test "a survey carries on after a power failure" {
   with_server(() => {
     token = open_session()
-    expect send("ROW 0 0 - - - -") == "OK state=scanning scan=0 next=1"
+    expect send("ROW 0 0 - - - -") == "OK left=1m0s state=scanning scan=0 next=1"
     power_loss()
     start([])
-    expect send_on("later", "RESUME {token}") == "OK state=scanning scan=0 next=1"
+    expect send_on("later", "RESUME {token}") == "OK left=1m0s state=scanning scan=0 next=1"
     expect send_on("later", "ROW 0 0 - - - -") == "ERR order the next row is 1"
+  })
+}
+
+// ## Approval
+
+// This takes 2s + 2 * (4 * 50ms + 500ms), which is 3.4s.
+const quote_request = "QUOTE x=100 y=100 columns=4 rows=2 step=50 dwell=50ms"
+
+fn send_results(id: Int) {
+  for row in 0..2 {
+    expect send("ROW {id} {row} 1,1 2,2 3,3 4,4").starts_with("OK")
+  }
+}
+
+test "a scan is charged when it's approved, and only once" {
+  with_survey(_ => {
+    offer = "OFFER 1 x=100 y=100 columns=4 rows=2 step=50 dwell=50ms time=3.4s"
+    expect send(quote_request) == "{offer}\nOK offers=1 time=3.4s"
+    expect send("STATUS").ends_with("\n{offer}\nOK left=1m0s state=ready")
+    expect send("ROW 1 0 - - - -") == "ERR state scan 1 isn't running"
+
+    expect send("APPROVE 1") == "OK left=56.6s state=scanning scan=1 next=0"
+    expect send("APPROVE 1") == "ERR state scan 1 is still running"
+    expect send(quote_request) == "ERR state scan 1 is still running"
+    send_results(1)
+    expect send("APPROVE 1") == "ERR offer scan 1 isn't on offer"
+    expect send("STATUS").lines() == [
+      "SCAN 0 x=0 y=0 columns=4 rows=3 step=100 dwell=10ms time=0s status=done reported=3",
+      "SCAN 1 x=100 y=100 columns=4 rows=2 step=50 dwell=50ms time=3.4s status=done reported=2",
+      "OK left=56.6s state=ready",
+    ]
+  })
+}
+
+test "an offer that has been replaced can't be approved" {
+  with_survey(_ => {
+    expect send(quote_request).starts_with("OFFER 1 ")
+    expect send(quote_request).starts_with("OFFER 2 ")
+    expect send("APPROVE 1") == "ERR offer scan 1 isn't on offer"
+    expect send("APPROVE 0") == "ERR offer scan 0 isn't on offer"
+  })
+}
+
+test "a scan has to lie on its step's grid, inside the sample" {
+  with_survey(_ => {
+    cases = [
+      ("step=50", "step=25", "step must be one of the session's steps"),
+      ("x=100", "x=110", "x and y must be multiples of the step"),
+      ("y=100", "y=250", "that reaches outside the sample"),
+    ]
+    for (good, bad, reason) in cases {
+      expect send(quote_request.replace(good, bad)) == "ERR bad {reason}"
+    }
+  })
+}
+
+test "a scan may use the last of the time, and no more" {
+  with_survey(_ => {
+    expect send("QUOTE x=0 y=0 columns=40 rows=25 step=10 dwell=45.501ms")
+      == "ERR time it needs 1m0.001s, and 1m0s is left"
+    expect send("QUOTE x=0 y=0 columns=40 rows=25 step=10 dwell=45.5ms").ends_with("time=1m0s")
+    expect send("APPROVE 1") == "OK left=0s state=scanning scan=1 next=0"
+  })
+}
+
+test "exposure adds up over the survey and overlapping scans" {
+  with_survey(_ => {
+    _ = send(quote_request)
+    _ = send("APPROVE 1")
+    send_results(1)
+    expect send("QUOTE x=290 y=190 columns=2 rows=2 step=10 dwell=40.001ms")
+      == "ERR exposure the spot at x=290 y=190 would go over its limit"
+    expect send("QUOTE x=290 y=190 columns=2 rows=2 step=10 dwell=40ms").starts_with("OFFER")
+    expect send("QUOTE x=300 y=190 columns=2 rows=2 step=10 dwell=90ms").starts_with("OFFER")
+  })
+}
+
+test "when several connections approve at once, only one starts the scan" {
+  with_survey(token => {
+    _ = send(quote_request)
+    for i in 0..3 { _ = send_on("client-{i}", "RESUME {token}") }
+    replies = simulate(only: [], () => tasks.map_index(3, i => send_on("client-{i}", "APPROVE 1")))
+    expect replies.sorted() == [
+      "ERR state scan 1 is still running",
+      "ERR state scan 1 is still running",
+      "OK left=56.6s state=scanning scan=1 next=0",
+    ]
+  })
+}
+
+// This runs many times, with a crash, a power loss or a disk fault at each write in turn.
+test "whatever fails, a confirmed approval is kept, and a retry isn't charged again" {
+  with_survey(token => {
+    approved = "OK left=56.6s state=scanning scan=1 next=0"
+    _ = send(quote_request)
+    reply = simulate(() => send("APPROVE 1"))
+
+    resumed = send_on("later", "RESUME {token}")
+    expect resumed == approved or (resumed == "OK left=1m0s state=ready" and reply != approved)
+    _ = send_on("later", "APPROVE 1")
+    expect last_line(send_on("later", "STATUS")) == approved
   })
 }

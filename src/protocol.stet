@@ -2,16 +2,19 @@
 import ./fields { Fields, parse_number, read_all }
 import ./readings { max_reading }
 import ./refusal { Refusal }
-import ./scan { ScanId }
+import ./scan { Scan, ScanId }
 import ./setup { Overheads, Setup }
-import ./units { Step, max_dwell, max_side, max_time }
+import ./units { Step, max_coordinate, max_dwell, max_side, max_step, max_time }
 
 const max_element_name_size = 16
 
 pub type Request = open(Setup) | resume(token: Text) | status | command(Command)
 
 // A request that changes the connection's session.
-pub type Command = row(id: ScanId, number: Int, pixels: List<List<u32>?>)
+pub type Command =
+  | quote(Scan)
+  | approve(ScanId)
+  | row(id: ScanId, number: Int, pixels: List<List<u32>?>)
 
 pub fn parse(line: [u8]) -> Request {
   text = line.utf8() else fail Refusal.unknown
@@ -25,6 +28,11 @@ pub fn parse(line: [u8]) -> Request {
       :resume(token)
     }
     "STATUS" => without_arguments(arguments, :status)
+    "QUOTE" => :command(:quote(read_all(arguments, read_scan)))
+    "APPROVE" => {
+      [id] = arguments else fail Refusal.bad("expected APPROVE scan")
+      :command(:approve(parse_scan_id(id)))
+    }
     "ROW" => :command(parse_row(arguments))
     else => fail Refusal.unknown
   }
@@ -79,7 +87,7 @@ fn is_element_name(name: Str) -> Bool {
 
 fn parse_steps(list: Str) -> List<Step> {
   var steps = List<Step>()
-  for word in list.split(',') { steps.push(parse_number(word, "a step", 1, units.max_step)) }
+  for word in list.split(',') { steps.push(parse_number(word, "a step", 1, max_step)) }
   if steps.size > units.max_steps { fail Refusal.quota("steps") }
   if not setup.steps_nest(steps) {
     fail Refusal.bad("each step must be finer than the one before, and divide it")
@@ -88,7 +96,18 @@ fn parse_steps(list: Str) -> List<Step> {
   steps
 }
 
-// ## Results
+// ## Scans
+
+fn read_scan(edit given: Fields) -> Scan {
+  Scan {
+    x: given.number("x", 0, max_coordinate),
+    y: given.number("y", 0, max_coordinate),
+    columns: given.number("columns", 1, max_side),
+    rows: given.number("rows", 1, max_side),
+    step: given.number("step", 1, max_step),
+    dwell: given.micros("dwell", 1, max_dwell),
+  }
+}
 
 fn parse_scan_id(word: Str) -> ScanId {
   if word.parse_digits(10) is some(number) and ScanId.of(number) is some(id) { return id }

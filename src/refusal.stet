@@ -1,4 +1,5 @@
 // Why a request was refused. A refused request changes nothing.
+import ./units { time_text }
 
 pub type Refusal =
   | unknown
@@ -7,6 +8,10 @@ pub type Refusal =
   | no_session
   | not_running(id: Int)
   | order(next_row: Int)
+  | running(id: Int)
+  | no_offer(id: Int)
+  | time(needed: Int, left: Int)
+  | exposure(x: Int, y: Int)
 
 // The words after ERR: a code for programs, and then the reason for people.
 pub fn Refusal.reply(self) -> Text {
@@ -17,5 +22,9 @@ pub fn Refusal.reply(self) -> Text {
     :no_session => "session OPEN a session, or RESUME one by its token"
     :not_running(id) => "state scan {id} isn't running"
     :order(next_row) => "order the next row is {next_row}"
+    :running(id) => "state scan {id} is still running"
+    :no_offer(id) => "offer scan {id} isn't on offer"
+    :time(needed, left) => "time it needs {time_text(needed)}, and {time_text(left)} is left"
+    :exposure(x, y) => "exposure the spot at x={x} y={y} would go over its limit"
   }
 }

@@ -1,28 +1,46 @@
 // How sessions and scans are written in replies.
-import ./logbook { Run }
 import ./scan { Scan }
 import ./session { Session }
 import ./units { time_text }
 
-// What the server is waiting for.
+// The time that's left, and what the server is waiting for.
 pub fn progress(session: Session) -> Text {
-  run = session.logbook.running() else return "state=ready"
-  "state=scanning scan={run.id} next={run.reported_rows}"
+  left = "left={time_text(session.logbook.time_left())}"
+  run = session.logbook.running() else return "{left} state=ready"
+  "{left} state=scanning scan={run.id} next={run.reported_rows}"
 }
 
 // All that a caller needs in order to carry on after losing a connection.
 pub fn status(session: Session) -> Text {
-  var lines = List<Text>()
-  for run in session.logbook.runs { lines.push(run_line(run)) }
-  lines.push("OK {progress(session)}")
-  lines.join("\n")
+  "{run_lines(session)}{offer_lines(session)}OK {progress(session)}"
 }
 
-fn run_line(run: Run) -> Text {
-  "SCAN {run.id} {scan_fields(run.scan)} status={run.status.name} reported={run.reported_rows}"
+pub fn proposal(session: Session) -> Text {
+  total = session.offers.sum(offer => offer.scan.time(session.logbook.setup.overheads))
+  "{offer_lines(session)}OK offers={session.offers.size} time={time_text(total)}"
 }
 
-fn scan_fields(scan: Scan) -> Text {
-  "x={scan.x} y={scan.y} columns={scan.columns} rows={scan.rows} step={scan.step}"
-    + " dwell={time_text(scan.dwell)}"
+fn run_lines(session: Session) -> Text {
+  var lines = ""
+  for run in session.logbook.runs {
+    lines.add(scan_line("SCAN", run.id, run.scan, run.charge(session.logbook.setup.overheads)))
+    lines.add(" status={run.status.name} reported={run.reported_rows}\n")
+  }
+
+  lines
+}
+
+fn offer_lines(session: Session) -> Text {
+  var lines = ""
+  for offer in session.offers {
+    time = offer.scan.time(session.logbook.setup.overheads)
+    lines.add("{scan_line("OFFER", offer.id, offer.scan, time)}\n")
+  }
+
+  lines
+}
+
+fn scan_line(tag: Str, id: Int, scan: Scan, time: Int) -> Text {
+  "{tag} {id} x={scan.x} y={scan.y} columns={scan.columns} rows={scan.rows} step={scan.step}"
+    + " dwell={time_text(scan.dwell)} time={time_text(time)}"
 }

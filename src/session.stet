@@ -1,10 +1,36 @@
 // One visitor's work on one sample.
 import server/store
 import ./logbook { Logbook }
+import ./refusal { Refusal }
+import ./scan { Scan, ScanId, survey_id }
 import ./setup { Setup }
 
-pub type Session { pub logbook: Logbook }
+// A scan that the caller may approve. Its id is never used again, so a late approval can't start a
+// different scan.
+pub data Offer { id: ScanId, scan: Scan }
+
+pub type Session {
+  pub logbook: Logbook,
+  pub readonly offers: List<Offer> = [],
+  last_id: ScanId = survey_id,
+}
 
 pub Session is store.Row
 
 pub fn Session.new(setup: Setup) -> Session { Session { logbook: Logbook(setup) } }
+
+// Replaces the scans on offer.
+pub fn Session.offer(edit self, scans: [Scan]) {
+  @offers.clear()
+  for each in scans {
+    @last_id += 1
+    @offers.push(Offer { id: @last_id, scan: each })
+  }
+}
+
+pub fn Session.approve(edit self, id: ScanId) {
+  @logbook.check_idle()
+  at = @offers.find_where(offer => offer.id == id) else fail Refusal.no_offer(id)
+  @logbook.approve(id, @offers[at].scan)
+  _ = @offers.remove(at)
+}
