@@ -23,6 +23,10 @@ pub fn run(edit draft: State, key: SessionKey, command: Command) -> Text {
       draft.add_row(key, id, number, Row(pixels, session.logbook.setup.elements.size))
       "OK {replies.progress(session)}"
     }
+    :abort(id, exposed_rows) => {
+      session.logbook.abort(id, exposed_rows)
+      "OK {replies.progress(session)}"
+    }
   }
 
   draft.save_session(key, session)

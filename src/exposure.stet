@@ -12,6 +12,7 @@ pub spec fn total_at(exposures: [Exposure], x: Int, y: Int) -> Int {
 }
 
 // Returns the parts of an area that have had more than the allowance.
+// allow(deep-input): each level uses up an edge of an exposure, and a session has only hundreds.
 pub fn parts_over(area: Rect, allowance: Int, exposures: [Exposure]) -> List<Rect> {
   require not area.is_empty()
   decreases (area.right - area.left) + (area.bottom - area.top)

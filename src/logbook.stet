@@ -8,11 +8,21 @@ import ./scan { Scan, ScanId, survey_id }
 import ./setup { Overheads, Setup }
 import ./units { Dwell, RowCount, Step }
 
-pub type Status = running | done
+pub type Status = running | done | aborted
 
 // The survey, or a scan that was approved.
-pub data Run { id: ScanId, scan: Scan, status: Status = :running, reported_rows: RowCount = 0 }
-  where reported_rows <= scan.rows and (status is :done) == (reported_rows == scan.rows)
+pub data Run {
+  id: ScanId,
+  scan: Scan,
+  exposed_rows: RowCount,  // The rows that are charged, which is all of them unless it's aborted.
+  reported_rows: RowCount = 0,
+  status: Status = :running,
+}
+  where reported_rows <= exposed_rows <= scan.rows
+    and (status is :aborted or exposed_rows == scan.rows)
+    and (status is :done) == (reported_rows == scan.rows)
+
+fn Run.new(id: ScanId, scan: Scan) -> Run { Run { id, scan, exposed_rows: scan.rows } }
 
 // The first run is the survey. There's one beam, so only the last can be running.
 pub type Logbook { pub readonly setup: Setup, pub readonly runs: List<Run> } where runs.size >= 1
@@ -34,12 +44,12 @@ spec fn sweep_time(scan: Scan, rows: Int, overheads: Overheads) -> Int {
 }
 
 spec fn Logbook.exposure_at(self, x: Int, y: Int) -> Int {
-  @runs.sum(run => if is_swept(run.scan, run.scan.rows, x, y) { run.scan.dwell } else { 0 })
+  @runs.sum(run => if is_swept(run.scan, run.exposed_rows, x, y) { run.scan.dwell } else { 0 })
 }
 
 spec fn Logbook.time_used(self) -> Int {
   @runs.sum(run => {
-    if run.id == survey_id { 0 } else { sweep_time(run.scan, run.scan.rows, @setup.overheads) }
+    if run.id == survey_id { 0 } else { sweep_time(run.scan, run.exposed_rows, @setup.overheads) }
   })
 }
 
@@ -67,7 +77,7 @@ pub fn Logbook.new(setup: Setup) -> Logbook {
     fail Refusal.bad("the survey's dwell is already over the limit")
   }
 
-  Logbook { setup, runs: [Run { id: survey_id, scan: survey }] }
+  Logbook { setup, runs: [Run(survey_id, survey)] }
 }
 
 pub fn Logbook.latest(self) -> Run { @runs[@runs.size - 1] }
@@ -86,19 +96,22 @@ pub fn Logbook.time_left(self) -> Int {
 
 // The survey was taken before the session, so it costs no beam time.
 pub fn Run.charge(self, overheads: Overheads) -> Int {
-  if @id == survey_id { 0 } else { @scan.time(overheads) }
+  if @id == survey_id { 0 } else { @scan.time_for_rows(@exposed_rows, overheads) }
 }
 
 pub fn Logbook.scans_left(self) -> Int { units.max_scans - (@runs.size - 1) }
 
 pub fn Logbook.pixels_left(self) -> Int {
-  units.max_pixels - @runs.sum(run => run.scan.pixel_count())
+  units.max_pixels - @runs.sum(run => run.scan.columns * run.exposed_rows)
 }
 
 fn Logbook.exposures(self) -> List<Exposure> {
   claim every x: Int, y: Int { exposure.total_at(result, x, y) == @exposure_at(x, y) }
 
-  @runs.map(run => Exposure { area: run.scan.area(), dwell: run.scan.dwell })
+  @runs.map(run => Exposure {
+    area: run.scan.area_of_rows(run.exposed_rows),
+    dwell: run.scan.dwell,
+  })
 }
 
 // Returns the parts of an area that one more dwell would take past their limit.
@@ -170,11 +183,14 @@ pub fn Logbook.check(self, scan: Scan) {
 
 pub fn Logbook.approve(edit self, id: ScanId, scan: Scan) {
   require id != survey_id
-  claim if succeeds { @runs == old @runs + [Run { id, scan }] }
+  claim if succeeds {
+    @runs == old @runs + [Run { id, scan, exposed_rows: scan.rows }]
+  }
+
   claim if fails { identical(self, old self) }
 
   @check(scan)
-  @runs.push(Run { id, scan })
+  @runs.push(Run(id, scan))
 }
 
 // ## Results
@@ -197,4 +213,35 @@ pub fn Logbook.report_row(edit self, id: ScanId, row: Int, pixel_count: Size) {
 
   status: Status = if row + 1 == run.scan.rows { :done } else { :running }
   @runs[@runs.size - 1] = Run { ..run, status, reported_rows: row + 1 }
+}
+
+// Ends a scan early. `exposed_rows` counts every row that the beam began, whether or not it gave
+// readings.
+pub fn Logbook.abort(edit self, id: ScanId, exposed_rows: RowCount) {
+  spec before = old self
+  spec scan = before.latest().scan
+
+  // Only the rows that the beam never reached are given back.
+  claim if succeeds {
+    every x: Int, y: Int {
+      spared = is_swept(scan, scan.rows, x, y) and not is_swept(scan, exposed_rows, x, y)
+      @exposure_at(x, y) == before.exposure_at(x, y) - if spared { scan.dwell } else { 0 }
+    }
+  }
+
+  claim if succeeds and id != survey_id {
+    row_time = scan.columns * scan.dwell + @setup.overheads.turnaround
+    @time_used() == before.time_used() - (scan.rows - exposed_rows) * row_time
+  }
+
+  // A row that gave readings is never given back.
+  claim if succeeds { exposed_rows >= before.latest().reported_rows }
+  claim if fails { identical(self, before) }
+
+  run = @find_running(id)
+  if not (run.reported_rows <= exposed_rows <= run.scan.rows) {
+    fail Refusal.bad("exposed must be from {run.reported_rows} to {run.scan.rows}")
+  }
+
+  @runs[@runs.size - 1] = Run { ..run, status: :aborted, exposed_rows }
 }

@@ -1,6 +1,6 @@
 // These tests run the real main on a simulated network, disk and clock.
 import tasks
-import server/scenarios { power_loss, set_disk_fault, start, write_bytes }
+import server/scenarios { close, power_loss, set_disk_fault, start, write_bytes }
 
 with scenarios
 
@@ -164,8 +164,10 @@ test "a scan is charged when it's approved, and only once" {
     send_results(1)
     expect send("APPROVE 1") == "ERR offer scan 1 isn't on offer"
     expect send("STATUS").lines() == [
-      "SCAN 0 x=0 y=0 columns=4 rows=3 step=100 dwell=10ms time=0s status=done reported=3",
-      "SCAN 1 x=100 y=100 columns=4 rows=2 step=50 dwell=50ms time=3.4s status=done reported=2",
+      "SCAN 0 x=0 y=0 columns=4 rows=3 step=100 dwell=10ms time=0s"
+        + " status=done exposed=3 reported=3",
+      "SCAN 1 x=100 y=100 columns=4 rows=2 step=50 dwell=50ms time=3.4s"
+        + " status=done exposed=2 reported=2",
       "OK left=56.6s state=ready",
     ]
   })
@@ -238,5 +240,37 @@ test "whatever fails, a confirmed approval is kept, and a retry isn't charged ag
     expect resumed == approved or (resumed == "OK left=1m0s state=ready" and reply != approved)
     _ = send_on("later", "APPROVE 1")
     expect last_line(send_on("later", "STATUS")) == approved
+  })
+}
+
+// ## Aborts
+
+test "an aborted scan counts for the rows that it exposed, even those with no readings" {
+  with_survey(_ => {
+    _ = send(quote_request)
+    _ = send("APPROVE 1")
+    expect send("ABORT 1 exposed=1") == "OK left=57.3s state=ready"
+    expect send("ABORT 1 exposed=0") == "ERR state scan 1 isn't running"
+    expect send("QUOTE x=100 y=140 columns=1 rows=1 step=10 dwell=41ms").starts_with("ERR exposure")
+    expect send("QUOTE x=100 y=150 columns=1 rows=1 step=10 dwell=90ms").starts_with("OFFER")
+  })
+}
+
+test "an abort can't disown a row that gave readings" {
+  with_survey(_ => {
+    _ = send(quote_request)
+    _ = send("APPROVE 1")
+    _ = send("ROW 1 0 - - - 1,1")
+    expect send("ABORT 1 exposed={each(0, 3)}") == "ERR bad exposed must be from 1 to 2"
+    expect send("ABORT 1") == "ERR bad exposed= is missing"
+  })
+}
+
+test "a scan whose connection is lost stays charged in full" {
+  with_survey(token => {
+    _ = send(quote_request)
+    _ = send("APPROVE 1")
+    close("visitor")
+    expect send("RESUME {token}") == "OK left=56.6s state=scanning scan=1 next=0"
   })
 }

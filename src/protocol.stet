@@ -4,7 +4,7 @@ import ./readings { max_reading }
 import ./refusal { Refusal }
 import ./scan { Scan, ScanId }
 import ./setup { Overheads, Setup }
-import ./units { Step, max_coordinate, max_dwell, max_side, max_step, max_time }
+import ./units { RowCount, Step, max_coordinate, max_dwell, max_side, max_step, max_time }
 
 const max_element_name_size = 16
 
@@ -15,6 +15,7 @@ pub type Command =
   | quote(Scan)
   | approve(ScanId)
   | row(id: ScanId, number: Int, pixels: List<List<u32>?>)
+  | abort(id: ScanId, exposed_rows: RowCount)
 
 pub fn parse(line: [u8]) -> Request {
   text = line.utf8() else fail Refusal.unknown
@@ -34,6 +35,7 @@ pub fn parse(line: [u8]) -> Request {
       :command(:approve(parse_scan_id(id)))
     }
     "ROW" => :command(parse_row(arguments))
+    "ABORT" => :command(parse_abort(arguments))
     else => fail Refusal.unknown
   }
 }
@@ -126,4 +128,9 @@ fn parse_row(arguments: [Str]) -> Command {
 fn parse_pixel(word: Str) -> List<u32>? {
   if word == "-" { return none }
   word.split(',').map(reading => u32(parse_number(reading, "a reading", 0, max_reading)))
+}
+
+fn parse_abort(arguments: [Str]) -> Command {
+  id = arguments.first() else fail Refusal.bad("expected ABORT scan exposed=rows")
+  :abort(parse_scan_id(id), read_all(arguments[1..], given => given.number("exposed", 0, max_side)))
 }

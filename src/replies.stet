@@ -24,7 +24,7 @@ fn run_lines(session: Session) -> Text {
   var lines = ""
   for run in session.logbook.runs {
     lines.add(scan_line("SCAN", run.id, run.scan, run.charge(session.logbook.setup.overheads)))
-    lines.add(" status={run.status.name} reported={run.reported_rows}\n")
+    lines.add(" status={run.status.name} exposed={run.exposed_rows} reported={run.reported_rows}\n")
   }
 
   lines
