@@ -9,6 +9,10 @@ import ./state { SessionKey, State }
 pub fn run(edit draft: State, key: SessionKey, command: Command) -> Text {
   var session = draft.session(key)
   reply = match command {
+    :protect(zone) => {
+      session.logbook.protect(zone)
+      "OK"
+    }
     :quote(scan) => {
       session.logbook.check(scan)
       session.offer([scan])

@@ -6,7 +6,7 @@ import ./rect { Rect }
 import ./refusal { Refusal }
 import ./scan { Scan, ScanId, survey_id }
 import ./setup { Overheads, Setup }
-import ./units { Dwell, RowCount, Step }
+import ./units { Dwell, Micros, RowCount, Step }
 
 pub type Status = running | done | aborted
 
@@ -24,11 +24,18 @@ pub data Run {
 
 fn Run.new(id: ScanId, scan: Scan) -> Run { Run { id, scan, exposed_rows: scan.rows } }
 
-// The first run is the survey. There's one beam, so only the last can be running.
-pub type Logbook { pub readonly setup: Setup, pub readonly runs: List<Run> } where runs.size >= 1
+// A fragile part of the sample, with an exposure limit of its own.
+pub data Zone { area: Rect, limit: Micros }
+
+pub type Logbook {
+  pub readonly setup: Setup,
+  pub readonly runs: List<Run>,  // The survey is first, and only the last can be running.
+  pub readonly zones: List<Zone> = [],
+} where runs.size >= 1
   claim every method {
     if (old self).is_within_limits() { @is_within_limits() }
   }
+  claim every method { @respects_zones_of(old self) }
 
 pub Logbook is store.Row
 
@@ -56,6 +63,25 @@ spec fn Logbook.time_used(self) -> Int {
 spec fn Logbook.is_within_limits(self) -> Bool {
   @time_used() <= @setup.beam_time
     and every x: Int, y: Int { @exposure_at(x, y) <= @setup.exposure_limit }
+}
+
+spec fn Zone.allows(self, x: Int, y: Int, total: Int) -> Bool {
+  total <= @limit or not (@area.left <= x < @area.right and @area.top <= y < @area.bottom)
+}
+
+spec fn Logbook.has_room_at(self, x: Int, y: Int, dwell: Int) -> Bool {
+  total = @exposure_at(x, y) + dwell
+  total <= @setup.exposure_limit and every zone in @zones { zone.allows(x, y, total) }
+}
+
+// No zone is lost, and no spot gets more beam if that leaves it over a zone's limit. It may be over
+// already, if the zone came after the damage.
+spec fn Logbook.respects_zones_of(self, before: Logbook) -> Bool {
+  every zone in before.zones {
+    @zones.has(zone) and every x: Int, y: Int {
+      @exposure_at(x, y) <= before.exposure_at(x, y) or zone.allows(x, y, @exposure_at(x, y))
+    }
+  }
 }
 
 // ## Reading the record
@@ -119,16 +145,37 @@ pub fn Logbook.parts_without_room(self, area: Rect, dwell: Dwell) -> List<Rect> 
   require not area.is_empty()
   claim if result.is_empty() {
     every x: Int, y: Int {
-      if area.has(x, y) { @exposure_at(x, y) + dwell <= @setup.exposure_limit }
+      if area.has(x, y) { @has_room_at(x, y, dwell) }
     }
   }
 
   claim if result.first() is some(part) {
-    area.has(part.left, part.top)
-      and @exposure_at(part.left, part.top) + dwell > @setup.exposure_limit
+    area.has(part.left, part.top) and not @has_room_at(part.left, part.top, dwell)
   }
 
-  exposure.parts_over(area, @setup.exposure_limit - dwell, @exposures())
+  exposures = @exposures()
+  var parts = exposure.parts_over(area, @setup.exposure_limit - dwell, exposures)
+  for done, zone in @zones {
+    invariant if parts.is_empty() {
+      every x: Int, y: Int {
+        if area.has(x, y) {
+          @exposure_at(x, y) + dwell <= @setup.exposure_limit
+            and every i in 0..done { @zones[i].allows(x, y, @exposure_at(x, y) + dwell) }
+        }
+      }
+    }
+
+    invariant if parts.first() is some(part) {
+      area.has(part.left, part.top) and not @has_room_at(part.left, part.top, dwell)
+    }
+
+    inside = area.intersection(zone.area)
+    if not inside.is_empty() {
+      parts.append(exposure.parts_over(inside, zone.limit - dwell, exposures))
+    }
+  }
+
+  parts
 }
 
 // ## Approval
@@ -161,16 +208,14 @@ pub fn Logbook.check(self, scan: Scan) {
   claim if succeeds { time_needed <= @setup.beam_time - @time_used() }
   claim if succeeds {
     every x: Int, y: Int {
-      if is_swept(scan, scan.rows, x, y) {
-        @exposure_at(x, y) + scan.dwell <= @setup.exposure_limit
-      }
+      if is_swept(scan, scan.rows, x, y) { @has_room_at(x, y, scan.dwell) }
     }
   }
 
   // A refusal for time or for exposure is never a false alarm.
   claim if fails :time(_, _) { time_needed > @setup.beam_time - @time_used() }
   claim if fails :exposure(x, y) {
-    is_swept(scan, scan.rows, x, y) and @exposure_at(x, y) + scan.dwell > @setup.exposure_limit
+    is_swept(scan, scan.rows, x, y) and not @has_room_at(x, y, scan.dwell)
   }
 
   @check_possible(scan)
@@ -191,6 +236,17 @@ pub fn Logbook.approve(edit self, id: ScanId, scan: Scan) {
 
   @check(scan)
   @runs.push(Run(id, scan))
+}
+
+// This has to wait for a running scan, which was approved without it.
+pub fn Logbook.protect(edit self, zone: Zone) {
+  claim if succeeds { @zones.has(zone) }
+
+  @check_idle()
+  if not @sample().covers(zone.area) { fail Refusal.bad("that reaches outside the sample") }
+  if @zones.has(zone) { return }
+  if @zones.size >= units.max_zones { fail Refusal.quota("zones") }
+  @zones.push(zone)
 }
 
 // ## Results

@@ -30,6 +30,7 @@ data Attempt {
   is_fine: Bool,
   dwell: Amount,
   aborted_after: Place?,
+  then_protect_to: Amount?,
 }
 
 // Shrinks an attempt to fit the sample, so that most of them get as far as the rules.
@@ -40,7 +41,12 @@ fn Attempt.scan(self) -> Scan {
   Scan { x: @x / step * step, y: @y / step * step, columns, rows, step, dwell: @dwell }
 }
 
-type Model { exposure: List<Int> = List.filled(side * side, 1), time_left: Int = 300 }
+type Model {
+  exposure: List<Int> = List.filled(side * side, 1),
+  limits: List<Int> = List.filled(side * side, limit),
+  time_left: Int = 300,
+  has_harmed: Bool = false,
+}
 
 // Moves the beam over a scan's first rows, a pixel at a time.
 fn Model.sweep(edit self, scan: Scan, rows: Int) {
@@ -52,6 +58,7 @@ fn Model.sweep(edit self, scan: Scan, rows: Int) {
         x = scan.x + column * scan.step + i % scan.step
         y = scan.y + row * scan.step + i / scan.step
         @exposure[y * side + x] += scan.dwell
+        if @exposure[y * side + x] > @limits[y * side + x] { @has_harmed = true }
       }
     }
 
@@ -68,7 +75,7 @@ test "a scan is approved exactly when the model says that it's safe" (attempts: 
     trial.sweep(scan, scan.rows)
     if trial.time_left < 0 {
       expect logbook.approve(id, scan) fails :time(_, _)
-    } else if trial.exposure.any(total => total > limit) {
+    } else if trial.has_harmed {
       expect logbook.approve(id, scan) fails :exposure(_, _)
     } else {
       logbook.approve(id, scan)
@@ -82,6 +89,14 @@ test "a scan is approved exactly when the model says that it's safe" (attempts: 
     }
 
     expect logbook.time_left() == model.time_left
+
+    if attempt.then_protect_to is some(lower) and logbook.zones.size < units.max_zones {
+      area = Rect { left: attempt.y, top: attempt.x, right: side, bottom: attempt.x + 1 }
+      logbook.protect(Zone { area, limit: lower })
+      for at in area.top * side + area.left..area.bottom * side {
+        model.limits[at] = min(model.limits[at], lower)
+      }
+    }
   }
 }
 

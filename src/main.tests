@@ -274,3 +274,29 @@ test "a scan whose connection is lost stays charged in full" {
     expect send("RESUME {token}") == "OK left=56.6s state=scanning scan=1 next=0"
   })
 }
+
+// ## Fragile zones
+
+test "a zone's limit stops a scan that was already on offer, and can't be raised" {
+  with_survey(_ => {
+    _ = send(quote_request)
+    expect send("PROTECT x=299 y=199 width=5 height=5 limit=59ms") == "OK"
+    expect send("PROTECT x=299 y=199 width=5 height=5 limit=1s") == "OK"
+    expect send("APPROVE 1") == "ERR exposure the spot at x=299 y=199 would go over its limit"
+    expect send("STATUS").starts_with("ZONE x=299 y=199 width=5 height=5 limit=59ms\n")
+    expect send(quote_request.replace("50ms", "49ms")).starts_with("OFFER")
+  })
+}
+
+test "zones lie inside the sample, and there's room for 32" {
+  with_survey(_ => {
+    expect send("PROTECT x=399 y=0 width=2 height=1 limit=0s")
+      == "ERR bad that reaches outside the sample"
+    for x in 0..32 {
+      expect send("PROTECT x={x} y=0 width=1 height=1 limit=0s") == "OK"
+    }
+
+    expect send("PROTECT x=0 y=0 width=1 height=1 limit=0s") == "OK"
+    expect send("PROTECT x=32 y=0 width=1 height=1 limit=0s") == "ERR quota too many zones"
+  })
+}

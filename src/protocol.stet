@@ -1,6 +1,8 @@
 // Parses a line into a request. README.md lists the commands.
 import ./fields { Fields, parse_number, read_all }
+import ./logbook { Zone }
 import ./readings { max_reading }
+import ./rect { Rect }
 import ./refusal { Refusal }
 import ./scan { Scan, ScanId }
 import ./setup { Overheads, Setup }
@@ -12,6 +14,7 @@ pub type Request = open(Setup) | resume(token: Text) | status | command(Command)
 
 // A request that changes the connection's session.
 pub type Command =
+  | protect(Zone)
   | quote(Scan)
   | approve(ScanId)
   | row(id: ScanId, number: Int, pixels: List<List<u32>?>)
@@ -29,6 +32,7 @@ pub fn parse(line: [u8]) -> Request {
       :resume(token)
     }
     "STATUS" => without_arguments(arguments, :status)
+    "PROTECT" => :command(:protect(read_all(arguments, read_zone)))
     "QUOTE" => :command(:quote(read_all(arguments, read_scan)))
     "APPROVE" => {
       [id] = arguments else fail Refusal.bad("expected APPROVE scan")
@@ -96,6 +100,14 @@ fn parse_steps(list: Str) -> List<Step> {
   }
 
   steps
+}
+
+fn read_zone(edit given: Fields) -> Zone {
+  left = given.number("x", 0, max_coordinate)
+  top = given.number("y", 0, max_coordinate)
+  right = left + given.number("width", 1, max_coordinate)
+  bottom = top + given.number("height", 1, max_coordinate)
+  Zone { area: Rect { left, top, right, bottom }, limit: given.micros("limit", 0, max_time) }
 }
 
 // ## Scans

@@ -2,6 +2,10 @@
 
 pub data Rect { left: Int, top: Int, right: Int, bottom: Int }
 
+pub fn Rect.width(self) -> Int { @right - @left }
+
+pub fn Rect.height(self) -> Int { @bottom - @top }
+
 pub fn Rect.is_empty(self) -> Bool { @left >= @right or @top >= @bottom }
 
 pub fn Rect.has(self, x: Int, y: Int) -> Bool { @left <= x < @right and @top <= y < @bottom }

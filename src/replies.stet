@@ -1,4 +1,5 @@
 // How sessions and scans are written in replies.
+import ./rect { Rect }
 import ./scan { Scan }
 import ./session { Session }
 import ./units { time_text }
@@ -12,12 +13,22 @@ pub fn progress(session: Session) -> Text {
 
 // All that a caller needs in order to carry on after losing a connection.
 pub fn status(session: Session) -> Text {
-  "{run_lines(session)}{offer_lines(session)}OK {progress(session)}"
+  "{zone_lines(session)}{run_lines(session)}{offer_lines(session)}OK {progress(session)}"
 }
 
 pub fn proposal(session: Session) -> Text {
   total = session.offers.sum(offer => offer.scan.time(session.logbook.setup.overheads))
   "{offer_lines(session)}OK offers={session.offers.size} time={time_text(total)}"
+}
+
+fn zone_lines(session: Session) -> Text {
+  session.logbook.zones
+    .map(zone => "ZONE {area_fields(zone.area)} limit={time_text(zone.limit)}\n")
+    .join("")
+}
+
+fn area_fields(area: Rect) -> Text {
+  "x={area.left} y={area.top} width={area.width()} height={area.height()}"
 }
 
 fn run_lines(session: Session) -> Text {
