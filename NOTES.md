@@ -5,7 +5,7 @@
   sits, so every spot in a pixel is charged the pixel's whole dwell. That can overcount, and never
   undercounts. The beam is taken to be shuttered during setup and turnarounds.
 - **Is beam time an allowance or a deadline?** It's an allowance that only scans use up. A caller
-  whose shift ends at a fixed time can give that too, and then a scan has to fit both.
+  whose shift ends at a fixed time can give that too, with `until`, and then a scan has to fit both.
 - **Does each spot have its own limit?** The sample has one, and the caller can give any rectangle a
   lower one.
 - **Does the survey count?** It counts as exposure, even where it gave no reading, but not as beam

@@ -6,7 +6,7 @@ import ./replies
 import ./state { SessionKey, State }
 
 // Returns the reply.
-pub fn run(edit draft: State, key: SessionKey, command: Command) -> Text {
+pub fn run(edit draft: State, key: SessionKey, command: Command, now: Moment) -> Text {
   var session = draft.session(key)
   reply = match command {
     :protect(zone) => {
@@ -14,22 +14,22 @@ pub fn run(edit draft: State, key: SessionKey, command: Command) -> Text {
       "OK"
     }
     :quote(scan) => {
-      session.logbook.check(scan)
+      session.logbook.check(scan, now)
       session.offer([scan])
       replies.proposal(session)
     }
     :approve(id) => {
-      session.approve(id)
-      "OK {replies.progress(session)}"
+      session.approve(id, now)
+      "OK {replies.progress(session, now)}"
     }
     :row(id, number, pixels) => {
       session.logbook.report_row(id, number, pixels.size)
       draft.add_row(key, id, number, Row(pixels, session.logbook.setup.elements.size))
-      "OK {replies.progress(session)}"
+      "OK {replies.progress(session, now)}"
     }
     :abort(id, exposed_rows) => {
       session.logbook.abort(id, exposed_rows)
-      "OK {replies.progress(session)}"
+      "OK {replies.progress(session, now)}"
     }
   }
 

@@ -45,6 +45,10 @@ pub fn Fields.micros(edit self, name: Str, low: Int, high: Int) -> Int {
   fail Refusal.bad("{name} must be a time {range}, in whole microseconds")
 }
 
+pub fn Fields.moment(edit self, name: Str) -> Moment {
+  time.parse(@text(name)) else fail Refusal.bad("{name} must be like 2027-01-09T18:00:00Z")
+}
+
 pub fn parse_number(word: Str, name: Str, low: Int, high: Int) -> Int {
   claim if succeeds { low <= result <= high }
 

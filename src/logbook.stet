@@ -60,6 +60,18 @@ spec fn Logbook.time_used(self) -> Int {
   })
 }
 
+spec fn Logbook.has_time_for(self, scan: Scan, now: Moment) -> Bool {
+  needed = sweep_time(scan, scan.rows, @setup.overheads)
+  @time_used() + needed <= @setup.beam_time
+    and if @setup.shift_end is some(end) { now.micros() + needed <= end.micros() } else { true }
+}
+
+spec fn Logbook.has_room_for(self, scan: Scan) -> Bool {
+  every x: Int, y: Int {
+    if is_swept(scan, scan.rows, x, y) { @has_room_at(x, y, scan.dwell) }
+  }
+}
+
 spec fn Logbook.is_within_limits(self) -> Bool {
   @time_used() <= @setup.beam_time
     and every x: Int, y: Int { @exposure_at(x, y) <= @setup.exposure_limit }
@@ -114,10 +126,10 @@ pub fn Logbook.running(self) -> Run? {
 
 pub fn Logbook.sample(self) -> Rect { @runs[0].scan.area() }
 
-pub fn Logbook.time_left(self) -> Int {
-  claim result == @setup.beam_time - @time_used()
-
-  @setup.beam_time - @runs.sum(run => run.charge(@setup.overheads))
+pub fn Logbook.time_left(self, now: Moment) -> Int {
+  unspent = @setup.beam_time - @runs.sum(run => run.charge(@setup.overheads))
+  end = @setup.shift_end else return unspent
+  if now >= end { 0 } else { min(unspent, (end - now).micros()) }
 }
 
 // The survey was taken before the session, so it costs no beam time.
@@ -202,39 +214,37 @@ fn Logbook.check_possible(self, scan: Scan) {
 }
 
 // Fails unless the scan could be approved now.
-pub fn Logbook.check(self, scan: Scan) {
-  spec time_needed = sweep_time(scan, scan.rows, @setup.overheads)
-
-  claim if succeeds { time_needed <= @setup.beam_time - @time_used() }
-  claim if succeeds {
-    every x: Int, y: Int {
-      if is_swept(scan, scan.rows, x, y) { @has_room_at(x, y, scan.dwell) }
-    }
-  }
+pub fn Logbook.check(self, scan: Scan, now: Moment) {
+  claim if succeeds { @has_time_for(scan, now) and @has_room_for(scan) }
 
   // A refusal for time or for exposure is never a false alarm.
-  claim if fails :time(_, _) { time_needed > @setup.beam_time - @time_used() }
+  claim if fails :time(_, _) { not @has_time_for(scan, now) }
   claim if fails :exposure(x, y) {
     is_swept(scan, scan.rows, x, y) and not @has_room_at(x, y, scan.dwell)
   }
 
   @check_possible(scan)
   needed = scan.time(@setup.overheads)
-  if needed > @time_left() { fail Refusal.time(needed, @time_left()) }
+  left = @time_left(now)
+  if needed > left { fail Refusal.time(needed, left) }
   if @parts_without_room(scan.area(), scan.dwell).first() is some(part) {
     fail Refusal.exposure(part.left, part.top)
   }
 }
 
-pub fn Logbook.approve(edit self, id: ScanId, scan: Scan) {
+pub fn Logbook.approve(edit self, id: ScanId, scan: Scan, now: Moment) {
   require id != survey_id
+  claim if succeeds {
+    (old self).has_time_for(scan, now) and (old self).has_room_for(scan)
+  }
+
   claim if succeeds {
     @runs == old @runs + [Run { id, scan, exposed_rows: scan.rows }]
   }
 
   claim if fails { identical(self, old self) }
 
-  @check(scan)
+  @check(scan, now)
   @runs.push(Run(id, scan))
 }
 

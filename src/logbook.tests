@@ -2,6 +2,7 @@
 
 const side = 8
 const limit = 9
+const now = Moment.epoch()
 
 fn tiny_logbook() -> Logbook {
   var logbook = Logbook(Setup {
@@ -74,11 +75,11 @@ test "a scan is approved exactly when the model says that it's safe" (attempts: 
     var trial = copy model
     trial.sweep(scan, scan.rows)
     if trial.time_left < 0 {
-      expect logbook.approve(id, scan) fails :time(_, _)
+      expect logbook.approve(id, scan, now) fails :time(_, _)
     } else if trial.has_harmed {
-      expect logbook.approve(id, scan) fails :exposure(_, _)
+      expect logbook.approve(id, scan, now) fails :exposure(_, _)
     } else {
-      logbook.approve(id, scan)
+      logbook.approve(id, scan, now)
       rows = min(attempt.aborted_after else scan.rows, scan.rows)
       model.sweep(scan, rows)
       if attempt.aborted_after is none {
@@ -88,7 +89,7 @@ test "a scan is approved exactly when the model says that it's safe" (attempts: 
       }
     }
 
-    expect logbook.time_left() == model.time_left
+    expect logbook.time_left(now) == model.time_left
 
     if attempt.then_protect_to is some(lower) and logbook.zones.size < units.max_zones {
       area = Rect { left: attempt.y, top: attempt.x, right: side, bottom: attempt.x + 1 }
@@ -105,11 +106,21 @@ test "a session has room for so many scans and pixels, and no more" {
   var logbook = Logbook(setup)
   logbook.abort(0, 1_000)
   scan = Scan { x: 0, y: 0, columns: 1_000, rows: 1_000, step: 1, dwell: 1 }
-  expect logbook.check(Scan { ..scan, rows: 1_001 }) fails :quota("pixels")
+  expect logbook.check(Scan { ..scan, rows: 1_001 }, now) fails :quota("pixels")
   for id in 1..=units.max_scans {
-    logbook.approve(id, scan)
+    logbook.approve(id, scan, now)
     logbook.abort(id, 0)
   }
 
-  expect logbook.check(scan) fails :quota("scans")
+  expect logbook.check(scan, now) fails :quota("scans")
+}
+
+test "a scan has to end by the end of the shift" {
+  var logbook = Logbook(Setup { ..tiny_logbook().setup, shift_end: now + 100us })
+  logbook.abort(0, 2)
+  scan = Scan { x: 0, y: 0, columns: 2, rows: 1, step: 1, dwell: 1 }
+  logbook.check(scan, now + 90us)
+  expect logbook.check(scan, now + 91us) fails :time(10, 9)
+  expect logbook.check(scan, now + 24h * 365_000) fails :time(10, 0)
+  expect logbook.time_left(now - 24h * 365_000) == 300
 }

@@ -1,6 +1,6 @@
 // These tests run the real main on a simulated network, disk and clock.
 import tasks
-import server/scenarios { close, power_loss, set_disk_fault, start, write_bytes }
+import server/scenarios { close, power_loss, set_disk_fault, start, wait, write_bytes }
 
 with scenarios
 
@@ -201,6 +201,16 @@ test "a scan may use the last of the time, and no more" {
       == "ERR time it needs 1m0.001s, and 1m0s is left"
     expect send("QUOTE x=0 y=0 columns=40 rows=25 step=10 dwell=45.5ms").ends_with("time=1m0s")
     expect send("APPROVE 1") == "OK left=0s state=scanning scan=1 next=0"
+  })
+}
+
+test "an offer can't be approved once the shift has too little left" {
+  with_server(() => {
+    _ = open_session("{open_request} until={Clock.now() + 10m}")
+    send_survey()
+    expect send(quote_request).starts_with("OFFER 1")
+    wait(9m + 57s, jumps: 2)
+    expect send("APPROVE 1").starts_with("ERR time it needs 3.4s, and 2.")
   })
 }
 

@@ -65,6 +65,7 @@ fn read_setup(edit given: Fields) -> Setup {
     survey_dwell: given.micros("dwell", 1, max_dwell),
     exposure_limit: given.micros("limit", 0, max_time),
     beam_time: given.micros("time", 0, max_time),
+    shift_end: if given.has("until") { given.moment("until") } else { none },
     overheads: Overheads {
       setup: given.micros("setup", 0, max_time),
       turnaround: given.micros("turnaround", 0, max_time),

@@ -5,15 +5,15 @@ import ./session { Session }
 import ./units { time_text }
 
 // The time that's left, and what the server is waiting for.
-pub fn progress(session: Session) -> Text {
-  left = "left={time_text(session.logbook.time_left())}"
+pub fn progress(session: Session, now: Moment) -> Text {
+  left = "left={time_text(session.logbook.time_left(now))}"
   run = session.logbook.running() else return "{left} state=ready"
   "{left} state=scanning scan={run.id} next={run.reported_rows}"
 }
 
 // All that a caller needs in order to carry on after losing a connection.
-pub fn status(session: Session) -> Text {
-  "{zone_lines(session)}{run_lines(session)}{offer_lines(session)}OK {progress(session)}"
+pub fn status(session: Session, now: Moment) -> Text {
+  "{zone_lines(session)}{run_lines(session)}{offer_lines(session)}OK {progress(session, now)}"
 }
 
 pub fn proposal(session: Session) -> Text {

@@ -28,9 +28,9 @@ pub fn Session.offer(edit self, scans: [Scan]) {
   }
 }
 
-pub fn Session.approve(edit self, id: ScanId) {
+pub fn Session.approve(edit self, id: ScanId, now: Moment) {
   @logbook.check_idle()
   at = @offers.find_where(offer => offer.id == id) else fail Refusal.no_offer(id)
-  @logbook.approve(id, @offers[at].scan)
+  @logbook.approve(id, @offers[at].scan, now)
   _ = @offers.remove(at)
 }

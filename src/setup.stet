@@ -9,6 +9,7 @@ pub data Setup {
   survey_dwell: Dwell,
   exposure_limit: Micros,
   beam_time: Micros,
+  shift_end: Moment? = none,  // No scan may run past this, however much beam time is unspent.
   overheads: Overheads,
 } where 1 <= elements.size <= units.max_elements and 1 <= steps.size <= units.max_steps
 

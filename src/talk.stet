@@ -65,18 +65,21 @@ fn respond(line: [u8], edit current: SessionKey?) -> Text {
       opened = Session(given)
       database.change(rules.no_caller(), (draft, _) => draft.add_session(key, opened))
       current = key
-      "OK token={token} {replies.progress(opened)}"
+      "OK token={token} {replies.progress(opened, Clock.now())}"
     }
     :resume(token) => {
       key = state.key_for(token)
       resumed = database.state().session(key)
       current = key
-      "OK {replies.progress(resumed)}"
+      "OK {replies.progress(resumed, Clock.now())}"
     }
-    :status => replies.status(database.state().session(key_of(current)))
+    :status => replies.status(database.state().session(key_of(current)), Clock.now())
     :command(command) => {
       key = key_of(current)
-      database.change(rules.no_caller(), (draft, _) => commands.run(edit draft, key, command))
+      database.change(
+        rules.no_caller(),
+        (draft, tx) => commands.run(edit draft, key, command, tx.now),
+      )
     }
   }
 }
