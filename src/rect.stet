@@ -26,6 +26,22 @@ pub fn Rect.intersection(self, other: Rect) -> Rect {
 
 pub fn Rect.overlaps(self, other: Rect) -> Bool { not @intersection(other).is_empty() }
 
+// The smallest rectangle that covers both.
+pub fn Rect.bounds_with(self, other: Rect) -> Rect {
+  Rect {
+    left: min(@left, other.left),
+    top: min(@top, other.top),
+    right: max(@right, other.right),
+    bottom: max(@bottom, other.bottom),
+  }
+}
+
+// Whether `next` shares the whole of this one's right side, or the whole of its bottom.
+pub fn Rect.adjoins(self, next: Rect) -> Bool {
+  (next.left == @right and next.top == @top and next.bottom == @bottom)
+    or (next.top == @bottom and next.left == @left and next.right == @right)
+}
+
 pub fn Rect.cut_at_x(self, x: Int) -> (Rect, Rect) {
   (Rect { ..self, right: x }, Rect { ..self, left: x })
 }
