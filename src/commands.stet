@@ -10,10 +10,12 @@ pub fn run(edit draft: State, key: SessionKey, command: Command, now: Moment) ->
   var session = draft.session(key)
   reply = match command {
     :protect(zone) => {
+      session.check_ready()
       session.logbook.protect(zone)
       "OK"
     }
     :quote(scan) => {
+      session.check_ready()
       session.logbook.check(scan, now)
       session.offer([scan])
       replies.proposal(session)
@@ -35,4 +37,10 @@ pub fn run(edit draft: State, key: SessionKey, command: Command, now: Moment) ->
 
   draft.save_session(key, session)
   reply
+}
+
+pub fn finish(edit draft: State, key: SessionKey) {
+  var session = draft.session(key)
+  session.finish()
+  draft.save_session(key, session)
 }

@@ -10,7 +10,13 @@ import ./units { RowCount, Step, max_coordinate, max_dwell, max_side, max_step, 
 
 const max_element_name_size = 16
 
-pub type Request = open(Setup) | resume(token: Text) | status | command(Command)
+pub type Request =
+  | open(Setup)
+  | resume(token: Text)
+  | status
+  | map(element: Text?)
+  | finish
+  | command(Command)
 
 // A request that changes the connection's session.
 pub type Command =
@@ -32,6 +38,12 @@ pub fn parse(line: [u8]) -> Request {
       :resume(token)
     }
     "STATUS" => without_arguments(arguments, :status)
+    "MAP" => match arguments {
+      [] => :map(none)
+      [element] => :map(element)
+      else => fail Refusal.bad("expected MAP, or MAP element")
+    }
+    "FINISH" => without_arguments(arguments, :finish)
     "PROTECT" => :command(:protect(read_all(arguments, read_zone)))
     "QUOTE" => :command(:quote(read_all(arguments, read_scan)))
     "APPROVE" => {

@@ -9,9 +9,11 @@ pub type Refusal =
   | not_running(id: Int)
   | order(next_row: Int)
   | running(id: Int)
+  | finished
   | no_offer(id: Int)
   | time(needed: Int, left: Int)
   | exposure(x: Int, y: Int)
+  | busy
 
 // The words after ERR: a code for programs, and then the reason for people.
 pub fn Refusal.reply(self) -> Text {
@@ -23,8 +25,10 @@ pub fn Refusal.reply(self) -> Text {
     :not_running(id) => "state scan {id} isn't running"
     :order(next_row) => "order the next row is {next_row}"
     :running(id) => "state scan {id} is still running"
+    :finished => "state the session is finished"
     :no_offer(id) => "offer scan {id} isn't on offer"
     :time(needed, left) => "time it needs {time_text(needed)}, and {time_text(left)} is left"
     :exposure(x, y) => "exposure the spot at x={x} y={y} would go over its limit"
+    :busy => "busy try again later"
   }
 }

@@ -1,4 +1,5 @@
-// How sessions and scans are written in replies.
+// How sessions, scans and maps are written in replies.
+import ./picture { Measurement, Tile }
 import ./rect { Rect }
 import ./scan { Scan }
 import ./session { Session }
@@ -7,6 +8,7 @@ import ./units { time_text }
 // The time that's left, and what the server is waiting for.
 pub fn progress(session: Session, now: Moment) -> Text {
   left = "left={time_text(session.logbook.time_left(now))}"
+  if session.is_finished { return "{left} state=finished" }
   run = session.logbook.running() else return "{left} state=ready"
   "{left} state=scanning scan={run.id} next={run.reported_rows}"
 }
@@ -20,6 +22,18 @@ pub fn proposal(session: Session) -> Text {
   total = session.offers.sum(offer => offer.scan.time(session.logbook.setup.overheads))
   "{offer_lines(session)}OK offers={session.offers.size} time={time_text(total)}"
 }
+
+pub fn resolution_line(region: Tile<u32>) -> Text {
+  step = region.label else return unmeasured_line(region.area)
+  "AREA {area_fields(region.area)} step={step}\n"
+}
+
+pub fn reading_line(tile: Tile<Measurement>) -> Text {
+  best = tile.label else return unmeasured_line(tile.area)
+  "AREA {area_fields(tile.area)} step={best.step} reading={best.reading}\n"
+}
+
+fn unmeasured_line(area: Rect) -> Text { "AREA {area_fields(area)} unmeasured\n" }
 
 fn zone_lines(session: Session) -> Text {
   session.logbook.zones

@@ -12,12 +12,19 @@ pub data Offer { id: ScanId, scan: Scan }
 pub type Session {
   pub logbook: Logbook,
   pub readonly offers: List<Offer> = [],
+  pub readonly is_finished: Bool = false,
   last_id: ScanId = survey_id,
 }
 
 pub Session is store.Row
 
 pub fn Session.new(setup: Setup) -> Session { Session { logbook: Logbook(setup) } }
+
+// Fails unless the session is between scans, which is when the next ones can be planned.
+pub fn Session.check_ready(self) {
+  if @is_finished { fail Refusal.finished }
+  @logbook.check_idle()
+}
 
 // Replaces the scans on offer.
 pub fn Session.offer(edit self, scans: [Scan]) {
@@ -29,8 +36,15 @@ pub fn Session.offer(edit self, scans: [Scan]) {
 }
 
 pub fn Session.approve(edit self, id: ScanId, now: Moment) {
-  @logbook.check_idle()
+  @check_ready()
   at = @offers.find_where(offer => offer.id == id) else fail Refusal.no_offer(id)
   @logbook.approve(id, @offers[at].scan, now)
   _ = @offers.remove(at)
+}
+
+// Finishing again does no harm, so a caller who lost the reply can retry.
+pub fn Session.finish(edit self) {
+  @logbook.check_idle()
+  @offers.clear()
+  @is_finished = true
 }

@@ -1,4 +1,5 @@
 // What a caller says about the sample and the beamline when a session opens. It never changes.
+import ./refusal { Refusal }
 import ./units { Dwell, Micros, Side, Step }
 
 pub data Setup {
@@ -15,6 +16,10 @@ pub data Setup {
 
 // The time that a scan loses once at its start, and again at the end of each row.
 pub data Overheads { setup: Micros, turnaround: Micros }
+
+pub fn Setup.find_element(self, name: Str) -> Size {
+  @elements.find_where(each => each == name) else fail Refusal.bad("there's no such element")
+}
 
 // Each step has to divide the one before, so that a pixel lies inside one pixel of each coarser
 // step.

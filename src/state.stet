@@ -2,6 +2,7 @@
 import sha256
 import server/saved_state
 import server/store
+import ./picture { Measurement, Pixel, Tile }
 import ./readings { Row }
 import ./refusal { Refusal }
 import ./scan { ScanId }
@@ -42,4 +43,22 @@ pub fn State.save_session(edit self, key: SessionKey, take changed: Session) {
 
 pub fn State.add_row(edit self, key: SessionKey, id: ScanId, number: Int, take row: Row) {
   @rows.insert((key, id, number), row)
+}
+
+// One element's measured pixels, from the oldest scan to the newest.
+pub fn State.pixels(self, key: SessionKey, element: Size) -> List<Pixel> {
+  var found = List<Pixel>()
+  for run in @session(key).logbook.runs {
+    for number in 0..run.reported_rows {
+      row = @rows.get((key, run.id, number)) else panic("every reported row is stored")
+      found.append(row.pixels(run.scan, number, element))
+    }
+  }
+
+  found
+}
+
+pub fn State.tiles(self, key: SessionKey, element: Size) -> List<Tile<Measurement>> {
+  logbook = @session(key).logbook
+  picture.tiles(logbook.sample(), logbook.setup.steps, @pixels(key, element))
 }

@@ -5,6 +5,7 @@ import net
 import server/listener
 import server/rules
 import ./commands
+import ./maps
 import ./protocol
 import ./refusal { Refusal }
 import ./replies
@@ -25,11 +26,12 @@ pub fn handle_connection(edit connection: listener.Connection) {
   loop {
     connection.mark_idle()  // A shutdown doesn't wait for a connection that is between requests.
     line = connection.read_line(max_line_size)
-    reply = respond(line, edit current) catch e {
+    reply = respond(edit connection, line, edit current) catch e {
       match e {
         // The client may be speaking another protocol, so its later lines mustn't run as commands.
         Refusal(:unknown) => return connection.send("ERR {Refusal.unknown.reply()}\n")
         Refusal(reason) => "ERR {reason.reply()}"
+        listener.EndReason(reason) => fail reason
         error.Error(failure) => {
           Log.line("can't save a change: {failure}")
           if failure.had_no_effect() {
@@ -53,8 +55,9 @@ pub fn send_goodbye(socket: net.Conn, reason: listener.EndReason) {
   }
 }
 
-// `current` is the session that this connection has opened or resumed.
-fn respond(line: [u8], edit current: SessionKey?) -> Text {
+// Returns the reply, or the rest of it. `current` is the session that this connection has opened or
+// resumed.
+fn respond(edit connection: listener.Connection, line: [u8], edit current: SessionKey?) -> Text {
   // If an OPEN or a RESUME fails, the rows that follow it mustn't go to the previous sample.
   if protocol.picks_a_session(line) { current = none }
 
@@ -74,6 +77,12 @@ fn respond(line: [u8], edit current: SessionKey?) -> Text {
       "OK {replies.progress(resumed, Clock.now())}"
     }
     :status => replies.status(database.state().session(key_of(current)), Clock.now())
+    :map(element) => maps.send(edit connection, key_of(current), element)
+    :finish => {
+      key = key_of(current)
+      database.change(rules.no_caller(), (draft, _) => commands.finish(edit draft, key))
+      maps.send(edit connection, key, none)
+    }
     :command(command) => {
       key = key_of(current)
       database.change(
