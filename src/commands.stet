@@ -38,9 +38,3 @@ pub fn run(edit draft: State, key: SessionKey, command: Command, now: Moment) ->
   draft.save_session(key, session)
   reply
 }
-
-pub fn finish(edit draft: State, key: SessionKey) {
-  var session = draft.session(key)
-  session.finish()
-  draft.save_session(key, session)
-}

@@ -124,7 +124,9 @@ pub fn Logbook.running(self) -> Run? {
   if @latest().status is :running { @latest() } else { none }
 }
 
-pub fn Logbook.sample(self) -> Rect { @runs[0].scan.area() }
+pub fn Logbook.survey(self) -> Run { @runs[0] }
+
+pub fn Logbook.sample(self) -> Rect { @survey().scan.area() }
 
 pub fn Logbook.time_left(self, now: Moment) -> Int {
   unspent = @setup.beam_time - @runs.sum(run => run.charge(@setup.overheads))

@@ -371,3 +371,27 @@ test "finishing withdraws the offers" {
     expect send("STATUS").ends_with("reported=3\nOK left=1m0s state=finished")
   })
 }
+
+// ## Goals
+
+test "a goal can be set, replaced and dropped" {
+  with_survey(_ => {
+    expect send("WANT rich Fe") == "OK threshold=15"
+    expect send("WANT edge Cu threshold=70") == "OK threshold=70"
+    expect send("WANT edge Fe") == "OK threshold=5"
+    expect send("WANT rich Fe weight=3 threshold=850") == "OK threshold=850"
+    expect send("WANT edge Fe weight=0") == "OK threshold=5"
+    expect send("STATUS").starts_with(
+      "GOAL edge Cu weight=1 threshold=70\nGOAL rich Fe weight=3 threshold=850\nSCAN 0"
+    )
+    expect send("WANT rich Zn") == "ERR bad there's no such element"
+    expect send("WANT poor Fe") == "ERR bad expected WANT rich element, or WANT edge element"
+  })
+}
+
+test "a goal has to wait for the whole survey" {
+  with_server(() => {
+    _ = open_session()
+    expect send("WANT rich Fe") == "ERR state scan 0 is still running"
+  })
+}

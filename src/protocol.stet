@@ -1,5 +1,6 @@
 // Parses a line into a request. README.md lists the commands.
 import ./fields { Fields, parse_number, read_all }
+import ./goals { Threshold, Weight, max_threshold, max_weight }
 import ./logbook { Zone }
 import ./readings { max_reading }
 import ./rect { Rect }
@@ -16,7 +17,11 @@ pub type Request =
   | status
   | map(element: Text?)
   | finish
+  | want(Wish)
   | command(Command)
+
+// A goal as the caller words it.
+pub data Wish { kind: goals.Kind, element: Text, weight: Weight, threshold: Threshold? }
 
 // A request that changes the connection's session.
 pub type Command =
@@ -44,6 +49,7 @@ pub fn parse(line: [u8]) -> Request {
       else => fail Refusal.bad("expected MAP, or MAP element")
     }
     "FINISH" => without_arguments(arguments, :finish)
+    "WANT" => :want(parse_wish(arguments))
     "PROTECT" => :command(:protect(read_all(arguments, read_zone)))
     "QUOTE" => :command(:quote(read_all(arguments, read_scan)))
     "APPROVE" => {
@@ -124,6 +130,21 @@ fn read_zone(edit given: Fields) -> Zone {
 }
 
 // ## Scans
+
+fn parse_wish(arguments: [Str]) -> Wish {
+  usage = Refusal.bad("expected WANT rich element, or WANT edge element")
+  [kind, element, ..] = arguments else fail usage
+  read_all(arguments[2..], given => Wish {
+    kind: goals.Kind.from_name(kind) else fail usage,
+    element,
+    weight: if given.has("weight") { given.number("weight", 0, max_weight) } else { 1 },
+    threshold: if given.has("threshold") {
+      given.number("threshold", 1, max_threshold)
+    } else {
+      none
+    },
+  })
+}
 
 fn read_scan(edit given: Fields) -> Scan {
   Scan {

@@ -15,7 +15,8 @@ pub fn progress(session: Session, now: Moment) -> Text {
 
 // All that a caller needs in order to carry on after losing a connection.
 pub fn status(session: Session, now: Moment) -> Text {
-  "{zone_lines(session)}{run_lines(session)}{offer_lines(session)}OK {progress(session, now)}"
+  lines = goal_lines(session) + zone_lines(session) + run_lines(session) + offer_lines(session)
+  "{lines}OK {progress(session, now)}"
 }
 
 pub fn proposal(session: Session) -> Text {
@@ -34,6 +35,16 @@ pub fn reading_line(tile: Tile<Measurement>) -> Text {
 }
 
 fn unmeasured_line(area: Rect) -> Text { "AREA {area_fields(area)} unmeasured\n" }
+
+fn goal_lines(session: Session) -> Text {
+  var lines = ""
+  for goal in session.goals {
+    element = session.logbook.setup.elements[goal.element]
+    lines.add("GOAL {goal.kind.name} {element} weight={goal.weight} threshold={goal.threshold}\n")
+  }
+
+  lines
+}
 
 fn zone_lines(session: Session) -> Text {
   session.logbook.zones

@@ -1,5 +1,6 @@
 // One visitor's work on one sample.
 import server/store
+import ./goals { Goal }
 import ./logbook { Logbook }
 import ./refusal { Refusal }
 import ./scan { Scan, ScanId, survey_id }
@@ -11,6 +12,7 @@ pub data Offer { id: ScanId, scan: Scan }
 
 pub type Session {
   pub logbook: Logbook,
+  pub readonly goals: List<Goal> = [],
   pub readonly offers: List<Offer> = [],
   pub readonly is_finished: Bool = false,
   last_id: ScanId = survey_id,
@@ -24,6 +26,13 @@ pub fn Session.new(setup: Setup) -> Session { Session { logbook: Logbook(setup) 
 pub fn Session.check_ready(self) {
   if @is_finished { fail Refusal.finished }
   @logbook.check_idle()
+}
+
+// Replaces any goal of the same kind for the same element. A weight of 0 just removes that.
+pub fn Session.want(edit self, goal: Goal) {
+  @check_ready()
+  @goals.retain(each => each.kind != goal.kind or each.element != goal.element)
+  if goal.weight > 0 { @goals.push(goal) }
 }
 
 // Replaces the scans on offer.

@@ -1,7 +1,9 @@
 // The stored data.
 import sha256
+import server/rules
 import server/saved_state
 import server/store
+import ./logbook { Run }
 import ./picture { Measurement, Pixel, Tile }
 import ./readings { Row }
 import ./refusal { Refusal }
@@ -45,20 +47,36 @@ pub fn State.add_row(edit self, key: SessionKey, id: ScanId, number: Int, take r
   @rows.insert((key, id, number), row)
 }
 
-// One element's measured pixels, from the oldest scan to the newest.
-pub fn State.pixels(self, key: SessionKey, element: Size) -> List<Pixel> {
+// One element's measured pixels in one scan.
+pub fn State.pixels_of(self, key: SessionKey, run: Run, element: Size) -> List<Pixel> {
   var found = List<Pixel>()
-  for run in @session(key).logbook.runs {
-    for number in 0..run.reported_rows {
-      row = @rows.get((key, run.id, number)) else panic("every reported row is stored")
-      found.append(row.pixels(run.scan, number, element))
-    }
+  for number in 0..run.reported_rows {
+    row = @rows.get((key, run.id, number)) else panic("every reported row is stored")
+    found.append(row.pixels(run.scan, number, element))
   }
 
   found
 }
 
+// The same for a whole session, from the oldest scan to the newest.
+pub fn State.pixels(self, key: SessionKey, element: Size) -> List<Pixel> {
+  @session(key).logbook.runs.flat_map(run => @pixels_of(key, run, element))
+}
+
 pub fn State.tiles(self, key: SessionKey, element: Size) -> List<Tile<Measurement>> {
   logbook = @session(key).logbook
   picture.tiles(logbook.sample(), logbook.setup.steps, @pixels(key, element))
+}
+
+// Edits a session, and returns the result once that's on disk.
+pub fn change_session<T: Copy + Owned>(
+  key: SessionKey,
+  apply: pure fn(edit Session) -> T fails Refusal uses nothing,
+) -> T {
+  database.change(rules.no_caller(), (draft, _) => {
+    var changed = draft.session(key)
+    outcome = apply(edit changed)
+    draft.save_session(key, changed)
+    outcome
+  })
 }

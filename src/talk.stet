@@ -6,6 +6,7 @@ import server/listener
 import server/rules
 import ./commands
 import ./maps
+import ./planning
 import ./protocol
 import ./refusal { Refusal }
 import ./replies
@@ -80,9 +81,10 @@ fn respond(edit connection: listener.Connection, line: [u8], edit current: Sessi
     :map(element) => maps.send(edit connection, key_of(current), element)
     :finish => {
       key = key_of(current)
-      database.change(rules.no_caller(), (draft, _) => commands.finish(edit draft, key))
+      state.change_session(key, changed => changed.finish())
       maps.send(edit connection, key, none)
     }
+    :want(wish) => planning.want(key_of(current), wish)
     :command(command) => {
       key = key_of(current)
       database.change(

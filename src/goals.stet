@@ -1,0 +1,69 @@
+// What the caller is looking for, and how strongly a measurement shows it. All of this works from
+// measured pixels alone, so a missing one is neither a low reading nor one side of a boundary.
+import ./picture { Pixel }
+import ./readings { max_reading }
+
+// A pixel's *signal* is its reading for `rich`, and its largest difference from a neighbor for
+// `edge`.
+pub type Kind = rich | edge
+
+pub const max_weight = 100
+pub type Weight = Int where 0 <= it <= max_weight
+
+// This goes one past the largest reading, for a survey that's all at the top of the range.
+pub const max_threshold = max_reading + 1
+pub type Threshold = Int where 1 <= it <= max_threshold
+
+// A pixel is promising if its signal reaches the threshold.
+pub data Goal { kind: Kind, element: Size, weight: Weight, threshold: Threshold }
+
+// How many times the survey's noise a signal has to stand out by.
+const noise_multiple = 5
+
+// The latest reading of each pixel, by its x, y and step.
+pub type Readings { by_place: Map<(Int, Int, Int), Int> }
+
+pub fn Readings.new(pixels: [Pixel]) -> Readings {
+  var by_place = Map<(Int, Int, Int), Int>()
+  for pixel in pixels { by_place[(pixel.x, pixel.y, pixel.step)] = pixel.reading }
+  Readings { by_place }
+}
+
+// Only pixels of the same step are compared, since a coarser one is an average over more ground.
+fn Readings.difference(self, pixel: Pixel, across: Int, down: Int) -> Int? {
+  place = (pixel.x + across * pixel.step, pixel.y + down * pixel.step, Int(pixel.step))
+  neighbor = try @by_place.get(place)
+  (neighbor - pixel.reading).abs()
+}
+
+// Returns none if no neighbor was measured.
+pub fn Readings.largest_jump(self, pixel: Pixel) -> Int? {
+  [(1, 0), (-1, 0), (0, 1), (0, -1)]
+    .filter_map(((across, down)) => @difference(pixel, across, down))
+    .max()
+}
+
+// Chooses a threshold that stands clear of the survey's noise.
+pub fn default_threshold(kind: Kind, survey: [Pixel]) -> Threshold {
+  nearby = Readings(survey)
+  var jumps = List<Int>()
+  for pixel in survey {
+    if nearby.difference(pixel, 1, 0) is some(jump) { jumps.push(jump) }
+    if nearby.difference(pixel, 0, 1) is some(jump) { jumps.push(jump) }
+  }
+
+  jumps.sort()
+  noise = if jumps.is_empty() { 1 } else { max(jumps[jumps.size / 2], 1) }
+  match kind {
+    :edge => margin(noise, span: jumps.last() else return 1)
+    :rich => {
+      if survey.is_empty() { return 1 }
+      levels = survey.map(pixel => Int(pixel.reading)).sorted()
+      background = levels[(levels.size - 1) / 4]
+      background + margin(noise, span: levels[levels.size - 1] - background)
+    }
+  }
+}
+
+// In a small or busy survey, real features look like noise, so half of the span is always enough.
+fn margin(noise: Int, span: Int) -> Int { max(min(noise_multiple * noise, span.ceil_div(2)), 1) }

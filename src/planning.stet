@@ -1,0 +1,36 @@
+// The requests that study a session's readings. That can take seconds, so they do it on a snapshot,
+// and only their short conclusion holds up other changes.
+import server/slots
+import server/store
+import ./goals { Goal }
+import ./protocol { Wish }
+import ./refusal { Refusal }
+import ./state { SessionKey, State, database }
+
+// A large study holds a lot of memory.
+const max_studies_at_once = 2
+const max_wait_for_turn = 1m
+
+pub fn want(key: SessionKey, wish: Wish) -> Text {
+  goal = study(saved => goal_for(saved, key, wish))
+  state.change_session(key, session => session.want(goal))
+  "OK threshold={goal.threshold}"
+}
+
+fn goal_for(saved: State, key: SessionKey, wish: Wish) -> Goal {
+  session = saved.session(key)
+  session.check_ready()
+  element = session.logbook.setup.find_element(wish.element)
+  threshold = wish.threshold
+    else goals.default_threshold(wish.kind, saved.pixels_of(key, session.logbook.survey(), element))
+  Goal { kind: wish.kind, element, weight: wish.weight, threshold }
+}
+
+fn study<T: Copy + Owned>(work: pure fn(State) -> T fails Refusal uses nothing) -> T {
+  slots.run_when_free(
+    "studies",
+    () => max_studies_at_once,
+    max_wait_for_turn,
+    () => store.read_state(database.state(), work),
+  ) else fail Refusal.busy
+}
