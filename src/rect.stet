@@ -6,6 +6,8 @@ pub fn Rect.width(self) -> Int { @right - @left }
 
 pub fn Rect.height(self) -> Int { @bottom - @top }
 
+pub fn Rect.spot_count(self) -> Int { @width() * @height() }
+
 pub fn Rect.is_empty(self) -> Bool { @left >= @right or @top >= @bottom }
 
 pub fn Rect.has(self, x: Int, y: Int) -> Bool { @left <= x < @right and @top <= y < @bottom }
@@ -33,6 +35,16 @@ pub fn Rect.bounds_with(self, other: Rect) -> Rect {
     top: min(@top, other.top),
     right: max(@right, other.right),
     bottom: max(@bottom, other.bottom),
+  }
+}
+
+// Grows this until its edges are multiples of the step.
+pub fn Rect.snap_out(self, step: Int) -> Rect {
+  Rect {
+    left: @left - @left.floor_mod(step),
+    top: @top - @top.floor_mod(step),
+    right: @right.round_up(step),
+    bottom: @bottom.round_up(step),
   }
 }
 

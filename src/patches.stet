@@ -1,0 +1,68 @@
+// Finds the parts of a sample that deserve a finer scan.
+import ./goals { Goal, Readings }
+import ./picture { Measurement, Pixel }
+import ./rect { Rect }
+import ./units { Step }
+
+// `promise` is what scanning each of its spots is worth.
+pub data Patch { area: Rect, promise: F64 }
+
+pub fn Patch.worth(self) -> F64 { @promise * F64(@area.spot_count()) }
+
+// Returns the parts of the patches that are inside an area.
+pub fn clip(patches: [Patch], area: Rect) -> List<Patch> {
+  patches.filter_map(patch => {
+    inside = patch.area.intersection(area)
+    if inside.is_empty() { none } else { Patch { ..patch, area: inside } }
+  })
+}
+
+// Returns the promising places that are only known more coarsely than `step`, on that step's grid.
+// `pixels_for` gives an element's measured pixels, oldest first.
+pub fn find(
+  sample: Rect,
+  steps: [Step],
+  wanted: [Goal],
+  step: Step,
+  pixels_for: fn(Size) -> List<Pixel>,
+) -> List<Patch> {
+  var candidates = List<Patch>()
+  for goal_number, goal in wanted {
+    pixels = pixels_for(goal.element)
+    nearby = Readings(if goal.kind is :edge { pixels[..] } else { [] })
+
+    // Every element is measured in the same pixels, so each goal sees the same tiles.
+    var at = 0
+    for tile in picture.tiles(sample, steps, pixels) {
+      best = tile.label else continue
+      if best.step <= step { continue }
+      if goal_number == 0 {
+        candidates.push(Patch { area: tile.area.snap_out(step), promise: 0.0 })
+      }
+
+      candidates[at].promise += promise_for(goal, pixel_under(tile.area, best), nearby)
+      at += 1
+    }
+  }
+
+  candidates.retain(patch => patch.promise > 0.0)
+  candidates
+}
+
+// A tile can be just what shows of a pixel, between finer ones.
+fn pixel_under(area: Rect, best: Measurement) -> Pixel {
+  corner = area.snap_out(best.step)
+  Pixel { x: u32(corner.left), y: u32(corner.top), step: best.step, reading: best.reading }
+}
+
+// A signal at the threshold is worth the goal's weight, and each doubling adds that again, so one
+// huge grain can't drown out the caller's weights.
+fn promise_for(goal: Goal, pixel: Pixel, nearby: Readings) -> F64 {
+  signal = match goal.kind {
+    :rich => Int(pixel.reading)
+    :edge => nearby.largest_jump(pixel) else return 0.0
+  }
+
+  if signal < goal.threshold { return 0.0 }
+  F64(goal.weight) * (1.0 + (F64(signal) / F64(goal.threshold)).log2())
+}
