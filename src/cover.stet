@@ -1,0 +1,156 @@
+// Combines patches into rectangles that are quick to scan. One rectangle wastes time on the ground
+// between its patches, and two pay twice for setup and for the turnarounds of the rows they share.
+import ./patches { Patch }
+import ./rect { Rect }
+import ./scan { Scan }
+import ./setup { Overheads }
+import ./units { Dwell, Side, Step }
+
+// Joining looks at every pair, so only this many of the best groups go on to it.
+const max_groups = 64
+
+// How the scans of one proposal will be made.
+pub data Sweep { step: Step, dwell: Dwell, overheads: Overheads }
+
+// The area has to be on the step's grid. Returns none if it has too many pixels on a side.
+pub fn Sweep.scan(self, area: Rect) -> Scan? {
+  columns = try Side.of(area.width() / @step)
+  rows = try Side.of(area.height() / @step)
+  Scan { x: area.left, y: area.top, columns, rows, step: @step, dwell: @dwell }
+}
+
+// Patches that are scanned together, in the smallest rectangle that holds them.
+pub type Group {
+  pub readonly scan: Scan,
+  pub readonly time: Int,
+  pub readonly worth: F64,
+  pub readonly members: List<Patch>,
+}
+
+// Returns none if they're too far apart for one scan.
+pub fn Sweep.group(self, take members: List<Patch>) -> Group? {
+  scan = try @scan(bounds(members))
+  var worth = 0.0
+  for patch in members { worth += patch.worth() }
+  Group { scan, time: scan.time(@overheads), worth, members }
+}
+
+pub fn Group.worth_per_time(self) -> F64 { @worth / F64(@time) }
+
+fn bounds(members: [Patch]) -> Rect {
+  var area = members[0].area
+  for patch in members { area = area.bounds_with(patch.area) }
+  area
+}
+
+// Returns the best groups, which touch no obstacle and don't overlap. Patches and obstacles have to
+// be on the step's grid.
+pub fn best_groups(found: [Patch], obstacles: [Rect], sweep: Sweep) -> List<Group> {
+  var groups = divide(copy found, obstacles, sweep)
+  groups.sort_by(group => -group.worth_per_time())
+  groups.truncate(max_groups)
+  while join_a_pair(edit groups, obstacles, sweep) {}
+  groups
+}
+
+// ## Dividing
+
+// Covers each half of the patches, and keeps that unless one rectangle around them all is as quick.
+// allow(deep-input): cuts are near the middle, so the depth is the logarithm of the sample's size.
+// allow(may-not-terminate): each cut makes the area smaller.
+fn divide(take members: List<Patch>, all_obstacles: [Rect], sweep: Sweep) -> List<Group> {
+  if members.is_empty() { return [] }
+  area = bounds(members)
+  obstacles = all_obstacles.filter(obstacle => obstacle.overlaps(area))
+  if obstacles.any(obstacle => obstacle.covers(area)) { return [] }
+
+  whole = if obstacles.is_empty() { sweep.scan(area) } else { none }
+  is_solid = members.sum(patch => patch.area.spot_count()) >= area.spot_count()
+  if whole is none or not is_solid {
+    (first, second) = cut_at_edge(area, members, obstacles) else cut_in_half(area, sweep.step)
+    var parts = divide(patches.clip(members, first), obstacles, sweep)
+    parts.append(divide(patches.clip(members, second), obstacles, sweep))
+    single = whole else return parts
+    if single.time(sweep.overheads) > parts.sum(part => part.time) { return parts }
+  }
+
+  [sweep.group(members) else panic("they fit one scan")]
+}
+
+// Cuts across the longer side if it can, at the edge of a patch or an obstacle near the middle.
+fn cut_at_edge(area: Rect, members: [Patch], obstacles: [Rect]) -> (Rect, Rect)? {
+  var x = Cut { low: area.left, high: area.right }, y = Cut { low: area.top, high: area.bottom }
+  for patch in members { consider_edges(patch.area, edit x, edit y) }
+  for obstacle in obstacles { consider_edges(obstacle, edit x, edit y) }
+
+  if x.best is some(at) and (area.width() > area.height() or y.best is none) {
+    return area.cut_at_x(at)
+  }
+
+  area.cut_at_y(try y.best)
+}
+
+// The best place so far to cut between `low` and `high`.
+type Cut { low: Int, high: Int, best: Int? = none }
+
+fn Cut.consider(edit self, at: Int) {
+  if not (@low < at < @high) { return }
+  middle = (@low + @high) / 2
+  if @best is some(best) and (best - middle).abs() <= (at - middle).abs() { return }
+  @best = at
+}
+
+fn consider_edges(edges: Rect, edit x: Cut, edit y: Cut) {
+  x.consider(edges.left)
+  x.consider(edges.right)
+  y.consider(edges.top)
+  y.consider(edges.bottom)
+}
+
+// For one patch that's too large for a scan.
+fn cut_in_half(area: Rect, step: Step) -> (Rect, Rect) {
+  if area.width() > area.height() {
+    area.cut_at_x(area.left + area.width() / step / 2 * step)
+  } else {
+    area.cut_at_y(area.top + area.height() / step / 2 * step)
+  }
+}
+
+// ## Joining
+
+// Mends a cut that went through the middle of a patch. Returns false if no join saves time.
+fn join_a_pair(edit groups: List<Group>, obstacles: [Rect], sweep: Sweep) -> Bool {
+  for i in 0..groups.size {
+    for j in 0..i {
+      area = swallow_overlaps(groups[i].scan.area().bounds_with(groups[j].scan.area()), groups)
+      joined = sweep.scan(area) else continue
+      separately = groups.sum(group => if area.covers(group.scan.area()) { group.time } else { 0 })
+      if joined.time(sweep.overheads) > separately { continue }
+      if obstacles.any(obstacle => obstacle.overlaps(area)) { continue }
+
+      var members = List<Patch>()
+      for group in groups {
+        if area.covers(group.scan.area()) { members.extend(group.members) }
+      }
+
+      groups.retain(group => not area.covers(group.scan.area()))
+      groups.push(sweep.group(members) else panic("they fit one scan"))
+      return true
+    }
+  }
+
+  false
+}
+
+// Grows an area until every group is wholly inside it or wholly outside.
+fn swallow_overlaps(start: Rect, groups: [Group]) -> Rect {
+  var area = start
+  loop {
+    before = area
+    for group in groups {
+      if area.overlaps(group.scan.area()) { area = area.bounds_with(group.scan.area()) }
+    }
+
+    if area == before { return area }
+  }
+}
