@@ -1,0 +1,95 @@
+// Chooses the scans to propose. It's a heuristic, and safety doesn't rest on it, since the logbook
+// checks each scan again when it's approved.
+import ./cover { Group, Sweep }
+import ./logbook { Logbook }
+import ./patches { Patch }
+import ./rect { Rect }
+import ./scan { Scan }
+import ./units { Dwell, Step }
+
+const max_offers = 20
+
+// A proposal that ran right up to the end of the shift would be too long by the time it was read.
+const time_to_answer = 1m
+
+// A group that's too large loses this fraction of a side at a time.
+const trim_divisor = 16
+
+// `time` is the most that the proposal may take, if the caller wants to keep some back.
+pub data Order { step: Step, dwell: Dwell, time: Int? }
+
+// Why there's nothing to propose.
+pub type Shortage = patches | exposure | time | quota
+
+pub type Plan = scans(List<Scan>) | nothing(Shortage)
+
+// What a proposal still has room for.
+data Room { time: Int, pixels: Int }
+
+fn Room.holds(self, group: Group) -> Bool {
+  group.time <= @time and group.scan.pixel_count() <= @pixels
+}
+
+// The scans don't overlap, and fit the time together. Each is the best use of the time that those
+// before it leave.
+pub fn plan(logbook: Logbook, found: [Patch], order: Order, now: Moment) -> Plan {
+  if found.is_empty() { return :nothing(:patches) }
+  if logbook.scans_left() == 0 or logbook.pixels_left() == 0 { return :nothing(:quota) }
+
+  sweep = Sweep { step: order.step, dwell: order.dwell, overheads: logbook.setup.overheads }
+  obstacles =
+    logbook.parts_without_room(logbook.sample(), order.dwell).map(part => part.snap_out(order.step))
+  var groups = cover.best_groups(found, obstacles, sweep)
+  if groups.is_empty() { return :nothing(:exposure) }
+
+  time_left = logbook.time_left(now + time_to_answer)
+  var room = Room { time: min(time_left, order.time else time_left), pixels: logbook.pixels_left() }
+  var scans = List<Scan>()
+  while scans.size < min(max_offers, logbook.scans_left()) {
+    groups = trim_all(groups, room, sweep)
+    best = groups.remove(groups.find_max_by(group => group.worth_per_time()) else break)
+    room = Room { time: room.time - best.time, pixels: room.pixels - best.scan.pixel_count() }
+    scans.push(best.scan)
+  }
+
+  if scans.is_empty() { :nothing(:time) } else { :scans(scans) }
+}
+
+fn trim_all(take groups: List<Group>, room: Room, sweep: Sweep) -> List<Group> {
+  var kept = List<Group>()
+  for group in take groups {
+    if trim(group, room, sweep) is some(trimmed) { kept.push(trimmed) }
+  }
+
+  kept
+}
+
+// Cuts strips off a group until it fits, each from the side that loses the least for the time that
+// it saves. Returns none if not even one pixel fits.
+fn trim(take whole: Group, room: Room, sweep: Sweep) -> Group? {
+  var group = whole
+  while not room.holds(group) {
+    group = try without_a_strip(group.scan)
+      .map(area => sweep.group(patches.clip(group.members, area)) else panic("it only got smaller"))
+      .min_by(smaller => (group.worth - smaller.worth) / F64(group.time - smaller.time))
+  }
+
+  group
+}
+
+// A scan's area without a strip from each side in turn.
+fn without_a_strip(scan: Scan) -> List<Rect> {
+  area = scan.area()
+  var choices = List<Rect>()
+  if scan.rows > 1 {
+    strip = scan.rows.ceil_div(trim_divisor) * scan.step
+    choices.append([area.cut_at_y(area.bottom - strip).0, area.cut_at_y(area.top + strip).1])
+  }
+
+  if scan.columns > 1 {
+    strip = scan.columns.ceil_div(trim_divisor) * scan.step
+    choices.append([area.cut_at_x(area.right - strip).0, area.cut_at_x(area.left + strip).1])
+  }
+
+  choices
+}

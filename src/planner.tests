@@ -1,0 +1,89 @@
+import ./logbook { Zone }
+import ./setup { Overheads, Setup }
+
+const now = Moment.epoch()
+
+// A sample of 8 by 8 cells, each of which takes 4 by 4 pixels at the finer step.
+fn surveyed(beam_time: Int, shift_end: Moment? = none) -> Logbook {
+  var logbook = Logbook(Setup {
+    elements: ["Fe"],
+    steps: [8, 2],
+    columns: 8,
+    rows: 8,
+    survey_dwell: 1,
+    exposure_limit: 6,
+    beam_time,
+    shift_end,
+    overheads: Overheads { setup: 10, turnaround: 3 },
+  })
+
+  for row in 0..8 { logbook.report_row(0, row, 8) }
+  logbook
+}
+
+fn cell(column: Int, row: Int, promise: F64) -> Patch {
+  area = Rect { left: column * 8, top: row * 8, right: column * 8 + 8, bottom: row * 8 + 8 }
+  Patch { area, promise }
+}
+
+// At this dwell, one cell takes 10 + 4 * (4 + 3), which is 38.
+const order = Order { step: 2, dwell: 1, time: none }
+
+fn areas(planned: Plan) -> List<Rect> {
+  :scans(scans) = planned else return []
+  scans.map(scan => scan.area())
+}
+
+test "the most promising patch comes first, and is the one kept when time is short" {
+  weak = cell(0, 0, 1.0)
+  strong = cell(7, 7, 2.0)
+  expect areas(plan(surveyed(76), [weak, strong], order, now)) == [strong.area, weak.area]
+  expect areas(plan(surveyed(38), [weak, strong], order, now)) == [strong.area]
+  expect areas(plan(surveyed(76), [weak, strong], Order { ..order, time: 38 }, now))
+    == [strong.area]
+}
+
+test "a patch that's too large is trimmed down to its richest part" {
+  found = List.filled_by(8, column => cell(column, 0, if column == 5 { 9.0 } else { 1.0 }))
+  expect areas(plan(surveyed(38), found, order, now)) == [found[5].area]
+}
+
+test "a proposal leaves a minute to answer before the shift ends" {
+  found = [cell(0, 0, 1.0), cell(7, 7, 2.0)]
+  expect areas(plan(surveyed(999, shift_end: now + 1m + 38us), found, order, now)).size == 1
+}
+
+test "an empty proposal says why" {
+  found = [cell(0, 0, 1.0)]
+  expect plan(surveyed(99), [], order, now) == :nothing(:patches)
+  expect plan(surveyed(99), found, Order { ..order, dwell: 6 }, now) == :nothing(:exposure)
+  expect plan(surveyed(13), found, order, now) == :nothing(:time)
+  expect areas(plan(surveyed(14), found, order, now)).map(area => area.spot_count()) == [4]
+}
+
+type Place = Int where 0 <= it < 8
+type Spot = Int where 0 <= it < 60
+type Budget = Int where 0 <= it <= 3_000
+
+test "round after round, all of a proposal can be approved, and its scans don't overlap" (
+  cells: List<(Place, Place, Place)>,
+  fragile: [(Spot, Spot); 3],
+  beam_time: Budget,
+) {
+  var logbook = surveyed(beam_time)
+  for (left, top) in fragile {
+    logbook.protect(Zone { area: Rect { left, top, right: left + 3, bottom: top + 5 }, limit: 3 })
+  }
+
+  found = cells.map(((column, row, promise)) => cell(column, row, F64(promise + 1)))
+  for _ in 0..4 {
+    :scans(scans) = plan(logbook, found, Order { ..order, dwell: 2 }, now) else return
+    for each in scans {
+      expect scans.count(other => other.area().overlaps(each.area())) == 1
+      expect found.any(patch => patch.area.overlaps(each.area()))
+      id = logbook.runs.size
+      logbook.approve(id, each, now)
+      logbook.abort(id, each.rows)
+    }
+  }
+}
