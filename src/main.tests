@@ -395,3 +395,87 @@ test "a goal has to wait for the whole survey" {
     expect send("WANT rich Fe") == "ERR state scan 0 is still running"
   })
 }
+
+// ## Proposals
+
+test "each round of results steers the next proposal" {
+  with_survey(_ => {
+    expect send("PROPOSE step=50 dwell=20ms") == "ERR state say what matters first, with WANT"
+    _ = send("WANT rich Fe")
+    expect send("PROPOSE step=50 dwell=20ms").lines() == [
+      "OFFER 1 x=100 y=100 columns=4 rows=2 step=50 dwell=20ms time=3.16s",
+      "OK offers=1 time=3.16s",
+    ]
+    _ = send("APPROVE 1")
+    expect send("PROPOSE step=10 dwell=20ms") == "ERR state scan 1 is still running"
+    _ = send("ROW 1 0 10,5 3000,5 3000,5 10,5")
+    _ = send("ROW 1 1 10,5 10,5 10,5 10,5")
+
+    expect send("PROPOSE step=50 dwell=20ms") == "OK offers=0 time=0s lacking=patches"
+    expect send("PROPOSE step=10 dwell=71ms") == "OK offers=0 time=0s lacking=exposure"
+    expect send("PROPOSE step=10 dwell=70ms time=2s") == "OK offers=0 time=0s lacking=time"
+    expect send("PROPOSE step=10 dwell=70ms").lines()
+      == ["OFFER 2 x=150 y=100 columns=10 rows=5 step=10 dwell=70ms time=8s", "OK offers=1 time=8s"]
+  })
+}
+
+test "after an abort, the rows without readings are proposed again if they have room" {
+  with_survey(_ => {
+    _ = send("WANT rich Fe")
+    _ = send("PROPOSE step=50 dwell=50ms")
+    _ = send("APPROVE 1")
+    _ = send("ABORT 1 exposed=1")
+    expect send("PROPOSE step=50 dwell=40ms").starts_with("OFFER 2 x=100 y=100 columns=4 rows=2 ")
+    expect send("PROPOSE step=50 dwell=50ms").starts_with("OFFER 3 x=100 y=150 columns=4 rows=1 ")
+  })
+}
+
+test "a hole in an even sample isn't proposed as a boundary" {
+  with_server(() => {
+    _ = open_session(open_request.replace("rows=3", "rows=1"))
+    _ = send("ROW 0 0 500,0 - 500,0 500,0")
+    _ = send("WANT edge Fe threshold=1")
+    expect send("PROPOSE step=50 dwell=1ms") == "OK offers=0 time=0s lacking=patches"
+  })
+}
+
+test "a proposal that races with a new zone can't be approved over it" {
+  with_survey(token => {
+    _ = send("WANT rich Fe")
+    _ = send_on("colleague", "RESUME {token}")
+    (_, protected) = simulate(
+      only: [],
+      () => tasks.all(
+        () => send("PROPOSE step=50 dwell=20ms"),
+        () => send_on("colleague", "PROTECT x=0 y=0 width=400 height=300 limit=10ms"),
+      ),
+    )
+    expect protected == "OK"
+    expect send("APPROVE 1").starts_with("ERR")
+    expect last_line(send("STATUS")) == "OK left=1m0s state=ready"
+  })
+}
+
+// ## Discarding
+
+test "only a finished session can be discarded, and then it's gone for everyone" {
+  with_survey(token => {
+    _ = send_on("colleague", "RESUME {token}")
+    expect send("DISCARD") == "ERR state FINISH the session first"
+    _ = send("FINISH")
+    expect send("DISCARD") == "OK"
+    for request in ["MAP", "DISCARD", "RESUME {token}"] {
+      expect send_on("colleague", request).starts_with("ERR session")
+    }
+  })
+}
+
+test "whatever fails during a discard, the session is either whole or gone" {
+  with_survey(token => {
+    map = send("FINISH")
+    reply = simulate(() => send("DISCARD"))
+    _ = send_on("later", "RESUME {token}")
+    after = send_on("later", "MAP")
+    expect after.starts_with("ERR session") or (after == map and reply != "OK")
+  })
+}

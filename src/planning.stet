@@ -3,8 +3,11 @@
 import server/slots
 import server/store
 import ./goals { Goal }
+import ./patches
+import ./planner { Order, Plan }
 import ./protocol { Wish }
 import ./refusal { Refusal }
+import ./replies
 import ./state { SessionKey, State, database }
 
 // A large study holds a lot of memory.
@@ -24,6 +27,42 @@ fn goal_for(saved: State, key: SessionKey, wish: Wish) -> Goal {
   threshold = wish.threshold
     else goals.default_threshold(wish.kind, saved.pixels_of(key, session.logbook.survey(), element))
   Goal { kind: wish.kind, element, weight: wish.weight, threshold }
+}
+
+pub fn propose(key: SessionKey, order: Order) -> Text {
+  now = Clock.now()
+  (studied, plan) = study(saved => (saved.session(key), plan_for(saved, key, order, now)))
+  state.change_session(key, session => {
+    session.check_ready()
+    if session.logbook != studied.logbook or session.goals != studied.goals { fail Refusal.changed }
+    match plan {
+      :scans(scans) => {
+        session.offer(scans)
+        replies.proposal(session)
+      }
+      :nothing(shortage) => {
+        session.offer([])
+        "{replies.proposal(session)} lacking={shortage.name}"
+      }
+    }
+  })
+}
+
+fn plan_for(saved: State, key: SessionKey, order: Order, now: Moment) -> Plan {
+  session = saved.session(key)
+  logbook = session.logbook
+  session.check_ready()
+  logbook.check_step(order.step)
+  if session.goals.is_empty() { fail Refusal.no_goals }
+
+  found = patches.find(
+    logbook.sample(),
+    logbook.setup.steps,
+    session.goals,
+    order.step,
+    element => saved.pixels(key, logbook.runs, element),
+  )
+  planner.plan(logbook, found, order, now)
 }
 
 fn study<T: Copy + Owned>(work: pure fn(State) -> T fails Refusal uses nothing) -> T {

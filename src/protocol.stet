@@ -2,6 +2,7 @@
 import ./fields { Fields, parse_number, read_all }
 import ./goals { Threshold, Weight, max_threshold, max_weight }
 import ./logbook { Zone }
+import ./planner { Order }
 import ./readings { max_reading }
 import ./rect { Rect }
 import ./refusal { Refusal }
@@ -17,7 +18,9 @@ pub type Request =
   | status
   | map(element: Text?)
   | finish
+  | discard
   | want(Wish)
+  | propose(Order)
   | command(Command)
 
 // A goal as the caller words it.
@@ -49,7 +52,9 @@ pub fn parse(line: [u8]) -> Request {
       else => fail Refusal.bad("expected MAP, or MAP element")
     }
     "FINISH" => without_arguments(arguments, :finish)
+    "DISCARD" => without_arguments(arguments, :discard)
     "WANT" => :want(parse_wish(arguments))
+    "PROPOSE" => :propose(read_all(arguments, read_order))
     "PROTECT" => :command(:protect(read_all(arguments, read_zone)))
     "QUOTE" => :command(:quote(read_all(arguments, read_scan)))
     "APPROVE" => {
@@ -144,6 +149,14 @@ fn parse_wish(arguments: [Str]) -> Wish {
       none
     },
   })
+}
+
+fn read_order(edit given: Fields) -> Order {
+  Order {
+    step: given.number("step", 1, max_step),
+    dwell: given.micros("dwell", 1, max_dwell),
+    time: if given.has("time") { given.micros("time", 0, max_time) } else { none },
+  }
 }
 
 fn read_scan(edit given: Fields) -> Scan {

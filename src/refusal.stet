@@ -10,6 +10,9 @@ pub type Refusal =
   | order(next_row: Int)
   | running(id: Int)
   | finished
+  | unfinished
+  | no_goals
+  | changed
   | no_offer(id: Int)
   | time(needed: Int, left: Int)
   | exposure(x: Int, y: Int)
@@ -26,6 +29,9 @@ pub fn Refusal.reply(self) -> Text {
     :order(next_row) => "order the next row is {next_row}"
     :running(id) => "state scan {id} is still running"
     :finished => "state the session is finished"
+    :unfinished => "state FINISH the session first"
+    :no_goals => "state say what matters first, with WANT"
+    :changed => "busy the session changed while this was being planned"
     :no_offer(id) => "offer scan {id} isn't on offer"
     :time(needed, left) => "time it needs {time_text(needed)}, and {time_text(left)} is left"
     :exposure(x, y) => "exposure the spot at x={x} y={y} would go over its limit"

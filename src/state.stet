@@ -11,6 +11,7 @@ import ./scan { ScanId }
 import ./session { Session }
 
 const max_sessions = 100_000
+const rows_per_sweep = 10_000
 
 // A session is stored under its token's hash, so that the data folder holds no tokens.
 pub type SessionKey = [u8; 32]
@@ -20,6 +21,7 @@ pub fn key_for(token: Str) -> SessionKey { sha256.sha256(token) }
 pub type State {
   sessions: store.Table<SessionKey, Session> = store.Table(max_rows: max_sessions),
   rows: store.Table<(SessionKey, Int, Int), Row> = store.Table(),  // By scan, and then row number.
+  discarded: store.Table<SessionKey, Bool> = store.Table(),  // Sessions that may have rows left.
 }
 
 pub State is store.Tables
@@ -58,14 +60,14 @@ pub fn State.pixels_of(self, key: SessionKey, run: Run, element: Size) -> List<P
   found
 }
 
-// The same for a whole session, from the oldest scan to the newest.
-pub fn State.pixels(self, key: SessionKey, element: Size) -> List<Pixel> {
-  @session(key).logbook.runs.flat_map(run => @pixels_of(key, run, element))
+// The same for several scans, in their order.
+pub fn State.pixels(self, key: SessionKey, runs: [Run], element: Size) -> List<Pixel> {
+  runs.flat_map(run => @pixels_of(key, run, element))
 }
 
 pub fn State.tiles(self, key: SessionKey, element: Size) -> List<Tile<Measurement>> {
   logbook = @session(key).logbook
-  picture.tiles(logbook.sample(), logbook.setup.steps, @pixels(key, element))
+  picture.tiles(logbook.sample(), logbook.setup.steps, @pixels(key, logbook.runs, element))
 }
 
 // Edits a session, and returns the result once that's on disk.
@@ -79,4 +81,35 @@ pub fn change_session<T: Copy + Owned>(
     draft.save_session(key, changed)
     outcome
   })
+}
+
+// ## Discarding
+
+// The session is gone at once. It can have too many rows for one change, so those go in batches.
+pub fn discard_session(key: SessionKey) {
+  database.change(rules.no_caller(), (draft, tx) => {
+    tx.allow_when_full()
+    if not draft.session(key).is_finished { fail Refusal.unfinished }
+    draft.sessions.remove(key)
+    draft.discarded.insert(key, true)
+  })
+
+  // The session is already gone, so the caller mustn't hear that nothing was saved.
+  sweep() catch e {
+    Log.line("some discarded rows will stay until the next DISCARD: {e}")
+  }
+}
+
+// This also takes any rows that an earlier sweep left, as when it was cut short by a crash.
+fn sweep() {
+  for key in database.state().discarded.all().keys() {
+    while database.change(rules.no_caller(), (draft, _) => draft.sweep_some(key)) {}
+  }
+}
+
+// Returns true if there may be more.
+fn State.sweep_some(edit self, key: SessionKey) -> Bool {
+  if @rows.remove_range(:under(key), rows_per_sweep).size == rows_per_sweep { return true }
+  @discarded.remove(key)
+  false
 }

@@ -84,7 +84,12 @@ fn respond(edit connection: listener.Connection, line: [u8], edit current: Sessi
       state.change_session(key, changed => changed.finish())
       maps.send(edit connection, key, none)
     }
+    :discard => {
+      state.discard_session(key_of(current))
+      "OK"
+    }
     :want(wish) => planning.want(key_of(current), wish)
+    :propose(order) => planning.propose(key_of(current), order)
     :command(command) => {
       key = key_of(current)
       database.change(
