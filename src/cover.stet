@@ -49,7 +49,8 @@ pub fn best_groups(found: [Patch], obstacles: [Rect], sweep: Sweep) -> List<Grou
   var groups = divide(copy found, obstacles, sweep)
   groups.sort_by(group => -group.worth_per_time())
   groups.truncate(max_groups)
-  while join_a_pair(edit groups, obstacles, sweep) {}
+  var in_the_way = Obstacles { all: obstacles, recent: [] }
+  while join_a_pair(edit groups, edit in_the_way, sweep) {}
   groups
 }
 
@@ -118,15 +119,24 @@ fn cut_in_half(area: Rect, step: Step) -> (Rect, Rect) {
 
 // ## Joining
 
+// There can be a million obstacles, and the same few stop most joins, so those are tried first.
+type Obstacles { all: [Rect], recent: List<Rect> }
+
+fn Obstacles.block(edit self, area: Rect) -> Bool {
+  if @recent.any(obstacle => obstacle.overlaps(area)) { return true }
+  @recent.push(@all.first_where(obstacle => obstacle.overlaps(area)) else return false)
+  true
+}
+
 // Mends a cut that went through the middle of a patch. Returns false if no join saves time.
-fn join_a_pair(edit groups: List<Group>, obstacles: [Rect], sweep: Sweep) -> Bool {
+fn join_a_pair(edit groups: List<Group>, edit obstacles: Obstacles, sweep: Sweep) -> Bool {
   for i in 0..groups.size {
     for j in 0..i {
       area = swallow_overlaps(groups[i].scan.area().bounds_with(groups[j].scan.area()), groups)
       joined = sweep.scan(area) else continue
       separately = groups.sum(group => if area.covers(group.scan.area()) { group.time } else { 0 })
       if joined.time(sweep.overheads) > separately { continue }
-      if obstacles.any(obstacle => obstacle.overlaps(area)) { continue }
+      if obstacles.block(area) { continue }
 
       var members = List<Patch>()
       for group in groups {

@@ -430,6 +430,21 @@ test "after an abort, the rows without readings are proposed again if they have 
   })
 }
 
+test "lost pixels are proposed again without exposing the measured ones between them" {
+  with_survey(_ => {
+    _ = send("WANT rich Fe")
+    _ = send("PROPOSE step=50 dwell=20ms")
+    _ = send("APPROVE 1")
+    _ = send("ROW 1 0 - 900,5 900,5 -")
+    _ = send("ROW 1 1 900,5 900,5 900,5 900,5")
+    expect send("PROPOSE step=50 dwell=20ms").lines() == [
+      "OFFER 2 x=100 y=100 columns=1 rows=1 step=50 dwell=20ms time=2.52s",
+      "OFFER 3 x=250 y=100 columns=1 rows=1 step=50 dwell=20ms time=2.52s",
+      "OK offers=2 time=5.04s",
+    ]
+  })
+}
+
 test "a hole in an even sample isn't proposed as a boundary" {
   with_server(() => {
     _ = open_session(open_request.replace("rows=3", "rows=1"))

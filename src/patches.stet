@@ -1,6 +1,6 @@
 // Finds the parts of a sample that deserve a finer scan.
 import ./goals { Goal, Readings }
-import ./picture { Measurement, Pixel }
+import ./picture { Measurement, Pixel, Tile }
 import ./rect { Rect }
 import ./units { Step }
 
@@ -47,6 +47,14 @@ pub fn find(
 
   candidates.retain(patch => patch.promise > 0.0)
   candidates
+}
+
+// Returns the ground on the step's grid that's already known at that step or a finer one. Crossing
+// it again might save time, but would spend exposure that a finer scan may need.
+pub fn settled(tiles: [Tile<Measurement>], step: Step) -> List<Rect> {
+  picture.resolution(tiles.filter(tile => tile.label is some(best) and best.step <= step))
+    .map(region => region.area.snap_in(step))
+    .filter(area => not area.is_empty())
 }
 
 // A tile can be just what shows of a pixel, between finer ones.

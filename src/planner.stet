@@ -30,16 +30,16 @@ fn Room.holds(self, group: Group) -> Bool {
   group.time <= @time and group.scan.pixel_count() <= @pixels
 }
 
-// The scans don't overlap, and fit the time together. Each is the best use of the time that those
-// before it leave.
-pub fn plan(logbook: Logbook, found: [Patch], order: Order, now: Moment) -> Plan {
+// The scans don't overlap each other or what's settled, and fit the time together. Each is the best
+// use of the time that those before it leave.
+pub fn plan(logbook: Logbook, found: [Patch], settled: [Rect], order: Order, now: Moment) -> Plan {
   if found.is_empty() { return :nothing(:patches) }
   if logbook.scans_left() == 0 or logbook.pixels_left() == 0 { return :nothing(:quota) }
 
   sweep = Sweep { step: order.step, dwell: order.dwell, overheads: logbook.setup.overheads }
-  obstacles =
+  spent =
     logbook.parts_without_room(logbook.sample(), order.dwell).map(part => part.snap_out(order.step))
-  var groups = cover.best_groups(found, obstacles, sweep)
+  var groups = cover.best_groups(found, spent + settled, sweep)
   if groups.is_empty() { return :nothing(:exposure) }
 
   time_left = logbook.time_left(now + time_to_answer)

@@ -37,28 +37,28 @@ fn areas(planned: Plan) -> List<Rect> {
 test "the most promising patch comes first, and is the one kept when time is short" {
   weak = cell(0, 0, 1.0)
   strong = cell(7, 7, 2.0)
-  expect areas(plan(surveyed(76), [weak, strong], order, now)) == [strong.area, weak.area]
-  expect areas(plan(surveyed(38), [weak, strong], order, now)) == [strong.area]
-  expect areas(plan(surveyed(76), [weak, strong], Order { ..order, time: 38 }, now))
+  expect areas(plan(surveyed(76), [weak, strong], [], order, now)) == [strong.area, weak.area]
+  expect areas(plan(surveyed(38), [weak, strong], [], order, now)) == [strong.area]
+  expect areas(plan(surveyed(76), [weak, strong], [], Order { ..order, time: 38 }, now))
     == [strong.area]
 }
 
 test "a patch that's too large is trimmed down to its richest part" {
   found = List.filled_by(8, column => cell(column, 0, if column == 5 { 9.0 } else { 1.0 }))
-  expect areas(plan(surveyed(38), found, order, now)) == [found[5].area]
+  expect areas(plan(surveyed(38), found, [], order, now)) == [found[5].area]
 }
 
 test "a proposal leaves a minute to answer before the shift ends" {
   found = [cell(0, 0, 1.0), cell(7, 7, 2.0)]
-  expect areas(plan(surveyed(999, shift_end: now + 1m + 38us), found, order, now)).size == 1
+  expect areas(plan(surveyed(999, shift_end: now + 1m + 38us), found, [], order, now)).size == 1
 }
 
 test "an empty proposal says why" {
   found = [cell(0, 0, 1.0)]
-  expect plan(surveyed(99), [], order, now) == :nothing(:patches)
-  expect plan(surveyed(99), found, Order { ..order, dwell: 6 }, now) == :nothing(:exposure)
-  expect plan(surveyed(13), found, order, now) == :nothing(:time)
-  expect areas(plan(surveyed(14), found, order, now)).map(area => area.spot_count()) == [4]
+  expect plan(surveyed(99), [], [], order, now) == :nothing(:patches)
+  expect plan(surveyed(99), found, [], Order { ..order, dwell: 6 }, now) == :nothing(:exposure)
+  expect plan(surveyed(13), found, [], order, now) == :nothing(:time)
+  expect areas(plan(surveyed(14), found, [], order, now)).map(area => area.spot_count()) == [4]
 }
 
 type Place = Int where 0 <= it < 8
@@ -77,7 +77,7 @@ test "round after round, all of a proposal can be approved, and its scans don't 
 
   found = cells.map(((column, row, promise)) => cell(column, row, F64(promise + 1)))
   for _ in 0..4 {
-    :scans(scans) = plan(logbook, found, Order { ..order, dwell: 2 }, now) else return
+    :scans(scans) = plan(logbook, found, [], Order { ..order, dwell: 2 }, now) else return
     for each in scans {
       expect scans.count(other => other.area().overlaps(each.area())) == 1
       expect found.any(patch => patch.area.overlaps(each.area()))

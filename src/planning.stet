@@ -62,7 +62,8 @@ fn plan_for(saved: State, key: SessionKey, order: Order, now: Moment) -> Plan {
     order.step,
     element => saved.pixels(key, logbook.runs, element),
   )
-  planner.plan(logbook, found, order, now)
+  settled = patches.settled(saved.tiles(key, 0), order.step)
+  planner.plan(logbook, found, settled, order, now)
 }
 
 fn study<T: Copy + Owned>(work: pure fn(State) -> T fails Refusal uses nothing) -> T {
