@@ -1,5 +1,6 @@
 // Combines patches into rectangles that are quick to scan. One rectangle wastes time on the ground
 // between its patches, and two pay twice for setup and for the turnarounds of the rows they share.
+import arrays
 import ./patches { Patch }
 import ./rect { Rect }
 import ./scan { Scan }
@@ -56,8 +57,8 @@ pub fn best_groups(found: [Patch], obstacles: [Rect], sweep: Sweep) -> List<Grou
 
 // ## Dividing
 
-// Covers each half of the patches, and keeps that unless one rectangle around them all is as quick.
-// allow(deep-input): cuts are near the middle, so the depth is the logarithm of the sample's size.
+// Covers each side of a cut, and keeps that unless one rectangle around them all is as quick.
+// allow(deep-input): cuts are well inside, so the depth is a logarithm of the sample's size.
 // allow(may-not-terminate): each cut makes the area smaller.
 fn divide(take members: List<Patch>, all_obstacles: [Rect], sweep: Sweep) -> List<Group> {
   if members.is_empty() { return [] }
@@ -68,7 +69,7 @@ fn divide(take members: List<Patch>, all_obstacles: [Rect], sweep: Sweep) -> Lis
   whole = if obstacles.is_empty() { sweep.scan(area) } else { none }
   is_solid = members.sum(patch => patch.area.spot_count()) >= area.spot_count()
   if whole is none or not is_solid {
-    (first, second) = cut_at_edge(area, members, obstacles) else cut_in_half(area, sweep.step)
+    (first, second) = best_cut(area, members, obstacles, sweep) else cut_in_half(area, sweep.step)
     var parts = divide(patches.clip(members, first), obstacles, sweep)
     parts.append(divide(patches.clip(members, second), obstacles, sweep))
     single = whole else return parts
@@ -78,34 +79,60 @@ fn divide(take members: List<Patch>, all_obstacles: [Rect], sweep: Sweep) -> Lis
   [sweep.group(members) else panic("they fit one scan")]
 }
 
-// Cuts across the longer side if it can, at the edge of a patch or an obstacle near the middle.
-fn cut_at_edge(area: Rect, members: [Patch], obstacles: [Rect]) -> (Rect, Rect)? {
-  var x = Cut { low: area.left, high: area.right }, y = Cut { low: area.top, high: area.bottom }
-  for patch in members { consider_edges(patch.area, edit x, edit y) }
-  for obstacle in obstacles { consider_edges(obstacle, edit x, edit y) }
+// Tries a few cuts each way, and takes the one whose sides would be quickest as one scan each.
+fn best_cut(area: Rect, members: [Patch], obstacles: [Rect], sweep: Sweep) -> (Rect, Rect)? {
+  var across = Cuts(area.left, area.right), down = Cuts(area.top, area.bottom)
+  for patch in members { consider_edges(patch.area, edit across, edit down) }
+  for obstacle in obstacles { consider_edges(obstacle, edit across, edit down) }
 
-  if x.best is some(at) and (area.width() > area.height() or y.best is none) {
-    return area.cut_at_x(at)
+  cuts = across.places().map(x => area.cut_at_x(x)) + down.places().map(y => area.cut_at_y(y))
+  cuts.min_by(sides => rough_time(members, sides.0, sweep) + rough_time(members, sides.1, sweep))
+}
+
+// The edges between `low` and `high` that are nearest to the middle and to each quarter.
+type Cuts { low: Int, high: Int, targets: [Int; 3], nearest: [Int?; 3] }
+
+fn Cuts.new(low: Int, high: Int) -> Cuts {
+  targets = arrays.map([2, 1, 3], quarters => low + (high - low) * quarters / 4)
+  Cuts { low, high, targets, nearest: [none, none, none] }
+}
+
+fn Cuts.consider(edit self, edge: Int) {
+  if not (@low < edge < @high) { return }
+  for i, target in @targets {
+    if @nearest[i] is some(best) and (best - target).abs() <= (edge - target).abs() { continue }
+    @nearest[i] = edge
+  }
+}
+
+fn Cuts.places(self) -> List<Int> {
+  var places = List<Int>()
+  for place in @nearest {
+    if place is some(edge) { places.push_unique(edge) }
   }
 
-  area.cut_at_y(try y.best)
+  places
 }
 
-// The best place so far to cut between `low` and `high`.
-type Cut { low: Int, high: Int, best: Int? = none }
-
-fn Cut.consider(edit self, at: Int) {
-  if not (@low < at < @high) { return }
-  middle = (@low + @high) / 2
-  if @best is some(best) and (best - middle).abs() <= (at - middle).abs() { return }
-  @best = at
+fn consider_edges(shape: Rect, edit across: Cuts, edit down: Cuts) {
+  across.consider(shape.left)
+  across.consider(shape.right)
+  down.consider(shape.top)
+  down.consider(shape.bottom)
 }
 
-fn consider_edges(edges: Rect, edit x: Cut, edit y: Cut) {
-  x.consider(edges.left)
-  x.consider(edges.right)
-  y.consider(edges.top)
-  y.consider(edges.bottom)
+// The time to scan all the patches on one side of a cut. It's a float because that may be far too
+// much for one scan.
+fn rough_time(members: [Patch], side: Rect, sweep: Sweep) -> F64 {
+  var around: Rect? = none
+  for patch in members {
+    inside = patch.area.intersection(side)
+    if not inside.is_empty() { around = inside.bounds_with(around else inside) }
+  }
+
+  area = around else return 0.0
+  row_time = F64(area.width() / sweep.step) * F64(sweep.dwell) + F64(sweep.overheads.turnaround)
+  F64(area.height() / sweep.step) * row_time
 }
 
 // For one patch that's too large for a scan.

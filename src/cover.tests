@@ -42,6 +42,12 @@ test "a ring is scanned around the middle of its hole" {
   for line in covered(ring, setup: 1, turnaround: 0)[1..4] { expect line[2..6] == "...." }
 }
 
+test "a stray grain isn't scanned along with half of its neighbor" {
+  drawing: List<Str> = ["######..", "######..", "######..", ".......#"]
+  expect covered(drawing, setup: 2, turnaround: 1)
+    == ["aaaaaa..", "aaaaaa..", "aaaaaa..", ".......b"]
+}
+
 test "no scan crosses an obstacle, however much that would save" {
   expect covered(["##X##"], setup: 1_000, turnaround: 1_000) == ["aa.bb"]
 }

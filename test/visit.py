@@ -43,7 +43,7 @@ class Instrument:
         self.exposure = [0] * (WIDTH * HEIGHT)
         self.limits = [LIMIT_MS] * (WIDTH * HEIGHT)
         self.steps = [None] * (WIDTH * HEIGHT)
-        self.lost = {}  # The step at which a spot was last exposed without giving a reading.
+        self.lost = set()  # The spots that were once exposed without giving a reading.
         self.time_used = 0
 
     def sweep(self, x, y, columns, step, dwell, gives_readings=True):
@@ -58,7 +58,7 @@ class Instrument:
                 for spot in spots(x + column * step, y, step, step):
                     self.steps[spot] = min(step, self.steps[spot] or step)
             else:
-                self.lost.update(dict.fromkeys(spots(x + column * step, y, step, step), step))
+                self.lost.update(spots(x + column * step, y, step, step))
         return " ".join(pixels)
 
     def run(self, client, offer, dwell, aborts):
@@ -127,9 +127,10 @@ def main():
 
     assert instrument.time_used > 0.95 * TIME_MS, "beam time was left unused"
     for x, y, _ in GRAINS:
-        # The row that an abort loses has no room for a second try.
+        # A lost reading can leave a spot without room for the finest scan.
         middle = y * WIDTH + x
-        assert 1 in (instrument.steps[middle], instrument.lost.get(middle)), "a grain was missed"
+        is_spent = middle in instrument.lost and instrument.exposure[middle] + 25 > LIMIT_MS
+        assert instrument.steps[middle] == 1 or is_spent, "a grain was missed"
     assert instrument.steps[270 * WIDTH + 450] == 20, "the nodule's even middle was scanned"
 
 
