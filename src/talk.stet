@@ -20,6 +20,7 @@ pub const options: listener.Options = listener.Options {
   request_read_timeout: 1m,
   shutdown_timeout: 4s,
   files_per_connection: 0,
+  memory_per_connection: 2 * max_line_size,
 }
 
 pub fn handle_connection(edit connection: listener.Connection) {
@@ -34,7 +35,7 @@ pub fn handle_connection(edit connection: listener.Connection) {
         Refusal(reason) => "ERR {reason.reply()}"
         listener.EndReason(reason) => fail reason
         error.Error(failure) => {
-          Log.line("can't save a change: {failure}")
+          Log.line("the store failed: {failure}")
           if failure.had_no_effect() {
             "ERR down nothing was saved"
           } else {

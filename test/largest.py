@@ -1,0 +1,112 @@
+#!/usr/bin/env python3
+"""Runs the largest sessions that the limits allow through each command, and prints the times."""
+import os
+import random
+import sys
+import threading
+import time
+
+sys.dont_write_bytecode = True
+sys.path.insert(0, os.path.join(os.path.dirname(os.path.abspath(__file__)), "support"))
+from client import Client, fields, server
+
+ELEMENTS = ["Fe", "Cu", "Zn", "Mn", "Ni", "Ti", "Ca", "Pb"]
+BEAMLINE = "time=1000h setup=10ms turnaround=1ms"
+noise = random.Random(1)
+
+
+def timed(client, request):
+    start = time.monotonic()
+    lines = client.ok(request)
+    print(f"{time.monotonic() - start:6.2f}s {request}: {lines[-1]}", flush=True)
+    return lines
+
+
+def speckled_survey():
+    """Nearly two million cells of noise, in rows of the greatest length. A tenth are unmeasured."""
+    client = Client()
+    client.ok(
+        f"OPEN elements={','.join(ELEMENTS)} columns=4096 rows=480 steps=100000,50000,1"
+        f" dwell=1ms limit=1s {BEAMLINE}"
+    )
+    client.ok("ROW 0 0 " + " ".join([",".join(["1000000000"] * 8)] * 4096))
+    pixels = [",".join(str(noise.randrange(1000)) for _ in ELEMENTS) for _ in range(90)] + ["-"] * 10
+    for row in range(1, 480):
+        client.ok(f"ROW 0 {row} " + " ".join(noise.choices(pixels, k=4096)))
+
+    timed(client, "WANT edge Fe")
+    for element in ELEMENTS:
+        client.ok(f"WANT rich {element} threshold=990")
+        client.ok(f"WANT edge {element} threshold=950")
+    assert len(timed(client, "PROPOSE step=50000 dwell=1ms")) > 1
+    client.ok("WANT rich Fe threshold=1")
+    assert len(timed(client, "PROPOSE step=50000 dwell=1ms")) > 1
+    assert len(timed(client, "MAP Pb")) > 1_700_000
+    timed(client, "FINISH")
+    timed(client, "DISCARD")
+
+
+def checkered_scan():
+    """A fine scan that lost every other pixel, which leaves the most holes and obstacles."""
+    client = Client()
+    client.ok(f"OPEN elements=Fe columns=1 rows=1 steps=1400,1 dwell=1ms limit=1s {BEAMLINE}")
+    client.ok("ROW 0 0 500")
+    client.ok("QUOTE x=0 y=0 columns=1400 rows=1400 step=1 dwell=1ms")
+    client.ok("APPROVE 1")
+    for row in range(1400):
+        client.ok(f"ROW 1 {row} " + ("7 - " if row % 2 else "- 7 ") * 700)
+
+    client.ok("WANT rich Fe threshold=1")
+    assert len(timed(client, "PROPOSE step=1 dwell=1ms")) == 20 + 1
+    assert len(timed(client, "FINISH")) == 1400 * 1400 + 1
+    timed(client, "DISCARD")
+
+
+def crossed_scans():
+    """The most scans and zones, all crossing, so that exposure has the most places to peak."""
+    client = Client()
+    client.ok(
+        f"OPEN elements=Fe columns=50 rows=50 steps=20,2,1 dwell=1ms limit=4ms {BEAMLINE}"
+    )
+    for row in range(50):
+        client.ok(f"ROW 0 {row} " + " ".join(["500"] * 50))
+    for i in range(499):
+        place = i // 2 * 4
+        shape = f"x={place} y=0 columns=1 rows=500" if i % 2 else f"x=0 y={place} columns=500 rows=1"
+        number = client.ok(f"QUOTE {shape} step=2 dwell=1ms")[0].split()[1]
+        client.ok(f"APPROVE {number}")
+        client.ok(f"ABORT {number} exposed={fields(shape)['rows']}")
+    for i in range(32):
+        client.ok(f"PROTECT x={i} y=0 width={1000 - i} height=1000 limit=4ms")
+
+    client.ok("WANT rich Fe threshold=1")
+    assert len(timed(client, "PROPOSE step=1 dwell=2ms")) == 2
+    whole = "QUOTE x=0 y=0 columns=1000 rows=1000 step=1"
+    assert client.send(f"{whole} dwell=2ms")[0].startswith("ERR exposure")
+    number = timed(client, f"{whole} dwell=1ms")[0].split()[1]
+    timed(client, f"APPROVE {number}")
+    assert len(timed(client, "STATUS")) == 1 + 32 + 501 + 1
+
+
+def bystander(stop, waits):
+    """Another visitor, who keeps making small changes meanwhile."""
+    client = Client()
+    client.ok(f"OPEN elements=Fe columns=1 rows=1 steps=2,1 dwell=1ms limit=1s {BEAMLINE}")
+    client.ok("ROW 0 0 1")
+    while not stop.wait(0.05):
+        start = time.monotonic()
+        client.ok("QUOTE x=0 y=0 columns=1 rows=1 step=1 dwell=1ms")
+        waits.append(time.monotonic() - start)
+
+
+with server():
+    stop, waits = threading.Event(), []
+    other = threading.Thread(target=bystander, args=(stop, waits), daemon=True)
+    other.start()
+    speckled_survey()
+    checkered_scan()
+    crossed_scans()
+    assert other.is_alive(), "the other visitor was refused"
+    stop.set()
+    other.join()
+    print(f"{max(waits):6.2f}s was the other visitor's longest wait")
