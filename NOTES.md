@@ -21,3 +21,22 @@
 6. What the server has confirmed survives a dropped connection or a crash, and no scan is charged
    twice.
 7. Nobody can see or change my session without its token.
+
+## Other rules
+- Each `PROPOSE` or `QUOTE` replaces the earlier offers, and a scan's number is never used again.
+- Goals, zones, offers and `FINISH` have to wait until no scan is running, and the survey is a scan.
+- An aborted scan pays for its setup even if it exposed no row, and takes no more rows afterward.
+- A zone can be added where its limit has already been passed. Those spots then get no more beam.
+- A pixel has a reading for every element, from 0 to 1,000,000,000, or for none.
+- Where a spot was measured twice at its finest step, the later reading stands.
+- A boundary is only seen between measured pixels of the same step that share a side.
+- The default threshold is five times the survey's noise, which is the median difference between
+  neighbors, and at least 1. For `rich` that's added to the lower quartile of the readings. It's never
+  more than halfway to the survey's strongest signal.
+- A patch is worth its goal's weight at the threshold, and that much again for each doubling.
+- A proposed scan may cross dull or unmeasured ground to save time, but never ground that's already
+  measured at its step or a finer one. A quoted scan may.
+- With `until`, a proposal stops a minute short of it, to leave time to answer.
+- A dwell is at most an hour, any other time at most 1,000 hours, and a step at most 100 mm.
+- The server keeps up to 100,000 sessions, each until it's discarded. A lost token can't be recovered.
+- A connection is closed after an hour of silence, or if it takes over ten minutes to read a map.

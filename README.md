@@ -1,4 +1,108 @@
 # X-ray map refinement
 
 A TCP server that turns a coarse X-ray survey of a sample into finer scan rectangles, within the
-remaining beam time and each spot's exposure limit.
+remaining beam time and each spot's exposure limit. You send a survey and say what matters. The
+server proposes scans, you approve them and report their rows, and at the end you get a map of the
+resolution achieved everywhere.
+
+    stet build
+    tmp/main --listen 127.0.0.1:7000 --data data
+
+Sessions are saved in the data folder, and outlive a connection or a crash. There's no sign-in and
+no encryption: anyone who can connect can open sessions, so keep it on a trusted network.
+
+## A session
+
+Connect with any line-based client, and type the lines marked `>`. Your token will differ.
+
+    > OPEN elements=Fe,Cu columns=4 rows=3 steps=100,50,10 dwell=10ms limit=100ms time=1m setup=2s turnaround=500ms
+    OK token=5f0c9a7e41d2b86c03e7a1f49b2d6c58 left=1m0s state=scanning scan=0 next=0
+    > ROW 0 0 10,5 10,5 10,5 10,5
+    OK left=1m0s state=scanning scan=0 next=1
+    > ROW 0 1 10,5 900,5 800,5 10,5
+    OK left=1m0s state=scanning scan=0 next=2
+    > ROW 0 2 10,5 10,5 10,5 -
+    OK left=1m0s state=ready
+    > WANT rich Fe
+    OK threshold=15
+    > PROPOSE step=50 dwell=50ms
+    OFFER 1 x=100 y=100 columns=4 rows=2 step=50 dwell=50ms time=3.4s
+    OK offers=1 time=3.4s
+    > APPROVE 1
+    OK left=56.6s state=scanning scan=1 next=0
+    > ROW 1 0 10,5 3000,5 3000,5 10,5
+    OK left=56.6s state=scanning scan=1 next=1
+    > ABORT 1 exposed=1
+    OK left=57.3s state=ready
+    > QUOTE x=150 y=100 columns=10 rows=5 step=10 dwell=50ms
+    ERR exposure the spot at x=150 y=100 would go over its limit
+    > FINISH
+    AREA x=0 y=0 width=400 height=100 step=100
+    AREA x=0 y=100 width=100 height=100 step=100
+    AREA x=100 y=100 width=200 height=50 step=50
+    AREA x=300 y=100 width=100 height=100 step=100
+    AREA x=100 y=150 width=200 height=50 step=100
+    AREA x=0 y=200 width=300 height=100 step=100
+    AREA x=300 y=200 width=100 height=100 unmeasured
+    OK areas=7
+
+## The protocol
+
+A request is one line. A reply is any number of lines, of which the last begins with `OK` or `ERR`.
+Lengths are whole micrometers from the sample's top left, and a *spot* is one square micrometer. A
+*step* is a pixel's side, and a *dwell* is the beam's time on one pixel. Times look like `250us`,
+`1.5s` or `2h30m`. A scan takes `setup + rows × (columns × dwell + turnaround)`.
+
+| Request | What it does |
+|-|-|
+| `OPEN elements= columns= rows= steps= dwell= limit= time= setup= turnaround= [until=]` | Starts a session, whose survey is scan 0. `columns`, `rows`, `dwell` and the first of the `steps` are the survey's, and each later step divides the one before. `limit` is the total dwell that any spot may get, `time` is the beam time, and `until` is when the shift ends, as in `2027-01-09T18:00:00Z`. |
+| `RESUME token` | Carries on with a session, on any connection. |
+| `ROW scan row pixel…` | Reports the running scan's next row, counting from 0. A pixel is its elements' readings joined by commas, or `-` if it wasn't measured. Readings are whole numbers, in a unit that doesn't depend on the dwell, such as ppm. The last row ends the scan. |
+| `WANT rich element [weight=] [threshold=]` | Asks for the places whose reading reaches the threshold. Without one, the server chooses it from the survey. The weight is 1 unless you give one up to 100, and 0 drops the goal. |
+| `WANT edge element [weight=] [threshold=]` | The same for boundaries, where neighboring readings differ by at least the threshold. |
+| `PROTECT x= y= width= height= limit=` | Gives a fragile zone a lower limit, for good. |
+| `PROPOSE step= dwell= [time=]` | Offers up to 20 scans, best first, that together fit the time left and `time`. If there are none, `lacking=` says `patches`, `exposure`, `time` or `quota`. |
+| `QUOTE x= y= columns= rows= step= dwell=` | Offers a scan of your own. `x` and `y` are multiples of the step. |
+| `APPROVE scan` | Checks an offer again, charges it in full and starts it. One scan runs at a time. |
+| `ABORT scan exposed=` | Ends the running scan. `exposed` counts every row that the beam began, and the rest are given back. If you don't know, give all its rows. |
+| `STATUS` | Lists the goals, zones, scans and offers. |
+| `MAP [element]` | Lists rectangles that cover the sample, each with the finest step measured there. With an element, each has its reading too. |
+| `FINISH` | Ends the session, and replies as `MAP` does. Its maps can still be read. |
+| `DISCARD` | Deletes a finished session. |
+
+`ERR` is followed by a code and a reason. The codes are `time`, `exposure`, `state`, `offer`,
+`order`, `session`, `quota`, `bad`, `busy`, `down`, `unsure` and `unknown`. After `ERR unsure` or no
+reply, a change may have been saved, and `STATUS` tells. It's safe to repeat an `APPROVE`, a `ROW`
+or an `ABORT`. A line that isn't a command, or is over 512 KiB, closes the connection.
+
+A session can have 8 elements, 6 steps, 32 zones, 500 scans and 2,000,000 pixels, and a scan 4,096
+pixels on a side. At those sizes a proposal takes up to about 6 seconds, and the server about 450 MB.
+
+## What's proved
+
+These are about a session's logbook (src/logbook.stet), the only code that can charge a scan.
+- A scan is approved only if it fits the unspent beam time, turnarounds included, and would end by
+  the end of the shift.
+- A scan is approved only if every spot under it stays within the sample's limit and the limit of
+  each zone that it's in, counting the survey and all overlapping scans.
+- No sequence of approvals, rows, aborts and zones puts the time charged over the beam time, or a
+  spot over the sample's limit. No zone is ever lost.
+- When the check refuses a scan for time or exposure, the scan really doesn't fit, and the spot that
+  it names really would go over.
+- An abort gives back exactly the exposure and time of the rows beyond those that you say were
+  exposed, and never a row that was reported. Reporting a row changes no charge.
+
+The rest is only tested. That includes parsing and replies, that each command reaches the logbook
+with the right values, that unmeasured cells never count as zeros, the map, the choice of scans,
+tokens, and that confirmed changes survive a crash. The logbook and the map are compared with
+models that keep every spot, and test/visit.py plays a whole visit with a made-up rock. The planner
+is a heuristic, so its scans are good ones, and not always the best.
+
+## Where things are
+
+- **talk**, **protocol**, **fields**, **replies** and **maps** are the dialogue, and **commands** and
+  **planning** carry out its requests.
+- **logbook** and **exposure** have the safety rules. **session** adds goals and offers, and
+  **state** stores it all.
+- **picture** overlays the readings. **goals** and **patches** find what's promising, **cover**
+  combines that into rectangles, and **planner** fits those into the time.
