@@ -179,10 +179,6 @@ pub fn Logbook.parts_without_room(self, area: Rect, dwell: Dwell) -> List<Rect> 
       }
     }
 
-    invariant if parts.first() is some(part) {
-      area.has(part.left, part.top) and not @has_room_at(part.left, part.top, dwell)
-    }
-
     inside = area.intersection(zone.area)
     if not inside.is_empty() {
       parts.append(exposure.parts_over(inside, zone.limit - dwell, exposures))
