@@ -1,6 +1,5 @@
 // Combines patches into rectangles that are quick to scan. One rectangle wastes time on the ground
 // between its patches, and two pay twice for setup and for the turnarounds of the rows they share.
-import arrays
 import ./patches { Patch }
 import ./rect { Rect }
 import ./scan { Scan }
@@ -93,7 +92,8 @@ fn best_cut(area: Rect, members: [Patch], obstacles: [Rect], sweep: Sweep) -> (R
 type Cuts { low: Int, high: Int, targets: [Int; 3], nearest: [Int?; 3] }
 
 fn Cuts.new(low: Int, high: Int) -> Cuts {
-  targets = arrays.map([2, 1, 3], quarters => low + (high - low) * quarters / 4)
+  span = high - low
+  targets = [low + span / 2, low + span / 4, low + span * 3 / 4]
   Cuts { low, high, targets, nearest: [none, none, none] }
 }
 
