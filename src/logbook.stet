@@ -36,6 +36,7 @@ pub type Logbook {
     if (old self).is_within_limits() { @is_within_limits() }
   }
   claim every method { @respects_zones_of(old self) }
+  claim every method { @setup == old @setup }
 
 pub Logbook is store.Row
 
@@ -99,7 +100,15 @@ spec fn Logbook.respects_zones_of(self, before: Logbook) -> Bool {
 // ## Reading the record
 
 pub fn Logbook.new(setup: Setup) -> Logbook {
-  claim if succeeds { result.is_within_limits() }
+  claim if succeeds { result.setup == setup and result.is_within_limits() }
+
+  // The survey has exposed the whole sample, and cost no beam time.
+  claim if succeeds { result.time_used() == 0 }
+  claim if succeeds {
+    every x in 0..setup.columns * setup.steps[0] {
+      every y in 0..setup.rows * setup.steps[0] { result.exposure_at(x, y) == setup.survey_dwell }
+    }
+  }
 
   survey = Scan {
     x: 0,
@@ -249,6 +258,7 @@ pub fn Logbook.approve(edit self, id: ScanId, scan: Scan, now: Moment) {
 // This has to wait for a running scan, which was approved without it.
 pub fn Logbook.protect(edit self, zone: Zone) {
   claim if succeeds { @zones.has(zone) }
+  claim @runs == old @runs
 
   @check_idle()
   if not @sample().covers(zone.area) { fail Refusal.bad("that reaches outside the sample") }
