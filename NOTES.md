@@ -35,7 +35,8 @@
   more than halfway to the survey's strongest signal.
 - A patch is worth its goal's weight at the threshold, and that much again for each doubling.
 - A proposed scan may cross dull or unmeasured ground to save time, but never ground that's already
-  measured at its step or a finer one. A quoted scan may.
+  measured at its step or a finer one. A quoted scan may. So a pixel that a finer scan has partly
+  measured isn't proposed, and the rest of it needs a finer step or a quote.
 - With `until`, a proposal stops a minute short of it, to leave time to answer.
 - A dwell is at most an hour, any other time at most 1,000 hours, and a step at most 100 mm.
 - The server keeps up to 100,000 sessions, each until it's discarded. A lost token can't be recovered.

@@ -445,6 +445,20 @@ test "lost pixels are proposed again without exposing the measured ones between 
   })
 }
 
+test "a proposal goes around a cell of which a finer scan has measured a part" {
+  with_survey(_ => {
+    _ = send("WANT rich Fe")
+    _ = send("QUOTE x=100 y=100 columns=1 rows=1 step=10 dwell=1ms")
+    _ = send("APPROVE 1")
+    _ = send("ROW 1 0 900,5")
+    expect send("PROPOSE step=50 dwell=20ms").lines() == [
+      "OFFER 2 x=100 y=150 columns=4 rows=1 step=50 dwell=20ms time=2.58s",
+      "OFFER 3 x=150 y=100 columns=3 rows=1 step=50 dwell=20ms time=2.56s",
+      "OK offers=2 time=5.14s",
+    ]
+  })
+}
+
 test "a hole in an even sample isn't proposed as a boundary" {
   with_server(() => {
     _ = open_session(open_request.replace("rows=3", "rows=1"))

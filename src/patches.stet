@@ -49,12 +49,11 @@ pub fn find(
   candidates
 }
 
-// Returns the ground on the step's grid that's already known at that step or a finer one. Crossing
-// it again might save time, but would spend exposure that a finer scan may need.
+// Returns the cells of the step's grid in which any spot is already known at that step or a finer
+// one. Crossing them again might save time, but would spend exposure that a finer scan may need.
 pub fn settled(tiles: [Tile<Measurement>], step: Step) -> List<Rect> {
   picture.resolution(tiles.filter(tile => tile.label is some(best) and best.step <= step))
-    .map(region => region.area.snap_in(step))
-    .filter(area => not area.is_empty())
+    .map(region => region.area.snap_out(step))
 }
 
 // A tile can be just what shows of a pixel, between finer ones.

@@ -35,3 +35,51 @@ test "a finer reading takes the place of the survey's" {
   expect search([rich], 4, pixels) == [unscanned]
   expect search([rich], 1, pixels) == [grain, unscanned]
 }
+
+// ## Settled ground
+
+// The settled ground of a sample of two cells, whose steps are 8, 4, 2 and 1.
+fn settled_by(pixels: [Pixel], step: Step) -> List<Rect> {
+  sample = Rect { left: 0, top: 0, right: 16, bottom: 8 }
+  settled(picture.tiles(sample, [8, 4, 2, 1], pixels), step)
+}
+
+fn zero_at(x: u32, y: u32, step: u32) -> Pixel { Pixel { x, y, step, reading: 0 } }
+
+test "a zero settles its ground, and a coarser or a missing reading doesn't" {
+  expect settled_by([zero_at(0, 0, 8), zero_at(4, 0, 4)], 4)
+    == [Rect { left: 4, top: 0, right: 8, bottom: 4 }]
+}
+
+test "a cell is settled when two finer steps have measured it between them" {
+  quarters = [zero_at(0, 0, 2), zero_at(2, 0, 2), zero_at(0, 2, 2)]
+  last_quarter = [zero_at(2, 2, 1), zero_at(3, 2, 1), zero_at(2, 3, 1), zero_at(3, 3, 1)]
+  expect settled_by(quarters[..] + last_quarter, 4)
+    .has(Rect { left: 0, top: 0, right: 4, bottom: 4 })
+}
+
+type Across = u32 where it < 16
+type Down = u32 where it < 8
+type Level = Int where 0 <= it <= 3
+
+test "a cell is settled exactly when it holds a pixel of its step or a finer one" (
+  dots: List<(Across, Down, Level)>,
+  level: Level,
+) {
+  pixels = dots.map(((x, y, halvings)) => {
+    size = u32(8 >> halvings)
+    zero_at(x / size * size, y / size * size, size)
+  })
+
+  step = 8 >> level
+  ground = settled_by(pixels, step)
+  for x in 0..16 {
+    for y in 0..8 {
+      is_known = pixels.any(pixel => {
+        pixel.step <= step and pixel.x / step == x / step and pixel.y / step == y / step
+      })
+
+      expect ground.any(area => area.has(x, y)) == is_known
+    }
+  }
+}

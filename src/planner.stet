@@ -40,7 +40,10 @@ pub fn plan(logbook: Logbook, found: [Patch], settled: [Rect], order: Order, now
   spent =
     logbook.parts_without_room(logbook.sample(), order.dwell).map(part => part.snap_out(order.step))
   var groups = cover.best_groups(found, spent + settled, sweep)
-  if groups.is_empty() { return :nothing(:exposure) }
+  if groups.is_empty() {
+    is_all_settled = cover.best_groups(found, settled, sweep).is_empty()
+    return :nothing(if is_all_settled { :patches } else { :exposure })
+  }
 
   time_left = logbook.time_left(now + time_to_answer)
   var room = Room { time: min(time_left, order.time else time_left), pixels: logbook.pixels_left() }

@@ -57,6 +57,8 @@ test "an empty proposal says why" {
   found = [cell(0, 0, 1.0)]
   expect plan(surveyed(99), [], [], order, now) == :nothing(:patches)
   expect plan(surveyed(99), found, [], Order { ..order, dwell: 6 }, now) == :nothing(:exposure)
+  expect plan(surveyed(99), found, [found[0].area], Order { ..order, dwell: each(1, 6) }, now)
+    == :nothing(:patches)
   expect plan(surveyed(13), found, [], order, now) == :nothing(:time)
   expect areas(plan(surveyed(14), found, [], order, now)).map(area => area.spot_count()) == [4]
 }
@@ -65,9 +67,10 @@ type Place = Int where 0 <= it < 8
 type Spot = Int where 0 <= it < 60
 type Budget = Int where 0 <= it <= 3_000
 
-test "round after round, all of a proposal can be approved, and its scans don't overlap" (
+test "round after round, a proposal can be approved, and overlaps nothing of its own or settled" (
   cells: List<(Place, Place, Place)>,
   fragile: [(Spot, Spot); 3],
+  measured: List<(Spot, Spot, Place)>,
   beam_time: Budget,
 ) {
   var logbook = surveyed(beam_time)
@@ -76,11 +79,16 @@ test "round after round, all of a proposal can be approved, and its scans don't 
   }
 
   found = cells.map(((column, row, promise)) => cell(column, row, F64(promise + 1)))
+  settled = measured.map(((left, top, size)) => {
+    Rect { left, top, right: left + size + 1, bottom: top + 8 - size }.snap_out(order.step)
+  })
+
   for _ in 0..4 {
-    :scans(scans) = plan(logbook, found, [], Order { ..order, dwell: 2 }, now) else return
+    :scans(scans) = plan(logbook, found, settled, Order { ..order, dwell: 2 }, now) else return
     for each in scans {
       expect scans.count(other => other.area().overlaps(each.area())) == 1
       expect found.any(patch => patch.area.overlaps(each.area()))
+      expect not settled.any(area => area.overlaps(each.area()))
       id = logbook.runs.size
       logbook.approve(id, each, now)
       logbook.abort(id, each.rows)

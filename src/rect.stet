@@ -48,16 +48,6 @@ pub fn Rect.snap_out(self, step: Int) -> Rect {
   }
 }
 
-// Shrinks this until its edges are multiples of the step, which may leave it empty.
-pub fn Rect.snap_in(self, step: Int) -> Rect {
-  Rect {
-    left: @left.round_up(step),
-    top: @top.round_up(step),
-    right: @right - @right.floor_mod(step),
-    bottom: @bottom - @bottom.floor_mod(step),
-  }
-}
-
 // Whether `next` shares the whole of this one's right side, or the whole of its bottom.
 pub fn Rect.adjoins(self, next: Rect) -> Bool {
   (next.left == @right and next.top == @top and next.bottom == @bottom)
