@@ -1,6 +1,7 @@
 // These tests run the real main on a simulated network, disk and clock.
 import tasks
 import server/scenarios { close, power_loss, set_disk_fault, start, wait, write_bytes }
+import ./model { Model, Pass }
 
 with scenarios
 
@@ -506,5 +507,186 @@ test "whatever fails during a discard, the session is either whole or gone" {
     _ = send_on("later", "RESUME {token}")
     after = send_on("later", "MAP")
     expect after.starts_with("ERR session") or (after == map and reply != "OK")
+  })
+}
+
+// ## Drawn visits
+
+// Beside a gap, a high reading would make a boundary if the gap were taken for a zero.
+table Drawn | readings: List<Int> {
+  gap       | []
+  zeros     | [0, 0]
+  iron      | [500, 0]
+  copper    | [99, 100]
+  both      | [500, 199]
+}
+
+type Small = Int where 0 <= it < 12
+type Level = Int where 0 <= it <= 2
+type Brief = Int where 1 <= it <= 4
+
+// How a scan goes. Its pixels repeat, and an abort comes after so many rows with readings and so
+// many more without.
+data Outcome { pixels: [Drawn; 7], abort: (Level, Level)? }
+
+type Action =
+  | quote(x: Small, y: Small, columns: Brief, rows: Brief, level: Level, dwell: Brief, Outcome)
+  | propose(level: Level, dwell: Brief, Outcome)
+  | want(is_edge: Bool, is_copper: Bool)
+  | protect(x: Small, y: Small, limit: Small)
+  | lose_power
+
+type Actions = List<Action> where it.size <= 10
+
+// Plays a session on the server and on the model, and compares them.
+type Visitor { token: Text, model: Model = Model {} }
+
+fn Visitor.new(survey: Outcome) -> Visitor {
+  var visitor = Visitor { token: open_session(model.open_request) }
+  _ = visitor.report(0, model.survey, survey)
+  visitor.act(:want(is_edge: true, is_copper: false))
+  visitor
+}
+
+// Returns the part of the scan that was exposed.
+fn Visitor.report(edit self, id: Int, pass: Pass, outcome: Outcome) -> Pass {
+  reported = min(outcome.abort?.0 else pass.rows, pass.rows)
+  for row in 0..reported {
+    var request = "ROW {id} {row}"
+    for column in 0..pass.columns {
+      readings = outcome.pixels[(row * pass.columns + column) % outcome.pixels.size].readings
+      request.add(if readings.is_empty() { " -" } else { " {readings[0]},{readings[1]}" })
+      if not readings.is_empty() { @model.measure(pass, column, row, readings) }
+    }
+
+    expect send(request).starts_with("OK")
+  }
+
+  exposed = Pass { ..pass, rows: min(reported + (outcome.abort?.1 else 0), pass.rows) }
+  if reported < pass.rows {
+    expect send("ABORT {id} exposed={exposed.rows}").starts_with("OK")
+  }
+
+  @model.expose(exposed)
+  exposed
+}
+
+fn Visitor.run(edit self, offer: Str, outcome: Outcome) {
+  id = offer.words().get(1)?.to_int() else panic("an offer has a number")
+  expect send("APPROVE {id}").starts_with("OK")
+  exposed = @report(id, Pass.of_offer(offer), outcome)
+  @model.time_left -= exposed.time()
+  expect send("APPROVE {id}") == "ERR offer scan {id} isn't on offer"
+}
+
+fn Visitor.quote(edit self, pass: Pass, outcome: Outcome) {
+  reply = send(
+    "QUOTE x={pass.x} y={pass.y} columns={pass.columns} rows={pass.rows} step={pass.step}"
+      + " dwell={pass.dwell}us"
+  )
+  if pass.time() > @model.time_left {
+    expect reply.starts_with("ERR time")
+  } else if not @model.has_room_for(pass) {
+    expect reply.starts_with("ERR exposure")
+  } else {
+    expect Pass.of_offer(reply.lines()[0]) == pass
+    @run(reply.lines()[0], outcome)
+  }
+}
+
+// Checks a proposal, and runs its first two scans.
+fn Visitor.propose(edit self, step: Int, dwell: Int, outcome: Outcome) {
+  reply = send("PROPOSE step={step} dwell={dwell}us")
+  offers = reply.lines().filter(line => line.starts_with("OFFER"))
+  passes = offers.map(Pass.of_offer)
+  wanted = @model.wanted_pixels(step, dwell)
+  possible = wanted.filter(pixel => @model.has_room_for(pixel))
+  for pass in passes {
+    expect pass.step == step and pass.dwell == dwell
+    expect possible.any(pixel => pass.has(pixel.x, pixel.y))
+    expect @model.has_room_for(pass) and not @model.crosses_settled_ground(pass)
+  }
+
+  expect model.all_spots().all(((x, y)) => passes.count(pass => pass.has(x, y)) <= 1)
+  expect passes.sum(pass => pass.time()) <= @model.time_left
+
+  // With time for a scan of each pixel, none that's wanted is left out.
+  if possible.sum(pixel => pixel.time()) <= @model.time_left and passes.size < 20 {
+    expect possible.all(pixel => passes.any(pass => pass.has(pixel.x, pixel.y)))
+  }
+
+  if passes.is_empty() {
+    lacking = if wanted.is_empty() {
+      "patches"
+    } else if possible.is_empty() {
+      "exposure"
+    } else {
+      "time"
+    }
+
+    expect reply == "OK offers=0 time=0s lacking={lacking}"
+  }
+
+  for offer in offers.first_items(2) { @run(offer, outcome) }
+}
+
+fn Visitor.act(edit self, action: Action) {
+  match action {
+    :quote(x, y, columns, rows, level, dwell, outcome) => {
+      step = model.steps[level]
+      (left, top) = (x / step * step, y % model.height / step * step)
+      pass = Pass {
+        x: left,
+        y: top,
+        columns: min(columns, (model.width - left) / step),
+        rows: min(rows, (model.height - top) / step),
+        step,
+        dwell,
+      }
+
+      @quote(pass, outcome)
+    }
+    :propose(level, dwell, outcome) => @propose(model.steps[level], dwell, outcome)
+    :want(is_edge, is_copper) => {
+      kind = if is_edge { "edge" } else { "rich" }
+      element = Int(is_copper)
+      expect send("WANT {kind} {model.elements[element]} threshold={model.threshold}")
+        == "OK threshold={model.threshold}"
+      @model.goals.add((kind, element))
+    }
+    :protect(x, y, limit) => {
+      expect send("PROTECT x={x} y={y % model.height} width=1 height=1 limit={limit}us") == "OK"
+      @model.protect(x, y % model.height, limit)
+    }
+    :lose_power => {
+      power_loss()
+      close("visitor")
+      start([])
+      expect send("RESUME {@token}").starts_with("OK")
+    }
+  }
+}
+
+fn Visitor.check(self) {
+  expect model.micros(last_line(send("STATUS")), "left") == @model.time_left
+  @model.check_map(send("MAP"), none)
+  for at, element in model.elements { @model.check_map(send("MAP {element}"), at) }
+}
+
+test "through gaps, aborts and power cuts, the maps and proposals agree with a plain model" (
+  survey: Outcome,
+  actions: Actions,
+) {
+  set_time_limit(120s)
+  with_server(() => {
+    var visitor = Visitor(survey)
+    for action in actions {
+      visitor.act(action)
+      visitor.check()
+    }
+
+    for level in 1..=2 { visitor.act(:propose(level, dwell: 1, survey)) }
+    visitor.check()
+    visitor.model.check_map(send("FINISH"), none)
   })
 }

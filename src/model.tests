@@ -1,0 +1,156 @@
+// A plain model of one session, written from README.md and NOTES.md. It keeps every spot of a tiny
+// sample, and shares no code with the server. Its times are in microseconds.
+import time
+
+pub const width = 12
+pub const height = 8
+pub const steps: List<Int> = [4, 2, 1]
+pub const elements: List<Text> = ["Fe", "Cu"]
+pub const threshold = 100
+
+const limit = 9
+const beam_time = 1_500
+const setup_time = 5
+const turnaround = 3
+
+pub const open_request: Text = "OPEN elements=Fe,Cu columns=3 rows=2 steps=4,2,1 dwell=1us"
+  + " limit={limit}us time={beam_time}us setup={setup_time}us turnaround={turnaround}us"
+
+pub data Pass { x: Int, y: Int, columns: Int, rows: Int, step: Int, dwell: Int }
+
+pub const survey: Pass = Pass { x: 0, y: 0, columns: 3, rows: 2, step: 4, dwell: 1 }
+
+pub fn Pass.has(self, x: Int, y: Int) -> Bool {
+  @x <= x < @x + @columns * @step and @y <= y < @y + @rows * @step
+}
+
+pub fn Pass.time(self) -> Int { setup_time + @rows * (@columns * @dwell + turnaround) }
+
+// Reads a reply's `name=value` word.
+pub fn field(line: Str, name: Str) -> Str? {
+  word = try line.words().first_where(each => each.starts_with("{name}="))
+  word.cut('=').1
+}
+
+pub fn number(line: Str, name: Str) -> Int? { (try field(line, name)).to_int() }
+
+pub fn micros(line: Str, name: Str) -> Int {
+  (time.NanoDuration.read(field(line, name) else "") else panic("no {name} in {line}")).ns / 1_000
+}
+
+fn needed(line: Str, name: Str) -> Int { number(line, name) else panic("no {name} in {line}") }
+
+pub fn Pass.of_offer(line: Str) -> Pass {
+  Pass {
+    x: needed(line, "x"),
+    y: needed(line, "y"),
+    columns: needed(line, "columns"),
+    rows: needed(line, "rows"),
+    step: needed(line, "step"),
+    dwell: micros(line, "dwell"),
+  }
+}
+
+pub data Spot {
+  exposure: Int = 0,
+  limit: Int = limit,
+  latest: Map<Int, List<Int>> = Map(),  // The latest readings at each step that has any.
+}
+
+fn Spot.finest_step(self) -> Int? { @latest.keys().min() }
+
+pub data Model {
+  spots: List<Spot> = List.filled(width * height, Spot {}),
+  time_left: Int = beam_time,
+  goals: Set<(Text, Size)> = Set(),  // Each is a kind and an element.
+}
+
+pub fn all_spots() -> List<(Int, Int)> {
+  List.filled_by(width * height, at => (at % width, at / width))
+}
+
+// ## What happens to the sample
+
+pub fn Model.expose(edit self, pass: Pass) {
+  for at, (x, y) in all_spots() {
+    if pass.has(x, y) { @spots[at].exposure += pass.dwell }
+  }
+}
+
+pub fn Model.measure(edit self, pass: Pass, column: Int, row: Int, readings: [Int]) {
+  for at, (x, y) in all_spots() {
+    if x / pass.step == pass.x / pass.step + column and y / pass.step == pass.y / pass.step + row {
+      @spots[at].latest[pass.step] = copy readings
+    }
+  }
+}
+
+pub fn Model.protect(edit self, x: Int, y: Int, lower: Int) {
+  @spots[y * width + x].limit = min(@spots[y * width + x].limit, lower)
+}
+
+// ## What the server should say
+
+pub fn Model.has_room_for(self, pass: Pass) -> Bool {
+  all_spots().all(((x, y)) => {
+    spot = @spots[y * width + x]
+    not pass.has(x, y) or spot.exposure + pass.dwell <= spot.limit
+  })
+}
+
+pub fn Model.crosses_settled_ground(self, pass: Pass) -> Bool {
+  all_spots().any(((x, y)) => {
+    pass.has(x, y) and @spots[y * width + x].finest_step() is some(step) and step <= pass.step
+  })
+}
+
+fn Model.reading(self, x: Int, y: Int, step: Int, element: Size) -> Int? {
+  if not (0 <= x < width and 0 <= y < height) { return none }
+  (try @spots[y * width + x].latest.get(step))[element]
+}
+
+fn Model.is_promising(self, x: Int, y: Int) -> Bool {
+  step = @spots[y * width + x].finest_step() else return false
+  @goals.any(((kind, element)) => {
+    own = @reading(x, y, step, element) else panic("it was measured")
+    if kind == "rich" { return own >= threshold }
+    [(x - step, y), (x + step, y), (x, y - step), (x, y + step)].any(((beside_x, beside_y)) => {
+      @reading(beside_x, beside_y, step, element) is some(other)
+        and (other - own).abs() >= threshold
+    })
+  })
+}
+
+// The pixels of a step that a goal asks for, and that haven't been measured as finely.
+pub fn Model.wanted_pixels(self, step: Int, dwell: Int) -> List<Pass> {
+  all_spots()
+    .filter(((x, y)) => x % step == 0 and y % step == 0 and @is_promising(x, y))
+    .map(((x, y)) => Pass { x, y, columns: 1, rows: 1, step, dwell })
+    .filter(pixel => not @crosses_settled_ground(pixel))
+}
+
+// Checks that a map has each spot once, with its finest step and, for an element, its reading.
+pub fn Model.check_map(self, reply: Str, element: Size?) {
+  lines = reply.lines()
+  expect lines.last() == "OK areas={lines.size - 1}"
+  var mapped = Set<(Int, Int)>()
+  for line in lines[..lines.size - 1] {
+    left = needed(line, "x")
+    top = needed(line, "y")
+    area = "AREA x={left} y={top} width={needed(line, "width")} height={needed(line, "height")}"
+    for x in left..left + needed(line, "width") {
+      for y in top..top + needed(line, "height") {
+        expect 0 <= x < width and 0 <= y < height and mapped.add((x, y))
+        expect line == "{area} {@label(x, y, element)}"
+      }
+    }
+  }
+
+  expect mapped.size == width * height
+}
+
+fn Model.label(self, x: Int, y: Int, element: Size?) -> Text {
+  spot = @spots[y * width + x]
+  step = spot.finest_step() else return "unmeasured"
+  if element is some(at) { "step={step} reading={spot.latest[step][at]}" } else { "step={step}" }
+}
