@@ -10,8 +10,7 @@ pub fn run(edit draft: State, key: SessionKey, command: Command, now: Moment) ->
   var session = draft.session(key)
   reply = match command {
     :protect(zone) => {
-      session.check_ready()
-      session.logbook.protect(zone)
+      session.protect(zone)
       "OK"
     }
     :quote(scan) => {
@@ -25,12 +24,12 @@ pub fn run(edit draft: State, key: SessionKey, command: Command, now: Moment) ->
       "OK {replies.progress(session, now)}"
     }
     :row(id, number, pixels) => {
-      session.logbook.report_row(id, number, pixels.size)
+      session.report_row(id, number, pixels.size)
       draft.add_row(key, id, number, Row(pixels, session.logbook.setup.elements.size))
       "OK {replies.progress(session, now)}"
     }
     :abort(id, exposed_rows) => {
-      session.logbook.abort(id, exposed_rows)
+      session.abort(id, exposed_rows)
       "OK {replies.progress(session, now)}"
     }
   }

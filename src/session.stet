@@ -1,17 +1,18 @@
 // One visitor's work on one sample.
 import server/store
 import ./goals { Goal }
-import ./logbook { Logbook }
+import ./logbook { Logbook, Zone }
 import ./refusal { Refusal }
 import ./scan { Scan, ScanId, survey_id }
 import ./setup { Setup }
+import ./units { RowCount }
 
 // A scan that the caller may approve. Its id is never used again, so a late approval can't start a
 // different scan.
 pub data Offer { id: ScanId, scan: Scan }
 
 pub type Session {
-  pub logbook: Logbook,
+  pub readonly logbook: Logbook,
   pub readonly goals: List<Goal> = [],
   pub readonly offers: List<Offer> = [],
   pub readonly is_finished: Bool = false,
@@ -35,6 +36,11 @@ pub fn Session.want(edit self, goal: Goal) {
   if goal.weight > 0 { @goals.push(goal) }
 }
 
+pub fn Session.protect(edit self, zone: Zone) {
+  @check_ready()
+  @logbook.protect(zone)
+}
+
 // Replaces the scans on offer.
 pub fn Session.offer(edit self, scans: [Scan]) {
   @offers.clear()
@@ -49,6 +55,14 @@ pub fn Session.approve(edit self, id: ScanId, now: Moment) {
   at = @offers.find_where(offer => offer.id == id) else fail Refusal.no_offer(id)
   @logbook.approve(id, @offers[at].scan, now)
   _ = @offers.remove(at)
+}
+
+pub fn Session.report_row(edit self, id: ScanId, row: Int, pixel_count: Size) {
+  @logbook.report_row(id, row, pixel_count)
+}
+
+pub fn Session.abort(edit self, id: ScanId, exposed_rows: RowCount) {
+  @logbook.abort(id, exposed_rows)
 }
 
 // Finishing again does no harm, so a caller who lost the reply can retry.

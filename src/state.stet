@@ -1,8 +1,9 @@
-// The stored data.
+// The stored data, and the rules that every change to it has to follow.
 import sha256
 import server/rules
 import server/saved_state
 import server/store
+import ./audit
 import ./logbook { Run }
 import ./picture { Measurement, Pixel, Tile }
 import ./readings { Row }
@@ -27,7 +28,41 @@ pub type State {
 pub State is store.Tables
 
 pub State is saved_state.Stored {
-  fn rules(_before: State, _after: State, edit _tx: saved_state.Tx) {}
+  // These guard every change, and are proved for every command, including any that's added later.
+  fn rules(before: State, after: State, edit tx: saved_state.Tx) {
+    limits_stay = after.all_edits(before, audit.keeps_limits)
+    kept_limits = tx.keeps_rule("a session's setup and zones stay as they are", limits_stay)
+    proved require kept_limits
+
+    charges_stay = after.all_edits(before, audit.keeps_charges)
+    kept_charges = tx.keeps_rule("a charge is never lost", charges_stay)
+    proved require kept_charges
+
+    only_offers = after.all_edits(before, audit.charges_only_an_offer)
+    kept_only_offers = tx.keeps_rule("only a scan that's on offer is charged", only_offers)
+    proved require kept_only_offers
+
+    only_finished = after.sessions.all_changes(before.sessions, (_, was, now) => {
+      now is not none or was?.is_finished == true
+    })
+
+    kept_only_finished = tx.keeps_rule("only a finished session is deleted", only_finished)
+    proved require kept_only_finished
+
+    rows_stay = after.rows.all_changes(before.rows, (place, was, _) => {
+      was is none or not after.sessions.has(place.0)
+    })
+
+    kept_rows = tx.keeps_rule("a row stays as it is for as long as its session does", rows_stay)
+    proved require kept_rows
+  }
+}
+
+// Tests each session that was edited, and not one that was added or deleted.
+inline fn State.all_edits(self, before: State, rule: fn(Session, Session) -> Bool) -> Bool {
+  @sessions.all_changes(before.sessions, (_, was, now) => {
+    if was is some(earlier) and now is some(later) { rule(earlier, later) } else { true }
+  })
 }
 
 pub const database = saved_state.Database<State>.new()
@@ -109,7 +144,18 @@ fn sweep() {
 
 // Returns true if there may be more.
 fn State.sweep_some(edit self, key: SessionKey) -> Bool {
-  if @rows.remove_range(:under(key), rows_per_sweep).size == rows_per_sweep { return true }
+  claim every place: (SessionKey, Int, Int) {
+    place.0 == key or identical(@rows.row(place), (old @rows).row(place))
+  }
+
+  if @sessions.has(key) { panic("a discarded session's token is never used again") }
+  places = @rows.all().under(key).limit(rows_per_sweep).keys()
+  for place in places {
+    if place.0 != key { panic("the store finds only that session's rows") }
+    @rows.remove(place)
+  }
+
+  if places.size == rows_per_sweep { return true }
   @discarded.remove(key)
   false
 }
