@@ -30,3 +30,11 @@ pub fn charges_only_an_offer(before: Session, after: Session) -> Bool {
     and added.exposed_rows == added.scan.rows
     and before.offers.has(Offer { id: added.id, scan: added.scan })
 }
+
+// A new charge had the time and the room when it was saved, by the shift's end and the zones too.
+pub spec fn charges_only_what_fits(before: Session, after: Session, now: Moment) -> Bool {
+  every at in before.logbook.runs.size..after.logbook.runs.size {
+    added = after.logbook.runs[at].scan
+    before.logbook.has_time_for(added, now) and before.logbook.has_room_for(added)
+  }
+}

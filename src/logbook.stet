@@ -61,19 +61,41 @@ spec fn Logbook.time_used(self) -> Int {
   })
 }
 
-spec fn Logbook.has_time_for(self, scan: Scan, now: Moment) -> Bool {
+pub spec fn Logbook.has_time_for(self, scan: Scan, now: Moment) -> Bool {
   needed = sweep_time(scan, scan.rows, @setup.overheads)
   @time_used() + needed <= @setup.beam_time
     and if @setup.shift_end is some(end) { now.micros() + needed <= end.micros() } else { true }
 }
 
-spec fn Logbook.has_room_for(self, scan: Scan) -> Bool {
+pub spec fn Logbook.has_room_for(self, scan: Scan) -> Bool {
   every x: Int, y: Int {
     if is_swept(scan, scan.rows, x, y) { @has_room_at(x, y, scan.dwell) }
   }
 }
 
-spec fn Logbook.is_within_limits(self) -> Bool {
+spec fn Logbook.is_on_grid(self, scan: Scan) -> Bool {
+  survey = @runs[0].scan
+  @setup.steps.has(scan.step)
+    and scan.x % scan.step == 0
+    and scan.y % scan.step == 0
+    and survey.x <= scan.x
+    and survey.y <= scan.y
+    and scan.x + scan.columns * scan.step <= survey.x + survey.columns * survey.step
+    and scan.y + scan.rows * scan.step <= survey.y + survey.rows * survey.step
+}
+
+// All that a scan needs in order to be approved.
+pub spec fn Logbook.allows(self, scan: Scan, now: Moment) -> Bool {
+  pixels = @runs.sum(run => run.scan.columns * run.exposed_rows) + scan.columns * scan.rows
+  @runs[@runs.size - 1].status is not :running
+    and @runs.size <= units.max_scans
+    and pixels <= units.max_pixels
+    and @is_on_grid(scan)
+    and @has_time_for(scan, now)
+    and @has_room_for(scan)
+}
+
+pub spec fn Logbook.is_within_limits(self) -> Bool {
   @time_used() <= @setup.beam_time
     and every x: Int, y: Int { @exposure_at(x, y) <= @setup.exposure_limit }
 }
@@ -223,6 +245,7 @@ fn Logbook.check_possible(self, scan: Scan) {
 // Fails unless the scan could be approved now.
 pub fn Logbook.check(self, scan: Scan, now: Moment) {
   claim if succeeds { @has_time_for(scan, now) and @has_room_for(scan) }
+  claim succeeds == @allows(scan, now)
 
   // A refusal for time or for exposure is never a false alarm.
   claim if fails :time(_, _) { not @has_time_for(scan, now) }
@@ -241,6 +264,7 @@ pub fn Logbook.check(self, scan: Scan, now: Moment) {
 
 pub fn Logbook.approve(edit self, id: ScanId, scan: Scan, now: Moment) {
   require id != survey_id
+  claim succeeds == (old self).allows(scan, now)
   claim if succeeds {
     (old self).has_time_for(scan, now) and (old self).has_room_for(scan)
   }

@@ -18,8 +18,22 @@ pub type Session {
   pub readonly is_finished: Bool = false,
   last_id: ScanId = survey_id,
 }
+  claim every method {
+    if (old self).numbers_scans_once() { @numbers_scans_once() }
+  }
 
 pub Session is store.Row
+
+// No two scans or offers have the same number, so an offer can be charged only once, and only the
+// survey is free.
+pub spec fn Session.numbers_scans_once(self) -> Bool {
+  runs = @logbook.runs
+  runs[0].id == survey_id
+    and runs.all_distinct(run => run.id)
+    and @offers.all_distinct(offer => offer.id)
+    and runs.all(run => run.id <= @last_id)
+    and every offer in @offers { offer.id <= @last_id and runs.all(run => run.id != offer.id) }
+}
 
 pub fn Session.new(setup: Setup) -> Session { Session { logbook: Logbook(setup) } }
 
@@ -43,6 +57,8 @@ pub fn Session.protect(edit self, zone: Zone) {
 
 // Replaces the scans on offer.
 pub fn Session.offer(edit self, scans: [Scan]) {
+  claim @logbook == old @logbook and @offers.map(offer => offer.scan) == scans
+
   @offers.clear()
   for each in scans {
     @last_id += 1

@@ -10,6 +10,7 @@ import ./readings { Row }
 import ./refusal { Refusal }
 import ./scan { ScanId }
 import ./session { Session }
+import ./setup { Setup }
 
 const max_sessions = 100_000
 const rows_per_sweep = 10_000
@@ -55,8 +56,29 @@ pub State is saved_state.Stored {
 
     kept_rows = tx.keeps_rule("a row stays as it is for as long as its session does", rows_stay)
     proved require kept_rows
+
+    // These are about every spot of a sample, so they're proved and never run.
+    if not tx.skips_proof {
+      proved require if before.is_valid() { after.is_valid() }
+      proved require every key: SessionKey {
+        if before.sessions.row(key) is some(was) and after.sessions.row(key) is some(now) {
+          audit.charges_only_what_fits(was, now, tx.now)
+        }
+      }
+    }
   }
 }
+
+// What's true of a new server's data, and stays true after every change.
+spec fn State.is_valid(self) -> Bool {
+  every key: SessionKey {
+    if @sessions.row(key) is some(saved) {
+      saved.logbook.is_within_limits() and saved.numbers_scans_once()
+    }
+  }
+}
+
+pub proof fn new_state_is_valid() { claim State {}.is_valid() }
 
 // Tests each session that was edited, and not one that was added or deleted.
 inline fn State.all_edits(self, before: State, rule: fn(Session, Session) -> Bool) -> Bool {
@@ -67,9 +89,13 @@ inline fn State.all_edits(self, before: State, rule: fn(Session, Session) -> Boo
 
 pub const database = saved_state.Database<State>.new()
 
-pub fn State.add_session(edit self, key: SessionKey, take added: Session) {
+pub spec fn State.saved_session(self, key: SessionKey) -> Session? { @sessions.row(key) }
+
+pub fn State.add_session(edit self, key: SessionKey, setup: Setup) -> Session {
+  added = Session(setup)
   if @sessions.size() >= max_sessions { fail Refusal.quota("sessions") }
   @sessions.insert(key, added)
+  added
 }
 
 pub fn State.session(self, key: SessionKey) -> Session {

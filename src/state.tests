@@ -1,7 +1,7 @@
 import ./logbook { Zone }
 import ./rect { Rect }
 import ./scan { Scan }
-import ./setup { Overheads, Setup }
+import ./setup { Overheads }
 
 test "a sweep takes all the rows of one session, a batch at a time, and no others" {
   var saved = State {}

@@ -10,7 +10,6 @@ import ./planning
 import ./protocol
 import ./refusal { Refusal }
 import ./replies
-import ./session { Session }
 import ./state { SessionKey, database }
 
 const max_line_size = 512 << 10  // The widest row, with the largest readings, takes 352 KiB.
@@ -67,8 +66,7 @@ fn respond(edit connection: listener.Connection, line: [u8], edit current: Sessi
     :open(given) => {
       token = codec.hex(Random.bytes(16))
       key = state.key_for(token)
-      opened = Session(given)
-      database.change(rules.no_caller(), (draft, _) => draft.add_session(key, opened))
+      opened = database.change(rules.no_caller(), (draft, _) => draft.add_session(key, given))
       current = key
       "OK token={token} {replies.progress(opened, Clock.now())}"
     }
