@@ -15,6 +15,11 @@ pub fn run(edit draft: State, key: SessionKey, command: Command, now: Moment) ->
     before is some(was) and draft.saved_session(key) is some(saved) and charges(command, was, saved)
   }
 
+  claim if succeeds and command is :row(id, number, pixels) and before is some(was) {
+    draft.saved_row(key, id, number) is some(row)
+      and row.records(pixels, was.logbook.setup.elements.size)
+  }
+
   // A server that refused everything would keep its other rules.
   claim if command is :approve(id) and before is some(was) and can_approve(was, id, now) {
     succeeds

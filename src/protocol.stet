@@ -176,6 +176,13 @@ fn parse_scan_id(word: Str) -> ScanId {
 }
 
 fn parse_row(arguments: [Str]) -> Command {
+  // A gap keeps its place in the row.
+  claim if succeeds {
+    result is :row(_, _, pixels)
+      and pixels.size == arguments.size - 2
+      and every at, pixel in pixels { (pixel is none) == (arguments[at + 2] == "-") }
+  }
+
   [id, number, ..] = arguments else fail Refusal.bad("expected ROW scan row pixels")
   :row(
     parse_scan_id(id),
@@ -185,6 +192,8 @@ fn parse_row(arguments: [Str]) -> Command {
 }
 
 fn parse_pixel(word: Str) -> List<u32>? {
+  claim if succeeds { (result is none) == (word == "-") }
+
   if word == "-" { return none }
   word.split(',').map(reading => u32(parse_number(reading, "a reading", 0, max_reading)))
 }

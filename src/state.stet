@@ -91,6 +91,10 @@ pub const database = saved_state.Database<State>.new()
 
 pub spec fn State.saved_session(self, key: SessionKey) -> Session? { @sessions.row(key) }
 
+pub spec fn State.saved_row(self, key: SessionKey, id: Int, number: Int) -> Row? {
+  @rows.row((key, id, number))
+}
+
 pub fn State.add_session(edit self, key: SessionKey, setup: Setup) -> Session {
   added = Session(setup)
   if @sessions.size() >= max_sessions { fail Refusal.quota("sessions") }
