@@ -50,3 +50,15 @@ test "a scan that crosses several survey cells is one region" {
   scanned = resolution(tiles(sample, steps, pixels)).filter(tile => tile.label is not none)
   expect scanned.map(tile => tile.area) == [Rect { left: 2, top: 2, right: 10, bottom: 10 }]
 }
+
+test "a pixel that's off its grid or outside the sample isn't laid on the map" {
+  pixel = Pixel { x: 2, y: 10, step: 2, reading: 0 }
+  expect fits_grid(sample, steps, [pixel])
+  for stray in [
+    Pixel { ..pixel, x: 3 },
+    Pixel { ..pixel, y: 12 },
+    Pixel { ..pixel, x: 0, y: 0, step: 3 },
+  ] {
+    expect not fits_grid(sample, steps, [stray])
+  }
+}

@@ -38,6 +38,10 @@ pub fn Rect.bounds_with(self, other: Rect) -> Rect {
   }
 }
 
+pub fn Rect.is_on_grid(self, step: Int) -> Bool {
+  @left % step == 0 and @top % step == 0 and @right % step == 0 and @bottom % step == 0
+}
+
 // Grows this until its edges are multiples of the step.
 pub fn Rect.snap_out(self, step: Int) -> Rect {
   Rect {
