@@ -2,11 +2,10 @@
 import tasks
 import server/listener
 import server/slots
-import server/store
 import ./picture { Tile }
 import ./refusal { Refusal }
 import ./replies
-import ./state { SessionKey, database }
+import ./state { SessionKey }
 
 // A large map holds a lot of memory until its reader has taken all of it.
 const max_maps_at_once = 4
@@ -31,15 +30,12 @@ pub fn send(edit connection: listener.Connection, key: SessionKey, element: Text
 
 fn send_tiles(edit connection: listener.Connection, key: SessionKey, element: Text?) -> Size {
   if element is some(name) {
-    tiles = store.read_state(database.state(), saved => {
-      saved.tiles(key, saved.session(key).logbook.setup.find_element(name))
-    })
-
+    tiles =
+      state.read_session(key, saved => saved.tiles(saved.session.logbook.setup.find_element(name)))
     return send_lines(edit connection, tiles, replies.reading_line)
   }
 
-  // A pixel is measured for every element or for none, so any of them shows the resolution.
-  regions = store.read_state(database.state(), saved => picture.resolution(saved.tiles(key, 0)))
+  regions = state.read_session(key, saved => saved.resolution())
   send_lines(edit connection, regions, replies.resolution_line)
 }
 

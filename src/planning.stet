@@ -1,37 +1,36 @@
 // The requests that study a session's readings. That can take seconds, so they do it on a snapshot,
 // and only their short conclusion holds up other changes.
 import server/slots
-import server/store
 import ./goals { Goal }
 import ./patches
 import ./planner { Order, Plan }
 import ./protocol { Wish }
 import ./refusal { Refusal }
 import ./replies
-import ./state { SessionKey, State, database }
+import ./snapshot { Snapshot }
+import ./state { SessionKey }
 
 // A large study holds a lot of memory.
 const max_studies_at_once = 2
 const max_wait_for_turn = 1m
 
 pub fn want(key: SessionKey, wish: Wish) -> Text {
-  goal = study(saved => goal_for(saved, key, wish))
+  goal = study(key, saved => goal_for(saved, wish))
   state.change_session(key, session => session.want(goal))
   "OK threshold={goal.threshold}"
 }
 
-fn goal_for(saved: State, key: SessionKey, wish: Wish) -> Goal {
-  session = saved.session(key)
+fn goal_for(saved: Snapshot, wish: Wish) -> Goal {
+  session = saved.session
   session.check_ready()
   element = session.logbook.setup.find_element(wish.element)
-  threshold = wish.threshold
-    else goals.default_threshold(wish.kind, saved.pixels_of(key, session.logbook.survey(), element))
+  threshold = wish.threshold else goals.default_threshold(wish.kind, saved.survey_pixels(element))
   Goal { kind: wish.kind, element, weight: wish.weight, threshold }
 }
 
 pub fn propose(key: SessionKey, order: Order) -> Text {
   now = Clock.now()
-  (studied, plan) = study(saved => (saved.session(key), plan_for(saved, key, order, now)))
+  (studied, plan) = study(key, saved => (saved.session, plan_for(saved, order, now)))
   state.change_session(key, session => {
     session.check_ready()
     if session.logbook != studied.logbook or session.goals != studied.goals { fail Refusal.changed }
@@ -48,8 +47,8 @@ pub fn propose(key: SessionKey, order: Order) -> Text {
   })
 }
 
-fn plan_for(saved: State, key: SessionKey, order: Order, now: Moment) -> Plan {
-  session = saved.session(key)
+fn plan_for(saved: Snapshot, order: Order, now: Moment) -> Plan {
+  session = saved.session
   logbook = session.logbook
   session.check_ready()
   logbook.check_step(order.step)
@@ -60,17 +59,20 @@ fn plan_for(saved: State, key: SessionKey, order: Order, now: Moment) -> Plan {
     logbook.setup.steps,
     session.goals,
     order.step,
-    element => saved.pixels(key, logbook.runs, element),
+    element => saved.pixels(element),
   )
-  settled = patches.settled(saved.tiles(key, 0), order.step)
+  settled = patches.settled(saved.tiles(0), order.step)
   planner.plan(logbook, found, settled, order, now)
 }
 
-fn study<T: Copy + Owned>(work: pure fn(State) -> T fails Refusal uses nothing) -> T {
+fn study<T: Copy + Owned>(
+  key: SessionKey,
+  work: pure fn(Snapshot) -> T fails Refusal uses nothing,
+) -> T {
   slots.run_when_free(
     "studies",
     () => max_studies_at_once,
     max_wait_for_turn,
-    () => store.read_state(database.state(), work),
+    () => state.read_session(key, work),
   ) else fail Refusal.busy
 }

@@ -5,12 +5,12 @@ import server/saved_state
 import server/store
 import ./audit
 import ./logbook { Run }
-import ./picture { Measurement, Pixel, Tile }
 import ./readings { Row }
 import ./refusal { Refusal }
 import ./scan { ScanId }
 import ./session { Session }
 import ./setup { Setup }
+import ./snapshot { Snapshot }
 
 const max_sessions = 100_000
 const rows_per_sweep = 10_000
@@ -114,25 +114,27 @@ pub fn State.add_row(edit self, key: SessionKey, id: ScanId, number: Int, take r
   @rows.insert((key, id, number), row)
 }
 
-// One element's measured pixels in one scan.
-pub fn State.pixels_of(self, key: SessionKey, run: Run, element: Size) -> List<Pixel> {
-  var found = List<Pixel>()
+pub fn State.snapshot(self, key: SessionKey) -> Snapshot {
+  saved = @session(key)
+  rows = saved.logbook.runs.map(run => @rows_of(key, run))
+  Snapshot { session: saved, rows }
+}
+
+fn State.rows_of(self, key: SessionKey, run: Run) -> List<Row> {
+  var found = List<Row>()
   for number in 0..run.reported_rows {
-    row = @rows.get((key, run.id, number)) else panic("every reported row is stored")
-    found.append(row.pixels(run.scan, number, element))
+    found.push(@rows.get((key, run.id, number)) else panic("every reported row is stored"))
   }
 
   found
 }
 
-// The same for several scans, in their order.
-pub fn State.pixels(self, key: SessionKey, runs: [Run], element: Size) -> List<Pixel> {
-  runs.flat_map(run => @pixels_of(key, run, element))
-}
-
-pub fn State.tiles(self, key: SessionKey, element: Size) -> List<Tile<Measurement>> {
-  logbook = @session(key).logbook
-  picture.tiles(logbook.sample(), logbook.setup.steps, @pixels(key, logbook.runs, element))
+// Runs long work on a snapshot of a session, in a task of its own.
+pub fn read_session<T: Copy + Owned>(
+  key: SessionKey,
+  work: pure fn(Snapshot) -> T fails Refusal uses nothing,
+) -> T {
+  store.read_state(database.state(), saved => work(saved.snapshot(key)))
 }
 
 // Edits a session, and returns the result once that's on disk.
