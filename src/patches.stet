@@ -1,6 +1,6 @@
 // Finds the parts of a sample that deserve a finer scan.
 import ./goals { Goal, Readings }
-import ./picture { Measurement, Pixel, Tile }
+import ./picture { Measurement, Pixel }
 import ./rect { Rect }
 import ./units { Step }
 
@@ -51,8 +51,10 @@ pub fn find(
 
 // Returns the cells of the step's grid in which any spot is already known at that step or a finer
 // one. Crossing them again might save time, but would spend exposure that a finer scan may need.
-pub fn settled(tiles: [Tile<Measurement>], step: Step) -> List<Rect> {
-  picture.resolution(tiles.filter(tile => tile.label is some(best) and best.step <= step))
+pub fn settled(sample: Rect, steps: [Step], pixels: [Pixel], step: Step) -> List<Rect> {
+  fine_tiles = picture.tiles(sample, steps, pixels.filter(pixel => pixel.step <= step))
+  picture.resolution(fine_tiles)
+    .filter(region => region.label is not none)
     .map(region => region.area.snap_out(step))
 }
 

@@ -41,7 +41,7 @@ test "a finer reading takes the place of the survey's" {
 // The settled ground of a sample of two cells, whose steps are 8, 4, 2 and 1.
 fn settled_by(pixels: [Pixel], step: Step) -> List<Rect> {
   sample = Rect { left: 0, top: 0, right: 16, bottom: 8 }
-  settled(picture.tiles(sample, [8, 4, 2, 1], pixels), step)
+  settled(sample, [8, 4, 2, 1], pixels, step)
 }
 
 fn zero_at(x: u32, y: u32, step: u32) -> Pixel { Pixel { x, y, step, reading: 0 } }

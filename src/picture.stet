@@ -179,12 +179,28 @@ fn add_gap(edit found: List<Tile<Measurement>>, area: Rect, label: Measurement?)
   if not area.is_empty() { found.push(Tile { area, label }) }
 }
 
+// ## Joining
+
 // Returns the step that was achieved everywhere, in large tiles and in reading order.
 pub fn resolution(measured: [Tile<Measurement>]) -> List<Tile<u32>> {
+  proved require every tile in measured { not tile.area.is_empty() }
+
+  // Joining moves no spot to another step, and neither loses nor repeats one.
+  claim every x: Int, y: Int {
+    if labels_at(measured, x, y) is [best] { labels_at(result, x, y) == [best?.step] }
+  }
+
+  claim every x: Int, y: Int {
+    labels_at(result, x, y).size == labels_at(measured, x, y).size
+  }
+
   var regions = measured.map(tile => Tile { area: tile.area, label: tile.label?.step })
+  spec unjoined = regions
 
   // Joining in one direction can line up tiles to join in the other.
   for _ in 0..join_rounds {
+    invariant are_alike(regions, unjoined)
+
     regions.sort_by(tile => (tile.area.top, tile.area.left))
     regions = join_neighbors(regions)
     regions.sort_by(tile => (tile.area.left, tile.area.top))
@@ -192,13 +208,20 @@ pub fn resolution(measured: [Tile<Measurement>]) -> List<Tile<u32>> {
   }
 
   regions.sort_by(tile => (tile.area.top, tile.area.left))
+  proof alike_maps_agree(regions, unjoined)
+  proof steps_stay_in_place(measured)
   regions
 }
 
 // Joins each tile to the one before it, if they have the same label and share a whole side.
 fn join_neighbors(sorted: [Tile<u32>]) -> List<Tile<u32>> {
+  proved require every tile in sorted { not tile.area.is_empty() }
+  claim are_alike(result, sorted)
+
   var joined = List<Tile<u32>>()
-  for tile in sorted {
+  for done, tile in sorted {
+    invariant are_alike(joined, sorted[..done])
+
     if joined.last() is some(last) and last.label == tile.label and last.area.adjoins(tile.area) {
       joined[joined.size - 1].area = last.area.bounds_with(tile.area)
     } else {

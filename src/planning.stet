@@ -61,7 +61,7 @@ fn plan_for(saved: Snapshot, order: Order, now: Moment) -> Plan {
     order.step,
     element => saved.pixels(element),
   )
-  settled = patches.settled(saved.tiles(0), order.step)
+  settled = patches.settled(logbook.sample(), logbook.setup.steps, saved.pixels(0), order.step)
   planner.plan(logbook, found, settled, order, now)
 }
 

@@ -48,8 +48,20 @@ pub fn Row.new(pixels: [List<u32>?], element_count: Size) -> Row {
   row
 }
 
+// Whether this row, as a scan's row of that number, measured a pixel with an element's reading.
+pub spec fn Row.has_pixel(self, pixel: Pixel, scan: Scan, number: Int, element: Int) -> Bool {
+  any at, column in @measured_columns {
+    is_pixel_at(pixel, scan, column, number)
+      and @readings.get(at * (@readings.size / @measured_columns.size) + element) == pixel.reading
+  }
+}
+
 // Returns one element's measured pixels, given that this is the scan's row of that number.
 pub fn Row.pixels(self, scan: Scan, number: Int, element: Size) -> List<Pixel> {
+  claim every pixel: Pixel {
+    result.has(pixel) == @has_pixel(pixel, scan, number, element)
+  }
+
   claim result.size == @measured_columns.size
   claim every at, pixel in result {
     is_pixel_at(pixel, scan, @measured_columns[at], number)

@@ -1,6 +1,6 @@
 // One session and its readings. Maps and proposals are worked out from this alone, so they can't
 // depend on another visitor's session.
-import ./picture { Measurement, Pixel, Tile }
+import ./picture { Measurement, Pixel, Tile, best_at, labels_at }
 import ./readings { Row }
 import ./session { Session }
 
@@ -8,11 +8,26 @@ import ./session { Session }
 pub data Snapshot { session: Session, rows: List<List<Row>> }
   where rows.size == session.logbook.runs.size
 
+spec fn Snapshot.run_has_pixel(self, at: Int, pixel: Pixel, element: Int) -> Bool {
+  0 <= at < @rows.size and any number, row in @rows[at] {
+    row.has_pixel(pixel, @session.logbook.runs[at].scan, number, element)
+  }
+}
+
 // One element's measured pixels in the run at a position.
 fn Snapshot.pixels_of(self, at: Size, element: Size) -> List<Pixel> {
+  require at < @rows.size
+  claim every pixel: Pixel { result.has(pixel) == @run_has_pixel(at, pixel, element) }
+
+  scan = @session.logbook.runs[at].scan
   var found = List<Pixel>()
   for number, row in @rows[at] {
-    found.append(row.pixels(@session.logbook.runs[at].scan, number, element))
+    invariant every pixel: Pixel {
+      found.has(pixel)
+        == any done in 0..number { @rows[at][done].has_pixel(pixel, scan, done, element) }
+    }
+
+    found.append(row.pixels(scan, number, element))
   }
 
   found
@@ -22,14 +37,42 @@ pub fn Snapshot.survey_pixels(self, element: Size) -> List<Pixel> { @pixels_of(0
 
 // One element's measured pixels, oldest first.
 pub fn Snapshot.pixels(self, element: Size) -> List<Pixel> {
+  // They're just those that the rows recorded.
+  claim every pixel: Pixel {
+    result.has(pixel) == any at in 0..@rows.size { @run_has_pixel(at, pixel, element) }
+  }
+
   var found = List<Pixel>()
-  for at in 0..@rows.size { found.append(@pixels_of(at, element)) }
+  for at in 0..@rows.size {
+    invariant every pixel: Pixel {
+      found.has(pixel) == any done in 0..at { @run_has_pixel(done, pixel, element) }
+    }
+
+    found.append(@pixels_of(at, element))
+  }
+
   found
 }
 
+spec fn Snapshot.has_spot(self, x: Int, y: Int) -> Bool {
+  survey = @session.logbook.runs[0].scan
+  survey.x <= x < survey.x + survey.columns * survey.step
+    and survey.y <= y < survey.y + survey.rows * survey.step
+}
+
 pub fn Snapshot.tiles(self, element: Size) -> List<Tile<Measurement>> {
+  claim every x: Int, y: Int {
+    labels_at(result, x, y) == if @has_spot(x, y) { [best_at(@pixels(element), x, y)] } else { [] }
+  }
+
   picture.tiles(@session.logbook.sample(), @session.logbook.setup.steps, @pixels(element))
 }
 
 // A pixel is measured for every element or for none, so any of them shows the resolution.
-pub fn Snapshot.resolution(self) -> List<Tile<u32>> { picture.resolution(@tiles(0)) }
+pub fn Snapshot.resolution(self) -> List<Tile<u32>> {
+  claim every x: Int, y: Int {
+    labels_at(result, x, y) == if @has_spot(x, y) { [best_at(@pixels(0), x, y)?.step] } else { [] }
+  }
+
+  picture.resolution(@tiles(0))
+}

@@ -115,12 +115,27 @@ pub fn State.add_row(edit self, key: SessionKey, id: ScanId, number: Int, take r
 }
 
 pub fn State.snapshot(self, key: SessionKey) -> Snapshot {
+  claim succeeds == (@saved_session(key) is not none)
+  claim if succeeds {
+    @saved_session(key) == result.session
+      and every at, run in result.session.logbook.runs { @has_rows(key, run, result.rows[at]) }
+  }
+
   saved = @session(key)
-  rows = saved.logbook.runs.map(run => @rows_of(key, run))
+  var rows = List<List<Row>>()
+  for run in saved.logbook.runs { rows.push(@rows_of(key, run)) }
   Snapshot { session: saved, rows }
 }
 
+// Whether these are all the rows that were reported for a run.
+spec fn State.has_rows(self, key: SessionKey, run: Run, rows: [Row]) -> Bool {
+  rows.size == run.reported_rows
+    and every number, row in rows { @saved_row(key, run.id, number) == row }
+}
+
 fn State.rows_of(self, key: SessionKey, run: Run) -> List<Row> {
+  claim @has_rows(key, run, result)
+
   var found = List<Row>()
   for number in 0..run.reported_rows {
     found.push(@rows.get((key, run.id, number)) else panic("every reported row is stored"))

@@ -422,3 +422,35 @@ proof fn finer_pixels_come_first(pixels: [Pixel], cell: Rect, steps: [Step]) {
     best_is_finer_or_last(pixels, step, x, y)
   }
 }
+
+// ## Joining
+
+// The two maps have each spot as often as each other, and with the same steps.
+spec fn are_alike(joined: [Tile<u32>], unjoined: [Tile<u32>]) -> Bool {
+  (every tile in joined { not tile.area.is_empty() })
+    and (every x: Int, y: Int {
+      joined.count(tile => tile.area.has(x, y)) == unjoined.count(tile => tile.area.has(x, y))
+    })
+    and every x: Int, y: Int, step: u32? {
+      joined.count(tile => tile.area.has(x, y) and tile.label == step)
+        == unjoined.count(tile => tile.area.has(x, y) and tile.label == step)
+    }
+}
+
+proof fn alike_maps_agree(joined: [Tile<u32>], unjoined: [Tile<u32>]) {
+  require are_alike(joined, unjoined)
+  claim every x: Int, y: Int {
+    labels_at(joined, x, y).size == labels_at(unjoined, x, y).size
+  }
+
+  claim every x: Int, y: Int {
+    if labels_at(unjoined, x, y) is [step] { labels_at(joined, x, y) == [step] }
+  }
+}
+
+proof fn steps_stay_in_place(measured: [Tile<Measurement>]) {
+  spec regions = measured.map(tile => Tile { area: tile.area, label: tile.label?.step })
+  claim every x: Int, y: Int {
+    labels_at(regions, x, y) == labels_at(measured, x, y).map(best => best?.step)
+  }
+}
