@@ -1,6 +1,6 @@
 // Combines patches into rectangles that are quick to scan. One rectangle wastes time on the ground
 // between its patches, and two pay twice for setup and for the turnarounds of the rows they share.
-import ./patches { Patch }
+import ./patches { Patch, are_inside }
 import ./rect { Rect }
 import ./scan { Scan }
 import ./setup { Overheads }
@@ -14,6 +14,10 @@ pub data Sweep { step: Step, dwell: Dwell, overheads: Overheads }
 
 // The area has to be on the step's grid. Returns none if it has too many pixels on a side.
 pub fn Sweep.scan(self, area: Rect) -> Scan? {
+  claim if result is some(made) {
+    area.covers(made.area()) and made.step == @step and made.dwell == @dwell
+  }
+
   columns = try Side.of(area.width() / @step)
   rows = try Side.of(area.height() / @step)
   Scan { x: area.left, y: area.top, columns, rows, step: @step, dwell: @dwell }
@@ -29,6 +33,12 @@ pub type Group {
 
 // Returns none if they're too far apart for one scan.
 pub fn Sweep.group(self, take members: List<Patch>) -> Group? {
+  claim if result is some(group) {
+    every outer: Rect {
+      if are_inside(old members, outer) { outer.covers(group.scan.area()) }
+    }
+  }
+
   scan = try @scan(bounds(members))
   var worth = 0.0
   for patch in members { worth += patch.worth() }
@@ -38,14 +48,27 @@ pub fn Sweep.group(self, take members: List<Patch>) -> Group? {
 pub fn Group.worth_per_time(self) -> F64 { @worth / F64(@time) }
 
 fn bounds(members: [Patch]) -> Rect {
+  claim are_inside(members, result)
+  claim every outer: Rect {
+    if are_inside(members, outer) { outer.covers(result) }
+  }
+
   var area = members[0].area
   for patch in members { area = area.bounds_with(patch.area) }
   area
 }
 
+pub spec fn avoid(groups: [Group], obstacles: [Rect]) -> Bool {
+  every group in groups {
+    every obstacle in obstacles { not obstacle.overlaps(group.scan.area()) }
+  }
+}
+
 // Returns the best groups, which touch no obstacle and don't overlap. Patches and obstacles have to
 // be on the step's grid.
 pub fn best_groups(found: [Patch], obstacles: [Rect], sweep: Sweep) -> List<Group> {
+  claim avoid(result, obstacles)
+
   var groups = divide(copy found, obstacles, sweep)
   groups.sort_by(group => -group.worth_per_time())
   groups.truncate(max_groups)
@@ -60,6 +83,11 @@ pub fn best_groups(found: [Patch], obstacles: [Rect], sweep: Sweep) -> List<Grou
 // allow(deep-input): cuts are well inside, so the depth is a logarithm of the sample's size.
 // allow(may-not-terminate): each cut makes the area smaller.
 fn divide(take members: List<Patch>, all_obstacles: [Rect], sweep: Sweep) -> List<Group> {
+  claim avoid(result, all_obstacles)
+  claim every outer: Rect {
+    if are_inside(old members, outer) { result.all(group => outer.covers(group.scan.area())) }
+  }
+
   if members.is_empty() { return [] }
   area = bounds(members)
   obstacles = all_obstacles.filter(obstacle => obstacle.overlaps(area))
@@ -150,6 +178,8 @@ fn cut_in_half(area: Rect, step: Step) -> (Rect, Rect) {
 type Obstacles { all: [Rect], recent: List<Rect> }
 
 fn Obstacles.block(edit self, area: Rect) -> Bool {
+  claim result or not @all.any(obstacle => obstacle.overlaps(area))
+
   if @recent.any(obstacle => obstacle.overlaps(area)) { return true }
   @recent.push(@all.first_where(obstacle => obstacle.overlaps(area)) else return false)
   true
@@ -157,6 +187,9 @@ fn Obstacles.block(edit self, area: Rect) -> Bool {
 
 // Mends a cut that went through the middle of a patch. Returns false if no join saves time.
 fn join_a_pair(edit groups: List<Group>, edit obstacles: Obstacles, sweep: Sweep) -> Bool {
+  claim obstacles.all == (old obstacles).all
+  claim if avoid(old groups, obstacles.all) { avoid(groups, obstacles.all) }
+
   for i in 0..groups.size {
     for j in 0..i {
       area = swallow_overlaps(groups[i].scan.area().bounds_with(groups[j].scan.area()), groups)
@@ -167,11 +200,16 @@ fn join_a_pair(edit groups: List<Group>, edit obstacles: Obstacles, sweep: Sweep
 
       var members = List<Patch>()
       for group in groups {
-        if area.covers(group.scan.area()) { members.extend(group.members) }
+        invariant are_inside(members, area)
+
+        if area.covers(group.scan.area()) { members.append(patches.clip(group.members, area)) }
       }
 
       groups.retain(group => not area.covers(group.scan.area()))
-      groups.push(sweep.group(members) else panic("they fit one scan"))
+      combined = sweep.group(members) else panic("they fit one scan")
+      prove area.covers(combined.scan.area())
+      prove avoid([combined], obstacles.all)
+      groups.push(combined)
       return true
     }
   }

@@ -9,8 +9,17 @@ pub data Patch { area: Rect, promise: F64 }
 
 pub fn Patch.worth(self) -> F64 { @promise * F64(@area.spot_count()) }
 
+pub spec fn are_inside(patches: [Patch], area: Rect) -> Bool {
+  every patch in patches { area.covers(patch.area) }
+}
+
 // Returns the parts of the patches that are inside an area.
 pub fn clip(patches: [Patch], area: Rect) -> List<Patch> {
+  claim every patch in result { area.covers(patch.area) }
+  claim every outer: Rect {
+    if are_inside(patches, outer) { are_inside(result, outer) }
+  }
+
   patches.filter_map(patch => {
     inside = patch.area.intersection(area)
     if inside.is_empty() { none } else { Patch { ..patch, area: inside } }
@@ -52,6 +61,14 @@ pub fn find(
 // Returns the cells of the step's grid in which any spot is already known at that step or a finer
 // one. Crossing them again might save time, but would spend exposure that a finer scan may need.
 pub fn settled(sample: Rect, steps: [Step], pixels: [Pixel], step: Step) -> List<Rect> {
+  claim every pixel in pixels {
+    every x: Int, y: Int {
+      if pixel.step <= step and pixel.has(x, y) and sample.has(x, y) {
+        result.any(area => area.has(x, y))
+      }
+    }
+  }
+
   fine_tiles = picture.tiles(sample, steps, pixels.filter(pixel => pixel.step <= step))
   picture.resolution(fine_tiles)
     .filter(region => region.label is not none)

@@ -33,6 +33,10 @@ fn Room.holds(self, group: Group) -> Bool {
 // The scans don't overlap each other or what's settled, and fit the time together. Each is the best
 // use of the time that those before it leave.
 pub fn plan(logbook: Logbook, found: [Patch], settled: [Rect], order: Order, now: Moment) -> Plan {
+  claim if result is :scans(scans) {
+    every each in scans { not settled.any(area => area.overlaps(each.area())) }
+  }
+
   if found.is_empty() { return :nothing(:patches) }
   if logbook.scans_left() == 0 or logbook.pixels_left() == 0 { return :nothing(:quota) }
 
@@ -49,6 +53,8 @@ pub fn plan(logbook: Logbook, found: [Patch], settled: [Rect], order: Order, now
   var room = Room { time: min(time_left, order.time else time_left), pixels: logbook.pixels_left() }
   var scans = List<Scan>()
   while scans.size < min(max_offers, logbook.scans_left()) {
+    invariant cover.avoid(groups, settled)
+
     groups = trim_all(groups, room, sweep)
     best = groups.remove(groups.find_max_by(group => group.worth_per_time()) else break)
     room = Room { time: room.time - best.time, pixels: room.pixels - best.scan.pixel_count() }
@@ -59,6 +65,10 @@ pub fn plan(logbook: Logbook, found: [Patch], settled: [Rect], order: Order, now
 }
 
 fn trim_all(take groups: List<Group>, room: Room, sweep: Sweep) -> List<Group> {
+  claim every group in result {
+    (old groups).any(whole => whole.scan.area().covers(group.scan.area()))
+  }
+
   var kept = List<Group>()
   for group in take groups {
     if trim(group, room, sweep) is some(trimmed) { kept.push(trimmed) }
@@ -70,6 +80,8 @@ fn trim_all(take groups: List<Group>, room: Room, sweep: Sweep) -> List<Group> {
 // Cuts strips off a group until it fits, each from the side that loses the least for the time that
 // it saves. Returns none if not even one pixel fits.
 fn trim(take whole: Group, room: Room, sweep: Sweep) -> Group? {
+  claim if result is some(trimmed) { (old whole).scan.area().covers(trimmed.scan.area()) }
+
   var group = whole
   while not room.holds(group) {
     group = try without_a_strip(group.scan)
@@ -82,6 +94,8 @@ fn trim(take whole: Group, room: Room, sweep: Sweep) -> Group? {
 
 // A scan's area without a strip from each side in turn.
 fn without_a_strip(scan: Scan) -> List<Rect> {
+  claim every smaller in result { scan.area().covers(smaller) }
+
   area = scan.area()
   var choices = List<Rect>()
   if scan.rows > 1 {

@@ -48,6 +48,14 @@ pub fn propose(key: SessionKey, order: Order) -> Text {
 }
 
 fn plan_for(saved: Snapshot, order: Order, now: Moment) -> Plan {
+  // No scan crosses a spot of the sample that's already measured at this step or a finer one.
+  claim if succeeds and result is :scans(scans) {
+    every x: Int, y: Int {
+      is_known = saved.pixels(0).any(pixel => pixel.step <= order.step and pixel.has(x, y))
+      if saved.has_spot(x, y) and is_known { not scans.any(each => each.area().has(x, y)) }
+    }
+  }
+
   session = saved.session
   logbook = session.logbook
   session.check_ready()

@@ -54,7 +54,7 @@ pub fn Snapshot.pixels(self, element: Size) -> List<Pixel> {
   found
 }
 
-spec fn Snapshot.has_spot(self, x: Int, y: Int) -> Bool {
+pub spec fn Snapshot.has_spot(self, x: Int, y: Int) -> Bool {
   survey = @session.logbook.runs[0].scan
   survey.x <= x < survey.x + survey.columns * survey.step
     and survey.y <= y < survey.y + survey.rows * survey.step
