@@ -23,7 +23,25 @@ const noise_multiple = 5
 // The latest reading of each pixel, by its x, y and step.
 pub type Readings { by_place: Map<(Int, Int, Int), Int> }
 
+// Whether this has a reading just where one of the pixels is, and it's a reading from there.
+pub spec fn Readings.come_from(self, pixels: [Pixel]) -> Bool {
+  (every pixel in pixels { @by_place.has((pixel.x, pixel.y, pixel.step)) })
+    and every place, reading in @by_place {
+      any pixel in pixels {
+        place == (pixel.x, pixel.y, pixel.step) and reading == pixel.reading
+      }
+    }
+}
+
+pub spec fn are_neighbors(a: Pixel, b: Pixel) -> Bool {
+  across = (Int(a.x) - b.x).abs()
+  down = (Int(a.y) - b.y).abs()
+  a.step == b.step and ((across == a.step and down == 0) or (across == 0 and down == a.step))
+}
+
 pub fn Readings.new(pixels: [Pixel]) -> Readings {
+  claim result.come_from(pixels)
+
   var by_place = Map<(Int, Int, Int), Int>()
   for pixel in pixels { by_place[(pixel.x, pixel.y, pixel.step)] = pixel.reading }
   Readings { by_place }
@@ -41,6 +59,20 @@ pub fn Readings.largest_jump(self, pixel: Pixel) -> Int? {
   [(1, 0), (-1, 0), (0, 1), (0, -1)]
     .filter_map(((across, down)) => @difference(pixel, across, down))
     .max()
+}
+
+// A jump is always between two measured pixels, so a gap is never one side of a boundary.
+pub proof fn jumps_are_measured(nearby: Readings, pixels: [Pixel], pixel: Pixel) {
+  require nearby.come_from(pixels)
+  claim if nearby.largest_jump(pixel) returns some(jump) {
+    any other in pixels {
+      are_neighbors(pixel, other) and (Int(other.reading) - pixel.reading).abs() == jump
+    }
+  }
+
+  claim if nearby.largest_jump(pixel) returns none {
+    not pixels.any(other => are_neighbors(pixel, other))
+  }
 }
 
 // Chooses a threshold that stands clear of the survey's noise.

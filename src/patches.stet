@@ -84,6 +84,11 @@ fn pixel_under(area: Rect, best: Measurement) -> Pixel {
 // A signal at the threshold is worth the goal's weight, and each doubling adds that again, so one
 // huge grain can't drown out the caller's weights.
 fn promise_for(goal: Goal, pixel: Pixel, nearby: Readings) -> F64 {
+  claim result == 0.0 or match goal.kind {
+    :rich => pixel.reading >= goal.threshold
+    :edge => nearby.largest_jump(pixel) is some(jump) and jump >= goal.threshold
+  }
+
   signal = match goal.kind {
     :rich => Int(pixel.reading)
     :edge => nearby.largest_jump(pixel) else return 0.0
