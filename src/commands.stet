@@ -20,6 +20,8 @@ pub fn run(edit draft: State, key: SessionKey, command: Command, now: Moment) ->
       and row.records(pixels, was.logbook.setup.elements.size)
   }
 
+  claim draft.differs_only_under(old draft, key)
+
   // A server that refused everything would keep its other rules.
   claim if command is :approve(id) and before is some(was) and can_approve(was, id, now) {
     succeeds

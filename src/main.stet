@@ -7,6 +7,7 @@ import system
 import tasks
 import server/listener
 import server/saved_state
+import ./privacy
 import ./state { database }
 import ./talk
 

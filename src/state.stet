@@ -95,7 +95,22 @@ pub spec fn State.saved_row(self, key: SessionKey, id: Int, number: Int) -> Row?
   @rows.row((key, id, number))
 }
 
+// Whether the two have the same session and rows under a key.
+pub spec fn State.agrees_with(self, other: State, key: SessionKey) -> Bool {
+  identical(@saved_session(key), other.saved_session(key)) and every id: Int, number: Int {
+    identical(@saved_row(key, id, number), other.saved_row(key, id, number))
+  }
+}
+
+pub spec fn State.differs_only_under(self, before: State, key: SessionKey) -> Bool {
+  every other: SessionKey { other == key or @agrees_with(before, other) }
+}
+
 pub fn State.add_session(edit self, key: SessionKey, setup: Setup) -> Session {
+  // It doesn't replace a session, even by the same key.
+  claim @differs_only_under(old self, key)
+  claim if succeeds { (old self).saved_session(key) is none }
+
   added = Session(setup)
   if @sessions.size() >= max_sessions { fail Refusal.quota("sessions") }
   @sessions.insert(key, added)
@@ -107,6 +122,8 @@ pub fn State.session(self, key: SessionKey) -> Session {
 }
 
 pub fn State.save_session(edit self, key: SessionKey, take changed: Session) {
+  claim @differs_only_under(old self, key)
+
   @sessions.put(key, changed)
 }
 
@@ -171,15 +188,21 @@ pub fn change_session<T: Copy + Owned>(
 pub fn discard_session(key: SessionKey) {
   database.change(rules.no_caller(), (draft, tx) => {
     tx.allow_when_full()
-    if not draft.session(key).is_finished { fail Refusal.unfinished }
-    draft.sessions.remove(key)
-    draft.discarded.insert(key, true)
+    draft.discard(key)
   })
 
   // The session is already gone, so the caller mustn't hear that nothing was saved.
   sweep() catch e {
     Log.line("some discarded rows will stay until the next DISCARD: {e}")
   }
+}
+
+fn State.discard(edit self, key: SessionKey) {
+  claim @differs_only_under(old self, key)
+
+  if not @session(key).is_finished { fail Refusal.unfinished }
+  @sessions.remove(key)
+  @discarded.insert(key, true)
 }
 
 // This also takes any rows that an earlier sweep left, as when it was cut short by a crash.

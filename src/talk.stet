@@ -10,7 +10,7 @@ import ./planning
 import ./protocol
 import ./refusal { Refusal }
 import ./replies
-import ./state { SessionKey, database }
+import ./state { SessionKey, State, database }
 
 const max_line_size = 512 << 10  // The widest row, with the largest readings, takes 352 KiB.
 
@@ -59,12 +59,26 @@ pub fn send_goodbye(socket: net.Conn, reason: listener.EndReason) {
 // Returns the reply, or the rest of it. `current` is the session that this connection has opened or
 // resumed.
 fn respond(edit connection: listener.Connection, line: [u8], edit current: SessionKey?) -> Text {
+  // A connection only gets a session by giving its token, or by being given a new one.
+  claim if current is some(key) and current != old current { state.key_for(_) returned key }
+
+  claim before state.key_for(token) {
+    (last protocol.parse returned :resume(given) and token == given) or new_token returned token
+  }
+
+  // It reads and changes no other.
+  claim before State.session(_, key) { old current == key or state.key_for(_) returned key }
+  claim before State.snapshot(_, key) { old current == key }
+  claim before State.save_session(_, key, _) { old current == key }
+  claim before State.add_row(_, key, _, _, _) { old current == key }
+  claim before State.discard(_, key) { old current == key }
+
   // If an OPEN or a RESUME fails, the rows that follow it mustn't go to the previous sample.
   if protocol.picks_a_session(line) { current = none }
 
   match protocol.parse(line) {
     :open(given) => {
-      token = codec.hex(Random.bytes(16))
+      token = new_token()
       key = state.key_for(token)
       opened = database.change(rules.no_caller(), (draft, _) => draft.add_session(key, given))
       current = key
@@ -98,5 +112,7 @@ fn respond(edit connection: listener.Connection, line: [u8], edit current: Sessi
     }
   }
 }
+
+fn new_token() -> Text { codec.hex(Random.bytes(16)) }
 
 fn key_of(current: SessionKey?) -> SessionKey { current else fail Refusal.no_session }
