@@ -690,3 +690,63 @@ test "through gaps, aborts and power cuts, the maps and proposals agree with a p
     visitor.model.check_map(send("FINISH"), none)
   })
 }
+
+// ## Other visitors
+
+// Both visitors use the same scan and row numbers, so only the token tells their data apart.
+table Line   | request: Str {
+  first_row  | "ROW 1 0 1,1 - 3,3 MARK,4"
+  second_row | "ROW 1 1 MARK,1 2,2 - -"
+  quote      | "QUOTE x=100 y=100 columns=4 rows=2 step=50 dwell=50ms"
+  approve    | "APPROVE 1"
+  again      | "APPROVE 2"
+  abort      | "ABORT 1 exposed=1"
+  protect    | "PROTECT x=100 y=100 width=1 height=1 limit=20ms"
+  want       | "WANT edge Cu"
+  propose    | "PROPOSE step=50 dwell=20ms"
+  status     | "STATUS"
+  map        | "MAP Fe"
+  guess      | "RESUME 00000000000000000000000000000000"
+  finish     | "FINISH"
+  discard    | "DISCARD"
+}
+
+type Turns = List<(Line, Line)> where it.size <= 12
+
+// Opens a session whose readings are told by `mark`, and leaves scan 1 on offer.
+fn begin_visit(connection: Str, mark: Int) -> List<Text> {
+  expect send_on(connection, open_request).starts_with("OK token=")
+  rows = List.filled_by(3, row => "ROW 0 {row} 10,5 {mark},{mark} {mark + row},5 -")
+  (rows + ["WANT rich Fe", "PROPOSE step=50 dwell=20ms"]).map(line => send_on(connection, line))
+}
+
+fn take_turn(connection: Str, line: Line, mark: Int) -> Text {
+  send_on(connection, line.request.replace("MARK", "{mark}"))
+}
+
+// Plays Ann's side of the turns, and with `has_company`, Bo's at the same time. Returns all that
+// Ann and a stranger are told.
+fn told_to_ann(turns: Turns, has_company: Bool) -> List<Text> {
+  if has_company { _ = begin_visit("bo", 7_000) }
+  var told = begin_visit("ann", 900)
+  for (anns, bos) in turns {
+    (reply, _) = tasks.all(
+      () => take_turn("ann", anns, 900),
+      () => if has_company { take_turn("bo", bos, 7_000) } else { "" },
+    )
+    told.append([reply, take_turn("stranger", bos, 1)])
+  }
+
+  told + [send_on("ann", "STATUS"), send_on("ann", "MAP Cu")]
+}
+
+test "no reply depends on what another visitor does" (turns: Turns) {
+  set_time_limit(120s)
+  with_server(() => {
+    alone = told_to_ann(turns, has_company: false)
+    expect alone[4].starts_with("OFFER 1 ")
+
+    // Her first session is still there, so it mustn't show either.
+    expect told_to_ann(turns, has_company: true) == alone
+  })
+}
