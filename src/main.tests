@@ -292,6 +292,60 @@ test "a scan whose connection is lost stays charged in full" {
   })
 }
 
+test "whatever fails, a confirmed abort is kept, and a retry gives nothing more back" {
+  with_survey(token => {
+    aborted = "OK left=57.3s state=ready"
+    _ = send(quote_request)
+    running = send("APPROVE 1")
+    reply = simulate(() => send("ABORT 1 exposed=1"))
+
+    resumed = send_on("later", "RESUME {token}")
+    expect resumed == aborted or (resumed == running and reply != aborted)
+    _ = send_on("later", "ABORT 1 exposed=1")
+    expect last_line(send_on("later", "STATUS")) == aborted
+  })
+}
+
+test "whatever fails, a row is on the map exactly when it's counted as reported" {
+  with_survey(token => {
+    _ = send(quote_request)
+    running = send("APPROVE 1")
+    unscanned = send("MAP Fe")
+    reply = simulate(() => send("ROW 1 0 - 0,1 - -"))
+
+    resumed = send_on("later", "RESUME {token}")
+    map = send_on("later", "MAP Fe")
+    if resumed == running {
+      expect not reply.starts_with("OK") and map == unscanned
+    } else {
+      expect resumed == "OK left=56.6s state=scanning scan=1 next=1"
+      expect map.lines().filter(line => line.contains("step=50"))
+        == ["AREA x=150 y=100 width=50 height=50 step=50 reading=0"]
+    }
+  })
+}
+
+test "when a row races with an abort, a row that's kept is charged" {
+  with_survey(token => {
+    _ = send(quote_request)
+    _ = send("APPROVE 1")
+    _ = send_on("colleague", "RESUME {token}")
+    replies = simulate(
+      only: [],
+      () => tasks.all(
+        () => send("ROW 1 0 1,1 - - -"),
+        () => send_on("colleague", "ABORT 1 exposed=0"),
+      ),
+    )
+    row_won = "OK left=56.6s state=scanning scan=1 next=1"
+    if send("MAP").contains("step=50") {
+      expect replies == (row_won, "ERR bad exposed must be from 1 to 2")
+    } else {
+      expect replies == ("ERR state scan 1 isn't running", "OK left=58s state=ready")
+    }
+  })
+}
+
 // ## Fragile zones
 
 test "a zone's limit stops a scan that was already on offer, and can't be raised" {
