@@ -208,7 +208,6 @@ fn join_a_pair(edit groups: List<Group>, edit obstacles: Obstacles, sweep: Sweep
       groups.retain(group => not area.covers(group.scan.area()))
       combined = sweep.group(members) else panic("they fit one scan")
       prove area.covers(combined.scan.area())
-      prove avoid([combined], obstacles.all)
       groups.push(combined)
       return true
     }

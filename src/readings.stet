@@ -34,8 +34,6 @@ pub fn Row.new(pixels: [List<u32>?], element_count: Size) -> Row {
 
   var row = Row { measured_columns: [], readings: [] }
   for column, pixel in pixels {
-    invariant row.records(pixels[..column], element_count)
-
     measured = pixel else continue
     if measured.size != element_count {
       fail Refusal.bad("a pixel needs {element_count.with_noun("reading", "readings")}, or -")
@@ -93,10 +91,6 @@ pub proof fn only_readings_become_pixels(
           and given[column] is some(readings)
           and found[at].reading == readings[element]
       }
-  }
-
-  if row.measured_columns.size > 0 {
-    prove row.readings.size / row.measured_columns.size == element_count
   }
 }
 

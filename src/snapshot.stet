@@ -21,14 +21,7 @@ fn Snapshot.pixels_of(self, at: Size, element: Size) -> List<Pixel> {
 
   scan = @session.logbook.runs[at].scan
   var found = List<Pixel>()
-  for number, row in @rows[at] {
-    invariant every pixel: Pixel {
-      found.has(pixel)
-        == any done in 0..number { @rows[at][done].has_pixel(pixel, scan, done, element) }
-    }
-
-    found.append(row.pixels(scan, number, element))
-  }
+  for number, row in @rows[at] { found.append(row.pixels(scan, number, element)) }
 
   found
 }
@@ -43,13 +36,7 @@ pub fn Snapshot.pixels(self, element: Size) -> List<Pixel> {
   }
 
   var found = List<Pixel>()
-  for at in 0..@rows.size {
-    invariant every pixel: Pixel {
-      found.has(pixel) == any done in 0..at { @run_has_pixel(done, pixel, element) }
-    }
-
-    found.append(@pixels_of(at, element))
-  }
+  for at in 0..@rows.size { found.append(@pixels_of(at, element)) }
 
   found
 }

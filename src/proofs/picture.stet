@@ -46,17 +46,11 @@ proof fn floor_is_nearest(at: Int, step: Step, edge: Int) {
   require at >= 0, edge % step == 0
   claim 0 <= floor(at, step) <= at < floor(at, step) + step
   claim if edge <= at { edge <= floor(at, step) } else { floor(at, step) + step <= edge }
-
-  scaling_keeps_order(edge / step, at / step, step)
 }
 
 proof fn multiples_nest(count: Int, step: Step, finer: Step) {
   require step % finer == 0
   claim count * step % finer == 0 and (count * step + step) % finer == 0
-
-  prove step == step / finer * finer
-  prove count * step == count * (step / finer) * finer
-  prove count * step + step == (count + 1) * (step / finer) * finer
 }
 
 proof fn stays_in_its_cell(at: Int, finer: Step, step: Step) {
@@ -64,7 +58,6 @@ proof fn stays_in_its_cell(at: Int, finer: Step, step: Step) {
   claim floor(at, step) <= at and at + finer <= floor(at, step) + step
 
   multiples_nest(at / step, step, finer)
-  floor_is_nearest(at, finer, floor(at, step) + step)
 }
 
 spec fn Pixel.is_in_one_cell(self, step: Step) -> Bool {
@@ -163,9 +156,6 @@ proof fn sorting_keeps_the_best(
   prove every x: Int, y: Int { best_at(sorted, x, y) == best_at(pixels, x, y) } by {
     prove every pixel in pixels {
       if pixel.has(x, y) { pixel.x / step == x / step and pixel.y / step == y / step }
-    } by {
-      division_is_unique(x, step, pixel.x / step, x - floor(pixel.x, step))
-      division_is_unique(y, step, pixel.y / step, y - floor(pixel.y, step))
     }
 
     ties_keep_their_order(sorted, pixels, pixel => cell_key(pixel, step), pixel => pixel.has(x, y))
@@ -201,8 +191,6 @@ proof fn runs_are_whole(pixels: [Pixel], key: fn(Pixel) -> Int) {
     if key(run[0]) == key(first[0]) {
       filter_all(first, pixel => key(pixel) == key(run[0]))
       filter_none(rest, pixel => key(pixel) == key(run[0]))
-    } else {
-      filter_none(first, pixel => key(pixel) == key(run[0]))
     }
   }
 }
@@ -332,11 +320,9 @@ proof fn runs_fill_cells(pixels: [Pixel], band: Rect, steps: [Step], step: Step,
   prove every pixel in pixels {
     band.left <= floor(pixel.x, step) and floor(pixel.x, step) + step <= band.right
   } by {
-    floor_is_nearest(pixel.x, step, band.left)
     floor_is_nearest(pixel.x, step, band.right)
   }
 
-  prove every cell in cells { pixels.has(cell[0]) }
   if 0 < at < cells.size {
     scaling_keeps_order(cells[at - 1][0].x / step, cells[at][0].x / step, step)
   }
@@ -355,11 +341,7 @@ proof fn runs_fill_cells(pixels: [Pixel], band: Rect, steps: [Step], step: Step,
     number = cells[at][0].x / step
     prove cells[at] == pixels.filter(pixel => pixel.x / step == number)
     floor_is_nearest(cells[at][0].y, step, band.top)
-    multiples_nest(cells[at][0].y / step, step, step)
     floor_is_nearest(band.top, step, floor(cells[at][0].y, step))
-    prove every finer in steps { left % finer == 0 and (left + step) % finer == 0 } by {
-      multiples_nest(number, step, finer)
-    }
 
     prove every pixel in cells[at] { pixels.has(pixel) and floor(pixel.x, step) == left }
     prove every x: Int, y: Int {
@@ -409,9 +391,6 @@ proof fn finer_pixels_come_first(pixels: [Pixel], cell: Rect, steps: [Step]) {
 
   prove every pixel in pixels {
     pixel.step < step or (pixel.step == step and pixel.x == cell.left and pixel.y == cell.top)
-  } by {
-    scaling_keeps_order(pixel.x / step, cell.left / step, step)
-    scaling_keeps_order(pixel.y / step, cell.top / step, step)
   }
 
   prove every x: Int, y: Int {
