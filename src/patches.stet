@@ -1,6 +1,6 @@
 // Finds the parts of a sample that deserve a finer scan.
 import ./goals { Goal, Readings }
-import ./picture { Measurement, Pixel }
+import ./picture { Measurement, Pixel, Tile, labels_at }
 import ./rect { Rect }
 import ./units { Step }
 
@@ -70,9 +70,19 @@ pub fn settled(sample: Rect, steps: [Step], pixels: [Pixel], step: Step) -> List
   }
 
   fine_tiles = picture.tiles(sample, steps, pixels.filter(pixel => pixel.step <= step))
-  picture.resolution(fine_tiles)
-    .filter(region => region.label is not none)
+  proof gaps_can_be_left_out(fine_tiles)
+  picture.resolution(fine_tiles.filter(tile => tile.label is not none))
     .map(region => region.area.snap_out(step))
+}
+
+proof fn gaps_can_be_left_out(tiles: [Tile<Measurement>]) {
+  decreases tiles.size
+  claim every x: Int, y: Int {
+    labels_at(tiles.filter(tile => tile.label is not none), x, y)
+      == labels_at(tiles, x, y).filter(label => label is not none)
+  }
+
+  if tiles.size > 0 { gaps_can_be_left_out(tiles[..tiles.size - 1]) }
 }
 
 // A tile can be just what shows of a pixel, between finer ones.
