@@ -10,6 +10,8 @@
   lower one.
 - **Does the survey count?** It counts as exposure, even where it gave no reading, but not as beam
   time, since it was taken before the session.
+- **Should a proposal finish a pixel that a finer scan has partly measured?** It doesn't, since that
+  would expose measured ground again. The rest of that pixel needs a finer step or a quote.
 
 ## Rules that must always hold
 1. No scan is approved that takes longer than the time I have left, counting every row's turnaround.
@@ -35,8 +37,8 @@
   more than halfway to the survey's strongest signal.
 - A patch is worth its goal's weight at the threshold, and that much again for each doubling.
 - A proposed scan may cross dull or unmeasured ground to save time, but never ground that's already
-  measured at its step or a finer one. A quoted scan may. So a pixel that a finer scan has partly
-  measured isn't proposed, and the rest of it needs a finer step or a quote.
+  measured at its step or a finer one. A quoted scan may. If that rules out every patch, the reply
+  says `lacking=patches`.
 - With `until`, a proposal stops a minute short of it, to leave time to answer.
 - A dwell is at most an hour, any other time at most 1,000 hours, and a step at most 100 mm.
 - The server keeps up to 100,000 sessions, each until it's discarded. A lost token can't be recovered.

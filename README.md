@@ -76,33 +76,68 @@ reply, a change may have been saved, and `STATUS` tells. It's safe to repeat an 
 or an `ABORT`. A line that isn't a command, or is over 512 KiB, closes the connection.
 
 A session can have 8 elements, 6 steps, 32 zones, 500 scans and 2,000,000 pixels, and a scan 4,096
-pixels on a side. At those sizes a proposal takes up to about 6 seconds, and the server about 450 MB.
+pixels on a side. At those sizes a proposal takes up to about 6 seconds, and the server about 470 MB.
 
 ## What's proved
 
-These are about a session's logbook (src/logbook.stet), the only code that can charge a scan.
+The proofs cover calls that return, and take the store library's word for what its tables do.
+
+**Time and exposure** (src/logbook.stet, src/commands.stet)
 - A scan is approved only if it fits the unspent beam time, turnarounds included, and would end by
   the end of the shift.
 - A scan is approved only if every spot under it stays within the sample's limit and the limit of
   each zone that it's in, counting the survey and all overlapping scans.
-- No sequence of approvals, rows, aborts and zones puts the time charged over the beam time, or a
-  spot over the sample's limit. No zone is ever lost.
-- When the check refuses a scan for time or exposure, the scan really doesn't fit, and the spot that
-  it names really would go over.
+- An offer that fits those limits, the grid and the quotas is approved, if the session is ready and
+  the store can save it. When the check refuses a scan for time or exposure, the scan really doesn't
+  fit, and the spot that it names really would go over.
 - An abort gives back exactly the exposure and time of the rows beyond those that you say were
   exposed, and never a row that was reported. Reporting a row changes no charge.
 
-The rest is only tested. That includes parsing and replies, that each command reaches the logbook
-with the right values, that unmeasured cells never count as zeros, the map, the choice of scans,
-tokens, and that confirmed changes survive a crash. The logbook and the map are compared with
-models that keep every spot, and test/visit.py plays a whole visit with a made-up rock. The planner
-is a heuristic, so its scans are good ones, and not always the best.
+**Saved sessions** (`State.rules` in src/state.stet). These hold for every change to the store,
+including any command that's added later.
+- A saved charge is never lost, apart from what the running scan's abort gives back. A session's
+  setup, zones and rows stay as they are until it's finished and discarded. A new charge is for the
+  whole of a scan that was on offer. These are also checked as each change is saved.
+- A new charge fitted the time, the shift and the zones when it was saved.
+- Every saved session is within its beam time and the sample's limit, and no scan's number is
+  charged twice. That's proved of an empty store and kept by every change. Nothing checks it of a
+  data folder that was written some other way.
+
+**Gaps and the map** (src/readings.stet, src/snapshot.stet, src/picture.stet, src/goals.stet)
+- A `-` in a row gives no pixel. Each reading that's saved, zero included, gives one in its place.
+- The map has each spot of the sample once. A spot is unmeasured exactly when no saved pixel covers
+  it, and otherwise has the finest step measured there, and a reading that was taken there at that
+  step. That it's the latest of several scans' readings is only tested. That saved pixels lie on
+  their grids is checked on every call.
+- The jump that makes a boundary is always between two measured neighbors, and a pixel is only
+  promising if its reading or its jump reaches the threshold. Gathering those pixels into patches,
+  and the default threshold, are only tested.
+
+**Proposals** (src/planning.stet)
+- No planned scan crosses a spot that's already measured at its step or a finer one. That the plan
+  is what's offered, and that its scans fit together and reach what's wanted, are only tested.
+
+**Privacy** (src/privacy.stet, `respond` in src/talk.stet)
+- A request reads and changes only the session whose token its connection gave or was given.
+- Other sessions make no difference to what `PROTECT`, `QUOTE`, `APPROVE`, `ROW` or `ABORT` replies
+  or saves, refusals included. Nor do they to the session and readings that a status, a map, a goal
+  or a proposal is worked out from.
+- That leaves out how long a reply takes, and the refusals of a server that's full or busy, which do
+  depend on other visitors. It assumes that tokens can't be guessed, and that their hashes differ.
+
+The rest is only tested. That includes parsing numbers, the wording of replies and of the map's
+lines, and that confirmed changes survive a crash, which is simulated for approvals, rows, aborts
+and discards. Drawn visits with gaps, aborts and power cuts are compared with a model that keeps
+every spot (src/model.tests). Others are played with and without a second visitor, and have to get
+the same replies. test/visit.py plays a whole visit with a made-up rock. The planner is a heuristic,
+so its scans are good ones, and not always the best.
 
 ## Where things are
 
 - **talk**, **protocol**, **fields**, **replies** and **maps** are the dialogue, and **commands** and
   **planning** carry out its requests.
-- **logbook** and **exposure** have the safety rules. **session** adds goals and offers, and
-  **state** stores it all.
-- **picture** overlays the readings. **goals** and **patches** find what's promising, **cover**
-  combines that into rectangles, and **planner** fits those into the time.
+- **logbook** and **exposure** have the safety rules. **session** adds goals and offers. **state**
+  stores it all, and applies **audit**'s rules to each change. **privacy** is only a proof.
+- **snapshot** is one session with its **readings**, and **picture** overlays those, with its lemmas
+  in src/proofs/. **goals** and **patches** find what's promising, **cover** combines that into
+  rectangles, and **planner** fits those into the time.
