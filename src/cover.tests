@@ -58,6 +58,13 @@ test "a patch that's too wide for one scan is shared between several" {
   expect best_groups([patch], [], sweep).sum(group => group.scan.pixel_count()) == 30_000
 }
 
+test "a vast patch isn't divided into more scans than could ever be made" {
+  patch = Patch { area: Rect { left: 0, top: 0, right: 400_000, bottom: 400_000 }, promise: 1.0 }
+  sweep = Sweep { step: 1, dwell: 1, overheads: Overheads { setup: 1, turnaround: 1 } }
+  count = divide([patch], [], sweep).size
+  expect 1 <= count <= max_groups
+}
+
 type Mark = empty | wanted | obstacle
 
 test "every patch is covered and no obstacle is" (marks: [Mark; 36], setup: u8, turnaround: u8) {
