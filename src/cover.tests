@@ -75,3 +75,51 @@ test "every patch is covered and no obstacle is" (marks: [Mark; 36], setup: u8, 
     if mark is :obstacle { expect result[at] == '.' }
   }
 }
+
+// ## Patches that are too large for a scan
+
+// In pixels. A scan is at most 4,096 on a side.
+table Span | pixels: Int {
+  thin     | 1
+  small    | 300
+  over     | 4_097
+  wide     | 17_000
+  vast     | 100_000
+}
+
+type Promise = Int where 1 <= it <= 3
+data Block { width: Span, height: Span, promise: Promise, is_blocked: Bool }
+type Blocks = List<Block> where it.size <= 6
+
+// The pixels in the patches that have at least this promise.
+fn pixels_as_good(found: [Patch], promise: F64, step: Int) -> Int {
+  found
+    .filter(patch => patch.promise >= promise)
+    .sum(patch => patch.area.spot_count() / step / step)
+}
+
+test "however large the patches, they make few groups, which hold the best that a session can scan" (
+  blocks: Blocks,
+) {
+  step = each(1, 3)
+  var found = List<Patch>(), free = List<Patch>(), obstacles = List<Rect>(), top = 0
+  for block in blocks {
+    bottom = top + block.height.pixels * step
+    area = Rect { left: 0, top, right: block.width.pixels * step, bottom }
+    patch = Patch { area, promise: F64(block.promise) }
+    found.push(patch)
+    if block.is_blocked { obstacles.push(area) } else { free.push(patch) }
+    top = bottom
+  }
+
+  sweep = Sweep { step, dwell: 1, overheads: Overheads { setup: 1, turnaround: 1 } }
+  groups = divide(found, obstacles, sweep)
+  count = groups.size
+  expect count <= 64 * blocks.size
+
+  kept = groups.flat_map(group => group.members)
+  for promise in [1.0, 2.0, 3.0] {
+    usable = min(pixels_as_good(free, promise, step), units.max_pixels)
+    expect pixels_as_good(kept, promise, step) >= usable
+  }
+}
