@@ -97,13 +97,45 @@ fn divide(take members: List<Patch>, all_obstacles: [Rect], sweep: Sweep) -> Lis
   is_solid = members.sum(patch => patch.area.spot_count()) >= area.spot_count()
   if whole is none or not is_solid {
     (first, second) = best_cut(area, members, obstacles, sweep) else cut_in_half(area, sweep.step)
-    var parts = divide(patches.clip(members, first), obstacles, sweep)
-    parts.append(divide(patches.clip(members, second), obstacles, sweep))
+    var sooner = patches.clip(members, first), later = patches.clip(members, second)
+    if sweep.best_oversized(later) > sweep.best_oversized(sooner) { swap(edit sooner, edit later) }
+    var parts = divide(sooner, obstacles, sweep)
+
+    // An oversized patch can make a thousand groups, so it's left out if it could never be used.
+    promise = sweep.best_oversized(later)
+    if promise > 0.0 and sweep.fills_a_session(parts, promise) {
+      later.retain(patch => not sweep.is_oversized(patch))
+    }
+
+    parts.append(divide(later, obstacles, sweep))
     single = whole else return parts
     if single.time(sweep.overheads) > parts.sum(part => part.time) { return parts }
   }
 
   [sweep.group(members) else panic("they fit one scan")]
+}
+
+fn Sweep.is_oversized(self, patch: Patch) -> Bool {
+  max(patch.area.width(), patch.area.height()) > units.max_side * @step
+}
+
+// The highest promise of the patches that are too large for one scan, or 0 if there are none.
+fn Sweep.best_oversized(self, members: [Patch]) -> F64 {
+  var best = 0.0
+  for patch in members {
+    if @is_oversized(patch) { best = max(best, patch.promise) }
+  }
+
+  best
+}
+
+// Whether the groups have as many pixels as a session may scan, all with at least this promise.
+fn Sweep.fills_a_session(self, groups: [Group], promise: F64) -> Bool {
+  spots = groups.sum(group => {
+    group.members.sum(patch => if patch.promise >= promise { patch.area.spot_count() } else { 0 })
+  })
+
+  spots >= units.max_pixels * @step * @step
 }
 
 // Tries a few cuts each way, and takes the one whose sides would be quickest as one scan each.

@@ -46,6 +46,19 @@ def speckled_survey():
     timed(client, "DISCARD")
 
 
+def vast_cells():
+    """Cells so much coarser than the step that each would take a thousand scans."""
+    client = Client()
+    client.ok(f"OPEN elements=Fe columns=300 rows=300 steps=100000,1 dwell=1ms limit=1s {BEAMLINE}")
+    for row in range(300):
+        readings = ["900" if (column, row) == (200, 100) else "500" for column in range(300)]
+        client.ok(f"ROW 0 {row} " + " ".join(readings))
+
+    client.ok("WANT rich Fe threshold=1")
+    best = fields(timed(client, "PROPOSE step=1 dwell=1ms")[0])
+    assert (int(best["x"]) // 100_000, int(best["y"]) // 100_000) == (200, 100)
+
+
 def checkered_scan():
     """A fine scan that lost every other pixel, which leaves the most holes and obstacles."""
     client = Client()
@@ -104,6 +117,7 @@ with server():
     other = threading.Thread(target=bystander, args=(stop, waits), daemon=True)
     other.start()
     speckled_survey()
+    vast_cells()
     checkered_scan()
     crossed_scans()
     assert other.is_alive(), "the other visitor was refused"
