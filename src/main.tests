@@ -1,6 +1,8 @@
 // These tests run the real main on a simulated network, disk and clock.
 import tasks
-import server/scenarios { close, power_loss, set_disk_fault, start, wait, write_bytes }
+import server/scenarios {
+  close, power_loss, set_disk_fault, start, wait, write_bytes, write_bytes_until,
+}
 import ./model { Model, Pass }
 
 with scenarios
@@ -561,6 +563,33 @@ test "whatever fails during a discard, the session is either whole or gone" {
     _ = send_on("later", "RESUME {token}")
     after = send_on("later", "MAP")
     expect after.starts_with("ERR session") or (after == map and reply != "OK")
+  })
+}
+
+// ## A busy server
+
+// Keeps this address's turns at maps taken for the next minute and more, by readers who stall.
+fn stall_the_maps() {
+  wide = open_request.replace("columns=4 rows=3", "columns=4096 rows=1")
+  token = send_on("owner", wide).trim_prefix("OK token=").cut(' ').0
+  expect send_on("owner", "ROW 0 0{" 1,1".repeat(4_096)}").starts_with("OK")
+  for reader in 0..4 {
+    if reader == 2 { wait(30s, jumps: 1) }
+    _ = send_on("reader-{reader}", "RESUME {token}")
+    _ = write_bytes("reader-{reader}", "MAP Fe\n", 0s)
+  }
+}
+
+fn send_patiently(request: Str) -> Text {
+  write_bytes("visitor", "{request}\n", 2m).bytes().utf8_lossy().trim_end()
+}
+
+test "a FINISH whose map can't be sent doesn't say that it was refused" {
+  with_survey(_ => {
+    stall_the_maps()
+    reply = send_patiently("FINISH")
+    expect last_line(send("STATUS")) == "OK left=1m0s state=finished"
+    expect reply == "ERR unsure the session is finished, but ask for its MAP again"
   })
 }
 
