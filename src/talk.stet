@@ -4,6 +4,7 @@ import error
 import net
 import server/listener
 import server/rules
+import server/saved_state
 import ./commands
 import ./maps
 import ./planning
@@ -72,6 +73,9 @@ fn respond(edit connection: listener.Connection, line: [u8], edit current: Sessi
   claim before State.save_session(_, key, _) { old current == key }
   claim before State.add_row(_, key, _, _, _) { old current == key }
   claim before State.discard(_, key) { old current == key }
+
+  // Once a change is saved, the caller is never told that the request was refused or not saved.
+  claim if fails Refusal(_) or fails error.Error(_) { saved_state.Database.change never returned _ }
 
   // If an OPEN or a RESUME fails, the rows that follow it mustn't go to the previous sample.
   if protocol.picks_a_session(line) { current = none }
