@@ -67,7 +67,7 @@ Lengths are whole micrometers from the sample's top left, and a *spot* is one sq
 | `ABORT scan exposed=` | Ends the running scan. `exposed` counts every row that the beam began, and the rest are given back. If you don't know, give all its rows. |
 | `STATUS` | Lists the goals, zones, scans and offers. |
 | `MAP [element]` | Lists rectangles that cover the sample, each with the finest step measured there. With an element, each has its reading too. |
-| `FINISH` | Ends the session, and replies as `MAP` does. Its maps can still be read. |
+| `FINISH` | Ends the session, and replies as `MAP` does, or with `ERR unsure` if the server is too busy for the map. Its maps can still be read. |
 | `DISCARD` | Deletes a finished session. |
 
 `ERR` is followed by a code and a reason. The codes are `time`, `exposure`, `state`, `offer`,

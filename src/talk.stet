@@ -96,11 +96,7 @@ fn respond(edit connection: listener.Connection, line: [u8], edit current: Sessi
     }
     :status => replies.status(database.state().session(key_of(current)), Clock.now())
     :map(element) => maps.send(edit connection, key_of(current), element)
-    :finish => {
-      key = key_of(current)
-      state.change_session(key, changed => changed.finish())
-      maps.send(edit connection, key, none)
-    }
+    :finish => finish(edit connection, key_of(current))
     :discard => {
       state.discard_session(key_of(current))
       "OK"
@@ -113,6 +109,17 @@ fn respond(edit connection: listener.Connection, line: [u8], edit current: Sessi
         rules.no_caller(),
         (draft, tx) => commands.run(edit draft, key, command, tx.now),
       )
+    }
+  }
+}
+
+// The map comes second, so that a server with no room for it can still finish a session.
+fn finish(edit connection: listener.Connection, key: SessionKey) -> Text {
+  state.change_session(key, changed => changed.finish())
+  maps.send(edit connection, key, none) catch e {
+    match e {
+      listener.EndReason(reason) => fail reason
+      Refusal(_) | error.Error(_) => "ERR unsure the session is finished, but ask for its MAP again"
     }
   }
 }
