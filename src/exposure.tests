@@ -1,3 +1,5 @@
+import tasks
+
 type Small = Int where 0 <= it <= 6
 data Stamp { x: Small, y: Small, width: Small, height: Small, dwell: Small }
 
@@ -29,4 +31,35 @@ test "two scans add up only where they cross" {
   sample = Rect { left: 0, top: 0, right: 9, bottom: 9 }
   expect parts_over(sample, 11, [across, down]) == []
   expect parts_over(sample, 10, [across, down]) == [Rect { left: 2, top: 4, right: 3, bottom: 5 }]
+}
+
+// ## Work
+// A check holds up every other visitor's changes. Tests count work, and don't time it.
+
+const grid = Rect { left: 0, top: 0, right: 1_000, bottom: 1_000 }
+
+// Strips down the grid, and as many across it.
+fn crossed_strips(count: Size) -> List<Exposure> {
+  down = List.filled_by(count, i => Rect { ..grid, left: i * 4, right: i * 4 + 2 })
+  across = List.filled_by(count, i => Rect { ..grid, top: i * 4, bottom: i * 4 + 2 })
+  (down + across).map(area => Exposure { area, dwell: 1 })
+}
+
+// Reorders them so that the first is in the middle, and the later ones go outward on both sides.
+fn middle_out(exposures: [Exposure]) -> List<Exposure> {
+  var ordered = List<Exposure>()
+  for each in reverse exposures { ordered.insert((ordered.size + 1) / 2, each) }
+  ordered
+}
+
+// A test fails if its work is stopped at a limit.
+fn check_quickly(exposures: [Exposure]) {
+  limits = tasks.Limits { cpu: :total(400ms) }
+  expect tasks.isolated(limits: limits, () => parts_over(grid, 2, exposures)) == []
+}
+
+test "scans that were made in order are checked quickly" { check_quickly(crossed_strips(250)) }
+
+test "so are scans that were made from the middle of the list outward" {
+  check_quickly(middle_out(crossed_strips(250)))
 }
