@@ -45,10 +45,21 @@ fn crossed_strips(count: Size) -> List<Exposure> {
   (down + across).map(area => Exposure { area, dwell: 1 })
 }
 
-// Reorders them so that the first is in the middle, and the later ones go outward on both sides.
-fn middle_out(exposures: [Exposure]) -> List<Exposure> {
+type Place = front | middle | back
+
+// Builds the list again from its last item, putting each in the pattern's next place.
+fn reordered(exposures: [Exposure], pattern: [Place]) -> List<Exposure> {
   var ordered = List<Exposure>()
-  for each in reverse exposures { ordered.insert((ordered.size + 1) / 2, each) }
+  for at, each in reverse exposures {
+    place = match pattern[at % pattern.size] {
+      :front => 0
+      :middle => (ordered.size + 1) / 2
+      :back => ordered.size
+    }
+
+    ordered.insert(place, each)
+  }
+
   ordered
 }
 
@@ -61,5 +72,11 @@ fn check_quickly(exposures: [Exposure]) {
 test "scans that were made in order are checked quickly" { check_quickly(crossed_strips(250)) }
 
 test "so are scans that were made from the middle of the list outward" {
-  check_quickly(middle_out(crossed_strips(250)))
+  check_quickly(reordered(crossed_strips(250), [:middle]))
+}
+
+test "so are scans in each other such order, whichever way the first ones lie" {
+  set_time_limit(120s)
+  strips = each(crossed_strips(250), crossed_strips(250).reversed())
+  check_quickly(reordered(strips, [each(Place.all), each(Place.all)]))
 }
