@@ -34,9 +34,16 @@ pub fn parts_over(area: Rect, allowance: Int, exposures: [Exposure]) -> List<Rec
   rest = allowance - everywhere
   if partial.sum(each => each.dwell) <= rest { return [] }
 
-  // Scans tend to be made in order across the sample, so the middle one halves the work.
-  (first, second) = area.cut_along(partial[partial.size / 2].area)
+  // The most even cut keeps this shallow, whatever order the scans were made in.
+  at = partial.find_min_by(each => larger_side(area, each.area)) else panic("some are partial")
+  (first, second) = area.cut_along(partial[at].area)
   parts_over(first, rest, partial) + parts_over(second, rest, partial)
+}
+
+// The spots on the larger side of a cut along another rectangle's edge.
+fn larger_side(area: Rect, other: Rect) -> Int {
+  (first, second) = area.cut_along(other)
+  max(first.spot_count(), second.spot_count())
 }
 
 // Returns the total of the exposures that cover all of an area, and those that cover part of it.
