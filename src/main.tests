@@ -593,6 +593,14 @@ test "a FINISH whose map can't be sent doesn't say that it was refused" {
   })
 }
 
+test "a reply isn't held back while the next request waits its turn" {
+  with_survey(_ => {
+    _ = send(quote_request)
+    stall_the_maps()
+    expect send("APPROVE 1\nMAP") == "OK left=56.6s state=scanning scan=1 next=0"
+  })
+}
+
 // ## Drawn visits
 
 // Beside a gap, a high reading would make a boundary if the gap were taken for a zero.
