@@ -46,6 +46,7 @@ pub fn handle_connection(edit connection: listener.Connection) {
     }
 
     connection.send("{reply}\n")
+    connection.flush()  // The next request may have arrived already, and may take a minute.
   }
 }
 
