@@ -1,7 +1,7 @@
 // These tests run the real main on a simulated network, disk and clock.
 import tasks
 import server/scenarios {
-  close, power_loss, set_disk_fault, start, wait, write_bytes, write_bytes_until,
+  close, power_loss, set_disk_fault, start, stored_rows, wait, write_bytes, write_bytes_until,
 }
 import ./model { Model, Pass }
 
@@ -563,6 +563,20 @@ test "whatever fails during a discard, the session is either whole or gone" {
     _ = send_on("later", "RESUME {token}")
     after = send_on("later", "MAP")
     expect after.starts_with("ERR session") or (after == map and reply != "OK")
+  })
+}
+
+test "a discard that's cut short by a power failure is finished after the restart" {
+  with_survey(token => {
+    _ = send("FINISH")
+    set_disk_fault(:slow(2s))
+    _ = write_bytes("visitor", "DISCARD\n", 3s)
+    power_loss()
+    set_disk_fault(:ok)
+    start([])
+    expect send_on("later", "RESUME {token}").starts_with("ERR session")
+    wait(10s, jumps: 1)
+    expect stored_rows("rows").size == 0
   })
 }
 
