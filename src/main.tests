@@ -1,7 +1,8 @@
 // These tests run the real main on a simulated network, disk and clock.
 import tasks
 import server/scenarios {
-  close, power_loss, set_disk_fault, start, stored_rows, wait, write_bytes, write_bytes_until,
+  becomes_true, close, power_loss, set_disk_fault, start, stored_rows, wait, write_bytes,
+  write_bytes_until,
 }
 import ./model { Model, Pass }
 
@@ -563,6 +564,9 @@ test "whatever fails during a discard, the session is either whole or gone" {
     _ = send_on("later", "RESUME {token}")
     after = send_on("later", "MAP")
     expect after.starts_with("ERR session") or (after == map and reply != "OK")
+
+    // Gone means that its readings leave the store too, with no further request.
+    expect becomes_true(2m, () => stored_rows("rows").size == if after == map { 3 } else { 0 })
   })
 }
 
