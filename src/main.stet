@@ -24,6 +24,7 @@ fn run_listener(address: net.Address) {
     port => Console.line("listening on {address.line_with_port(port)}"),
     connection => talk.handle_connection(edit connection),
     talk.send_goodbye,
+    background: state.keep_sweeping,
   )
   if not has_listened { tasks.quit(1) }
 }

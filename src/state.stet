@@ -1,5 +1,6 @@
 // The stored data, and the rules that every change to it has to follow.
 import sha256
+import tasks
 import server/rules
 import server/saved_state
 import server/store
@@ -14,6 +15,7 @@ import ./snapshot { Snapshot }
 
 const max_sessions = 100_000
 const rows_per_sweep = 10_000
+const time_between_sweeps = 1m
 
 // A session is stored under its token's hash, so that the data folder holds no tokens.
 pub type SessionKey = [u8; 32]
@@ -191,9 +193,18 @@ pub fn discard_session(key: SessionKey) {
     draft.discard(key)
   })
 
-  // The session is already gone, so the caller mustn't hear that nothing was saved.
+  try_sweep()  // The session is already gone, so the caller mustn't hear that nothing was saved.
+}
+
+// Takes the rows that a crash or a failed write left behind. It runs until it's canceled.
+pub fn keep_sweeping() {
+  try_sweep()
+  while tasks.sleep(time_between_sweeps) is :woke { try_sweep() }
+}
+
+fn try_sweep() {
   sweep() catch e {
-    Log.line("some discarded rows will stay until the next DISCARD: {e}")
+    Log.line("some discarded rows will stay until the next sweep: {e}")
   }
 }
 
@@ -205,7 +216,6 @@ fn State.discard(edit self, key: SessionKey) {
   @discarded.insert(key, true)
 }
 
-// This also takes any rows that an earlier sweep left, as when it was cut short by a crash.
 fn sweep() {
   for key in database.state().discarded.all().keys() {
     while database.change(rules.no_caller(), (draft, _) => draft.sweep_some(key)) {}
