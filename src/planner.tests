@@ -48,6 +48,12 @@ test "a patch that's too large is trimmed down to its richest part" {
   expect areas(plan(surveyed(38), found, [], order, now)) == [found[5].area]
 }
 
+test "a patch that's trimmed to a richer part than the others comes first" {
+  modest = cell(0, 0, 5.0)
+  strip = List.filled_by(8, column => cell(column, 7, if column == 5 { 6.0 } else { 1.0 }))
+  expect areas(plan(surveyed(76), strip + [modest], [], order, now)) == [strip[5].area, modest.area]
+}
+
 test "a proposal leaves a minute to answer before the shift ends" {
   found = [cell(0, 0, 1.0), cell(7, 7, 2.0)]
   expect areas(plan(surveyed(999, shift_end: now + 1m + 38us), found, [], order, now)).size == 1
