@@ -101,3 +101,22 @@ test "round after round, a proposal can be approved, and overlaps nothing of its
     }
   }
 }
+
+// What a scan is worth, for each microsecond that it takes.
+fn worth_per_time(scan: Scan, found: [Patch], logbook: Logbook) -> F64 {
+  var worth = 0.0
+  for patch in patches.clip(found, scan.area()) { worth += patch.worth() }
+  worth / F64(scan.time(logbook.setup.overheads))
+}
+
+type ShortBudget = Int where 0 <= it <= 300
+
+test "however they were trimmed, the scans come best first" (
+  promises: [Place; 32],
+  beam_time: ShortBudget,
+) {
+  logbook = surveyed(beam_time)
+  found = List.filled_by(32, at => cell(at % 8, at / 8 * 2, F64(1 << promises[at])))
+  :scans(scans) = plan(logbook, found, [], order, now) else return
+  expect scans.map(scan => -worth_per_time(scan, found, logbook)).is_sorted()
+}
