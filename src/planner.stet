@@ -30,8 +30,8 @@ fn Room.holds(self, group: Group) -> Bool {
   group.time <= @time and group.scan.pixel_count() <= @pixels
 }
 
-// The scans don't overlap each other or what's settled, and fit the time together. Each is the best
-// use of the time that those before it leave.
+// The scans don't overlap each other or what's settled, and fit the time together. Each is chosen
+// as the best use of the time that's left, and they're listed best first.
 pub fn plan(logbook: Logbook, found: [Patch], settled: [Rect], order: Order, now: Moment) -> Plan {
   claim if result is :scans(scans) {
     every each in scans { not settled.any(area => area.overlaps(each.area())) }
@@ -51,17 +51,21 @@ pub fn plan(logbook: Logbook, found: [Patch], settled: [Rect], order: Order, now
 
   time_left = logbook.time_left(now + time_to_answer)
   var room = Room { time: min(time_left, order.time else time_left), pixels: logbook.pixels_left() }
-  var scans = List<Scan>()
-  while scans.size < min(max_offers, logbook.scans_left()) {
-    invariant cover.avoid(groups, settled)
+  var chosen = List<Group>()
+  while chosen.size < min(max_offers, logbook.scans_left()) {
+    invariant cover.avoid(groups, settled) and cover.avoid(chosen, settled)
 
     groups = trim_all(groups, room, sweep)
     best = groups.remove(groups.find_max_by(group => group.worth_per_time()) else break)
     room = Room { time: room.time - best.time, pixels: room.pixels - best.scan.pixel_count() }
-    scans.push(best.scan)
+    chosen.push(best)
   }
 
-  if scans.is_empty() { :nothing(:time) } else { :scans(scans) }
+  if chosen.is_empty() { return :nothing(:time) }
+
+  // A later choice can be trimmed to a richer part than those before it.
+  chosen.sort_by(group => -group.worth_per_time())
+  :scans(chosen.map(group => group.scan))
 }
 
 fn trim_all(take groups: List<Group>, room: Room, sweep: Sweep) -> List<Group> {
