@@ -4,6 +4,7 @@ import server/scenarios {
   becomes_true, close, power_loss, set_disk_fault, start, stored_rows, wait, write_bytes,
   write_bytes_until,
 }
+import server/slots
 import ./model { Model, Pass }
 
 with scenarios
@@ -616,6 +617,45 @@ test "a reply isn't held back while the next request waits its turn" {
     _ = send(quote_request)
     stall_the_maps()
     expect send("APPROVE 1\nMAP") == "OK left=56.6s state=scanning scan=1 next=0"
+  })
+}
+
+// Work takes no time in a scene, so this stands in for other visitors' large proposals.
+fn hold_the_studies() {
+  _ = tasks.sleep(10s)
+  _ = tasks.map_index(2, _ => slots.run_when_free("studies", () => 2, 1s, () => tasks.sleep(55s)))
+}
+
+// This can't call main, which would get turns of its own.
+fn main_with_studies() -> u8 {
+  options = cli.read<Options>("xray") catch _ { return 2 }
+  with saved_state.Store = database.open_in("data", saved_state.Options {}) {
+    database.upkeep().run(() => {
+      _ = tasks.all(() => run_listener(options.listen), hold_the_studies)
+    })
+  } catch _ {
+    return 1
+  }
+
+  0
+}
+
+// Runs `scenario` with a goal set, just before the turns are taken, and passes it the shift's end.
+fn with_shift(length: Duration, scenario: fn(Moment)) {
+  scenarios.run(main_with_studies, settings: ["--listen", "127.0.0.1:8090"], () => {
+    end = Clock.now() + length
+    _ = open_session("{open_request} until={end}")
+    send_survey()
+    _ = send("WANT rich Fe")
+    scenario(end)
+  })
+}
+
+test "a proposal that waited for its turn still stops a minute short of the shift's end" {
+  with_shift(2m, _ => {
+    expect send("PROPOSE step=50 dwell=20ms").starts_with("OFFER 1 ")
+    wait(10s, jumps: 1)
+    expect send_patiently("PROPOSE step=50 dwell=20ms") == "OK offers=0 time=0s lacking=time"
   })
 }
 
