@@ -659,6 +659,16 @@ test "a proposal that waited for its turn still stops a minute short of the shif
   })
 }
 
+test "however long a proposal waits, it arrives with a minute to spare" {
+  with_shift(each(135s, 145s, 5m), end => {
+    _ = tasks.sleep(each(1s, 15s, 40s, 70s))
+    reply = send_patiently("PROPOSE step=10 dwell=90ms")
+    arrived = Clock.now() - 100ms  // A scene listens this long for more.
+    expect reply.starts_with("OFFER")
+    expect arrived + model.micros(last_line(reply), "time") * 1us + 1m <= end
+  })
+}
+
 // ## Drawn visits
 
 // Beside a gap, a high reading would make a boundary if the gap were taken for a zero.
