@@ -15,7 +15,7 @@ const max_studies_at_once = 2
 const max_wait_for_turn = 1m
 
 pub fn want(key: SessionKey, wish: Wish) -> Text {
-  goal = study(key, saved => goal_for(saved, wish))
+  goal = study(key, (saved, _) => goal_for(saved, wish))
   state.change_session(key, session => session.want(goal))
   "OK threshold={goal.threshold}"
 }
@@ -29,8 +29,7 @@ fn goal_for(saved: Snapshot, wish: Wish) -> Goal {
 }
 
 pub fn propose(key: SessionKey, order: Order) -> Text {
-  now = Clock.now()
-  (studied, plan) = study(key, saved => (saved.session, plan_for(saved, order, now)))
+  (studied, plan) = study(key, (saved, now) => (saved.session, plan_for(saved, order, now)))
   state.change_session(key, session => {
     session.check_ready()
     if session.logbook != studied.logbook or session.goals != studied.goals { fail Refusal.changed }
@@ -73,14 +72,13 @@ fn plan_for(saved: Snapshot, order: Order, now: Moment) -> Plan {
   planner.plan(logbook, found, settled, order, now)
 }
 
+// `work` is given the time at which its turn came.
 fn study<T: Copy + Owned>(
   key: SessionKey,
-  work: pure fn(Snapshot) -> T fails Refusal uses nothing,
+  work: pure fn(Snapshot, Moment) -> T fails Refusal uses nothing,
 ) -> T {
-  slots.run_when_free(
-    "studies",
-    () => max_studies_at_once,
-    max_wait_for_turn,
-    () => state.read_session(key, work),
-  ) else fail Refusal.busy
+  slots.run_when_free("studies", () => max_studies_at_once, max_wait_for_turn, () => {
+    now = Clock.now()
+    state.read_session(key, saved => work(saved, now))
+  }) else fail Refusal.busy
 }
