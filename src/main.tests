@@ -422,6 +422,21 @@ test "an element's map tells a zero from a pixel that wasn't measured" {
   })
 }
 
+test "a later scan's reading replaces an earlier one, and its gap doesn't" {
+  with_survey(_ => {
+    for (id, pixels) in [(1, "1,1 2,2"), (2, "0,3 -")] {
+      _ = send("QUOTE x=0 y=0 columns=2 rows=1 step=50 dwell=1ms")
+      _ = send("APPROVE {id}")
+      _ = send("ROW {id} 0 {pixels}")
+    }
+
+    expect send("MAP Fe").lines().filter(line => line.contains("step=50")) == [
+      "AREA x=0 y=0 width=50 height=50 step=50 reading=0",
+      "AREA x=50 y=0 width=50 height=50 step=50 reading=2",
+    ]
+  })
+}
+
 test "finishing withdraws the offers" {
   with_survey(_ => {
     _ = send(quote_request)
@@ -541,6 +556,27 @@ test "a proposal that races with a new zone can't be approved over it" {
     expect protected == "OK"
     expect send("APPROVE 1").starts_with("ERR")
     expect last_line(send("STATUS")) == "OK left=1m0s state=ready"
+  })
+}
+
+test "a proposal isn't offered if a zone was saved while it was being planned" {
+  with_survey(token => {
+    _ = send("WANT rich Fe")
+    _ = send_on("colleague", "RESUME {token}")
+    set_disk_fault(:slow(2s))
+    _ = write_bytes("colleague", "PROTECT x=0 y=0 width=400 height=300 limit=10ms\n", 1s)
+    expect send("PROPOSE step=50 dwell=20ms")
+      == "ERR busy the session changed while this was being planned"
+  })
+}
+
+test "the weights decide which element comes first" {
+  with_survey(_ => {
+    copper = each(99, 100)
+    _ = send("WANT rich Fe threshold=900 weight={199 - copper}")
+    _ = send("WANT rich Cu threshold=400 weight={copper}")
+    place = if copper == 100 { "x=0 y=200" } else { "x=100 y=100" }
+    expect send("PROPOSE step=10 dwell=50ms").starts_with("OFFER 1 {place} columns=10 rows=10 ")
   })
 }
 

@@ -69,6 +69,28 @@ test "an empty proposal says why" {
   expect areas(plan(surveyed(14), found, [], order, now)).map(area => area.spot_count()) == [4]
 }
 
+test "a proposal has no more scans than the session has left" {
+  var logbook = surveyed(10_000)
+  for id in 1..units.max_scans {
+    logbook.approve(id, Scan { x: 0, y: 0, columns: 1, rows: 1, step: 2, dwell: 1 }, now)
+    logbook.abort(id, 0)
+  }
+
+  expect areas(plan(logbook, [cell(0, 0, 1.0), cell(7, 7, 2.0)], [], order, now)).size == 1
+}
+
+test "a proposal's scans together have no more pixels than the session has left" {
+  // This leaves 20 pixels, and a cell has 16.
+  var logbook = Logbook(Setup { ..surveyed(999).setup, columns: 2_020, rows: 990 })
+  logbook.abort(0, 990)
+  logbook.approve(1, Scan { x: 800, y: 0, columns: 180, rows: 1, step: 2, dwell: 1 }, now)
+  logbook.abort(1, 1)
+  expect logbook.pixels_left() == 20
+
+  planned = areas(plan(logbook, [cell(0, 0, 1.0), cell(7, 7, 2.0)], [], order, now))
+  expect planned.map(area => area.spot_count() / 4) == [16, 4]
+}
+
 type Place = Int where 0 <= it < 8
 type Spot = Int where 0 <= it < 60
 type Budget = Int where 0 <= it <= 3_000
