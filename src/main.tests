@@ -264,6 +264,16 @@ test "whatever fails, a confirmed approval is kept, and a retry isn't charged ag
   })
 }
 
+test "a caller who comes back while an approval is being saved is told of it" {
+  with_survey(token => {
+    _ = send(quote_request)
+    set_disk_fault(:slow(2s))
+    _ = write_bytes("visitor", "APPROVE 1\n", 100ms)
+    close("visitor")
+    expect send_on("later", "RESUME {token}") == "OK left=56.6s state=scanning scan=1 next=0"
+  })
+}
+
 // ## Aborts
 
 test "an aborted scan counts for the rows that it exposed, even those with no readings" {
