@@ -955,3 +955,33 @@ test "no reply depends on what another visitor does" (turns: Turns) {
     expect told_to_ann(turns, has_company: true) == alone
   })
 }
+
+// ## Lost replies
+
+test "whichever change lost its reply, the next RESUME or STATUS tells how it ended" {
+  with_survey(token => {
+    _ = send("WANT rich Fe")
+    _ = send(quote_request)
+    _ = send(each("STATUS", "APPROVE 1", "FINISH"))
+    _ = send_on("colleague", "RESUME {token}")
+    set_disk_fault(:slow(2s), optional: true)  // Some of the requests save nothing.
+    request = each(Line.all).request.replace("MARK", "1")
+    _ = write_bytes("visitor", "{request}\n", 100ms)
+    close("visitor")
+
+    question = each("RESUME {token}", "STATUS")
+    told = send_on("colleague", question)
+    _ = tasks.sleep(10s)
+    expect told != "" and send_on("colleague", question) == told
+  })
+}
+
+test "a session can still be resumed and read while the disk is full" {
+  with_survey(token => {
+    status = send("STATUS")
+    set_disk_fault(:full)
+    expect send(quote_request) == "ERR down nothing was saved"
+    expect send_on("later", "RESUME {token}") == "OK left=1m0s state=ready"
+    expect send_on("later", "STATUS") == status
+  })
+}
