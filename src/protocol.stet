@@ -72,6 +72,10 @@ pub fn picks_a_session(line: [u8]) -> Bool {
   line.words().first() is some(word) and (word == "OPEN" or word == "RESUME")
 }
 
+pub fn asks_for_progress(line: [u8]) -> Bool {
+  line.words().first() is some(word) and (word == "RESUME" or word == "STATUS")
+}
+
 fn without_arguments(arguments: [Str], take request: Request) -> Request {
   if not arguments.is_empty() { fail Refusal.bad("this command takes no arguments") }
   request

@@ -171,6 +171,14 @@ pub fn read_session<T: Copy + Owned>(
   store.read_state(database.state(), saved => work(saved.snapshot(key)))
 }
 
+// Reads see only what's on disk. This waits for the changes that are on their way there, by queuing
+// one that edits nothing. If the store can't take changes, reads still go on.
+pub fn wait_for_saves() {
+  database.change(rules.no_caller(), (_, _) => {}) catch e {
+    Log.line("couldn't wait for earlier changes: {e}")
+  }
+}
+
 // Edits a session, and returns the result once that's on disk.
 pub fn change_session<T: Copy + Owned>(
   key: SessionKey,

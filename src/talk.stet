@@ -28,6 +28,10 @@ pub fn handle_connection(edit connection: listener.Connection) {
   loop {
     connection.mark_idle()  // A shutdown doesn't wait for a connection that is between requests.
     line = connection.read_line(max_line_size)
+
+    // A caller who lost a reply has to hear how that change ended, even if it's still being saved.
+    if protocol.asks_for_progress(line) { state.wait_for_saves() }
+
     reply = respond(edit connection, line, edit current) catch e {
       match e {
         // The client may be speaking another protocol, so its later lines mustn't run as commands.
