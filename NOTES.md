@@ -9,9 +9,22 @@
 - **Does each spot have its own limit?** The sample has one, and the caller can give any rectangle a
   lower one.
 - **Does the survey count?** It counts as exposure, even where it gave no reading, but not as beam
-  time, since it was taken before the session.
+  time, since it was taken before the session. Aborting it gives back the exposure of the rows that
+  you say weren't exposed, so if only the upload failed, give all its rows.
 - **Should a proposal finish a pixel that a finer scan has partly measured?** It doesn't, since that
-  would expose measured ground again. The rest of that pixel needs a finer step or a quote.
+  would expose measured ground again. The rest of that pixel needs a finer step or a quote. So one
+  thin scan can rule out a whole rich cell, and the reply is then `lacking=patches`.
+- **Should a proposal fill the survey's gaps?** It doesn't. A cell with no reading is only scanned
+  where crossing it saves time, even inside a rich patch. It could take its neighbors' promise.
+- **What should the default threshold do if nothing stands out?** It's lowered to halfway, so a
+  survey of pure noise gets proposals for its highest readings. If over three quarters of a survey
+  is evenly rich, that counts as background, and nothing is proposed. `WANT` could ask for a
+  threshold instead.
+- **Should a proposal say that it left something out?** It doesn't. It starts from the best 64
+  rectangles, so it can leave wanted ground out with time and offers to spare. A later round finds
+  it.
+- **Should one visitor be able to use up the server?** Anyone who can connect can. Sessions never
+  expire, and two addresses that read large maps slowly can keep everyone else's maps waiting.
 
 ## Rules that must always hold
 1. No scan is approved that takes longer than the time I have left, counting every row's turnaround.
@@ -33,13 +46,18 @@
 - Where a spot was measured twice at its finest step, the later reading stands.
 - A boundary is only seen between measured pixels of the same step that share a side.
 - The default threshold is five times the survey's noise, which is the median difference between
-  neighbors, and at least 1. For `rich` that's added to the lower quartile of the readings. It's never
-  more than halfway to the survey's strongest signal.
-- A patch is worth its goal's weight at the threshold, and that much again for each doubling.
+  neighbors, and at least 1. For `rich` that's added to the lower quartile of the readings. It's
+  never more than halfway to the survey's strongest signal.
+- A patch is worth its goal's weight at the threshold, and that much again for each doubling. The
+  best offer is the one that's worth the most for its time.
 - A proposed scan may cross dull or unmeasured ground to save time, but never ground that's already
   measured at its step or a finer one. A quoted scan may. If that rules out every patch, the reply
   says `lacking=patches`.
-- With `until`, a proposal stops a minute short of it, to leave time to answer.
+- With `until`, a proposal stops a minute short of it, to leave time for planning and to answer.
 - A dwell is at most an hour, any other time at most 1,000 hours, and a step at most 100 mm.
-- The server keeps up to 100,000 sessions, each until it's discarded. A lost token can't be recovered.
-- A connection is closed after an hour of silence, or if it takes over ten minutes to read a map.
+- The server keeps up to 100,000 sessions, each until it's discarded. A lost token can't be
+  recovered.
+- A discarded session's readings leave the store at once, or within a minute after a failure. They
+  can stay in the data folder's files for a day.
+- A connection is closed after an hour of silence, if it takes over a minute to send one line, if it
+  reads none of a reply for a minute, or if it takes over ten minutes to read a map.

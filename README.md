@@ -72,11 +72,14 @@ Lengths are whole micrometers from the sample's top left, and a *spot* is one sq
 
 `ERR` is followed by a code and a reason. The codes are `time`, `exposure`, `state`, `offer`,
 `order`, `session`, `quota`, `bad`, `busy`, `down`, `unsure` and `unknown`. After `ERR unsure` or no
-reply, a change may have been saved, and `STATUS` tells. It's safe to repeat an `APPROVE`, a `ROW`
-or an `ABORT`. A line that isn't a command, or is over 512 KiB, closes the connection.
+reply, a change may have been saved, and `STATUS` tells. It can't tell of a request that's still on
+its way, or of a `WANT` or a `PROPOSE` that's still being worked out. It's safe to repeat an
+`APPROVE`, a `ROW` or an `ABORT`. A line that isn't a command, or is over 512 KiB, closes the
+connection.
 
 A session can have 8 elements, 6 steps, 32 zones, 500 scans and 2,000,000 pixels, and a scan 4,096
-pixels on a side. At those sizes a proposal takes up to about 6 seconds, and the server about 470 MB.
+pixels on a side. At those sizes the slowest proposal that's been tried took about 12 seconds, and
+the largest about 1.1 GB. The server works on up to two proposals and four maps at once.
 
 ## What's proved
 
@@ -102,6 +105,10 @@ including any command that's added later.
 - Every saved session is within its beam time and the sample's limit, and no scan's number is
   charged twice. That's proved of an empty store and kept by every change. Nothing checks it of a
   data folder that was written some other way.
+
+**Refusals** (`respond` in src/talk.stet)
+- Once the store has confirmed a request's change, the request is never refused. Choosing between
+  `ERR down` and `ERR unsure` when the store fails isn't proved.
 
 **Gaps and the map** (src/readings.stet, src/snapshot.stet, src/picture.stet, src/goals.stet)
 - A `-` in a row gives no pixel. Each reading that's saved, zero included, gives one in its place.
