@@ -590,6 +590,132 @@ test "the weights decide which element comes first" {
   })
 }
 
+// ## The survey's gaps
+
+// Runs `scenario` in a session whose survey is one row of iron readings.
+fn with_row(survey: Str, scenario: fn()) {
+  with_server(() => {
+    _ = open_session(
+      "OPEN elements=Fe columns={survey.words().count()} rows=1 steps=100,50,10 dwell=10ms"
+        + " limit=100ms time=1h setup=1s turnaround=500ms"
+    )
+    expect send("ROW 0 0 {survey}") == "OK left=1h0m0s state=ready"
+    scenario()
+  })
+}
+
+fn propose_at(step: Int) -> Text { send("PROPOSE step={step} dwell=10ms") }
+
+// Each offer's rectangle and time.
+fn offered(reply: Str) -> List<Text> {
+  reply.lines().filter(line => line.starts_with("OFFER")).map(line => {
+    words = line.words().list()
+    "{words[2..6].join(" ")} {words[8]}"
+  })
+}
+
+// Approves an offer, and reports one reading in every pixel.
+fn scan_evenly(offer: Str, reading: Int) {
+  id = offer.words().get(1) else panic("an offer has a number")
+  pass = Pass.of_offer(offer)
+  expect send("APPROVE {id}").starts_with("OK")
+  for row in 0..pass.rows {
+    expect send("ROW {id} {row}{" {reading}".repeat(pass.columns)}").starts_with("OK")
+  }
+}
+
+test "a lost survey row through a vein is scanned with it, and a row of zeros isn't" {
+  with_server(() => {
+    _ = open_session(
+      "OPEN elements=Fe columns=60 rows=30 steps=50,10,2 dwell=10ms limit=100ms time=4h"
+        + " setup=10s turnaround=400ms"
+    )
+    middle = each("-", "0")
+    for row in 0..30 {
+      pixels = List.filled_by(60, column => {
+        if row == 10 {
+          middle
+        } else if 5 <= row <= 14 and 10 <= column <= 49 {
+          "900"
+        } else {
+          "10"
+        }
+      })
+
+      expect send("ROW 0 {row} {pixels.join(" ")}").starts_with("OK")
+    }
+
+    expect send("WANT rich Fe") == "OK threshold=15"
+    offers = offered(send("PROPOSE step=10 dwell=20ms"))
+    if middle == "-" {
+      expect offers == ["x=500 y=250 columns=200 rows=50 time=3m50s"]
+    } else {
+      expect offers == [
+        "x=500 y=250 columns=200 rows=25 time=2m0s",
+        "x=500 y=550 columns=200 rows=20 time=1m38s",
+      ]
+    }
+  })
+}
+
+test "a gap beside a rich cell is proposed, passes nothing on, and stays unmeasured" {
+  with_row("10 900 - - 10", () => {
+    _ = send("WANT rich Fe threshold=100")
+    expect offered(propose_at(50)) == ["x=100 y=0 columns=4 rows=2 time=2.08s"]
+    expect send("MAP Fe").lines().has("AREA x=200 y=0 width=200 height=100 unmeasured")
+  })
+}
+
+test "a gap can be filled at the survey's step, and its reading then decides the next gap" {
+  with_row("10 900 - - 10", () => {
+    _ = send("WANT rich Fe threshold=100")
+    reply = propose_at(100)
+    expect offered(reply) == ["x=200 y=0 columns=1 rows=1 time=1.51s"]
+
+    reading = each(900, 10)
+    scan_evenly(reply.lines()[0], reading)
+    if reading == 900 {
+      expect offered(propose_at(100)) == ["x=300 y=0 columns=1 rows=1 time=1.51s"]
+    } else {
+      expect propose_at(100) == "OK offers=0 time=0s lacking=patches"
+    }
+  })
+}
+
+test "a gap between a dull cell and a rich one makes no boundary" {
+  with_row("10 - 900", () => {
+    _ = send("WANT edge Fe threshold=100")
+    expect propose_at(50) == "OK offers=0 time=0s lacking=patches"
+  })
+}
+
+test "a gap beside a boundary is proposed with it" {
+  with_row("10 900 - 900", () => {
+    _ = send("WANT edge Fe threshold=100")
+    expect offered(propose_at(50)) == ["x=0 y=0 columns=6 rows=2 time=2.12s"]
+  })
+}
+
+test "a finer scan of its neighbor doesn't change a gap's promise, and a zone still protects it" {
+  with_row("900 -", () => {
+    _ = send("WANT rich Fe threshold=100")
+    scan_evenly(send("QUOTE x=0 y=0 columns=2 rows=2 step=50 dwell=10ms").lines()[0], 10)
+    expect offered(propose_at(50)) == ["x=100 y=0 columns=2 rows=2 time=2.04s"]
+    expect send("PROTECT x=100 y=0 width=100 height=100 limit=15ms") == "OK"
+    expect propose_at(50) == "OK offers=0 time=0s lacking=exposure"
+  })
+}
+
+test "the rows that an aborted survey never reported are gaps" {
+  with_server(() => {
+    _ = open_session()
+    _ = send("ROW 0 0 10,5 900,5 10,5 10,5")
+    _ = send("ABORT 0 exposed={each(1, 3)}")
+    _ = send("WANT rich Fe threshold=100")
+    expect offered(propose_at(100)) == ["x=100 y=100 columns=1 rows=1 time=2.51s"]
+  })
+}
+
 // ## Discarding
 
 test "only a finished session can be discarded, and then it's gone for everyone" {
