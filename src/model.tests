@@ -109,16 +109,26 @@ fn Model.reading(self, x: Int, y: Int, step: Int, element: Size) -> Int? {
   (try @spots[y * width + x].latest.get(step))[element]
 }
 
-fn Model.is_promising(self, x: Int, y: Int) -> Bool {
-  step = @spots[y * width + x].finest_step() else return false
+fn beside(x: Int, y: Int, step: Int) -> [(Int, Int); 4] {
+  [(x - step, y), (x + step, y), (x, y - step), (x, y + step)]
+}
+
+// Whether a spot's pixel of this step was measured, and its signal reaches a goal's threshold.
+fn Model.stands_out(self, x: Int, y: Int, step: Int) -> Bool {
   @goals.any(((kind, element)) => {
-    own = @reading(x, y, step, element) else panic("it was measured")
+    own = @reading(x, y, step, element) else return false
     if kind == "rich" { return own >= threshold }
-    [(x - step, y), (x + step, y), (x, y - step), (x, y + step)].any(((beside_x, beside_y)) => {
+    beside(x, y, step).any(((beside_x, beside_y)) => {
       @reading(beside_x, beside_y, step, element) is some(other)
         and (other - own).abs() >= threshold
     })
   })
+}
+
+fn Model.is_promising(self, x: Int, y: Int) -> Bool {
+  if @spots[y * width + x].finest_step() is some(step) { return @stands_out(x, y, step) }
+  beside(x, y, survey.step)
+    .any(((beside_x, beside_y)) => @stands_out(beside_x, beside_y, survey.step))
 }
 
 // The pixels of a step that a goal asks for, and that haven't been measured as finely.

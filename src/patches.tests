@@ -36,6 +36,112 @@ test "a finer reading takes the place of the survey's" {
   expect search([rich], 1, pixels) == [grain, unscanned]
 }
 
+// ## Drawn samples
+
+// These make signals of 1, 2 and 4 times the threshold, and some in between.
+table Shade | reading: u32? {
+  gap       | none
+  zero      | 0
+  faint     | 99
+  plain     | 100
+  bright    | 200
+  brightest | 400
+}
+
+// The drawn sample has 5 by 5 cells, and its steps are 4, 2 and 1.
+const side = 20
+type Spot = u32 where it < side
+type Fineness = Int where 0 <= it <= 2
+type Reported = Int where 0 <= it <= 25
+
+fn latest_at(pixels: [Pixel], x: Int, y: Int, step: Int) -> Int? {
+  found = try pixels.last_where(pixel => {
+    pixel.step == step and pixel.x <= x < pixel.x + step and pixel.y <= y < pixel.y + step
+  })
+
+  Int(found.reading)
+}
+
+fn beside(x: Int, y: Int, step: Int) -> [(Int, Int); 4] {
+  [(x - step, y), (x + step, y), (x, y - step), (x, y + step)]
+}
+
+// What a spot's pixel of one step is worth to a goal, in the words of NOTES.md.
+fn own_worth(goal: Goal, pixels: [Pixel], x: Int, y: Int, step: Int) -> F64 {
+  own = latest_at(pixels, x, y, step) else return 0.0
+  jumps = beside(x, y, step)
+    .filter_map(((other_x, other_y)) => (try latest_at(pixels, other_x, other_y, step)) - own)
+  signal = if goal.kind is :rich { own } else { jumps.map(jump => jump.abs()).max() else 0 }
+  if signal < goal.threshold { return 0.0 }
+  F64(goal.weight) * (1.0 + (F64(signal) / F64(goal.threshold)).log2())
+}
+
+fn spot_worth(goal: Goal, pixels: [Pixel], x: Int, y: Int, step: Int) -> F64 {
+  if [1, 2, 4].first_where(each => latest_at(pixels, x, y, each) is not none) is some(finest) {
+    return if finest > step { own_worth(goal, pixels, x, y, finest) } else { 0.0 }
+  }
+
+  var best = 0.0
+  for (other_x, other_y) in beside(x, y, 4) {
+    best = max(best, own_worth(goal, pixels, other_x, other_y, 4))
+  }
+
+  best
+}
+
+test "a spot is worth its own reading, or without one, the best beside its cell for each goal" (
+  survey: [Shade; 25],
+  reported: Reported,
+  later: List<(Spot, Spot, Fineness, Shade)>,
+  fineness: Fineness,
+) {
+  var pixels = List<Pixel>()
+  for at, shade in survey[..reported] {
+    reading = shade.reading else continue
+    pixels.push(Pixel { x: u32(at % 5 * 4), y: u32(at / 5 * 4), step: 4, reading })
+  }
+
+  for (x, y, halvings, shade) in later {
+    size = u32(4 >> halvings)
+    reading = shade.reading else continue
+    pixels.push(Pixel { x: x / size * size, y: y / size * size, step: size, reading })
+  }
+
+  // The second element is rich where the first is poor.
+  others = pixels.map(pixel => Pixel { ..pixel, reading: 400 - pixel.reading })
+  wanted = [rich, edge, Goal { kind: :rich, element: 1, weight: 2, threshold: 301 }]
+  step = 4 >> fineness
+  sample = Rect { left: 0, top: 0, right: side, bottom: side }
+  found = find(sample, [4, 2, 1], wanted, step, element => copy [pixels, others][element])
+  expect found.all(patch => sample.covers(patch.area) and patch.area.is_on_grid(step))
+
+  // A patch grows to whole pixels of the step, so this goes a pixel at a time.
+  for left in 0..side by step {
+    for top in 0..side by step {
+      var expected = List<F64>()
+      for at in 0..step * step {
+        (x, y) = (left + at % step, top + at / step)
+        var worth = 0.0
+        for goal in wanted {
+          worth += spot_worth(goal, [pixels, others][goal.element], x, y, step)
+        }
+
+        if worth > 0.0 { expected.push_unique(worth) }
+      }
+
+      given = found.filter(patch => patch.area.has(left, top)).map(patch => patch.promise)
+      expect given.all(promise => expected.has(promise))
+      expect expected.all(promise => given.has(promise))
+
+      is_settled = pixels.any(pixel => {
+        pixel.step <= step and pixel.x / step == left / step and pixel.y / step == top / step
+      })
+
+      expect is_settled or given.size <= 1
+    }
+  }
+}
+
 // ## Settled ground
 
 // The settled ground of a sample of two cells, whose steps are 8, 4, 2 and 1.
