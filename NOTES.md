@@ -14,8 +14,6 @@
 - **Should a proposal finish a pixel that a finer scan has partly measured?** It doesn't, since that
   would expose measured ground again. The rest of that pixel needs a finer step or a quote. So one
   thin scan can rule out a whole rich cell, and the reply is then `lacking=patches`.
-- **Should a proposal fill the survey's gaps?** It doesn't. A cell with no reading is only scanned
-  where crossing it saves time, even inside a rich patch. It could take its neighbors' promise.
 - **What should the default threshold do if nothing stands out?** It's lowered to halfway, so a
   survey of pure noise gets proposals for its highest readings. If over three quarters of a survey
   is evenly rich, that counts as background, and nothing is proposed. `WANT` could ask for a
@@ -36,6 +34,8 @@
 6. What the server has confirmed survives a dropped connection or a crash, and no scan is charged
    twice.
 7. Nobody can see or change my session without its token.
+8. A gap beside promising ground gets proposed, within the time and its exposure limit, and is never
+   given a reading that wasn't taken.
 
 ## Other rules
 - Each `PROPOSE` or `QUOTE` replaces the earlier offers, and a scan's number is never used again.
@@ -50,6 +50,9 @@
   never more than halfway to the survey's strongest signal.
 - A patch is worth its goal's weight at the threshold, and that much again for each doubling. The
   best offer is the one that's worth the most for its time.
+- For each goal, a gap's unmeasured spots are worth as much as those of its best neighbor. That goes
+  by the neighbor's latest reading at the survey's step, whichever scan took it, and not by finer
+  ones. The gap's measured spots go by their own readings.
 - A proposed scan may cross dull or unmeasured ground to save time, but never ground that's already
   measured at its step or a finer one. A quoted scan may. If that rules out every patch, the reply
   says `lacking=patches`.

@@ -70,6 +70,12 @@ Lengths are whole micrometers from the sample's top left, and a *spot* is one sq
 | `FINISH` | Ends the session, and replies as `MAP` does, or with `ERR unsure` if the server is too busy for the map. Its maps can still be read. |
 | `DISCARD` | Deletes a finished session. |
 
+A *gap* is a survey cell with no reading, which includes the rows that an aborted survey never
+reported. It's promising if it shares a side with a pixel of the survey's step that reaches a goal's
+threshold, and can then be proposed at any step, the survey's included. A gap passes nothing on to
+the next gap, so a wide one fills in over several rounds at the survey's step. Until it's scanned it
+stays unmeasured on the map, and is never one side of a boundary.
+
 `ERR` is followed by a code and a reason. The codes are `time`, `exposure`, `state`, `offer`,
 `order`, `session`, `quota`, `bad`, `busy`, `down`, `unsure` and `unknown`. After `ERR unsure` or no
 reply, a change may have been saved, and `STATUS` tells. It can't tell of a request that's still on

@@ -2,6 +2,7 @@
 // measured pixels alone, so a missing one is neither a low reading nor one side of a boundary.
 import ./picture { Pixel }
 import ./readings { max_reading }
+import ./units { Step }
 
 // A pixel's *signal* is its reading for `rich`, and its largest difference from a neighbor for
 // `edge`.
@@ -54,11 +55,20 @@ fn Readings.difference(self, pixel: Pixel, across: Int, down: Int) -> Int? {
   (neighbor - pixel.reading).abs()
 }
 
+const sides = [(1, 0), (-1, 0), (0, 1), (0, -1)]
+
 // Returns none if no neighbor was measured.
 pub fn Readings.largest_jump(self, pixel: Pixel) -> Int? {
-  [(1, 0), (-1, 0), (0, 1), (0, -1)]
-    .filter_map(((across, down)) => @difference(pixel, across, down))
-    .max()
+  sides.filter_map(((across, down)) => @difference(pixel, across, down)).max()
+}
+
+// The measured pixels of a step that share a side with the cell of that step at x and y.
+pub fn Readings.beside(self, x: Int, y: Int, step: Step) -> List<Pixel> {
+  sides.filter_map(((across, down)) => {
+    (left, top) = (x + across * step, y + down * step)
+    reading = try @by_place.get((left, top, step))
+    Pixel { x: u32(left), y: u32(top), step: u32(step), reading: u32(reading) }
+  })
 }
 
 // A jump is always between two measured pixels, so a gap is never one side of a boundary.

@@ -26,8 +26,8 @@ pub fn clip(patches: [Patch], area: Rect) -> List<Patch> {
   })
 }
 
-// Returns the promising places that are only known more coarsely than `step`, on that step's grid.
-// `pixels_for` gives an element's measured pixels, oldest first.
+// Returns the promising places that are unmeasured, or only known more coarsely than `step`, on
+// that step's grid. `pixels_for` gives an element's measured pixels, oldest first.
 pub fn find(
   sample: Rect,
   steps: [Step],
@@ -37,25 +37,46 @@ pub fn find(
 ) -> List<Patch> {
   var candidates = List<Patch>()
   for goal_number, goal in wanted {
-    pixels = pixels_for(goal.element)
-    nearby = Readings(if goal.kind is :edge { pixels[..] } else { [] })
-
-    // Every element is measured in the same pixels, so each goal sees the same tiles.
+    // Every element is measured in the same pixels, so each goal sees the same places.
     var at = 0
-    for tile in picture.tiles(sample, steps, pixels) {
-      best = tile.label else continue
-      if best.step <= step { continue }
+    rate_places(sample, steps, goal, step, pixels_for(goal.element), (area, promise) => {
       if goal_number == 0 {
-        candidates.push(Patch { area: tile.area.snap_out(step), promise: 0.0 })
+        candidates.push(Patch { area: area.snap_out(step), promise: 0.0 })
       }
 
-      candidates[at].promise += promise_for(goal, pixel_under(tile.area, best), nearby)
+      candidates[at].promise += promise
       at += 1
-    }
+    })
   }
 
   candidates.retain(patch => patch.promise > 0.0)
   candidates
+}
+
+// Passes `note` each place that a scan at `step` could add to, and what it's worth to one goal.
+fn rate_places(
+  sample: Rect,
+  steps: [Step],
+  goal: Goal,
+  step: Step,
+  pixels: [Pixel],
+  note: fn(Rect, F64),
+) {
+  survey_step = steps[0]
+  tiles = picture.tiles(sample, steps, pixels)
+  needs_neighbors = goal.kind is :edge or tiles.any(tile => tile.label is none)
+  nearby = Readings(if needs_neighbors { pixels } else { [] })
+  for tile in tiles {
+    if tile.label is some(best) {
+      if best.step <= step { continue }
+      note(tile.area, promise_for(goal, pixel_under(tile.area, best), nearby))
+    } else {
+      for cell in outer_cells(tile.area, survey_step) {
+        beside = nearby.beside(cell.left, cell.top, survey_step)
+        note(cell.intersection(tile.area), promise_for_gap(goal, beside, nearby))
+      }
+    }
+  }
 }
 
 // Returns the cells of the step's grid in which any spot is already known at that step or a finer
@@ -91,6 +112,21 @@ fn pixel_under(area: Rect, best: Measurement) -> Pixel {
   Pixel { x: u32(corner.left), y: u32(corner.top), step: best.step, reading: best.reading }
 }
 
+// The cells around the rim of an unmeasured area. Those further in have only gaps beside them.
+fn outer_cells(area: Rect, step: Step) -> List<Rect> {
+  whole = area.snap_out(step)
+  var cells = List<Rect>()
+  for top in whole.top..whole.bottom by step {
+    is_inner_row = whole.top < top < whole.bottom - step
+    stride = if is_inner_row { max(whole.width() - step, step) } else { step }
+    for left in whole.left..whole.right by stride {
+      cells.push(Rect { left, top, right: left + step, bottom: top + step })
+    }
+  }
+
+  cells
+}
+
 // A signal at the threshold is worth the goal's weight, and each doubling adds that again, so one
 // huge grain can't drown out the caller's weights.
 fn promise_for(goal: Goal, pixel: Pixel, nearby: Readings) -> F64 {
@@ -106,4 +142,11 @@ fn promise_for(goal: Goal, pixel: Pixel, nearby: Readings) -> F64 {
 
   if signal < goal.threshold { return 0.0 }
   F64(goal.weight) * (1.0 + (F64(signal) / F64(goal.threshold)).log2())
+}
+
+// A gap is worth as much as the best of the measured pixels beside it.
+fn promise_for_gap(goal: Goal, beside: [Pixel], nearby: Readings) -> F64 {
+  var best = 0.0
+  for pixel in beside { best = max(best, promise_for(goal, pixel, nearby)) }
+  best
 }

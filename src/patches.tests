@@ -3,7 +3,7 @@ const edge = Goal { kind: :edge, element: 0, weight: 3, threshold: 100 }
 
 fn cell(column: u32, reading: u32) -> Pixel { Pixel { x: column * 8, y: 0, step: 8, reading } }
 
-// Searches a sample of one row of six cells.
+// Searches a sample of one row of six cells. Those that aren't given are gaps.
 fn search(wanted: [Goal], step: Step, pixels: [Pixel]) -> List<Patch> {
   find(Rect { left: 0, top: 0, right: 48, bottom: 8 }, [8, 4, 1], wanted, step, _ => copy pixels)
 }
@@ -14,14 +14,14 @@ fn promises(found: [Patch]) -> List<(Int, F64)> {
 
 test "goals add up, by their weights and the strength of their signals" {
   pixels = [cell(0, 0), cell(1, 99), cell(2, 100), cell(3, 200)]
-  expect promises(search([rich], 4, pixels)) == [(16, 1.0), (24, 2.0)]
-  expect promises(search([rich, edge], 4, pixels)) == [(16, 4.0), (24, 5.0)]
+  expect promises(search([rich], 4, pixels)) == [(16, 1.0), (24, 2.0), (32, 2.0)]
+  expect promises(search([rich, edge], 4, pixels)) == [(16, 4.0), (24, 5.0), (32, 5.0)]
 }
 
 test "an unmeasured cell makes no boundary, where a zero would" {
   expect search([edge], 4, [cell(0, 100), cell(2, 100)]) == []
   expect promises(search([edge], 4, [cell(0, 100), cell(1, 0), cell(2, 100)]))
-    == [(0, 3.0), (8, 3.0), (16, 3.0)]
+    == [(0, 3.0), (8, 3.0), (16, 3.0), (24, 3.0)]
 }
 
 test "a finer reading takes the place of the survey's" {
@@ -32,8 +32,9 @@ test "a finer reading takes the place of the survey's" {
   ]
   unscanned = Patch { area: Rect { left: 0, top: 4, right: 8, bottom: 8 }, promise: 1.0 }
   grain = Patch { area: Rect { left: 4, top: 0, right: 8, bottom: 4 }, promise: 3.0 }
-  expect search([rich], 4, pixels) == [unscanned]
-  expect search([rich], 1, pixels) == [grain, unscanned]
+  gap = Patch { area: Rect { left: 8, top: 0, right: 16, bottom: 8 }, promise: 1.0 }
+  expect search([rich], 4, pixels) == [unscanned, gap]
+  expect search([rich], 1, pixels) == [grain, unscanned, gap]
 }
 
 // ## Drawn samples

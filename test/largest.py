@@ -75,6 +75,28 @@ def checkered_scan():
     timed(client, "DISCARD")
 
 
+def gappy_survey(reported_rows):
+    """A survey that lost every other cell, so that each gap has the most neighbors to go by."""
+    client = Client()
+    client.ok(
+        f"OPEN elements={','.join(ELEMENTS)} columns=1400 rows=1400 steps=2,1"
+        f" dwell=1ms limit=1s {BEAMLINE}"
+    )
+    pixel = ",".join(["500"] * 8)
+    for row in range(reported_rows):
+        client.ok(f"ROW 0 {row} " + (f"{pixel} - " if row % 2 else f"- {pixel} ") * 700)
+    if reported_rows < 1400:
+        client.ok("ABORT 0 exposed=1400")
+
+    for element in ELEMENTS:
+        client.ok(f"WANT rich {element} threshold=1")
+        client.ok(f"WANT edge {element} threshold=1")
+    assert len(timed(client, "PROPOSE step=2 dwell=1ms")) == 20 + 1
+    assert len(timed(client, "PROPOSE step=1 dwell=1ms")) > 1
+    client.ok("FINISH")
+    client.ok("DISCARD")
+
+
 def crossed_scans():
     """The most scans and zones, all crossing, so that exposure has the most places to peak."""
     client = Client()
@@ -119,6 +141,8 @@ with server():
     speckled_survey()
     vast_cells()
     checkered_scan()
+    gappy_survey(reported_rows=1400)
+    gappy_survey(reported_rows=1)
     crossed_scans()
     assert other.is_alive(), "the other visitor was refused"
     stop.set()
