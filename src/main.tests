@@ -716,6 +716,56 @@ test "the rows that an aborted survey never reported are gaps" {
   })
 }
 
+// ## Default thresholds
+
+fn too_noisy(strongest: Int) -> Text {
+  "ERR threshold nothing stands out from the noise, so give threshold= yourself."
+    + " The survey's strongest signal is {strongest}"
+}
+
+const no_signal = "ERR threshold the survey has no signal, so give threshold= yourself"
+
+test "a survey of noise gets no default threshold, and its goals and offers stay" {
+  with_row("40 46 38 44 41 52 43", () => {
+    expect send("WANT rich Fe threshold=50") == "OK threshold=50"
+    expect propose_at(50).starts_with("OFFER 1 ")
+    status = send("STATUS")
+    expect status.starts_with("GOAL rich Fe weight=1 threshold=50\nSCAN 0 ")
+
+    expect send("WANT rich Fe") == too_noisy(52)
+    expect send("WANT edge Fe") == too_noisy(11)
+    expect send("STATUS") == status
+    expect send("WANT rich Fe weight=0") == "OK"
+    expect send("STATUS").starts_with("SCAN 0 ")
+  })
+}
+
+test "a default threshold is five times the noise, and a signal has to reach it" {
+  (survey, reply) = each(
+    ("10 11 10 11 10 11 15", "OK threshold=15"),
+    ("10 11 10 11 10 11 14", too_noisy(14)),
+    ("900 900 900 10 900 900 900", too_noisy(900)),
+    ("0 1000000000 0", too_noisy(1_000_000_000)),
+    ("0 0", too_noisy(0)),
+    ("- -", Text(no_signal)),
+  )
+  with_row(survey, () => { expect send("WANT rich Fe") == reply })
+}
+
+test "readings with no measured neighbor give no signal for a boundary" {
+  with_row("10 - 900", () => { expect send("WANT edge Fe") == no_signal })
+}
+
+test "a goal with its own threshold or no weight isn't refused, whatever the survey" {
+  with_row(each("- -", "0 1000000000 0"), () => {
+    kind = each("rich", "edge")
+    expect send("WANT {kind} Fe threshold=1000000001") == "OK threshold=1000000001"
+    expect send("WANT {kind} Fe weight=0") == "OK"
+    expect send("STATUS").starts_with("SCAN 0 ")
+    expect send("WANT {kind} Zn weight=0") == "ERR bad there's no such element"
+  })
+}
+
 // ## Discarding
 
 test "only a finished session can be discarded, and then it's gone for everyone" {
