@@ -85,8 +85,22 @@ pub proof fn jumps_are_measured(nearby: Readings, pixels: [Pixel], pixel: Pixel)
   }
 }
 
+// Whether any of the pixels has a signal that's at least this strong.
+pub spec fn is_reached(threshold: Int, kind: Kind, pixels: [Pixel]) -> Bool {
+  any pixel in pixels {
+    match kind {
+      :rich => pixel.reading >= threshold
+      :edge => any other in pixels {
+        are_neighbors(pixel, other) and (Int(other.reading) - pixel.reading).abs() >= threshold
+      }
+    }
+  }
+}
+
 // Chooses a threshold that stands clear of the survey's noise.
 pub fn default_threshold(kind: Kind, survey: [Pixel]) -> Threshold {
+  claim if succeeds { is_reached(result, kind, survey) }
+
   nearby = Readings(survey)
   var jumps = List<Int>()
   for pixel in survey {

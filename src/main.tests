@@ -766,6 +766,57 @@ test "a goal with its own threshold or no weight isn't refused, whatever the sur
   })
 }
 
+// Most of these are close together, so that a signal is often just above or below the threshold.
+table Cell | reading: Int? {
+  lost     | none
+  low      | 10
+  lowish   | 11
+  near     | 14
+  at       | 15
+  over     | 16
+  strong   | 20
+  highest  | 1_000_000_000
+}
+
+// The reply that README.md gives for a survey of three rows of four cells.
+fn default_reply(is_edge: Bool, cells: [Cell]) -> Text {
+  var jumps = List<Int>()
+  for at, cell in cells {
+    for other in if at % 4 == 3 { List.filled(1, at + 4) } else { [at + 1, at + 4] } {
+      if cell.reading is some(own) and cells.get(other)?.reading is some(beside) {
+        jumps.push((own - beside).abs())
+      }
+    }
+  }
+
+  levels = cells.filter_map(cell => cell.reading).sorted()
+  strongest = (if is_edge { jumps.max() } else { levels.max() }) else return no_signal
+  noise = max(jumps.sorted().get(jumps.size / 2) else 1, 1)
+  threshold = 5 * noise + if is_edge { 0 } else { levels[(levels.size - 1) / 4] }
+  if strongest >= threshold { "OK threshold={threshold}" } else { too_noisy(strongest) }
+}
+
+test "on any survey, a default stands clear of the noise and is reached, or it's refused" (
+  cells: [Cell; 12],
+) {
+  set_time_limit(120s)
+  with_server(() => {
+    _ = open_session()
+    for row in 0..3 {
+      pixels = cells[row * 4..row * 4 + 4].map(cell => if cell.reading is some(reading) {
+        "0,{reading}"
+      } else {
+        "-"
+      })
+
+      expect send("ROW 0 {row} {pixels.join(" ")}").starts_with("OK")
+    }
+
+    expect send("WANT rich Cu") == default_reply(is_edge: false, cells)
+    expect send("WANT edge Cu") == default_reply(is_edge: true, cells)
+  })
+}
+
 // ## Discarding
 
 test "only a finished session can be discarded, and then it's gone for everyone" {
