@@ -14,10 +14,6 @@
 - **Should a proposal finish a pixel that a finer scan has partly measured?** It doesn't, since that
   would expose measured ground again. The rest of that pixel needs a finer step or a quote. So one
   thin scan can rule out a whole rich cell, and the reply is then `lacking=patches`.
-- **What should the default threshold do if nothing stands out?** It's lowered to halfway, so a
-  survey of pure noise gets proposals for its highest readings. If over three quarters of a survey
-  is evenly rich, that counts as background, and nothing is proposed. `WANT` could ask for a
-  threshold instead.
 - **Should a proposal say that it left something out?** It doesn't. It starts from the best 64
   rectangles, so it can leave wanted ground out with time and offers to spare. A later round finds
   it.
@@ -36,6 +32,7 @@
 7. Nobody can see or change my session without its token.
 8. A gap beside promising ground gets proposed, within the time and its exposure limit, and is never
    given a reading that wasn't taken.
+9. A default threshold that's accepted for a goal is reached somewhere in the survey.
 
 ## Other rules
 - Each `PROPOSE` or `QUOTE` replaces the earlier offers, and a scan's number is never used again.
@@ -46,8 +43,10 @@
 - Where a spot was measured twice at its finest step, the later reading stands.
 - A boundary is only seen between measured pixels of the same step that share a side.
 - The default threshold is five times the survey's noise, which is the median difference between
-  neighbors, and at least 1. For `rich` that's added to the lower quartile of the readings. It's
-  never more than halfway to the survey's strongest signal.
+  neighbors, and at least 1. For `rich` that's added to the lower quartile of the readings. Only the
+  survey's own readings count, and not a later scan's. A saved goal keeps its threshold.
+- `WANT` with `weight=0` replies with the threshold like any other, or with a bare `OK` if it gave
+  none and the survey has no default.
 - A patch is worth its goal's weight at the threshold, and that much again for each doubling. The
   best offer is the one that's worth the most for its time.
 - For each goal, a gap's unmeasured spots are worth as much as those of its best neighbor. That goes

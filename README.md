@@ -70,6 +70,12 @@ Lengths are whole micrometers from the sample's top left, and a *spot* is one sq
 | `FINISH` | Ends the session, and replies as `MAP` does, or with `ERR unsure` if the server is too busy for the map. Its maps can still be read. |
 | `DISCARD` | Deletes a finished session. |
 
+The default threshold is five times the survey's noise, and for `rich` that's added to its
+background. If no signal in the survey reaches it, the reply is `ERR threshold`, with the strongest
+signal if there is one, and the goals and offers stay as they were. A `WANT` with `threshold=` or
+`weight=0` is never refused in this way. The default can't always be right: a small, busy or mostly
+rich survey needs a threshold from you, and a few cells of a large noisy one can still pass.
+
 A *gap* is a survey cell with no reading, which includes the rows that an aborted survey never
 reported. It's promising if it shares a side with a pixel of the survey's step that reaches a goal's
 threshold, and can then be proposed at any step, the survey's included. A gap passes nothing on to
@@ -77,11 +83,11 @@ the next gap, so a wide one fills in over several rounds at the survey's step. U
 stays unmeasured on the map, and is never one side of a boundary.
 
 `ERR` is followed by a code and a reason. The codes are `time`, `exposure`, `state`, `offer`,
-`order`, `session`, `quota`, `bad`, `busy`, `down`, `unsure` and `unknown`. After `ERR unsure` or no
-reply, a change may have been saved, and `STATUS` tells. It can't tell of a request that's still on
-its way, or of a `WANT` or a `PROPOSE` that's still being worked out. It's safe to repeat an
-`APPROVE`, a `ROW` or an `ABORT`. A line that isn't a command, or is over 512 KiB, closes the
-connection.
+`order`, `session`, `threshold`, `quota`, `bad`, `busy`, `down`, `unsure` and `unknown`. After `ERR
+unsure` or no reply, a change may have been saved, and `STATUS` tells. It can't tell of a request
+that's still on its way, or of a `WANT` or a `PROPOSE` that's still being worked out. It's safe to
+repeat an `APPROVE`, a `ROW` or an `ABORT`. A line that isn't a command, or is over 512 KiB, closes
+the connection.
 
 A session can have 8 elements, 6 steps, 32 zones, 500 scans and 2,000,000 pixels, and a scan 4,096
 pixels on a side. At those sizes the slowest proposal that's been tried took about 12 seconds, and
@@ -123,8 +129,13 @@ including any command that's added later.
   step. That it's the latest of several scans' readings is only tested. That saved pixels lie on
   their grids is checked on every call.
 - The jump that makes a boundary is always between two measured neighbors, and a pixel is only
-  promising if its reading or its jump reaches the threshold. Gathering those pixels into patches,
-  and the default threshold, are only tested.
+  promising if its reading or its jump reaches the threshold. Gathering those pixels into patches
+  is only tested.
+
+**Goals** (src/goals.stet, src/planning.stet)
+- A default threshold that's chosen for a goal is reached by a reading of the survey, or for `edge`
+  by a jump between two of its measured neighbors. How high it is, and that it's only refused when
+  nothing reaches it, are only tested.
 
 **Proposals** (src/planning.stet)
 - No planned scan crosses a spot that's already measured at its step or a finer one. That the plan

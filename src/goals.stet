@@ -2,6 +2,7 @@
 // measured pixels alone, so a missing one is neither a low reading nor one side of a boundary.
 import ./picture { Pixel }
 import ./readings { max_reading }
+import ./refusal { Refusal }
 import ./units { Step }
 
 // A pixel's *signal* is its reading for `rich`, and its largest difference from a neighbor for
@@ -11,7 +12,7 @@ pub type Kind = rich | edge
 pub const max_weight = 100
 pub type Weight = Int where 0 <= it <= max_weight
 
-// This goes one past the largest reading, for a survey that's all at the top of the range.
+// This goes one past the largest reading, as a caller's threshold or a saved one may.
 pub const max_threshold = max_reading + 1
 pub type Threshold = Int where 1 <= it <= max_threshold
 
@@ -97,29 +98,29 @@ pub spec fn is_reached(threshold: Int, kind: Kind, pixels: [Pixel]) -> Bool {
   }
 }
 
-// Chooses a threshold that stands clear of the survey's noise.
+// Chooses a threshold that stands clear of the survey's noise. Fails if no signal reaches that.
 pub fn default_threshold(kind: Kind, survey: [Pixel]) -> Threshold {
   claim if succeeds { is_reached(result, kind, survey) }
 
   nearby = Readings(survey)
   var jumps = List<Int>()
   for pixel in survey {
+    invariant every jump in jumps { is_reached(jump, :edge, survey) }
+
     if nearby.difference(pixel, 1, 0) is some(jump) { jumps.push(jump) }
     if nearby.difference(pixel, 0, 1) is some(jump) { jumps.push(jump) }
   }
 
   jumps.sort()
   noise = if jumps.is_empty() { 1 } else { max(jumps[jumps.size / 2], 1) }
-  match kind {
-    :edge => margin(noise, span: jumps.last() else return 1)
-    :rich => {
-      if survey.is_empty() { return 1 }
-      levels = survey.map(pixel => Int(pixel.reading)).sorted()
-      background = levels[(levels.size - 1) / 4]
-      background + margin(noise, span: levels[levels.size - 1] - background)
-    }
+  signals = match kind {
+    :rich => survey.map(pixel => Int(pixel.reading)).sorted()
+    :edge => jumps
   }
-}
 
-// In a small or busy survey, real features look like noise, so half of the span is always enough.
-fn margin(noise: Int, span: Int) -> Int { max(min(noise_multiple * noise, span.ceil_div(2)), 1) }
+  strongest = signals.last() else fail Refusal.threshold(strongest: none)
+  background = if kind is :rich { signals[(signals.size - 1) / 4] } else { 0 }
+  threshold = background + noise_multiple * noise
+  if strongest < threshold { fail Refusal.threshold(strongest) }
+  threshold
+}

@@ -16,19 +16,18 @@ test "the default threshold clears the noise, and one huge grain doesn't hide a 
   expect default_threshold(:edge, pixels) == 20
 }
 
-test "a tiny survey's one feature isn't taken for noise" {
-  expect default_threshold(:rich, survey([0, 900, 0])) == 450
-  expect default_threshold(:edge, survey([0, 900, 0])) == 450
+test "a tiny survey's one feature can't be told from noise" {
+  expect default_threshold(each(Kind.all), survey([0, 900, 0])) fails :threshold(some(900))
 }
 
 test "nothing stands out in a flat or an empty survey" {
-  expect default_threshold(:rich, survey([7, 7, 7])) == 8
-  expect default_threshold(:rich, survey([1_000_000_000])) == 1_000_000_001
-  expect default_threshold(each(Kind.all), survey([none, none])) == 1
+  expect default_threshold(:rich, survey([7, 7, 7])) fails :threshold(some(7))
+  expect default_threshold(:rich, survey([1_000_000_000])) fails :threshold(some(1_000_000_000))
+  expect default_threshold(each(Kind.all), survey([none, none])) fails :threshold(none)
 }
 
 test "unmeasured cells don't lower the background" {
-  expect default_threshold(:rich, survey([none, none, none, 500, 500, none, none])) == 501
+  expect default_threshold(:rich, survey([none, none, none, 500, 500, 500, 505, none, none])) == 505
 }
 
 test "a gap makes no boundary, and a zero does" {

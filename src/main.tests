@@ -1134,7 +1134,8 @@ table Line   | request: Str {
   again      | "APPROVE 2"
   abort      | "ABORT 1 exposed=1"
   protect    | "PROTECT x=100 y=100 width=1 height=1 limit=20ms"
-  want       | "WANT edge Cu"
+  want       | "WANT edge Cu threshold=400"
+  default    | "WANT edge Cu"
   propose    | "PROPOSE step=50 dwell=20ms"
   status     | "STATUS"
   map        | "MAP Fe"

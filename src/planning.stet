@@ -1,7 +1,7 @@
 // The requests that study a session's readings. That can take seconds, so they do it on a snapshot,
 // and only their short conclusion holds up other changes.
 import server/slots
-import ./goals { Goal }
+import ./goals { Goal, Threshold }
 import ./patches
 import ./planner { Order, Plan }
 import ./protocol { Wish }
@@ -15,17 +15,39 @@ const max_studies_at_once = 2
 const max_wait_for_turn = 1m
 
 pub fn want(key: SessionKey, wish: Wish) -> Text {
-  goal = study(key, (saved, _) => goal_for(saved, wish))
+  (element, chosen) = study(key, (saved, _) => {
+    saved.session.check_ready()
+    found = saved.session.logbook.setup.find_element(wish.element)
+    (found, threshold_for(saved, wish, found))
+  })
+
+  threshold = chosen else {
+    state.change_session(key, session => session.drop_goal(wish.kind, element))
+    return "OK"
+  }
+
+  goal = Goal { kind: wish.kind, element, weight: wish.weight, threshold }
   state.change_session(key, session => session.want(goal))
-  "OK threshold={goal.threshold}"
+  "OK threshold={threshold}"
 }
 
-fn goal_for(saved: Snapshot, wish: Wish) -> Goal {
-  session = saved.session
-  session.check_ready()
-  element = session.logbook.setup.find_element(wish.element)
-  threshold = wish.threshold else goals.default_threshold(wish.kind, saved.survey_pixels(element))
-  Goal { kind: wish.kind, element, weight: wish.weight, threshold }
+// Returns none if the survey has no default, and the wish is only to drop a goal.
+fn threshold_for(saved: Snapshot, wish: Wish, element: Size) -> Threshold? {
+  claim if wish.threshold is not none or wish.weight == 0 { succeeds }
+  claim if succeeds and wish.weight > 0 {
+    result is some(threshold)
+      and if wish.threshold is some(given) {
+        threshold == given
+      } else {
+        goals.is_reached(threshold, wish.kind, saved.survey_pixels(element))
+      }
+  }
+
+  if wish.threshold is some(given) { return given }
+  goals.default_threshold(wish.kind, saved.survey_pixels(element)) catch refusal {
+    if wish.weight > 0 { fail refusal }
+    return none
+  }
 }
 
 pub fn propose(key: SessionKey, order: Order) -> Text {

@@ -12,6 +12,7 @@ pub type Refusal =
   | finished
   | unfinished
   | no_goals
+  | threshold(strongest: Int?)
   | changed
   | no_offer(id: Int)
   | time(needed: Int, left: Int)
@@ -31,6 +32,11 @@ pub fn Refusal.reply(self) -> Text {
     :finished => "state the session is finished"
     :unfinished => "state FINISH the session first"
     :no_goals => "state say what matters first, with WANT"
+    :threshold(none) => "threshold the survey has no signal, so give threshold= yourself"
+    :threshold(some(strongest)) => {
+      "threshold nothing stands out from the noise, so give threshold= yourself."
+        + " The survey's strongest signal is {strongest}"
+    }
     :changed => "busy the session changed while this was being planned"
     :no_offer(id) => "offer scan {id} isn't on offer"
     :time(needed, left) => "time it needs {time_text(needed)}, and {time_text(left)} is left"

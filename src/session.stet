@@ -1,6 +1,6 @@
 // One visitor's work on one sample.
 import server/store
-import ./goals { Goal }
+import ./goals { Goal, Kind }
 import ./logbook { Logbook, Zone }
 import ./refusal { Refusal }
 import ./scan { Scan, ScanId, survey_id }
@@ -45,9 +45,13 @@ pub fn Session.check_ready(self) {
 
 // Replaces any goal of the same kind for the same element. A weight of 0 just removes that.
 pub fn Session.want(edit self, goal: Goal) {
-  @check_ready()
-  @goals.retain(each => each.kind != goal.kind or each.element != goal.element)
+  @drop_goal(goal.kind, goal.element)
   if goal.weight > 0 { @goals.push(goal) }
+}
+
+pub fn Session.drop_goal(edit self, kind: Kind, element: Size) {
+  @check_ready()
+  @goals.retain(each => each.kind != kind or each.element != element)
 }
 
 pub fn Session.protect(edit self, zone: Zone) {
