@@ -716,6 +716,30 @@ test "the rows that an aborted survey never reported are gaps" {
   })
 }
 
+// ## Ground that needs a finer step
+
+test "when a thin scan rules out a rich cell, the reply says that a finer step is needed" {
+  with_row("10 900 10", () => {
+    _ = send("WANT rich Fe threshold=100")
+    scan_evenly(send("QUOTE x=100 y=40 columns=10 rows=2 step=10 dwell=10ms").lines()[0], 900)
+    expect propose_at(50) == "OK offers=0 time=0s lacking=step"
+
+    reply = propose_at(10)
+    expect offered(reply)
+      == ["x=100 y=0 columns=10 rows=4 time=3.4s", "x=100 y=60 columns=10 rows=4 time=3.4s"]
+    for offer in reply.lines()[..2] { scan_evenly(offer, 900) }
+    expect propose_at(50) == "OK offers=0 time=0s lacking=patches"
+  })
+}
+
+test "a gap that a finer scan has partly measured needs a finer step than the survey's" {
+  with_row("900 -", () => {
+    _ = send("WANT rich Fe threshold=100")
+    scan_evenly(send("QUOTE x=100 y=0 columns=2 rows=1 step=50 dwell=10ms").lines()[0], 10)
+    expect propose_at(100) == "OK offers=0 time=0s lacking=step"
+  })
+}
+
 // ## Default thresholds
 
 fn too_noisy(strongest: Int) -> Text {
