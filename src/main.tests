@@ -1072,8 +1072,10 @@ fn Visitor.propose(edit self, step: Int, dwell: Int, outcome: Outcome) {
   }
 
   if passes.is_empty() {
-    lacking = if wanted.is_empty() {
+    lacking = if not @model.has_ground_to_refine(step) {
       "patches"
+    } else if wanted.is_empty() {
+      "step"
     } else if possible.is_empty() {
       "exposure"
     } else {

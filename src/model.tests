@@ -131,6 +131,14 @@ fn Model.is_promising(self, x: Int, y: Int) -> Bool {
     .any(((beside_x, beside_y)) => @stands_out(beside_x, beside_y, survey.step))
 }
 
+// Whether any promising spot hasn't been measured as finely as this, whatever is around it.
+pub fn Model.has_ground_to_refine(self, step: Int) -> Bool {
+  all_spots().any(((x, y)) => {
+    is_known = @spots[y * width + x].finest_step() is some(finest) and finest <= step
+    not is_known and @is_promising(x, y)
+  })
+}
+
 // The pixels of a step that a goal asks for, and that haven't been measured as finely.
 pub fn Model.wanted_pixels(self, step: Int, dwell: Int) -> List<Pass> {
   all_spots()

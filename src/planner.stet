@@ -37,6 +37,9 @@ pub fn plan(logbook: Logbook, found: [Patch], settled: [Rect], order: Order, now
     every each in scans { not settled.any(area => area.overlaps(each.area())) }
   }
 
+  // A caller who hears that there are no patches will stop looking.
+  claim (result is :nothing(:patches)) == found.is_empty()
+
   if found.is_empty() { return :nothing(:patches) }
   if logbook.scans_left() == 0 or logbook.pixels_left() == 0 { return :nothing(:quota) }
 
