@@ -11,9 +11,6 @@
 - **Does the survey count?** It counts as exposure, even where it gave no reading, but not as beam
   time, since it was taken before the session. Aborting it gives back the exposure of the rows that
   you say weren't exposed, so if only the upload failed, give all its rows.
-- **Should a proposal finish a pixel that a finer scan has partly measured?** It doesn't, since that
-  would expose measured ground again. The rest of that pixel needs a finer step or a quote. So one
-  thin scan can rule out a whole rich cell, and the reply is then `lacking=patches`.
 - **Should a proposal say that it left something out?** It doesn't. It starts from the best 64
   rectangles, so it can leave wanted ground out with time and offers to spare. A later round finds
   it.
@@ -33,6 +30,7 @@
 8. A gap beside promising ground gets proposed, within the time and its exposure limit, and is never
    given a reading that wasn't taken.
 9. A default threshold that's accepted for a goal is reached somewhere in the survey.
+10. `lacking=patches` means that no promising ground is left to refine at that step.
 
 ## Other rules
 - Each `PROPOSE` or `QUOTE` replaces the earlier offers, and a scan's number is never used again.
@@ -54,7 +52,7 @@
   ones. The gap's measured spots go by their own readings.
 - A proposed scan may cross dull or unmeasured ground to save time, but never ground that's already
   measured at its step or a finer one. A quoted scan may. If that rules out every patch, the reply
-  says `lacking=patches`.
+  says `lacking=step`, even if they have no exposure left either.
 - With `until`, a proposal stops a minute short of it, to leave time for planning and to answer.
 - A dwell is at most an hour, any other time at most 1,000 hours, and a step at most 100 mm.
 - The server keeps up to 100,000 sessions, each until it's discarded. A lost token can't be

@@ -61,7 +61,7 @@ Lengths are whole micrometers from the sample's top left, and a *spot* is one sq
 | `WANT rich element [weight=] [threshold=]` | Asks for the places whose reading reaches the threshold. Without one, the server chooses it from the survey. The weight is 1 unless you give one up to 100, and 0 drops the goal. |
 | `WANT edge element [weight=] [threshold=]` | The same for boundaries, where neighboring readings differ by at least the threshold. |
 | `PROTECT x= y= width= height= limit=` | Gives a fragile zone a lower limit, for good. |
-| `PROPOSE step= dwell= [time=]` | Offers up to 20 scans, best first, that together fit the time left and `time`. If there are none, `lacking=` says `patches`, `exposure`, `time` or `quota`. |
+| `PROPOSE step= dwell= [time=]` | Offers up to 20 scans, best first, that together fit the time left and `time`. If there are none, `lacking=` says `patches`, `step`, `exposure`, `time` or `quota`. |
 | `QUOTE x= y= columns= rows= step= dwell=` | Offers a scan of your own. `x` and `y` are multiples of the step. |
 | `APPROVE scan` | Checks an offer again, charges it in full and starts it. One scan runs at a time. |
 | `ABORT scan exposed=` | Ends the running scan. `exposed` counts every row that the beam began, and the rest are given back. If you don't know, give all its rows. |
@@ -81,6 +81,10 @@ reported. It's promising if it shares a side with a pixel of the survey's step t
 threshold, and can then be proposed at any step, the survey's included. A gap passes nothing on to
 the next gap, so a wide one fills in over several rounds at the survey's step. Until it's scanned it
 stays unmeasured on the map, and is never one side of a boundary.
+
+`lacking=patches` means that no promising ground is left to refine at that step. A proposal keeps
+off every pixel of which any part is already measured at its step or a finer one. `lacking=step`
+means that this rules out all of the promising ground, and a finer step can reach it.
 
 `ERR` is followed by a code and a reason. The codes are `time`, `exposure`, `state`, `offer`,
 `order`, `session`, `threshold`, `quota`, `bad`, `busy`, `down`, `unsure` and `unknown`. After `ERR
@@ -137,9 +141,11 @@ including any command that's added later.
   by a jump between two of its measured neighbors. How high it is, and that it's only refused when
   nothing reaches it, are only tested.
 
-**Proposals** (src/planning.stet)
+**Proposals** (src/planning.stet, src/planner.stet)
 - No planned scan crosses a spot that's already measured at its step or a finer one. That the plan
   is what's offered, and that its scans fit together and reach what's wanted, are only tested.
+- A plan is `lacking=patches` exactly when no patch was found. That all promising ground is found,
+  and the choice among the other reasons, are only tested.
 
 **Privacy** (src/privacy.stet, `respond` in src/talk.stet)
 - A request reads and changes only the session whose token its connection gave or was given.

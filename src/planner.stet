@@ -18,8 +18,8 @@ const trim_divisor = 16
 // `time` is the most that the proposal may take, if the caller wants to keep some back.
 pub data Order { step: Step, dwell: Dwell, time: Int? }
 
-// Why there's nothing to propose.
-pub type Shortage = patches | exposure | time | quota
+// Why there's nothing to propose. With `step`, every patch lies in settled ground.
+pub type Shortage = patches | step | exposure | time | quota
 
 pub type Plan = scans(List<Scan>) | nothing(Shortage)
 
@@ -49,7 +49,7 @@ pub fn plan(logbook: Logbook, found: [Patch], settled: [Rect], order: Order, now
   var groups = cover.best_groups(found, spent + settled, sweep)
   if groups.is_empty() {
     is_all_settled = cover.best_groups(found, settled, sweep).is_empty()
-    return :nothing(if is_all_settled { :patches } else { :exposure })
+    return :nothing(if is_all_settled { :step } else { :exposure })
   }
 
   time_left = logbook.time_left(now + time_to_answer)

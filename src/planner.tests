@@ -64,7 +64,7 @@ test "an empty proposal says why" {
   expect plan(surveyed(99), [], [], order, now) == :nothing(:patches)
   expect plan(surveyed(99), found, [], Order { ..order, dwell: 6 }, now) == :nothing(:exposure)
   expect plan(surveyed(99), found, [found[0].area], Order { ..order, dwell: each(1, 6) }, now)
-    == :nothing(:patches)
+    == :nothing(:step)
   expect plan(surveyed(13), found, [], order, now) == :nothing(:time)
   expect areas(plan(surveyed(14), found, [], order, now)).map(area => area.spot_count()) == [4]
 }
