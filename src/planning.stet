@@ -21,14 +21,15 @@ pub fn want(key: SessionKey, wish: Wish) -> Text {
     (found, threshold_for(saved, wish, found))
   })
 
-  threshold = chosen else {
-    state.change_session(key, session => session.drop_goal(wish.kind, element))
-    return "OK"
-  }
-
-  goal = Goal { kind: wish.kind, element, weight: wish.weight, threshold }
-  state.change_session(key, session => session.want(goal))
-  "OK threshold={threshold}"
+  state.change_session(key, session => {
+    if chosen is some(threshold) {
+      session.want(Goal { kind: wish.kind, element, weight: wish.weight, threshold })
+      "OK threshold={threshold}"
+    } else {
+      session.drop_goal(wish.kind, element)
+      "OK"
+    }
+  })
 }
 
 // Returns none if the survey has no default, and the wish is only to drop a goal.
