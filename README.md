@@ -126,7 +126,7 @@ including any command that's added later.
 - Once the store has confirmed a request's change, the request is never refused. Choosing between
   `ERR down` and `ERR unsure` when the store fails isn't proved.
 
-**Gaps and the map** (src/readings.stet, src/snapshot.stet, src/picture.stet, src/goals.stet)
+**Gaps and the map** (src/readings.stet, snapshot.stet, picture.stet, goals.stet, patches.stet)
 - A `-` in a row gives no pixel. Each reading that's saved, zero included, gives one in its place.
 - The map has each spot of the sample once. A spot is unmeasured exactly when no saved pixel covers
   it, and otherwise has the finest step measured there, and a reading that was taken there at that
@@ -135,6 +135,9 @@ including any command that's added later.
 - The jump that makes a boundary is always between two measured neighbors, and a pixel is only
   promising if its reading or its jump reaches the threshold. Gathering those pixels into patches
   is only tested.
+- What's found beside a cell is just the measured pixels of that step that share a side with it, and
+  a gap only gets promise from one that reaches the threshold. Finding the gaps, and giving each the
+  worth of its best neighbor at the survey's step, are only tested.
 
 **Goals** (src/goals.stet, src/planning.stet)
 - A default threshold that's chosen for a goal is reached by a reading of the survey, or for `edge`

@@ -86,6 +86,24 @@ pub proof fn jumps_are_measured(nearby: Readings, pixels: [Pixel], pixel: Pixel)
   }
 }
 
+// What lies beside a cell is just what was measured there, so a gap passes nothing on.
+pub proof fn only_measured_pixels_are_beside(
+  nearby: Readings,
+  pixels: [Pixel],
+  cell: Pixel,
+  step: Step,
+) {
+  require nearby.come_from(pixels), cell.step == step
+  claim if nearby.beside(cell.x, cell.y, step) returns found {
+    (every pixel in found { pixels.has(pixel) and are_neighbors(cell, pixel) })
+      and every other in pixels {
+        if are_neighbors(cell, other) {
+          found.any(pixel => pixel.x == other.x and pixel.y == other.y)
+        }
+      }
+  }
+}
+
 // Whether any of the pixels has a signal that's at least this strong.
 pub spec fn is_reached(threshold: Int, kind: Kind, pixels: [Pixel]) -> Bool {
   any pixel in pixels {

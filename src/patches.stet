@@ -127,13 +127,17 @@ fn outer_cells(area: Rect, step: Step) -> List<Rect> {
   cells
 }
 
-// A signal at the threshold is worth the goal's weight, and each doubling adds that again, so one
-// huge grain can't drown out the caller's weights.
-fn promise_for(goal: Goal, pixel: Pixel, nearby: Readings) -> F64 {
-  claim result == 0.0 or match goal.kind {
+spec fn reaches_threshold(goal: Goal, pixel: Pixel, nearby: Readings) -> Bool {
+  match goal.kind {
     :rich => pixel.reading >= goal.threshold
     :edge => nearby.largest_jump(pixel) is some(jump) and jump >= goal.threshold
   }
+}
+
+// A signal at the threshold is worth the goal's weight, and each doubling adds that again, so one
+// huge grain can't drown out the caller's weights.
+fn promise_for(goal: Goal, pixel: Pixel, nearby: Readings) -> F64 {
+  claim result == 0.0 or reaches_threshold(goal, pixel, nearby)
 
   signal = match goal.kind {
     :rich => Int(pixel.reading)
@@ -146,6 +150,8 @@ fn promise_for(goal: Goal, pixel: Pixel, nearby: Readings) -> F64 {
 
 // A gap is worth as much as the best of the measured pixels beside it.
 fn promise_for_gap(goal: Goal, beside: [Pixel], nearby: Readings) -> F64 {
+  claim result == 0.0 or any pixel in beside { reaches_threshold(goal, pixel, nearby) }
+
   var best = 0.0
   for pixel in beside { best = max(best, promise_for(goal, pixel, nearby)) }
   best
