@@ -1,21 +1,11 @@
 # Notes
 
 ## Open questions about the spec
-- **How much of a pixel does a narrow beam expose?** The spec doesn't say where in a pixel the beam
-  sits, so every spot in a pixel is charged the pixel's whole dwell. That can overcount, and never
-  undercounts. The beam is taken to be shuttered during setup and turnarounds.
-- **Is beam time an allowance or a deadline?** It's an allowance that only scans use up. A caller
-  whose shift ends at a fixed time can give that too, with `until`, and then a scan has to fit both.
-- **Does each spot have its own limit?** The sample has one, and the caller can give any rectangle a
-  lower one.
-- **Does the survey count?** It counts as exposure, even where it gave no reading, but not as beam
-  time, since it was taken before the session. Aborting it gives back the exposure of the rows that
-  you say weren't exposed, so if only the upload failed, give all its rows.
-- **Should a proposal say that it left something out?** It doesn't. It starts from the best 64
-  rectangles, so it can leave wanted ground out with time and offers to spare. A later round finds
-  it.
-- **Should one visitor be able to use up the server?** Anyone who can connect can. Sessions never
-  expire, and two addresses that read large maps slowly can keep everyone else's maps waiting.
+- **What should `WANT … weight=0` reply?** It still gives the threshold, as in `OK threshold=15`. If
+  the caller gave none and the survey has no default, the reply is a bare `OK`.
+- **Which reason wins if every patch is in measured ground, and has no exposure left either?** The
+  reply is `lacking=step`, since a shorter dwell wouldn't help. The finer step may then say
+  `lacking=exposure`.
 
 ## Rules that must always hold
 1. No scan is approved that takes longer than the time I have left, counting every row's turnaround.
@@ -33,6 +23,12 @@
 10. `lacking=patches` means that no promising ground is left to refine at that step.
 
 ## Other rules
+- Every spot in a pixel is charged the pixel's whole dwell, which can overcount and never
+  undercounts. The beam is taken to be shuttered during setup and turnarounds.
+- Beam time is an allowance that only scans use up. With `until`, a scan has to fit both.
+- The survey counts as exposure, even where it gave no reading, but not as beam time. Aborting it
+  gives back the exposure of the rows that you say weren't exposed, so if only the upload failed,
+  give all its rows.
 - Each `PROPOSE` or `QUOTE` replaces the earlier offers, and a scan's number is never used again.
 - Goals, zones, offers and `FINISH` have to wait until no scan is running, and the survey is a scan.
 - An aborted scan pays for its setup even if it exposed no row, and takes no more rows afterward.
@@ -43,20 +39,21 @@
 - The default threshold is five times the survey's noise, which is the median difference between
   neighbors, and at least 1. For `rich` that's added to the lower quartile of the readings. Only the
   survey's own readings count, and not a later scan's. A saved goal keeps its threshold.
-- `WANT` with `weight=0` replies with the threshold like any other, or with a bare `OK` if it gave
-  none and the survey has no default.
 - A patch is worth its goal's weight at the threshold, and that much again for each doubling. The
   best offer is the one that's worth the most for its time.
 - For each goal, a gap's unmeasured spots are worth as much as those of its best neighbor. That goes
   by the neighbor's latest reading at the survey's step, whichever scan took it, and not by finer
   ones. The gap's measured spots go by their own readings.
 - A proposed scan may cross dull or unmeasured ground to save time, but never ground that's already
-  measured at its step or a finer one. A quoted scan may. If that rules out every patch, the reply
-  says `lacking=step`, even if they have no exposure left either.
+  measured at its step or a finer one. A quoted scan may.
+- A proposal starts from the best 64 rectangles, so it can leave wanted ground out with time and
+  offers to spare, and doesn't say so. A later round finds it.
 - With `until`, a proposal stops a minute short of it, to leave time for planning and to answer.
 - A dwell is at most an hour, any other time at most 1,000 hours, and a step at most 100 mm.
 - The server keeps up to 100,000 sessions, each until it's discarded. A lost token can't be
   recovered.
+- Whoever can connect is trusted. One visitor can fill the sessions, and two addresses that read
+  large maps slowly can keep everyone else's maps waiting.
 - A discarded session's readings leave the store at once, or within a minute after a failure. They
   can stay in the data folder's files for a day.
 - A connection is closed after an hour of silence, if it takes over a minute to send one line, if it
