@@ -95,7 +95,8 @@ the connection.
 
 A session can have 8 elements, 6 steps, 32 zones, 500 scans and 2,000,000 pixels, and a scan 4,096
 pixels on a side. At those sizes the slowest proposal that's been tried took about 12 seconds, and
-the largest about 1.1 GB. The server works on up to two proposals and four maps at once.
+the largest about 1.1 GB. Many gaps can double the time that a proposal takes. The server works on
+up to two proposals and four maps at once.
 
 ## What's proved
 
