@@ -87,11 +87,11 @@ off every pixel of which any part is already measured at its step or a finer one
 means that this rules out all of the promising ground, and a finer step can reach it.
 
 `ERR` is followed by a code and a reason. The codes are `time`, `exposure`, `state`, `offer`,
-`order`, `session`, `threshold`, `quota`, `bad`, `busy`, `down`, `unsure` and `unknown`. After `ERR
-unsure` or no reply, a change may have been saved, and `STATUS` tells. It can't tell of a request
-that's still on its way, or of a `WANT` or a `PROPOSE` that's still being worked out. It's safe to
-repeat an `APPROVE`, a `ROW` or an `ABORT`. A line that isn't a command, or is over 512 KiB, closes
-the connection.
+`order`, `session`, `threshold`, `quota`, `bad`, `busy`, `down`, `unsure` and `unknown`. After
+`ERR unsure` or no reply, a change may have been saved, and `STATUS` tells. It can't tell of a
+request that's still on its way, or of a `WANT` or a `PROPOSE` that's still being worked out. It's
+safe to repeat an `APPROVE`, a `ROW` or an `ABORT`. A line that isn't a command, or is over 512 KiB,
+closes the connection.
 
 A session can have 8 elements, 6 steps, 32 zones, 500 scans and 2,000,000 pixels, and a scan 4,096
 pixels on a side. At those sizes the slowest proposal that's been tried took about 12 seconds, and
