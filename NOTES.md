@@ -1,11 +1,7 @@
 # Notes
 
 ## Open questions about the spec
-- **What should `WANT … weight=0` reply?** It still gives the threshold, as in `OK threshold=15`. If
-  the caller gave none and the survey has no default, the reply is a bare `OK`.
-- **Which reason wins if every patch is in measured ground, and has no exposure left either?** The
-  reply is `lacking=step`, since a shorter dwell wouldn't help. The finer step may then say
-  `lacking=exposure`.
+None.
 
 ## Rules that must always hold
 1. No scan is approved that takes longer than the time I have left, counting every row's turnaround.
@@ -17,10 +13,16 @@
 6. What the server has confirmed survives a dropped connection or a crash, and no scan is charged
    twice.
 7. Nobody can see or change my session without its token.
-8. A gap beside promising ground gets proposed, within the time and its exposure limit, and is never
-   given a reading that wasn't taken.
-9. A default threshold that's accepted for a goal is reached somewhere in the survey.
+8. A gap in a goal's ground, beside a pixel that's promising for that goal, gets proposed, within
+   the time and its exposure limit. A gap is never given a reading that wasn't taken.
+9. A default threshold that's accepted for a goal is reached by a pixel of the survey that's in the
+   goal's ground and meets its conditions.
 10. `lacking=patches` means that no promising ground is left to refine at that step.
+11. No proposed scan ever touches ground that I've skipped.
+12. A goal only finds promise in its own ground, and only from a pixel whose own readings meet all
+    of its conditions.
+13. Readings outside a goal's ground make no difference to its default threshold, or to what it
+    finds promising.
 
 ## Other rules
 - Every spot in a pixel is charged the pixel's whole dwell, which can overcount and never
@@ -30,7 +32,8 @@
   gives back the exposure of the rows that you say weren't exposed, so if only the upload failed,
   give all its rows.
 - Each `PROPOSE` or `QUOTE` replaces the earlier offers, and a scan's number is never used again.
-- Goals, zones, offers and `FINISH` have to wait until no scan is running, and the survey is a scan.
+- Goals, zones, regions, offers and `FINISH` have to wait until no scan is running, and the survey
+  is a scan.
 - An aborted scan pays for its setup even if it exposed no row, and takes no more rows afterward.
 - A zone can be added where its limit has already been passed. Those spots then get no more beam.
 - A pixel has a reading for every element, from 0 to 1,000,000,000, or for none.
@@ -38,14 +41,28 @@
 - A boundary is only seen between measured pixels of the same step that share a side.
 - The default threshold is five times the survey's noise, which is the median difference between
   neighbors, and at least 1. For `rich` that's added to the lower quartile of the readings. Only the
-  survey's own readings count, and not a later scan's. A saved goal keeps its threshold.
+  survey's own readings in the goal's ground count, whatever its conditions, and not a later scan's.
+  A saved goal keeps its threshold, however the regions change.
+- `WANT … weight=0` replies with the threshold, as in `OK threshold=15`. If the caller gave none and
+  the goal has no default, the reply is a bare `OK`.
+- A goal's region is told by its name, so two regions with the same rectangle make two goals. A goal
+  may use a skipped region, and then has no ground.
+- A condition that's given twice counts twice toward the four, and is kept once. `STATUS` gives the
+  conditions in the order of the latest `WANT`, without trailing zeros.
+- A pixel that was measured twice at one step meets a condition or not by its later readings.
+- A region that's replaced keeps its place in `STATUS`. `skip=no` is refused, so leave `skip` out.
+- A `PROPOSE` gets `ERR busy` if the regions change while it's being worked out. So does a `WANT`
+  that sets a default threshold, if its ground changes.
 - A patch is worth its goal's weight at the threshold, and that much again for each doubling. The
   best offer is the one that's worth the most for its time.
 - For each goal, a gap's unmeasured spots are worth as much as those of its best neighbor. That goes
   by the neighbor's latest reading at the survey's step, whichever scan took it, and not by finer
   ones. The gap's measured spots go by their own readings.
-- A proposed scan may cross dull or unmeasured ground to save time, but never ground that's already
-  measured at its step or a finer one. A quoted scan may.
+- A proposed scan may cross dull or unmeasured ground to save time, or ground that's no goal's, but
+  never ground that's skipped, or already measured at its step or a finer one. A quoted scan may.
+- If every patch is in measured ground, and has no exposure left either, the reply is
+  `lacking=step`, since a shorter dwell wouldn't help. The finer step may then say
+  `lacking=exposure`.
 - A proposal starts from the best 64 rectangles, so it can leave wanted ground out with time and
   offers to spare, and doesn't say so. A later round finds it.
 - With `until`, a proposal stops a minute short of it, to leave time for planning and to answer.
