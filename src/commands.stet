@@ -33,6 +33,14 @@ pub fn run(edit draft: State, key: SessionKey, command: Command, now: Moment) ->
       session.protect(zone)
       "OK"
     }
+    :region(region) => {
+      session.set_region(region)
+      "OK"
+    }
+    :forget(name) => {
+      session.forget_region(name)
+      "OK"
+    }
     :quote(scan) => {
       session.check_ready()
       session.logbook.check(scan, now)
@@ -67,6 +75,7 @@ spec fn charges(command: Command, before: Session, after: Session) -> Bool {
   keeps_the_rest = saved.size == runs.size and saved[..runs.size - 1] == runs[..runs.size - 1]
   match command {
     :protect(zone) => saved == runs and after.logbook.zones.has(zone)
+    :region(_) | :forget(_) => after.logbook == before.logbook
     :quote(_) => saved == runs
     :approve(id) => {
       saved == runs + [Run { id, scan: latest.scan, exposed_rows: latest.scan.rows }]

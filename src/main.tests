@@ -841,6 +841,136 @@ test "on any survey, a default stands clear of the noise and is reached, or it's
   })
 }
 
+// ## Regions
+
+// Runs `scenario` in a session whose survey is one row, and passes it the token.
+fn with_slice(survey: Str, elements: Str = "Cu,S", scenario: fn(Text)) {
+  with_server(() => {
+    token = open_session(
+      "OPEN elements={elements} columns={survey.words().count()} rows=1 steps=100,50,10 dwell=10ms"
+        + " limit=100ms time=1h setup=1s turnaround=500ms"
+    )
+    expect send("ROW 0 0 {survey}") == "OK left=1h0m0s state=ready"
+    scenario(token)
+  })
+}
+
+// Names a region of such a survey.
+fn send_region(fields: Str) -> Text { send("REGION {fields} y=0 height=100") }
+
+fn status_lines(tag: Str) -> List<Text> {
+  send("STATUS").lines().filter(line => line.starts_with("{tag} ")).map(line => Text(line))
+}
+
+test "regions are listed after the zones, and can be replaced and forgotten" {
+  with_survey(_ => {
+    map = send("MAP Fe")
+    expect send("REGION clip x=0 y=0 width=200 height=100 skip=yes") == "OK"
+    expect send("REGION 16LettersOrDigit x=100 y=0 width=300 height=300") == "OK"
+    expect send("REGION resin x=0 y=200 width=100 height=100 skip=yes") == "OK"
+    expect send("REGION clip x=100 y=100 width=100 height=200") == "OK"
+    _ = send("PROTECT x=0 y=0 width=1 height=1 limit=1s")
+    expect send("STATUS").lines()[..4] == [
+      "ZONE x=0 y=0 width=1 height=1 limit=1s",
+      "REGION clip x=100 y=100 width=100 height=200",
+      "REGION 16LettersOrDigit x=100 y=0 width=300 height=300",
+      "REGION resin x=0 y=200 width=100 height=100 skip=yes",
+    ]
+    expect send("MAP Fe") == map
+
+    expect send("FORGET clip") == "OK"
+    expect send("FORGET clip") == "ERR bad there's no such region"
+    expect status_lines("REGION").map(line => Text(line.words().list()[1]))
+      == ["16LettersOrDigit", "resin"]
+  })
+}
+
+test "a region that makes no sense is refused with the reason" {
+  with_slice("900,10 10,10", _ => {
+    off_grid = "a region's edges must be on the survey's grid"
+    bad_name = "a region's name is 1 to 16 letters or digits"
+    cases = [
+      ("REGION a x=50 y=0 width=100 height=100", off_grid),
+      ("REGION a x=0 y=0 width=100 height=50", off_grid),
+      ("REGION a x=100 y=0 width=200 height=100", "that reaches outside the sample"),
+      ("REGION a x=0 y=0 width=0 height=100", "width must be a whole number from 1 to 409600000"),
+      ("REGION a x=0 y=0 width=100 height=100 skip=no", "skip can only be yes"),
+      ("REGION a x=0 y=0 width=100", "height= is missing"),
+      ("REGION 17LettersOrDigits x=0 y=0 width=100 height=100", bad_name),
+      ("REGION x=0 y=0 width=100 height=100", bad_name),
+      ("REGION", bad_name),
+      ("FORGET a", "there's no such region"),
+      ("FORGET a b", "expected FORGET name"),
+    ]
+    for (request, reason) in cases { expect send(request) == "ERR bad {reason}" }
+
+    expect status_lines("REGION") == []
+  })
+}
+
+test "regions can only change between scans" {
+  with_survey(_ => {
+    _ = send_region("a x=0 width=100")
+    _ = send(quote_request)
+    (change, reason) =
+      each(("APPROVE 1", "scan 1 is still running"), ("FINISH", "the session is finished"))
+    _ = send(change)
+    expect send_region("b x=0 width=100") == "ERR state {reason}"
+    expect send("FORGET a") == "ERR state {reason}"
+  })
+}
+
+test "there's room for 32 regions, which can still be replaced and forgotten" {
+  with_survey(_ => {
+    for name in 0..32 { expect send_region("{name} x=0 width=100") == "OK" }
+
+    expect send_region("more x=0 width=100") == "ERR quota too many regions"
+    expect send_region("7 x=0 width=200") == "OK"
+    expect send("FORGET 7") == "OK"
+    expect send_region("more x=0 width=100") == "OK"
+  })
+}
+
+test "skipping a region withdraws just the offers that overlap it" {
+  with_slice("900,0{" 10,0".repeat(60)} 900,0", _ => {
+    _ = send("WANT rich Cu threshold=100")
+    expect offered(propose_at(10)).size == 2
+    offers = status_lines("OFFER")
+    _ = send_region("all x=0 width=6200")
+    _ = send_region("between x=100 width=6000 skip=yes")
+    expect status_lines("OFFER") == offers
+    _ = send_region("first x=0 width=100 skip=yes")
+    expect status_lines("OFFER") == offers.filter(offer => offer.contains(" x=6100 "))
+  })
+}
+
+test "skipping withdraws a quoted scan too, but one that's quoted afterward can be approved" {
+  with_survey(_ => {
+    _ = send(quote_request)
+    expect send("REGION clip x=200 y=100 width=200 height=100 skip=yes") == "OK"
+    expect send("APPROVE 1") == "ERR offer scan 1 isn't on offer"
+    expect send(quote_request).starts_with("OFFER 2 ")
+    expect send("APPROVE 2") == "OK left=56.6s state=scanning scan=2 next=0"
+  })
+}
+
+test "whatever fails, a confirmed skip is kept, and its offer is withdrawn with it" {
+  with_survey(token => {
+    request = "REGION clip x=100 y=100 width=100 height=100 skip=yes"
+    _ = send(quote_request)
+    before = send("STATUS")
+    reply = simulate(() => send(request))
+
+    _ = send_on("later", "RESUME {token}")
+    status = send_on("later", "STATUS")
+    if status == before {
+      expect reply != "OK"
+    } else {
+      expect status.starts_with("{request}\n") and not status.contains("OFFER")
+    }
+  })
+}
+
 // ## Discarding
 
 test "only a finished session can be discarded, and then it's gone for everyone" {
@@ -1160,6 +1290,8 @@ table Line   | request: Str {
   again      | "APPROVE 2"
   abort      | "ABORT 1 exposed=1"
   protect    | "PROTECT x=100 y=100 width=1 height=1 limit=20ms"
+  skip       | "REGION a x=100 y=100 width=100 height=100 skip=yes"
+  forget     | "FORGET a"
   want       | "WANT edge Cu threshold=400"
   default    | "WANT edge Cu"
   propose    | "PROPOSE step=50 dwell=20ms"

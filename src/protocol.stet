@@ -6,11 +6,12 @@ import ./planner { Order }
 import ./readings { max_reading }
 import ./rect { Rect }
 import ./refusal { Refusal }
+import ./regions { Region }
 import ./scan { Scan, ScanId }
 import ./setup { Overheads, Setup }
 import ./units { RowCount, Step, max_coordinate, max_dwell, max_side, max_step, max_time }
 
-const max_element_name_size = 16
+const max_name_size = 16
 
 pub type Request =
   | open(Setup)
@@ -29,6 +30,8 @@ pub data Wish { kind: goals.Kind, element: Text, weight: Weight, threshold: Thre
 // A request that changes the connection's session.
 pub type Command =
   | protect(Zone)
+  | region(Region)
+  | forget(name: Text)
   | quote(Scan)
   | approve(ScanId)
   | row(id: ScanId, number: Int, pixels: List<List<u32>?>)
@@ -56,6 +59,11 @@ pub fn parse(line: [u8]) -> Request {
     "WANT" => :want(parse_wish(arguments))
     "PROPOSE" => :propose(read_all(arguments, read_order))
     "PROTECT" => :command(:protect(read_all(arguments, read_zone)))
+    "REGION" => :command(:region(parse_region(arguments)))
+    "FORGET" => {
+      [name] = arguments else fail Refusal.bad("expected FORGET name")
+      :command(:forget(parse_name(name, "a region")))
+    }
     "QUOTE" => :command(:quote(read_all(arguments, read_scan)))
     "APPROVE" => {
       [id] = arguments else fail Refusal.bad("expected APPROVE scan")
@@ -102,11 +110,8 @@ fn read_setup(edit given: Fields) -> Setup {
 
 fn parse_elements(list: Str) -> List<Text> {
   var names = List<Text>()
-  for name in list.split(',') {
-    if not is_element_name(name) {
-      fail Refusal.bad("an element's name is 1 to {max_element_name_size} letters or digits")
-    }
-
+  for word in list.split(',') {
+    name = parse_name(word, "an element")
     if names.has(name) { fail Refusal.bad("{name} is listed twice") }
     if names.size == units.max_elements { fail Refusal.quota("elements") }
     names.push(name)
@@ -115,8 +120,12 @@ fn parse_elements(list: Str) -> List<Text> {
   names
 }
 
-fn is_element_name(name: Str) -> Bool {
-  1 <= name.size <= max_element_name_size and name.bytes.all(b => b.is_letter() or b.is_digit())
+fn parse_name(word: Str, owner: Str) -> Text {
+  if 1 <= word.size <= max_name_size and word.bytes.all(b => b.is_letter() or b.is_digit()) {
+    return word
+  }
+
+  fail Refusal.bad("{owner}'s name is 1 to {max_name_size} letters or digits")
 }
 
 fn parse_steps(list: Str) -> List<Step> {
@@ -130,12 +139,25 @@ fn parse_steps(list: Str) -> List<Step> {
   steps
 }
 
-fn read_zone(edit given: Fields) -> Zone {
+fn read_area(edit given: Fields) -> Rect {
   left = given.number("x", 0, max_coordinate)
   top = given.number("y", 0, max_coordinate)
   right = left + given.number("width", 1, max_coordinate)
   bottom = top + given.number("height", 1, max_coordinate)
-  Zone { area: Rect { left, top, right, bottom }, limit: given.micros("limit", 0, max_time) }
+  Rect { left, top, right, bottom }
+}
+
+fn read_zone(edit given: Fields) -> Zone {
+  Zone { area: read_area(edit given), limit: given.micros("limit", 0, max_time) }
+}
+
+fn parse_region(arguments: [Str]) -> Region {
+  name = parse_name(arguments.first() else "", "a region")
+  read_all(arguments[1..], given => {
+    is_skipped = given.has("skip")
+    if is_skipped and given.text("skip") != "yes" { fail Refusal.bad("skip can only be yes") }
+    Region { name, area: read_area(edit given), is_skipped }
+  })
 }
 
 // ## Scans

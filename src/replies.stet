@@ -15,8 +15,8 @@ pub fn progress(session: Session, now: Moment) -> Text {
 
 // All that a caller needs in order to carry on after losing a connection.
 pub fn status(session: Session, now: Moment) -> Text {
-  lines = goal_lines(session) + zone_lines(session) + run_lines(session) + offer_lines(session)
-  "{lines}OK {progress(session, now)}"
+  wishes = goal_lines(session) + zone_lines(session) + region_lines(session)
+  "{wishes}{run_lines(session)}{offer_lines(session)}OK {progress(session, now)}"
 }
 
 pub fn proposal(session: Session) -> Text {
@@ -50,6 +50,16 @@ fn zone_lines(session: Session) -> Text {
   session.logbook.zones
     .map(zone => "ZONE {area_fields(zone.area)} limit={time_text(zone.limit)}\n")
     .join("")
+}
+
+fn region_lines(session: Session) -> Text {
+  var lines = ""
+  for region in session.regions {
+    skip = if region.is_skipped { " skip=yes" } else { "" }
+    lines.add("REGION {region.name} {area_fields(region.area)}{skip}\n")
+  }
+
+  lines
 }
 
 fn area_fields(area: Rect) -> Text {

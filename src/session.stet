@@ -3,6 +3,7 @@ import server/store
 import ./goals { Goal, Kind }
 import ./logbook { Logbook, Zone }
 import ./refusal { Refusal }
+import ./regions { Region }
 import ./scan { Scan, ScanId, survey_id }
 import ./setup { Setup }
 import ./units { RowCount }
@@ -17,6 +18,7 @@ pub type Session {
   pub readonly offers: List<Offer> = [],
   pub readonly is_finished: Bool = false,
   last_id: ScanId = survey_id,
+  pub readonly regions: List<Region> = [],
 }
   claim every method {
     if (old self).numbers_scans_once() { @numbers_scans_once() }
@@ -57,6 +59,38 @@ pub fn Session.drop_goal(edit self, kind: Kind, element: Size) {
 pub fn Session.protect(edit self, zone: Zone) {
   @check_ready()
   @logbook.protect(zone)
+}
+
+// Replaces any region of the same name. Skipping one withdraws the offers that overlap it.
+pub fn Session.set_region(edit self, region: Region) {
+  @check_ready()
+  if not @logbook.sample().covers(region.area) {
+    fail Refusal.bad("that reaches outside the sample")
+  }
+
+  if not region.area.is_on_grid(@logbook.setup.steps[0]) {
+    fail Refusal.bad("a region's edges must be on the survey's grid")
+  }
+
+  if @regions.find_where(each => each.name == region.name) is some(at) {
+    @regions[at] = region
+  } else {
+    if @regions.size >= units.max_regions { fail Refusal.quota("regions") }
+    @regions.push(region)
+  }
+
+  if region.is_skipped {
+    @offers.retain(offer => not region.area.overlaps(offer.scan.area()))
+  }
+}
+
+pub fn Session.forget_region(edit self, name: Str) {
+  @check_ready()
+  _ = @regions.remove(@find_region(name))
+}
+
+fn Session.find_region(self, name: Str) -> Size {
+  @regions.find_where(each => each.name == name) else fail Refusal.bad("there's no such region")
 }
 
 // Replaces the scans on offer.
