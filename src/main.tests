@@ -971,6 +971,89 @@ test "whatever fails, a confirmed skip is kept, and its offer is withdrawn with 
   })
 }
 
+// ## Skipped ground
+
+const no_patches = "OK offers=0 time=0s lacking=patches"
+
+test "a proposal goes around a skipped region until it's forgotten, and a quote may cross it" {
+  with_slice("900,0 10,0 900,0", _ => {
+    _ = send("WANT rich Cu threshold=100")
+    expect offered(propose_at(50)) == ["x=0 y=0 columns=6 rows=2 time=2.12s"]
+    expect send_region("clip x=100 width=100 skip=yes") == "OK"
+    expect send("APPROVE 1") == "ERR offer scan 1 isn't on offer"
+    expect offered(propose_at(50))
+      == ["x=0 y=0 columns=2 rows=2 time=2.04s", "x=200 y=0 columns=2 rows=2 time=2.04s"]
+    expect offered(send("QUOTE x=100 y=0 columns=2 rows=2 step=50 dwell=10ms"))
+      == ["x=100 y=0 columns=2 rows=2 time=2.04s"]
+
+    expect send("FORGET clip") == "OK"
+    expect offered(propose_at(50)) == ["x=0 y=0 columns=6 rows=2 time=2.12s"]
+    _ = send_region("all x=0 width=300 skip=yes")
+    expect propose_at(50) == no_patches
+  })
+}
+
+test "a skipped pixel is never one side of a boundary" {
+  with_slice("10,0 900,0 900,0 10,500", _ => {
+    _ = send_region("resin x=0 width=100 skip=yes")
+    _ = send("WANT edge Cu threshold=100")
+    expect offered(propose_at(50)) == ["x=200 y=0 columns=4 rows=2 time=2.08s"]
+  })
+}
+
+test "a skipped pixel gives no promise to a gap, and a skipped gap takes none" {
+  with_slice("900,0 -", _ => {
+    _ = send("WANT rich Cu threshold=100")
+    _ = send_region("clip x={each(0, 100)} width=100 skip=yes")
+    expect propose_at(100) == no_patches
+  })
+}
+
+const slice_in_resin = "1,0 1,0 1,0 1,0 150,0 152,0 150,0 152,0 900,0"
+
+test "skipped ground has no part in a default threshold, but a saved goal keeps its own" {
+  with_slice(slice_in_resin, _ => {
+    expect send("WANT rich Cu") == "OK threshold=11"
+    _ = send_region("resin x=0 width=400 skip=yes")
+    expect status_lines("GOAL") == ["GOAL rich Cu weight=1 threshold=11"]
+    expect send("WANT rich Cu") == "OK threshold=160"
+    _ = send_region("resin x=0 width=900 skip=yes")
+    expect send("WANT {each("rich", "edge")} Cu") == no_signal
+  })
+}
+
+test "however a proposal races with a skip, no offer is left on the skipped ground" {
+  with_slice("900,0 10,0 900,0", token => {
+    _ = send("WANT rich Cu threshold=100")
+    _ = send_on("colleague", "RESUME {token}")
+    (_, skipped) = simulate(
+      only: [],
+      () => tasks.all(
+        () => propose_at(50),
+        () => send_on("colleague", "REGION clip x=100 y=0 width=100 height=100 skip=yes"),
+      ),
+    )
+    expect skipped == "OK"
+    expect offered(send("STATUS")).all(offer => offer.contains(" columns=2 "))
+  })
+}
+
+test "a proposal or a default isn't saved if ground was skipped while it was being worked out" {
+  with_slice(slice_in_resin, token => {
+    _ = send("WANT rich Cu threshold=100")
+    _ = send_on("colleague", "RESUME {token}")
+    set_disk_fault(:slow(2s))
+    _ = write_bytes("colleague", "REGION resin x=0 y=0 width=400 height=100 skip=yes\n", 1s)
+    changed = "ERR busy the session changed while this was being planned"
+    (request, reply) = each(
+      ("PROPOSE step=50 dwell=10ms", changed),
+      ("WANT rich Cu", changed),
+      ("WANT rich Cu threshold=7", "OK threshold=7"),
+    )
+    expect send(request) == reply
+  })
+}
+
 // ## Discarding
 
 test "only a finished session can be discarded, and then it's gone for everyone" {

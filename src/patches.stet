@@ -2,6 +2,7 @@
 import ./goals { Goal, Readings }
 import ./picture { Measurement, Pixel, Tile, labels_at }
 import ./rect { Rect }
+import ./regions { Ground }
 import ./units { Step }
 
 // `promise` is what scanning each of its spots is worth.
@@ -33,13 +34,14 @@ pub fn find(
   steps: [Step],
   wanted: [Goal],
   step: Step,
+  ground: Ground,
   pixels_for: fn(Size) -> List<Pixel>,
 ) -> List<Patch> {
   var candidates = List<Patch>()
   for goal_number, goal in wanted {
     // Every element is measured in the same pixels, so each goal sees the same places.
     var at = 0
-    rate_places(sample, steps, goal, step, pixels_for(goal.element), (area, promise) => {
+    rate_places(sample, steps, goal, step, ground, pixels_for(goal.element), (area, promise) => {
       if goal_number == 0 {
         candidates.push(Patch { area: area.snap_out(step), promise: 0.0 })
       }
@@ -59,21 +61,24 @@ fn rate_places(
   steps: [Step],
   goal: Goal,
   step: Step,
+  ground: Ground,
   pixels: [Pixel],
   note: fn(Rect, F64),
 ) {
   survey_step = steps[0]
   tiles = picture.tiles(sample, steps, pixels)
   needs_neighbors = goal.kind is :edge or tiles.any(tile => tile.label is none)
-  nearby = Readings(if needs_neighbors { pixels } else { [] })
+  nearby = Readings(if needs_neighbors { ground.select(pixels) } else { [] })
   for tile in tiles {
     if tile.label is some(best) {
       if best.step <= step { continue }
-      note(tile.area, promise_for(goal, pixel_under(tile.area, best), nearby))
+      pixel = pixel_under(tile.area, best)
+      note(tile.area, if ground.covers(tile.area) { promise_for(goal, pixel, nearby) } else { 0.0 })
     } else {
       for cell in outer_cells(tile.area, survey_step) {
         beside = nearby.beside(cell.left, cell.top, survey_step)
-        note(cell.intersection(tile.area), promise_for_gap(goal, beside, nearby))
+        gap = cell.intersection(tile.area)
+        note(gap, if ground.covers(gap) { promise_for_gap(goal, beside, nearby) } else { 0.0 })
       }
     }
   }

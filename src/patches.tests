@@ -5,7 +5,8 @@ fn cell(column: u32, reading: u32) -> Pixel { Pixel { x: column * 8, y: 0, step:
 
 // Searches a sample of one row of six cells. Those that aren't given are gaps.
 fn search(wanted: [Goal], step: Step, pixels: [Pixel]) -> List<Patch> {
-  find(Rect { left: 0, top: 0, right: 48, bottom: 8 }, [8, 4, 1], wanted, step, _ => copy pixels)
+  sample = Rect { left: 0, top: 0, right: 48, bottom: 8 }
+  find(sample, [8, 4, 1], wanted, step, Ground { area: sample }, _ => copy pixels)
 }
 
 fn promises(found: [Patch]) -> List<(Int, F64)> {
@@ -113,7 +114,14 @@ test "a spot is worth its own reading, or without one, the best beside its cell 
   wanted = [rich, edge, Goal { kind: :rich, element: 1, weight: 2, threshold: 301 }]
   step = 4 >> fineness
   sample = Rect { left: 0, top: 0, right: side, bottom: side }
-  found = find(sample, [4, 2, 1], wanted, step, element => copy [pixels, others][element])
+  found = find(
+    sample,
+    [4, 2, 1],
+    wanted,
+    step,
+    Ground { area: sample },
+    element => copy [pixels, others][element],
+  )
   expect found.all(patch => sample.covers(patch.area) and patch.area.is_on_grid(step))
 
   // A patch grows to whole pixels of the step, so this goes a pixel at a time.

@@ -9,6 +9,10 @@ const join_rounds = 3
 // A pixel that was measured. Its x and y are multiples of its step.
 pub data Pixel { x: u32, y: u32, step: u32, reading: u32 }
 
+pub fn Pixel.area(self) -> Rect {
+  Rect { left: @x, top: @y, right: Int(@x) + @step, bottom: Int(@y) + @step }
+}
+
 pub data Measurement { step: u32, reading: u32 }
 
 // A part of the sample. The label is none where nothing was ever measured.

@@ -30,11 +30,12 @@ fn Room.holds(self, group: Group) -> Bool {
   group.time <= @time and group.scan.pixel_count() <= @pixels
 }
 
-// The scans don't overlap each other or what's settled, and fit the time together. Each is chosen
-// as the best use of the time that's left, and they're listed best first.
-pub fn plan(logbook: Logbook, found: [Patch], settled: [Rect], order: Order, now: Moment) -> Plan {
+// The scans don't overlap each other or what's `barred`, which is the settled and the skipped
+// ground, and they fit the time together. Each is chosen as the best use of the time that's left,
+// and they're listed best first.
+pub fn plan(logbook: Logbook, found: [Patch], barred: [Rect], order: Order, now: Moment) -> Plan {
   claim if result is :scans(scans) {
-    every each in scans { not settled.any(area => area.overlaps(each.area())) }
+    every each in scans { not barred.any(area => area.overlaps(each.area())) }
   }
 
   // A caller who hears that there are no patches will stop looking.
@@ -46,9 +47,10 @@ pub fn plan(logbook: Logbook, found: [Patch], settled: [Rect], order: Order, now
   sweep = Sweep { step: order.step, dwell: order.dwell, overheads: logbook.setup.overheads }
   spent =
     logbook.parts_without_room(logbook.sample(), order.dwell).map(part => part.snap_out(order.step))
-  var groups = cover.best_groups(found, spent + settled, sweep)
+  var groups = cover.best_groups(found, spent + barred, sweep)
   if groups.is_empty() {
-    is_all_settled = cover.best_groups(found, settled, sweep).is_empty()
+    // No patch is in skipped ground, so only settled ground can bar one.
+    is_all_settled = cover.best_groups(found, barred, sweep).is_empty()
     return :nothing(if is_all_settled { :step } else { :exposure })
   }
 
@@ -56,7 +58,7 @@ pub fn plan(logbook: Logbook, found: [Patch], settled: [Rect], order: Order, now
   var room = Room { time: min(time_left, order.time else time_left), pixels: logbook.pixels_left() }
   var chosen = List<Group>()
   while chosen.size < min(max_offers, logbook.scans_left()) {
-    invariant cover.avoid(groups, settled) and cover.avoid(chosen, settled)
+    invariant cover.avoid(groups, barred) and cover.avoid(chosen, barred)
 
     groups = trim_all(groups, room, sweep)
     best = groups.remove(groups.find_max_by(group => group.worth_per_time()) else break)

@@ -6,6 +6,7 @@ import ./patches
 import ./planner { Order, Plan }
 import ./protocol { Wish }
 import ./refusal { Refusal }
+import ./regions { Ground }
 import ./replies
 import ./snapshot { Snapshot }
 import ./state { SessionKey }
@@ -15,13 +16,16 @@ const max_studies_at_once = 2
 const max_wait_for_turn = 1m
 
 pub fn want(key: SessionKey, wish: Wish) -> Text {
-  (element, chosen) = study(key, (saved, _) => {
+  (element, ground, chosen) = study(key, (saved, _) => {
     saved.session.check_ready()
     found = saved.session.logbook.setup.find_element(wish.element)
-    (found, threshold_for(saved, wish, found))
+    ground = saved.session.ground()
+    (found, ground, threshold_for(saved, wish, found, ground))
   })
 
   state.change_session(key, session => {
+    sets_a_default = wish.threshold is none and wish.weight > 0
+    if sets_a_default and session.ground() != ground { fail Refusal.changed }
     if chosen is some(threshold) {
       session.want(Goal { kind: wish.kind, element, weight: wish.weight, threshold })
       "OK threshold={threshold}"
@@ -33,19 +37,19 @@ pub fn want(key: SessionKey, wish: Wish) -> Text {
 }
 
 // Returns none if the survey has no default, and the wish is only to drop a goal.
-fn threshold_for(saved: Snapshot, wish: Wish, element: Size) -> Threshold? {
+fn threshold_for(saved: Snapshot, wish: Wish, element: Size, ground: Ground) -> Threshold? {
   claim if wish.threshold is not none or wish.weight == 0 { succeeds }
   claim if succeeds and wish.weight > 0 {
     result is some(threshold)
       and if wish.threshold is some(given) {
         threshold == given
       } else {
-        goals.is_reached(threshold, wish.kind, saved.survey_pixels(element))
+        goals.is_reached(threshold, wish.kind, ground.select(saved.survey_pixels(element)))
       }
   }
 
   if wish.threshold is some(given) { return given }
-  goals.default_threshold(wish.kind, saved.survey_pixels(element)) catch refusal {
+  goals.default_threshold(wish.kind, ground.select(saved.survey_pixels(element))) catch refusal {
     if wish.weight > 0 { fail refusal }
     return none
   }
@@ -55,7 +59,10 @@ pub fn propose(key: SessionKey, order: Order) -> Text {
   (studied, plan) = study(key, (saved, now) => (saved.session, plan_for(saved, order, now)))
   state.change_session(key, session => {
     session.check_ready()
-    if session.logbook != studied.logbook or session.goals != studied.goals { fail Refusal.changed }
+    is_current = session.logbook == studied.logbook
+      and session.goals == studied.goals
+      and session.regions == studied.regions
+    if not is_current { fail Refusal.changed }
     match plan {
       :scans(scans) => {
         session.offer(scans)
@@ -89,10 +96,11 @@ fn plan_for(saved: Snapshot, order: Order, now: Moment) -> Plan {
     logbook.setup.steps,
     session.goals,
     order.step,
+    session.ground(),
     element => saved.pixels(element),
   )
   settled = patches.settled(logbook.sample(), logbook.setup.steps, saved.pixels(0), order.step)
-  planner.plan(logbook, found, settled, order, now)
+  planner.plan(logbook, found, settled + session.skipped(), order, now)
 }
 
 // `work` is given the time at which its turn came.

@@ -1,5 +1,18 @@
-// The parts of a sample that the caller has named.
+// The parts of a sample that the caller has named, and the ground that they leave a goal.
+import ./picture { Pixel }
 import ./rect { Rect }
 
 // Its edges are on the survey's grid, so each pixel is wholly inside it or wholly outside.
 pub data Region { name: Text, area: Rect, is_skipped: Bool }
+
+// Where a goal looks, which is an area less all that's skipped.
+pub data Ground { area: Rect, skipped: List<Rect> = [] }
+
+pub fn Ground.covers(self, part: Rect) -> Bool {
+  @area.covers(part) and not @skipped.any(area => area.overlaps(part))
+}
+
+// Returns the pixels that are in this ground, in their order.
+pub fn Ground.select(self, pixels: [Pixel]) -> List<Pixel> {
+  pixels.filter(pixel => @covers(pixel.area()))
+}

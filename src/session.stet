@@ -2,8 +2,9 @@
 import server/store
 import ./goals { Goal, Kind }
 import ./logbook { Logbook, Zone }
+import ./rect { Rect }
 import ./refusal { Refusal }
-import ./regions { Region }
+import ./regions { Ground, Region }
 import ./scan { Scan, ScanId, survey_id }
 import ./setup { Setup }
 import ./units { RowCount }
@@ -92,6 +93,12 @@ pub fn Session.forget_region(edit self, name: Str) {
 fn Session.find_region(self, name: Str) -> Size {
   @regions.find_where(each => each.name == name) else fail Refusal.bad("there's no such region")
 }
+
+pub fn Session.skipped(self) -> List<Rect> {
+  @regions.filter(region => region.is_skipped).map(region => region.area)
+}
+
+pub fn Session.ground(self) -> Ground { Ground { area: @logbook.sample(), skipped: @skipped() } }
 
 // Replaces the scans on offer.
 pub fn Session.offer(edit self, scans: [Scan]) {
