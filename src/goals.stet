@@ -16,8 +16,11 @@ pub type Weight = Int where 0 <= it <= max_weight
 pub const max_threshold = max_reading + 1
 pub type Threshold = Int where 1 <= it <= max_threshold
 
-// A pixel is promising if its signal reaches the threshold.
-pub data Goal { kind: Kind, element: Size, weight: Weight, threshold: Threshold }
+// What a goal is narrowed to. Without a region, it has the whole sample.
+pub data Aim { region: Text? = none }
+
+// A pixel is promising if the goal is aimed at it, and its signal reaches the threshold.
+pub data Goal { kind: Kind, element: Size, weight: Weight, threshold: Threshold, aim: Aim = Aim {} }
 
 // How many times the survey's noise a signal has to stand out by.
 const noise_multiple = 5

@@ -1054,6 +1054,102 @@ test "a proposal or a default isn't saved if ground was skipped while it was bei
   })
 }
 
+// ## Goals in a region
+
+test "a goal in a region takes its threshold and its patches from there" {
+  with_slice(slice_in_resin, _ => {
+    _ = send_region("slice x=400 width=500")
+    expect send("WANT rich Cu in=slice") == "OK threshold=160"
+    expect offered(propose_at(50)) == ["x=800 y=0 columns=2 rows=2 time=2.04s"]
+    expect send("WANT rich Cu") == "OK threshold=11"
+    both: List<Text> = [
+      "GOAL rich Cu weight=1 threshold=160 in=slice",
+      "GOAL rich Cu weight=1 threshold=11",
+    ]
+    expect status_lines("GOAL") == both
+
+    _ = send_region("resin x=0 width=400 skip=yes")
+    expect status_lines("GOAL") == both
+    expect send("WANT rich Cu") == "OK threshold=160"
+  })
+}
+
+test "a goal follows its region, which can't be forgotten until the goal is dropped" {
+  with_slice("900,0 10,0 900,0", _ => {
+    _ = send_region("a x=0 width=100")
+    _ = send("WANT rich Cu threshold=100 in=a")
+    expect offered(propose_at(50)) == ["x=0 y=0 columns=2 rows=2 time=2.04s"]
+    _ = send_region("a x=100 width=200")
+    expect offered(propose_at(50)) == ["x=200 y=0 columns=2 rows=2 time=2.04s"]
+    _ = send_region("a x=100 width=200 skip=yes")
+    expect propose_at(50) == no_patches
+
+    expect send("WANT rich Cu weight=0") == "OK"
+    expect send("FORGET a") == "ERR state a goal uses that region"
+    expect send("WANT rich Cu weight=0 in=a") == "OK"
+    expect send("FORGET a") == "OK"
+    expect send("WANT rich Cu {each("", "weight=0", "threshold=5")} in=a")
+      == "ERR bad there's no such region"
+  })
+}
+
+test "a scan may cross ground that's no goal's" {
+  with_slice("900,0 900,0 900,0", _ => {
+    for x in [0, 200] {
+      _ = send_region("{x} x={x} width=100")
+      _ = send("WANT rich Cu threshold=100 in={x}")
+    }
+
+    expect offered(propose_at(50)) == ["x=0 y=0 columns=6 rows=2 time=2.12s"]
+  })
+}
+
+test "there's room for 16 goals, which can still be replaced and dropped" {
+  with_survey(_ => {
+    for name in 0..16 {
+      _ = send_region("{name} x=0 width=100")
+      expect send("WANT rich Fe threshold=5 in={name}") == "OK threshold=5"
+    }
+
+    goals = status_lines("GOAL")
+    expect send("WANT rich Fe") == "ERR quota too many goals"
+    expect send("WANT rich Fe weight=0") == "OK threshold=15"
+    expect status_lines("GOAL") == goals
+    expect send("WANT rich Fe threshold=6 in=7") == "OK threshold=6"
+    expect send("WANT rich Fe weight=0 in=7") == "OK"
+    expect send("WANT rich Fe") == "OK threshold=15"
+  })
+}
+
+test "when a goal races with the FORGET of its region, just one of them wins" {
+  with_slice("900,0", token => {
+    _ = send_region("a x=0 width=100")
+    _ = send_on("colleague", "RESUME {token}")
+    replies = simulate(
+      only: [],
+      () => tasks.all(
+        () => send("WANT rich Cu threshold=5 in=a"),
+        () => send_on("colleague", "FORGET a"),
+      ),
+    )
+    if status_lines("GOAL").is_empty() {
+      expect replies == ("ERR bad there's no such region", "OK")
+    } else {
+      expect replies == ("OK threshold=5", "ERR state a goal uses that region")
+    }
+  })
+}
+
+test "a goal isn't saved if its region was forgotten while it was being worked out" {
+  with_slice("900,0", token => {
+    _ = send_region("a x=0 width=100")
+    _ = send_on("colleague", "RESUME {token}")
+    set_disk_fault(:slow(2s))
+    _ = write_bytes("colleague", "FORGET a\n", 1s)
+    expect send("WANT rich Cu threshold=5 in=a") == "ERR bad there's no such region"
+  })
+}
+
 // ## Discarding
 
 test "only a finished session can be discarded, and then it's gone for everyone" {

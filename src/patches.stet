@@ -2,6 +2,7 @@
 import ./goals { Goal, Readings }
 import ./picture { Measurement, Pixel, Tile, labels_at }
 import ./rect { Rect }
+import ./refusal { Refusal }
 import ./regions { Ground }
 import ./units { Step }
 
@@ -34,21 +35,29 @@ pub fn find(
   steps: [Step],
   wanted: [Goal],
   step: Step,
-  ground: Ground,
+  ground_for: fn(Goal) -> Ground fails Refusal,
   pixels_for: fn(Size) -> List<Pixel>,
 ) -> List<Patch> {
   var candidates = List<Patch>()
   for goal_number, goal in wanted {
     // Every element is measured in the same pixels, so each goal sees the same places.
     var at = 0
-    rate_places(sample, steps, goal, step, ground, pixels_for(goal.element), (area, promise) => {
-      if goal_number == 0 {
-        candidates.push(Patch { area: area.snap_out(step), promise: 0.0 })
-      }
+    rate_places(
+      sample,
+      steps,
+      goal,
+      step,
+      ground_for(goal),
+      pixels_for(goal.element),
+      (area, promise) => {
+        if goal_number == 0 {
+          candidates.push(Patch { area: area.snap_out(step), promise: 0.0 })
+        }
 
-      candidates[at].promise += promise
-      at += 1
-    })
+        candidates[at].promise += promise
+        at += 1
+      },
+    )
   }
 
   candidates.retain(patch => patch.promise > 0.0)

@@ -1,7 +1,7 @@
 // The requests that study a session's readings. That can take seconds, so they do it on a snapshot,
 // and only their short conclusion holds up other changes.
 import server/slots
-import ./goals { Goal, Threshold }
+import ./goals { Aim, Goal, Threshold }
 import ./patches
 import ./planner { Order, Plan }
 import ./protocol { Wish }
@@ -19,18 +19,19 @@ pub fn want(key: SessionKey, wish: Wish) -> Text {
   (element, ground, chosen) = study(key, (saved, _) => {
     saved.session.check_ready()
     found = saved.session.logbook.setup.find_element(wish.element)
-    ground = saved.session.ground()
+    ground = saved.session.ground(wish.region)
     (found, ground, threshold_for(saved, wish, found, ground))
   })
 
   state.change_session(key, session => {
     sets_a_default = wish.threshold is none and wish.weight > 0
-    if sets_a_default and session.ground() != ground { fail Refusal.changed }
+    if sets_a_default and session.ground(wish.region) != ground { fail Refusal.changed }
+    aim = Aim { region: wish.region }
     if chosen is some(threshold) {
-      session.want(Goal { kind: wish.kind, element, weight: wish.weight, threshold })
+      session.want(Goal { kind: wish.kind, element, weight: wish.weight, threshold, aim })
       "OK threshold={threshold}"
     } else {
-      session.drop_goal(wish.kind, element)
+      session.drop_goal(wish.kind, element, aim)
       "OK"
     }
   })
@@ -96,7 +97,7 @@ fn plan_for(saved: Snapshot, order: Order, now: Moment) -> Plan {
     logbook.setup.steps,
     session.goals,
     order.step,
-    session.ground(),
+    goal => session.ground(goal.aim.region),
     element => saved.pixels(element),
   )
   settled = patches.settled(logbook.sample(), logbook.setup.steps, saved.pixels(0), order.step)

@@ -25,7 +25,13 @@ pub type Request =
   | command(Command)
 
 // A goal as the caller words it.
-pub data Wish { kind: goals.Kind, element: Text, weight: Weight, threshold: Threshold? }
+pub data Wish {
+  kind: goals.Kind,
+  element: Text,
+  weight: Weight,
+  threshold: Threshold?,
+  region: Text?,
+}
 
 // A request that changes the connection's session.
 pub type Command =
@@ -174,6 +180,7 @@ fn parse_wish(arguments: [Str]) -> Wish {
     } else {
       none
     },
+    region: if given.has("in") { parse_name(given.text("in"), "a region") } else { none },
   })
 }
 

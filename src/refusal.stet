@@ -12,6 +12,7 @@ pub type Refusal =
   | finished
   | unfinished
   | no_goals
+  | region_in_use
   | threshold(strongest: Int?)
   | changed
   | no_offer(id: Int)
@@ -32,6 +33,7 @@ pub fn Refusal.reply(self) -> Text {
     :finished => "state the session is finished"
     :unfinished => "state FINISH the session first"
     :no_goals => "state say what matters first, with WANT"
+    :region_in_use => "state a goal uses that region"
     :threshold(none) => "threshold the survey has no signal, so give threshold= yourself"
     :threshold(some(strongest)) => {
       "threshold nothing stands out from the noise, so give threshold= yourself."

@@ -40,7 +40,9 @@ fn goal_lines(session: Session) -> Text {
   var lines = ""
   for goal in session.goals {
     element = session.logbook.setup.elements[goal.element]
-    lines.add("GOAL {goal.kind.name} {element} weight={goal.weight} threshold={goal.threshold}\n")
+    lines.add("GOAL {goal.kind.name} {element} weight={goal.weight} threshold={goal.threshold}")
+    if goal.aim.region is some(name) { lines.add(" in={name}") }
+    lines.add("\n")
   }
 
   lines

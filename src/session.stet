@@ -1,6 +1,6 @@
 // One visitor's work on one sample.
 import server/store
-import ./goals { Goal, Kind }
+import ./goals { Aim, Goal, Kind }
 import ./logbook { Logbook, Zone }
 import ./rect { Rect }
 import ./refusal { Refusal }
@@ -46,15 +46,18 @@ pub fn Session.check_ready(self) {
   @logbook.check_idle()
 }
 
-// Replaces any goal of the same kind for the same element. A weight of 0 just removes that.
+// Replaces any goal of the same kind, element and aim. A weight of 0 just removes that.
 pub fn Session.want(edit self, goal: Goal) {
-  @drop_goal(goal.kind, goal.element)
-  if goal.weight > 0 { @goals.push(goal) }
+  @drop_goal(goal.kind, goal.element, goal.aim)
+  if goal.weight == 0 { return }
+  if @goals.size >= units.max_goals { fail Refusal.quota("goals") }
+  @goals.push(goal)
 }
 
-pub fn Session.drop_goal(edit self, kind: Kind, element: Size) {
+pub fn Session.drop_goal(edit self, kind: Kind, element: Size, aim: Aim) {
   @check_ready()
-  @goals.retain(each => each.kind != kind or each.element != element)
+  if aim.region is some(name) { _ = @find_region(name) }
+  @goals.retain(each => each.kind != kind or each.element != element or each.aim != aim)
 }
 
 pub fn Session.protect(edit self, zone: Zone) {
@@ -87,6 +90,7 @@ pub fn Session.set_region(edit self, region: Region) {
 
 pub fn Session.forget_region(edit self, name: Str) {
   @check_ready()
+  if @goals.any(goal => goal.aim.region == name) { fail Refusal.region_in_use }
   _ = @regions.remove(@find_region(name))
 }
 
@@ -98,7 +102,11 @@ pub fn Session.skipped(self) -> List<Rect> {
   @regions.filter(region => region.is_skipped).map(region => region.area)
 }
 
-pub fn Session.ground(self) -> Ground { Ground { area: @logbook.sample(), skipped: @skipped() } }
+// The ground of a goal in that region, or of one that has none. Fails if there's no such region.
+pub fn Session.ground(self, region: Text?) -> Ground {
+  area = if region is some(name) { @regions[@find_region(name)].area } else { @logbook.sample() }
+  Ground { area, skipped: @skipped() }
+}
 
 // Replaces the scans on offer.
 pub fn Session.offer(edit self, scans: [Scan]) {

@@ -6,6 +6,7 @@ pub const max_pixels = 2_000_000  // Pixels in one session, counting the survey'
 pub const max_scans = 500         // Approved scans in one session.
 pub const max_zones = 32
 pub const max_regions = 32
+pub const max_goals = 16
 pub const max_elements = 8
 pub const max_steps = 6
 
