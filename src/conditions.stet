@@ -8,7 +8,7 @@ const max_conditions = 4
 const max_decimals = 3
 const thousandths_in_one = 1_000
 
-type Thousandths = Decimal(3)
+pub type Thousandths = Decimal(3)
 pub type Bound = Thousandths where 0 <= it <= 1_000_000_000
 
 pub table Comparison | sign: Str {

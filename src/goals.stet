@@ -1,8 +1,10 @@
 // What the caller is looking for, and how strongly a measurement shows it. All of this works from
 // measured pixels alone, so a missing one is neither a low reading nor one side of a boundary.
-import ./picture { Pixel }
+import ./conditions { Condition }
+import ./picture { Pixel, PixelPlace }
 import ./readings { max_reading }
 import ./refusal { Refusal }
+import ./regions { Ground }
 import ./units { Step }
 
 // A pixel's *signal* is its reading for `rich`, and its largest difference from a neighbor for
@@ -17,7 +19,22 @@ pub const max_threshold = max_reading + 1
 pub type Threshold = Int where 1 <= it <= max_threshold
 
 // What a goal is narrowed to. Without a region, it has the whole sample.
-pub data Aim { region: Text? = none }
+pub data Aim { region: Text? = none, conditions: List<Condition> = [] }
+
+// The order of the conditions doesn't matter.
+pub fn Aim.is_same_as(self, other: Aim) -> Bool {
+  @region == other.region
+    and @conditions.all(each => other.conditions.has(each))
+    and other.conditions.all(each => @conditions.has(each))
+}
+
+// What an aim comes to in one session. The *misfits* are the pixels whose own readings fail one of
+// its conditions. Those are never promising, but in the ground they still count as neighbors.
+pub data Scope { ground: Ground, misfits: Set<PixelPlace> = Set() }
+
+pub fn Scope.admits(self, pixel: Pixel) -> Bool {
+  @ground.covers(pixel.area()) and not @misfits.has(pixel.place())
+}
 
 // A pixel is promising if the goal is aimed at it, and its signal reaches the threshold.
 pub data Goal { kind: Kind, element: Size, weight: Weight, threshold: Threshold, aim: Aim = Aim {} }
@@ -66,6 +83,14 @@ pub fn Readings.largest_jump(self, pixel: Pixel) -> Int? {
   sides.filter_map(((across, down)) => @difference(pixel, across, down)).max()
 }
 
+// Returns none for an `edge` if no neighbor was measured.
+pub fn Readings.signal(self, kind: Kind, pixel: Pixel) -> Int? {
+  match kind {
+    :rich => Int(pixel.reading)
+    :edge => @largest_jump(pixel)
+  }
+}
+
 // The measured pixels of a step that share a side with the cell of that step at x and y.
 pub fn Readings.beside(self, x: Int, y: Int, step: Step) -> List<Pixel> {
   sides.filter_map(((across, down)) => {
@@ -107,41 +132,47 @@ pub proof fn only_measured_pixels_are_beside(
   }
 }
 
-// Whether any of the pixels has a signal that's at least this strong.
-pub spec fn is_reached(threshold: Int, kind: Kind, pixels: [Pixel]) -> Bool {
+// Whether any pixel that the scope admits has a signal that's at least this strong in its ground.
+pub spec fn is_reached(threshold: Int, kind: Kind, pixels: [Pixel], scope: Scope) -> Bool {
   any pixel in pixels {
-    match kind {
+    scope.admits(pixel) and match kind {
       :rich => pixel.reading >= threshold
       :edge => any other in pixels {
-        are_neighbors(pixel, other) and (Int(other.reading) - pixel.reading).abs() >= threshold
+        scope.ground.covers(other.area())
+          and are_neighbors(pixel, other)
+          and (Int(other.reading) - pixel.reading).abs() >= threshold
       }
     }
   }
 }
 
-// Chooses a threshold that stands clear of the survey's noise. Fails if no signal reaches that.
-pub fn default_threshold(kind: Kind, survey: [Pixel]) -> Threshold {
-  claim if succeeds { is_reached(result, kind, survey) }
+// Chooses a threshold that stands clear of the survey's noise in the ground, misfits included.
+// Fails unless a pixel that the scope admits reaches it.
+pub fn default_threshold(kind: Kind, survey: [Pixel], scope: Scope) -> Threshold {
+  claim if succeeds { is_reached(result, kind, survey, scope) }
 
-  nearby = Readings(survey)
+  pixels = scope.ground.select(survey)
+  nearby = Readings(pixels)
+  signals =
+    pixels.filter_map(pixel => if scope.admits(pixel) { nearby.signal(kind, pixel) } else { none })
+  strongest = signals.max() else fail Refusal.threshold(strongest: none)
+  threshold = background(kind, pixels) + noise_multiple * noise(pixels, nearby)
+  if strongest < threshold { fail Refusal.threshold(strongest) }
+  threshold
+}
+
+fn background(kind: Kind, pixels: [Pixel]) -> Int {
+  if kind is :edge { return 0 }
+  pixels.map(pixel => Int(pixel.reading)).sorted()[(pixels.size - 1) / 4]
+}
+
+fn noise(pixels: [Pixel], nearby: Readings) -> Int {
   var jumps = List<Int>()
-  for pixel in survey {
-    invariant every jump in jumps { is_reached(jump, :edge, survey) }
-
+  for pixel in pixels {
     if nearby.difference(pixel, 1, 0) is some(jump) { jumps.push(jump) }
     if nearby.difference(pixel, 0, 1) is some(jump) { jumps.push(jump) }
   }
 
   jumps.sort()
-  noise = if jumps.is_empty() { 1 } else { max(jumps[jumps.size / 2], 1) }
-  signals = match kind {
-    :rich => survey.map(pixel => Int(pixel.reading)).sorted()
-    :edge => jumps
-  }
-
-  strongest = signals.last() else fail Refusal.threshold(strongest: none)
-  background = if kind is :rich { signals[(signals.size - 1) / 4] } else { 0 }
-  threshold = background + noise_multiple * noise
-  if strongest < threshold { fail Refusal.threshold(strongest) }
-  threshold
+  if jumps.is_empty() { 1 } else { max(jumps[jumps.size / 2], 1) }
 }

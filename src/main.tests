@@ -1150,6 +1150,135 @@ test "a goal isn't saved if its region was forgotten while it was being worked o
   })
 }
 
+// ## Goals with conditions
+
+test "two minerals are two goals, and each finer pixel goes by its own readings" {
+  with_slice("900,900 10,10 900,10", _ => {
+    _ = send("WANT rich Cu threshold=100 where=S<900")
+    expect offered(propose_at(50)) == ["x=200 y=0 columns=2 rows=2 time=2.04s"]
+    _ = send("WANT rich Cu threshold=100 where=S>=900")
+    expect offered(propose_at(50)) == ["x=0 y=0 columns=6 rows=2 time=2.12s"]
+    expect send("WANT rich Cu weight=0 where=S>=900") == "OK"
+    expect status_lines("GOAL") == ["GOAL rich Cu weight=1 threshold=100 where=S<900"]
+
+    expect propose_at(50).starts_with("OFFER 3 x=200 y=0 columns=2 rows=2 ")
+    _ = send("APPROVE 3")
+    _ = send("ROW 3 0 900,10 900,900")
+    _ = send("ROW 3 1 10,10 10,10")
+    expect offered(propose_at(10)) == ["x=200 y=0 columns=5 rows=5 time=3.75s"]
+  })
+}
+
+test "a ratio decides what's promising" {
+  (survey, is_high) = each(("110,100", true), ("110,0", true), ("110,101", false))
+  with_slice(survey, _ => {
+    wants_high = each(true, false)
+    _ = send("WANT rich Cu threshold=100 where=Cu/S{if wants_high { ">=" } else { "<" }}1.1")
+    if is_high == wants_high {
+      expect offered(propose_at(50)) == ["x=0 y=0 columns=2 rows=2 time=2.04s"]
+    } else {
+      expect propose_at(50) == no_patches
+    }
+  })
+}
+
+test "zero over zero is never promising" {
+  with_slice("900,0,0", "Fe,Cu,S", _ => {
+    _ = send("WANT rich Fe threshold=100 where={each("Cu/S<1", "Cu/S>=0")}")
+    expect propose_at(50) == no_patches
+  })
+}
+
+test "the far side of a boundary needn't meet the conditions" {
+  with_slice("10,0 900,0 900,0 10,500", _ => {
+    _ = send_region("resin x=0 width=100 skip=yes")
+    _ = send("WANT edge Cu threshold=100 where=S<100")
+    expect offered(propose_at(50)) == ["x=200 y=0 columns=2 rows=2 time=2.04s"]
+  })
+}
+
+test "a gap in the ground takes promise only from a neighbor there that meets the conditions" {
+  with_slice("900,900 - 10,10 - 900,10 -", _ => {
+    _ = send_region("a x=0 width=500")
+    _ = send("WANT rich Cu threshold=100 in=a where=S<100")
+    expect offered(propose_at(50)) == ["x=300 y=0 columns=4 rows=2 time=2.08s"]
+    _ = send_region("a x=0 width=400")
+    expect propose_at(50) == no_patches
+  })
+}
+
+test "a pixel that's measured again goes by its later readings, but not for a default" {
+  with_slice("10,0 11,0 10,0 11,0 10,0 900,900", _ => {
+    _ = send("QUOTE x=500 y=0 columns=1 rows=1 step=100 dwell=10ms")
+    _ = send("APPROVE 1")
+    _ = send("ROW 1 0 900,0")
+    expect send("WANT rich Cu where=S>=100") == "OK threshold=15"
+    expect propose_at(50) == no_patches
+    expect send("WANT rich Cu where=S<100") == too_noisy(11)
+    _ = send("WANT rich Cu threshold=100 where=S<100")
+    expect offered(propose_at(50)) == ["x=500 y=0 columns=2 rows=2 time=2.04s"]
+  })
+}
+
+test "a default comes from all of the ground, and a pixel that meets the conditions has to reach it" {
+  with_slice("10,0 11,0 10,0 11,0 10,0 11,0 900,900", _ => {
+    expect send("WANT rich Cu where=S>=100") == "OK threshold=15"
+    expect send("WANT rich Cu where=S<100") == too_noisy(11)
+    expect send("WANT rich Cu where=S>=901") == no_signal
+    expect send("WANT edge Cu where={each("S<100", "S>=100")}") == "OK threshold=5"
+    expect send("WANT edge Cu where=Cu<11") == too_noisy(1)
+  })
+}
+
+test "a goal that names what isn't there, or breaks a condition's form, is refused" {
+  with_slice("900,10 10,10", _ => {
+    cases = [
+      ("in=a", "there's no such region"),
+      ("in=", "a region's name is 1 to 16 letters or digits"),
+      ("where=Au<5", "there's no such element"),
+      ("where=S>5", "a condition must be like S<2000 or Cu/Fe>=2.5"),
+      ("where=S<1.5", "a condition's number must be a whole number from 0 to 1000000000"),
+      ("where=Cu/S<1.0001", "a ratio's number must be from 0 to 1000000000, with up to 3 decimals"),
+      ("where=S<1,S<2,S<3,S<4,S<5", "where has at most 4 conditions"),
+    ]
+    others = each("", "weight=0", "threshold=5")
+    for (option, reason) in cases {
+      expect send("WANT rich Cu {option} {others}") == "ERR bad {reason}"
+    }
+  })
+}
+
+test "a goal only replaces one with the same set of conditions" {
+  with_slice("900,10 10,10", _ => {
+    lists = ["S<9", "S>=9", "S<8", "Cu<9", "S/Cu<9", "S<9,Cu<9", "S<1,S<2,S<3,S<4"]
+    for list in lists { _ = send("WANT rich Cu threshold=5 where={list}") }
+    _ = send("WANT rich Cu weight=0")
+    goals = status_lines("GOAL")
+    expect goals == lists.map(list => "GOAL rich Cu weight=1 threshold=5 where={list}")
+    _ = send("WANT rich Cu weight=0 where=S<9,S<9")
+    expect status_lines("GOAL") == goals[1..]
+  })
+}
+
+test "conditions match in any order, and goals and regions outlast a restart" {
+  with_slice("900,10 10,10", token => {
+    _ = send_region("a x=0 width=100")
+    _ = send_region("b x=100 width=100 skip=yes")
+    _ = send("WANT rich Cu threshold=50 in=a where=Cu/S>=2.50,S<100")
+    _ = send("WANT rich Cu threshold=100 in=a where=S<100,Cu/S>=2.5")
+    expect send("FORGET a") == "ERR state a goal uses that region"
+
+    power_loss()
+    start([])
+    _ = send_on("later", "RESUME {token}")
+    expect send_on("later", "STATUS").lines()[..3] == [
+      "GOAL rich Cu weight=1 threshold=100 in=a where=S<100,Cu/S>=2.5",
+      "REGION a x=0 y=0 width=100 height=100",
+      "REGION b x=100 y=0 width=100 height=100 skip=yes",
+    ]
+  })
+}
+
 // ## Discarding
 
 test "only a finished session can be discarded, and then it's gone for everyone" {

@@ -1,9 +1,8 @@
 // Finds the parts of a sample that deserve a finer scan.
-import ./goals { Goal, Readings }
+import ./goals { Goal, Readings, Scope }
 import ./picture { Measurement, Pixel, Tile, labels_at }
 import ./rect { Rect }
 import ./refusal { Refusal }
-import ./regions { Ground }
 import ./units { Step }
 
 // `promise` is what scanning each of its spots is worth.
@@ -35,29 +34,22 @@ pub fn find(
   steps: [Step],
   wanted: [Goal],
   step: Step,
-  ground_for: fn(Goal) -> Ground fails Refusal,
+  scope_for: fn(Goal) -> Scope fails Refusal,
   pixels_for: fn(Size) -> List<Pixel>,
 ) -> List<Patch> {
   var candidates = List<Patch>()
   for goal_number, goal in wanted {
     // Every element is measured in the same pixels, so each goal sees the same places.
     var at = 0
-    rate_places(
-      sample,
-      steps,
-      goal,
-      step,
-      ground_for(goal),
-      pixels_for(goal.element),
-      (area, promise) => {
-        if goal_number == 0 {
-          candidates.push(Patch { area: area.snap_out(step), promise: 0.0 })
-        }
+    scope = scope_for(goal)
+    rate_places(sample, steps, goal, scope, step, pixels_for(goal.element), (area, promise) => {
+      if goal_number == 0 {
+        candidates.push(Patch { area: area.snap_out(step), promise: 0.0 })
+      }
 
-        candidates[at].promise += promise
-        at += 1
-      },
-    )
+      candidates[at].promise += promise
+      at += 1
+    })
   }
 
   candidates.retain(patch => patch.promise > 0.0)
@@ -69,25 +61,23 @@ fn rate_places(
   sample: Rect,
   steps: [Step],
   goal: Goal,
+  scope: Scope,
   step: Step,
-  ground: Ground,
   pixels: [Pixel],
   note: fn(Rect, F64),
 ) {
   survey_step = steps[0]
   tiles = picture.tiles(sample, steps, pixels)
   needs_neighbors = goal.kind is :edge or tiles.any(tile => tile.label is none)
-  nearby = Readings(if needs_neighbors { ground.select(pixels) } else { [] })
+  nearby = Readings(if needs_neighbors { scope.ground.select(pixels) } else { [] })
   for tile in tiles {
     if tile.label is some(best) {
       if best.step <= step { continue }
-      pixel = pixel_under(tile.area, best)
-      note(tile.area, if ground.covers(tile.area) { promise_for(goal, pixel, nearby) } else { 0.0 })
+      note(tile.area, promise_for(goal, scope, pixel_under(tile.area, best), nearby))
     } else {
       for cell in outer_cells(tile.area, survey_step) {
         beside = nearby.beside(cell.left, cell.top, survey_step)
-        gap = cell.intersection(tile.area)
-        note(gap, if ground.covers(gap) { promise_for_gap(goal, beside, nearby) } else { 0.0 })
+        note(cell.intersection(tile.area), promise_for_gap(goal, scope, cell, beside, nearby))
       }
     }
   }
@@ -150,23 +140,22 @@ spec fn reaches_threshold(goal: Goal, pixel: Pixel, nearby: Readings) -> Bool {
 
 // A signal at the threshold is worth the goal's weight, and each doubling adds that again, so one
 // huge grain can't drown out the caller's weights.
-fn promise_for(goal: Goal, pixel: Pixel, nearby: Readings) -> F64 {
-  claim result == 0.0 or reaches_threshold(goal, pixel, nearby)
+fn promise_for(goal: Goal, scope: Scope, pixel: Pixel, nearby: Readings) -> F64 {
+  claim result == 0.0 or (scope.admits(pixel) and reaches_threshold(goal, pixel, nearby))
 
-  signal = match goal.kind {
-    :rich => Int(pixel.reading)
-    :edge => nearby.largest_jump(pixel) else return 0.0
-  }
-
-  if signal < goal.threshold { return 0.0 }
+  signal = nearby.signal(goal.kind, pixel) else return 0.0
+  if signal < goal.threshold or not scope.admits(pixel) { return 0.0 }
   F64(goal.weight) * (1.0 + (F64(signal) / F64(goal.threshold)).log2())
 }
 
-// A gap is worth as much as the best of the measured pixels beside it.
-fn promise_for_gap(goal: Goal, beside: [Pixel], nearby: Readings) -> F64 {
-  claim result == 0.0 or any pixel in beside { reaches_threshold(goal, pixel, nearby) }
+// A gap in the ground is worth as much as the best of the measured pixels beside it.
+fn promise_for_gap(goal: Goal, scope: Scope, gap: Rect, beside: [Pixel], nearby: Readings) -> F64 {
+  claim result == 0.0 or any pixel in beside {
+    scope.admits(pixel) and reaches_threshold(goal, pixel, nearby)
+  }
 
+  if not scope.ground.covers(gap) { return 0.0 }
   var best = 0.0
-  for pixel in beside { best = max(best, promise_for(goal, pixel, nearby)) }
+  for pixel in beside { best = max(best, promise_for(goal, scope, pixel, nearby)) }
   best
 }

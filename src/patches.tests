@@ -1,3 +1,5 @@
+import ./regions { Ground }
+
 const rich = Goal { kind: :rich, element: 0, weight: 1, threshold: 100 }
 const edge = Goal { kind: :edge, element: 0, weight: 3, threshold: 100 }
 
@@ -6,7 +8,14 @@ fn cell(column: u32, reading: u32) -> Pixel { Pixel { x: column * 8, y: 0, step:
 // Searches a sample of one row of six cells. Those that aren't given are gaps.
 fn search(wanted: [Goal], step: Step, pixels: [Pixel]) -> List<Patch> {
   sample = Rect { left: 0, top: 0, right: 48, bottom: 8 }
-  find(sample, [8, 4, 1], wanted, step, _ => Ground { area: sample }, _ => copy pixels)
+  find(
+    sample,
+    [8, 4, 1],
+    wanted,
+    step,
+    _ => Scope { ground: Ground { area: sample } },
+    _ => copy pixels,
+  )
 }
 
 fn promises(found: [Patch]) -> List<(Int, F64)> {
@@ -119,7 +128,7 @@ test "a spot is worth its own reading, or without one, the best beside its cell 
     [4, 2, 1],
     wanted,
     step,
-    _ => Ground { area: sample },
+    _ => Scope { ground: Ground { area: sample } },
     element => copy [pixels, others][element],
   )
   expect found.all(patch => sample.covers(patch.area) and patch.area.is_on_grid(step))

@@ -9,6 +9,10 @@ const join_rounds = 3
 // A pixel that was measured. Its x and y are multiples of its step.
 pub data Pixel { x: u32, y: u32, step: u32, reading: u32 }
 
+pub data PixelPlace { x: u32, y: u32, step: u32 }
+
+pub fn Pixel.place(self) -> PixelPlace { PixelPlace { x: @x, y: @y, step: @step } }
+
 pub fn Pixel.area(self) -> Rect {
   Rect { left: @x, top: @y, right: Int(@x) + @step, bottom: Int(@y) + @step }
 }

@@ -6,7 +6,6 @@ import ./patches
 import ./planner { Order, Plan }
 import ./protocol { Wish }
 import ./refusal { Refusal }
-import ./regions { Ground }
 import ./replies
 import ./snapshot { Snapshot }
 import ./state { SessionKey }
@@ -16,17 +15,17 @@ const max_studies_at_once = 2
 const max_wait_for_turn = 1m
 
 pub fn want(key: SessionKey, wish: Wish) -> Text {
-  (element, ground, chosen) = study(key, (saved, _) => {
+  (element, aim, ground, chosen) = study(key, (saved, _) => {
     saved.session.check_ready()
-    found = saved.session.logbook.setup.find_element(wish.element)
-    ground = saved.session.ground(wish.region)
-    (found, ground, threshold_for(saved, wish, found, ground))
+    setup = saved.session.logbook.setup
+    found = setup.find_element(wish.element)
+    aim = Aim { region: wish.region, conditions: wish.conditions.map(each => each.resolve(setup)) }
+    (found, aim, saved.session.ground(aim.region), threshold_for(saved, wish, found, aim))
   })
 
   state.change_session(key, session => {
     sets_a_default = wish.threshold is none and wish.weight > 0
-    if sets_a_default and session.ground(wish.region) != ground { fail Refusal.changed }
-    aim = Aim { region: wish.region }
+    if sets_a_default and session.ground(aim.region) != ground { fail Refusal.changed }
     if chosen is some(threshold) {
       session.want(Goal { kind: wish.kind, element, weight: wish.weight, threshold, aim })
       "OK threshold={threshold}"
@@ -38,19 +37,25 @@ pub fn want(key: SessionKey, wish: Wish) -> Text {
 }
 
 // Returns none if the survey has no default, and the wish is only to drop a goal.
-fn threshold_for(saved: Snapshot, wish: Wish, element: Size, ground: Ground) -> Threshold? {
+fn threshold_for(saved: Snapshot, wish: Wish, element: Size, aim: Aim) -> Threshold? {
   claim if wish.threshold is not none or wish.weight == 0 { succeeds }
   claim if succeeds and wish.weight > 0 {
     result is some(threshold)
       and if wish.threshold is some(given) {
         threshold == given
       } else {
-        goals.is_reached(threshold, wish.kind, ground.select(saved.survey_pixels(element)))
+        goals.is_reached(
+          threshold,
+          wish.kind,
+          saved.survey_pixels(element),
+          saved.survey_scope(aim),
+        )
       }
   }
 
   if wish.threshold is some(given) { return given }
-  goals.default_threshold(wish.kind, ground.select(saved.survey_pixels(element))) catch refusal {
+  survey = saved.survey_pixels(element)
+  goals.default_threshold(wish.kind, survey, saved.survey_scope(aim)) catch refusal {
     if wish.weight > 0 { fail refusal }
     return none
   }
@@ -97,7 +102,7 @@ fn plan_for(saved: Snapshot, order: Order, now: Moment) -> Plan {
     logbook.setup.steps,
     session.goals,
     order.step,
-    goal => session.ground(goal.aim.region),
+    goal => saved.scope(goal.aim),
     element => saved.pixels(element),
   )
   settled = patches.settled(logbook.sample(), logbook.setup.steps, saved.pixels(0), order.step)

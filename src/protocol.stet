@@ -1,4 +1,5 @@
 // Parses a line into a request. README.md lists the commands.
+import ./conditions { Wording }
 import ./fields { Fields, parse_number, read_all }
 import ./goals { Threshold, Weight, max_threshold, max_weight }
 import ./logbook { Zone }
@@ -31,6 +32,7 @@ pub data Wish {
   weight: Weight,
   threshold: Threshold?,
   region: Text?,
+  conditions: List<Wording>,
 }
 
 // A request that changes the connection's session.
@@ -181,6 +183,7 @@ fn parse_wish(arguments: [Str]) -> Wish {
       none
     },
     region: if given.has("in") { parse_name(given.text("in"), "a region") } else { none },
+    conditions: if given.has("where") { conditions.parse(given.text("where")) } else { [] },
   })
 }
 

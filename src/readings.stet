@@ -1,4 +1,5 @@
 // The readings of one row of a scan.
+import ./conditions { Condition }
 import ./picture { Pixel }
 import ./refusal { Refusal }
 import ./scan { Scan }
@@ -72,6 +73,13 @@ pub fn Row.pixels(self, scan: Scan, number: Int, element: Size) -> List<Pixel> {
     step: u32(scan.step),
     reading: @readings[at * (@readings.size / @measured_columns.size) + element],
   })
+}
+
+// Whether the readings of the measured pixel at a position meet every condition.
+pub fn Row.meets(self, at: Size, wanted: [Condition]) -> Bool {
+  count = @readings.size / @measured_columns.size
+  own = @readings[at * count..at * count + count]
+  wanted.all(condition => condition.is_met_by(own))
 }
 
 // What comes out of a row is what went in. A gap gives no pixel at all, and a zero gives one.

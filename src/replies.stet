@@ -1,4 +1,5 @@
 // How sessions, scans and maps are written in replies.
+import ./conditions
 import ./picture { Measurement, Tile }
 import ./rect { Rect }
 import ./scan { Scan }
@@ -42,6 +43,10 @@ fn goal_lines(session: Session) -> Text {
     element = session.logbook.setup.elements[goal.element]
     lines.add("GOAL {goal.kind.name} {element} weight={goal.weight} threshold={goal.threshold}")
     if goal.aim.region is some(name) { lines.add(" in={name}") }
+    if not goal.aim.conditions.is_empty() {
+      lines.add(" where={conditions.text(goal.aim.conditions, session.logbook.setup)}")
+    }
+
     lines.add("\n")
   }
 

@@ -57,7 +57,9 @@ pub fn Session.want(edit self, goal: Goal) {
 pub fn Session.drop_goal(edit self, kind: Kind, element: Size, aim: Aim) {
   @check_ready()
   if aim.region is some(name) { _ = @find_region(name) }
-  @goals.retain(each => each.kind != kind or each.element != element or each.aim != aim)
+  @goals.retain(
+    each => each.kind != kind or each.element != element or not each.aim.is_same_as(aim)
+  )
 }
 
 pub fn Session.protect(edit self, zone: Zone) {

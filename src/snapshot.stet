@@ -1,6 +1,8 @@
 // One session and its readings. Maps and proposals are worked out from this alone, so they can't
 // depend on another visitor's session.
-import ./picture { Measurement, Pixel, Tile, best_at, labels_at }
+import ./conditions { Condition }
+import ./goals { Aim, Scope }
+import ./picture { Measurement, Pixel, PixelPlace, Tile, best_at, labels_at }
 import ./readings { Row }
 import ./session { Session }
 
@@ -37,6 +39,36 @@ pub fn Snapshot.pixels(self, element: Size) -> List<Pixel> {
 
   var found = List<Pixel>()
   for at in 0..@rows.size { found.append(@pixels_of(at, element)) }
+
+  found
+}
+
+// What an aim leaves of the measured pixels. Fails if there's no such region.
+pub fn Snapshot.scope(self, aim: Aim) -> Scope {
+  Scope { ground: @session.ground(aim.region), misfits: @misfits(aim.conditions, @rows.size) }
+}
+
+// The same, going by the survey's own readings.
+pub fn Snapshot.survey_scope(self, aim: Aim) -> Scope {
+  Scope { ground: @session.ground(aim.region), misfits: @misfits(aim.conditions, 1) }
+}
+
+// The places whose latest readings in the first runs fail a condition.
+fn Snapshot.misfits(self, wanted: [Condition], run_count: Size) -> Set<PixelPlace> {
+  var found = Set<PixelPlace>()
+  if wanted.is_empty() { return found }
+  for at in 0..run_count {
+    scan = @session.logbook.runs[at].scan
+    for number, row in @rows[at] {
+      for position, pixel in row.pixels(scan, number, 0) {
+        if row.meets(position, wanted) {
+          found.swap_remove(pixel.place())
+        } else {
+          found.add(pixel.place())
+        }
+      }
+    }
+  }
 
   found
 }
