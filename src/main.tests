@@ -5,7 +5,7 @@ import server/scenarios {
   write_bytes_until,
 }
 import server/slots
-import ./model { Model, Pass }
+import ./model { Mineral, Model, Pass }
 
 with scenarios
 
@@ -802,19 +802,22 @@ table Cell | reading: Int? {
   highest  | 1_000_000_000
 }
 
-// The reply that README.md gives for a survey of three rows of four cells.
-fn default_reply(is_edge: Bool, cells: [Cell]) -> Text {
-  var jumps = List<Int>()
+// The reply that README.md gives for a survey of three rows of four cells. `meets` tells which of
+// them meet the goal's conditions.
+fn default_reply(is_edge: Bool, cells: [Cell], meets: [Bool]) -> Text {
+  var jumps = List<Int>(), signals = List<Int>()
   for at, cell in cells {
+    if not is_edge and meets[at] and cell.reading is some(own) { signals.push(own) }
     for other in if at % 4 == 3 { List.filled(1, at + 4) } else { [at + 1, at + 4] } {
       if cell.reading is some(own) and cells.get(other)?.reading is some(beside) {
         jumps.push((own - beside).abs())
+        if is_edge and (meets[at] or meets[other]) { signals.push((own - beside).abs()) }
       }
     }
   }
 
   levels = cells.filter_map(cell => cell.reading).sorted()
-  strongest = (if is_edge { jumps.max() } else { levels.max() }) else return no_signal
+  strongest = signals.max() else return no_signal
   noise = max(jumps.sorted().get(jumps.size / 2) else 1, 1)
   threshold = 5 * noise + if is_edge { 0 } else { levels[(levels.size - 1) / 4] }
   if strongest >= threshold { "OK threshold={threshold}" } else { too_noisy(strongest) }
@@ -836,8 +839,36 @@ test "on any survey, a default stands clear of the noise and is reached, or it's
       expect send("ROW 0 {row} {pixels.join(" ")}").starts_with("OK")
     }
 
-    expect send("WANT rich Cu") == default_reply(is_edge: false, cells)
-    expect send("WANT edge Cu") == default_reply(is_edge: true, cells)
+    expect send("WANT rich Cu") == default_reply(is_edge: false, cells, [true; 12])
+    expect send("WANT edge Cu") == default_reply(is_edge: true, cells, [true; 12])
+  })
+}
+
+test "an aimed goal's default is as if the survey had no readings outside its ground" (
+  cells: [Cell; 12],
+  meets: [Bool; 12],
+  first_column: Level,
+  skipped: Small,
+) {
+  set_time_limit(120s)
+  with_server(() => {
+    _ = open_session()
+    pixels = List.filled_by(12, at => {
+      if cells[at].reading is some(reading) { "{Int(meets[at])},{reading}" } else { "-" }
+    })
+
+    for number, row in pixels.chunks(4) {
+      expect send("ROW 0 {number} {row.join(" ")}").starts_with("OK")
+    }
+
+    _ = send("REGION a x={first_column * 100} y=0 width={400 - first_column * 100} height=300")
+    _ = send("REGION b x={skipped % 4 * 100} y={skipped / 4 * 100} width=100 height=100 skip=yes")
+    ground = List.filled_by(12, at => {
+      if at % 4 >= first_column and at != skipped { cells[at] } else { Cell.lost }
+    })
+
+    expect send("WANT rich Cu in=a where=Fe>=1") == default_reply(is_edge: false, ground, meets)
+    expect send("WANT edge Cu in=a where=Fe>=1") == default_reply(is_edge: true, ground, meets)
   })
 }
 
@@ -1423,10 +1454,32 @@ type Brief = Int where 1 <= it <= 4
 // many more without.
 data Outcome { pixels: [Drawn; 7], abort: (Level, Level)? }
 
+type Name = a | b
+
+// A rectangle of the survey's cells, which is cut off at the sample's edge.
+data Cells { column: Level, is_low: Bool, columns: Brief, is_tall: Bool }
+
+fn Cells.pass(self) -> Pass {
+  Pass {
+    ..model.survey,
+    x: @column * model.survey.step,
+    y: Int(@is_low) * model.survey.step,
+    columns: min(@columns, model.survey.columns - @column),
+    rows: if @is_tall and not @is_low { 2 } else { 1 },
+  }
+}
+
+fn region_request(name: Str, cells: Pass, is_skipped: Bool) -> Text {
+  "REGION {name} x={cells.x} y={cells.y} width={cells.columns * cells.step}"
+    + " height={cells.rows * cells.step}{if is_skipped { " skip=yes" } else { "" }}"
+}
+
 type Action =
   | quote(x: Small, y: Small, columns: Brief, rows: Brief, level: Level, dwell: Brief, Outcome)
   | propose(level: Level, dwell: Brief, Outcome)
-  | want(is_edge: Bool, is_copper: Bool)
+  | want(is_edge: Bool, is_copper: Bool, region: Name?, Mineral)
+  | region(Name, Cells, is_skipped: Bool)
+  | forget(Name)
   | protect(x: Small, y: Small, limit: Small)
   | lose_power
 
@@ -1438,7 +1491,7 @@ type Visitor { token: Text, model: Model = Model {} }
 fn Visitor.new(survey: Outcome) -> Visitor {
   var visitor = Visitor { token: open_session(model.open_request) }
   _ = visitor.report(0, model.survey, survey)
-  visitor.act(:want(is_edge: true, is_copper: false))
+  visitor.act(:want(is_edge: true, is_copper: false, region: none, :anything))
   visitor
 }
 
@@ -1499,6 +1552,7 @@ fn Visitor.propose(edit self, step: Int, dwell: Int, outcome: Outcome) {
     expect pass.step == step and pass.dwell == dwell
     expect possible.any(pixel => pass.has(pixel.x, pixel.y))
     expect @model.has_room_for(pass) and not @model.crosses_settled_ground(pass)
+    expect not @model.crosses_skipped_ground(pass)
   }
 
   expect model.all_spots().all(((x, y)) => passes.count(pass => pass.has(x, y)) <= 1)
@@ -1526,6 +1580,31 @@ fn Visitor.propose(edit self, step: Int, dwell: Int, outcome: Outcome) {
   for offer in offers.first_items(2) { @run(offer, outcome) }
 }
 
+fn Visitor.want(edit self, goal: model.Goal) {
+  region = if goal.region is some(name) { "in={name}" } else { "" }
+  reply = send(
+    "WANT {goal.kind} {model.elements[goal.element]} threshold={model.threshold} {region}"
+      + " {goal.mineral.option}"
+  )
+  if goal.region is some(name) and not @model.regions.has(name) {
+    expect reply.starts_with("ERR bad")
+  } else {
+    expect reply == "OK threshold={model.threshold}"
+    @model.goals.push_unique(goal)
+  }
+}
+
+fn Visitor.forget(edit self, name: Str) {
+  reply = send("FORGET {name}")
+  if @model.goals.any(goal => goal.region == name) {
+    expect reply.starts_with("ERR state")
+  } else if @model.regions.swap_remove(name) is none {
+    expect reply.starts_with("ERR bad")
+  } else {
+    expect reply == "OK"
+  }
+}
+
 fn Visitor.act(edit self, action: Action) {
   match action {
     :quote(x, y, columns, rows, level, dwell, outcome) => {
@@ -1543,13 +1622,20 @@ fn Visitor.act(edit self, action: Action) {
       @quote(pass, outcome)
     }
     :propose(level, dwell, outcome) => @propose(model.steps[level], dwell, outcome)
-    :want(is_edge, is_copper) => {
+    :want(is_edge, is_copper, region, mineral) => {
       kind = if is_edge { "edge" } else { "rich" }
-      element = Int(is_copper)
-      expect send("WANT {kind} {model.elements[element]} threshold={model.threshold}")
-        == "OK threshold={model.threshold}"
-      @model.goals.add((kind, element))
+      @want(model.Goal {
+        kind,
+        element: Int(is_copper),
+        region: region.map(each => Text(each.name)),
+        mineral,
+      })
     }
+    :region(name, cells, is_skipped) => {
+      expect send(region_request(name.name, cells.pass(), is_skipped)) == "OK"
+      @model.regions[name.name] = model.Region { cells: cells.pass(), is_skipped }
+    }
+    :forget(name) => @forget(name.name)
     :protect(x, y, limit) => {
       expect send("PROTECT x={x} y={y % model.height} width=1 height=1 limit={limit}us") == "OK"
       @model.protect(x, y % model.height, limit)
@@ -1584,6 +1670,28 @@ test "through gaps, aborts and power cuts, the maps and proposals agree with a p
     for level in 1..=2 { visitor.act(:propose(level, dwell: 1, survey)) }
     visitor.check()
     visitor.model.check_map(send("FINISH"), none)
+  })
+}
+
+// ## Drawn aims
+
+// A goal in a region, with another region skipped.
+data Aimed { is_edge: Bool, is_copper: Bool, mineral: Mineral, region: Cells, skipped: Cells? }
+
+// The visits above always have a goal for the whole sample, which can hide what an aimed one finds.
+test "with only an aimed goal, each round's proposal agrees with the model" (
+  aimed: Aimed,
+  survey: [Drawn; 7],
+  rounds: [(Level, Outcome); 3],
+) {
+  set_time_limit(120s)
+  with_server(() => {
+    var visitor = Visitor { token: open_session(model.open_request) }
+    _ = visitor.report(0, model.survey, Outcome { pixels: survey, abort: none })
+    visitor.act(:region(:a, aimed.region, is_skipped: false))
+    if aimed.skipped is some(cells) { visitor.act(:region(:b, cells, is_skipped: true)) }
+    visitor.act(:want(aimed.is_edge, aimed.is_copper, region: :a, aimed.mineral))
+    for (level, outcome) in rounds { visitor.act(:propose(level, dwell: 1, outcome)) }
   })
 }
 

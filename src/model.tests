@@ -59,10 +59,33 @@ pub data Spot {
 
 fn Spot.finest_step(self) -> Int? { @latest.keys().min() }
 
+// A rectangle of the survey's cells.
+pub data Region { cells: Pass, is_skipped: Bool }
+
+// Each of these is a `where=` option.
+pub table Mineral | option: Str {
+  anything        | ""
+  pure_iron       | "where=Cu<100"
+  iron_rich       | "where=Fe/Cu>=2.513"
+  copper_rich     | "where=Fe/Cu<2.513,Cu>=1"
+}
+
+fn Mineral.is_in(self, iron: Int, copper: Int) -> Bool {
+  match self {
+    :anything => true
+    :pure_iron => copper < 100
+    :iron_rich => iron > 0 and iron * 1_000 >= 2_513 * copper
+    :copper_rich => iron * 1_000 < 2_513 * copper and copper >= 1
+  }
+}
+
+pub data Goal { kind: Text, element: Size, region: Text?, mineral: Mineral }
+
 pub data Model {
   spots: List<Spot> = List.filled(width * height, Spot {}),
   time_left: Int = beam_time,
-  goals: Set<(Text, Size)> = Set(),  // Each is a kind and an element.
+  goals: List<Goal> = [],
+  regions: Map<Text, Region> = Map(),
 }
 
 pub fn all_spots() -> List<(Int, Int)> {
@@ -104,6 +127,19 @@ pub fn Model.crosses_settled_ground(self, pass: Pass) -> Bool {
   })
 }
 
+fn Model.is_skipped(self, x: Int, y: Int) -> Bool {
+  @regions.any((_, region) => region.is_skipped and region.cells.has(x, y))
+}
+
+pub fn Model.crosses_skipped_ground(self, pass: Pass) -> Bool {
+  all_spots().any(((x, y)) => pass.has(x, y) and @is_skipped(x, y))
+}
+
+fn Model.is_in_ground(self, goal: Goal, x: Int, y: Int) -> Bool {
+  cells = if goal.region is some(name) { @regions[name].cells } else { survey }
+  cells.has(x, y) and not @is_skipped(x, y)
+}
+
 fn Model.reading(self, x: Int, y: Int, step: Int, element: Size) -> Int? {
   if not (0 <= x < width and 0 <= y < height) { return none }
   (try @spots[y * width + x].latest.get(step))[element]
@@ -113,22 +149,28 @@ fn beside(x: Int, y: Int, step: Int) -> [(Int, Int); 4] {
   [(x - step, y), (x + step, y), (x, y - step), (x, y + step)]
 }
 
-// Whether a spot's pixel of this step was measured, and its signal reaches a goal's threshold.
-fn Model.stands_out(self, x: Int, y: Int, step: Int) -> Bool {
-  @goals.any(((kind, element)) => {
-    own = @reading(x, y, step, element) else return false
-    if kind == "rich" { return own >= threshold }
-    beside(x, y, step).any(((beside_x, beside_y)) => {
-      @reading(beside_x, beside_y, step, element) is some(other)
-        and (other - own).abs() >= threshold
-    })
+// Whether a spot's pixel of this step was measured in a goal's ground, is of its mineral, and has a
+// signal that reaches its threshold.
+fn Model.stands_out(self, goal: Goal, x: Int, y: Int, step: Int) -> Bool {
+  if not @is_in_ground(goal, x, y) { return false }
+  readings = @spots[y * width + x].latest.get(step) else return false
+  if not goal.mineral.is_in(readings[0], readings[1]) { return false }
+  own = readings[goal.element]
+  if goal.kind == "rich" { return own >= threshold }
+  beside(x, y, step).any(((beside_x, beside_y)) => {
+    @is_in_ground(goal, beside_x, beside_y)
+      and @reading(beside_x, beside_y, step, goal.element) is some(other)
+      and (other - own).abs() >= threshold
   })
 }
 
 fn Model.is_promising(self, x: Int, y: Int) -> Bool {
-  if @spots[y * width + x].finest_step() is some(step) { return @stands_out(x, y, step) }
-  beside(x, y, survey.step)
-    .any(((beside_x, beside_y)) => @stands_out(beside_x, beside_y, survey.step))
+  @goals.any(goal => {
+    if @spots[y * width + x].finest_step() is some(step) { return @stands_out(goal, x, y, step) }
+    @is_in_ground(goal, x, y)
+      and beside(x, y, survey.step)
+        .any(((beside_x, beside_y)) => @stands_out(goal, beside_x, beside_y, survey.step))
+  })
 }
 
 // Whether any promising spot hasn't been measured as finely as this, whatever is around it.

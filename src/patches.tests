@@ -160,6 +160,65 @@ test "a spot is worth its own reading, or without one, the best beside its cell 
   }
 }
 
+type Line = Int where 0 <= it < 5
+
+// Each spot's patches, by what they're worth.
+fn promises_by_spot(found: [Patch]) -> List<List<F64>> {
+  List.filled_by(side * side, at => {
+    found.filter(patch => patch.area.has(at % side, at / side)).map(patch => patch.promise)
+  })
+}
+
+test "whatever is measured outside a goal's ground, it finds the same, and nothing out there" (
+  surveys: [[Shade; 25]; 2],
+  skipped_row: Line,
+  last_column: Line,
+) {
+  sample = Rect { left: 0, top: 0, right: side, bottom: side }
+  ground = Ground {
+    area: Rect { ..sample, right: last_column * 4 + 4 },
+    skipped: [Rect { left: 4, top: skipped_row * 4, right: 12, bottom: skipped_row * 4 + 4 }],
+  }
+
+  is_inside = List.filled_by(25, at => {
+    at % 5 <= last_column and not (at / 5 == skipped_row and 1 <= at % 5 <= 2)
+  })
+
+  // Both have the first survey's readings in the ground.
+  goal = each(rich, edge)
+  outcomes = surveys.map(outside => {
+    var pixels = List<Pixel>()
+    for at in 0..25 {
+      reading = (if is_inside[at] { surveys[0][at] } else { outside[at] }).reading else continue
+      pixels.push(Pixel { x: u32(at % 5 * 4), y: u32(at / 5 * 4), step: 4, reading })
+    }
+
+    promises_by_spot(find(sample, [4, 2, 1], [goal], 2, _ => Scope { ground }, _ => copy pixels))
+  })
+
+  expect outcomes[0] == outcomes[1]
+  for at, found in outcomes[0] {
+    expect found.is_empty() or is_inside[at / side / 4 * 5 + at % side / 4]
+  }
+}
+
+test "goals for two minerals add up where a pixel is of both" {
+  pixels = [cell(0, 100), cell(1, 100), cell(2, 100)]
+  sample = Rect { left: 0, top: 0, right: 24, bottom: 8 }
+  found = find(
+    sample,
+    [8, 4],
+    [rich, Goal { ..rich, weight: 2 }],
+    4,
+    goal => Scope {
+      ground: Ground { area: sample },
+      misfits: Set.of([pixels[if goal.weight == 1 { 2 } else { 0 }].place()]),
+    },
+    _ => copy pixels,
+  )
+  expect promises(found) == [(0, 1.0), (8, 3.0), (16, 2.0)]
+}
+
 // ## Settled ground
 
 // The settled ground of a sample of two cells, whose steps are 8, 4, 2 and 1.
