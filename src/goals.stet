@@ -153,12 +153,31 @@ pub fn default_threshold(kind: Kind, survey: [Pixel], scope: Scope) -> Threshold
 
   pixels = scope.ground.select(survey)
   nearby = Readings(pixels)
-  signals =
-    pixels.filter_map(pixel => if scope.admits(pixel) { nearby.signal(kind, pixel) } else { none })
-  strongest = signals.max() else fail Refusal.threshold(strongest: none)
+  strongest =
+    strongest_signal(kind, pixels, scope, nearby) else fail Refusal.threshold(strongest: none)
   threshold = background(kind, pixels) + noise_multiple * noise(pixels, nearby)
   if strongest < threshold { fail Refusal.threshold(strongest) }
   threshold
+}
+
+// `pixels` are those in the scope's ground.
+fn strongest_signal(kind: Kind, pixels: [Pixel], scope: Scope, nearby: Readings) -> Int? {
+  proved require nearby.come_from(pixels),
+    every pixel in pixels { scope.ground.covers(pixel.area()) }
+  claim if result is some(strongest) { is_reached(strongest, kind, pixels, scope) }
+
+  var strongest: Int? = none
+  for pixel in pixels {
+    invariant if strongest is some(signal) { is_reached(signal, kind, pixels, scope) }
+
+    if not scope.admits(pixel) { continue }
+    proof jumps_are_measured(nearby, pixels, pixel)
+    signal = nearby.signal(kind, pixel) else continue
+    if strongest is some(best) and best >= signal { continue }
+    strongest = signal
+  }
+
+  strongest
 }
 
 fn background(kind: Kind, pixels: [Pixel]) -> Int {

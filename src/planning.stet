@@ -7,6 +7,7 @@ import ./planner { Order, Plan }
 import ./protocol { Wish }
 import ./refusal { Refusal }
 import ./replies
+import ./session { Session }
 import ./snapshot { Snapshot }
 import ./state { SessionKey }
 
@@ -61,25 +62,44 @@ fn threshold_for(saved: Snapshot, wish: Wish, element: Size, aim: Aim) -> Thresh
   }
 }
 
+// A plan, and the session as it was when that was made.
+type Proposal { studied: Session, plan: Plan }
+  claim if @plan is :scans(scans) {
+    every each in scans { @studied.keeps_clear(each) }
+  }
+
 pub fn propose(key: SessionKey, order: Order) -> Text {
-  (studied, plan) = study(key, (saved, now) => (saved.session, plan_for(saved, order, now)))
-  state.change_session(key, session => {
-    session.check_ready()
-    is_current = session.logbook == studied.logbook
-      and session.goals == studied.goals
-      and session.regions == studied.regions
-    if not is_current { fail Refusal.changed }
-    match plan {
-      :scans(scans) => {
-        session.offer(scans)
-        replies.proposal(session)
-      }
-      :nothing(shortage) => {
-        session.offer([])
-        "{replies.proposal(session)} lacking={shortage.name}"
-      }
-    }
+  proposal = study(key, (saved, now) => Proposal {
+    studied: saved.session,
+    plan: plan_for(saved, order, now),
   })
+
+  state.change_session(key, session => make_offers(edit session, proposal))
+}
+
+// Returns the reply.
+fn make_offers(edit session: Session, proposal: Proposal) -> Text {
+  // No offer touches ground that's skipped now, however long the plan took.
+  claim if succeeds {
+    every offer in session.offers { session.keeps_clear(offer.scan) }
+  }
+
+  studied = proposal.studied
+  session.check_ready()
+  is_current = session.logbook == studied.logbook
+    and session.goals == studied.goals
+    and session.regions == studied.regions
+  if not is_current { fail Refusal.changed }
+  match proposal.plan {
+    :scans(scans) => {
+      session.offer(scans)
+      replies.proposal(session)
+    }
+    :nothing(shortage) => {
+      session.offer([])
+      "{replies.proposal(session)} lacking={shortage.name}"
+    }
+  }
 }
 
 fn plan_for(saved: Snapshot, order: Order, now: Moment) -> Plan {
@@ -89,6 +109,10 @@ fn plan_for(saved: Snapshot, order: Order, now: Moment) -> Plan {
       is_known = saved.pixels(0).any(pixel => pixel.step <= order.step and pixel.has(x, y))
       if saved.has_spot(x, y) and is_known { not scans.any(each => each.area().has(x, y)) }
     }
+  }
+
+  claim if succeeds and result is :scans(scans) {
+    every each in scans { saved.session.keeps_clear(each) }
   }
 
   session = saved.session

@@ -38,6 +38,15 @@ pub spec fn Session.numbers_scans_once(self) -> Bool {
     and every offer in @offers { offer.id <= @last_id and runs.all(run => run.id != offer.id) }
 }
 
+pub spec fn Session.skips(self, x: Int, y: Int) -> Bool {
+  any region in @regions { region.is_skipped and region.area.has(x, y) }
+}
+
+// Whether a scan stays off every spot that's skipped.
+pub spec fn Session.keeps_clear(self, scan: Scan) -> Bool {
+  every x: Int, y: Int { not (scan.area().has(x, y) and @skips(x, y)) }
+}
+
 pub fn Session.new(setup: Setup) -> Session { Session { logbook: Logbook(setup) } }
 
 // Fails unless the session is between scans, which is when the next ones can be planned.
@@ -69,6 +78,19 @@ pub fn Session.protect(edit self, zone: Zone) {
 
 // Replaces any region of the same name. Skipping one withdraws the offers that overlap it.
 pub fn Session.set_region(edit self, region: Region) {
+  claim if succeeds { @regions.has(region) }
+  claim if succeeds {
+    every offer: Offer {
+      is_withdrawn = region.is_skipped and region.area.overlaps(offer.scan.area())
+      @offers.has(offer) == ((old @offers).has(offer) and not is_withdrawn)
+    }
+  }
+
+  // An offer that was clear of the skipped ground is never left on it.
+  claim every offer in @offers {
+    if (old self).keeps_clear(offer.scan) { @keeps_clear(offer.scan) }
+  }
+
   @check_ready()
   if not @logbook.sample().covers(region.area) {
     fail Refusal.bad("that reaches outside the sample")
@@ -101,6 +123,8 @@ fn Session.find_region(self, name: Str) -> Size {
 }
 
 pub fn Session.skipped(self) -> List<Rect> {
+  claim every x: Int, y: Int { result.any(area => area.has(x, y)) == @skips(x, y) }
+
   @regions.filter(region => region.is_skipped).map(region => region.area)
 }
 
