@@ -55,6 +55,14 @@ pub spec fn Readings.come_from(self, pixels: [Pixel]) -> Bool {
     }
 }
 
+pub spec fn Readings.lie_in(self, ground: Ground) -> Bool {
+  every place, _ in @by_place {
+    any pixel: Pixel {
+      place == (pixel.x, pixel.y, pixel.step) and ground.covers(pixel.area())
+    }
+  }
+}
+
 pub spec fn are_neighbors(a: Pixel, b: Pixel) -> Bool {
   across = (Int(a.x) - b.x).abs()
   down = (Int(a.y) - b.y).abs()

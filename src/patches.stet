@@ -141,6 +141,8 @@ spec fn reaches_threshold(goal: Goal, pixel: Pixel, nearby: Readings) -> Bool {
 // A signal at the threshold is worth the goal's weight, and each doubling adds that again, so one
 // huge grain can't drown out the caller's weights.
 fn promise_for(goal: Goal, scope: Scope, pixel: Pixel, nearby: Readings) -> F64 {
+  // So no reading from outside the ground is a side of a boundary, or beside a gap.
+  proved require nearby.lie_in(scope.ground)
   claim result == 0.0 or (scope.admits(pixel) and reaches_threshold(goal, pixel, nearby))
 
   signal = nearby.signal(goal.kind, pixel) else return 0.0
@@ -150,6 +152,8 @@ fn promise_for(goal: Goal, scope: Scope, pixel: Pixel, nearby: Readings) -> F64 
 
 // A gap in the ground is worth as much as the best of the measured pixels beside it.
 fn promise_for_gap(goal: Goal, scope: Scope, gap: Rect, beside: [Pixel], nearby: Readings) -> F64 {
+  proved require nearby.lie_in(scope.ground)
+  claim result == 0.0 or scope.ground.covers(gap)
   claim result == 0.0 or any pixel in beside {
     scope.admits(pixel) and reaches_threshold(goal, pixel, nearby)
   }

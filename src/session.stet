@@ -130,6 +130,20 @@ pub fn Session.skipped(self) -> List<Rect> {
 
 // The ground of a goal in that region, or of one that has none. Fails if there's no such region.
 pub fn Session.ground(self, region: Text?) -> Ground {
+  claim if succeeds {
+    if region is some(name) {
+      @regions.any(each => each.name == name and each.area == result.area)
+    } else {
+      result.area == @logbook.sample()
+    }
+  }
+
+  claim if succeeds {
+    every x: Int, y: Int {
+      result.has(x, y) == (result.area.has(x, y) and not @skips(x, y))
+    }
+  }
+
   area = if region is some(name) { @regions[@find_region(name)].area } else { @logbook.sample() }
   Ground { area, skipped: @skipped() }
 }
