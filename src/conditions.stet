@@ -24,8 +24,18 @@ pub data Wording { element: Text, divisor: Text?, comparison: Comparison, bound:
 
 // ## Comparing
 
+// Whether `over / under` is on the right side of the bound, with no rounding.
+pub spec fn Condition.holds_of(self, over: Int, under: Int) -> Bool {
+  match @comparison {
+    :at_least => (over > 0 or under > 0) and over * 1_000 >= @bound.units * under
+    :below => over * 1_000 < @bound.units * under
+  }
+}
+
 // `own` is one pixel's readings, with one for each element.
 pub fn Condition.is_met_by(self, own: [u32]) -> Bool {
+  claim result == @holds_of(own[@element], if @divisor is some(at) { own[at] } else { 1 })
+
   reading = Int(own[@element])
   divisor = if @divisor is some(at) { Int(own[at]) } else { 1 }
   if divisor == 0 { return reading > 0 and @comparison is :at_least }

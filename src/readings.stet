@@ -1,6 +1,6 @@
 // The readings of one row of a scan.
 import ./conditions { Condition }
-import ./picture { Pixel }
+import ./picture { Pixel, PixelPlace }
 import ./refusal { Refusal }
 import ./scan { Scan }
 
@@ -75,8 +75,52 @@ pub fn Row.pixels(self, scan: Scan, number: Int, element: Size) -> List<Pixel> {
   })
 }
 
-// Whether the readings of the measured pixel at a position meet every condition.
-pub fn Row.meets(self, at: Size, wanted: [Condition]) -> Bool {
+// An element's reading in the measured pixel at a position.
+spec fn Row.reading_at(self, at: Int, element: Int) -> Int {
+  if @measured_columns.size == 0 { return 0 }
+  @readings.get(at * (@readings.size / @measured_columns.size) + element) else 0
+}
+
+spec fn Row.satisfies(self, at: Int, wanted: [Condition]) -> Bool {
+  every condition in wanted {
+    under = if condition.divisor is some(element) { @reading_at(at, element) } else { 1 }
+    condition.holds_of(@reading_at(at, condition.element), under)
+  }
+}
+
+// Whether this row, as a scan's row of that number, measured a pixel there that fails a condition.
+pub spec fn Row.has_misfit(
+  self,
+  place: PixelPlace,
+  scan: Scan,
+  number: Int,
+  wanted: [Condition],
+) -> Bool {
+  any at, column in @measured_columns {
+    place.x == scan.x + column * scan.step
+      and place.y == scan.y + number * scan.step
+      and place.step == scan.step
+      and not @satisfies(at, wanted)
+  }
+}
+
+// Returns the places of the measured pixels whose own readings fail a condition.
+pub fn Row.misfits(self, scan: Scan, number: Int, wanted: [Condition]) -> List<PixelPlace> {
+  claim every place: PixelPlace {
+    result.has(place) == @has_misfit(place, scan, number, wanted)
+  }
+
+  var found = List<PixelPlace>()
+  for at, pixel in @pixels(scan, number, 0) {
+    if not @meets(at, wanted) { found.push(pixel.place()) }
+  }
+
+  found
+}
+
+fn Row.meets(self, at: Size, wanted: [Condition]) -> Bool {
+  claim result == @satisfies(at, wanted)
+
   count = @readings.size / @measured_columns.size
   own = @readings[at * count..at * count + count]
   wanted.all(condition => condition.is_met_by(own))

@@ -53,24 +53,60 @@ pub fn Snapshot.survey_scope(self, aim: Aim) -> Scope {
   Scope { ground: @session.ground(aim.region), misfits: @misfits(aim.conditions, 1) }
 }
 
+spec fn Snapshot.run_has_misfit(self, at: Int, place: PixelPlace, wanted: [Condition]) -> Bool {
+  0 <= at < @rows.size and any number, row in @rows[at] {
+    row.has_misfit(place, @session.logbook.runs[at].scan, number, wanted)
+  }
+}
+
+spec fn Snapshot.run_has_place(self, at: Int, place: PixelPlace) -> Bool {
+  any pixel: Pixel { @run_has_pixel(at, pixel, 0) and pixel.place() == place }
+}
+
+// Whether the last of the first runs to measure a place found that it fails a condition.
+spec fn Snapshot.is_misfit(self, place: PixelPlace, wanted: [Condition], run_count: Int) -> Bool {
+  if run_count <= 0 { return false }
+  @run_has_misfit(run_count - 1, place, wanted)
+    or (not @run_has_place(run_count - 1, place) and @is_misfit(place, wanted, run_count - 1))
+}
+
+fn Snapshot.misfits_of(self, at: Size, wanted: [Condition]) -> List<PixelPlace> {
+  require at < @rows.size
+  claim every place: PixelPlace { result.has(place) == @run_has_misfit(at, place, wanted) }
+
+  scan = @session.logbook.runs[at].scan
+  var found = List<PixelPlace>()
+  for number, row in @rows[at] { found.append(row.misfits(scan, number, wanted)) }
+
+  found
+}
+
 // The places whose latest readings in the first runs fail a condition.
 fn Snapshot.misfits(self, wanted: [Condition], run_count: Size) -> Set<PixelPlace> {
+  require run_count <= @rows.size
+  claim if not wanted.is_empty() {
+    every place: PixelPlace { result.has(place) == @is_misfit(place, wanted, run_count) }
+  }
+
   var found = Set<PixelPlace>()
   if wanted.is_empty() { return found }
   for at in 0..run_count {
-    scan = @session.logbook.runs[at].scan
-    for number, row in @rows[at] {
-      for position, pixel in row.pixels(scan, number, 0) {
-        if row.meets(position, wanted) {
-          found.swap_remove(pixel.place())
-        } else {
-          found.add(pixel.place())
-        }
-      }
-    }
+    invariant every place: PixelPlace { found.has(place) == @is_misfit(place, wanted, at) }
+
+    remove_places(edit found, @pixels_of(at, 0))
+    found.extend(@misfits_of(at, wanted))
   }
 
   found
+}
+
+fn remove_places(edit places: Set<PixelPlace>, pixels: [Pixel]) {
+  claim every place: PixelPlace {
+    places.has(place)
+      == ((old places).has(place) and not pixels.any(pixel => pixel.place() == place))
+  }
+
+  for pixel in pixels { places.swap_remove(pixel.place()) }
 }
 
 pub spec fn Snapshot.has_spot(self, x: Int, y: Int) -> Bool {
