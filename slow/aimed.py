@@ -1,0 +1,72 @@
+#!/usr/bin/env python3
+"""Runs the largest session with the most regions, goals and conditions, and prints the times.
+
+It takes too long for the gate. Run it in an empty folder, with the built server's path in PROGRAM
+and a free port in PORT.
+"""
+import os
+import random
+import sys
+import time
+
+sys.dont_write_bytecode = True
+sys.path.insert(0, os.path.join(os.path.dirname(os.path.abspath(__file__)), "..", "test", "support"))
+from client import Client, fields, server
+
+ELEMENTS = ["Fe", "Cu", "Zn", "Mn", "Ni", "Ti", "Ca", "Pb"]
+SIDE, STEP = 1400, 2
+SKIPPED = [(80 * i + 40, 80 * i, 20, 200) for i in range(31)]
+noise = random.Random(1)
+
+
+def timed(client, request):
+    start = time.monotonic()
+    lines = client.ok(request)
+    print(f"{time.monotonic() - start:6.2f}s {request}: {lines[-1]}", flush=True)
+    return lines
+
+
+def is_clear(offer):
+    x, y, columns, rows, step = (int(offer[name]) for name in ["x", "y", "columns", "rows", "step"])
+    return not any(
+        x < left + width and left < x + columns * step and y < top + height and top < y + rows * step
+        for left, top, width, height in SKIPPED
+    )
+
+
+def aimed_survey(lost_in_100, conditions):
+    client = Client()
+    client.ok(
+        f"OPEN elements={','.join(ELEMENTS)} columns={SIDE} rows={SIDE} steps={STEP},1"
+        " dwell=1ms limit=1s time=1000h setup=10ms turnaround=1ms"
+    )
+    pixels = [",".join(str(noise.randrange(1000)) for _ in ELEMENTS) for _ in range(100)]
+    pixels[:lost_in_100] = ["-"] * lost_in_100
+    pixels[-1] = ",".join(["1000000000"] * 8)
+    for row in range(SIDE):
+        client.ok(f"ROW 0 {row} " + " ".join(noise.choices(pixels, k=SIDE)))
+
+    client.ok(f"REGION all x=0 y=0 width={SIDE * STEP} height={SIDE * STEP}")
+    for name, (x, y, width, height) in enumerate(SKIPPED):
+        client.ok(f"REGION {name} x={x} y={y} width={width} height={height} skip=yes")
+
+    aim = f"in=all where={conditions}"
+    timed(client, f"WANT edge Fe {aim}")
+    for element in ELEMENTS:
+        client.ok(f"WANT rich {element} threshold=1 {aim}")
+        client.ok(f"WANT edge {element} threshold=1 {aim}")
+
+    offers = timed(client, "PROPOSE step=1 dwell=1ms")[:-1]
+    assert offers and all(is_clear(fields(offer)) for offer in offers)
+    assert len(timed(client, "STATUS")) == 16 + 32 + 1 + len(offers) + 1
+    client.ok("FINISH")
+    client.ok("DISCARD")
+
+
+with server() as process:
+    # Nearly every pixel fails the last condition, and then every pixel meets all four.
+    aimed_survey(10, "Fe/Cu>=0,Zn/Mn>=0,Ni/Ti>=0,Pb>=1000000000")
+    aimed_survey(10, "Fe/Cu>=0,Zn/Mn>=0,Ni/Ti>=0,Ca/Pb>=0")
+    aimed_survey(50, "Fe/Cu>=0,Zn/Mn>=0,Ni/Ti>=0,Ca/Pb>=1")
+    with open(f"/proc/{process.pid}/status") as status:
+        print("peak memory:", next(line for line in status if "VmHWM" in line).split(None, 1)[1])
