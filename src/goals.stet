@@ -161,9 +161,18 @@ pub fn default_threshold(kind: Kind, survey: [Pixel], scope: Scope) -> Threshold
 
   pixels = scope.ground.select(survey)
   nearby = Readings(pixels)
-  strongest =
-    strongest_signal(kind, pixels, scope, nearby) else fail Refusal.threshold(strongest: none)
-  threshold = background(kind, pixels) + noise_multiple * noise(pixels, nearby)
+  jumps = sorted_jumps(pixels, nearby)
+
+  // With no misfits, every jump is a signal, which saves looking up each pixel's neighbors again.
+  found = if kind is :edge and scope.misfits.is_empty() {
+    jumps.last()
+  } else {
+    strongest_signal(kind, pixels, scope, nearby)
+  }
+
+  strongest = found else fail Refusal.threshold(strongest: none)
+  noise = if jumps.is_empty() { 1 } else { max(jumps[jumps.size / 2], 1) }
+  threshold = background(kind, pixels) + noise_multiple * noise
   if strongest < threshold { fail Refusal.threshold(strongest) }
   threshold
 }
@@ -193,13 +202,27 @@ fn background(kind: Kind, pixels: [Pixel]) -> Int {
   pixels.map(pixel => Int(pixel.reading)).sorted()[(pixels.size - 1) / 4]
 }
 
-fn noise(pixels: [Pixel], nearby: Readings) -> Int {
+// The difference between each pair of neighbors.
+fn sorted_jumps(pixels: [Pixel], nearby: Readings) -> List<Int> {
+  proved require nearby.come_from(pixels)
+  claim every jump in result { is_a_jump(jump, pixels) }
+
   var jumps = List<Int>()
   for pixel in pixels {
+    invariant every jump in jumps { is_a_jump(jump, pixels) }
+
     if nearby.difference(pixel, 1, 0) is some(jump) { jumps.push(jump) }
     if nearby.difference(pixel, 0, 1) is some(jump) { jumps.push(jump) }
   }
 
   jumps.sort()
-  if jumps.is_empty() { 1 } else { max(jumps[jumps.size / 2], 1) }
+  jumps
+}
+
+spec fn is_a_jump(jump: Int, pixels: [Pixel]) -> Bool {
+  any pixel in pixels {
+    any other in pixels {
+      are_neighbors(pixel, other) and (Int(other.reading) - pixel.reading).abs() == jump
+    }
+  }
 }
