@@ -58,29 +58,50 @@ Lengths are whole micrometers from the sample's top left, and a *spot* is one sq
 | `OPEN elements= columns= rows= steps= dwell= limit= time= setup= turnaround= [until=]` | Starts a session, whose survey is scan 0. `columns`, `rows`, `dwell` and the first of the `steps` are the survey's, and each later step divides the one before. `limit` is the total dwell that any spot may get, `time` is the beam time, and `until` is when the shift ends, as in `2027-01-09T18:00:00Z`. |
 | `RESUME token` | Carries on with a session, on any connection. |
 | `ROW scan row pixel…` | Reports the running scan's next row, counting from 0. A pixel is its elements' readings joined by commas, or `-` if it wasn't measured. Readings are whole numbers, in a unit that doesn't depend on the dwell, such as ppm. The last row ends the scan. |
-| `WANT rich element [weight=] [threshold=]` | Asks for the places whose reading reaches the threshold. Without one, the server chooses it from the survey. The weight is 1 unless you give one up to 100, and 0 drops the goal. |
-| `WANT edge element [weight=] [threshold=]` | The same for boundaries, where neighboring readings differ by at least the threshold. |
+| `WANT rich element [weight=] [threshold=] [in=] [where=]` | Asks for the places whose reading reaches the threshold. Without one, the server chooses it from the survey. The weight is 1 unless you give one up to 100, and 0 drops the goal. `in` names a region, and `where` lists conditions. |
+| `WANT edge element [weight=] [threshold=] [in=] [where=]` | The same for boundaries, where neighboring readings differ by at least the threshold. |
+| `REGION name x= y= width= height= [skip=yes]` | Names a rectangle, or replaces the one of that name. A name is 1 to 16 letters or digits, and the edges are on the survey's grid. Regions may overlap, and change no charge, limit or map. |
+| `FORGET name` | Removes a region, unless a goal uses it. |
 | `PROTECT x= y= width= height= limit=` | Gives a fragile zone a lower limit, for good. |
 | `PROPOSE step= dwell= [time=]` | Offers up to 20 scans, best first, that together fit the time left and `time`. If there are none, `lacking=` says `patches`, `step`, `exposure`, `time` or `quota`. |
 | `QUOTE x= y= columns= rows= step= dwell=` | Offers a scan of your own. `x` and `y` are multiples of the step. |
 | `APPROVE scan` | Checks an offer again, charges it in full and starts it. One scan runs at a time. |
 | `ABORT scan exposed=` | Ends the running scan. `exposed` counts every row that the beam began, and the rest are given back. If you don't know, give all its rows. |
-| `STATUS` | Lists the goals, zones, scans and offers. |
+| `STATUS` | Lists the goals, zones, regions, scans and offers. |
 | `MAP [element]` | Lists rectangles that cover the sample, each with the finest step measured there. With an element, each has its reading too. |
 | `FINISH` | Ends the session, and replies as `MAP` does, or with `ERR unsure` if the server is too busy for the map. Its maps can still be read. |
 | `DISCARD` | Deletes a finished session. |
 
-The default threshold is five times the survey's noise, and for `rich` that's added to its
-background. If no signal in the survey reaches it, the reply is `ERR threshold`, with the strongest
-signal if there is one, and the goals and offers stay as they were. A `WANT` with `threshold=` or
-`weight=0` is never refused in this way. The default can't always be right: a small, busy or mostly
-rich survey needs a threshold from you, and a few cells of a large noisy one can still pass.
+No proposed scan touches a skipped region, though a quoted one may. Skipping a region withdraws the
+offers that overlap it. A goal's *ground* is its region, or else the whole sample, less all that's
+skipped. Nothing outside it is promising for that goal, and the readings out there make no
+boundary, give no promise to a gap and have no part in its default threshold. A goal follows its
+region when that's replaced, and keeps its threshold.
+
+`where` has one to four conditions, joined by commas. This asks for a slice's low-sulfur copper:
+
+    REGION slice x=400 y=0 width=2000 height=1500
+    REGION clip x=2200 y=0 width=600 height=300 skip=yes
+    WANT rich Cu in=slice where=S<2000,Cu/Fe>=2.5
+
+Each compares a reading, or the ratio of two, with a number from 0 to 1,000,000,000, by `>=` or `<`.
+A ratio's number may have three decimals, and the comparison is exact. A positive reading over zero
+is above every number, and zero over zero meets no condition. A pixel is only promising if its own
+readings meet every condition, but the neighbor across a boundary needn't. A `WANT` replaces or
+drops only the goal with the same kind, element, region and set of conditions, and goals add up.
+
+The default threshold is five times the noise of the survey in the goal's ground, and for `rich`
+that's added to its background there. If no pixel there both meets the conditions and reaches it,
+the reply is `ERR threshold`, and the goals and offers stay as they were. Its "strongest signal", if
+there is one, is that of the pixels there that meet them. A `WANT` with `threshold=` or `weight=0`
+is never refused in this way. The default can't always be right: a small, busy or mostly rich survey
+needs a threshold from you, and a few cells of a large noisy one can still pass.
 
 A *gap* is a survey cell with no reading, which includes the rows that an aborted survey never
-reported. It's promising if it shares a side with a pixel of the survey's step that reaches a goal's
-threshold, and can then be proposed at any step, the survey's included. A gap passes nothing on to
-the next gap, so a wide one fills in over several rounds at the survey's step. Until it's scanned it
-stays unmeasured on the map, and is never one side of a boundary.
+reported. It's promising if it's in a goal's ground, and shares a side with a pixel of the survey's
+step that's promising for that goal. It can then be proposed at any step, the survey's included. A
+gap passes nothing on to the next gap, so a wide one fills in over several rounds at the survey's
+step. Until it's scanned it stays unmeasured on the map, and is never one side of a boundary.
 
 `lacking=patches` means that no promising ground is left to refine at that step. A proposal keeps
 off every pixel of which any part is already measured at its step or a finer one. `lacking=step`
@@ -93,10 +114,11 @@ request that's still on its way, or of a `WANT` or a `PROPOSE` that's still bein
 safe to repeat an `APPROVE`, a `ROW` or an `ABORT`. A line that isn't a command, or is over 512 KiB,
 closes the connection.
 
-A session can have 8 elements, 6 steps, 32 zones, 500 scans and 2,000,000 pixels, and a scan 4,096
-pixels on a side. At those sizes the slowest proposal that's been tried took about 12 seconds, and
-the largest about 1.1 GB. Many gaps can double the time that a proposal takes. The server works on
-up to two proposals and four maps at once.
+A session can have 8 elements, 6 steps, 16 goals, 32 regions, 32 zones, 500 scans and 2,000,000
+pixels, and a scan 4,096 pixels on a side. At those sizes the slowest proposal that's been tried
+took about 12 seconds, or 17 with the most regions and conditions (slow/aimed.py), and the largest
+about 1.1 GB. Many gaps can double the time that a proposal takes. The server works on up to two
+proposals and four maps at once.
 
 ## What's proved
 
@@ -140,12 +162,20 @@ including any command that's added later.
   a gap only gets promise from one that reaches the threshold. Finding the gaps, and giving each the
   worth of its best neighbor at the survey's step, are only tested.
 
-**Goals** (src/goals.stet, src/planning.stet)
-- A default threshold that's chosen for a goal is reached by a reading of the survey, or for `edge`
-  by a jump between two of its measured neighbors. How high it is, and that it's only refused when
-  nothing reaches it, are only tested.
+**Goals** (src/goals.stet, conditions.stet, snapshot.stet, patches.stet, planning.stet)
+- A condition is compared exactly, zeros included. The pixels that are ruled out for a goal are
+  just those whose own latest readings fail one of its conditions.
+- A pixel or a gap only gets promise if it's in the goal's ground, and from a pixel there that isn't
+  ruled out. The neighbors that it's compared with all lie in that ground.
+- A default threshold that's chosen for a goal is reached by a pixel of the survey that's in its
+  ground and isn't ruled out, or for `edge` by that pixel's jump to a measured neighbor there. How
+  high it is, and that it's only refused when nothing reaches it, are only tested.
+- That each goal is worked out with its own region and conditions, and that readings outside its
+  ground make no difference to its threshold or its patches, are only tested.
 
 **Proposals** (src/planning.stet, src/planner.stet)
+- No scan that a proposal offers touches ground that's skipped, even if it was skipped while the
+  plan was being made. Skipping a region withdraws exactly the offers that overlap it.
 - No planned scan crosses a spot that's already measured at its step or a finer one. That the plan
   is what's offered, and that its scans fit together and reach what's wanted, are only tested.
 - A plan is `lacking=patches` exactly when no patch was found. That all promising ground is found,
@@ -153,25 +183,26 @@ including any command that's added later.
 
 **Privacy** (src/privacy.stet, `respond` in src/talk.stet)
 - A request reads and changes only the session whose token its connection gave or was given.
-- Other sessions make no difference to what `PROTECT`, `QUOTE`, `APPROVE`, `ROW` or `ABORT` replies
-  or saves, refusals included. Nor do they to the session and readings that a status, a map, a goal
-  or a proposal is worked out from.
+- Other sessions make no difference to what `PROTECT`, `REGION`, `FORGET`, `QUOTE`, `APPROVE`, `ROW`
+  or `ABORT` replies or saves, refusals included. Nor do they to the session and readings that a
+  status, a map, a goal or a proposal is worked out from.
 - That leaves out how long a reply takes, and the refusals of a server that's full or busy, which do
   depend on other visitors. It assumes that tokens can't be guessed, and that their hashes differ.
 
 The rest is only tested. That includes parsing numbers, the wording of replies and of the map's
-lines, and that confirmed changes survive a crash, which is simulated for approvals, rows, aborts
-and discards. Drawn visits with gaps, aborts and power cuts are compared with a model that keeps
-every spot (src/model.tests). Others are played with and without a second visitor, and have to get
-the same replies. test/visit.py plays a whole visit with a made-up rock. The planner is a heuristic,
-so its scans are good ones, and not always the best.
+lines, and that confirmed changes survive a crash, which is simulated for approvals, rows, aborts,
+skips and discards. Drawn visits with gaps, aborts, regions, conditions and power cuts are compared
+with a model that keeps every spot (src/model.tests). Others are played with and without a second
+visitor, and have to get the same replies. test/visit.py plays a whole visit with a made-up rock.
+The planner is a heuristic, so its scans are good ones, and not always the best.
 
 ## Where things are
 
 - **talk**, **protocol**, **fields**, **replies** and **maps** are the dialogue, and **commands** and
   **planning** carry out its requests.
-- **logbook** and **exposure** have the safety rules. **session** adds goals and offers. **state**
-  stores it all, and applies **audit**'s rules to each change. **privacy** is only a proof.
+- **logbook** and **exposure** have the safety rules. **session** adds goals, regions and offers.
+  **state** stores it all, and applies **audit**'s rules to each change. **privacy** is only a proof.
 - **snapshot** is one session with its **readings**, and **picture** overlays those, with its lemmas
-  in src/proofs/. **goals** and **patches** find what's promising, **cover** combines that into
-  rectangles, and **planner** fits those into the time.
+  in src/proofs/. **goals** and **patches** find what's promising, within what **regions** and
+  **conditions** leave them. **cover** combines that into rectangles, and **planner** fits those
+  into the time.
