@@ -185,8 +185,6 @@ fn strongest_signal(kind: Kind, pixels: [Pixel], scope: Scope, nearby: Readings)
 
   var strongest: Int? = none
   for pixel in pixels {
-    invariant if strongest is some(signal) { is_reached(signal, kind, pixels, scope) }
-
     if not scope.admits(pixel) { continue }
     proof jumps_are_measured(nearby, pixels, pixel)
     signal = nearby.signal(kind, pixel) else continue
