@@ -201,7 +201,8 @@ The planner is a heuristic, so its scans are good ones, and not always the best.
 - **talk**, **protocol**, **fields**, **replies** and **maps** are the dialogue, and **commands** and
   **planning** carry out its requests.
 - **logbook** and **exposure** have the safety rules. **session** adds goals, regions and offers.
-  **state** stores it all, and applies **audit**'s rules to each change. **privacy** is only a proof.
+  **state** stores it all, and applies **audit**'s rules to each change. **privacy** is only a
+  proof.
 - **snapshot** is one session with its **readings**, and **picture** overlays those, with its lemmas
   in src/proofs/. **goals** and **patches** find what's promising, within what **regions** and
   **conditions** leave them. **cover** combines that into rectangles, and **planner** fits those

@@ -10,7 +10,8 @@ import sys
 import time
 
 sys.dont_write_bytecode = True
-sys.path.insert(0, os.path.join(os.path.dirname(os.path.abspath(__file__)), "..", "test", "support"))
+TOP = os.path.dirname(os.path.dirname(os.path.abspath(__file__)))
+sys.path.insert(0, os.path.join(TOP, "test", "support"))
 from client import Client, fields, server
 
 ELEMENTS = ["Fe", "Cu", "Zn", "Mn", "Ni", "Ti", "Ca", "Pb"]
@@ -29,7 +30,8 @@ def timed(client, request):
 def is_clear(offer):
     x, y, columns, rows, step = (int(offer[name]) for name in ["x", "y", "columns", "rows", "step"])
     return not any(
-        x < left + width and left < x + columns * step and y < top + height and top < y + rows * step
+        x < left + width and left < x + columns * step
+        and y < top + height and top < y + rows * step
         for left, top, width, height in SKIPPED
     )
 
