@@ -23,6 +23,10 @@ None.
     of its conditions.
 13. Readings outside a goal's ground make no difference to its default threshold, or to what it
     finds promising.
+14. A margin never costs me ground. Each scan holds all that it would have held without one, and
+    reaches no farther past that than the rounded margin.
+15. The scans of one proposal don't overlap, and together they fit its time, margins included.
+16. `margin=0` gets the same reply as no margin.
 
 ## Other rules
 - Every spot in a pixel is charged the pixel's whole dwell, which can overcount and never
@@ -60,6 +64,13 @@ None.
   ones. The gap's measured spots go by their own readings.
 - A proposed scan may cross dull or unmeasured ground to save time, or ground that's no goal's, but
   never ground that's skipped, or already measured at its step or a finer one. A quoted scan may.
+- A margin stops wherever its scan would have to: at ground that's skipped, already measured at its
+  step or a finer one, or without exposure left for the dwell. It also stops at 4,096 pixels on a
+  side, and when the session's pixels run out, which go to the earlier scan first, as time does.
+- A scan's sides grow evenly, and when one has to stop the others carry on. Where there's a pixel
+  for only some of them, the order is left, right, top, bottom. So an obstacle off a corner stops
+  just one of the two sides.
+- Offers are ranked without their margins, and what a margin covers adds nothing to their worth.
 - If every patch is in measured ground, and has no exposure left either, the reply is
   `lacking=step`, since a shorter dwell wouldn't help. The finer step may then say
   `lacking=exposure`.
