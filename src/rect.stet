@@ -38,6 +38,16 @@ pub fn Rect.bounds_with(self, other: Rect) -> Rect {
   }
 }
 
+// Grows this by the same length on every side.
+pub fn Rect.padded(self, length: Int) -> Rect {
+  Rect {
+    left: @left - length,
+    top: @top - length,
+    right: @right + length,
+    bottom: @bottom + length,
+  }
+}
+
 pub fn Rect.is_on_grid(self, step: Int) -> Bool {
   @left % step == 0 and @top % step == 0 and @right % step == 0 and @bottom % step == 0
 }

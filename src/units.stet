@@ -17,6 +17,9 @@ pub type Step = Int where 1 <= it <= max_step
 pub const max_coordinate = max_side * max_step
 pub type Coordinate = Int where 0 <= it <= max_coordinate
 
+pub const max_margin = 100_000
+pub type Margin = Int where 0 <= it <= max_margin
+
 pub type Side = Int where 1 <= it <= max_side
 pub type RowCount = Int where 0 <= it <= max_side
 
