@@ -63,7 +63,7 @@ Lengths are whole micrometers from the sample's top left, and a *spot* is one sq
 | `REGION name x= y= width= height= [skip=yes]` | Names a rectangle, or replaces the one of that name. A name is 1 to 16 letters or digits, and the edges are on the survey's grid. Regions may overlap, and change no charge, limit or map. |
 | `FORGET name` | Removes a region, unless a goal uses it. |
 | `PROTECT x= y= width= height= limit=` | Gives a fragile zone a lower limit, for good. |
-| `PROPOSE step= dwell= [time=]` | Offers up to 20 scans, best first, that together fit the time left and `time`. If there are none, `lacking=` says `patches`, `step`, `exposure`, `time` or `quota`. |
+| `PROPOSE step= dwell= [time=] [margin=]` | Offers up to 20 scans, best first, that together fit the time left and `time`. `margin` widens each one. If there are none, `lacking=` says `patches`, `step`, `exposure`, `time` or `quota`. |
 | `QUOTE x= y= columns= rows= step= dwell=` | Offers a scan of your own. `x` and `y` are multiples of the step. |
 | `APPROVE scan` | Checks an offer again, charges it in full and starts it. One scan runs at a time. |
 | `ABORT scan exposed=` | Ends the running scan. `exposed` counts every row that the beam began, and the rest are given back. If you don't know, give all its rows. |
@@ -106,6 +106,15 @@ step. Until it's scanned it stays unmeasured on the map, and is never one side o
 `lacking=patches` means that no promising ground is left to refine at that step. A proposal keeps
 off every pixel of which any part is already measured at its step or a finer one. `lacking=step`
 means that this rules out all of the promising ground, and a finer step can reach it.
+
+`margin` takes in the rock around what's promising, as in `PROPOSE step=10 dwell=10ms margin=25`.
+It's from 0 to 100,000 micrometers, is rounded up to whole pixels of the step, and holds for that
+request alone. You get the same scans as without it, in the same order, or the same `lacking=`. Each
+scan is widened by up to the margin on all four sides, and is then charged, reported and mapped like
+any other. A margin may leave a goal's region. A side stops short at the sample's edge, at another
+scan of the proposal, and at ground that's skipped, out of exposure or already measured that finely,
+and the other sides still get theirs. Margins only use the time and pixels that the scans leave
+spare. Where those run out, or two margins would meet, the earlier scan is served first.
 
 `ERR` is followed by a code and a reason. The codes are `time`, `exposure`, `state`, `offer`,
 `order`, `session`, `threshold`, `quota`, `bad`, `busy`, `down`, `unsure` and `unknown`. After
@@ -205,5 +214,5 @@ The planner is a heuristic, so its scans are good ones, and not always the best.
   proof.
 - **snapshot** is one session with its **readings**, and **picture** overlays those, with its lemmas
   in src/proofs/. **goals** and **patches** find what's promising, within what **regions** and
-  **conditions** leave them. **cover** combines that into rectangles, and **planner** fits those
-  into the time.
+  **conditions** leave them. **cover** combines that into rectangles, **planner** fits those
+  into the time, and **margins** widens them with what's left.

@@ -1310,6 +1310,110 @@ test "conditions match in any order, and goals and regions outlast a restart" {
   })
 }
 
+// ## Margins
+
+// Runs `scenario` with a goal set, on a survey that's dull except at each (x, y, reading).
+fn with_grains(grains: [(Int, Int, Int)], scenario: fn()) {
+  with_server(() => {
+    _ = open_session(
+      "OPEN elements=Cu columns=5 rows=3 steps=100,50,10 dwell=10ms limit=100ms time=1h setup=1s"
+        + " turnaround=500ms"
+    )
+    for row in 0..3 {
+      var readings = List.filled(5, 10)
+      for (x, y, reading) in grains {
+        if y == row * 100 { readings[x / 100] = reading }
+      }
+
+      expect send("ROW 0 {row} {readings.map(each => "{each}").join(" ")}").starts_with("OK")
+    }
+
+    expect send("WANT rich Cu threshold=100") == "OK threshold=100"
+    scenario()
+  })
+}
+
+const middle_grain: List<(Int, Int, Int)> = [(200, 100, 900)]
+const two_grains: List<(Int, Int, Int)> = [(200, 0, 500), (200, 200, 900)]
+
+fn propose_with(options: Str) -> Text { send("PROPOSE step=50 dwell=10ms {options}") }
+
+test "a margin is rounded up to whole pixels, and holds for one request" {
+  with_grains(middle_grain, () => {
+    expect offered(propose_with(each("margin=50", "margin=1")))
+      == ["x=150 y=50 columns=4 rows=4 time=3.16s"]
+    expect offered(propose_with(each("margin=0", "")))
+      == ["x=200 y=100 columns=2 rows=2 time=2.04s"]
+    expect offered(send("PROPOSE step=10 dwell=10ms margin=25"))
+      == ["x=170 y=70 columns=16 rows=16 time=11.56s"]
+  })
+}
+
+test "a margin stops at the sample's edge, and the other sides still get theirs" {
+  with_grains([(0, 0, 900)], () => {
+    expect offered(propose_with("margin=50")) == ["x=0 y=0 columns=3 rows=3 time=2.59s"]
+    expect offered(propose_with("margin=100000")) == ["x=0 y=0 columns=10 rows=6 time=4.6s"]
+  })
+}
+
+test "a margin may leave a goal's region, and is charged, reported and mapped like the rest" {
+  with_grains(middle_grain, () => {
+    _ = send("WANT rich Cu weight=0")
+    _ = send("REGION a x=200 y=100 width=100 height=100")
+    _ = send("WANT rich Cu threshold=100 in=a")
+    expect status_lines("GOAL") == ["GOAL rich Cu weight=1 threshold=100 in=a"]
+    expect offered(propose_with("margin=50")) == ["x=150 y=50 columns=4 rows=4 time=3.16s"]
+    expect send("APPROVE 1") == "OK left=59m56.84s state=scanning scan=1 next=0"
+    expect send("ROW 1 0 900 10 10 10").starts_with("OK")
+    for row in 1..4 { expect send("ROW 1 {row} 10 10 10 10").starts_with("OK") }
+    expect send("MAP").contains("AREA x=150 y=50 width=200 height=200 step=50\n")
+    _ = send("WANT rich Cu threshold=100")
+    expect offered(propose_at(10)) == ["x=150 y=50 columns=5 rows=5 time=3.75s"]
+  })
+}
+
+test "where two margins would meet, the earlier scan is served first" {
+  with_grains(two_grains, () => {
+    reply = propose_with("margin=100")
+    expect offered(reply)
+      == ["x=100 y=100 columns=6 rows=4 time=3.24s", "x=100 y=0 columns=6 rows=2 time=2.12s"]
+    expect last_line(reply) == "OK offers=2 time=5.36s"
+  })
+}
+
+test "margins only get the time that's spare, and the earlier scan gets it first" {
+  with_grains(two_grains, () => {
+    later = "x=200 y=0 columns=2 rows=2 time=2.04s"
+    expect offered(propose_with("margin=50 time=4.66s"))
+      == ["x=150 y=150 columns=4 rows=3 time=2.62s", later]
+    expect offered(propose_with("margin=50 time=4.08s"))
+      == ["x=200 y=200 columns=2 rows=2 time=2.04s", later]
+    expect propose_with("margin=50 time=1s") == "OK offers=0 time=0s lacking=time"
+  })
+}
+
+test "a margin changes nothing that's lacking, and one that makes no sense is refused" {
+  with_grains([], () => {
+    expect propose_with("margin=50") == no_patches
+    for value in ["100001", "-1", "2.5", ""] {
+      expect propose_with("margin={value}")
+        == "ERR bad margin must be a whole number from 0 to 100000"
+    }
+
+    expect send("{quote_request} margin=50") == "ERR bad a field doesn't belong to this command"
+  })
+}
+
+test "a margin stops at ground that's skipped, out of exposure or already measured" {
+  with_grains(middle_grain, () => {
+    _ = send("REGION clip x=100 y=100 width=100 height=100 skip=yes")
+    _ = send("PROTECT x=399 y=150 width=1 height=1 limit=19ms")
+    scan_evenly(send("QUOTE x=250 y=0 columns=1 rows=1 step={each(50, 10)} dwell=10ms"), 10)
+    expect offered(propose_with("margin=100")) == ["x=200 y=50 columns=3 rows=5 time=3.65s"]
+    expect send("APPROVE 2").starts_with("OK")
+  })
+}
+
 // ## Discarding
 
 test "only a finished session can be discarded, and then it's gone for everyone" {

@@ -2,10 +2,11 @@
 // checks each scan again when it's approved.
 import ./cover { Group, Sweep }
 import ./logbook { Logbook }
+import ./margins { Limits }
 import ./patches { Patch }
 import ./rect { Rect }
 import ./scan { Scan }
-import ./units { Dwell, Step }
+import ./units { Dwell, Margin, Step }
 
 const max_offers = 20
 
@@ -16,7 +17,7 @@ const time_to_answer = 1m
 const trim_divisor = 16
 
 // `time` is the most that the proposal may take, if the caller wants to keep some back.
-pub data Order { step: Step, dwell: Dwell, time: Int? }
+pub data Order { step: Step, dwell: Dwell, time: Int?, margin: Margin = 0 }
 
 // Why there's nothing to propose. With `step`, every patch lies in settled ground.
 pub type Shortage = patches | step | exposure | time | quota
@@ -32,7 +33,7 @@ fn Room.holds(self, group: Group) -> Bool {
 
 // The scans don't overlap each other or what's `barred`, which is the settled and the skipped
 // ground, and they fit the time together. Each is chosen as the best use of the time that's left,
-// and they're listed best first.
+// and they're listed best first. Margins come last, so they only get what's left over.
 pub fn plan(logbook: Logbook, found: [Patch], barred: [Rect], order: Order, now: Moment) -> Plan {
   claim if result is :scans(scans) {
     every each in scans { not barred.any(area => area.overlaps(each.area())) }
@@ -47,7 +48,8 @@ pub fn plan(logbook: Logbook, found: [Patch], barred: [Rect], order: Order, now:
   sweep = Sweep { step: order.step, dwell: order.dwell, overheads: logbook.setup.overheads }
   spent =
     logbook.parts_without_room(logbook.sample(), order.dwell).map(part => part.snap_out(order.step))
-  var groups = cover.best_groups(found, spent + barred, sweep)
+  obstacles = spent + barred
+  var groups = cover.best_groups(found, obstacles, sweep)
   if groups.is_empty() {
     // No patch is in skipped ground, so only settled ground can bar one.
     is_all_settled = cover.best_groups(found, barred, sweep).is_empty()
@@ -55,7 +57,15 @@ pub fn plan(logbook: Logbook, found: [Patch], barred: [Rect], order: Order, now:
   }
 
   time_left = logbook.time_left(now + time_to_answer)
-  var room = Room { time: min(time_left, order.time else time_left), pixels: logbook.pixels_left() }
+  limits = Limits {
+    area: logbook.sample(),
+    obstacles,
+    time: min(time_left, order.time else time_left),
+    pixels: logbook.pixels_left(),
+    overheads: sweep.overheads,
+  }
+
+  var room = Room { time: limits.time, pixels: limits.pixels }
   var chosen = List<Group>()
   while chosen.size < min(max_offers, logbook.scans_left()) {
     invariant cover.avoid(groups, barred) and cover.avoid(chosen, barred)
@@ -70,7 +80,7 @@ pub fn plan(logbook: Logbook, found: [Patch], barred: [Rect], order: Order, now:
 
   // A later choice can be trimmed to a richer part than those before it.
   chosen.sort_by(group => -group.worth_per_time())
-  :scans(chosen.map(group => group.scan))
+  :scans(margins.widen(chosen.map(group => group.scan), order.margin, limits))
 }
 
 fn trim_all(take groups: List<Group>, room: Room, sweep: Sweep) -> List<Group> {

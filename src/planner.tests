@@ -59,6 +59,12 @@ test "a proposal leaves a minute to answer before the shift ends" {
   expect areas(plan(surveyed(999, shift_end: now + 1m + 38us), found, [], order, now)).size == 1
 }
 
+test "a margin leaves that minute too" {
+  logbook = surveyed(999, shift_end: now + 1m + 42us)
+  expect areas(plan(logbook, [cell(0, 0, 1.0)], [], Order { ..order, margin: 8 }, now))
+    == [Rect { left: 0, top: 0, right: 10, bottom: 8 }]
+}
+
 test "an empty proposal says why" {
   found = [cell(0, 0, 1.0)]
   expect plan(surveyed(99), [], [], order, now) == :nothing(:patches)
@@ -89,6 +95,9 @@ test "a proposal's scans together have no more pixels than the session has left"
 
   planned = areas(plan(logbook, [cell(0, 0, 1.0), cell(7, 7, 2.0)], [], order, now))
   expect planned.map(area => area.spot_count() / 4) == [16, 4]
+
+  widened = areas(plan(logbook, [cell(0, 0, 1.0)], [], Order { ..order, margin: 8 }, now))
+  expect widened.map(area => area.spot_count() / 4) == [20]
 }
 
 type Place = Int where 0 <= it < 8

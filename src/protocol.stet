@@ -10,7 +10,9 @@ import ./refusal { Refusal }
 import ./regions { Region }
 import ./scan { Scan, ScanId }
 import ./setup { Overheads, Setup }
-import ./units { RowCount, Step, max_coordinate, max_dwell, max_side, max_step, max_time }
+import ./units {
+  RowCount, Step, max_coordinate, max_dwell, max_margin, max_side, max_step, max_time,
+}
 
 const max_name_size = 16
 
@@ -192,6 +194,7 @@ fn read_order(edit given: Fields) -> Order {
     step: given.number("step", 1, max_step),
     dwell: given.micros("dwell", 1, max_dwell),
     time: if given.has("time") { given.micros("time", 0, max_time) } else { none },
+    margin: if given.has("margin") { given.number("margin", 0, max_margin) } else { 0 },
   }
 }
 
