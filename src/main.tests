@@ -606,9 +606,11 @@ fn with_row(survey: Str, scenario: fn()) {
 
 fn propose_at(step: Int) -> Text { send("PROPOSE step={step} dwell=10ms") }
 
+fn offer_lines(reply: Str) -> List<Str> { reply.lines().filter(line => line.starts_with("OFFER")) }
+
 // Each offer's rectangle and time.
 fn offered(reply: Str) -> List<Text> {
-  reply.lines().filter(line => line.starts_with("OFFER")).map(line => {
+  offer_lines(reply).map(line => {
     words = line.words().list()
     "{words[2..6].join(" ")} {words[8]}"
   })
@@ -1553,6 +1555,7 @@ table Drawn | readings: List<Int> {
 type Small = Int where 0 <= it < 12
 type Level = Int where 0 <= it <= 2
 type Brief = Int where 1 <= it <= 4
+type Allowance = Int where 0 <= it <= 150
 
 // How a scan goes. Its pixels repeat, and an abort comes after so many rows with readings and so
 // many more without.
@@ -1581,6 +1584,7 @@ fn region_request(name: Str, cells: Pass, is_skipped: Bool) -> Text {
 type Action =
   | quote(x: Small, y: Small, columns: Brief, rows: Brief, level: Level, dwell: Brief, Outcome)
   | propose(level: Level, dwell: Brief, Outcome)
+  | widen(level: Level, dwell: Brief, margin: Small, time: Allowance?, Outcome)
   | want(is_edge: Bool, is_copper: Bool, region: Name?, Mineral)
   | region(Name, Cells, is_skipped: Bool)
   | forget(Name)
@@ -1648,7 +1652,7 @@ fn Visitor.quote(edit self, pass: Pass, outcome: Outcome) {
 // Checks a proposal, and runs its first two scans.
 fn Visitor.propose(edit self, step: Int, dwell: Int, outcome: Outcome) {
   reply = send("PROPOSE step={step} dwell={dwell}us")
-  offers = reply.lines().filter(line => line.starts_with("OFFER"))
+  offers = offer_lines(reply)
   passes = offers.map(Pass.of_offer)
   wanted = @model.wanted_pixels(step, dwell)
   possible = wanted.filter(pixel => @model.has_room_for(pixel))
@@ -1681,6 +1685,22 @@ fn Visitor.propose(edit self, step: Int, dwell: Int, outcome: Outcome) {
     expect reply == "OK offers=0 time=0s lacking={lacking}"
   }
 
+  for offer in offers.first_items(2) { @run(offer, outcome) }
+}
+
+// Checks a proposal with a margin against the one without, and runs its first two scans.
+fn Visitor.widen(edit self, step: Int, dwell: Int, margin: Int, time: Int?, outcome: Outcome) {
+  request = "PROPOSE step={step} dwell={dwell}us {time.map(micros => "time={micros}us") else ""}"
+  plain_reply = send(request)
+  plain = offer_lines(plain_reply).map(Pass.of_offer)
+  reply = send("{request} margin={margin}")
+  if plain.is_empty() { expect reply == plain_reply }
+
+  offers = offer_lines(reply)
+  passes = offers.map(Pass.of_offer)
+  time_allowed = min(@model.time_left, time else @model.time_left)
+  expect passes == @model.with_margin(plain, margin, time_allowed)
+  expect model.micros(last_line(reply), "time") == passes.sum(pass => pass.time())
   for offer in offers.first_items(2) { @run(offer, outcome) }
 }
 
@@ -1726,6 +1746,9 @@ fn Visitor.act(edit self, action: Action) {
       @quote(pass, outcome)
     }
     :propose(level, dwell, outcome) => @propose(model.steps[level], dwell, outcome)
+    :widen(level, dwell, margin, time, outcome) => {
+      @widen(model.steps[level], dwell, margin, time, outcome)
+    }
     :want(is_edge, is_copper, region, mineral) => {
       kind = if is_edge { "edge" } else { "rich" }
       @want(model.Goal {
@@ -1796,6 +1819,30 @@ test "with only an aimed goal, each round's proposal agrees with the model" (
     if aimed.skipped is some(cells) { visitor.act(:region(:b, cells, is_skipped: true)) }
     visitor.act(:want(aimed.is_edge, aimed.is_copper, region: :a, aimed.mineral))
     for (level, outcome) in rounds { visitor.act(:propose(level, dwell: 1, outcome)) }
+  })
+}
+
+// A goal in a small region leaves its margins the most ground to run into.
+test "round after round, margins agree with the model" (
+  region: Cells,
+  skipped: Cells?,
+  fragile: (Small, Small, Small),
+  survey: [Drawn; 7],
+  rounds: [(Level, Brief, Small, Allowance?, Outcome); 3],
+) {
+  set_time_limit(120s)
+  with_server(() => {
+    var visitor = Visitor { token: open_session(model.open_request) }
+    _ = visitor.report(0, model.survey, Outcome { pixels: survey, abort: none })
+    visitor.act(:region(:a, region, is_skipped: false))
+    if skipped is some(cells) { visitor.act(:region(:b, cells, is_skipped: true)) }
+    visitor.act(:protect(fragile.0, fragile.1, fragile.2))
+    visitor.act(:want(is_edge: false, is_copper: false, region: :a, :anything))
+    for (level, dwell, margin, time, outcome) in rounds {
+      visitor.act(:widen(level, dwell, margin, time, outcome))
+    }
+
+    visitor.check()
   })
 }
 

@@ -189,6 +189,45 @@ pub fn Model.wanted_pixels(self, step: Int, dwell: Int) -> List<Pass> {
     .filter(pixel => not @crosses_settled_ground(pixel))
 }
 
+// Whether the passes could all be offered in one proposal that may take this long.
+fn Model.can_propose(self, passes: [Pass], time_allowed: Int) -> Bool {
+  passes.sum(pass => pass.time()) <= time_allowed
+    and all_spots().all(((x, y)) => passes.count(pass => pass.has(x, y)) <= 1)
+    and passes.all(pass => {
+      survey.has(pass.x, pass.y)
+        and survey.has(pass.x + pass.columns * pass.step - 1, pass.y + pass.rows * pass.step - 1)
+        and @has_room_for(pass)
+        and not @crosses_settled_ground(pass)
+        and not @crosses_skipped_ground(pass)
+    })
+}
+
+// A pass with one more pixel on its left, right, top or bottom.
+fn Pass.wider(self, side: Int) -> Pass {
+  match side {
+    0 => Pass { ..self, x: @x - @step, columns: @columns + 1 }
+    1 => Pass { ..self, columns: @columns + 1 }
+    2 => Pass { ..self, y: @y - @step, rows: @rows + 1 }
+    else => Pass { ..self, rows: @rows + 1 }
+  }
+}
+
+// What a margin makes of a proposal.
+pub fn Model.with_margin(self, plain: [Pass], margin: Int, time_allowed: Int) -> List<Pass> {
+  var passes = copy plain
+  for at, pass in plain {
+    for _ in 0..margin by pass.step {
+      for side in 0..4 {
+        before = passes[at]
+        passes[at] = before.wider(side)
+        if not @can_propose(passes, time_allowed) { passes[at] = before }
+      }
+    }
+  }
+
+  passes
+}
+
 // Checks that a map has each spot once, with its finest step and, for an element, its reading.
 pub fn Model.check_map(self, reply: Str, element: Size?) {
   lines = reply.lines()
