@@ -1,0 +1,79 @@
+#!/usr/bin/env python3
+"""Asks for the widest margins in the largest sessions, and prints the times."""
+import itertools
+import os
+import sys
+import time
+
+sys.dont_write_bytecode = True
+sys.path.insert(0, os.path.join(os.path.dirname(os.path.abspath(__file__)), "support"))
+from client import Client, fields, server
+
+BEAMLINE = "dwell=1ms limit=1s time=1000h setup=1us turnaround=1us"
+MAX_PIXELS = 2_000_000
+
+
+def propose(client, margin):
+    """Returns each offer's number, and its left, top, right and bottom edges."""
+    request = f"PROPOSE step=1 dwell=1ms margin={margin}"
+    start = time.monotonic()
+    lines = client.ok(request)
+    print(f"{time.monotonic() - start:6.2f}s {request}: {lines[-1]}", flush=True)
+    offers = {}
+    for line in lines[:-1]:
+        x, y, columns, rows = (int(fields(line)[name]) for name in ["x", "y", "columns", "rows"])
+        offers[line.split()[1]] = (x, y, x + columns, y + rows)
+    return offers
+
+
+def check_margins(client, margin):
+    """Checks a proposal against the one without a margin, approves it and returns its areas."""
+    plain, widened = propose(client, 0), propose(client, margin)
+    assert len(plain) == len(widened) > 0
+    for before, after in zip(plain.values(), widened.values()):
+        gains = [before[0] - after[0], before[1] - after[1], after[2] - before[2], after[3] - before[3]]
+        assert all(0 <= gain <= margin for gain in gains)
+    for a, b in itertools.combinations(widened.values(), 2):
+        assert a[2] <= b[0] or b[2] <= a[0] or a[3] <= b[1] or b[3] <= a[1], "two scans overlap"
+    for number, (_, top, _, bottom) in widened.items():
+        client.ok(f"APPROVE {number}")
+        client.ok(f"ABORT {number} exposed={bottom - top}")
+    return list(widened.values())
+
+
+def beside_a_checkered_scan():
+    """The most grains, each with room to grow, and a million obstacles to look through."""
+    client = Client()
+    client.ok(f"OPEN elements=Fe columns=1400 rows=40 steps=10,1 {BEAMLINE}")
+    for row in range(40):
+        has_grains = row == 20
+        grains = [has_grains and column >= 600 and column % 40 == 0 for column in range(1400)]
+        client.ok(f"ROW 0 {row} " + " ".join("900" if grain else "1" for grain in grains))
+    client.ok("QUOTE x=0 y=0 columns=4096 rows=400 step=1 dwell=1ms")
+    client.ok("APPROVE 1")
+    for row in range(400):
+        client.ok(f"ROW 1 {row} " + ("7 - " if row % 2 else "- 7 ") * 2048)
+
+    client.ok("WANT rich Fe threshold=100")
+    areas = check_margins(client, 55)
+    assert [(right - left, bottom - top) for left, top, right, bottom in areas] == [(120, 120)] * 20
+
+
+def one_grain(rows):
+    """Returns the size of a grain's scan with the widest margin, where there's room to spare."""
+    client = Client()
+    client.ok(f"OPEN elements=Fe columns=100 rows={rows} steps=100,1 {BEAMLINE}")
+    for row in range(rows):
+        readings = ["900" if (column, row) == (50, rows // 2) else "1" for column in range(100)]
+        client.ok(f"ROW 0 {row} " + " ".join(readings))
+
+    client.ok("WANT rich Fe threshold=100")
+    [(left, top, right, bottom)] = check_margins(client, 100_000)
+    return right - left, bottom - top
+
+
+with server():
+    beside_a_checkered_scan()
+    assert one_grain(rows=1) == (4096, 100)
+    columns, rows = one_grain(rows=100)
+    assert 0 <= MAX_PIXELS - 100 * 100 - columns * rows < min(columns, rows), "pixels were left over"
