@@ -182,11 +182,18 @@ including any command that's added later.
 - That each goal is worked out with its own region and conditions, and that readings outside its
   ground make no difference to its threshold or its patches, are only tested.
 
-**Proposals** (src/planning.stet, src/planner.stet)
+**Proposals** (src/planning.stet, planner.stet, margins.stet)
 - No scan that a proposal offers touches ground that's skipped, even if it was skipped while the
   plan was being made. Skipping a region withdraws exactly the offers that overlap it.
-- No planned scan crosses a spot that's already measured at its step or a finer one. That the plan
-  is what's offered, and that its scans fit together and reach what's wanted, are only tested.
+- No planned scan crosses a spot that's already measured at its step or a finer one, and a plan's
+  scans together fit the time left and `time`. Both include margins. That the plan is what's
+  offered, and that its scans have exposure left and reach what's wanted, are only tested.
+- A plan with a margin has the same scans in the same order as one without, or lacks the same thing.
+  Each scan holds all that it did, and reaches no farther past that than the rounded margin.
+- Margins never make scans overlap. That they don't overlap to begin with is only tested.
+- Widening gives each side its whole margin unless one more pixel would break a limit that it was
+  given, counting the earlier scans with their margins and the later ones without. That it's given
+  no tighter limits than the session's, and that the sides grow evenly, are only tested.
 - A plan is `lacking=patches` exactly when no patch was found. That all promising ground is found,
   and the choice among the other reasons, are only tested.
 
@@ -200,10 +207,10 @@ including any command that's added later.
 
 The rest is only tested. That includes parsing numbers, the wording of replies and of the map's
 lines, and that confirmed changes survive a crash, which is simulated for approvals, rows, aborts,
-skips and discards. Drawn visits with gaps, aborts, regions, conditions and power cuts are compared
-with a model that keeps every spot (src/model.tests). Others are played with and without a second
-visitor, and have to get the same replies. test/visit.py plays a whole visit with a made-up rock.
-The planner is a heuristic, so its scans are good ones, and not always the best.
+skips and discards. Drawn visits with gaps, aborts, regions, conditions, margins and power cuts are
+compared with a model that keeps every spot (src/model.tests). Others are played with and without a
+second visitor, and have to get the same replies. test/visit.py plays a whole visit with a made-up
+rock. The planner is a heuristic, so its scans are good ones, and not always the best.
 
 ## Where things are
 

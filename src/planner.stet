@@ -27,8 +27,8 @@ pub type Plan = scans(List<Scan>) | nothing(Shortage)
 // What a proposal still has room for.
 data Room { time: Int, pixels: Int }
 
-fn Room.holds(self, group: Group) -> Bool {
-  group.time <= @time and group.scan.pixel_count() <= @pixels
+fn Room.holds(self, scan: Scan, sweep: Sweep) -> Bool {
+  scan.time(sweep.overheads) <= @time and scan.pixel_count() <= @pixels
 }
 
 // The scans don't overlap each other or what's `barred`, which is the settled and the skipped
@@ -37,6 +37,12 @@ fn Room.holds(self, group: Group) -> Bool {
 pub fn plan(logbook: Logbook, found: [Patch], barred: [Rect], order: Order, now: Moment) -> Plan {
   claim if result is :scans(scans) {
     every each in scans { not barred.any(area => area.overlaps(each.area())) }
+  }
+
+  // With their margins, they fit both the time that's left and the time that the caller allows.
+  claim if result is :scans(scans) {
+    needed = margins.total_time(scans, logbook.setup.overheads)
+    needed <= logbook.time_left(now + time_to_answer) and needed <= (order.time else needed)
   }
 
   // A caller who hears that there are no patches will stop looking.
@@ -49,7 +55,7 @@ pub fn plan(logbook: Logbook, found: [Patch], barred: [Rect], order: Order, now:
   spent =
     logbook.parts_without_room(logbook.sample(), order.dwell).map(part => part.snap_out(order.step))
   obstacles = spent + barred
-  var groups = cover.best_groups(found, obstacles, sweep)
+  groups = cover.best_groups(found, obstacles, sweep)
   if groups.is_empty() {
     // No patch is in skipped ground, so only settled ground can bar one.
     is_all_settled = cover.best_groups(found, barred, sweep).is_empty()
@@ -65,28 +71,69 @@ pub fn plan(logbook: Logbook, found: [Patch], barred: [Rect], order: Order, now:
     overheads: sweep.overheads,
   }
 
+  chosen = choose(groups, limits, sweep, min(max_offers, logbook.scans_left()))
+  if chosen.is_empty() { return :nothing(:time) }
+  :scans(margins.widen(chosen, order.margin, limits))
+}
+
+// A margin only widens the scans that there would have been without it, and keeps their order.
+pub fn a_margin_costs_no_ground(
+  logbook: Logbook,
+  found: [Patch],
+  barred: [Rect],
+  order: Order,
+  now: Moment,
+) -> ProofOnly<Bool> {
+  claim result
+
+  wide = plan(logbook, found, barred, order, now)
+  plain = plan(logbook, found, barred, Order { ..order, margin: 0 }, now)
+  :scans(scans) = plain else return proof_only(wide == plain)
+  proof_only(
+    wide is :scans(widened)
+      and widened.size == scans.size
+      and every at, scan in widened { margins.is_widening(scan, scans[at], order.margin) },
+  )
+}
+
+fn choose(take groups: List<Group>, limits: Limits, sweep: Sweep, max_scans: Int) -> List<Scan> {
+  claim if cover.avoid(old groups, limits.obstacles) {
+    every each in result { not limits.obstacles.any(area => area.overlaps(each.area())) }
+  }
+
+  claim result.is_empty() or margins.total_time(result, sweep.overheads) <= limits.time
+
   var room = Room { time: limits.time, pixels: limits.pixels }
   var chosen = List<Group>()
-  while chosen.size < min(max_offers, logbook.scans_left()) {
-    invariant cover.avoid(groups, barred) and cover.avoid(chosen, barred)
+  while chosen.size < max_scans {
+    invariant if cover.avoid(old groups, limits.obstacles) {
+      cover.avoid(groups, limits.obstacles) and cover.avoid(chosen, limits.obstacles)
+    }
+
+    invariant chosen.sum(group => group.scan.time(sweep.overheads)) + room.time == limits.time
+    invariant chosen.is_empty() or room.time >= 0
 
     groups = trim_all(groups, room, sweep)
     best = groups.remove(groups.find_max_by(group => group.worth_per_time()) else break)
-    room = Room { time: room.time - best.time, pixels: room.pixels - best.scan.pixel_count() }
+    room = Room {
+      time: room.time - best.scan.time(sweep.overheads),
+      pixels: room.pixels - best.scan.pixel_count(),
+    }
+
     chosen.push(best)
   }
 
-  if chosen.is_empty() { return :nothing(:time) }
-
   // A later choice can be trimmed to a richer part than those before it.
   chosen.sort_by(group => -group.worth_per_time())
-  :scans(margins.widen(chosen.map(group => group.scan), order.margin, limits))
+  chosen.map(group => group.scan)
 }
 
 fn trim_all(take groups: List<Group>, room: Room, sweep: Sweep) -> List<Group> {
   claim every group in result {
     (old groups).any(whole => whole.scan.area().covers(group.scan.area()))
   }
+
+  claim every group in result { room.holds(group.scan, sweep) }
 
   var kept = List<Group>()
   for group in take groups {
@@ -100,9 +147,10 @@ fn trim_all(take groups: List<Group>, room: Room, sweep: Sweep) -> List<Group> {
 // it saves. Returns none if not even one pixel fits.
 fn trim(take whole: Group, room: Room, sweep: Sweep) -> Group? {
   claim if result is some(trimmed) { (old whole).scan.area().covers(trimmed.scan.area()) }
+  claim if result is some(trimmed) { room.holds(trimmed.scan, sweep) }
 
   var group = whole
-  while not room.holds(group) {
+  while not room.holds(group.scan, sweep) {
     group = try without_a_strip(group.scan)
       .map(area => sweep.group(patches.clip(group.members, area)) else panic("it only got smaller"))
       .min_by(smaller => (group.worth - smaller.worth) / F64(group.time - smaller.time))
