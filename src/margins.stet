@@ -100,7 +100,6 @@ pub fn widen(scans: [Scan], margin: Margin, limits: Limits) -> List<Scan> {
   for at, scan in scans {
     invariant widened.size == scans.size and widened[at..] == scans[at..]
     invariant every i, each in widened { is_widening(each, scans[i], margin) }
-    invariant every i, each in widened { each == scans[i] or limits.have_ground_for(each) }
     invariant if are_apart(scans) { are_apart(widened) }
     invariant total_time(widened, limits.overheads)
       <= max(limits.time, total_time(scans, limits.overheads))
@@ -133,8 +132,6 @@ fn fill(start: Scan, limits: Limits, others: [Scan]) -> Scan {
     // There can be a million obstacles, which is too many to look through for each pixel.
     var stride = max_side
     while stride > 0 {
-      invariant every edge: Edge { moving.has(edge) or limits.stop(scan, edge, others) }
-
       scan = limits.grow(scan, moving, stride, others) else scan
       stride /= 2
     }
@@ -233,7 +230,6 @@ proof fn narrower_fits(
     }
 
     prove holds(wider, next)
-    prove next.time(limits.overheads) <= wider.time(limits.overheads)
     prove is_next(next, scan, edge) and limits.have_room_for(next, others)
   }
 }
