@@ -31,7 +31,7 @@ def check_margins(client, margin):
     plain, widened = propose(client, 0), propose(client, margin)
     assert len(plain) == len(widened) > 0
     for before, after in zip(plain.values(), widened.values()):
-        gains = [before[0] - after[0], before[1] - after[1], after[2] - before[2], after[3] - before[3]]
+        gains = [before[i] - after[i] for i in (0, 1)] + [after[i] - before[i] for i in (2, 3)]
         assert all(0 <= gain <= margin for gain in gains)
     for a, b in itertools.combinations(widened.values(), 2):
         assert a[2] <= b[0] or b[2] <= a[0] or a[3] <= b[1] or b[3] <= a[1], "two scans overlap"
@@ -76,4 +76,5 @@ with server():
     beside_a_checkered_scan()
     assert one_grain(rows=1) == (4096, 100)
     columns, rows = one_grain(rows=100)
-    assert 0 <= MAX_PIXELS - 100 * 100 - columns * rows < min(columns, rows), "pixels were left over"
+    spare_pixels = MAX_PIXELS - 100 * 100 - columns * rows
+    assert 0 <= spare_pixels < min(columns, rows)
