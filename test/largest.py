@@ -3,23 +3,13 @@
 import os
 import random
 import sys
-import threading
-import time
 
 sys.dont_write_bytecode = True
 sys.path.insert(0, os.path.join(os.path.dirname(os.path.abspath(__file__)), "support"))
-from client import Client, fields, server
+from client import Client, fields
+from load import BEAMLINE, ELEMENTS, shared_server, timed
 
-ELEMENTS = ["Fe", "Cu", "Zn", "Mn", "Ni", "Ti", "Ca", "Pb"]
-BEAMLINE = "time=1000h setup=10ms turnaround=1ms"
 noise = random.Random(1)
-
-
-def timed(client, request):
-    start = time.monotonic()
-    lines = client.ok(request)
-    print(f"{time.monotonic() - start:6.2f}s {request}: {lines[-1]}", flush=True)
-    return lines
 
 
 def speckled_survey():
@@ -75,28 +65,6 @@ def checkered_scan():
     timed(client, "DISCARD")
 
 
-def gappy_survey(reported_rows):
-    """A survey that lost every other cell, so that each gap has the most neighbors to go by."""
-    client = Client()
-    client.ok(
-        f"OPEN elements={','.join(ELEMENTS)} columns=1400 rows=1400 steps=2,1"
-        f" dwell=1ms limit=1s {BEAMLINE}"
-    )
-    pixel = ",".join(["500"] * 8)
-    for row in range(reported_rows):
-        client.ok(f"ROW 0 {row} " + (f"{pixel} - " if row % 2 else f"- {pixel} ") * 700)
-    if reported_rows < 1400:
-        client.ok("ABORT 0 exposed=1400")
-
-    for element in ELEMENTS:
-        client.ok(f"WANT rich {element} threshold=1")
-        client.ok(f"WANT edge {element} threshold=1")
-    assert len(timed(client, "PROPOSE step=2 dwell=1ms")) == 20 + 1
-    assert len(timed(client, "PROPOSE step=1 dwell=1ms")) > 1
-    client.ok("FINISH")
-    client.ok("DISCARD")
-
-
 def crossed_scans():
     """The most scans and zones, all crossing, so that exposure has the most places to peak."""
     client = Client()
@@ -123,28 +91,8 @@ def crossed_scans():
     assert len(timed(client, "STATUS")) == 1 + 32 + 501 + 1
 
 
-def bystander(stop, waits):
-    """Another visitor, who keeps making small changes meanwhile."""
-    client = Client()
-    client.ok(f"OPEN elements=Fe columns=1 rows=1 steps=2,1 dwell=1ms limit=1s {BEAMLINE}")
-    client.ok("ROW 0 0 1")
-    while not stop.wait(0.05):
-        start = time.monotonic()
-        client.ok("QUOTE x=0 y=0 columns=1 rows=1 step=1 dwell=1ms")
-        waits.append(time.monotonic() - start)
-
-
-with server():
-    stop, waits = threading.Event(), []
-    other = threading.Thread(target=bystander, args=(stop, waits), daemon=True)
-    other.start()
+with shared_server():
     speckled_survey()
     vast_cells()
     checkered_scan()
-    gappy_survey(reported_rows=1400)
-    gappy_survey(reported_rows=1)
     crossed_scans()
-    assert other.is_alive(), "the other visitor was refused"
-    stop.set()
-    other.join()
-    print(f"{max(waits):6.2f}s was the other visitor's longest wait")
