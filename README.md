@@ -131,7 +131,9 @@ proposals and four maps at once.
 
 ## What's proved
 
-The proofs cover calls that return, and take the store library's word for what its tables do.
+The proofs don't show that every request gets an answer, and they trust the store library. Most
+begin with a request that's been parsed, and end before its reply is worded. Those two jobs are only
+tested, apart from what's said below.
 
 **Time and exposure** (src/logbook.stet, src/commands.stet)
 - A scan is approved only if it fits the unspent beam time, turnarounds included, and would end by
@@ -162,8 +164,8 @@ including any command that's added later.
 - A `-` in a row gives no pixel. Each reading that's saved, zero included, gives one in its place.
 - The map has each spot of the sample once. A spot is unmeasured exactly when no saved pixel covers
   it, and otherwise has the finest step measured there, and a reading that was taken there at that
-  step. That it's the latest of several scans' readings is only tested. That saved pixels lie on
-  their grids is checked on every call.
+  step. That it's the latest of several scans' readings is only tested. The proof relies on saved
+  pixels lying on their grids, which is checked each time a map is made.
 - The jump that makes a boundary is always between two measured neighbors, and a pixel is only
   promising if its reading or its jump reaches the threshold. Gathering those pixels into patches
   is only tested.
@@ -172,8 +174,8 @@ including any command that's added later.
   worth of its best neighbor at the survey's step, are only tested.
 
 **Goals** (src/goals.stet, conditions.stet, snapshot.stet, patches.stet, planning.stet)
-- A condition is compared exactly, zeros included. The pixels that are ruled out for a goal are
-  just those whose own latest readings fail one of its conditions.
+- A condition is compared exactly, zeros included. A goal's conditions rule out a pixel exactly when
+  its own latest readings fail one of them.
 - A pixel or a gap only gets promise if it's in the goal's ground, and from a pixel there that isn't
   ruled out. The neighbors that it's compared with all lie in that ground.
 - A default threshold that's chosen for a goal is reached by a pixel of the survey that's in its
@@ -183,19 +185,27 @@ including any command that's added later.
   ground make no difference to its threshold or its patches, are only tested.
 
 **Proposals** (src/planning.stet, planner.stet, margins.stet)
-- No scan that a proposal offers touches ground that's skipped, even if it was skipped while the
-  plan was being made. Skipping a region withdraws exactly the offers that overlap it.
-- No planned scan crosses a spot that's already measured at its step or a finer one, and a plan's
-  scans together fit the time left and `time`. Both include margins. That the plan is what's
-  offered, and that its scans have exposure left and reach what's wanted, are only tested.
-- A plan with a margin has the same scans in the same order as one without, or lacks the same thing.
-  Each scan holds all that it did, and reaches no farther past that than the rounded margin.
+- No proposal offers a scan that touches skipped ground, even if it was skipped while the proposal
+  was being worked out. Skipping a region withdraws exactly the offers that overlap it.
+
+The other rules here are proved of the *plan*, which is the list of scans that the planner works
+out. That the planner gets your `time` and `margin`, and that its plan is what you're offered, are
+only tested.
+- No scan, margin included, crosses a spot that's already measured at the step you asked for or a
+  finer one. That the scans have exposure left is only tested, but `APPROVE` checks it again.
+- The scans together, margins included, fit the time left and `time`.
+- A margin gives you the same scans in the same order, or the same `lacking=`. Each scan holds all
+  that it did, and reaches no farther past that than the rounded margin.
 - Margins never make scans overlap. That they don't overlap to begin with is only tested.
-- Widening gives each side its whole margin unless one more pixel would break a limit that it was
-  given, counting the earlier scans with their margins and the later ones without. That it's given
-  no tighter limits than the session's, and that the sides grow evenly, are only tested.
-- A plan is `lacking=patches` exactly when no patch was found. That all promising ground is found,
-  and the choice among the other reasons, are only tested.
+- The code that widens scans stops a side short only if one more pixel would break a limit or run
+  into another scan, and it serves earlier scans first. That it's given your whole margin, and no
+  tighter limits than the session's, is only tested. So is that a scan's sides grow evenly.
+- You get `lacking=patches` exactly when no promising ground was found. That all of it is found, and
+  the choice among the other reasons, are only tested.
+
+Nothing is proved about how good the scans are, or that they reach what you want. The planner is a
+heuristic. When time is short, it can spend that on a goal of low weight and leave out grains of a
+much higher one (see REVIEWS.md).
 
 **Privacy** (src/privacy.stet, `respond` in src/talk.stet)
 - A request reads and changes only the session whose token its connection gave or was given.
@@ -205,12 +215,11 @@ including any command that's added later.
 - That leaves out how long a reply takes, and the refusals of a server that's full or busy, which do
   depend on other visitors. It assumes that tokens can't be guessed, and that their hashes differ.
 
-The rest is only tested. That includes parsing numbers, the wording of replies and of the map's
-lines, and that confirmed changes survive a crash, which is simulated for approvals, rows, aborts,
-skips and discards. Drawn visits with gaps, aborts, regions, conditions, margins and power cuts are
-compared with a model that keeps every spot (src/model.tests). Others are played with and without a
-second visitor, and have to get the same replies. test/visit.py plays a whole visit with a made-up
-rock. The planner is a heuristic, so its scans are good ones, and not always the best.
+The rest is only tested. That includes that confirmed changes survive a crash, which is simulated
+for approvals, rows, aborts, skips and discards. Random visits with gaps, aborts, regions,
+conditions, margins and power cuts are compared with a model that keeps every spot
+(src/model.tests). Others are played with and without a second visitor, and have to get the same
+replies. test/visit.py plays a whole visit with a made-up rock.
 
 ## Where things are
 
