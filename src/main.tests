@@ -1226,7 +1226,25 @@ test "the far side of a boundary needn't meet the conditions" {
   with_slice("10,0 900,0 900,0 10,500", _ => {
     _ = send_region("resin x=0 width=100 skip=yes")
     _ = send("WANT edge Cu threshold=100 where=S<100")
-    expect offered(propose_at(50)) == ["x=200 y=0 columns=2 rows=2 time=2.04s"]
+    expect offered(propose_at(50)) == ["x=200 y=0 columns=4 rows=2 time=2.08s"]
+  })
+}
+
+test "a boundary with a condition is followed on both sides, down to the finest step" {
+  with_slice("900 10 300 10", "Cu", _ => {
+    _ = send("WANT edge Cu threshold=100 where=Cu>=500")
+    expect offered(propose_at(50)) == ["x=0 y=0 columns=4 rows=2 time=2.08s"]
+    _ = send("APPROVE 1")
+    for row in 0..2 { expect send("ROW 1 {row} 900 900 10 10").starts_with("OK") }
+    expect offered(propose_at(10)) == ["x=50 y=0 columns=10 rows=10 time=7s"]
+  })
+}
+
+test "both sides of a boundary with a condition have to lie in the goal's ground" {
+  with_slice("900 10 300 10", "Cu", _ => {
+    _ = send_region("first x=0 width=100")
+    _ = send("WANT edge Cu threshold=100 where=Cu>=500 in=first")
+    expect propose_at(50) == no_patches
   })
 }
 
