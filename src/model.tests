@@ -149,18 +149,22 @@ fn beside(x: Int, y: Int, step: Int) -> [(Int, Int); 4] {
   [(x - step, y), (x + step, y), (x, y - step), (x, y + step)]
 }
 
-// Whether a spot's pixel of this step was measured in a goal's ground, is of its mineral, and has a
-// signal that reaches its threshold.
+fn Model.is_of(self, mineral: Mineral, x: Int, y: Int, step: Int) -> Bool {
+  readings = @spots[y * width + x].latest.get(step) else return false
+  mineral.is_in(readings[0], readings[1])
+}
+
+// Whether a spot's pixel of this step was measured in a goal's ground, and is either a rich one of
+// its mineral, or at a boundary there that has its mineral on either side.
 fn Model.stands_out(self, goal: Goal, x: Int, y: Int, step: Int) -> Bool {
   if not @is_in_ground(goal, x, y) { return false }
-  readings = @spots[y * width + x].latest.get(step) else return false
-  if not goal.mineral.is_in(readings[0], readings[1]) { return false }
-  own = readings[goal.element]
-  if goal.kind == "rich" { return own >= threshold }
+  own = @reading(x, y, step, goal.element) else return false
+  if goal.kind == "rich" { return own >= threshold and @is_of(goal.mineral, x, y, step) }
   beside(x, y, step).any(((beside_x, beside_y)) => {
     @is_in_ground(goal, beside_x, beside_y)
       and @reading(beside_x, beside_y, step, goal.element) is some(other)
       and (other - own).abs() >= threshold
+      and (@is_of(goal.mineral, x, y, step) or @is_of(goal.mineral, beside_x, beside_y, step))
   })
 }
 

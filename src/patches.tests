@@ -1,3 +1,4 @@
+import ./picture { PixelPlace }
 import ./regions { Ground }
 
 const rich = Goal { kind: :rich, element: 0, weight: 1, threshold: 100 }
@@ -77,12 +78,18 @@ fn beside(x: Int, y: Int, step: Int) -> [(Int, Int); 4] {
   [(x - step, y), (x + step, y), (x, y - step), (x, y + step)]
 }
 
+// The third element's goals have a condition, which these readings fail.
+fn meets(goal: Goal, reading: Int) -> Bool { goal.element != 2 or reading is not (0 | 200) }
+
 // What a spot's pixel of one step is worth to a goal, in the words of NOTES.md.
 fn own_worth(goal: Goal, pixels: [Pixel], x: Int, y: Int, step: Int) -> F64 {
   own = latest_at(pixels, x, y, step) else return 0.0
+  if goal.kind is :rich and not meets(goal, own) { return 0.0 }
   jumps = beside(x, y, step)
-    .filter_map(((other_x, other_y)) => (try latest_at(pixels, other_x, other_y, step)) - own)
-  signal = if goal.kind is :rich { own } else { jumps.map(jump => jump.abs()).max() else 0 }
+    .filter_map(((other_x, other_y)) => latest_at(pixels, other_x, other_y, step))
+    .filter(other => meets(goal, own) or meets(goal, other))
+    .map(other => (other - own).abs())
+  signal = if goal.kind is :rich { own } else { jumps.max() else 0 }
   if signal < goal.threshold { return 0.0 }
   F64(goal.weight) * (1.0 + (F64(signal) / F64(goal.threshold)).log2())
 }
@@ -98,6 +105,14 @@ fn spot_worth(goal: Goal, pixels: [Pixel], x: Int, y: Int, step: Int) -> F64 {
   }
 
   best
+}
+
+fn misfits(goal: Goal, pixels: [Pixel]) -> Set<PixelPlace> {
+  failing = pixels.filter(pixel => {
+    latest_at(pixels, pixel.x, pixel.y, pixel.step) is some(reading) and not meets(goal, reading)
+  })
+
+  Set.of(failing.map(pixel => pixel.place()))
 }
 
 test "a spot is worth its own reading, or without one, the best beside its cell for each goal" (
@@ -120,7 +135,14 @@ test "a spot is worth its own reading, or without one, the best beside its cell 
 
   // The second element is rich where the first is poor.
   others = pixels.map(pixel => Pixel { ..pixel, reading: 400 - pixel.reading })
-  wanted = [rich, edge, Goal { kind: :rich, element: 1, weight: 2, threshold: 301 }]
+  elements = [pixels, others, pixels]
+  wanted = [
+    rich,
+    edge,
+    Goal { kind: :rich, element: 1, weight: 2, threshold: 301 },
+    Goal { ..rich, element: 2, weight: 5 },
+    Goal { ..edge, element: 2, weight: 7 },
+  ]
   step = 4 >> fineness
   sample = Rect { left: 0, top: 0, right: side, bottom: side }
   found = find(
@@ -128,8 +150,8 @@ test "a spot is worth its own reading, or without one, the best beside its cell 
     [4, 2, 1],
     wanted,
     step,
-    _ => Scope { ground: Ground { area: sample } },
-    element => copy [pixels, others][element],
+    goal => Scope { ground: Ground { area: sample }, misfits: misfits(goal, pixels) },
+    element => copy elements[element],
   )
   expect found.all(patch => sample.covers(patch.area) and patch.area.is_on_grid(step))
 
@@ -141,7 +163,7 @@ test "a spot is worth its own reading, or without one, the best beside its cell 
         (x, y) = (left + at % step, top + at / step)
         var worth = 0.0
         for goal in wanted {
-          worth += spot_worth(goal, [pixels, others][goal.element], x, y, step)
+          worth += spot_worth(goal, elements[goal.element], x, y, step)
         }
 
         if worth > 0.0 { expected.push_unique(worth) }
