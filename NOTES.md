@@ -19,8 +19,8 @@ None.
    goal's ground and meets its conditions.
 10. `lacking=patches` means that no promising ground is left to refine at that step.
 11. No proposed scan ever touches ground that I've skipped.
-12. A goal only finds promise in its own ground, and only from a pixel whose own readings meet all
-    of its conditions.
+12. A goal finds promise only in its own ground, and only from a pixel that meets all of its
+    conditions, though that may be the pixel across a boundary.
 13. Readings outside a goal's ground make no difference to its default threshold, or to what it
     finds promising.
 14. A margin never costs me ground. Each scan holds all that it would have held without one, and
@@ -43,6 +43,8 @@ None.
 - A pixel has a reading for every element, from 0 to 1,000,000,000, or for none.
 - Where a spot was measured twice at its finest step, the later reading stands.
 - A boundary is only seen between measured pixels of the same step that share a side.
+- At a boundary, a pixel that fails the goal's conditions is worth what its largest jump to a
+  neighbor that meets them is worth. It gives that promise to a gap, as any other pixel would.
 - The default threshold is five times the survey's noise, which is the median difference between
   neighbors, and at least 1. For `rich` that's added to the lower quartile of the readings. Only the
   survey's own readings in the goal's ground count, whatever its conditions, and not a later scan's.

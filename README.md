@@ -86,9 +86,10 @@ region when that's replaced, and keeps its threshold.
 
 Each compares a reading, or the ratio of two, with a number from 0 to 1,000,000,000, by `>=` or `<`.
 A ratio's number may have three decimals, and the comparison is exact. A positive reading over zero
-is above every number, and zero over zero meets no condition. A pixel is only promising if its own
-readings meet every condition, but the neighbor across a boundary needn't. A `WANT` replaces or
-drops only the goal with the same kind, element, region and set of conditions, and goals add up.
+is above every number, and zero over zero meets no condition. A rich pixel is only promising if its
+own readings meet every condition. Both pixels of a boundary are promising if either one's do. A
+`WANT` replaces or drops only the goal with the same kind, element, region and set of conditions,
+and goals add up.
 
 The default threshold is five times the noise of the survey in the goal's ground, and for `rich`
 that's added to its background there. If no pixel there both meets the conditions and reaches it,
@@ -177,7 +178,8 @@ including any command that's added later.
 - A condition is compared exactly, zeros included. A goal's conditions rule out a pixel exactly when
   its own latest readings fail one of them.
 - A pixel or a gap only gets promise if it's in the goal's ground, and from a pixel there that isn't
-  ruled out. The neighbors that it's compared with all lie in that ground.
+  ruled out, which may be the one across a boundary. The neighbors that it's compared with all lie
+  in that ground. That both sides of a boundary do get it is only tested.
 - A default threshold that's chosen for a goal is reached by a pixel of the survey that's in its
   ground and isn't ruled out, or for `edge` by that pixel's jump to a measured neighbor there. How
   high it is, and that it's only refused when nothing reaches it, are only tested.

@@ -29,7 +29,7 @@ pub fn Aim.is_same_as(self, other: Aim) -> Bool {
 }
 
 // What an aim comes to in one session. The *misfits* are the pixels whose own readings fail one of
-// its conditions. Those are never promising, but in the ground they still count as neighbors.
+// its conditions. Those are only promising across a boundary from a pixel that meets them.
 pub data Scope { ground: Ground, misfits: Set<PixelPlace> = Set() }
 
 pub fn Scope.admits(self, pixel: Pixel) -> Bool {
@@ -53,6 +53,10 @@ pub spec fn Readings.come_from(self, pixels: [Pixel]) -> Bool {
         place == (pixel.x, pixel.y, pixel.step) and reading == pixel.reading
       }
     }
+}
+
+pub spec fn Readings.have(self, pixel: Pixel) -> Bool {
+  @by_place.get((pixel.x, pixel.y, pixel.step)) == Int(pixel.reading)
 }
 
 pub spec fn Readings.lie_in(self, ground: Ground) -> Bool {
@@ -106,6 +110,26 @@ pub fn Readings.beside(self, x: Int, y: Int, step: Step) -> List<Pixel> {
     reading = try @by_place.get((left, top, step))
     Pixel { x: u32(left), y: u32(top), step: u32(step), reading: u32(reading) }
   })
+}
+
+// The same as `largest_jump`, among the neighbors that the scope admits.
+pub fn Readings.largest_admitted_jump(self, pixel: Pixel, scope: Scope) -> Int? {
+  claim if result is some(jump) { @admit_a_jump(pixel, jump, scope) }
+
+  @beside(pixel.x, pixel.y, pixel.step)
+    .filter(other => scope.admits(other))
+    .map(other => (Int(other.reading) - pixel.reading).abs())
+    .max()
+}
+
+// Whether the scope admits a measured neighbor whose reading differs by at least this much.
+pub spec fn Readings.admit_a_jump(self, pixel: Pixel, jump: Int, scope: Scope) -> Bool {
+  any other: Pixel {
+    @have(other)
+      and are_neighbors(pixel, other)
+      and scope.admits(other)
+      and (Int(other.reading) - pixel.reading).abs() >= jump
+  }
 }
 
 // A jump is always between two measured pixels, so a gap is never one side of a boundary.

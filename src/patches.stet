@@ -131,10 +131,15 @@ fn outer_cells(area: Rect, step: Step) -> List<Rect> {
   cells
 }
 
-spec fn reaches_threshold(goal: Goal, pixel: Pixel, nearby: Readings) -> Bool {
-  match goal.kind {
-    :rich => pixel.reading >= goal.threshold
-    :edge => nearby.largest_jump(pixel) is some(jump) and jump >= goal.threshold
+// Whether a pixel is in the ground and reaches the threshold, and either it or the pixel across its
+// boundary meets the conditions.
+spec fn is_promising(goal: Goal, scope: Scope, pixel: Pixel, nearby: Readings) -> Bool {
+  scope.ground.covers(pixel.area()) and match goal.kind {
+    :rich => scope.admits(pixel) and pixel.reading >= goal.threshold
+    :edge => nearby.admit_a_jump(pixel, goal.threshold, scope)
+      or (scope.admits(pixel)
+        and nearby.largest_jump(pixel) is some(jump)
+        and jump >= goal.threshold)
   }
 }
 
@@ -143,10 +148,15 @@ spec fn reaches_threshold(goal: Goal, pixel: Pixel, nearby: Readings) -> Bool {
 fn promise_for(goal: Goal, scope: Scope, pixel: Pixel, nearby: Readings) -> F64 {
   // So no reading from outside the ground is a side of a boundary, or beside a gap.
   proved require nearby.lie_in(scope.ground)
-  claim result == 0.0 or (scope.admits(pixel) and reaches_threshold(goal, pixel, nearby))
+  claim result == 0.0 or is_promising(goal, scope, pixel, nearby)
 
-  signal = nearby.signal(goal.kind, pixel) else return 0.0
-  if signal < goal.threshold or not scope.admits(pixel) { return 0.0 }
+  var signal = nearby.signal(goal.kind, pixel) else return 0.0
+  if signal >= goal.threshold and not scope.admits(pixel) {
+    if goal.kind is :rich or not scope.ground.covers(pixel.area()) { return 0.0 }
+    signal = nearby.largest_admitted_jump(pixel, scope) else return 0.0
+  }
+
+  if signal < goal.threshold { return 0.0 }
   F64(goal.weight) * (1.0 + (F64(signal) / F64(goal.threshold)).log2())
 }
 
@@ -154,9 +164,7 @@ fn promise_for(goal: Goal, scope: Scope, pixel: Pixel, nearby: Readings) -> F64 
 fn promise_for_gap(goal: Goal, scope: Scope, gap: Rect, beside: [Pixel], nearby: Readings) -> F64 {
   proved require nearby.lie_in(scope.ground)
   claim result == 0.0 or scope.ground.covers(gap)
-  claim result == 0.0 or any pixel in beside {
-    scope.admits(pixel) and reaches_threshold(goal, pixel, nearby)
-  }
+  claim result == 0.0 or any pixel in beside { is_promising(goal, scope, pixel, nearby) }
 
   if not scope.ground.covers(gap) { return 0.0 }
   var best = 0.0
