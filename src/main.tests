@@ -708,6 +708,33 @@ test "a finer scan of its neighbor doesn't change a gap's promise, and a zone st
   })
 }
 
+test "a wide gap fills in at a finer step than the survey's" {
+  with_row("900 - - - - -", () => {
+    _ = send("WANT rich Fe threshold=100")
+    var reply = propose_at(50)
+    expect offered(reply) == ["x=0 y=0 columns=4 rows=2 time=2.08s"]
+    for x in 200..600 by 100 {
+      scan_evenly(reply.lines()[0], 900)
+      reply = propose_at(50)
+      expect offered(reply) == ["x={x} y=0 columns=2 rows=2 time=2.04s"]
+    }
+
+    scan_evenly(reply.lines()[0], 900)
+    expect propose_at(50) == no_patches
+    expect send("MAP") == "AREA x=0 y=0 width=600 height=100 step=50\nOK areas=1"
+  })
+}
+
+test "a finer pixel only gives promise to a gap that it touches" {
+  with_row("900 - - - - -", () => {
+    _ = send("WANT rich Fe threshold=100")
+    _ = propose_at(50)
+    _ = send("APPROVE 1")
+    for row in 0..2 { expect send("ROW 1 {row} 900 900 900 10").starts_with("OK") }
+    expect propose_at(50) == no_patches
+  })
+}
+
 test "the rows that an aborted survey never reported are gaps" {
   with_server(() => {
     _ = open_session()
