@@ -171,10 +171,25 @@ fn Model.stands_out(self, goal: Goal, x: Int, y: Int, step: Int) -> Bool {
 fn Model.is_promising(self, x: Int, y: Int) -> Bool {
   @goals.any(goal => {
     if @spots[y * width + x].finest_step() is some(step) { return @stands_out(goal, x, y, step) }
-    @is_in_ground(goal, x, y)
-      and beside(x, y, survey.step)
-        .any(((beside_x, beside_y)) => @stands_out(goal, beside_x, beside_y, survey.step))
+    @is_in_ground(goal, x, y) and around_cell(x, y, survey.step).any(((other_x, other_y)) => {
+      is_surveyed = @reading(other_x, other_y, survey.step, 0) is not none
+      steps.any(step => {
+        (step == survey.step or not is_surveyed) and @stands_out(goal, other_x, other_y, step)
+      })
+    })
   })
+}
+
+// The spots just outside the four sides of the cell that has this spot.
+pub fn around_cell(x: Int, y: Int, step: Int) -> List<(Int, Int)> {
+  (left, top) = (x / step * step, y / step * step)
+  var found = List<(Int, Int)>()
+  for along in 0..step {
+    found.append([(left - 1, top + along), (left + step, top + along)])
+    found.append([(left + along, top - 1), (left + along, top + step)])
+  }
+
+  found
 }
 
 // Whether any promising spot hasn't been measured as finely as this, whatever is around it.

@@ -1,3 +1,4 @@
+import ./model
 import ./picture { PixelPlace }
 import ./regions { Ground }
 
@@ -100,8 +101,12 @@ fn spot_worth(goal: Goal, pixels: [Pixel], x: Int, y: Int, step: Int) -> F64 {
   }
 
   var best = 0.0
-  for (other_x, other_y) in beside(x, y, 4) {
-    best = max(best, own_worth(goal, pixels, other_x, other_y, 4))
+  for (other_x, other_y) in model.around_cell(x, y, 4) {
+    is_surveyed = latest_at(pixels, other_x, other_y, 4) is not none
+    for each in [1, 2, 4] {
+      if is_surveyed and each < 4 { continue }
+      best = max(best, own_worth(goal, pixels, other_x, other_y, each))
+    }
   }
 
   best
