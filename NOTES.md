@@ -14,7 +14,8 @@ None.
    twice.
 7. Nobody can see or change my session without its token.
 8. A gap in a goal's ground, beside a pixel that's promising for that goal, gets proposed, within
-   the time and its exposure limit. A gap is never given a reading that wasn't taken.
+   the time and its exposure limit. A finer pixel counts if its cell has no reading at the survey's
+   step. A gap is never given a reading that wasn't taken.
 9. A default threshold that's accepted for a goal is reached by a pixel of the survey that's in the
    goal's ground and meets its conditions.
 10. `lacking=patches` means that no promising ground is left to refine at that step.
@@ -62,8 +63,9 @@ None.
 - A patch is worth its goal's weight at the threshold, and that much again for each doubling. The
   best offer is the one that's worth the most for its time.
 - For each goal, a gap's unmeasured spots are worth as much as those of its best neighbor. That goes
-  by the neighbor's latest reading at the survey's step, whichever scan took it, and not by finer
-  ones. The gap's measured spots go by their own readings.
+  by the neighbor's latest reading at the survey's step, whichever scan took it. Only if it has none
+  do its finer pixels along the shared side count, each by its latest reading, even one that a still
+  finer scan has covered. The gap's measured spots go by their own readings.
 - A proposed scan may cross dull or unmeasured ground to save time, or ground that's no goal's, but
   never ground that's skipped, or already measured at its step or a finer one. A quoted scan may.
 - A margin stops wherever its scan would have to: at ground that's skipped, already measured at its

@@ -100,9 +100,11 @@ needs a threshold from you, and a few cells of a large noisy one can still pass.
 
 A *gap* is a survey cell with no reading, which includes the rows that an aborted survey never
 reported. It's promising if it's in a goal's ground, and shares a side with a pixel of the survey's
-step that's promising for that goal. It can then be proposed at any step, the survey's included. A
-gap passes nothing on to the next gap, so a wide one fills in over several rounds at the survey's
-step. Until it's scanned it stays unmeasured on the map, and is never one side of a boundary.
+step that's promising for that goal. Where the cell beside it has no reading at that step, that
+cell's finer pixels along their shared side count instead. A promising gap can be proposed at any
+step, the survey's included. It passes nothing on to the next gap, so a wide one fills in over
+several rounds. Until it's scanned it stays unmeasured on the map, and is never one side of a
+boundary.
 
 `lacking=patches` means that no promising ground is left to refine at that step. A proposal keeps
 off every pixel of which any part is already measured at its step or a finer one. `lacking=step`
@@ -170,9 +172,10 @@ including any command that's added later.
 - The jump that makes a boundary is always between two measured neighbors, and a pixel is only
   promising if its reading or its jump reaches the threshold. Gathering those pixels into patches
   is only tested.
-- What's found beside a cell is just the measured pixels of that step that share a side with it, and
-  a gap only gets promise from one that reaches the threshold. Finding the gaps, and giving each the
-  worth of its best neighbor at the survey's step, are only tested.
+- What's found beside a cell is just the measured pixels of that step that share a side with it. A
+  finer pixel that stands in for one was measured, and shares a side with the cell too. A gap only
+  gets promise from one that reaches the threshold. Finding the gaps, choosing when finer pixels
+  count, and giving each gap the worth of its best neighbor are only tested.
 
 **Goals** (src/goals.stet, conditions.stet, snapshot.stet, patches.stet, planning.stet)
 - A condition is compared exactly, zeros included. A goal's conditions rule out a pixel exactly when

@@ -88,7 +88,7 @@ fn Readings.difference(self, pixel: Pixel, across: Int, down: Int) -> Int? {
   (neighbor - pixel.reading).abs()
 }
 
-const sides = [(1, 0), (-1, 0), (0, 1), (0, -1)]
+pub const sides = [(1, 0), (-1, 0), (0, 1), (0, -1)]
 
 // Returns none if no neighbor was measured.
 pub fn Readings.largest_jump(self, pixel: Pixel) -> Int? {
@@ -110,6 +110,19 @@ pub fn Readings.beside(self, x: Int, y: Int, step: Step) -> List<Pixel> {
     reading = try @by_place.get((left, top, step))
     Pixel { x: u32(left), y: u32(top), step: u32(step), reading: u32(reading) }
   })
+}
+
+// The finer pixels in the cells that have no reading of their own at this step.
+pub fn Readings.stand_ins(self, step: Step) -> List<Pixel> {
+  claim every pixel in result { @have(pixel) and pixel.step < step }
+
+  var found = List<Pixel>()
+  for (x, y, finer), reading in @by_place {
+    if finer >= step or @by_place.has((x - x % step, y - y % step, step)) { continue }
+    found.push(Pixel { x: u32(x), y: u32(y), step: u32(finer), reading: u32(reading) })
+  }
+
+  found
 }
 
 // The same as `largest_jump`, among the neighbors that the scope admits.

@@ -68,19 +68,47 @@ fn rate_places(
 ) {
   survey_step = steps[0]
   tiles = picture.tiles(sample, steps, pixels)
-  needs_neighbors = goal.kind is :edge or tiles.any(tile => tile.label is none)
-  nearby = Readings(if needs_neighbors { scope.ground.select(pixels) } else { [] })
+  has_gaps = tiles.any(tile => tile.label is none)
+  nearby = Readings(if goal.kind is :edge or has_gaps { scope.ground.select(pixels) } else { [] })
+  stand_ins = if has_gaps { best_stand_ins(goal, scope, survey_step, nearby) } else { Map() }
   for tile in tiles {
     if tile.label is some(best) {
       if best.step <= step { continue }
       note(tile.area, promise_for(goal, scope, pixel_under(tile.area, best), nearby))
     } else {
       for cell in outer_cells(tile.area, survey_step) {
-        beside = nearby.beside(cell.left, cell.top, survey_step)
+        var beside = nearby.beside(cell.left, cell.top, survey_step)
+        if stand_ins.get(cell) is some(finer) { beside.push(finer.pixel) }
         note(cell.intersection(tile.area), promise_for_gap(goal, scope, cell, beside, nearby))
       }
     }
   }
+}
+
+data StandIn { pixel: Pixel, promise: F64 }
+
+// Where a cell has no reading at the survey's step, its finer pixels stand in for it. This returns
+// the best of those that touch each cell, since one side can have thousands of them.
+fn best_stand_ins(goal: Goal, scope: Scope, step: Step, nearby: Readings) -> Map<Rect, StandIn> {
+  proved require nearby.lie_in(scope.ground)
+  claim every cell, best in result {
+    nearby.have(best.pixel) and cell.shares_a_side_with(best.pixel.area())
+  }
+
+  var found = Map<Rect, StandIn>()
+  for pixel in nearby.stand_ins(step) {
+    promise = promise_for(goal, scope, pixel, nearby)
+    if promise == 0.0 { continue }
+    own = pixel.area().snap_out(step)
+    for (across, down) in goals.sides {
+      cell = own.moved(across * step, down * step)
+      if cell.shares_a_side_with(pixel.area()) and promise > (found.get(cell)?.promise else 0.0) {
+        found[cell] = StandIn { pixel, promise }
+      }
+    }
+  }
+
+  found
 }
 
 // Returns the cells of the step's grid in which any spot is already known at that step or a finer

@@ -48,6 +48,16 @@ pub fn Rect.padded(self, length: Int) -> Rect {
   }
 }
 
+pub fn Rect.moved(self, across: Int, down: Int) -> Rect {
+  Rect { left: @left + across, top: @top + down, right: @right + across, bottom: @bottom + down }
+}
+
+// Whether they touch along more than a corner, without overlapping.
+pub fn Rect.shares_a_side_with(self, other: Rect) -> Bool {
+  contact = @intersection(other)
+  min(contact.width(), contact.height()) == 0 and max(contact.width(), contact.height()) > 0
+}
+
 pub fn Rect.is_on_grid(self, step: Int) -> Bool {
   @left % step == 0 and @top % step == 0 and @right % step == 0 and @bottom % step == 0
 }
