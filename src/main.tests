@@ -1461,6 +1461,117 @@ test "a margin stops at ground that's skipped, out of exposure or already measur
   })
 }
 
+// ## Playing proposals out
+
+// Opens a session on a square survey, whose cells are 100 micrometers across.
+fn open_square(fields: Str, side: Int, cell_at: fn(Int, Int) -> Text) {
+  _ = open_session("OPEN columns={side} rows={side} dwell=10ms limit=100ms setup=1s {fields}")
+  for row in 0..side {
+    cells = List.filled_by(side, column => cell_at(column, row))
+    expect send("ROW 0 {row} {cells.join(" ")}").starts_with("OK")
+  }
+}
+
+fn propose_passes(request: Str) -> List<Pass> { offer_lines(send(request)).map(Pass.of_offer) }
+
+// Runs every offer, with the survey's reading in each pixel, until the request offers nothing.
+// Returns the scans, and what was lacking then.
+fn play_out(request: Str, cell_at: fn(Int, Int) -> Text) -> (List<Pass>, Text) {
+  var passes = List<Pass>()
+  loop {
+    reply = send(request)
+    if model.field(reply, "lacking") is some(lacking) { return (passes, Text(lacking)) }
+    expect reply.starts_with("OFFER")
+    for offer in offer_lines(reply) {
+      id = offer.words().get(1) else panic("an offer has a number")
+      pass = Pass.of_offer(offer)
+      expect send("APPROVE {id}").starts_with("OK")
+      for row in 0..pass.rows {
+        pixels = List.filled_by(pass.columns, column => {
+          cell_at((pass.x + column * pass.step) / 100, (pass.y + row * pass.step) / 100)
+        })
+
+        expect send("ROW {id} {row} {pixels.join(" ")}").starts_with("OK")
+      }
+
+      passes.push(pass)
+    }
+  }
+}
+
+// How many of the survey's cells the passes hold the whole of, among those that read `grain`.
+fn whole_cells(passes: [Pass], grain: Str, cell_at: fn(Int, Int) -> Text) -> Int {
+  var spots = Map<(Int, Int), Int>()
+  for pass in passes {
+    for y in pass.y..pass.y + pass.rows * pass.step by pass.step {
+      for x in pass.x..pass.x + pass.columns * pass.step by pass.step {
+        spots.get_or_insert((x / 100, y / 100), 0) += pass.step * pass.step
+      }
+    }
+  }
+
+  spots.count((cell, count) => count == 100 * 100 and cell_at(cell.0, cell.1) == grain)
+}
+
+// ## Rich ground in a poorer host
+
+const gold = "500,900"
+const fine_request = "PROPOSE step=10 dwell=10ms"
+
+fn open_gold_in_iron(time: Str, side: Int, cell_at: fn(Int, Int) -> Text) {
+  open_square("elements=Fe,Au steps=100,10 time={time} turnaround=500ms", side, cell_at)
+  expect send("WANT rich Au weight=100 threshold=100") == "OK threshold=100"
+  expect send("WANT rich Fe weight=1 threshold=500") == "OK threshold=500"
+}
+
+fn gold_in_corners(column: Int, row: Int) -> Text {
+  if column == row and row is 0 | 9 { gold } else { "500,0" }
+}
+
+test "when time is short, a light goal doesn't push out a weighty one's grains" {
+  with_server(() => {
+    (time, option) = each(("20s", ""), ("2m30s", ""), ("1h", "time=20s"), ("2m31s", "time=14s"))
+    open_gold_in_iron(time, 10, gold_in_corners)
+    expect whole_cells(propose_passes("{fine_request} {option}"), gold, gold_in_corners) == 2
+  })
+}
+
+test "with time for it all, grains are scanned along with their host" {
+  with_server(() => {
+    open_gold_in_iron(each("1h", "2m31s"), 10, gold_in_corners)
+    expect offered(send(fine_request)) == ["x=0 y=0 columns=100 rows=100 time=2m31s"]
+  })
+}
+
+fn twenty_grains(column: Int, row: Int) -> Text {
+  if column % 20 == 10 and row % 25 == 12 { gold } else { "500,0" }
+}
+
+test "every weighty grain is scanned, and the rest of the time goes to its host" {
+  set_time_limit(120s)
+  with_server(() => {
+    open_gold_in_iron(each("5m", "30m", "1h"), 100, twenty_grains)
+    (passes, lacking) = play_out(fine_request, twenty_grains)
+    expect whole_cells(passes, gold, twenty_grains) == 20
+    expect lacking == "time"
+  })
+}
+
+fn gold_above_specks(column: Int, row: Int) -> Text {
+  if row < 25 {
+    return if (column, row) == (50, 10) { gold } else { "500,0" }
+  }
+
+  if column % 10 == 5 and 40 <= row <= 88 and row % 8 == 0 { "500000,0" } else { "0,0" }
+}
+
+test "a grain inside its host comes before lesser specks that stand alone" {
+  with_server(() => {
+    open_gold_in_iron("2m", 100, gold_above_specks)
+    expect whole_cells(propose_passes(fine_request), gold, gold_above_specks) == 1
+  })
+}
+
 // ## Discarding
 
 test "only a finished session can be discarded, and then it's gone for everyone" {
