@@ -151,3 +151,149 @@ test "however they were trimmed, the scans come best first" (
   :scans(scans) = plan(logbook, found, [], order, now) else return
   expect scans.map(scan => -worth_per_time(scan, found, logbook)).is_sorted()
 }
+
+// ## Whole visits
+
+// In microseconds.
+table Beamline | dwell: Int | setup: Int | turnaround: Int {
+  ordinary     | 10_000     | 1_000_000  | 500_000
+  quick_dwell  | 100        | 1_000_000  | 500_000
+  slow_setup   | 1_000      | 30_000_000 | 100_000
+  quick_turns  | 20_000     | 1_000_000  | 10_000
+}
+
+fn Beamline.order(self) -> Order { Order { step: 10, dwell: @dwell, time: none } }
+
+fn Beamline.time_for(self, area: Rect) -> Int {
+  @setup + area.height() / 10 * (area.width() / 10 * @dwell + @turnaround)
+}
+
+// A session with cells of 10 by 10 pixels, and just this much left.
+fn Beamline.session(self, time: Int, pixels: Int, scans: Int) -> Logbook {
+  rows = (units.max_pixels - pixels - 1) / 1_000
+  columns = units.max_pixels - pixels - rows * 1_000
+  filler = Scan { x: 0, y: 90_000, columns, rows: 1, step: 10, dwell: 1 }
+  overheads = Overheads { setup: @setup, turnaround: @turnaround }
+  var logbook = Logbook(Setup {
+    ..surveyed(0).setup,
+    steps: [100, 10],
+    columns: 1_000,
+    rows,
+    exposure_limit: units.second,
+    beam_time: time + filler.time(overheads) + (units.max_scans - scans - 1) * @setup,
+    overheads,
+  })
+
+  logbook.abort(0, rows)
+  for id in 1..=units.max_scans - scans {
+    logbook.approve(id, filler, now)
+    logbook.abort(id, Int(id == units.max_scans - scans))
+  }
+
+  expect (logbook.time_left(now), logbook.pixels_left(), logbook.scans_left())
+    == (time, pixels, scans)
+  logbook
+}
+
+fn cells(column: Int, row: Int, columns: Int, rows: Int) -> Rect {
+  (left, top) = (column * 100, row * 100)
+  Rect { left, top, right: left + columns * 100, bottom: top + rows * 100 }
+}
+
+// What's left of the patches once an area has been scanned.
+fn outside(found: [Patch], area: Rect) -> List<Patch> {
+  found.flat_map(patch => {
+    if area.covers(patch.area) { return [] }
+    if not area.overlaps(patch.area) { return [patch] }
+    (first, second) = patch.area.cut_along(area)
+    outside([Patch { ..patch, area: first }, Patch { ..patch, area: second }], area)
+  })
+}
+
+// A session, with the promising ground that's left and the ground that's been scanned.
+type Visit { logbook: Logbook, found: List<Patch>, scanned: List<Rect> = [] }
+
+// Runs every scan of a proposal. Returns false if there were none.
+fn Visit.play_round(edit self, wanted: Order) -> Bool {
+  :scans(scans) = plan(@logbook, @found, @scanned, wanted, now) else return false
+  for each in scans {
+    id = @logbook.runs.size
+    @logbook.approve(id, each, now)
+    @logbook.abort(id, each.rows)
+    @found = outside(@found, each.area())
+    @scanned.push(each.area())
+  }
+
+  true
+}
+
+fn Visit.play_out(edit self, wanted: Order) {
+  while @play_round(wanted) {}
+}
+
+type Shift = Int where 0 <= it <= 1
+type Length = Int where 1 <= it <= 3
+
+// A rectangle of cells. Each has a plot of 5 by 5 cells to itself, so no two touch.
+data Grain { across: Shift, down: Shift, columns: Length, rows: Length }
+
+// The grains of a sample that has so many plots on a side.
+fn grain_areas(plots: [Grain?], side: Int) -> List<Rect> {
+  List.filled_by(plots.size, at => at).filter_map(at => {
+    grain = try plots[at]
+    cells(at % side * 5 + grain.across, at / side * 5 + grain.down, grain.columns, grain.rows)
+  })
+}
+
+// A patch for each cell of a square sample that has any promise.
+fn by_cell(side: Int, promise_of: fn(Rect) -> F64) -> List<Patch> {
+  List
+    .filled_by(side * side, at => cells(at % side, at / side, 1, 1))
+    .map(area => Patch { area, promise: promise_of(area) })
+    .filter(patch => patch.promise > 0.0)
+}
+
+// What a host's cells are worth, in a pattern that repeats.
+type Host = Int where 0 <= it <= 3
+type Tenths = Int where 0 <= it <= 30
+
+test "with time for a scan of each grain, no far poorer ground pushes one out" (
+  plots: [Grain?; 16],
+  host: [Host; 7],
+  is_richer: [Bool; 11],
+  spare: Tenths,
+  beamline: Beamline,
+  is_held_back: Bool,
+) {
+  set_time_limit(120s)
+  grains = grain_areas(plots, 4)
+  found = by_cell(20, area => {
+    at = area.left / 100 + area.top / 100 * 20
+    if grains.any(grain => grain.covers(area)) {
+      if is_richer[at % 11] { 50_000.0 } else { 10_000.0 }
+    } else {
+      F64(3 - host[at % 7])
+    }
+  })
+
+  // The limit is the session's, or the one proposal's.
+  time = grains.sum(grain => beamline.time_for(grain)) * (10 + spare) / 10
+  logbook = beamline.session(if is_held_back { 100 * time } else { time }, 1_000_000, 499)
+  var visit = Visit { logbook, found }
+  if is_held_back {
+    _ = visit.play_round(Order { ..beamline.order(), time })
+  } else {
+    visit.play_out(beamline.order())
+  }
+
+  expect visit.found.all(patch => patch.promise <= 3.0)
+}
+
+test "ground that takes far less time for its worth comes first, even in a patch of one promise" {
+  // Two wide veins and a narrow one make an I. At this dwell, each row takes about as long.
+  veins = [cells(0, 0, 40, 1), cells(0, 39, 40, 1)]
+  found = (veins[..] + [cells(20, 1, 1, 38)]).map(area => Patch { area, promise: 1.0 })
+  beamline = Beamline.quick_dwell
+  logbook = beamline.session(veins.sum(vein => beamline.time_for(vein)), 1_000_000, 499)
+  expect areas(plan(logbook, found, [], beamline.order(), now)) == veins
+}
