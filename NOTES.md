@@ -28,6 +28,8 @@ None.
     reaches no farther past that than the rounded margin.
 15. The scans of one proposal don't overlap, and together they fit its time, margins included.
 16. `margin=0` gets the same reply as no margin.
+17. When not everything fits, ground that's worth far more for its time comes first, whether it
+    stands alone or lies inside other wanted ground. The rest gets what's left over.
 
 ## Other rules
 - Every spot in a pixel is charged the pixel's whole dwell, which can overcount and never

@@ -110,6 +110,11 @@ boundary.
 off every pixel of which any part is already measured at its step or a finer one. `lacking=step`
 means that this rules out all of the promising ground, and a finer step can reach it.
 
+If all of the promising ground doesn't fit, what's worth the most for its time comes first, and the
+rest gets what's left. Ground that's worth over four times as much for its time as what lies around
+it is then scanned by itself. Closer than that, the two may share a scan, which is trimmed from its
+sides until it fits, and can lose some of the better ground.
+
 `margin` takes in the rock around what's promising, as in `PROPOSE step=10 dwell=10ms margin=25`.
 It's from 0 to 100,000 micrometers, is rounded up to whole pixels of the step, and holds for that
 request alone. You get the same scans as without it, in the same order, or the same `lacking=`. Each
@@ -209,8 +214,7 @@ only tested.
   the choice among the other reasons, are only tested.
 
 Nothing is proved about how good the scans are, or that they reach what you want. The planner is a
-heuristic. When time is short, it can spend that on a goal of low weight and leave out grains of a
-much higher one (see REVIEWS.md).
+heuristic. That far better ground comes first is only tested.
 
 **Privacy** (src/privacy.stet, `respond` in src/talk.stet)
 - A request reads and changes only the session whose token its connection gave or was given.
@@ -235,5 +239,6 @@ replies. test/visit.py plays a whole visit with a made-up rock.
   proof.
 - **snapshot** is one session with its **readings**, and **picture** overlays those, with its lemmas
   in src/proofs/. **goals** and **patches** find what's promising, within what **regions** and
-  **conditions** leave them. **cover** combines that into rectangles, **planner** fits those
-  into the time, and **margins** widens them with what's left.
+  **conditions** leave them. **cover** combines that into rectangles, **budget** chooses a cover
+  for what the session has left, **planner** takes one round's scans from it, and **margins** widens
+  them.

@@ -9,8 +9,12 @@ import ./units { Dwell, Side, Step }
 // Joining looks at every pair, so only this many of the best groups go on to it.
 const max_groups = 64
 
-// How the scans of one proposal will be made.
-pub data Sweep { step: Step, dwell: Dwell, overheads: Overheads }
+// Ground is *far* better than other ground if it's worth over this many times as much for its time.
+pub const far = 4.0
+
+// How the scans of one proposal will be made. With a `bar`, a scan only takes in far poorer ground
+// if that's worth this much for the time that it adds.
+pub data Sweep { step: Step, dwell: Dwell, overheads: Overheads, bar: F64 = 0.0 }
 
 // The area has to be on the step's grid. Returns none if it has too many pixels on a side.
 pub fn Sweep.scan(self, area: Rect) -> Scan? {
@@ -47,6 +51,28 @@ pub fn Sweep.group(self, take members: List<Patch>) -> Group? {
 
 pub fn Group.worth_per_time(self) -> F64 { @worth / F64(@time) }
 
+// Whether one scan is better than those of the groups that it covers. A group that's below the bar
+// and far poorer than another counts for just the time that it's worth.
+fn Sweep.prefers(self, joined: Scan, groups: [Group]) -> Bool {
+  area = joined.area()
+  var best = 0.0, separately = 0.0
+  for group in groups {
+    if area.covers(group.scan.area()) { best = max(best, group.worth_per_time()) }
+  }
+
+  needed = min(best / far, @bar)
+  for group in groups {
+    if not area.covers(group.scan.area()) { continue }
+    separately += if group.worth_per_time() < needed {
+      group.worth / needed
+    } else {
+      F64(group.time)
+    }
+  }
+
+  F64(joined.time(@overheads)) <= separately
+}
+
 fn bounds(members: [Patch]) -> Rect {
   claim are_inside(members, result)
   claim every outer: Rect {
@@ -64,22 +90,29 @@ pub spec fn avoid(groups: [Group], obstacles: [Rect]) -> Bool {
   }
 }
 
-// Returns the best groups, which touch no obstacle and don't overlap. Patches and obstacles have to
-// be on the step's grid.
-pub fn best_groups(found: [Patch], obstacles: [Rect], sweep: Sweep) -> List<Group> {
-  claim avoid(result, obstacles)
+// The scans for all of the promising ground, best first. Only the first `ready` of them can be
+// offered, since those may overlap the rest.
+pub data Cover { groups: List<Group>, ready: Size } where ready <= groups.size
+
+// No group touches an obstacle. Patches and obstacles have to be on the step's grid.
+pub fn Cover.new(found: [Patch], obstacles: [Rect], sweep: Sweep) -> Cover {
+  claim avoid(result.groups, obstacles)
 
   var groups = divide(copy found, obstacles, sweep)
   groups.sort_by(group => -group.worth_per_time())
-  groups.truncate(max_groups)
+
+  // However many are joined, this leaves enough to show that they don't all fit a session.
+  groups.truncate(max_groups + units.max_scans)
+  rest = groups.split_off(min(max_groups, groups.size))
   var in_the_way = Obstacles { all: obstacles, recent: [] }
   while join_a_pair(edit groups, edit in_the_way, sweep) {}
-  groups
+  groups.sort_by(group => -group.worth_per_time())
+  Cover { ready: groups.size, groups: groups + rest }
 }
 
 // ## Dividing
 
-// Covers each side of a cut, and keeps that unless one rectangle around them all is as quick.
+// Covers each side of a cut, and keeps that unless one rectangle around them all is as good.
 // allow(deep-input): cuts are well inside, so the depth is a logarithm of the sample's size.
 // allow(may-not-terminate): each cut makes the area smaller.
 fn divide(take members: List<Patch>, all_obstacles: [Rect], sweep: Sweep) -> List<Group> {
@@ -95,8 +128,10 @@ fn divide(take members: List<Patch>, all_obstacles: [Rect], sweep: Sweep) -> Lis
 
   whole = if obstacles.is_empty() { sweep.scan(area) } else { none }
   is_solid = members.sum(patch => patch.area.spot_count()) >= area.spot_count()
-  if whole is none or not is_solid {
-    (first, second) = best_cut(area, members, obstacles, sweep) else cut_in_half(area, sweep.step)
+  rich_cut = if sweep.bar > 0.0 { cut_out_the_rich(area, members, sweep) } else { none }
+  if whole is none or not is_solid or rich_cut is not none {
+    (first, second) =
+      rich_cut else best_cut(area, members, obstacles, sweep) else cut_in_half(area, sweep.step)
     var sooner = patches.clip(members, first), later = patches.clip(members, second)
     if sweep.best_oversized(later) > sweep.best_oversized(sooner) { swap(edit sooner, edit later) }
     var parts = divide(sooner, obstacles, sweep)
@@ -109,7 +144,7 @@ fn divide(take members: List<Patch>, all_obstacles: [Rect], sweep: Sweep) -> Lis
 
     parts.append(divide(later, obstacles, sweep))
     single = whole else return parts
-    if single.time(sweep.overheads) > parts.sum(part => part.time) { return parts }
+    if not sweep.prefers(single, parts) { return parts }
   }
 
   [sweep.group(members) else panic("they fit one scan")]
@@ -136,6 +171,25 @@ fn Sweep.fills_a_session(self, groups: [Group], promise: F64) -> Bool {
   })
 
   spots >= units.max_pixels * @step * @step
+}
+
+// Cuts as if only the richer patches were there. Returns none if none is far richer than another.
+fn cut_out_the_rich(area: Rect, members: [Patch], sweep: Sweep) -> (Rect, Rect)? {
+  var lowest = members[0].promise, highest = lowest
+  for patch in members {
+    lowest = min(lowest, patch.promise)
+    highest = max(highest, patch.promise)
+  }
+
+  if highest <= far * lowest { return none }
+  middle = (lowest * highest).sqrt()
+  rich = members.filter(patch => patch.promise > middle)
+  around = bounds(rich)
+  if around == area { return best_cut(area, rich, [], sweep) }
+
+  // Whole rows come off first, which leaves the poorer ground with the fewest turnarounds.
+  rows = Rect { ..area, top: around.top, bottom: around.bottom }
+  area.cut_along(if rows == area { around } else { rows })
 }
 
 // Tries a few cuts each way, and takes the one whose sides would be quickest as one scan each.
@@ -217,7 +271,7 @@ fn Obstacles.block(edit self, area: Rect) -> Bool {
   true
 }
 
-// Mends a cut that went through the middle of a patch. Returns false if no join saves time.
+// Mends a cut that went through the middle of a patch. Returns false if no join is worthwhile.
 fn join_a_pair(edit groups: List<Group>, edit obstacles: Obstacles, sweep: Sweep) -> Bool {
   claim obstacles.all == (old obstacles).all
   claim if avoid(old groups, obstacles.all) { avoid(groups, obstacles.all) }
@@ -226,9 +280,7 @@ fn join_a_pair(edit groups: List<Group>, edit obstacles: Obstacles, sweep: Sweep
     for j in 0..i {
       area = swallow_overlaps(groups[i].scan.area().bounds_with(groups[j].scan.area()), groups)
       joined = sweep.scan(area) else continue
-      separately = groups.sum(group => if area.covers(group.scan.area()) { group.time } else { 0 })
-      if joined.time(sweep.overheads) > separately { continue }
-      if obstacles.block(area) { continue }
+      if not sweep.prefers(joined, groups) or obstacles.block(area) { continue }
 
       var members = List<Patch>()
       for group in groups {

@@ -1,14 +1,13 @@
 // Chooses the scans to propose. It's a heuristic, and safety doesn't rest on it, since the logbook
 // checks each scan again when it's approved.
-import ./cover { Group, Sweep }
+import ./budget { Room }
+import ./cover { Cover, Group, Sweep }
 import ./logbook { Logbook }
 import ./margins { Limits }
 import ./patches { Patch }
 import ./rect { Rect }
 import ./scan { Scan }
 import ./units { Dwell, Margin, Step }
-
-const max_offers = 20
 
 // A proposal that ran right up to the end of the shift would be too long by the time it was read.
 const time_to_answer = 1m
@@ -23,13 +22,6 @@ pub data Order { step: Step, dwell: Dwell, time: Int?, margin: Margin = 0 }
 pub type Shortage = patches | step | exposure | time | quota
 
 pub type Plan = scans(List<Scan>) | nothing(Shortage)
-
-// What a proposal still has room for.
-data Room { time: Int, pixels: Int }
-
-fn Room.holds(self, scan: Scan, sweep: Sweep) -> Bool {
-  scan.time(sweep.overheads) <= @time and scan.pixel_count() <= @pixels
-}
 
 // The scans don't overlap each other or what's `barred`, which is the settled and the skipped
 // ground, and they fit the time together. Each is chosen as the best use of the time that's left,
@@ -55,24 +47,30 @@ pub fn plan(logbook: Logbook, found: [Patch], barred: [Rect], order: Order, now:
   spent =
     logbook.parts_without_room(logbook.sample(), order.dwell).map(part => part.snap_out(order.step))
   obstacles = spent + barred
-  groups = cover.best_groups(found, obstacles, sweep)
-  if groups.is_empty() {
+  time_left = logbook.time_left(now + time_to_answer)
+  room = Room {
+    time: min(time_left, order.time else time_left),
+    pixels: logbook.pixels_left(),
+    scans: logbook.scans_left(),
+  }
+
+  all = budget.cover_within(room, found, obstacles, sweep)
+  if all.groups.is_empty() {
     // No patch is in skipped ground, so only settled ground can bar one.
-    is_all_settled = cover.best_groups(found, barred, sweep).is_empty()
+    is_all_settled = Cover(found, barred, sweep).groups.is_empty()
     return :nothing(if is_all_settled { :step } else { :exposure })
   }
 
-  time_left = logbook.time_left(now + time_to_answer)
+  chosen = choose(copy all.groups[..all.ready], room, sweep)
+  if chosen.is_empty() { return :nothing(:time) }
   limits = Limits {
     area: logbook.sample(),
     obstacles,
-    time: min(time_left, order.time else time_left),
-    pixels: logbook.pixels_left(),
+    time: room.time,
+    pixels: room.pixels,
     overheads: sweep.overheads,
   }
 
-  chosen = choose(groups, limits, sweep, min(max_offers, logbook.scans_left()))
-  if chosen.is_empty() { return :nothing(:time) }
   :scans(margins.widen(chosen, order.margin, limits))
 }
 
@@ -96,30 +94,28 @@ pub fn a_margin_costs_no_ground(
   )
 }
 
-fn choose(take groups: List<Group>, limits: Limits, sweep: Sweep, max_scans: Int) -> List<Scan> {
-  claim if cover.avoid(old groups, limits.obstacles) {
-    every each in result { not limits.obstacles.any(area => area.overlaps(each.area())) }
+spec fn lie_in(parts: [Group], groups: [Group]) -> Bool {
+  every part in parts {
+    groups.any(whole => whole.scan.area().covers(part.scan.area()))
+  }
+}
+
+fn choose(take groups: List<Group>, start: Room, sweep: Sweep) -> List<Scan> {
+  claim every each in result {
+    (old groups).any(whole => whole.scan.area().covers(each.area()))
   }
 
-  claim result.is_empty() or margins.total_time(result, sweep.overheads) <= limits.time
+  claim result.is_empty() or margins.total_time(result, sweep.overheads) <= start.time
 
-  var room = Room { time: limits.time, pixels: limits.pixels }
-  var chosen = List<Group>()
-  while chosen.size < max_scans {
-    invariant if cover.avoid(old groups, limits.obstacles) {
-      cover.avoid(groups, limits.obstacles) and cover.avoid(chosen, limits.obstacles)
-    }
-
-    invariant chosen.sum(group => group.scan.time(sweep.overheads)) + room.time == limits.time
+  var room = start, chosen = List<Group>()
+  while chosen.size < min(units.max_offers, start.scans) {
+    invariant lie_in(groups, old groups) and lie_in(chosen, old groups)
+    invariant chosen.sum(group => group.scan.time(sweep.overheads)) + room.time == start.time
     invariant chosen.is_empty() or room.time >= 0
 
     groups = trim_all(groups, room, sweep)
     best = groups.remove(groups.find_max_by(group => group.worth_per_time()) else break)
-    room = Room {
-      time: room.time - best.scan.time(sweep.overheads),
-      pixels: room.pixels - best.scan.pixel_count(),
-    }
-
+    room = room.after(best.scan, sweep)
     chosen.push(best)
   }
 
@@ -129,10 +125,7 @@ fn choose(take groups: List<Group>, limits: Limits, sweep: Sweep, max_scans: Int
 }
 
 fn trim_all(take groups: List<Group>, room: Room, sweep: Sweep) -> List<Group> {
-  claim every group in result {
-    (old groups).any(whole => whole.scan.area().covers(group.scan.area()))
-  }
-
+  claim lie_in(result, old groups)
   claim every group in result { room.holds(group.scan, sweep) }
 
   var kept = List<Group>()

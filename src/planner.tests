@@ -227,10 +227,6 @@ fn Visit.play_round(edit self, wanted: Order) -> Bool {
   true
 }
 
-fn Visit.play_out(edit self, wanted: Order) {
-  while @play_round(wanted) {}
-}
-
 type Shift = Int where 0 <= it <= 1
 type Length = Int where 1 <= it <= 3
 
@@ -276,16 +272,37 @@ test "with time for a scan of each grain, no far poorer ground pushes one out" (
     }
   })
 
-  // The limit is the session's, or the one proposal's.
+  // The limit is the session's, or one that the caller keeps to with `time=`.
   time = grains.sum(grain => beamline.time_for(grain)) * (10 + spare) / 10
   logbook = beamline.session(if is_held_back { 100 * time } else { time }, 1_000_000, 499)
   var visit = Visit { logbook, found }
-  if is_held_back {
-    _ = visit.play_round(Order { ..beamline.order(), time })
-  } else {
-    visit.play_out(beamline.order())
+  loop {
+    left = time - visit.scanned.sum(area => beamline.time_for(area))
+    wanted = Order { ..beamline.order(), time: if is_held_back { left } else { none } }
+    if not visit.play_round(wanted) { break }
   }
 
+  expect visit.found.all(patch => patch.promise <= 3.0)
+}
+
+test "grains that a streaky host has cut into rows are put together again for one proposal" {
+  grains = [cells(15, 5, 1, 1), cells(0, 10, 1, 1), cells(5, 10, 1, 2), cells(0, 16, 3, 3)][..]
+    + [(10, 10), (15, 10), (5, 15), (10, 15), (15, 15)].map(((x, y)) => cells(x, y, 3, 3))
+  found = by_cell(20, area => {
+    at = area.left / 100 + area.top / 100 * 20
+    if grains.any(grain => grain.covers(area)) {
+      10_000.0
+    } else if at % 7 is 1 | 3 | 6 {
+      0.0
+    } else {
+      3.0
+    }
+  })
+
+  beamline = Beamline.quick_turns
+  time = 3 * grains.sum(grain => beamline.time_for(grain))
+  var visit = Visit { logbook: beamline.session(100 * time, 1_000_000, 499), found }
+  expect visit.play_round(Order { ..beamline.order(), time })
   expect visit.found.all(patch => patch.promise <= 3.0)
 }
 

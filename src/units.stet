@@ -4,6 +4,7 @@ import time
 pub const max_side = 4_096        // Pixels across or down one scan, or the survey.
 pub const max_pixels = 2_000_000  // Pixels in one session, counting the survey's.
 pub const max_scans = 500         // Approved scans in one session.
+pub const max_offers = 20         // Scans in one proposal.
 pub const max_zones = 32
 pub const max_regions = 32
 pub const max_goals = 16
