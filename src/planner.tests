@@ -227,6 +227,10 @@ fn Visit.play_round(edit self, wanted: Order) -> Bool {
   true
 }
 
+fn Visit.play_out(edit self, wanted: Order) {
+  while @play_round(wanted) {}
+}
+
 type Shift = Int where 0 <= it <= 1
 type Length = Int where 1 <= it <= 3
 
@@ -313,4 +317,87 @@ test "ground that takes far less time for its worth comes first, even in a patch
   beamline = Beamline.quick_dwell
   logbook = beamline.session(veins.sum(vein => beamline.time_for(vein)), 1_000_000, 499)
   expect areas(plan(logbook, found, [], beamline.order(), now)) == veins
+}
+
+// ## Pixels and scans
+
+fn pixels_in(area: Rect) -> Int { area.spot_count() / 100 }
+
+// How much more there is than what's needed.
+table Slack | percent: Int {
+  exact     | 0
+  little    | 5
+  half      | 50
+  ample     | 400
+}
+
+fn Slack.on(self, needed: Int) -> Int { needed * (100 + @percent) / 100 }
+
+data Slacks { time: Slack, pixels: Slack, scans: Slack }
+
+// A session with room for a scan of each of the areas, and some slack.
+fn Beamline.session_for(self, wanted: [Rect], slack: Slacks) -> Logbook {
+  @session(
+    slack.time.on(wanted.sum(area => @time_for(area))),
+    slack.pixels.on(wanted.sum(pixels_in)),
+    min(slack.scans.on(wanted.size), units.max_scans - 1),
+  )
+}
+
+// A sample of 10 by 10 plots. A grain that's 3 by 3 has no corners, and a richer middle.
+fn grains_by_cell(grains: [Rect]) -> List<Patch> {
+  by_cell(50, area => {
+    grain = grains.first_where(each => each.covers(area)) else return 0.0
+    if grain.spot_count() < 9 * area.spot_count() { return 1.0 }
+    [0.0, 1.0, 9.0][Int(area.left == grain.left + 100) + Int(area.top == grain.top + 100)]
+  })
+}
+
+test "if a scan for each grain would fit, every grain gets scanned" (
+  plots: [Grain?; 100],
+  slack: Slacks,
+  beamline: Beamline,
+) {
+  set_time_limit(120s)
+  grains = grain_areas(plots, 10)
+  var visit = Visit { logbook: beamline.session_for(grains, slack), found: grains_by_cell(grains) }
+  visit.play_out(beamline.order())
+  expect visit.found.is_empty()
+}
+
+// These grains may touch, and each cell counts as one.
+test "no round takes the pixels that the ground still needs, however it's limited" (
+  promises: [Host; 144],
+  measured: [(Place, Place); 3],
+  slack: Slacks,
+  beamline: Beamline,
+  cells_in_a_round: Spot?,
+) {
+  set_time_limit(120s)
+  scanned = measured[..].map(((column, row)) => cells(column, row, 1, 1))
+  found = by_cell(12, area => {
+    promise = promises[area.left / 100 + area.top / 100 * 12]
+    if scanned.has(area) { 0.0 } else { [0.0, 0.0, 1.0, 50.0][promise] }
+  })
+
+  logbook = beamline.session_for(found.map(patch => patch.area), slack)
+  time = cells_in_a_round.map(count => count * beamline.time_for(cells(0, 0, 1, 1)))
+  var visit = Visit { logbook, found, scanned }
+  expect visit.play_round(Order { ..beamline.order(), time }) or found.is_empty() or time == 0
+  expect visit.logbook.pixels_left() >= visit.found.sum(patch => pixels_in(patch.area))
+}
+
+type Few = Int where 1 <= it <= 30
+
+test "with too few scans for one each, grains share them" (
+  plots: [Grain?; 100],
+  scans: Few,
+  beamline: Beamline,
+) {
+  set_time_limit(120s)
+  everything = cells(0, 0, 50, 50)
+  logbook = beamline.session(2 * beamline.time_for(everything), 2 * pixels_in(everything), scans)
+  var visit = Visit { logbook, found: grains_by_cell(grain_areas(plots, 10)) }
+  visit.play_out(beamline.order())
+  expect visit.found.is_empty()
 }
