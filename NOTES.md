@@ -30,6 +30,8 @@ None.
 16. `margin=0` gets the same reply as no margin.
 17. When not everything fits, ground that's worth far more for its time comes first, whether it
     stands alone or lies inside other wanted ground. The rest gets what's left over.
+18. If a scan for each grain would fit the time, pixels and scans that I have left, then dull rock
+    leaves enough pixels for every grain.
 
 ## Other rules
 - Every spot in a pixel is charged the pixel's whole dwell, which can overcount and never
@@ -63,7 +65,8 @@ None.
 - A `PROPOSE` gets `ERR busy` if the regions change while it's being worked out. So does a `WANT`
   that sets a default threshold, if its ground changes.
 - A patch is worth its goal's weight at the threshold, and that much again for each doubling. The
-  best offer is the one that's worth the most for its time.
+  best offer is the one that's worth the most for its time. Offers are listed in that order, even
+  when they were chosen to spare pixels or scans.
 - For each goal, a gap's unmeasured spots are worth as much as those of its best neighbor. That goes
   by the neighbor's latest reading at the survey's step, whichever scan took it. Only if it has none
   do its finer pixels along the shared side count, each by its latest reading, even one that a still
@@ -80,8 +83,10 @@ None.
 - If every patch is in measured ground, and has no exposure left either, the reply is
   `lacking=step`, since a shorter dwell wouldn't help. The finer step may then say
   `lacking=exposure`.
-- A proposal starts from the best 64 rectangles, so it can leave wanted ground out with time and
-  offers to spare, and doesn't say so. A later round finds it.
+- A proposal starts from its plan's best 64 rectangles, so it can leave wanted ground out with time
+  and offers to spare, and doesn't say so. A later round finds it.
+- Promising ground that's out of exposure at the dwell, or needs a finer step, has nothing kept back
+  for it.
 - With `until`, a proposal stops a minute short of it, to leave time for planning and to answer.
 - A dwell is at most an hour, any other time at most 1,000 hours, and a step at most 100 mm.
 - The server keeps up to 100,000 sessions, each until it's discarded. A lost token can't be

@@ -110,10 +110,27 @@ boundary.
 off every pixel of which any part is already measured at its step or a finer one. `lacking=step`
 means that this rules out all of the promising ground, and a finer step can reach it.
 
-If all of the promising ground doesn't fit, what's worth the most for its time comes first, and the
+A proposal is the best 20 scans of a plan for all of the promising ground at its step. A *grain* is
+such ground that hangs together, if only by a corner. The plan is the first of these that fits the
+session's time, pixels and scans:
+1. The quickest scans that the planner finds, which may cross dull rock.
+2. A scan for each grain.
+3. Scans that count their pixels, or themselves, as costing extra time. That keeps them off dull
+   rock, or makes grains share them. Up to 12 such prices are tried.
+
+If none fits, or `time` is too short for it, what's worth the most for its time comes first, and the
 rest gets what's left. Ground that's worth over four times as much for its time as what lies around
-it is then scanned by itself. Closer than that, the two may share a scan, which is trimmed from its
-sides until it fits, and can lose some of the better ground.
+it is then scanned by itself. Where pixels or scans would run out first, their prices count as time,
+and are those that reach the most worth. These are simple rules, and have their limits:
+- Ground that's less than four times better may share a scan with the rest. That's trimmed from its
+  sides until it fits, and can lose some of the better ground.
+- A plan can be missed if it only just fits. Allow weighty grains about a fifth more time than a
+  scan of each would take.
+- If a scan for each grain would fit, no plan takes the pixels that any of them needs. Otherwise a
+  plan may cross dull rock with the pixels of ground that it couldn't have reached anyway.
+- With over 80,000 promising or blocked pixels, fewer prices are tried, and with over 330,000, just
+  one. A rich grain's core may then be parted from its rim even when there's time for both.
+- Nothing is kept back for a finer step, or for a gap that isn't promising yet.
 
 `margin` takes in the rock around what's promising, as in `PROPOSE step=10 dwell=10ms margin=25`.
 It's from 0 to 100,000 micrometers, is rounded up to whole pixels of the step, and holds for that
@@ -214,7 +231,8 @@ only tested.
   the choice among the other reasons, are only tested.
 
 Nothing is proved about how good the scans are, or that they reach what you want. The planner is a
-heuristic. That far better ground comes first is only tested.
+heuristic. That far better ground comes first, and that dull rock leaves the pixels and scans that
+the grains need, are only tested, by playing out drawn visits.
 
 **Privacy** (src/privacy.stet, `respond` in src/talk.stet)
 - A request reads and changes only the session whose token its connection gave or was given.
@@ -240,5 +258,5 @@ replies. test/visit.py plays a whole visit with a made-up rock.
 - **snapshot** is one session with its **readings**, and **picture** overlays those, with its lemmas
   in src/proofs/. **goals** and **patches** find what's promising, within what **regions** and
   **conditions** leave them. **cover** combines that into rectangles, **budget** chooses a cover
-  for what the session has left, **planner** takes one round's scans from it, and **margins** widens
-  them.
+  for what the session has left, with the help of **grains**. **planner** takes one round's scans
+  from that, and **margins** widens them.

@@ -1,12 +1,23 @@
 // Chooses how to cover all of the promising ground, given what the session has left.
-import ./cover { Cover, Group, Sweep }
+import ./cover { Cover, Group, Prices, Sweep }
+import ./grains
 import ./patches { Patch }
 import ./rect { Rect }
 import ./scan { Scan }
 import ./units
 
+// Each try looks at every patch and obstacle, so a search has fewer tries when there are many.
+const min_tries = 2
+const max_tries = 12
+const shapes_in_a_search = 1_000_000
+
+// A price changes by this factor at first, and by less as the search closes in.
+const first_stride = 4.0
+
 // What a session or a proposal still has room for.
 pub data Room { time: Int, pixels: Int, scans: Int }
+
+type Resource = time | pixels | scans
 
 pub fn Room.holds(self, scan: Scan, sweep: Sweep) -> Bool {
   scan.time(sweep.overheads) <= @time and scan.pixel_count() <= @pixels and @scans >= 1
@@ -20,51 +31,202 @@ pub fn Room.after(self, scan: Scan, sweep: Sweep) -> Room {
   }
 }
 
-// How many of a cover's groups fit, if they're taken in order.
-fn Room.reach(self, all: Cover, sweep: Sweep) -> Size {
-  var left = self
-  for at, group in all.groups {
-    if not left.holds(group.scan, sweep) { return at }
+// How far a cover gets, if its groups are taken in order. `worth` includes a share of the first one
+// that doesn't fit.
+data Reach { count: Size, worth: F64, runs_out: Resource? }
+
+fn Room.reach(self, all: Cover, sweep: Sweep) -> Reach {
+  var left = self, worth = 0.0
+  for count, group in all.groups {
+    if left.scans == 0 { return Reach { count, worth, runs_out: :scans } }
+    if not left.holds(group.scan, sweep) {
+      by_time = F64(left.time) / F64(group.time)
+      by_pixels = F64(left.pixels) / F64(group.scan.pixel_count())
+      worth += group.worth * min(by_time, by_pixels)
+      return Reach { count, worth, runs_out: if by_time <= by_pixels { :time } else { :pixels } }
+    }
+
     left = left.after(group.scan, sweep)
+    worth += group.worth
   }
 
-  all.groups.size
+  Reach { count: all.groups.size, worth, runs_out: none }
 }
 
-// Returns the quickest cover if that fits, and otherwise one that has the best ground by itself.
-pub fn cover_within(room: Room, found: [Patch], obstacles: [Rect], sweep: Sweep) -> Cover {
+fn Room.holds_all(self, all: Cover, sweep: Sweep) -> Bool { @reach(all, sweep).runs_out is none }
+
+// Returns the quickest cover if that fits, or else another that does. If none fits `round`, which
+// is the room for this proposal, it returns one that has the far better ground by itself.
+pub fn cover_for(
+  session: Room,
+  round: Room,
+  found: [Patch],
+  obstacles: [Rect],
+  sweep: Sweep,
+) -> Cover {
   claim cover.avoid(result.groups, obstacles)
 
-  whole = Cover(found, obstacles, sweep)
-  if room.reach(whole, sweep) == whole.groups.size { return whole }
+  var search = Search { found, obstacles, sweep, session }
+  (whole, must_fit_pixels) = search.for_everything()
+  if round.holds_all(whole, sweep) { return whole }
 
-  var best = Cover(found, obstacles, Sweep { ..sweep, bar: F64.infinity() })
+  search.must_fit_pixels = must_fit_pixels
+  best = search.by_prices(search.cover(Prices {}, bar: F64.infinity()), bar: F64.infinity())
+  if search.is_wasteful(best) {
+    tight = Sweep { ..sweep, bar: F64.infinity(), may_cross_dull_rock: false }
+    return Cover(cover.all_groups(found, obstacles, tight), obstacles, tight)
+  }
 
-  // Parting a grain's core from its rim is a waste if there's room for both. The first ground
-  // that's left out may be the grain's host or a piece of its rim, so this tries a bar on each side
-  // of it.
-  for factor in [cover.far, 1.0 / cover.far] {
-    reached = room.reach(best, sweep)
-    left_out = best.groups.get(reached) else break
-    bar = left_out.worth_per_time() * factor
-    mended = Cover(found, obstacles, Sweep { ..sweep, bar })
-    if gains_on(mended.groups[..room.reach(mended, sweep)], best.groups[..reached]) {
-      best = mended
+  if search.tries() > min_tries { search.mend(best, round) } else { best }
+}
+
+data Search {
+  found: [Patch],
+  obstacles: [Rect],
+  sweep: Sweep,
+  session: Room,
+  must_fit_pixels: Bool = false,  // Whether all of the ground could be scanned, and so needs them.
+}
+
+fn Search.cover(self, prices: Prices, bar: F64) -> Cover {
+  claim cover.avoid(result.groups, @obstacles)
+
+  sweep = Sweep { ..@sweep, prices, bar }
+  Cover(cover.all_groups(@found, @obstacles, sweep), @obstacles, sweep)
+}
+
+fn Search.is_wasteful(self, all: Cover) -> Bool {
+  @must_fit_pixels and all.pixels > @session.pixels
+}
+
+fn Search.tries(self) -> Int {
+  (shapes_in_a_search / (@found.size + @obstacles.size + 1)).clamp(min_tries, max_tries)
+}
+
+// ## Fitting everything
+
+// Looks for a cover that fits the session. Also returns whether there is one, or there may be one
+// that has a scan for each grain.
+fn Search.for_everything(self) -> (Cover, Bool) {
+  claim cover.avoid(result.0.groups, @obstacles)
+
+  groups = cover.all_groups(@found, @obstacles, @sweep)
+  reachable = groups.flat_map(group => group.members)
+  quickest = Cover(groups, @obstacles, @sweep)
+  if @session.holds_all(quickest, @sweep) { return (quickest, true) }
+  if pixels_of(reachable, @sweep) > F64(@session.pixels) { return (quickest, false) }
+
+  each = grains.find(reachable)
+  may_fit = each.size <= @session.scans and least_time(each, @sweep) <= F64(@session.time)
+  if may_fit {
+    tight = Sweep { ..@sweep, may_cross_dull_rock: false }
+    one_each = Cover(cover.by_grain(each, @obstacles, @sweep), @obstacles, tight)
+    if @session.holds_all(one_each, @sweep) { return (one_each, true) }
+  }
+
+  priced = Search { ..self, must_fit_pixels: may_fit }.by_prices(quickest, bar: 0.0)
+  (priced, may_fit or @session.holds_all(priced, @sweep))
+}
+
+// It's a float because there can be far too many for a session.
+fn pixels_of(found: [Patch], sweep: Sweep) -> F64 {
+  var spots = 0.0
+  for patch in found { spots += F64(patch.area.spot_count()) }
+  spots / F64(sweep.step * sweep.step)
+}
+
+// A scan for each grain couldn't take less than this, even if the grains were cut up differently.
+fn least_time(each: [List<Patch>], sweep: Sweep) -> F64 {
+  var time = 0.0
+  for grain in each {
+    rows = cover.bounds(grain).height() / sweep.step
+    time += F64(sweep.overheads.setup) + F64(rows) * F64(sweep.overheads.turnaround)
+    time += pixels_of(grain, sweep) * F64(sweep.dwell)
+  }
+
+  time
+}
+
+// ## Pricing pixels and scans
+
+// Starts from a cover that has no prices, and makes whatever runs out first dearer until one fits.
+// Failing that, it returns the one that reaches the most worth.
+fn Search.by_prices(self, take first: Cover, bar: F64) -> Cover {
+  claim if cover.avoid((old first).groups, @obstacles) { cover.avoid(result.groups, @obstacles) }
+
+  var best = copy first, latest = first
+  var stride = first_stride, ran_out: Resource? = none
+  for _ in 1..@tries() {
+    invariant if cover.avoid((old first).groups, @obstacles) {
+      cover.avoid(best.groups, @obstacles)
     }
+
+    scarce = @scarcest(latest) else break
+    if scarce is :time and latest.prices == Prices {} { break }
+    if ran_out is some(other) and other != scarce { stride = stride.sqrt() }
+    ran_out = scarce
+    latest = @cover(dearer(scarce, latest, stride), bar)
+    if @merit(latest) > @merit(best) { best = latest }
   }
 
   best
 }
 
-// Whether the groups hold every patch of the others, and would make a better first proposal.
-fn gains_on(groups: [Group], others: [Group]) -> Bool {
-  areas = groups.map(group => group.scan.area())
-  worth_of(groups.first_items(units.max_offers)) > worth_of(others.first_items(units.max_offers))
-    and others.all(other => other.members.all(patch => areas.any(area => area.covers(patch.area))))
+fn Search.scarcest(self, all: Cover) -> Resource? {
+  if @is_wasteful(all) { :pixels } else { @session.reach(all, @sweep).runs_out }
 }
 
-fn worth_of(groups: [Group]) -> F64 {
+fn Search.merit(self, all: Cover) -> (Bool, Bool, F64) {
+  reach = @session.reach(all, @sweep)
+  (not @is_wasteful(all), reach.runs_out is none, reach.worth)
+}
+
+// The first price of pixels or scans makes them cost as much as all the rest of a cover does.
+fn dearer(scarce: Resource, all: Cover, stride: F64) -> Prices {
+  var cost = 0.0
+  for group in all.groups { cost += group.cost }
+
+  (pixel, scan) = (all.prices.pixel, all.prices.scan)
+  match scarce {
+    :time => Prices { pixel: pixel / stride, scan: scan / stride }
+    :pixels if pixel == 0.0 => Prices { pixel: cost / F64(cover.pixels_in(all.groups)), scan }
+    :pixels => Prices { pixel: pixel * stride, scan }
+    :scans if scan == 0.0 => Prices { pixel, scan: cost / F64(all.groups.size) }
+    :scans => Prices { pixel, scan: scan * stride }
+  }
+}
+
+// ## Mending
+
+// Parting a grain's core from its rim is a waste if there's room for both. The first ground that's
+// left out may be the grain's host or a piece of its rim, so this tries a bar on each side of it.
+fn Search.mend(self, take apart: Cover, room: Room) -> Cover {
+  claim if cover.avoid((old apart).groups, @obstacles) { cover.avoid(result.groups, @obstacles) }
+
+  var best = apart
+  for factor in [cover.far, 1.0 / cover.far] {
+    reached = best.groups[..room.reach(best, @sweep).count]
+    left_out = best.groups.get(reached.size) else break
+    mended = @cover(best.prices, bar: left_out.worth_per_cost() * factor)
+    gained = mended.groups[..room.reach(mended, @sweep).count]
+    if gains_on(gained, reached, left_out) and not @is_wasteful(mended) { best = mended }
+  }
+
+  best
+}
+
+// Whether the groups make a better first proposal than the others, and lose no patch of theirs
+// unless it's poorer than the ground that those left out.
+fn gains_on(groups: [Group], others: [Group], left_out: Group) -> Bool {
+  areas = groups.map(group => group.scan.area())
+  poor = left_out.worth / F64(left_out.scan.area().spot_count())
+  first_round_worth(groups) > first_round_worth(others) and others.all(other => {
+    other.members.all(patch => patch.promise < poor or areas.any(area => area.covers(patch.area)))
+  })
+}
+
+fn first_round_worth(groups: [Group]) -> F64 {
   var worth = 0.0
-  for group in groups { worth += group.worth }
+  for group in groups.first_items(units.max_offers) { worth += group.worth }
   worth
 }

@@ -9,12 +9,26 @@ import ./units { Dwell, Side, Step }
 // Joining looks at every pair, so only this many of the best groups go on to it.
 const max_groups = 64
 
-// Ground is *far* better than other ground if it's worth over this many times as much for its time.
+// Ground is *far* better than other ground if it's worth over this many times as much for its cost.
 pub const far = 4.0
 
-// How the scans of one proposal will be made. With a `bar`, a scan only takes in far poorer ground
-// if that's worth this much for the time that it adds.
-pub data Sweep { step: Step, dwell: Dwell, overheads: Overheads, bar: F64 = 0.0 }
+// A scan's *cost* is its time, and these many microseconds for each pixel and for the scan itself.
+// They're zero unless the session would run out of those.
+pub data Prices { pixel: F64 = 0.0, scan: F64 = 0.0 }
+
+// How the scans of one proposal will be made.
+pub data Sweep {
+  step: Step,
+  dwell: Dwell,
+  overheads: Overheads,
+  prices: Prices = Prices {},
+  bar: F64 = 0.0,  // A scan only takes in far poorer ground if it's worth this much for its cost.
+  may_cross_dull_rock: Bool = true,
+}
+
+fn Sweep.cost(self, made: Scan) -> F64 {
+  F64(made.time(@overheads)) + @prices.pixel * F64(made.pixel_count()) + @prices.scan
+}
 
 // The area has to be on the step's grid. Returns none if it has too many pixels on a side.
 pub fn Sweep.scan(self, area: Rect) -> Scan? {
@@ -31,6 +45,7 @@ pub fn Sweep.scan(self, area: Rect) -> Scan? {
 pub type Group {
   pub readonly scan: Scan,
   pub readonly time: Int,
+  pub readonly cost: F64,
   pub readonly worth: F64,
   pub readonly members: List<Patch>,
 }
@@ -46,34 +61,36 @@ pub fn Sweep.group(self, take members: List<Patch>) -> Group? {
   scan = try @scan(bounds(members))
   var worth = 0.0
   for patch in members { worth += patch.worth() }
-  Group { scan, time: scan.time(@overheads), worth, members }
+  Group { scan, time: scan.time(@overheads), cost: @cost(scan), worth, members }
 }
 
 pub fn Group.worth_per_time(self) -> F64 { @worth / F64(@time) }
 
+pub fn Group.worth_per_cost(self) -> F64 { @worth / @cost }
+
 // Whether one scan is better than those of the groups that it covers. A group that's below the bar
-// and far poorer than another counts for just the time that it's worth.
+// and far poorer than another counts for just the cost that it's worth.
 fn Sweep.prefers(self, joined: Scan, groups: [Group]) -> Bool {
   area = joined.area()
-  var best = 0.0, separately = 0.0
-  for group in groups {
-    if area.covers(group.scan.area()) { best = max(best, group.worth_per_time()) }
-  }
-
-  needed = min(best / far, @bar)
+  var best = 0.0, pixels = 0
   for group in groups {
     if not area.covers(group.scan.area()) { continue }
-    separately += if group.worth_per_time() < needed {
-      group.worth / needed
-    } else {
-      F64(group.time)
-    }
+    best = max(best, group.worth_per_cost())
+    pixels += group.scan.pixel_count()
   }
 
-  F64(joined.time(@overheads)) <= separately
+  if not @may_cross_dull_rock and joined.pixel_count() > pixels { return false }
+  needed = min(best / far, @bar)
+  var separately = 0.0
+  for group in groups {
+    if not area.covers(group.scan.area()) { continue }
+    separately += if group.worth_per_cost() < needed { group.worth / needed } else { group.cost }
+  }
+
+  @cost(joined) <= separately
 }
 
-fn bounds(members: [Patch]) -> Rect {
+pub fn bounds(members: [Patch]) -> Rect {
   claim are_inside(members, result)
   claim every outer: Rect {
     if are_inside(members, outer) { outer.covers(result) }
@@ -90,25 +107,62 @@ pub spec fn avoid(groups: [Group], obstacles: [Rect]) -> Bool {
   }
 }
 
-// The scans for all of the promising ground, best first. Only the first `ready` of them can be
-// offered, since those may overlap the rest.
-pub data Cover { groups: List<Group>, ready: Size } where ready <= groups.size
+// Returns groups that don't overlap. Patches and obstacles have to be on the step's grid.
+pub fn all_groups(found: [Patch], obstacles: [Rect], sweep: Sweep) -> List<Group> {
+  claim avoid(result, obstacles)
 
-// No group touches an obstacle. Patches and obstacles have to be on the step's grid.
-pub fn Cover.new(found: [Patch], obstacles: [Rect], sweep: Sweep) -> Cover {
-  claim avoid(result.groups, obstacles)
+  divide(copy found, obstacles, sweep)
+}
 
-  var groups = divide(copy found, obstacles, sweep)
-  groups.sort_by(group => -group.worth_per_time())
+// The same, with one group for each grain that has its rectangle to itself.
+pub fn by_grain(grains: [List<Patch>], obstacles: [Rect], sweep: Sweep) -> List<Group> {
+  claim avoid(result, obstacles)
 
-  // However many are joined, this leaves enough to show that they don't all fit a session.
-  groups.truncate(max_groups + units.max_scans)
-  rest = groups.split_off(min(max_groups, groups.size))
+  areas = grains.map(grain => bounds(grain))
+  var groups = List<Group>()
+  for grain in grains {
+    invariant avoid(groups, obstacles)
+
+    area = bounds(grain)
+    is_alone = areas.count(other => other.overlaps(area)) == 1
+    is_clear = is_alone and not obstacles.any(obstacle => obstacle.overlaps(area))
+    if is_clear and sweep.group(grain) is some(whole) {
+      groups.push(whole)
+    } else {
+      groups.append(divide(grain, obstacles, Sweep { ..sweep, may_cross_dull_rock: is_alone }))
+    }
+  }
+
+  groups
+}
+
+// The scans for all of the promising ground.
+pub data Cover {
+  groups: List<Group>,  // Best first, and cut off somewhere past the most that a session can scan.
+  ready: Size,          // Only this many can be offered, since they may overlap the rest.
+  pixels: Int,          // This counts the groups that were cut off too.
+  prices: Prices,
+} where ready <= groups.size
+
+// Ranks the groups, and joins the best of them where that's worthwhile.
+pub fn Cover.new(take groups: List<Group>, obstacles: [Rect], sweep: Sweep) -> Cover {
+  claim if avoid(old groups, obstacles) { avoid(result.groups, obstacles) }
+
+  groups.sort_by(group => -group.worth_per_cost())
+  var rest = groups.split_off(min(max_groups, groups.size))
   var in_the_way = Obstacles { all: obstacles, recent: [] }
   while join_a_pair(edit groups, edit in_the_way, sweep) {}
-  groups.sort_by(group => -group.worth_per_time())
-  Cover { ready: groups.size, groups: groups + rest }
+  groups.sort_by(group => -group.worth_per_cost())
+  pixels = pixels_in(groups) + pixels_in(rest)
+  Cover {
+    ready: groups.size,
+    groups: groups + rest.first_items(units.max_scans),
+    pixels,
+    prices: sweep.prices,
+  }
 }
+
+pub fn pixels_in(groups: [Group]) -> Int { groups.sum(group => Int(group.scan.pixel_count())) }
 
 // ## Dividing
 
@@ -192,14 +246,14 @@ fn cut_out_the_rich(area: Rect, members: [Patch], sweep: Sweep) -> (Rect, Rect)?
   area.cut_along(if rows == area { around } else { rows })
 }
 
-// Tries a few cuts each way, and takes the one whose sides would be quickest as one scan each.
+// Tries a few cuts each way, and takes the one whose sides would cost least as one scan each.
 fn best_cut(area: Rect, members: [Patch], obstacles: [Rect], sweep: Sweep) -> (Rect, Rect)? {
   var across = Cuts(area.left, area.right), down = Cuts(area.top, area.bottom)
   for patch in members { consider_edges(patch.area, edit across, edit down) }
   for obstacle in obstacles { consider_edges(obstacle, edit across, edit down) }
 
   cuts = across.places().map(x => area.cut_at_x(x)) + down.places().map(y => area.cut_at_y(y))
-  cuts.min_by(sides => rough_time(members, sides.0, sweep) + rough_time(members, sides.1, sweep))
+  cuts.min_by(sides => rough_cost(members, sides.0, sweep) + rough_cost(members, sides.1, sweep))
 }
 
 // The edges between `low` and `high` that are nearest to the middle and to each quarter.
@@ -235,9 +289,9 @@ fn consider_edges(shape: Rect, edit across: Cuts, edit down: Cuts) {
   down.consider(shape.bottom)
 }
 
-// The time to scan all the patches on one side of a cut. It's a float because that may be far too
-// much for one scan.
-fn rough_time(members: [Patch], side: Rect, sweep: Sweep) -> F64 {
+// The cost of the rows that hold all the patches on one side of a cut, which may be far too many
+// for one scan.
+fn rough_cost(members: [Patch], side: Rect, sweep: Sweep) -> F64 {
   var around: Rect? = none
   for patch in members {
     inside = patch.area.intersection(side)
@@ -245,8 +299,9 @@ fn rough_time(members: [Patch], side: Rect, sweep: Sweep) -> F64 {
   }
 
   area = around else return 0.0
-  row_time = F64(area.width() / sweep.step) * F64(sweep.dwell) + F64(sweep.overheads.turnaround)
-  F64(area.height() / sweep.step) * row_time
+  pixel_cost = F64(sweep.dwell) + sweep.prices.pixel
+  row_cost = F64(area.width() / sweep.step) * pixel_cost + F64(sweep.overheads.turnaround)
+  F64(area.height() / sweep.step) * row_cost
 }
 
 // For one patch that's too large for a scan.

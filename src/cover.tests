@@ -11,7 +11,7 @@ fn covered(drawing: [Str], setup: Int, turnaround: Int) -> List<Text> {
   }
 
   sweep = Sweep { step: 1, dwell: 1, overheads: Overheads { setup, turnaround } }
-  areas = Cover(found, obstacles, sweep).groups
+  areas = Cover(all_groups(found, obstacles, sweep), obstacles, sweep).groups
     .map(group => group.scan.area())
     .sorted_by(area => (area.top, area.left))
   List.filled_by(drawing.size, y => {
@@ -55,7 +55,7 @@ test "no scan crosses an obstacle, however much that would save" {
 test "a patch that's too wide for one scan is shared between several" {
   patch = Patch { area: Rect { left: 0, top: 0, right: 10_000, bottom: 3 }, promise: 1.0 }
   sweep = Sweep { step: 1, dwell: 1, overheads: Overheads { setup: 1, turnaround: 1 } }
-  expect Cover([patch], [], sweep).groups.sum(group => group.scan.pixel_count()) == 30_000
+  expect all_groups([patch], [], sweep).sum(group => group.scan.pixel_count()) == 30_000
 }
 
 test "a vast patch isn't divided into more scans than could ever be made" {

@@ -1,7 +1,7 @@
 // Chooses the scans to propose. It's a heuristic, and safety doesn't rest on it, since the logbook
 // checks each scan again when it's approved.
 import ./budget { Room }
-import ./cover { Cover, Group, Sweep }
+import ./cover { Group, Sweep }
 import ./logbook { Logbook }
 import ./margins { Limits }
 import ./patches { Patch }
@@ -48,20 +48,16 @@ pub fn plan(logbook: Logbook, found: [Patch], barred: [Rect], order: Order, now:
     logbook.parts_without_room(logbook.sample(), order.dwell).map(part => part.snap_out(order.step))
   obstacles = spent + barred
   time_left = logbook.time_left(now + time_to_answer)
-  room = Room {
-    time: min(time_left, order.time else time_left),
-    pixels: logbook.pixels_left(),
-    scans: logbook.scans_left(),
-  }
-
-  all = budget.cover_within(room, found, obstacles, sweep)
+  session = Room { time: time_left, pixels: logbook.pixels_left(), scans: logbook.scans_left() }
+  room = Room { ..session, time: min(time_left, order.time else time_left) }
+  all = budget.cover_for(session, room, found, obstacles, sweep)
   if all.groups.is_empty() {
     // No patch is in skipped ground, so only settled ground can bar one.
-    is_all_settled = Cover(found, barred, sweep).groups.is_empty()
+    is_all_settled = cover.all_groups(found, barred, sweep).is_empty()
     return :nothing(if is_all_settled { :step } else { :exposure })
   }
 
-  chosen = choose(copy all.groups[..all.ready], room, sweep)
+  chosen = choose(copy all.groups[..all.ready], room, Sweep { ..sweep, prices: all.prices })
   if chosen.is_empty() { return :nothing(:time) }
   limits = Limits {
     area: logbook.sample(),
@@ -114,7 +110,7 @@ fn choose(take groups: List<Group>, start: Room, sweep: Sweep) -> List<Scan> {
     invariant chosen.is_empty() or room.time >= 0
 
     groups = trim_all(groups, room, sweep)
-    best = groups.remove(groups.find_max_by(group => group.worth_per_time()) else break)
+    best = groups.remove(groups.find_max_by(group => group.worth_per_cost()) else break)
     room = room.after(best.scan, sweep)
     chosen.push(best)
   }

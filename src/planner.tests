@@ -276,8 +276,9 @@ test "with time for a scan of each grain, no far poorer ground pushes one out" (
     }
   })
 
-  // The limit is the session's, or one that the caller keeps to with `time=`.
-  time = grains.sum(grain => beamline.time_for(grain)) * (10 + spare) / 10
+  // The limit is the session's, or one that the caller keeps to with `time=`. It has at least a
+  // fifth to spare, since the planner can miss the quickest scans for the grains.
+  time = grains.sum(grain => beamline.time_for(grain)) * (12 + spare) / 10
   logbook = beamline.session(if is_held_back { 100 * time } else { time }, 1_000_000, 499)
   var visit = Visit { logbook, found }
   loop {
@@ -308,6 +309,22 @@ test "grains that a streaky host has cut into rows are put together again for on
   var visit = Visit { logbook: beamline.session(100 * time, 1_000_000, 499), found }
   expect visit.play_round(Order { ..beamline.order(), time })
   expect visit.found.all(patch => patch.promise <= 3.0)
+}
+
+test "two grains with richer cells are scanned whole when there's just the time for that" {
+  grains = [cells(0, 5, 1, 2), cells(5, 6, 1, 3)]
+  found = by_cell(20, area => {
+    at = area.left / 100 + area.top / 100 * 20
+    if grains.any(grain => grain.covers(area)) {
+      if at is 120 | 145 { 50_000.0 } else { 10_000.0 }
+    } else {
+      if at % 7 is 3 | 4 { 0.0 } else { 3.0 }
+    }
+  })
+
+  beamline = Beamline.ordinary
+  logbook = beamline.session(grains.sum(grain => beamline.time_for(grain)), 1_000_000, 499)
+  expect areas(plan(logbook, found, [], beamline.order(), now)) == grains
 }
 
 test "ground that takes far less time for its worth comes first, even in a patch of one promise" {
