@@ -1572,6 +1572,37 @@ test "a grain inside its host comes before lesser specks that stand alone" {
   })
 }
 
+// ## Margins and later rounds
+
+fn thirty_grains(column: Int, row: Int) -> Text {
+  if column % 20 == 10 and row % 15 == 10 { "900" } else { "10" }
+}
+
+test "margins leave the time for the grains that wait for a later round" {
+  set_time_limit(120s)
+  with_server(() => {
+    time = each("5m", "1h")
+    open_square("elements=Cu steps=100,10 time={time} turnaround=500ms", 100, thirty_grains)
+    _ = send("WANT rich Cu threshold=100")
+    (passes, lacking) = play_out("{fine_request} margin=100", thirty_grains)
+    expect (whole_cells(passes, "900", thirty_grains), lacking) == (30, "patches")
+    expect (passes[0].columns, passes[0].rows) == (30, 30)
+    if time == "1h" {
+      expect passes.all(pass => (pass.columns, pass.rows) == (30, 30))
+    }
+  })
+}
+
+test "time= limits a proposal's margins, and isn't what the later rounds have to fit" {
+  with_server(() => {
+    open_square("elements=Cu steps=100,10 time=1h turnaround=500ms", 100, thirty_grains)
+    _ = send("WANT rich Cu threshold=100")
+    passes = propose_passes("{fine_request} margin=100 time=158s")
+    expect passes.map(pass => pass.columns * pass.rows)
+      == List.filled(1, 900) + List.filled(19, 100)
+  })
+}
+
 // ## Discarding
 
 test "only a finished session can be discarded, and then it's gone for everyone" {
