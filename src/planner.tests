@@ -389,6 +389,7 @@ test "no round takes the pixels that the ground still needs, however it's limite
   slack: Slacks,
   beamline: Beamline,
   cells_in_a_round: Spot?,
+  margin: Spot,
 ) {
   set_time_limit(120s)
   scanned = measured[..].map(((column, row)) => cells(column, row, 1, 1))
@@ -400,7 +401,9 @@ test "no round takes the pixels that the ground still needs, however it's limite
   logbook = beamline.session_for(found.map(patch => patch.area), slack)
   time = cells_in_a_round.map(count => count * beamline.time_for(cells(0, 0, 1, 1)))
   var visit = Visit { logbook, found, scanned }
-  expect visit.play_round(Order { ..beamline.order(), time }) or found.is_empty() or time == 0
+  expect visit.play_round(Order { ..beamline.order(), time, margin })
+    or found.is_empty()
+    or time == 0
   expect visit.logbook.pixels_left() >= visit.found.sum(patch => pixels_in(patch.area))
 }
 
@@ -416,5 +419,23 @@ test "with too few scans for one each, grains share them" (
   logbook = beamline.session(2 * beamline.time_for(everything), 2 * pixels_in(everything), scans)
   var visit = Visit { logbook, found: grains_by_cell(grain_areas(plots, 10)) }
   visit.play_out(beamline.order())
+  expect visit.found.is_empty()
+}
+
+// ## Margins and later rounds
+
+type Wide = Int where 1 <= it <= 600
+
+// The widest of these margins reach into the grains that wait, and cut them up.
+test "whatever the margin, every grain gets scanned if a scan for each would fit" (
+  plots: [Grain?; 100],
+  slack: Slacks,
+  beamline: Beamline,
+  margin: Wide,
+) {
+  set_time_limit(120s)
+  grains = grain_areas(plots, 10)
+  var visit = Visit { logbook: beamline.session_for(grains, slack), found: grains_by_cell(grains) }
+  visit.play_out(Order { ..beamline.order(), margin })
   expect visit.found.is_empty()
 }
