@@ -141,6 +141,11 @@ scan of the proposal, and at ground that's skipped, out of exposure or already m
 and the other sides still get theirs. Margins only use the time and pixels that the scans leave
 spare. Where those run out, or two margins would meet, the earlier scan is served first.
 
+Margins also leave the session room for the rest of the plan, which waits for a later round. They
+keep back its scans, a quarter more than its time and pixels, and with `until`, a minute for each
+round. If whole margins wouldn't leave that, they share what's spare and stop at the waiting ground.
+If there's too little for it anyway, there's no margin. `time` still limits only this proposal.
+
 `ERR` is followed by a code and a reason. The codes are `time`, `exposure`, `state`, `offer`,
 `order`, `session`, `threshold`, `quota`, `bad`, `busy`, `down`, `unsure` and `unknown`. After
 `ERR unsure` or no reply, a change may have been saved, and `STATUS` tells. It can't tell of a

@@ -162,6 +162,13 @@ pub fn Cover.new(take groups: List<Group>, obstacles: [Rect], sweep: Sweep) -> C
   }
 }
 
+// The scans that the rest of a cover would take, once these have been made.
+pub fn Cover.left_by(self, made: [Scan], sweep: Sweep) -> List<Scan> {
+  var areas = @groups.map(group => group.scan.area())
+  for each in made { areas = areas.flat_map(area => area.without(each.area())) }
+  areas.map(area => sweep.scan(area) else panic("it only got smaller"))
+}
+
 pub fn pixels_in(groups: [Group]) -> Int { groups.sum(group => Int(group.scan.pixel_count())) }
 
 // ## Dividing

@@ -1886,7 +1886,8 @@ fn Visitor.widen(edit self, step: Int, dwell: Int, margin: Int, time: Int?, outc
   offers = offer_lines(reply)
   passes = offers.map(Pass.of_offer)
   time_allowed = min(@model.time_left, time else @model.time_left)
-  expect passes == @model.with_margin(plain, margin, time_allowed)
+  expect passes.size == plain.size
+  @model.check_margins(passes, plain, margin, time_allowed)
   expect model.micros(last_line(reply), "time") == passes.sum(pass => pass.time())
   for offer in offers.first_items(2) { @run(offer, outcome) }
 }

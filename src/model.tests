@@ -231,8 +231,8 @@ fn Pass.wider(self, side: Int) -> Pass {
   }
 }
 
-// What a margin makes of a proposal.
-pub fn Model.with_margin(self, plain: [Pass], margin: Int, time_allowed: Int) -> List<Pass> {
+// What a margin makes of a proposal, if nothing has to be kept for a later round.
+fn Model.with_margin(self, plain: [Pass], margin: Int, time_allowed: Int) -> List<Pass> {
   var passes = copy plain
   for at, pass in plain {
     for _ in 0..margin by pass.step {
@@ -245,6 +245,37 @@ pub fn Model.with_margin(self, plain: [Pass], margin: Int, time_allowed: Int) ->
   }
 
   passes
+}
+
+// Checks the margins of a proposal. They're whole unless promising ground waits, and the time that
+// they'd leave might be too little for it.
+pub fn Model.check_margins(self, passes: [Pass], plain: [Pass], margin: Int, time_allowed: Int) {
+  widest = @with_margin(plain, margin, time_allowed)
+  first = plain.first() else return
+  waiting = @wanted_pixels(first.step, first.dwell)
+    .filter(pixel => @has_room_for(pixel) and not plain.any(pass => pass.has(pixel.x, pixel.y)))
+  one_by_one =
+    width * height / (first.step * first.step) * Pass { ..first, columns: 1, rows: 1 }.time()
+  if waiting.is_empty() or @time_left - widest.sum(pass => pass.time()) >= one_by_one * 5 / 4 {
+    expect passes == widest
+    return
+  }
+
+  expect passes.size == plain.size and @can_propose(passes, time_allowed)
+  reach = margin.round_up(first.step)
+  for at, pass in passes {
+    gains = [
+      plain[at].x - pass.x,
+      plain[at].y - pass.y,
+      pass.x - plain[at].x + (pass.columns - plain[at].columns) * pass.step,
+      pass.y - plain[at].y + (pass.rows - plain[at].rows) * pass.step,
+    ]
+    expect gains.all(gain => 0 <= gain <= reach)
+  }
+
+  left_out = waiting.count(pixel => not passes.any(pass => pass.has(pixel.x, pixel.y)))
+  least = if left_out == 0 { 0 } else { setup_time + turnaround + left_out * first.dwell }
+  expect passes == plain or passes.sum(pass => pass.time()) + least <= @time_left
 }
 
 // Checks that a map has each spot once, with its finest step and, for an element, its reading.

@@ -1,7 +1,7 @@
 // Chooses the scans to propose. It's a heuristic, and safety doesn't rest on it, since the logbook
 // checks each scan again when it's approved.
 import ./budget { Room }
-import ./cover { Group, Sweep }
+import ./cover { Cover, Group, Sweep }
 import ./logbook { Logbook }
 import ./margins { Limits }
 import ./patches { Patch }
@@ -15,6 +15,9 @@ const time_to_answer = 1m
 // A group that's too large loses this fraction of a side at a time.
 const trim_divisor = 16
 
+// A later round is planned afresh, so margins leave it an extra fraction of what it seems to need.
+const reserve_divisor = 4
+
 // `time` is the most that the proposal may take, if the caller wants to keep some back.
 pub data Order { step: Step, dwell: Dwell, time: Int?, margin: Margin = 0 }
 
@@ -24,8 +27,8 @@ pub type Shortage = patches | step | exposure | time | quota
 pub type Plan = scans(List<Scan>) | nothing(Shortage)
 
 // The scans don't overlap each other or what's `barred`, which is the settled and the skipped
-// ground, and they fit the time together. Each is chosen as the best use of the time that's left,
-// and they're listed best first. Margins come last, so they only get what's left over.
+// ground, and they fit the time together. Each is chosen as the best use of the room that's left,
+// and they're listed best first. Margins come last, and only get what no promising ground needs.
 pub fn plan(logbook: Logbook, found: [Patch], barred: [Rect], order: Order, now: Moment) -> Plan {
   claim if result is :scans(scans) {
     every each in scans { not barred.any(area => area.overlaps(each.area())) }
@@ -47,9 +50,8 @@ pub fn plan(logbook: Logbook, found: [Patch], barred: [Rect], order: Order, now:
   spent =
     logbook.parts_without_room(logbook.sample(), order.dwell).map(part => part.snap_out(order.step))
   obstacles = spent + barred
-  time_left = logbook.time_left(now + time_to_answer)
-  session = Room { time: time_left, pixels: logbook.pixels_left(), scans: logbook.scans_left() }
-  room = Room { ..session, time: min(time_left, order.time else time_left) }
+  session = room_in(logbook, now + time_to_answer)
+  room = Room { ..session, time: min(session.time, order.time else session.time) }
   all = budget.cover_for(session, room, found, obstacles, sweep)
   if all.groups.is_empty() {
     // No patch is in skipped ground, so only settled ground can bar one.
@@ -67,7 +69,54 @@ pub fn plan(logbook: Logbook, found: [Patch], barred: [Rect], order: Order, now:
     overheads: sweep.overheads,
   }
 
-  :scans(margins.widen(chosen, order.margin, limits))
+  :scans(with_margins(chosen, order.margin, limits, Later { all, sweep, logbook, now }))
+}
+
+// All of the promising ground, and the session that has to scan what one proposal leaves of it.
+data Later { all: Cover, sweep: Sweep, logbook: read Logbook, now: Moment }
+
+// The room that a proposal may take, if these scans have to fit after it.
+fn Later.room_before(self, waiting: [Scan]) -> Room {
+  rounds = 1 + waiting.size.ceil_div(units.max_offers)
+  var room = room_in(@logbook, @now + time_to_answer * rounds)
+  for each in waiting {
+    room = room.after(each, @sweep)
+    room.time -= each.time(@sweep.overheads) / reserve_divisor
+    room.pixels -= each.pixel_count() / reserve_divisor
+  }
+
+  room
+}
+
+fn Later.has_room_after(self, scans: [Scan]) -> Bool {
+  var room = @room_before(@all.left_by(scans, @sweep))
+  for each in scans {
+    if not room.holds(each, @sweep) { return false }
+    room = room.after(each, @sweep)
+  }
+
+  true
+}
+
+fn room_in(logbook: Logbook, when: Moment) -> Room {
+  Room { time: logbook.time_left(when), pixels: logbook.pixels_left(), scans: logbook.scans_left() }
+}
+
+fn with_margins(plain: [Scan], margin: Margin, limits: Limits, later: Later) -> List<Scan> {
+  claim if margin == 0 { result == plain }
+  claim result.size == plain.size
+  claim every at, scan in result { margins.is_widening(scan, plain[at], margin) }
+
+  if margin == 0 or not later.has_room_after(plain) { return copy plain }
+  widest = margins.widen(plain, margin, limits)
+  if later.has_room_after(widest) { return widest }
+
+  // A margin that reached into the ground that waits could leave it in more pieces.
+  waiting = later.all.left_by(plain, later.sweep)
+  room = later.room_before(waiting)
+  obstacles = waiting.map(each => each.area()) + limits.obstacles
+  time = min(limits.time, room.time)
+  margins.widen(plain, margin, Limits { ..limits, obstacles, time, pixels: room.pixels })
 }
 
 // A margin only widens the scans that there would have been without it, and keeps their order.

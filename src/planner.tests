@@ -439,3 +439,45 @@ test "whatever the margin, every grain gets scanned if a scan for each would fit
   visit.play_out(Order { ..beamline.order(), margin })
   expect visit.found.is_empty()
 }
+
+// Twenty grains for the first round, far apart, and a poorer one that's left for the second.
+fn one_waiting(waiting: Rect) -> List<Patch> {
+  List.filled_by(20, at => Patch { area: cells(5, at * 20 + 5, 1, 1), promise: 3.0 })
+    + [Patch { area: waiting, promise: 1.0 }]
+}
+
+// What a margin of one cell makes of the first scan, with this much left.
+fn first_widened(waiting: Rect, time: Int, pixels: Int, scans: Int) -> Rect {
+  logbook = Beamline.ordinary.session(time, pixels, scans)
+  wanted = Order { ..Beamline.ordinary.order(), margin: 100 }
+  areas(plan(logbook, one_waiting(waiting), [], wanted, now))[0]
+}
+
+test "a margin leaves a quarter more than the waiting ground needs, or there's no margin" {
+  far_off = cells(50, 900, 1, 1)
+  (plain, wide) = (cells(5, 5, 1, 1), cells(4, 4, 3, 3))
+  hour = 3_600 * units.second
+
+  // A grain takes 7s and 100 pixels, and its margin takes 18s and 800 more.
+  expect first_widened(far_off, 148_750_000 + 18_000_000, 9_999, 99) == wide
+  expect first_widened(far_off, each(140_000_000, 147_000_000, 148_750_000), 9_999, 99) == plain
+  expect first_widened(far_off, hour, 2_125 + 800, 99) == wide
+  expect first_widened(far_off, hour, each(2_000, 2_100, 2_125), 99) == plain
+}
+
+test "a margin only cuts into waiting ground if there are scans for the pieces" {
+  vein = cells(4, 6, 1, 10).moved(-50, 0)
+  hour = 3_600 * units.second
+  expect first_widened(vein, hour, 99_999, 22) == cells(4, 4, 3, 3)
+  expect not first_widened(vein, hour, 99_999, 21).overlaps(vein)
+}
+
+test "a margin leaves a later round its minute before the shift ends" {
+  roomy = Beamline.ordinary.session(3_600 * units.second, 99_999, 99).setup
+  spare = each(0s, 18s)
+  var logbook = Logbook(Setup { ..roomy, shift_end: now + 2m + 148_750ms + spare })
+  logbook.abort(0, roomy.rows)
+  wanted = Order { ..Beamline.ordinary.order(), margin: 100 }
+  first = areas(plan(logbook, one_waiting(cells(50, 900, 1, 1)), [], wanted, now))[0]
+  expect first == if spare == 0s { cells(5, 5, 1, 1) } else { cells(4, 4, 3, 3) }
+}

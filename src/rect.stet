@@ -86,6 +86,19 @@ pub fn Rect.cut_at_y(self, y: Int) -> (Rect, Rect) {
   (Rect { ..self, bottom: y }, Rect { ..self, top: y })
 }
 
+// What's left of this outside another, with its rows as long as they can be.
+pub fn Rect.without(self, other: Rect) -> List<Rect> {
+  hole = @intersection(other)
+  if hole.is_empty() { return [self] }
+  around = [
+    Rect { ..self, bottom: hole.top },
+    Rect { ..hole, left: @left, right: hole.left },
+    Rect { ..hole, left: hole.right, right: @right },
+    Rect { ..self, top: hole.bottom },
+  ]
+  around.filter(part => not part.is_empty())
+}
+
 // Cuts this in two along an edge of a rectangle that covers only part of it.
 pub fn Rect.cut_along(self, other: Rect) -> (Rect, Rect) {
   require @overlaps(other) and not other.covers(self)
