@@ -228,10 +228,14 @@ only tested.
 - The scans together, margins included, fit the time left and `time`.
 - A margin gives you the same scans in the same order, or the same `lacking=`. Each scan holds all
   that it did, and reaches no farther past that than the rounded margin.
+- If there's any margin, the session still has the time and pixels for the scans that the planner
+  set aside for later rounds. That those hold all of the ground that waits, and that a later round
+  then reaches it, are only tested.
 - Margins never make scans overlap. That they don't overlap to begin with is only tested.
 - The code that widens scans stops a side short only if one more pixel would break a limit or run
   into another scan, and it serves earlier scans first. That it's given your whole margin, and no
-  tighter limits than the session's, is only tested. So is that a scan's sides grow evenly.
+  tighter limits than the session and its later rounds need, is only tested. So is that a scan's
+  sides grow evenly.
 - You get `lacking=patches` exactly when no promising ground was found. That all of it is found, and
   the choice among the other reasons, are only tested.
 

@@ -47,7 +47,7 @@ pub spec fn total_time(scans: [Scan], overheads: Overheads) -> Int {
   scans.sum(scan => scan.time(overheads))
 }
 
-spec fn total_pixels(scans: [Scan]) -> Int { scans.sum(scan => scan.pixel_count()) }
+pub spec fn total_pixels(scans: [Scan]) -> Int { scans.sum(scan => scan.pixel_count()) }
 
 spec fn Limits.have_ground_for(self, scan: Scan) -> Bool {
   @area.covers(scan.area()) and every obstacle in @obstacles { not obstacle.overlaps(scan.area()) }

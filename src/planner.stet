@@ -75,8 +75,19 @@ pub fn plan(logbook: Logbook, found: [Patch], barred: [Rect], order: Order, now:
 // All of the promising ground, and the session that has to scan what one proposal leaves of it.
 data Later { all: Cover, sweep: Sweep, logbook: read Logbook, now: Moment }
 
+// Whether the session has the time and the pixels for both lists of scans.
+spec fn Later.fits(self, scans: [Scan], waiting: [Scan]) -> Bool {
+  time = margins.total_time(scans, @sweep.overheads) + margins.total_time(waiting, @sweep.overheads)
+  pixels = margins.total_pixels(scans) + margins.total_pixels(waiting)
+  time <= @logbook.time_left(@now) and pixels <= @logbook.pixels_left()
+}
+
 // The room that a proposal may take, if these scans have to fit after it.
 fn Later.room_before(self, waiting: [Scan]) -> Room {
+  claim result.time + margins.total_time(waiting, @sweep.overheads)
+    <= max(@logbook.time_left(@now), 0)
+  claim result.pixels + margins.total_pixels(waiting) <= @logbook.pixels_left()
+
   rounds = 1 + waiting.size.ceil_div(units.max_offers)
   var room = room_in(@logbook, @now + time_to_answer * rounds)
   for each in waiting {
@@ -89,6 +100,8 @@ fn Later.room_before(self, waiting: [Scan]) -> Room {
 }
 
 fn Later.has_room_after(self, scans: [Scan]) -> Bool {
+  claim if result and not scans.is_empty() { @fits(scans, @all.left_by(scans, @sweep)) }
+
   var room = @room_before(@all.left_by(scans, @sweep))
   for each in scans {
     if not room.holds(each, @sweep) { return false }
@@ -103,9 +116,15 @@ fn room_in(logbook: Logbook, when: Moment) -> Room {
 }
 
 fn with_margins(plain: [Scan], margin: Margin, limits: Limits, later: Later) -> List<Scan> {
+  proved require limits.overheads == later.sweep.overheads
   claim if margin == 0 { result == plain }
   claim result.size == plain.size
   claim every at, scan in result { margins.is_widening(scan, plain[at], margin) }
+
+  // A margin leaves time and pixels for the rest of the cover, or for what it leaves of that.
+  claim result == plain
+    or later.fits(result, later.all.left_by(plain, later.sweep))
+    or later.fits(result, later.all.left_by(result, later.sweep))
 
   if margin == 0 or not later.has_room_after(plain) { return copy plain }
   widest = margins.widen(plain, margin, limits)
