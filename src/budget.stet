@@ -53,7 +53,9 @@ fn Room.reach(self, all: Cover, sweep: Sweep) -> Reach {
   Reach { count: all.groups.size, worth, runs_out: none }
 }
 
-fn Room.holds_all(self, all: Cover, sweep: Sweep) -> Bool { @reach(all, sweep).runs_out is none }
+pub fn Room.holds_all(self, all: Cover, sweep: Sweep) -> Bool {
+  @reach(all, sweep).runs_out is none
+}
 
 // Returns the quickest cover if that fits, or else another that does. If none fits `round`, which
 // is the room for this proposal, it returns one that has the far better ground by itself.

@@ -126,7 +126,13 @@ fn with_margins(plain: [Scan], margin: Margin, limits: Limits, later: Later) -> 
     or later.fits(result, later.all.left_by(plain, later.sweep))
     or later.fits(result, later.all.left_by(result, later.sweep))
 
-  if margin == 0 or not later.has_room_after(plain) { return copy plain }
+  // Testing the whole cover first also keeps the totals below from overflowing.
+  if margin == 0
+      or not room_in(later.logbook, later.now).holds_all(later.all, later.sweep)
+      or not later.has_room_after(plain) {
+    return copy plain
+  }
+
   widest = margins.widen(plain, margin, limits)
   if later.has_room_after(widest) { return widest }
 

@@ -481,3 +481,26 @@ test "a margin leaves a later round its minute before the shift ends" {
   first = areas(plan(logbook, one_waiting(cells(50, 900, 1, 1)), [], wanted, now))[0]
   expect first == if spare == 0s { cells(5, 5, 1, 1) } else { cells(4, 4, 3, 3) }
 }
+
+test "there's no margin when the ground that waits would take longer than can be counted" {
+  var logbook = Logbook(Setup {
+    ..surveyed(units.max_time).setup,
+    steps: [4_096, 1],
+    columns: 40,
+    rows: 40,
+    exposure_limit: units.max_time,
+  })
+
+  logbook.abort(0, 40)
+  found = List.filled_by(400, at => Patch {
+    area: Rect { left: 0, top: 0, right: 4_096, bottom: 4_096 }.moved(
+      at % 20 * 8_192,
+      at / 20 * 8_192,
+    ),
+    promise: 1.0,
+  })
+
+  slowest = Order { step: 1, dwell: units.max_dwell, time: none }
+  expect plan(logbook, found, [], Order { ..slowest, margin: 1 }, now)
+    == plan(logbook, found, [], slowest, now)
+}
