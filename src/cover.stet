@@ -243,7 +243,9 @@ fn cut_out_the_rich(area: Rect, members: [Patch], sweep: Sweep) -> (Rect, Rect)?
   }
 
   if highest <= far * lowest { return none }
-  middle = (lowest * highest).sqrt()
+
+  // A power of two keeps this from creeping up with each cut, which could make thousands of levels.
+  middle = 2.0.pow((lowest * highest).sqrt().log2().round())
   rich = members.filter(patch => patch.promise > middle)
   around = bounds(rich)
   if around == area { return best_cut(area, rich, [], sweep) }
