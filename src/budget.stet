@@ -14,6 +14,9 @@ const shapes_in_a_search = 1_000_000
 // A price changes by this factor at first, and by less as the search closes in.
 const first_stride = 4.0
 
+// Sums of the same worth can differ by this fraction.
+const rounding_error = 1e-9
+
 // What a session or a proposal still has room for.
 pub data Room { time: Int, pixels: Int, scans: Int }
 
@@ -168,7 +171,9 @@ fn Search.by_prices(self, take first: Cover, bar: F64) -> Cover {
     if ran_out is some(other) and other != scarce { stride = stride.sqrt() }
     ran_out = scarce
     latest = @cover(dearer(scarce, latest, stride), bar)
-    if @merit(latest) > @merit(best) { best = latest }
+
+    // A tie goes to the later prices, since those also rank the scans that have to be trimmed.
+    if @merit(latest) >= @merit(best) * (1.0 - rounding_error) { best = latest }
   }
 
   best
@@ -178,9 +183,8 @@ fn Search.scarcest(self, all: Cover) -> Resource? {
   if @is_wasteful(all) { :pixels } else { @session.reach(all, @sweep).runs_out }
 }
 
-fn Search.merit(self, all: Cover) -> (Bool, Bool, F64) {
-  reach = @session.reach(all, @sweep)
-  (not @is_wasteful(all), reach.runs_out is none, reach.worth)
+fn Search.merit(self, all: Cover) -> F64 {
+  if @is_wasteful(all) { 0.0 } else { @session.reach(all, @sweep).worth }
 }
 
 // The first price of pixels or scans makes them cost as much as all the rest of a cover does.

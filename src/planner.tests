@@ -407,6 +407,32 @@ test "no round takes the pixels that the ground still needs, however it's limite
   expect visit.logbook.pixels_left() >= visit.found.sum(patch => pixels_in(patch.area))
 }
 
+type Share = Int where 1 <= it <= 9
+
+test "with time to spare and too few pixels for every grain, none goes to dull rock" (
+  plots: [Grain?; 100],
+  tenths: Share,
+  beamline: Beamline,
+) {
+  set_time_limit(120s)
+  grains = grain_areas(plots, 10)
+  time = 2 * grains.sum(grain => beamline.time_for(grain))
+  pixels = grains.sum(pixels_in) * tenths / 10
+  found = grains.map(area => Patch { area, promise: 1.0 })
+  var visit = Visit { logbook: beamline.session(time, pixels, 499), found }
+  visit.play_out(beamline.order())
+  expect visit.scanned.all(area => grains.any(grain => grain.covers(area)))
+}
+
+test "the last few pixels don't go to dull rock, though that would be quicker" {
+  grains = [cells(0, 0, 3, 30), cells(0, 50, 2, 1), cells(3, 50, 2, 1)]
+  beamline = Beamline.ordinary
+  logbook = beamline.session(3_600 * units.second, 50, 499)
+  found = grains[..].map(area => Patch { area, promise: 1.0 })
+  planned = areas(plan(logbook, found, [], beamline.order(), now))
+  expect not planned.is_empty() and planned.all(area => grains.any(grain => grain.covers(area)))
+}
+
 type Few = Int where 1 <= it <= 30
 
 test "with too few scans for one each, grains share them" (
