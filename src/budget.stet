@@ -206,16 +206,20 @@ fn dearer(scarce: Resource, all: Cover, stride: F64) -> Prices {
 
 // Parting a grain's core from its rim is a waste if there's room for both. The first ground that's
 // left out may be the grain's host or a piece of its rim, so this tries a bar on each side of it.
+// Last it tries no bar, since cutting around rich patches that aren't far better can be a loss.
 fn Search.mend(self, take apart: Cover, room: Room) -> Cover {
   claim if cover.avoid((old apart).groups, @obstacles) { cover.avoid(result.groups, @obstacles) }
 
   var best = apart
-  for factor in [cover.far, 1.0 / cover.far] {
-    reached = best.groups[..room.reach(best, @sweep).count]
-    left_out = best.groups.get(reached.size) else break
+  for factor in [cover.far, 1.0 / cover.far, 0.0] {
+    before = room.reach(best, @sweep)
+    left_out = best.groups.get(before.count) else break
     mended = @cover(best.prices, bar: left_out.worth_per_cost() * factor)
-    gained = mended.groups[..room.reach(mended, @sweep).count]
-    if gains_on(gained, reached, left_out) and not @is_wasteful(mended) { best = mended }
+    after = room.reach(mended, @sweep)
+    if after.worth <= before.worth or @is_wasteful(mended) { continue }
+    if gains_on(mended.groups[..after.count], best.groups[..before.count], left_out) {
+      best = mended
+    }
   }
 
   best
