@@ -30,8 +30,8 @@ None.
 16. `margin=0` gets the same reply as no margin.
 17. When not everything fits, ground that's worth far more for its time comes first, whether it
     stands alone or lies inside other wanted ground. The rest gets what's left over.
-18. If a scan for each grain would fit the time, pixels and scans that I have left, then dull rock and
-    margins leave enough pixels for every grain.
+18. If a scan for each grain would fit the time, pixels and scans that I have left, then dull rock
+    and margins leave enough pixels for every grain.
 19. Margins leave the session enough time and pixels for the promising ground that waits for a later
     round at that step. If there's too little for it anyway, there's no margin.
 

@@ -116,7 +116,7 @@ session's time, pixels and scans:
 1. The quickest scans that the planner finds, which may cross dull rock.
 2. A scan for each grain.
 3. Scans that count their pixels, or themselves, as costing extra time. That keeps them off dull
-   rock, or makes grains share them. Up to 12 such prices are tried.
+   rock, or makes grains share them. Up to 11 such prices are tried.
 
 If none fits, or `time` is too short for it, what's worth the most for its time comes first, and the
 rest gets what's left. Ground that's worth over four times as much for its time as what lies around
@@ -124,12 +124,14 @@ it is then scanned by itself. Where pixels or scans would run out first, their p
 and are those that reach the most worth. These are simple rules, and have their limits:
 - Ground that's less than four times better may share a scan with the rest. That's trimmed from its
   sides until it fits, and can lose some of the better ground.
+- Scanning the better ground by itself takes more setups and turnarounds, which the rest pays for.
 - A plan can be missed if it only just fits. Allow weighty grains about a fifth more time than a
   scan of each would take.
 - If a scan for each grain would fit, no plan takes the pixels that any of them needs. Otherwise a
   plan may cross dull rock with the pixels of ground that it couldn't have reached anyway.
-- With over 80,000 promising or blocked pixels, fewer prices are tried, and with over 330,000, just
-  one. A rich grain's core may then be parted from its rim even when there's time for both.
+- With over about 80,000 promising cells or pixels, and blocked areas, fewer prices are tried, and
+  with over 330,000, just one. A rich grain's core may then be parted from its rim even when there's
+  time for both.
 - Nothing is kept back for a finer step, or for a gap that isn't promising yet.
 
 `margin` takes in the rock around what's promising, as in `PROPOSE step=10 dwell=10ms margin=25`.
@@ -155,7 +157,7 @@ closes the connection.
 
 A session can have 8 elements, 6 steps, 16 goals, 32 regions, 32 zones, 500 scans and 2,000,000
 pixels, and a scan 4,096 pixels on a side. At those sizes the slowest proposal that's been tried
-took about 12 seconds, or 17 with the most regions and conditions (slow/aimed.py), and the largest
+took about 12 seconds, or 20 with the most regions and conditions (slow/aimed.py), and the largest
 about 1.1 GB. Many gaps can double the time that a proposal takes. The server works on up to two
 proposals and four maps at once.
 
@@ -259,8 +261,8 @@ replies. test/visit.py plays a whole visit with a made-up rock.
 
 ## Where things are
 
-- **talk**, **protocol**, **fields**, **replies** and **maps** are the dialogue, and **commands** and
-  **planning** carry out its requests.
+- **talk**, **protocol**, **fields**, **replies** and **maps** are the dialogue, and **commands**
+  and **planning** carry out its requests.
 - **logbook** and **exposure** have the safety rules. **session** adds goals, regions and offers.
   **state** stores it all, and applies **audit**'s rules to each change. **privacy** is only a
   proof.

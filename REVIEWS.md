@@ -163,3 +163,8 @@ and no `ERR unsure`. The session is finished all the same, and `DISCARD` then ma
 - 500 scans of 100,000 rows in all, with the same map and status after SIGKILL.
 - Three of the largest proposals and three maps at once, with 16 goals and conditions. The last reply
   took 38 s, memory peaked at 1.2 GB, and another visitor's `QUOTE` never waited over 30 ms.
+
+## Since then
+
+Both bugs above are fixed, and so are questions 1, 6 and 7. The owner has settled the other
+questions as the program stands.

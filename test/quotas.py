@@ -22,7 +22,9 @@ def play_out(setup, side, is_rich, request):
             client.ok(f"ROW {number} {row} " + " ".join(readings))
             yield from cells
 
-    client.ok(f"OPEN elements=Cu columns={side} rows={side} dwell=10ms limit=100ms setup=1s {setup}")
+    client.ok(
+        f"OPEN elements=Cu columns={side} rows={side} dwell=10ms limit=100ms setup=1s {setup}"
+    )
     rich = [cell for cell in report(0, 0, 0, side, side, CELL) if is_rich(*cell)]
     client.ok("WANT rich Cu threshold=100")
 
