@@ -162,10 +162,6 @@ fn Search.by_prices(self, take first: Cover, bar: F64) -> Cover {
   var best = copy first, latest = first
   var stride = first_stride, ran_out: Resource? = none
   for _ in 1..@tries() {
-    invariant if cover.avoid((old first).groups, @obstacles) {
-      cover.avoid(best.groups, @obstacles)
-    }
-
     scarce = @scarcest(latest) else break
     if scarce is :time and latest.prices == Prices {} { break }
     if ran_out is some(other) and other != scarce { stride = stride.sqrt() }

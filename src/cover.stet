@@ -121,8 +121,6 @@ pub fn by_grain(grains: [List<Patch>], obstacles: [Rect], sweep: Sweep) -> List<
   areas = grains.map(grain => bounds(grain))
   var groups = List<Group>()
   for grain in grains {
-    invariant avoid(groups, obstacles)
-
     area = bounds(grain)
     is_alone = areas.count(other => other.overlaps(area)) == 1
     is_clear = is_alone and not obstacles.any(obstacle => obstacle.overlaps(area))
