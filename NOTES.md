@@ -73,8 +73,9 @@ None.
   by the neighbor's latest reading at the survey's step, whichever scan took it. Only if it has none
   do its finer pixels along the shared side count, each by its latest reading, even one that a still
   finer scan has covered. The gap's measured spots go by their own readings.
-- A proposed scan may cross dull or unmeasured ground to save time, or ground that's no goal's, but
-  never ground that's skipped, or already measured at its step or a finer one. A quoted scan may.
+- To save time or scans, a proposed scan may cross dull or unmeasured ground, or ground that's no
+  goal's, but never ground that's skipped, or already measured at its step or a finer one. A quoted
+  scan may.
 - A margin stops wherever its scan would have to: at ground that's skipped, already measured at its
   step or a finer one, or without exposure left for the dwell. It also stops at 4,096 pixels on a
   side, and when the session's pixels run out, which go to the earlier scan first, as time does.
@@ -85,7 +86,7 @@ None.
 - If every patch is in measured ground, and has no exposure left either, the reply is
   `lacking=step`, since a shorter dwell wouldn't help. The finer step may then say
   `lacking=exposure`.
-- A proposal starts from its plan's best 64 rectangles, so it can leave wanted ground out with time
+- A proposal starts from its cover's best 64 rectangles, so it can leave wanted ground out with time
   and offers to spare, and doesn't say so. A later round finds it.
 - Promising ground that's out of exposure at the dwell, or needs a finer step, has nothing kept back
   for it.

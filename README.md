@@ -110,8 +110,8 @@ boundary.
 off every pixel of which any part is already measured at its step or a finer one. `lacking=step`
 means that this rules out all of the promising ground, and a finer step can reach it.
 
-A proposal is the best 20 scans of a plan for all of the promising ground at its step. A *grain* is
-such ground that hangs together, if only by a corner. The plan is the first of these that fits the
+A proposal is the best 20 scans of a *cover* of all the promising ground at its step. A *grain* is
+such ground that hangs together, if only by a corner. The cover is the first of these that fits the
 session's time, pixels and scans:
 1. The quickest scans that the planner finds, which may cross dull rock.
 2. A scan for each grain.
@@ -125,10 +125,10 @@ and are those that reach the most worth. These are simple rules, and have their 
 - Ground that's less than four times better may share a scan with the rest. That's trimmed from its
   sides until it fits, and can lose some of the better ground.
 - Scanning the better ground by itself takes more setups and turnarounds, which the rest pays for.
-- A plan can be missed if it only just fits. Allow weighty grains about a fifth more time than a
+- A cover can be missed if it only just fits. Allow weighty grains about a fifth more time than a
   scan of each would take.
-- If a scan for each grain would fit, no plan takes the pixels that any of them needs. Otherwise a
-  plan may cross dull rock with the pixels of ground that it couldn't have reached anyway.
+- If a scan for each grain would fit, no cover takes the pixels that any of them needs. Otherwise a
+  cover may cross dull rock with the pixels of ground that it couldn't have reached anyway.
 - With over about 80,000 promising cells or pixels, and blocked areas, fewer prices are tried, and
   with over 330,000, just one. A rich grain's core may then be parted from its rim even when there's
   time for both.
@@ -143,7 +143,7 @@ scan of the proposal, and at ground that's skipped, out of exposure or already m
 and the other sides still get theirs. Margins only use the time and pixels that the scans leave
 spare. Where those run out, or two margins would meet, the earlier scan is served first.
 
-Margins also leave the session room for the rest of the plan, which waits for a later round. They
+Margins also leave the session room for the rest of the cover, which waits for a later round. They
 keep back its scans, a quarter more than its time and pixels, and with `until`, a minute for each
 round. If whole margins wouldn't leave that, they share what's spare and stop at the waiting ground.
 If there's too little for it anyway, there's no margin. `time` still limits only this proposal.
@@ -230,9 +230,9 @@ only tested.
 - The scans together, margins included, fit the time left and `time`.
 - A margin gives you the same scans in the same order, or the same `lacking=`. Each scan holds all
   that it did, and reaches no farther past that than the rounded margin.
-- If there's any margin, the session still has the time and pixels for the scans that the planner
-  set aside for later rounds. That those hold all of the ground that waits, and that a later round
-  then reaches it, are only tested.
+- If any scan gets a margin, the session still has the time and pixels for the scans that the
+  planner set aside for later rounds. That those hold all of the ground that waits, and that a later
+  round then reaches it, are only tested.
 - Margins never make scans overlap. That they don't overlap to begin with is only tested.
 - The code that widens scans stops a side short only if one more pixel would break a limit or run
   into another scan, and it serves earlier scans first. That it's given your whole margin, and no
