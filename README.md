@@ -157,7 +157,7 @@ closes the connection.
 
 A session can have 8 elements, 6 steps, 16 goals, 32 regions, 32 zones, 500 scans and 2,000,000
 pixels, and a scan 4,096 pixels on a side. At those sizes the slowest proposal that's been tried
-took about 12 seconds, or 20 with the most regions and conditions (slow/aimed.py), and the largest
+took about 12 seconds, or 23 with the most regions and conditions (slow/aimed.py), and the largest
 about 1.1 GB. Many gaps can double the time that a proposal takes. The server works on up to two
 proposals and four maps at once.
 
