@@ -8,32 +8,31 @@ None.
 2. No scan is approved that takes any spot of my sample past its exposure limit, counting the survey
    and every scan that overlaps it.
 3. A scan that I abort still counts, in time and exposure, for the rows that it exposed.
-4. A cell that wasn't measured is never treated as a reading of zero.
+4. A cell that wasn't measured is never treated as a reading of zero, or given any other reading that
+   wasn't taken.
 5. The map covers my whole sample once, and gives each spot the finest step really measured there.
 6. What the server has confirmed survives a dropped connection or a crash, and no scan is charged
    twice.
 7. Nobody can see or change my session without its token.
 8. A gap in a goal's ground, beside a pixel that's promising for that goal, gets proposed, within
    the time and its exposure limit. A finer pixel counts if its cell has no reading at the survey's
-   step. A gap is never given a reading that wasn't taken.
+   step.
 9. A default threshold that's accepted for a goal is reached by a pixel of the survey that's in the
    goal's ground and meets its conditions.
 10. `lacking=patches` means that no promising ground is left to refine at that step.
 11. No proposed scan ever touches ground that I've skipped.
-12. A goal finds promise only in its own ground, and only from a pixel that meets all of its
-    conditions, though that may be the pixel across a boundary.
-13. Readings outside a goal's ground make no difference to its default threshold, or to what it
-    finds promising.
-14. A margin never costs me ground. Each scan holds all that it would have held without one, and
-    reaches no farther past that than the rounded margin.
-15. The scans of one proposal don't overlap, and together they fit its time, margins included.
-16. `margin=0` gets the same reply as no margin.
-17. When not everything fits, ground that's worth far more for its time comes first, whether it
+12. A goal keeps to its own ground. It finds promise only there, and only from a pixel that meets all
+    of its conditions, though that may be the pixel across a boundary. Readings outside that ground
+    make no difference to what it finds, or to its default threshold.
+13. The scans of one proposal don't overlap, and together they fit its time, margins included.
+14. When not everything fits, ground that's worth far more for its time comes first, whether it
     stands alone or lies inside other wanted ground. The rest gets what's left over.
-18. If a scan for each grain would fit the time, pixels and scans that I have left, then dull rock
-    and margins leave enough pixels for every grain.
-19. Margins leave the session enough time and pixels for the promising ground that waits for a later
-    round at that step. If there's too little for it anyway, there's no margin.
+15. If a scan for each grain would fit the time, pixels and scans that I have left, then no proposal
+    takes the pixels that a grain still needs.
+16. A margin never costs me ground. Each scan holds all that it would have held without one, and
+    reaches no farther past that than the rounded margin, so `margin=0` is the same as none. Margins
+    leave the session enough time and pixels for the promising ground that waits for a later round at
+    that step. If there's too little for it anyway, there's no margin.
 
 ## Other rules
 - Every spot in a pixel is charged the pixel's whole dwell, which can overcount and never
