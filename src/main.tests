@@ -92,6 +92,30 @@ test "a line that isn't a command closes the connection, and the lines after it 
   })
 }
 
+test "a line may end in a carriage return and a line feed" {
+  with_slice("900", "Cu", _ => {
+    _ = send("WANT rich Cu threshold=100")
+    status = send("STATUS")
+    expect last_line(status) == "OK left=1h0m0s state=ready"
+    expect send("STATUS\r") == status
+  })
+}
+
+test "an empty, lowercase or overlong line closes the connection, and the session can be resumed" {
+  with_slice("900", "Cu", token => {
+    _ = send("WANT rich Cu threshold=100")
+    (line, reason) = each(
+      ("", "unknown there's no such command"),
+      ("status", "unknown there's no such command"),
+      ("STATUS{" ".repeat(600_000)}", "bad the line is too long"),
+    )
+    reply = write_bytes("visitor", "{line}\n", 10s)
+    expect reply.bytes() == "ERR {reason}\n"
+    expect reply.is_closed()
+    expect send_on("later", "RESUME {token}") == "OK left=1h0m0s state=ready"
+  })
+}
+
 test "a session that can't be saved isn't confirmed" {
   with_server(() => {
     set_disk_fault(:full)
@@ -155,6 +179,9 @@ test "a survey carries on after a power failure" {
 
 // This takes 2s + 2 * (4 * 50ms + 500ms), which is 3.4s.
 const quote_request = "QUOTE x=100 y=100 columns=4 rows=2 step=50 dwell=50ms"
+
+// This takes 1.51s where the setup is 1s.
+const pixel_quote = "QUOTE x=0 y=0 columns=1 rows=1 step=50 dwell=10ms"
 
 fn send_results(id: Int) {
   for row in 0..2 {
@@ -222,6 +249,20 @@ test "an offer can't be approved once the shift has too little left" {
     expect send(quote_request).starts_with("OFFER 1")
     wait(9m + 57s, jumps: 2)
     expect send("APPROVE 1").starts_with("ERR time it needs 3.4s, and 2.")
+  })
+}
+
+test "a shift that has already ended leaves no time, and its end has to be a whole date" {
+  with_server(() => {
+    request = "OPEN elements=Cu columns=1 rows=1 steps=100,50,10 dwell=10ms limit=100ms time=1h"
+      + " setup=1s turnaround=500ms"
+    _ = open_session("{request} until=1960-01-01T00:00:00Z")
+    _ = send("ROW 0 0 900")
+    _ = send("WANT rich Cu threshold=100")
+    expect last_line(send("STATUS")) == "OK left=0s state=ready"
+    expect propose_at(50) == "OK offers=0 time=0s lacking=time"
+    expect send(pixel_quote) == "ERR time it needs 1.51s, and 0s is left"
+    expect send("{request} until=18:00") == "ERR bad until must be like 2027-01-09T18:00:00Z"
   })
 }
 
@@ -577,6 +618,40 @@ test "a proposal isn't offered if a zone was saved while it was being planned" {
     _ = write_bytes("colleague", "PROTECT x=0 y=0 width=400 height=300 limit=10ms\n", 1s)
     expect send("PROPOSE step=50 dwell=20ms")
       == "ERR busy the session changed while this was being planned"
+  })
+}
+
+test "a refused request leaves the offers, and a proposal with no scans withdraws them" {
+  with_slice("900", "Cu", _ => {
+    _ = send("WANT rich Cu threshold=100")
+    offers = offer_lines(propose_at(50)).map(line => Text(line))
+    expect offers == ["OFFER 1 x=0 y=0 columns=2 rows=2 step=50 dwell=10ms time=2.04s"]
+    expect propose_at(25) == "ERR bad step must be one of the session's steps"
+    expect send(pixel_quote.replace("10ms", "91ms")).starts_with("ERR exposure ")
+    expect status_lines("OFFER") == offers
+
+    expect propose_with("time=1s") == "OK offers=0 time=0s lacking=time"
+    expect send("APPROVE 1") == "ERR offer scan 1 isn't on offer"
+    expect propose_at(50).starts_with("OFFER 2 ")
+  })
+}
+
+test "a survey's exposed rows use up the session's pixels, even those with no readings" {
+  with_server(() => {
+    _ = open_session(
+      "OPEN elements=Cu columns=2000 rows=1000 steps=100,50,10 dwell=10ms limit=100ms time=1h"
+        + " setup=1s turnaround=500ms"
+    )
+    _ = send("ROW 0 0 900{" 10".repeat(1_999)}")
+    exposed = each(1_000, 999)
+    _ = send("ABORT 0 exposed={exposed}")
+    _ = send("WANT rich Cu threshold=100")
+    if exposed == 1_000 {
+      expect propose_at(50) == "OK offers=0 time=0s lacking=quota"
+      expect send(pixel_quote) == "ERR quota too many pixels"
+    } else {
+      expect offered(propose_at(50)) == ["x=0 y=0 columns=2 rows=4 time=3.08s"]
+    }
   })
 }
 
@@ -1153,6 +1228,22 @@ test "a goal follows its region, which can't be forgotten until the goal is drop
   })
 }
 
+test "two regions with the same rectangle make two goals, whose weights add up" {
+  with_slice("900 10 900", "Cu", _ => {
+    _ = send_region("middle x=100 width=100 skip=yes")
+    for (name, x, weight) in [("a", 0, 3), ("b", 200, 2), ("c", 200, 2)] {
+      _ = send_region("{name} x={x} width=100")
+      _ = send("WANT rich Cu threshold=100 in={name} weight={weight}")
+    }
+
+    first = "x=0 y=0 columns=2 rows=2 time=2.04s"
+    last = "x=200 y=0 columns=2 rows=2 time=2.04s"
+    expect offered(propose_at(50)) == [last, first]
+    _ = send("WANT rich Cu weight=0 in=c")
+    expect offered(propose_at(50)) == [first, last]
+  })
+}
+
 test "a scan may cross ground that's no goal's" {
   with_slice("900,0 900,0 900,0", _ => {
     for x in [0, 200] {
@@ -1272,6 +1363,18 @@ test "both sides of a boundary with a condition have to lie in the goal's ground
     _ = send_region("first x=0 width=100")
     _ = send("WANT edge Cu threshold=100 where=Cu>=500 in=first")
     expect propose_at(50) == no_patches
+  })
+}
+
+test "the far side of a boundary gives its promise to a gap, if the near side meets the conditions" {
+  with_slice("900 10 - -", "Cu", _ => {
+    least = each(500, 901)
+    _ = send("WANT edge Cu threshold=100 where=Cu>={least}")
+    if least == 500 {
+      expect offered(propose_at(50)) == ["x=0 y=0 columns=6 rows=2 time=2.12s"]
+    } else {
+      expect propose_at(50) == no_patches
+    }
   })
 }
 
