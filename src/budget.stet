@@ -1,9 +1,10 @@
 // Chooses how to cover all of the promising ground, given what the session has left.
-import ./cover { Cover, Group, Prices, Sweep }
+import ./cover { Cover, Policy, PoorGround }
 import ./grains
 import ./patches { Patch }
 import ./rect { Rect }
 import ./scan { Scan }
+import ./sweep { Group, Prices, Sweep, far }
 import ./units
 
 // Each try looks at every patch and obstacle, so a search has fewer tries when there are many.
@@ -76,10 +77,9 @@ pub fn cover_for(
   if round.holds_all(whole, sweep) { return whole }
 
   search.must_fit_pixels = must_fit_pixels
-  best = search.by_prices(search.cover(Prices {}, bar: F64.infinity()), bar: F64.infinity())
+  best = search.by_prices(search.cover(Policy { poor_ground: :kept_apart }), :kept_apart)
   if search.is_wasteful(best) {
-    tight = Sweep { ..sweep, bar: F64.infinity(), may_cross_dull_rock: false }
-    return Cover(cover.all_groups(found, obstacles, tight), obstacles, tight)
+    return search.cover(Policy { poor_ground: :kept_apart, may_cross_dull_rock: false })
   }
 
   if search.tries() > min_tries { search.mend(best, round) } else { best }
@@ -93,11 +93,10 @@ data Search {
   must_fit_pixels: Bool = false,  // Whether all of the ground could be scanned, and so needs them.
 }
 
-fn Search.cover(self, prices: Prices, bar: F64) -> Cover {
+fn Search.cover(self, policy: Policy) -> Cover {
   claim cover.avoid(result.groups, @obstacles)
 
-  sweep = Sweep { ..@sweep, prices, bar }
-  Cover(cover.all_groups(@found, @obstacles, sweep), @obstacles, sweep)
+  Cover(cover.all_groups(@found, @obstacles, @sweep, policy), @obstacles, @sweep, policy)
 }
 
 fn Search.is_wasteful(self, all: Cover) -> Bool {
@@ -115,21 +114,21 @@ fn Search.tries(self) -> Int {
 fn Search.for_everything(self) -> (Cover, Bool) {
   claim cover.avoid(result.0.groups, @obstacles)
 
-  groups = cover.all_groups(@found, @obstacles, @sweep)
+  groups = cover.all_groups(@found, @obstacles, @sweep, Policy {})
   reachable = groups.flat_map(group => group.members)
-  quickest = Cover(groups, @obstacles, @sweep)
+  quickest = Cover(groups, @obstacles, @sweep, Policy {})
   if @session.holds_all(quickest, @sweep) { return (quickest, true) }
   if pixels_of(reachable, @sweep) > F64(@session.pixels) { return (quickest, false) }
 
   each = grains.find(reachable)
   may_fit = each.size <= @session.scans and least_time(each, @sweep) <= F64(@session.time)
   if may_fit {
-    tight = Sweep { ..@sweep, may_cross_dull_rock: false }
-    one_each = Cover(cover.by_grain(each, @obstacles, @sweep), @obstacles, tight)
+    tight = Policy { may_cross_dull_rock: false }
+    one_each = Cover(cover.by_grain(each, @obstacles, @sweep), @obstacles, @sweep, tight)
     if @session.holds_all(one_each, @sweep) { return (one_each, true) }
   }
 
-  priced = Search { ..self, must_fit_pixels: may_fit }.by_prices(quickest, bar: 0.0)
+  priced = Search { ..self, must_fit_pixels: may_fit }.by_prices(quickest, :shares_scans)
   (priced, may_fit or @session.holds_all(priced, @sweep))
 }
 
@@ -144,7 +143,7 @@ fn pixels_of(found: [Patch], sweep: Sweep) -> F64 {
 fn least_time(each: [List<Patch>], sweep: Sweep) -> F64 {
   var time = 0.0
   for grain in each {
-    rows = cover.bounds(grain).height() / sweep.step
+    rows = patches.bounds(grain).height() / sweep.step
     time += F64(sweep.overheads.setup) + F64(rows) * F64(sweep.overheads.turnaround)
     time += pixels_of(grain, sweep) * F64(sweep.dwell)
   }
@@ -156,7 +155,7 @@ fn least_time(each: [List<Patch>], sweep: Sweep) -> F64 {
 
 // Starts from a cover that has no prices, and makes whatever runs out first dearer until one fits.
 // Failing that, it returns the one that reaches the most worth.
-fn Search.by_prices(self, take first: Cover, bar: F64) -> Cover {
+fn Search.by_prices(self, take first: Cover, poor_ground: PoorGround) -> Cover {
   claim if cover.avoid((old first).groups, @obstacles) { cover.avoid(result.groups, @obstacles) }
 
   var best = copy first, latest = first
@@ -166,7 +165,7 @@ fn Search.by_prices(self, take first: Cover, bar: F64) -> Cover {
     if scarce is :time and latest.prices == Prices {} { break }
     if ran_out is some(other) and other != scarce { stride = stride.sqrt() }
     ran_out = scarce
-    latest = @cover(dearer(scarce, latest, stride), bar)
+    latest = @cover(Policy { prices: dearer(scarce, latest, stride), poor_ground })
 
     // A tie goes to the later prices, since those also rank the scans that have to be trimmed.
     if @merit(latest) >= @merit(best) * (1.0 - rounding_error) { best = latest }
@@ -200,17 +199,29 @@ fn dearer(scarce: Resource, all: Cover, stride: F64) -> Prices {
 
 // ## Mending
 
-// Parting a grain's core from its rim is a waste if there's room for both. The first ground that's
-// left out may be the grain's host or a piece of its rim, so this tries a bar on each side of it.
-// Last it tries no bar, since cutting around rich patches that aren't far better can be a loss.
+// The first ground that a cover leaves out may be a grain's host or a piece of its rim, so there's
+// a mend with a bar on each side of it. The last keeps nothing apart, since cutting around rich
+// patches that aren't far better can be a loss.
+type Mend = bar_above | bar_below | no_bar
+
+fn Mend.poor_ground(self, left_out: Group) -> PoorGround {
+  match self {
+    :bar_above => :kept_apart_below(left_out.worth_per_cost() * far)
+    :bar_below => :kept_apart_below(left_out.worth_per_cost() / far)
+    :no_bar => :shares_scans
+  }
+}
+
+// Parting a grain's core from its rim is a waste if there's room for both, so this tries to put
+// them together again.
 fn Search.mend(self, take apart: Cover, room: Room) -> Cover {
   claim if cover.avoid((old apart).groups, @obstacles) { cover.avoid(result.groups, @obstacles) }
 
   var best = apart
-  for factor in [cover.far, 1.0 / cover.far, 0.0] {
+  for each in Mend.all {
     before = room.reach(best, @sweep)
     left_out = best.groups.get(before.count) else break
-    mended = @cover(best.prices, bar: left_out.worth_per_cost() * factor)
+    mended = @cover(Policy { prices: best.prices, poor_ground: each.poor_ground(left_out) })
     after = room.reach(mended, @sweep)
     if after.worth <= before.worth or @is_wasteful(mended) { continue }
     if gains_on(mended.groups[..after.count], best.groups[..before.count], left_out) {

@@ -1,76 +1,39 @@
 // Combines patches into rectangles that are quick to scan. One rectangle wastes time on the ground
 // between its patches, and two pay twice for setup and for the turnarounds of the rows they share.
-import ./patches { Patch, are_inside }
+import ./patches { Patch, are_inside, bounds }
 import ./rect { Rect }
 import ./scan { Scan }
-import ./setup { Overheads }
-import ./units { Dwell, Side, Step }
+import ./sweep { Group, Prices, Sweep, far }
+import ./units { Step }
 
 // Joining looks at every pair, so only this many of the best groups go on to it.
 const max_groups = 64
 
-// Ground is *far* better than other ground if it's worth over this many times as much for its cost.
-pub const far = 4.0
-
-// A scan's *cost* is its time, and these many microseconds for each pixel and for the scan itself.
-// They're zero unless the session would run out of those.
-pub data Prices { pixel: F64 = 0.0, scan: F64 = 0.0 }
-
-// How the scans of one proposal will be made.
-pub data Sweep {
-  step: Step,
-  dwell: Dwell,
-  overheads: Overheads,
+// What may share a scan. By default, anything may if that's quicker.
+pub data Policy {
   prices: Prices = Prices {},
-  bar: F64 = 0.0,  // A scan only takes in far poorer ground if it's worth this much for its cost.
+  poor_ground: PoorGround = :shares_scans,
   may_cross_dull_rock: Bool = true,
 }
 
-fn Sweep.cost(self, made: Scan) -> F64 {
-  F64(made.time(@overheads)) + @prices.pixel * F64(made.pixel_count()) + @prices.scan
-}
+// What becomes of promising ground that lies beside far better ground.
+pub type PoorGround =
+  | shares_scans
+  | kept_apart
+  | kept_apart_below(bar: F64)  // Only if it's worth less than this for its cost.
 
-// The area has to be on the step's grid. Returns none if it has too many pixels on a side.
-pub fn Sweep.scan(self, area: Rect) -> Scan? {
-  claim if result is some(made) {
-    area.covers(made.area()) and made.step == @step and made.dwell == @dwell
+// The least that ground has to be worth for its cost, to count in full beside the best.
+fn PoorGround.least_beside(self, best: F64) -> F64 {
+  match self {
+    :shares_scans => 0.0
+    :kept_apart => best / far
+    :kept_apart_below(bar) => min(best / far, bar)
   }
-
-  columns = try Side.of(area.width() / @step)
-  rows = try Side.of(area.height() / @step)
-  Scan { x: area.left, y: area.top, columns, rows, step: @step, dwell: @dwell }
 }
 
-// Patches that are scanned together, in the smallest rectangle that holds them.
-pub type Group {
-  pub readonly scan: Scan,
-  pub readonly time: Int,
-  pub readonly cost: F64,
-  pub readonly worth: F64,
-  pub readonly members: List<Patch>,
-}
-
-// Returns none if they're too far apart for one scan.
-pub fn Sweep.group(self, take members: List<Patch>) -> Group? {
-  claim if result is some(group) {
-    every outer: Rect {
-      if are_inside(old members, outer) { outer.covers(group.scan.area()) }
-    }
-  }
-
-  scan = try @scan(bounds(members))
-  var worth = 0.0
-  for patch in members { worth += patch.worth() }
-  Group { scan, time: scan.time(@overheads), cost: @cost(scan), worth, members }
-}
-
-pub fn Group.worth_per_time(self) -> F64 { @worth / F64(@time) }
-
-pub fn Group.worth_per_cost(self) -> F64 { @worth / @cost }
-
-// Whether one scan is better than those of the groups that it covers. A group that's below the bar
-// and far poorer than another counts for just the cost that it's worth.
-fn Sweep.prefers(self, joined: Scan, groups: [Group]) -> Bool {
+// Whether one scan is better than those of the groups that it covers. A group that's to be kept
+// apart counts for just the cost that it's worth.
+fn Policy.prefers(self, joined: Scan, groups: [Group], sweep: Sweep) -> Bool {
   area = joined.area()
   var best = 0.0, pixels = 0
   for group in groups {
@@ -80,25 +43,14 @@ fn Sweep.prefers(self, joined: Scan, groups: [Group]) -> Bool {
   }
 
   if not @may_cross_dull_rock and joined.pixel_count() > pixels { return false }
-  needed = min(best / far, @bar)
+  least = @poor_ground.least_beside(best)
   var separately = 0.0
   for group in groups {
     if not area.covers(group.scan.area()) { continue }
-    separately += if group.worth_per_cost() < needed { group.worth / needed } else { group.cost }
+    separately += if group.worth_per_cost() < least { group.worth / least } else { group.cost }
   }
 
-  @cost(joined) <= separately
-}
-
-pub fn bounds(members: [Patch]) -> Rect {
-  claim are_inside(members, result)
-  claim every outer: Rect {
-    if are_inside(members, outer) { outer.covers(result) }
-  }
-
-  var area = members[0].area
-  for patch in members { area = area.bounds_with(patch.area) }
-  area
+  sweep.cost(joined, @prices) <= separately
 }
 
 pub spec fn avoid(groups: [Group], obstacles: [Rect]) -> Bool {
@@ -108,10 +60,10 @@ pub spec fn avoid(groups: [Group], obstacles: [Rect]) -> Bool {
 }
 
 // Returns groups that don't overlap. Patches and obstacles have to be on the step's grid.
-pub fn all_groups(found: [Patch], obstacles: [Rect], sweep: Sweep) -> List<Group> {
+pub fn all_groups(found: [Patch], obstacles: [Rect], sweep: Sweep, policy: Policy) -> List<Group> {
   claim avoid(result, obstacles)
 
-  divide(copy found, obstacles, sweep)
+  divide(copy found, obstacles, sweep, policy)
 }
 
 // The same, with one group for each grain that has its rectangle to itself.
@@ -124,10 +76,10 @@ pub fn by_grain(grains: [List<Patch>], obstacles: [Rect], sweep: Sweep) -> List<
     area = bounds(grain)
     is_alone = areas.count(other => other.overlaps(area)) == 1
     is_clear = is_alone and not obstacles.any(obstacle => obstacle.overlaps(area))
-    if is_clear and sweep.group(grain) is some(whole) {
+    if is_clear and sweep.group(grain, Prices {}) is some(whole) {
       groups.push(whole)
     } else {
-      groups.append(divide(grain, obstacles, Sweep { ..sweep, may_cross_dull_rock: is_alone }))
+      groups.append(divide(grain, obstacles, sweep, Policy { may_cross_dull_rock: is_alone }))
     }
   }
 
@@ -143,20 +95,25 @@ pub data Cover {
 } where ready <= groups.size
 
 // Ranks the groups, and joins the best of them where that's worthwhile.
-pub fn Cover.new(take groups: List<Group>, obstacles: [Rect], sweep: Sweep) -> Cover {
+pub fn Cover.new(
+  take groups: List<Group>,
+  obstacles: [Rect],
+  sweep: Sweep,
+  policy: Policy,
+) -> Cover {
   claim if avoid(old groups, obstacles) { avoid(result.groups, obstacles) }
 
   groups.sort_by(group => -group.worth_per_cost())
   var rest = groups.split_off(min(max_groups, groups.size))
   var in_the_way = Obstacles { all: obstacles, recent: [] }
-  while join_a_pair(edit groups, edit in_the_way, sweep) {}
+  while join_a_pair(edit groups, edit in_the_way, sweep, policy) {}
   groups.sort_by(group => -group.worth_per_cost())
   pixels = pixels_in(groups) + pixels_in(rest)
   Cover {
     ready: groups.size,
     groups: groups + rest.first_items(units.max_scans),
     pixels,
-    prices: sweep.prices,
+    prices: policy.prices,
   }
 }
 
@@ -174,7 +131,12 @@ pub fn pixels_in(groups: [Group]) -> Int { groups.sum(group => Int(group.scan.pi
 // Covers each side of a cut, and keeps that unless one rectangle around them all is as good.
 // allow(deep-input): cuts are well inside, so the depth is a logarithm of the sample's size.
 // allow(may-not-terminate): each cut makes the area smaller.
-fn divide(take members: List<Patch>, all_obstacles: [Rect], sweep: Sweep) -> List<Group> {
+fn divide(
+  take members: List<Patch>,
+  all_obstacles: [Rect],
+  sweep: Sweep,
+  policy: Policy,
+) -> List<Group> {
   claim avoid(result, all_obstacles)
   claim every outer: Rect {
     if are_inside(old members, outer) { result.all(group => outer.covers(group.scan.area())) }
@@ -187,53 +149,62 @@ fn divide(take members: List<Patch>, all_obstacles: [Rect], sweep: Sweep) -> Lis
 
   whole = if obstacles.is_empty() { sweep.scan(area) } else { none }
   is_solid = members.sum(patch => patch.area.spot_count()) >= area.spot_count()
-  rich_cut = if sweep.bar > 0.0 { cut_out_the_rich(area, members, sweep) } else { none }
-  if whole is none or not is_solid or rich_cut is not none {
-    (first, second) =
-      rich_cut else best_cut(area, members, obstacles, sweep) else cut_in_half(area, sweep.step)
-    var sooner = patches.clip(members, first), later = patches.clip(members, second)
-    if sweep.best_oversized(later) > sweep.best_oversized(sooner) { swap(edit sooner, edit later) }
-    var parts = divide(sooner, obstacles, sweep)
-
-    // An oversized patch can make a thousand groups, so it's left out if it could never be used.
-    promise = sweep.best_oversized(later)
-    if promise > 0.0 and sweep.fills_a_session(parts, promise) {
-      later.retain(patch => not sweep.is_oversized(patch))
-    }
-
-    parts.append(divide(later, obstacles, sweep))
-    single = whole else return parts
-    if not sweep.prefers(single, parts) { return parts }
+  rich_cut = if policy.poor_ground is :shares_scans {
+    none
+  } else {
+    cut_out_the_rich(area, members, sweep, policy.prices)
   }
 
-  [sweep.group(members) else panic("they fit one scan")]
+  if whole is none or not is_solid or rich_cut is not none {
+    (first, second) = rich_cut
+      else best_cut(area, members, obstacles, sweep, policy.prices)
+      else cut_in_half(area, sweep.step)
+    var sooner = patches.clip(members, first), later = patches.clip(members, second)
+    if best_oversized(later, sweep.step) > best_oversized(sooner, sweep.step) {
+      swap(edit sooner, edit later)
+    }
+
+    var parts = divide(sooner, obstacles, sweep, policy)
+
+    // An oversized patch can make a thousand groups, so it's left out if it could never be used.
+    promise = best_oversized(later, sweep.step)
+    if promise > 0.0 and fills_a_session(parts, promise, sweep.step) {
+      later.retain(patch => not is_oversized(patch, sweep.step))
+    }
+
+    parts.append(divide(later, obstacles, sweep, policy))
+    single = whole else return parts
+    if not policy.prefers(single, parts, sweep) { return parts }
+  }
+
+  [sweep.group(members, policy.prices) else panic("they fit one scan")]
 }
 
-fn Sweep.is_oversized(self, patch: Patch) -> Bool {
-  max(patch.area.width(), patch.area.height()) > units.max_side * @step
+fn is_oversized(patch: Patch, step: Step) -> Bool {
+  max(patch.area.width(), patch.area.height()) > units.max_side * step
 }
 
 // The highest promise of the patches that are too large for one scan, or 0 if there are none.
-fn Sweep.best_oversized(self, members: [Patch]) -> F64 {
+fn best_oversized(members: [Patch], step: Step) -> F64 {
   var best = 0.0
   for patch in members {
-    if @is_oversized(patch) { best = max(best, patch.promise) }
+    if is_oversized(patch, step) { best = max(best, patch.promise) }
   }
 
   best
 }
 
 // Whether the groups have as many pixels as a session may scan, all with at least this promise.
-fn Sweep.fills_a_session(self, groups: [Group], promise: F64) -> Bool {
+fn fills_a_session(groups: [Group], promise: F64, step: Step) -> Bool {
   spots = groups.sum(group => {
     group.members.sum(patch => if patch.promise >= promise { patch.area.spot_count() } else { 0 })
   })
 
-  spots >= units.max_pixels * @step * @step
+  spots >= units.max_pixels * step * step
 }
 
 // Cuts as if only the richer patches were there. Returns none if none is far richer than another.
-fn cut_out_the_rich(area: Rect, members: [Patch], sweep: Sweep) -> (Rect, Rect)? {
+fn cut_out_the_rich(area: Rect, members: [Patch], sweep: Sweep, prices: Prices) -> (Rect, Rect)? {
   var lowest = members[0].promise, highest = lowest
   for patch in members {
     lowest = min(lowest, patch.promise)
@@ -246,7 +217,7 @@ fn cut_out_the_rich(area: Rect, members: [Patch], sweep: Sweep) -> (Rect, Rect)?
   middle = 2.0.pow((lowest * highest).sqrt().log2().round())
   rich = members.filter(patch => patch.promise > middle)
   around = bounds(rich)
-  if around == area { return best_cut(area, rich, [], sweep) }
+  if around == area { return best_cut(area, rich, [], sweep, prices) }
 
   // Whole rows come off first, which leaves the poorer ground with the fewest turnarounds.
   rows = Rect { ..area, top: around.top, bottom: around.bottom }
@@ -254,13 +225,22 @@ fn cut_out_the_rich(area: Rect, members: [Patch], sweep: Sweep) -> (Rect, Rect)?
 }
 
 // Tries a few cuts each way, and takes the one whose sides would cost least as one scan each.
-fn best_cut(area: Rect, members: [Patch], obstacles: [Rect], sweep: Sweep) -> (Rect, Rect)? {
+fn best_cut(
+  area: Rect,
+  members: [Patch],
+  obstacles: [Rect],
+  sweep: Sweep,
+  prices: Prices,
+) -> (Rect, Rect)? {
   var across = Cuts(area.left, area.right), down = Cuts(area.top, area.bottom)
   for patch in members { consider_edges(patch.area, edit across, edit down) }
   for obstacle in obstacles { consider_edges(obstacle, edit across, edit down) }
 
   cuts = across.places().map(x => area.cut_at_x(x)) + down.places().map(y => area.cut_at_y(y))
-  cuts.min_by(sides => rough_cost(members, sides.0, sweep) + rough_cost(members, sides.1, sweep))
+  cuts.min_by(
+    sides => rough_cost(members, sides.0, sweep, prices)
+      + rough_cost(members, sides.1, sweep, prices)
+  )
 }
 
 // The edges between `low` and `high` that are nearest to the middle and to each quarter.
@@ -298,7 +278,7 @@ fn consider_edges(shape: Rect, edit across: Cuts, edit down: Cuts) {
 
 // The cost of the rows that hold all the patches on one side of a cut, which may be far too many
 // for one scan.
-fn rough_cost(members: [Patch], side: Rect, sweep: Sweep) -> F64 {
+fn rough_cost(members: [Patch], side: Rect, sweep: Sweep, prices: Prices) -> F64 {
   var around: Rect? = none
   for patch in members {
     inside = patch.area.intersection(side)
@@ -306,7 +286,7 @@ fn rough_cost(members: [Patch], side: Rect, sweep: Sweep) -> F64 {
   }
 
   area = around else return 0.0
-  pixel_cost = F64(sweep.dwell) + sweep.prices.pixel
+  pixel_cost = F64(sweep.dwell) + prices.pixel
   row_cost = F64(area.width() / sweep.step) * pixel_cost + F64(sweep.overheads.turnaround)
   F64(area.height() / sweep.step) * row_cost
 }
@@ -334,7 +314,12 @@ fn Obstacles.block(edit self, area: Rect) -> Bool {
 }
 
 // Mends a cut that went through the middle of a patch. Returns false if no join is worthwhile.
-fn join_a_pair(edit groups: List<Group>, edit obstacles: Obstacles, sweep: Sweep) -> Bool {
+fn join_a_pair(
+  edit groups: List<Group>,
+  edit obstacles: Obstacles,
+  sweep: Sweep,
+  policy: Policy,
+) -> Bool {
   claim obstacles.all == (old obstacles).all
   claim if avoid(old groups, obstacles.all) { avoid(groups, obstacles.all) }
 
@@ -342,7 +327,7 @@ fn join_a_pair(edit groups: List<Group>, edit obstacles: Obstacles, sweep: Sweep
     for j in 0..i {
       area = swallow_overlaps(groups[i].scan.area().bounds_with(groups[j].scan.area()), groups)
       joined = sweep.scan(area) else continue
-      if not sweep.prefers(joined, groups) or obstacles.block(area) { continue }
+      if not policy.prefers(joined, groups, sweep) or obstacles.block(area) { continue }
 
       var members = List<Patch>()
       for group in groups {
@@ -352,7 +337,7 @@ fn join_a_pair(edit groups: List<Group>, edit obstacles: Obstacles, sweep: Sweep
       }
 
       groups.retain(group => not area.covers(group.scan.area()))
-      combined = sweep.group(members) else panic("they fit one scan")
+      combined = sweep.group(members, policy.prices) else panic("they fit one scan")
       prove area.covers(combined.scan.area())
       groups.push(combined)
       return true

@@ -1,3 +1,5 @@
+import ./setup { Overheads }
+
 // Covers the #s of a drawing and avoids its Xs, at a microsecond a pixel. Returns the drawing with
 // a letter for each scan.
 fn covered(drawing: [Str], setup: Int, turnaround: Int) -> List<Text> {
@@ -11,7 +13,7 @@ fn covered(drawing: [Str], setup: Int, turnaround: Int) -> List<Text> {
   }
 
   sweep = Sweep { step: 1, dwell: 1, overheads: Overheads { setup, turnaround } }
-  areas = Cover(all_groups(found, obstacles, sweep), obstacles, sweep).groups
+  areas = Cover(all_groups(found, obstacles, sweep, Policy {}), obstacles, sweep, Policy {}).groups
     .map(group => group.scan.area())
     .sorted_by(area => (area.top, area.left))
   List.filled_by(drawing.size, y => {
@@ -55,13 +57,13 @@ test "no scan crosses an obstacle, however much that would save" {
 test "a patch that's too wide for one scan is shared between several" {
   patch = Patch { area: Rect { left: 0, top: 0, right: 10_000, bottom: 3 }, promise: 1.0 }
   sweep = Sweep { step: 1, dwell: 1, overheads: Overheads { setup: 1, turnaround: 1 } }
-  expect all_groups([patch], [], sweep).sum(group => group.scan.pixel_count()) == 30_000
+  expect all_groups([patch], [], sweep, Policy {}).sum(group => group.scan.pixel_count()) == 30_000
 }
 
 test "a vast patch isn't divided into more scans than could ever be made" {
   patch = Patch { area: Rect { left: 0, top: 0, right: 400_000, bottom: 400_000 }, promise: 1.0 }
   sweep = Sweep { step: 1, dwell: 1, overheads: Overheads { setup: 1, turnaround: 1 } }
-  count = divide([patch], [], sweep).size
+  count = divide([patch], [], sweep, Policy {}).size
   expect 1 <= count <= max_groups
 }
 
@@ -113,7 +115,7 @@ test "however large the patches, they make few groups, which hold the best that 
   }
 
   sweep = Sweep { step, dwell: 1, overheads: Overheads { setup: 1, turnaround: 1 } }
-  groups = divide(found, obstacles, sweep)
+  groups = divide(found, obstacles, sweep, Policy {})
   count = groups.size
   expect count <= 64 * blocks.size
 

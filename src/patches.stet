@@ -14,6 +14,18 @@ pub spec fn are_inside(patches: [Patch], area: Rect) -> Bool {
   every patch in patches { area.covers(patch.area) }
 }
 
+// The smallest rectangle that holds all of the patches.
+pub fn bounds(members: [Patch]) -> Rect {
+  claim are_inside(members, result)
+  claim every outer: Rect {
+    if are_inside(members, outer) { outer.covers(result) }
+  }
+
+  var area = members[0].area
+  for patch in members { area = area.bounds_with(patch.area) }
+  area
+}
+
 // Returns the parts of the patches that are inside an area.
 pub fn clip(patches: [Patch], area: Rect) -> List<Patch> {
   claim every patch in result { area.covers(patch.area) }

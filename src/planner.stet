@@ -1,12 +1,13 @@
 // Chooses the scans to propose. It's a heuristic, and safety doesn't rest on it, since the logbook
 // checks each scan again when it's approved.
 import ./budget { Room }
-import ./cover { Cover, Group, Sweep }
+import ./cover { Cover, Policy }
 import ./logbook { Logbook }
 import ./margins { Limits }
 import ./patches { Patch }
 import ./rect { Rect }
 import ./scan { Scan }
+import ./sweep { Group, Prices, Sweep }
 import ./units { Dwell, Margin, Step }
 
 // A proposal that ran right up to the end of the shift would be too long by the time it was read.
@@ -55,11 +56,11 @@ pub fn plan(logbook: Logbook, found: [Patch], barred: [Rect], order: Order, now:
   all = budget.cover_for(session, room, found, obstacles, sweep)
   if all.groups.is_empty() {
     // No patch is in skipped ground, so only settled ground can bar one.
-    is_all_settled = cover.all_groups(found, barred, sweep).is_empty()
+    is_all_settled = cover.all_groups(found, barred, sweep, Policy {}).is_empty()
     return :nothing(if is_all_settled { :step } else { :exposure })
   }
 
-  chosen = choose(copy all.groups[..all.ready], room, Sweep { ..sweep, prices: all.prices })
+  chosen = choose(copy all.groups[..all.ready], room, sweep, all.prices)
   if chosen.is_empty() { return :nothing(:time) }
   limits = Limits {
     area: logbook.sample(),
@@ -170,7 +171,7 @@ spec fn lie_in(parts: [Group], groups: [Group]) -> Bool {
   }
 }
 
-fn choose(take groups: List<Group>, start: Room, sweep: Sweep) -> List<Scan> {
+fn choose(take groups: List<Group>, start: Room, sweep: Sweep, prices: Prices) -> List<Scan> {
   claim every each in result {
     (old groups).any(whole => whole.scan.area().covers(each.area()))
   }
@@ -183,7 +184,7 @@ fn choose(take groups: List<Group>, start: Room, sweep: Sweep) -> List<Scan> {
     invariant chosen.sum(group => group.scan.time(sweep.overheads)) + room.time == start.time
     invariant chosen.is_empty() or room.time >= 0
 
-    groups = trim_all(groups, room, sweep)
+    groups = trim_all(groups, room, sweep, prices)
     best = groups.remove(groups.find_max_by(group => group.worth_per_cost()) else break)
     room = room.after(best.scan, sweep)
     chosen.push(best)
@@ -194,13 +195,13 @@ fn choose(take groups: List<Group>, start: Room, sweep: Sweep) -> List<Scan> {
   chosen.map(group => group.scan)
 }
 
-fn trim_all(take groups: List<Group>, room: Room, sweep: Sweep) -> List<Group> {
+fn trim_all(take groups: List<Group>, room: Room, sweep: Sweep, prices: Prices) -> List<Group> {
   claim lie_in(result, old groups)
   claim every group in result { room.holds(group.scan, sweep) }
 
   var kept = List<Group>()
   for group in take groups {
-    if trim(group, room, sweep) is some(trimmed) { kept.push(trimmed) }
+    if trim(group, room, sweep, prices) is some(trimmed) { kept.push(trimmed) }
   }
 
   kept
@@ -208,14 +209,16 @@ fn trim_all(take groups: List<Group>, room: Room, sweep: Sweep) -> List<Group> {
 
 // Cuts strips off a group until it fits, each from the side that loses the least for the time that
 // it saves. Returns none if not even one pixel fits.
-fn trim(take whole: Group, room: Room, sweep: Sweep) -> Group? {
+fn trim(take whole: Group, room: Room, sweep: Sweep, prices: Prices) -> Group? {
   claim if result is some(trimmed) { (old whole).scan.area().covers(trimmed.scan.area()) }
   claim if result is some(trimmed) { room.holds(trimmed.scan, sweep) }
 
   var group = whole
   while not room.holds(group.scan, sweep) {
     group = try without_a_strip(group.scan)
-      .map(area => sweep.group(patches.clip(group.members, area)) else panic("it only got smaller"))
+      .map(area => {
+        sweep.group(patches.clip(group.members, area), prices) else panic("it only got smaller")
+      })
       .min_by(smaller => (group.worth - smaller.worth) / F64(group.time - smaller.time))
   }
 
