@@ -1,10 +1,12 @@
 // Combines patches into rectangles that are quick to scan. One rectangle wastes time on the ground
 // between its patches, and two pay twice for setup and for the turnarounds of the rows they share.
+import ./cuts { Sides }
+import ./oversized
 import ./patches { Patch, are_inside, bounds }
 import ./rect { Rect }
 import ./scan { Scan }
 import ./sweep { Group, Prices, Sweep, far }
-import ./units { Step }
+import ./units
 
 // Joining looks at every pair, so only this many of the best groups go on to it.
 const max_groups = 64
@@ -147,157 +149,41 @@ fn divide(
   obstacles = all_obstacles.filter(obstacle => obstacle.overlaps(area))
   if obstacles.any(obstacle => obstacle.covers(area)) { return [] }
 
-  whole = if obstacles.is_empty() { sweep.scan(area) } else { none }
-  is_solid = members.sum(patch => patch.area.spot_count()) >= area.spot_count()
-  rich_cut = if policy.poor_ground is :shares_scans {
-    none
-  } else {
-    cut_out_the_rich(area, members, sweep, policy.prices)
-  }
-
-  if whole is none or not is_solid or rich_cut is not none {
-    (first, second) = rich_cut
-      else best_cut(area, members, obstacles, sweep, policy.prices)
-      else cut_in_half(area, sweep.step)
-    var sooner = patches.clip(members, first), later = patches.clip(members, second)
-    if best_oversized(later, sweep.step) > best_oversized(sooner, sweep.step) {
-      swap(edit sooner, edit later)
-    }
-
+  if choose_cut(area, members, obstacles, sweep, policy) is some((first, second)) {
+    var (sooner, later) =
+      oversized.best_first(patches.clip(members, first), patches.clip(members, second), sweep.step)
     var parts = divide(sooner, obstacles, sweep, policy)
-
-    // An oversized patch can make a thousand groups, so it's left out if it could never be used.
-    promise = best_oversized(later, sweep.step)
-    if promise > 0.0 and fills_a_session(parts, promise, sweep.step) {
-      later.retain(patch => not is_oversized(patch, sweep.step))
-    }
-
+    oversized.drop_unreachable(edit later, parts, sweep.step)
     parts.append(divide(later, obstacles, sweep, policy))
-    single = whole else return parts
-    if not policy.prefers(single, parts, sweep) { return parts }
+    whole = one_scan(area, obstacles, sweep) else return parts
+    if not policy.prefers(whole, parts, sweep) { return parts }
   }
 
   [sweep.group(members, policy.prices) else panic("they fit one scan")]
 }
 
-fn is_oversized(patch: Patch, step: Step) -> Bool {
-  max(patch.area.width(), patch.area.height()) > units.max_side * step
-}
-
-// The highest promise of the patches that are too large for one scan, or 0 if there are none.
-fn best_oversized(members: [Patch], step: Step) -> F64 {
-  var best = 0.0
-  for patch in members {
-    if is_oversized(patch, step) { best = max(best, patch.promise) }
-  }
-
-  best
-}
-
-// Whether the groups have as many pixels as a session may scan, all with at least this promise.
-fn fills_a_session(groups: [Group], promise: F64, step: Step) -> Bool {
-  spots = groups.sum(group => {
-    group.members.sum(patch => if patch.promise >= promise { patch.area.spot_count() } else { 0 })
-  })
-
-  spots >= units.max_pixels * step * step
-}
-
-// Cuts as if only the richer patches were there. Returns none if none is far richer than another.
-fn cut_out_the_rich(area: Rect, members: [Patch], sweep: Sweep, prices: Prices) -> (Rect, Rect)? {
-  var lowest = members[0].promise, highest = lowest
-  for patch in members {
-    lowest = min(lowest, patch.promise)
-    highest = max(highest, patch.promise)
-  }
-
-  if highest <= far * lowest { return none }
-
-  // A power of two keeps this from creeping up with each cut, which could make thousands of levels.
-  middle = 2.0.pow((lowest * highest).sqrt().log2().round())
-  rich = members.filter(patch => patch.promise > middle)
-  around = bounds(rich)
-  if around == area { return best_cut(area, rich, [], sweep, prices) }
-
-  // Whole rows come off first, which leaves the poorer ground with the fewest turnarounds.
-  rows = Rect { ..area, top: around.top, bottom: around.bottom }
-  area.cut_along(if rows == area { around } else { rows })
-}
-
-// Tries a few cuts each way, and takes the one whose sides would cost least as one scan each.
-fn best_cut(
+// Returns none if there's no reason to cut, since one scan can take the area and its patches fill
+// it.
+fn choose_cut(
   area: Rect,
   members: [Patch],
   obstacles: [Rect],
   sweep: Sweep,
-  prices: Prices,
-) -> (Rect, Rect)? {
-  var across = Cuts(area.left, area.right), down = Cuts(area.top, area.bottom)
-  for patch in members { consider_edges(patch.area, edit across, edit down) }
-  for obstacle in obstacles { consider_edges(obstacle, edit across, edit down) }
-
-  cuts = across.places().map(x => area.cut_at_x(x)) + down.places().map(y => area.cut_at_y(y))
-  cuts.min_by(
-    sides => rough_cost(members, sides.0, sweep, prices)
-      + rough_cost(members, sides.1, sweep, prices)
-  )
-}
-
-// The edges between `low` and `high` that are nearest to the middle and to each quarter.
-type Cuts { low: Int, high: Int, targets: [Int; 3], nearest: [Int?; 3] }
-
-fn Cuts.new(low: Int, high: Int) -> Cuts {
-  span = high - low
-  targets = [low + span / 2, low + span / 4, low + span * 3 / 4]
-  Cuts { low, high, targets, nearest: [none, none, none] }
-}
-
-fn Cuts.consider(edit self, edge: Int) {
-  if not (@low < edge < @high) { return }
-  for i, target in @targets {
-    if @nearest[i] is some(best) and (best - target).abs() <= (edge - target).abs() { continue }
-    @nearest[i] = edge
-  }
-}
-
-fn Cuts.places(self) -> List<Int> {
-  var places = List<Int>()
-  for place in @nearest {
-    if place is some(edge) { places.push_unique(edge) }
+  policy: Policy,
+) -> Sides? {
+  if policy.poor_ground is not :shares_scans
+      and cuts.around_the_rich(area, members, sweep, policy.prices) is some(sides) {
+    return sides
   }
 
-  places
+  is_solid = members.sum(patch => patch.area.spot_count()) >= area.spot_count()
+  if is_solid and one_scan(area, obstacles, sweep) is not none { return none }
+  cuts.cheapest(area, members, obstacles, sweep, policy.prices) else cuts.in_half(area, sweep.step)
 }
 
-fn consider_edges(shape: Rect, edit across: Cuts, edit down: Cuts) {
-  across.consider(shape.left)
-  across.consider(shape.right)
-  down.consider(shape.top)
-  down.consider(shape.bottom)
-}
-
-// The cost of the rows that hold all the patches on one side of a cut, which may be far too many
-// for one scan.
-fn rough_cost(members: [Patch], side: Rect, sweep: Sweep, prices: Prices) -> F64 {
-  var around: Rect? = none
-  for patch in members {
-    inside = patch.area.intersection(side)
-    if not inside.is_empty() { around = inside.bounds_with(around else inside) }
-  }
-
-  area = around else return 0.0
-  pixel_cost = F64(sweep.dwell) + prices.pixel
-  row_cost = F64(area.width() / sweep.step) * pixel_cost + F64(sweep.overheads.turnaround)
-  F64(area.height() / sweep.step) * row_cost
-}
-
-// For one patch that's too large for a scan.
-fn cut_in_half(area: Rect, step: Step) -> (Rect, Rect) {
-  if area.width() > area.height() {
-    area.cut_at_x(area.left + area.width() / step / 2 * step)
-  } else {
-    area.cut_at_y(area.top + area.height() / step / 2 * step)
-  }
+// `obstacles` are those in the area. Returns none if there are any, or the area is too large.
+fn one_scan(area: Rect, obstacles: [Rect], sweep: Sweep) -> Scan? {
+  if obstacles.is_empty() { sweep.scan(area) } else { none }
 }
 
 // ## Joining
