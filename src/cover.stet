@@ -110,7 +110,7 @@ pub fn Cover.new(
   var in_the_way = Obstacles { all: obstacles, recent: [] }
   while join_a_pair(edit groups, edit in_the_way, sweep, policy) {}
   groups.sort_by(group => -group.worth_per_cost())
-  pixels = pixels_in(groups) + pixels_in(rest)
+  pixels = scanned_pixels(groups) + scanned_pixels(rest)
   Cover {
     ready: groups.size,
     groups: groups + rest.first_items(units.max_scans),
@@ -126,7 +126,8 @@ pub fn Cover.left_by(self, made: [Scan], sweep: Sweep) -> List<Scan> {
   areas.map(area => sweep.scan(area) else panic("it only got smaller"))
 }
 
-pub fn pixels_in(groups: [Group]) -> Int { groups.sum(group => Int(group.scan.pixel_count())) }
+// The pixels in the groups' scans, including any dull rock between their patches.
+pub fn scanned_pixels(groups: [Group]) -> Int { groups.sum(group => Int(group.scan.pixel_count())) }
 
 // ## Dividing
 
