@@ -3,7 +3,7 @@ import ./cover { Cover, Policy, PoorGround }
 import ./grains
 import ./patches { Patch }
 import ./rect { Rect }
-import ./scan { Scan }
+import ./room { Resource, Room }
 import ./sweep { Group, Prices, Sweep, far }
 import ./units
 
@@ -20,49 +20,6 @@ const first_stride = 4.0
 
 // Sums of the same worth can differ by this fraction.
 const rounding_error = 1e-9
-
-// What a session or a proposal still has room for.
-pub data Room { time: Int, pixels: Int, scans: Int }
-
-type Resource = time | pixels | scans
-
-pub fn Room.holds(self, scan: Scan, sweep: Sweep) -> Bool {
-  scan.time(sweep.overheads) <= @time and scan.pixel_count() <= @pixels and @scans >= 1
-}
-
-pub fn Room.after(self, scan: Scan, sweep: Sweep) -> Room {
-  Room {
-    time: @time - scan.time(sweep.overheads),
-    pixels: @pixels - scan.pixel_count(),
-    scans: @scans - 1,
-  }
-}
-
-// How far a cover gets, if its groups are taken in order. `worth` includes a share of the first one
-// that doesn't fit.
-data Reach { count: Size, worth: F64, runs_out: Resource? }
-
-fn Room.reach(self, all: Cover, sweep: Sweep) -> Reach {
-  var left = self, worth = 0.0
-  for count, group in all.groups {
-    if left.scans == 0 { return Reach { count, worth, runs_out: :scans } }
-    if not left.holds(group.scan, sweep) {
-      by_time = F64(left.time) / F64(group.time)
-      by_pixels = F64(left.pixels) / F64(group.scan.pixel_count())
-      worth += group.worth * min(by_time, by_pixels)
-      return Reach { count, worth, runs_out: if by_time <= by_pixels { :time } else { :pixels } }
-    }
-
-    left = left.after(group.scan, sweep)
-    worth += group.worth
-  }
-
-  Reach { count: all.groups.size, worth, runs_out: none }
-}
-
-pub fn Room.holds_all(self, all: Cover, sweep: Sweep) -> Bool {
-  @reach(all, sweep).runs_out is none
-}
 
 // Returns the first cover that fits the session, if it fits `round` too, which is the part of that
 // room that this proposal may take. Otherwise it returns one that has the far better ground by

@@ -1,11 +1,12 @@
 // Widens a proposal's scans, so that they take in the rock around what's promising.
 import ./rect { Rect }
+import ./room { Room }
 import ./scan { Scan }
 import ./setup { Overheads }
 import ./units { Coordinate, Margin, Side, max_side }
 
-// Where some scans may lie, and the time and pixels that they may take together.
-pub data Limits { area: Rect, obstacles: [Rect], time: Int, pixels: Int, overheads: Overheads }
+// Where some scans may lie, and the room that they may take together.
+pub data Limits { area: Rect, obstacles: [Rect], room: Room, overheads: Overheads }
 
 type Edge = left | right | top | bottom
 
@@ -55,8 +56,8 @@ spec fn Limits.have_ground_for(self, scan: Scan) -> Bool {
 
 spec fn Limits.have_room_for(self, scan: Scan, others: [Scan]) -> Bool {
   @have_ground_for(scan)
-    and scan.time(@overheads) + total_time(others, @overheads) <= @time
-    and scan.pixel_count() + total_pixels(others) <= @pixels
+    and scan.time(@overheads) + total_time(others, @overheads) <= @room.time
+    and scan.pixel_count() + total_pixels(others) <= @room.pixels
     and every other in others { not other.area().overlaps(scan.area()) }
 }
 
@@ -87,8 +88,8 @@ pub fn widen(scans: [Scan], margin: Margin, limits: Limits) -> List<Scan> {
   claim every at, scan in result { scan == scans[at] or limits.have_ground_for(scan) }
   claim if are_apart(scans) { are_apart(result) }
   claim total_time(result, limits.overheads)
-    <= max(limits.time, total_time(scans, limits.overheads))
-  claim total_pixels(result) <= max(limits.pixels, total_pixels(scans))
+    <= max(limits.room.time, total_time(scans, limits.overheads))
+  claim total_pixels(result) <= max(limits.room.pixels, total_pixels(scans))
 
   // A side never stops short for the sake of a later scan's margin.
   claim every at, scan in result {
@@ -102,8 +103,8 @@ pub fn widen(scans: [Scan], margin: Margin, limits: Limits) -> List<Scan> {
     invariant every i, each in widened { is_widening(each, scans[i], margin) }
     invariant if are_apart(scans) { are_apart(widened) }
     invariant total_time(widened, limits.overheads)
-      <= max(limits.time, total_time(scans, limits.overheads))
-    invariant total_pixels(widened) <= max(limits.pixels, total_pixels(scans))
+      <= max(limits.room.time, total_time(scans, limits.overheads))
+    invariant total_pixels(widened) <= max(limits.room.pixels, total_pixels(scans))
     invariant every i in 0..at {
       limits.are_filled_by(widened[i], scans[i], margin, widened[..i] + scans[i + 1..])
     }
@@ -186,8 +187,8 @@ fn Limits.allow(self, scan: Scan, others: [Scan]) -> Bool {
 
   area = scan.area()
   @area.covers(area)
-    and scan.time(@overheads) + others.sum(other => other.time(@overheads)) <= @time
-    and scan.pixel_count() + others.sum(other => other.pixel_count()) <= @pixels
+    and scan.time(@overheads) + others.sum(other => other.time(@overheads)) <= @room.time
+    and scan.pixel_count() + others.sum(other => other.pixel_count()) <= @room.pixels
     and not others.any(other => other.area().overlaps(area))
     and not @obstacles.any(obstacle => obstacle.overlaps(area))
 }

@@ -3,13 +3,14 @@ fn block(x: Int, y: Int, columns: Int, rows: Int) -> Scan {
   Scan { x, y, columns, rows, step: 1, dwell: 1 }
 }
 
+const ample = Room { time: 1_000_000, pixels: 1_000_000, scans: 20 }
+
 // A sample of 100 by 100 spots, where a scan takes 10 + rows * (columns + 3).
 fn roomy(obstacles: [Rect]) -> Limits {
   Limits {
     area: block(0, 0, 100, 100).area(),
     obstacles,
-    time: 1_000_000,
-    pixels: 1_000_000,
+    room: ample,
     overheads: Overheads { setup: 10, turnaround: 3 },
   }
 }
@@ -41,13 +42,14 @@ test "the earlier scan gets the ground between two, and none of the later one's 
 
 test "too little time or too few pixels go to the earlier scan, on all of its sides" {
   far = block(10, 10, 2, 2)
-  limits = each(Limits { ..roomy([]), time: 64 + 20 }, Limits { ..roomy([]), pixels: 36 + 4 })
-  expect widen([grain, far], 5, limits) == [block(48, 48, 6, 6), far]
+  room = each(Room { ..ample, time: 64 + 20 }, Room { ..ample, pixels: 36 + 4 })
+  expect widen([grain, far], 5, Limits { ..roomy([]), room }) == [block(48, 48, 6, 6), far]
 }
 
 test "time that's too little for another row still buys columns" {
   strip = block(40, 50, 20, 1)
-  expect widen([strip], 5, Limits { ..roomy([]), time: 33 + 7 }) == [block(36, 50, 27, 1)]
+  expect widen([strip], 5, Limits { ..roomy([]), room: ample.within(33 + 7) })
+    == [block(36, 50, 27, 1)]
 }
 
 test "a margin stops at the most pixels that a scan can have on a side" {
@@ -75,8 +77,8 @@ fn time_of(area: Rect) -> Int { 10 + area.height() / 3 * (area.width() / 3 * 2 +
 
 // Whether the areas make a proposal that's within the limits.
 fn is_proposal(areas: [Rect], limits: Limits) -> Bool {
-  areas.sum(time_of) <= limits.time
-    and areas.sum(area => area.spot_count() / 9) <= limits.pixels
+  areas.sum(time_of) <= limits.room.time
+    and areas.sum(area => area.spot_count() / 9) <= limits.room.pixels
     and areas.all(area => {
       limits.area.covers(area)
         and areas.count(other => other.overlaps(area)) == 1
@@ -120,12 +122,13 @@ test "margins are those that a pixel at a time would give" (
     }
   }
 
-  limits = Limits {
-    ..open,
+  room = Room {
+    ..ample,
     time: scans.sum(scan => time_of(scan.area())) + spare_time,
     pixels: scans.sum(scan => scan.pixel_count()) + spare_pixels,
   }
 
+  limits = Limits { ..open, room }
   areas = widen(scans, margin, limits).map(scan => scan.area())
   expect is_proposal(areas, limits)
   expect areas == widen_plainly(scans, margin, limits)

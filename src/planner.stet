@@ -1,17 +1,15 @@
 // Chooses the scans to propose. It's a heuristic, and safety doesn't rest on it, since the logbook
 // checks each scan again when it's approved.
-import ./budget { Room }
+import ./budget
 import ./cover { Cover, Policy }
 import ./logbook { Logbook }
 import ./margins { Limits }
 import ./patches { Patch }
 import ./rect { Rect }
+import ./room { Room, time_to_answer }
 import ./scan { Scan }
 import ./sweep { Group, Prices, Sweep }
 import ./units { Dwell, Margin, Step }
-
-// A proposal that ran right up to the end of the shift would be too long by the time it was read.
-const time_to_answer = 1m
 
 // A group that's too large loses this fraction of a side at a time.
 const trim_divisor = 16
@@ -51,25 +49,18 @@ pub fn plan(logbook: Logbook, found: [Patch], barred: [Rect], order: Order, now:
   spent =
     logbook.parts_without_room(logbook.sample(), order.dwell).map(part => part.snap_out(order.step))
   obstacles = spent + barred
-  session = room_in(logbook, now + time_to_answer)
-  room = Room { ..session, time: min(session.time, order.time else session.time) }
-  all = budget.cover_for(session, room, found, obstacles, sweep)
+  session = Room.left_in(logbook, now + time_to_answer)
+  round = session.within(order.time)
+  all = budget.cover_for(session, round, found, obstacles, sweep)
   if all.groups.is_empty() {
     // No patch is in skipped ground, so only settled ground can bar one.
     is_all_settled = cover.all_groups(found, barred, sweep, Policy {}).is_empty()
     return :nothing(if is_all_settled { :step } else { :exposure })
   }
 
-  chosen = choose(copy all.groups[..all.ready], room, sweep, all.prices)
+  chosen = choose(copy all.groups[..all.ready], round, sweep, all.prices)
   if chosen.is_empty() { return :nothing(:time) }
-  limits = Limits {
-    area: logbook.sample(),
-    obstacles,
-    time: room.time,
-    pixels: room.pixels,
-    overheads: sweep.overheads,
-  }
-
+  limits = Limits { area: logbook.sample(), obstacles, room: round, overheads: sweep.overheads }
   :scans(with_margins(chosen, order.margin, limits, Later { all, sweep, logbook, now }))
 }
 
@@ -90,7 +81,7 @@ fn Later.room_before(self, waiting: [Scan]) -> Room {
   claim result.pixels + margins.total_pixels(waiting) <= @logbook.pixels_left()
 
   rounds = 1 + waiting.size.ceil_div(units.max_offers)
-  var room = room_in(@logbook, @now + time_to_answer * rounds)
+  var room = Room.left_in(@logbook, @now + time_to_answer * rounds)
   for each in waiting {
     room = room.after(each, @sweep)
     room.time -= each.time(@sweep.overheads) / reserve_divisor
@@ -112,10 +103,6 @@ fn Later.has_room_after(self, scans: [Scan]) -> Bool {
   true
 }
 
-fn room_in(logbook: Logbook, when: Moment) -> Room {
-  Room { time: logbook.time_left(when), pixels: logbook.pixels_left(), scans: logbook.scans_left() }
-}
-
 fn with_margins(plain: [Scan], margin: Margin, limits: Limits, later: Later) -> List<Scan> {
   proved require limits.overheads == later.sweep.overheads
   claim if margin == 0 { result == plain }
@@ -129,7 +116,7 @@ fn with_margins(plain: [Scan], margin: Margin, limits: Limits, later: Later) -> 
 
   // Testing the whole cover first also keeps the totals below from overflowing.
   if margin == 0
-      or not room_in(later.logbook, later.now).holds_all(later.all, later.sweep)
+      or not Room.left_in(later.logbook, later.now).holds_all(later.all, later.sweep)
       or not later.has_room_after(plain) {
     return copy plain
   }
@@ -139,10 +126,9 @@ fn with_margins(plain: [Scan], margin: Margin, limits: Limits, later: Later) -> 
 
   // A margin that reached into the ground that waits could leave it in more pieces.
   waiting = later.all.left_by(plain, later.sweep)
-  room = later.room_before(waiting)
+  room = later.room_before(waiting).within(limits.room.time)
   obstacles = waiting.map(each => each.area()) + limits.obstacles
-  time = min(limits.time, room.time)
-  margins.widen(plain, margin, Limits { ..limits, obstacles, time, pixels: room.pixels })
+  margins.widen(plain, margin, Limits { ..limits, obstacles, room })
 }
 
 // A margin only widens the scans that there would have been without it, and keeps their order.
