@@ -1,12 +1,21 @@
 // Widens a proposal's scans, so that they take in the rock around what's promising.
+import ./cover { Cover }
+import ./logbook { Logbook }
 import ./rect { Rect }
-import ./room { Room }
+import ./room { Room, time_to_answer }
 import ./scan { Scan }
 import ./setup { Overheads }
+import ./sweep { Sweep }
 import ./units { Coordinate, Margin, Side, max_side }
+
+// A later round is planned afresh, so margins leave it an extra fraction of what it seems to need.
+const reserve_divisor = 4
 
 // Where some scans may lie, and the room that they may take together.
 pub data Limits { area: Rect, obstacles: [Rect], room: Room, overheads: Overheads }
+
+// All of the promising ground, and the session that has to scan what one proposal leaves of it.
+pub data Later { all: Cover, sweep: Sweep, logbook: read Logbook, now: Moment }
 
 type Edge = left | right | top | bottom
 
@@ -48,7 +57,7 @@ pub spec fn total_time(scans: [Scan], overheads: Overheads) -> Int {
   scans.sum(scan => scan.time(overheads))
 }
 
-pub spec fn total_pixels(scans: [Scan]) -> Int { scans.sum(scan => scan.pixel_count()) }
+spec fn total_pixels(scans: [Scan]) -> Int { scans.sum(scan => scan.pixel_count()) }
 
 spec fn Limits.have_ground_for(self, scan: Scan) -> Bool {
   @area.covers(scan.area()) and every obstacle in @obstacles { not obstacle.overlaps(scan.area()) }
@@ -76,10 +85,76 @@ spec fn Limits.are_filled_by(self, wide: Scan, plain: Scan, margin: Int, others:
   }
 }
 
+// Whether the session has the time and the pixels for both lists of scans.
+spec fn Later.fits(self, scans: [Scan], waiting: [Scan]) -> Bool {
+  time = total_time(scans, @sweep.overheads) + total_time(waiting, @sweep.overheads)
+  pixels = total_pixels(scans) + total_pixels(waiting)
+  time <= @logbook.time_left(@now) and pixels <= @logbook.pixels_left()
+}
+
+// ## Leaving room for later rounds
+
+// Widens a proposal's scans within its limits, and as far as the ground that waits can spare.
+pub fn add(plain: [Scan], margin: Margin, limits: Limits, later: Later) -> List<Scan> {
+  proved require limits.overheads == later.sweep.overheads
+  claim if margin == 0 { result == plain }
+  claim result.size == plain.size
+  claim every at, scan in result { is_widening(scan, plain[at], margin) }
+
+  // A margin leaves time and pixels for the rest of the cover, or for what it leaves of that.
+  claim result == plain
+    or later.fits(result, later.all.left_by(plain, later.sweep))
+    or later.fits(result, later.all.left_by(result, later.sweep))
+
+  // Testing the whole cover first also keeps the totals below from overflowing.
+  if margin == 0
+      or not Room.left_in(later.logbook, later.now).holds_all(later.all, later.sweep)
+      or not later.has_room_after(plain) {
+    return copy plain
+  }
+
+  widest = widen(plain, margin, limits)
+  if later.has_room_after(widest) { return widest }
+
+  // A margin that reached into the ground that waits could leave it in more pieces.
+  waiting = later.all.left_by(plain, later.sweep)
+  room = later.room_before(waiting).within(limits.room.time)
+  obstacles = waiting.map(each => each.area()) + limits.obstacles
+  widen(plain, margin, Limits { ..limits, obstacles, room })
+}
+
+// The room that a proposal may take, if these scans have to fit after it.
+fn Later.room_before(self, waiting: [Scan]) -> Room {
+  claim result.time + total_time(waiting, @sweep.overheads) <= max(@logbook.time_left(@now), 0)
+  claim result.pixels + total_pixels(waiting) <= @logbook.pixels_left()
+
+  rounds = 1 + waiting.size.ceil_div(units.max_offers)
+  var room = Room.left_in(@logbook, @now + time_to_answer * rounds)
+  for each in waiting {
+    room = room.after(each, @sweep)
+    room.time -= each.time(@sweep.overheads) / reserve_divisor
+    room.pixels -= each.pixel_count() / reserve_divisor
+  }
+
+  room
+}
+
+fn Later.has_room_after(self, scans: [Scan]) -> Bool {
+  claim if result and not scans.is_empty() { @fits(scans, @all.left_by(scans, @sweep)) }
+
+  var room = @room_before(@all.left_by(scans, @sweep))
+  for each in scans {
+    if not room.holds(each, @sweep) { return false }
+    room = room.after(each, @sweep)
+  }
+
+  true
+}
+
 // ## Widening
 
 // Gives each scan in turn as much of the margin as the limits and the other scans leave it.
-pub fn widen(scans: [Scan], margin: Margin, limits: Limits) -> List<Scan> {
+fn widen(scans: [Scan], margin: Margin, limits: Limits) -> List<Scan> {
   claim result.size == scans.size
   claim every at, scan in result { is_widening(scan, scans[at], margin) }
   claim if margin == 0 { result == scans }

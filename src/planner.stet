@@ -1,9 +1,9 @@
 // Chooses the scans to propose. It's a heuristic, and safety doesn't rest on it, since the logbook
 // checks each scan again when it's approved.
 import ./budget
-import ./cover { Cover, Policy }
+import ./cover { Policy }
 import ./logbook { Logbook }
-import ./margins { Limits }
+import ./margins { Later, Limits }
 import ./patches { Patch }
 import ./rect { Rect }
 import ./room { Room, time_to_answer }
@@ -13,9 +13,6 @@ import ./units { Dwell, Margin, Step }
 
 // A group that's too large loses this fraction of a side at a time.
 const trim_divisor = 16
-
-// A later round is planned afresh, so margins leave it an extra fraction of what it seems to need.
-const reserve_divisor = 4
 
 // `time` is the most that the proposal may take, if the caller wants to keep some back.
 pub data Order { step: Step, dwell: Dwell, time: Int?, margin: Margin = 0 }
@@ -61,74 +58,7 @@ pub fn plan(logbook: Logbook, found: [Patch], barred: [Rect], order: Order, now:
   chosen = choose(copy all.groups[..all.ready], round, sweep, all.prices)
   if chosen.is_empty() { return :nothing(:time) }
   limits = Limits { area: logbook.sample(), obstacles, room: round, overheads: sweep.overheads }
-  :scans(with_margins(chosen, order.margin, limits, Later { all, sweep, logbook, now }))
-}
-
-// All of the promising ground, and the session that has to scan what one proposal leaves of it.
-data Later { all: Cover, sweep: Sweep, logbook: read Logbook, now: Moment }
-
-// Whether the session has the time and the pixels for both lists of scans.
-spec fn Later.fits(self, scans: [Scan], waiting: [Scan]) -> Bool {
-  time = margins.total_time(scans, @sweep.overheads) + margins.total_time(waiting, @sweep.overheads)
-  pixels = margins.total_pixels(scans) + margins.total_pixels(waiting)
-  time <= @logbook.time_left(@now) and pixels <= @logbook.pixels_left()
-}
-
-// The room that a proposal may take, if these scans have to fit after it.
-fn Later.room_before(self, waiting: [Scan]) -> Room {
-  claim result.time + margins.total_time(waiting, @sweep.overheads)
-    <= max(@logbook.time_left(@now), 0)
-  claim result.pixels + margins.total_pixels(waiting) <= @logbook.pixels_left()
-
-  rounds = 1 + waiting.size.ceil_div(units.max_offers)
-  var room = Room.left_in(@logbook, @now + time_to_answer * rounds)
-  for each in waiting {
-    room = room.after(each, @sweep)
-    room.time -= each.time(@sweep.overheads) / reserve_divisor
-    room.pixels -= each.pixel_count() / reserve_divisor
-  }
-
-  room
-}
-
-fn Later.has_room_after(self, scans: [Scan]) -> Bool {
-  claim if result and not scans.is_empty() { @fits(scans, @all.left_by(scans, @sweep)) }
-
-  var room = @room_before(@all.left_by(scans, @sweep))
-  for each in scans {
-    if not room.holds(each, @sweep) { return false }
-    room = room.after(each, @sweep)
-  }
-
-  true
-}
-
-fn with_margins(plain: [Scan], margin: Margin, limits: Limits, later: Later) -> List<Scan> {
-  proved require limits.overheads == later.sweep.overheads
-  claim if margin == 0 { result == plain }
-  claim result.size == plain.size
-  claim every at, scan in result { margins.is_widening(scan, plain[at], margin) }
-
-  // A margin leaves time and pixels for the rest of the cover, or for what it leaves of that.
-  claim result == plain
-    or later.fits(result, later.all.left_by(plain, later.sweep))
-    or later.fits(result, later.all.left_by(result, later.sweep))
-
-  // Testing the whole cover first also keeps the totals below from overflowing.
-  if margin == 0
-      or not Room.left_in(later.logbook, later.now).holds_all(later.all, later.sweep)
-      or not later.has_room_after(plain) {
-    return copy plain
-  }
-
-  widest = margins.widen(plain, margin, limits)
-  if later.has_room_after(widest) { return widest }
-
-  // A margin that reached into the ground that waits could leave it in more pieces.
-  waiting = later.all.left_by(plain, later.sweep)
-  room = later.room_before(waiting).within(limits.room.time)
-  obstacles = waiting.map(each => each.area()) + limits.obstacles
-  margins.widen(plain, margin, Limits { ..limits, obstacles, room })
+  :scans(margins.add(chosen, order.margin, limits, Later { all, sweep, logbook, now }))
 }
 
 // A margin only widens the scans that there would have been without it, and keeps their order.
