@@ -48,6 +48,6 @@ test "unmeasured cells don't lower the background" {
 
 test "a gap makes no boundary, and a zero does" {
   pixels = survey([500, none, 500, 0])
-  expect Readings(pixels).largest_jump(pixels[0]) is none
-  expect Readings(pixels).largest_jump(pixels[1]) == 500
+  expect Neighbors(pixels).largest_jump(pixels[0]) is none
+  expect Neighbors(pixels).largest_jump(pixels[1]) == 500
 }

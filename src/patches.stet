@@ -1,6 +1,7 @@
 // Finds the parts of a sample that deserve a finer scan.
-import ./goals { Goal, Readings, Scope }
-import ./picture { Measurement, Pixel, Tile, labels_at }
+import ./goals { Goal, Scope }
+import ./neighbors { Neighbors }
+import ./picture { Measurement, Pixel, PixelPlace, Tile, labels_at }
 import ./rect { Rect }
 import ./refusal { Refusal }
 import ./units { Step }
@@ -81,7 +82,7 @@ fn rate_places(
   survey_step = steps[0]
   tiles = picture.tiles(sample, steps, pixels)
   has_gaps = tiles.any(tile => tile.label is none)
-  nearby = Readings(if goal.kind is :edge or has_gaps { scope.ground.select(pixels) } else { [] })
+  nearby = Neighbors(if goal.kind is :edge or has_gaps { scope.ground.select(pixels) } else { [] })
   stand_ins = if has_gaps { best_stand_ins(goal, scope, survey_step, nearby) } else { Map() }
   for tile in tiles {
     if tile.label is some(best) {
@@ -89,7 +90,7 @@ fn rate_places(
       note(tile.area, promise_for(goal, scope, pixel_under(tile.area, best), nearby))
     } else {
       for cell in outer_cells(tile.area, survey_step) {
-        var beside = nearby.beside(cell.left, cell.top, survey_step)
+        var beside = nearby.beside(PixelPlace.around(cell.left, cell.top, survey_step))
         if stand_ins.get(cell) is some(finer) { beside.push(finer.pixel) }
         note(cell.intersection(tile.area), promise_for_gap(goal, scope, cell, beside, nearby))
       }
@@ -101,7 +102,7 @@ data StandIn { pixel: Pixel, promise: F64 }
 
 // Where a cell has no reading at the survey's step, its finer pixels stand in for it. This returns
 // the best of those that touch each cell, since one side can have thousands of them.
-fn best_stand_ins(goal: Goal, scope: Scope, step: Step, nearby: Readings) -> Map<Rect, StandIn> {
+fn best_stand_ins(goal: Goal, scope: Scope, step: Step, nearby: Neighbors) -> Map<Rect, StandIn> {
   proved require nearby.lie_in(scope.ground)
   claim every cell, best in result {
     nearby.have(best.pixel) and cell.shares_a_side_with(best.pixel.area())
@@ -112,7 +113,7 @@ fn best_stand_ins(goal: Goal, scope: Scope, step: Step, nearby: Readings) -> Map
     promise = promise_for(goal, scope, pixel, nearby)
     if promise == 0.0 { continue }
     own = pixel.area().snap_out(step)
-    for (across, down) in goals.sides {
+    for (across, down) in neighbors.sides {
       cell = own.moved(across * step, down * step)
       if cell.shares_a_side_with(pixel.area()) and promise > (found.get(cell)?.promise else 0.0) {
         found[cell] = StandIn { pixel, promise }
@@ -173,10 +174,10 @@ fn outer_cells(area: Rect, step: Step) -> List<Rect> {
 
 // Whether a pixel is in the ground and reaches the threshold, and either it or the pixel across its
 // boundary meets the conditions.
-spec fn is_promising(goal: Goal, scope: Scope, pixel: Pixel, nearby: Readings) -> Bool {
+spec fn is_promising(goal: Goal, scope: Scope, pixel: Pixel, nearby: Neighbors) -> Bool {
   scope.ground.covers(pixel.area()) and match goal.kind {
     :rich => scope.admits(pixel) and pixel.reading >= goal.threshold
-    :edge => nearby.admit_a_jump(pixel, goal.threshold, scope)
+    :edge => scope.admits_a_jump(pixel, goal.threshold, nearby)
       or (scope.admits(pixel)
         and nearby.largest_jump(pixel) is some(jump)
         and jump >= goal.threshold)
@@ -185,15 +186,15 @@ spec fn is_promising(goal: Goal, scope: Scope, pixel: Pixel, nearby: Readings) -
 
 // A signal at the threshold is worth the goal's weight, and each doubling adds that again, so one
 // huge grain can't drown out the caller's weights.
-fn promise_for(goal: Goal, scope: Scope, pixel: Pixel, nearby: Readings) -> F64 {
+fn promise_for(goal: Goal, scope: Scope, pixel: Pixel, nearby: Neighbors) -> F64 {
   // So no reading from outside the ground is a side of a boundary, or beside a gap.
   proved require nearby.lie_in(scope.ground)
   claim result == 0.0 or is_promising(goal, scope, pixel, nearby)
 
-  var signal = nearby.signal(goal.kind, pixel) else return 0.0
+  var signal = goal.kind.signal(pixel, nearby) else return 0.0
   if signal >= goal.threshold and not scope.admits(pixel) {
     if goal.kind is :rich or not scope.ground.covers(pixel.area()) { return 0.0 }
-    signal = nearby.largest_admitted_jump(pixel, scope) else return 0.0
+    signal = scope.largest_admitted_jump(pixel, nearby) else return 0.0
   }
 
   if signal < goal.threshold { return 0.0 }
@@ -201,7 +202,7 @@ fn promise_for(goal: Goal, scope: Scope, pixel: Pixel, nearby: Readings) -> F64 
 }
 
 // A gap in the ground is worth as much as the best of the measured pixels beside it.
-fn promise_for_gap(goal: Goal, scope: Scope, gap: Rect, beside: [Pixel], nearby: Readings) -> F64 {
+fn promise_for_gap(goal: Goal, scope: Scope, gap: Rect, beside: [Pixel], nearby: Neighbors) -> F64 {
   proved require nearby.lie_in(scope.ground)
   claim result == 0.0 or scope.ground.covers(gap)
   claim result == 0.0 or any pixel in beside { is_promising(goal, scope, pixel, nearby) }

@@ -11,6 +11,11 @@ pub data Pixel { x: u32, y: u32, step: u32, reading: u32 }
 
 pub data PixelPlace { x: u32, y: u32, step: u32 }
 
+// The place of the pixel of this step that has a spot.
+pub fn PixelPlace.around(x: Int, y: Int, step: Step) -> PixelPlace {
+  PixelPlace { x: u32(x - x % step), y: u32(y - y % step), step: u32(step) }
+}
+
 pub fn Pixel.place(self) -> PixelPlace { PixelPlace { x: @x, y: @y, step: @step } }
 
 pub fn Pixel.area(self) -> Rect {
