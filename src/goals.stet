@@ -36,8 +36,17 @@ pub fn Scope.admits(self, pixel: Pixel) -> Bool {
   @ground.covers(pixel.area()) and not @misfits.has(pixel.place())
 }
 
-// A pixel is promising if the goal is aimed at it, and its signal reaches the threshold.
+// A pixel is promising if it's in the goal's ground, meets the conditions, and has a signal that
+// reaches the threshold. For an `edge`, so is a pixel of that ground across such a jump, even if it
+// fails them.
 pub data Goal { kind: Kind, element: Size, weight: Weight, threshold: Threshold, aim: Aim = Aim {} }
+
+// A signal at the threshold is worth the goal's weight, and each doubling adds that again, so one
+// huge grain can't drown out the caller's weights.
+pub fn Goal.promise_of(self, signal: Int) -> F64 {
+  if signal < @threshold { return 0.0 }
+  F64(@weight) * (1.0 + (F64(signal) / F64(@threshold)).log2())
+}
 
 // Returns none for an `edge` if no neighbor was measured.
 pub fn Kind.signal(self, pixel: Pixel, nearby: Neighbors) -> Int? {

@@ -184,21 +184,26 @@ spec fn is_promising(goal: Goal, scope: Scope, pixel: Pixel, nearby: Neighbors) 
   }
 }
 
-// A signal at the threshold is worth the goal's weight, and each doubling adds that again, so one
-// huge grain can't drown out the caller's weights.
+// What each spot of a measured pixel is worth to a goal.
 fn promise_for(goal: Goal, scope: Scope, pixel: Pixel, nearby: Neighbors) -> F64 {
   // So no reading from outside the ground is a side of a boundary, or beside a gap.
   proved require nearby.lie_in(scope.ground)
   claim result == 0.0 or is_promising(goal, scope, pixel, nearby)
 
-  var signal = goal.kind.signal(pixel, nearby) else return 0.0
-  if signal >= goal.threshold and not scope.admits(pixel) {
-    if goal.kind is :rich or not scope.ground.covers(pixel.area()) { return 0.0 }
-    signal = scope.largest_admitted_jump(pixel, nearby) else return 0.0
+  signal = goal.kind.signal(pixel, nearby) else return 0.0
+  if signal < goal.threshold { return 0.0 }  // This comes first because the scope is slow to ask.
+  if scope.admits(pixel) { return goal.promise_of(signal) }
+  match goal.kind {
+    :rich => 0.0
+    :edge => promise_for_far_side(goal, scope, pixel, nearby)
   }
+}
 
-  if signal < goal.threshold { return 0.0 }
-  F64(goal.weight) * (1.0 + (F64(signal) / F64(goal.threshold)).log2())
+// A pixel that fails the conditions can still be the far side of a boundary, so it goes by its
+// jumps to the neighbors that meet them.
+fn promise_for_far_side(goal: Goal, scope: Scope, pixel: Pixel, nearby: Neighbors) -> F64 {
+  if not scope.ground.covers(pixel.area()) { return 0.0 }
+  goal.promise_of(scope.largest_admitted_jump(pixel, nearby) else return 0.0)
 }
 
 // A gap in the ground is worth as much as the best of the measured pixels beside it.
