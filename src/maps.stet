@@ -35,8 +35,8 @@ fn send_tiles(edit connection: listener.Connection, key: SessionKey, element: Te
     return send_lines(edit connection, tiles, replies.reading_line)
   }
 
-  regions = state.read_session(key, saved => saved.resolution())
-  send_lines(edit connection, regions, replies.resolution_line)
+  tiles = state.read_session(key, saved => saved.resolution())
+  send_lines(edit connection, tiles, replies.resolution_line)
 }
 
 fn send_lines<T: Copy + Owned>(

@@ -138,7 +138,7 @@ pub fn settled(sample: Rect, steps: [Step], pixels: [Pixel], step: Step) -> List
   fine_tiles = picture.tiles(sample, steps, pixels.filter(pixel => pixel.step <= step))
   proof gaps_can_be_left_out(fine_tiles)
   picture.resolution(fine_tiles.filter(tile => tile.label is not none))
-    .map(region => region.area.snap_out(step))
+    .map(tile => tile.area.snap_out(step))
 }
 
 proof fn gaps_can_be_left_out(tiles: [Tile<Measurement>]) {

@@ -207,23 +207,23 @@ pub fn resolution(measured: [Tile<Measurement>]) -> List<Tile<u32>> {
     labels_at(result, x, y).size == labels_at(measured, x, y).size
   }
 
-  var regions = measured.map(tile => Tile { area: tile.area, label: tile.label?.step })
-  spec unjoined = regions
+  var joined = measured.map(tile => Tile { area: tile.area, label: tile.label?.step })
+  spec unjoined = joined
 
   // Joining in one direction can line up tiles to join in the other.
   for _ in 0..join_rounds {
-    invariant are_alike(regions, unjoined)
+    invariant are_alike(joined, unjoined)
 
-    regions.sort_by(tile => (tile.area.top, tile.area.left))
-    regions = join_neighbors(regions)
-    regions.sort_by(tile => (tile.area.left, tile.area.top))
-    regions = join_neighbors(regions)
+    joined.sort_by(tile => (tile.area.top, tile.area.left))
+    joined = join_neighbors(joined)
+    joined.sort_by(tile => (tile.area.left, tile.area.top))
+    joined = join_neighbors(joined)
   }
 
-  regions.sort_by(tile => (tile.area.top, tile.area.left))
-  proof alike_maps_agree(regions, unjoined)
+  joined.sort_by(tile => (tile.area.top, tile.area.left))
+  proof alike_maps_agree(joined, unjoined)
   proof steps_stay_in_place(measured)
-  regions
+  joined
 }
 
 // Joins each tile to the one before it, if they have the same label and share a whole side.

@@ -19,9 +19,9 @@ test "every spot is in one tile, which has its finest and latest measurement" (d
   })
 
   measured = tiles(sample, steps, pixels)
-  regions = resolution(measured)
+  joined = resolution(measured)
   expect measured.all(tile => sample.covers(tile.area) and not tile.area.is_empty())
-  expect regions.all(tile => sample.covers(tile.area) and not tile.area.is_empty())
+  expect joined.all(tile => sample.covers(tile.area) and not tile.area.is_empty())
 
   for x in 0..12 {
     for y in 0..12 {
@@ -32,7 +32,7 @@ test "every spot is in one tile, which has its finest and latest measurement" (d
       }
 
       expect label_at(measured, x, y) == best
-      expect label_at(regions, x, y) == best?.step
+      expect label_at(joined, x, y) == best?.step
     }
   }
 }
@@ -42,7 +42,7 @@ test "a reading of zero is a measurement, and a missing one isn't" {
     == [Measurement { step: 6, reading: 0 }, none, none]
 }
 
-test "a scan that crosses several survey cells is one region" {
+test "a scan that crosses several survey cells is one tile" {
   pixels = List.filled_by(16, i => {
     Pixel { x: u32(2 + i % 4 * 2), y: u32(2 + i / 4 * 2), step: 2, reading: u32(i) }
   })

@@ -25,9 +25,9 @@ pub fn proposal(session: Session) -> Text {
   "{offer_lines(session)}OK offers={session.offers.size} time={time_text(total)}"
 }
 
-pub fn resolution_line(region: Tile<u32>) -> Text {
-  step = region.label else return unmeasured_line(region.area)
-  "AREA {area_fields(region.area)} step={step}\n"
+pub fn resolution_line(tile: Tile<u32>) -> Text {
+  step = tile.label else return unmeasured_line(tile.area)
+  "AREA {area_fields(tile.area)} step={step}\n"
 }
 
 pub fn reading_line(tile: Tile<Measurement>) -> Text {

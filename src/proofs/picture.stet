@@ -428,8 +428,8 @@ proof fn alike_maps_agree(joined: [Tile<u32>], unjoined: [Tile<u32>]) {
 }
 
 proof fn steps_stay_in_place(measured: [Tile<Measurement>]) {
-  spec regions = measured.map(tile => Tile { area: tile.area, label: tile.label?.step })
+  spec unjoined = measured.map(tile => Tile { area: tile.area, label: tile.label?.step })
   claim every x: Int, y: Int {
-    labels_at(regions, x, y) == labels_at(measured, x, y).map(best => best?.step)
+    labels_at(unjoined, x, y) == labels_at(measured, x, y).map(best => best?.step)
   }
 }
