@@ -12,20 +12,25 @@ pub const sides = [(1, 0), (-1, 0), (0, 1), (0, -1)]
 
 // ## What the claims mean
 
+// This doesn't call `Pixel.place`, so that a slip there can't change the code and its claims alike.
+spec fn place_of(pixel: Pixel) -> PixelPlace {
+  PixelPlace { x: pixel.x, y: pixel.y, step: pixel.step }
+}
+
 // Whether this has a reading just where one of the pixels is, and it's a reading from there.
 pub spec fn Neighbors.come_from(self, pixels: [Pixel]) -> Bool {
-  (every pixel in pixels { @by_place.has(pixel.place()) }) and every place, reading in @by_place {
-    any pixel in pixels { place == pixel.place() and reading == pixel.reading }
+  (every pixel in pixels { @by_place.has(place_of(pixel)) }) and every place, reading in @by_place {
+    any pixel in pixels { place == place_of(pixel) and reading == pixel.reading }
   }
 }
 
 pub spec fn Neighbors.have(self, pixel: Pixel) -> Bool {
-  @by_place.get(pixel.place()) == pixel.reading
+  @by_place.get(place_of(pixel)) == pixel.reading
 }
 
 pub spec fn Neighbors.lie_in(self, ground: Ground) -> Bool {
   every place, _ in @by_place {
-    any pixel: Pixel { place == pixel.place() and ground.covers(pixel.area()) }
+    any pixel: Pixel { place == place_of(pixel) and ground.covers(pixel.area()) }
   }
 }
 
