@@ -61,7 +61,7 @@ pub fn Kind.signal(self, pixel: Pixel, nearby: Neighbors) -> Int? {
 pub fn Scope.largest_admitted_jump(self, pixel: Pixel, nearby: Neighbors) -> Int? {
   claim if result is some(jump) { @admits_a_jump(pixel, jump, nearby) }
 
-  neighbors.largest_jump_to(nearby.beside(pixel.place()).filter(other => @admits(other)), pixel)
+  nearby.largest_jump_among(pixel, other => @admits(other))
 }
 
 // Whether this admits a measured neighbor whose reading differs by at least this much.

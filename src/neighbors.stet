@@ -69,7 +69,7 @@ pub fn Neighbors.stand_ins(self, step: Step) -> List<Pixel> {
 
   var found = List<Pixel>()
   for place, reading in @by_place {
-    if place.step >= step or @by_place.has(PixelPlace.around(place.x, place.y, step)) { continue }
+    if place.step >= step or @by_place.has(place.within(step)) { continue }
     found.push(Pixel { x: place.x, y: place.y, step: place.step, reading })
   }
 
@@ -82,14 +82,19 @@ pub fn jump_between(pixel: Pixel, other: Pixel) -> Int {
   (Int(other.reading) - pixel.reading).abs()
 }
 
-// Returns none if there are no others.
-pub fn largest_jump_to(others: [Pixel], pixel: Pixel) -> Int? {
-  others.max_by(other => jump_between(pixel, other)).map(other => jump_between(pixel, other))
-}
-
 // Returns none if no neighbor was measured.
-pub fn Neighbors.largest_jump(self, pixel: Pixel) -> Int? {
-  largest_jump_to(@beside(pixel.place()), pixel)
+pub fn Neighbors.largest_jump(self, pixel: Pixel) -> Int? { @largest_jump_among(pixel, _ => true) }
+
+// The same, among the neighbors that count. This runs for every pixel, so it builds no list of
+// them.
+pub fn Neighbors.largest_jump_among(self, pixel: Pixel, counts: fn(Pixel) -> Bool) -> Int? {
+  var largest: Int? = none
+  for (across, down) in sides {
+    other = @next_to(pixel.place(), across, down) else continue
+    if counts(other) { largest = max(largest else 0, jump_between(pixel, other)) }
+  }
+
+  largest
 }
 
 // ## Lemmas

@@ -90,7 +90,8 @@ fn rate_places(
       note(tile.area, promise_for(goal, scope, pixel_under(tile.area, best), nearby))
     } else {
       for cell in outer_cells(tile.area, survey_step) {
-        var beside = nearby.beside(PixelPlace.around(cell.left, cell.top, survey_step))
+        place = PixelPlace { x: u32(cell.left), y: u32(cell.top), step: u32(survey_step) }
+        var beside = nearby.beside(place)
         if stand_ins.get(cell) is some(finer) { beside.push(finer.pixel) }
         note(cell.intersection(tile.area), promise_for_gap(goal, scope, cell, beside, nearby))
       }

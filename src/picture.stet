@@ -11,9 +11,9 @@ pub data Pixel { x: u32, y: u32, step: u32, reading: u32 }
 
 pub data PixelPlace { x: u32, y: u32, step: u32 }
 
-// The place of the pixel of this step that has a spot.
-pub fn PixelPlace.around(x: Int, y: Int, step: Step) -> PixelPlace {
-  PixelPlace { x: u32(x - x % step), y: u32(y - y % step), step: u32(step) }
+// The place of the pixel of a coarser step that holds this one.
+pub fn PixelPlace.within(self, step: Step) -> PixelPlace {
+  PixelPlace { x: u32(@x - @x % step), y: u32(@y - @y % step), step: u32(step) }
 }
 
 pub fn Pixel.place(self) -> PixelPlace { PixelPlace { x: @x, y: @y, step: @step } }
