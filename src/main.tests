@@ -1,8 +1,8 @@
 // These tests run the real main on a simulated network, disk and clock.
 import tasks
+import time
 import server/scenarios {
   becomes_true, close, power_loss, set_disk_fault, start, stored_rows, wait, write_bytes,
-  write_bytes_until,
 }
 import server/slots
 import ./model { Mineral, Model, Pass }
@@ -21,9 +21,9 @@ fn send_on(connection: Str, request: Str) -> Text {
 
 fn send(request: Str) -> Text { send_on("visitor", request) }
 
-// A sample of 400 by 300 micrometers.
-const open_request = "OPEN elements=Fe,Cu columns=4 rows=3 steps=100,50,10 dwell=10ms limit=100ms"
-  + " time=1m setup=2s turnaround=500ms"
+fn last_line(reply: Str) -> Text { reply.lines().last() else "" }
+
+// ## Sending a survey
 
 // Returns the token.
 fn open_session(request: Str = open_request) -> Text {
@@ -32,23 +32,66 @@ fn open_session(request: Str = open_request) -> Text {
   reply.trim_prefix("OK token=").cut(' ').0
 }
 
-// Two cells are rich in iron, one is rich in copper, and one wasn't measured.
-fn send_survey() {
-  expect send("ROW 0 0 10,5 10,5 10,5 10,5") == "OK left=1m0s state=scanning scan=0 next=1"
-  expect send("ROW 0 1 10,5 900,5 800,5 10,5") == "OK left=1m0s state=scanning scan=0 next=2"
-  expect send("ROW 0 2 10,400 10,5 10,5 -") == "OK left=1m0s state=ready"
+// Reports the whole of the running scan, whose rows are the lines of `readings`. Each reply has to
+// give this much time as left.
+fn report(id: Int, readings: Str, left: Duration) {
+  rows = readings.lines()
+  for at, row in rows {
+    state = if at + 1 < rows.size { "scanning scan={id} next={at + 1}" } else { "ready" }
+    expect send("ROW {id} {at} {row}") == "OK left={time.format_duration(left)} state={state}"
+  }
 }
 
-// Runs `scenario` in a session that has its survey, and passes it the token.
-fn with_survey(scenario: fn(Text)) {
+// Readings with a line for each row, given the pixel in each column and row.
+fn grid(columns: Int, rows: Int, pixel_at: fn(Int, Int) -> Text) -> Text {
+  List
+    .filled_by(rows, row => List.filled_by(columns, column => pixel_at(column, row)).join(" "))
+    .join("\n")
+}
+
+const usual_fields =
+  "elements=Cu steps=100,50,10 dwell=10ms limit=100ms time=1h setup=1s turnaround=500ms"
+
+// An OPEN with the usual fields, except those that `changes` gives.
+fn opening(columns: Int, rows: Int, changes: Str = "") -> Text {
+  kept = usual_fields.words().filter(word => model.field(changes, word.cut('=').0) is none)
+  "OPEN columns={columns} rows={rows} {kept.join(" ")} {changes}"
+}
+
+// Runs `scenario` in a session whose survey has a row for each line, and passes it the token.
+fn with_survey(survey: Str, changes: Str = "", scenario: fn(Text)) {
+  rows = survey.lines()
+  request = opening(rows[0].words().count(), rows.size, changes)
   with_server(() => {
-    token = open_session()
-    send_survey()
+    token = open_session(request)
+    report(0, survey, left: model.micros(request, "time") * 1us)
     scenario(token)
   })
 }
 
-fn last_line(reply: Str) -> Text { reply.lines().last() else "" }
+// ## The sample that most tests use
+
+// It's 400 by 300 micrometers.
+const open_request = "OPEN elements=Fe,Cu columns=4 rows=3 steps=100,50,10 dwell=10ms limit=100ms"
+  + " time=1m setup=2s turnaround=500ms"
+
+// Two cells are rich in iron, one is rich in copper, and one wasn't measured.
+const sample_survey = """
+  10,5 10,5 10,5 10,5
+  10,5 900,5 800,5 10,5
+  10,400 10,5 10,5 -
+  """
+
+fn report_sample() { report(0, sample_survey, left: 1m) }
+
+// Runs `scenario` in a session that has that survey, and passes it the token.
+fn with_sample(scenario: fn(Text)) {
+  with_server(() => {
+    token = open_session()
+    report_sample()
+    scenario(token)
+  })
+}
 
 // ## Sessions
 
@@ -93,8 +136,8 @@ test "a line that isn't a command closes the connection, and the lines after it 
 }
 
 test "a line may end in a carriage return and a line feed" {
-  with_slice("900", "Cu", _ => {
-    _ = send("WANT rich Cu threshold=100")
+  with_survey("900", _ => {
+    want_copper()
     status = send("STATUS")
     expect last_line(status) == "OK left=1h0m0s state=ready"
     expect send("STATUS\r") == status
@@ -102,8 +145,8 @@ test "a line may end in a carriage return and a line feed" {
 }
 
 test "an empty, lowercase or overlong line closes the connection, and the session can be resumed" {
-  with_slice("900", "Cu", token => {
-    _ = send("WANT rich Cu threshold=100")
+  with_survey("900", token => {
+    want_copper()
     (line, reason) = each(
       ("", "unknown there's no such command"),
       ("status", "unknown there's no such command"),
@@ -124,7 +167,7 @@ test "a session that can't be saved isn't confirmed" {
 }
 
 test "a session can only be reached by its token" {
-  with_survey(token => {
+  with_sample(token => {
     no_session = "ERR session OPEN a session, or RESUME one by its token"
     for request in [
       "MAP",
@@ -159,7 +202,7 @@ test "rows have to come in order and fit the scan" {
     expect send("ROW 0 0 1,2 - - 3") == "ERR bad a pixel needs 2 readings, or -"
     expect send("ROW 0 0 1,2 - - 3,-")
       == "ERR bad a reading must be a whole number from 0 to 1000000000"
-    send_survey()
+    report_sample()
     expect send("ROW 0 3 - - - -") == "ERR state scan 0 isn't running"
   })
 }
@@ -190,7 +233,7 @@ fn send_results(id: Int) {
 }
 
 test "a scan is charged when it's approved, and only once" {
-  with_survey(_ => {
+  with_sample(_ => {
     offer = "OFFER 1 x=100 y=100 columns=4 rows=2 step=50 dwell=50ms time=3.4s"
     expect send(quote_request) == "{offer}\nOK offers=1 time=3.4s"
     expect send("STATUS").ends_with("\n{offer}\nOK left=1m0s state=ready")
@@ -212,7 +255,7 @@ test "a scan is charged when it's approved, and only once" {
 }
 
 test "an offer that has been replaced can't be approved" {
-  with_survey(_ => {
+  with_sample(_ => {
     expect send(quote_request).starts_with("OFFER 1 ")
     expect send(quote_request).starts_with("OFFER 2 ")
     expect send("APPROVE 1") == "ERR offer scan 1 isn't on offer"
@@ -221,7 +264,7 @@ test "an offer that has been replaced can't be approved" {
 }
 
 test "a scan has to lie on its step's grid, inside the sample" {
-  with_survey(_ => {
+  with_sample(_ => {
     cases = [
       ("step=50", "step=25", "step must be one of the session's steps"),
       ("x=100", "x=110", "x and y must be multiples of the step"),
@@ -234,7 +277,7 @@ test "a scan has to lie on its step's grid, inside the sample" {
 }
 
 test "a scan may use the last of the time, and no more" {
-  with_survey(_ => {
+  with_sample(_ => {
     expect send("QUOTE x=0 y=0 columns=40 rows=25 step=10 dwell=45.501ms")
       == "ERR time it needs 1m0.001s, and 1m0s is left"
     expect send("QUOTE x=0 y=0 columns=40 rows=25 step=10 dwell=45.5ms").ends_with("time=1m0s")
@@ -245,7 +288,7 @@ test "a scan may use the last of the time, and no more" {
 test "an offer can't be approved once the shift has too little left" {
   with_server(() => {
     _ = open_session("{open_request} until={Clock.now() + 10m}")
-    send_survey()
+    report_sample()
     expect send(quote_request).starts_with("OFFER 1")
     wait(9m + 57s, jumps: 2)
     expect send("APPROVE 1").starts_with("ERR time it needs 3.4s, and 2.")
@@ -254,20 +297,18 @@ test "an offer can't be approved once the shift has too little left" {
 
 test "a shift that has already ended leaves no time, and its end has to be a whole date" {
   with_server(() => {
-    request = "OPEN elements=Cu columns=1 rows=1 steps=100,50,10 dwell=10ms limit=100ms time=1h"
-      + " setup=1s turnaround=500ms"
-    _ = open_session("{request} until=1960-01-01T00:00:00Z")
-    _ = send("ROW 0 0 900")
-    _ = send("WANT rich Cu threshold=100")
+    _ = open_session(opening(1, 1, "until=1960-01-01T00:00:00Z"))
+    report(0, "900", left: 0s)
+    want_copper()
     expect last_line(send("STATUS")) == "OK left=0s state=ready"
     expect propose_at(50) == "OK offers=0 time=0s lacking=time"
     expect send(pixel_quote) == "ERR time it needs 1.51s, and 0s is left"
-    expect send("{request} until=18:00") == "ERR bad until must be like 2027-01-09T18:00:00Z"
+    expect send(opening(1, 1, "until=18:00")) == "ERR bad until must be like 2027-01-09T18:00:00Z"
   })
 }
 
 test "exposure adds up over the survey and overlapping scans" {
-  with_survey(_ => {
+  with_sample(_ => {
     _ = send(quote_request)
     _ = send("APPROVE 1")
     send_results(1)
@@ -279,7 +320,7 @@ test "exposure adds up over the survey and overlapping scans" {
 }
 
 test "when several connections approve at once, only one starts the scan" {
-  with_survey(token => {
+  with_sample(token => {
     _ = send(quote_request)
     for i in 0..3 { _ = send_on("client-{i}", "RESUME {token}") }
     replies = simulate(only: [], () => tasks.map_index(3, i => send_on("client-{i}", "APPROVE 1")))
@@ -293,7 +334,7 @@ test "when several connections approve at once, only one starts the scan" {
 
 // This runs many times, with a crash, a power loss or a disk fault at each write in turn.
 test "whatever fails, a confirmed approval is kept, and a retry isn't charged again" {
-  with_survey(token => {
+  with_sample(token => {
     approved = "OK left=56.6s state=scanning scan=1 next=0"
     _ = send(quote_request)
     reply = simulate(() => send("APPROVE 1"))
@@ -306,7 +347,7 @@ test "whatever fails, a confirmed approval is kept, and a retry isn't charged ag
 }
 
 test "a caller who comes back while an approval is being saved is told of it" {
-  with_survey(token => {
+  with_sample(token => {
     _ = send(quote_request)
     set_disk_fault(:slow(2s))
     _ = write_bytes("visitor", "APPROVE 1\n", 100ms)
@@ -318,7 +359,7 @@ test "a caller who comes back while an approval is being saved is told of it" {
 // ## Aborts
 
 test "an aborted scan counts for the rows that it exposed, even those with no readings" {
-  with_survey(_ => {
+  with_sample(_ => {
     _ = send(quote_request)
     _ = send("APPROVE 1")
     expect send("ABORT 1 exposed=1") == "OK left=57.3s state=ready"
@@ -329,7 +370,7 @@ test "an aborted scan counts for the rows that it exposed, even those with no re
 }
 
 test "an abort can't disown a row that gave readings" {
-  with_survey(_ => {
+  with_sample(_ => {
     _ = send(quote_request)
     _ = send("APPROVE 1")
     _ = send("ROW 1 0 - - - 1,1")
@@ -339,7 +380,7 @@ test "an abort can't disown a row that gave readings" {
 }
 
 test "a scan whose connection is lost stays charged in full" {
-  with_survey(token => {
+  with_sample(token => {
     _ = send(quote_request)
     _ = send("APPROVE 1")
     close("visitor")
@@ -348,7 +389,7 @@ test "a scan whose connection is lost stays charged in full" {
 }
 
 test "whatever fails, a confirmed abort is kept, and a retry gives nothing more back" {
-  with_survey(token => {
+  with_sample(token => {
     aborted = "OK left=57.3s state=ready"
     _ = send(quote_request)
     running = send("APPROVE 1")
@@ -362,7 +403,7 @@ test "whatever fails, a confirmed abort is kept, and a retry gives nothing more 
 }
 
 test "whatever fails, a row is on the map exactly when it's counted as reported" {
-  with_survey(token => {
+  with_sample(token => {
     _ = send(quote_request)
     running = send("APPROVE 1")
     unscanned = send("MAP Fe")
@@ -381,7 +422,7 @@ test "whatever fails, a row is on the map exactly when it's counted as reported"
 }
 
 test "when a row races with an abort, a row that's kept is charged" {
-  with_survey(token => {
+  with_sample(token => {
     _ = send(quote_request)
     _ = send("APPROVE 1")
     _ = send_on("colleague", "RESUME {token}")
@@ -404,7 +445,7 @@ test "when a row races with an abort, a row that's kept is charged" {
 // ## Fragile zones
 
 test "a zone's limit stops a scan that was already on offer, and can't be raised" {
-  with_survey(_ => {
+  with_sample(_ => {
     _ = send(quote_request)
     expect send("PROTECT x=299 y=199 width=5 height=5 limit=59ms") == "OK"
     expect send("PROTECT x=299 y=199 width=5 height=5 limit=1s") == "OK"
@@ -415,7 +456,7 @@ test "a zone's limit stops a scan that was already on offer, and can't be raised
 }
 
 test "zones lie inside the sample, and there's room for 32" {
-  with_survey(_ => {
+  with_sample(_ => {
     expect send("PROTECT x=399 y=0 width=2 height=1 limit=0s")
       == "ERR bad that reaches outside the sample"
     for x in 0..32 {
@@ -430,7 +471,7 @@ test "zones lie inside the sample, and there's room for 32" {
 // ## The map
 
 test "the final map has the step that was achieved, and not the one that was planned" {
-  with_survey(_ => {
+  with_sample(_ => {
     _ = send("QUOTE x=100 y=100 columns=4 rows=3 step=50 dwell=50ms")
     _ = send("APPROVE 1")
     _ = send("ROW 1 0 1,1 0,0 3,3 -")
@@ -455,9 +496,7 @@ test "the final map has the step that was achieved, and not the one that was pla
 }
 
 test "an element's map tells a zero from a pixel that wasn't measured" {
-  with_server(() => {
-    _ = open_session(open_request.replace("columns=4 rows=3", "columns=3 rows=1"))
-    _ = send("ROW 0 0 - 7,0 8,9")
+  with_survey("- 7,0 8,9", "elements=Fe,Cu", _ => {
     _ = send("QUOTE x=200 y=0 columns=2 rows=1 step=50 dwell=50ms")
     _ = send("APPROVE 1")
     _ = send("ROW 1 0 - 5,6")
@@ -474,7 +513,7 @@ test "an element's map tells a zero from a pixel that wasn't measured" {
 }
 
 test "a later scan's reading replaces an earlier one, and its gap doesn't" {
-  with_survey(_ => {
+  with_sample(_ => {
     for (id, pixels) in [(1, "1,1 2,2"), (2, "0,3 -")] {
       _ = send("QUOTE x=0 y=0 columns=2 rows=1 step=50 dwell=1ms")
       _ = send("APPROVE {id}")
@@ -489,7 +528,7 @@ test "a later scan's reading replaces an earlier one, and its gap doesn't" {
 }
 
 test "finishing withdraws the offers" {
-  with_survey(_ => {
+  with_sample(_ => {
     _ = send(quote_request)
     _ = send("FINISH")
     expect send("APPROVE 1") == "ERR state the session is finished"
@@ -500,7 +539,7 @@ test "finishing withdraws the offers" {
 // ## Goals
 
 test "a goal can be set, replaced and dropped" {
-  with_survey(_ => {
+  with_sample(_ => {
     expect send("WANT rich Fe") == "OK threshold=15"
     expect send("WANT edge Cu threshold=70") == "OK threshold=70"
     expect send("WANT edge Fe") == "OK threshold=5"
@@ -524,7 +563,7 @@ test "a goal has to wait for the whole survey" {
 // ## Proposals
 
 test "each round of results steers the next proposal" {
-  with_survey(_ => {
+  with_sample(_ => {
     expect send("PROPOSE step=50 dwell=20ms") == "ERR state say what matters first, with WANT"
     _ = send("WANT rich Fe")
     expect send("PROPOSE step=50 dwell=20ms").lines() == [
@@ -545,7 +584,7 @@ test "each round of results steers the next proposal" {
 }
 
 test "after an abort, the rows without readings are proposed again if they have room" {
-  with_survey(_ => {
+  with_sample(_ => {
     _ = send("WANT rich Fe")
     _ = send("PROPOSE step=50 dwell=50ms")
     _ = send("APPROVE 1")
@@ -556,7 +595,7 @@ test "after an abort, the rows without readings are proposed again if they have 
 }
 
 test "lost pixels are proposed again without exposing the measured ones between them" {
-  with_survey(_ => {
+  with_sample(_ => {
     _ = send("WANT rich Fe")
     _ = send("PROPOSE step=50 dwell=20ms")
     _ = send("APPROVE 1")
@@ -571,7 +610,7 @@ test "lost pixels are proposed again without exposing the measured ones between 
 }
 
 test "a proposal goes around a cell of which a finer scan has measured a part" {
-  with_survey(_ => {
+  with_sample(_ => {
     _ = send("WANT rich Fe")
     _ = send("QUOTE x=100 y=100 columns=1 rows=1 step=10 dwell=1ms")
     _ = send("APPROVE 1")
@@ -585,16 +624,14 @@ test "a proposal goes around a cell of which a finer scan has measured a part" {
 }
 
 test "a hole in an even sample isn't proposed as a boundary" {
-  with_server(() => {
-    _ = open_session(open_request.replace("rows=3", "rows=1"))
-    _ = send("ROW 0 0 500,0 - 500,0 500,0")
+  with_survey("500,0 - 500,0 500,0", "elements=Fe,Cu", _ => {
     _ = send("WANT edge Fe threshold=1")
     expect send("PROPOSE step=50 dwell=1ms") == "OK offers=0 time=0s lacking=patches"
   })
 }
 
 test "a proposal that races with a new zone can't be approved over it" {
-  with_survey(token => {
+  with_sample(token => {
     _ = send("WANT rich Fe")
     _ = send_on("colleague", "RESUME {token}")
     (_, protected) = simulate(
@@ -611,7 +648,7 @@ test "a proposal that races with a new zone can't be approved over it" {
 }
 
 test "a proposal isn't offered if a zone was saved while it was being planned" {
-  with_survey(token => {
+  with_sample(token => {
     _ = send("WANT rich Fe")
     _ = send_on("colleague", "RESUME {token}")
     set_disk_fault(:slow(2s))
@@ -622,8 +659,8 @@ test "a proposal isn't offered if a zone was saved while it was being planned" {
 }
 
 test "a refused request leaves the offers, and a proposal with no scans withdraws them" {
-  with_slice("900", "Cu", _ => {
-    _ = send("WANT rich Cu threshold=100")
+  with_survey("900", _ => {
+    want_copper()
     offers = offer_lines(propose_at(50)).map(line => Text(line))
     expect offers == ["OFFER 1 x=0 y=0 columns=2 rows=2 step=50 dwell=10ms time=2.04s"]
     expect propose_at(25) == "ERR bad step must be one of the session's steps"
@@ -638,14 +675,11 @@ test "a refused request leaves the offers, and a proposal with no scans withdraw
 
 test "a survey's exposed rows use up the session's pixels, even those with no readings" {
   with_server(() => {
-    _ = open_session(
-      "OPEN elements=Cu columns=2000 rows=1000 steps=100,50,10 dwell=10ms limit=100ms time=1h"
-        + " setup=1s turnaround=500ms"
-    )
+    _ = open_session(opening(2_000, 1_000))
     _ = send("ROW 0 0 900{" 10".repeat(1_999)}")
     exposed = each(1_000, 999)
     _ = send("ABORT 0 exposed={exposed}")
-    _ = send("WANT rich Cu threshold=100")
+    want_copper()
     if exposed == 1_000 {
       expect propose_at(50) == "OK offers=0 time=0s lacking=quota"
       expect send(pixel_quote) == "ERR quota too many pixels"
@@ -656,7 +690,7 @@ test "a survey's exposed rows use up the session's pixels, even those with no re
 }
 
 test "the weights decide which element comes first" {
-  with_survey(_ => {
+  with_sample(_ => {
     copper = each(99, 100)
     _ = send("WANT rich Fe threshold=900 weight={199 - copper}")
     _ = send("WANT rich Cu threshold=400 weight={copper}")
@@ -666,18 +700,6 @@ test "the weights decide which element comes first" {
 }
 
 // ## The survey's gaps
-
-// Runs `scenario` in a session whose survey is one row of iron readings.
-fn with_row(survey: Str, scenario: fn()) {
-  with_server(() => {
-    _ = open_session(
-      "OPEN elements=Fe columns={survey.words().count()} rows=1 steps=100,50,10 dwell=10ms"
-        + " limit=100ms time=1h setup=1s turnaround=500ms"
-    )
-    expect send("ROW 0 0 {survey}") == "OK left=1h0m0s state=ready"
-    scenario()
-  })
-}
 
 fn propose_at(step: Int) -> Text { send("PROPOSE step={step} dwell=10ms") }
 
@@ -702,26 +724,13 @@ fn scan_evenly(offer: Str, reading: Int) {
 }
 
 test "a lost survey row through a vein is scanned with it, and a row of zeros isn't" {
-  with_server(() => {
-    _ = open_session(
-      "OPEN elements=Fe columns=60 rows=30 steps=50,10,2 dwell=10ms limit=100ms time=4h"
-        + " setup=10s turnaround=400ms"
-    )
-    middle = each("-", "0")
-    for row in 0..30 {
-      pixels = List.filled_by(60, column => {
-        if row == 10 {
-          middle
-        } else if 5 <= row <= 14 and 10 <= column <= 49 {
-          "900"
-        } else {
-          "10"
-        }
-      })
+  middle = each("-", "0")
+  survey = grid(60, 30, (column, row) => {
+    if row == 10 { return middle }
+    if 5 <= row <= 14 and 10 <= column <= 49 { "900" } else { "10" }
+  })
 
-      expect send("ROW 0 {row} {pixels.join(" ")}").starts_with("OK")
-    }
-
+  with_survey(survey, "elements=Fe steps=50,10,2 time=4h setup=10s turnaround=400ms", _ => {
     expect send("WANT rich Fe") == "OK threshold=15"
     offers = offered(send("PROPOSE step=10 dwell=20ms"))
     if middle == "-" {
@@ -736,16 +745,16 @@ test "a lost survey row through a vein is scanned with it, and a row of zeros is
 }
 
 test "a gap beside a rich cell is proposed, passes nothing on, and stays unmeasured" {
-  with_row("10 900 - - 10", () => {
-    _ = send("WANT rich Fe threshold=100")
+  with_survey("10 900 - - 10", _ => {
+    want_copper()
     expect offered(propose_at(50)) == ["x=100 y=0 columns=4 rows=2 time=2.08s"]
-    expect send("MAP Fe").lines().has("AREA x=200 y=0 width=200 height=100 unmeasured")
+    expect send("MAP Cu").lines().has("AREA x=200 y=0 width=200 height=100 unmeasured")
   })
 }
 
 test "a gap can be filled at the survey's step, and its reading then decides the next gap" {
-  with_row("10 900 - - 10", () => {
-    _ = send("WANT rich Fe threshold=100")
+  with_survey("10 900 - - 10", _ => {
+    want_copper()
     reply = propose_at(100)
     expect offered(reply) == ["x=200 y=0 columns=1 rows=1 time=1.51s"]
 
@@ -760,22 +769,22 @@ test "a gap can be filled at the survey's step, and its reading then decides the
 }
 
 test "a gap between a dull cell and a rich one makes no boundary" {
-  with_row("10 - 900", () => {
-    _ = send("WANT edge Fe threshold=100")
+  with_survey("10 - 900", _ => {
+    _ = send("WANT edge Cu threshold=100")
     expect propose_at(50) == "OK offers=0 time=0s lacking=patches"
   })
 }
 
 test "a gap beside a boundary is proposed with it" {
-  with_row("10 900 - 900", () => {
-    _ = send("WANT edge Fe threshold=100")
+  with_survey("10 900 - 900", _ => {
+    _ = send("WANT edge Cu threshold=100")
     expect offered(propose_at(50)) == ["x=0 y=0 columns=6 rows=2 time=2.12s"]
   })
 }
 
 test "a finer scan of its neighbor doesn't change a gap's promise, and a zone still protects it" {
-  with_row("900 -", () => {
-    _ = send("WANT rich Fe threshold=100")
+  with_survey("900 -", _ => {
+    want_copper()
     scan_evenly(send("QUOTE x=0 y=0 columns=2 rows=2 step=50 dwell=10ms").lines()[0], 10)
     expect offered(propose_at(50)) == ["x=100 y=0 columns=2 rows=2 time=2.04s"]
     expect send("PROTECT x=100 y=0 width=100 height=100 limit=15ms") == "OK"
@@ -784,8 +793,8 @@ test "a finer scan of its neighbor doesn't change a gap's promise, and a zone st
 }
 
 test "a wide gap fills in at a finer step than the survey's" {
-  with_row("900 - - - - -", () => {
-    _ = send("WANT rich Fe threshold=100")
+  with_survey("900 - - - - -", _ => {
+    want_copper()
     var reply = propose_at(50)
     expect offered(reply) == ["x=0 y=0 columns=4 rows=2 time=2.08s"]
     for x in 200..600 by 100 {
@@ -801,8 +810,8 @@ test "a wide gap fills in at a finer step than the survey's" {
 }
 
 test "a finer pixel only gives promise to a gap that it touches" {
-  with_row("900 - - - - -", () => {
-    _ = send("WANT rich Fe threshold=100")
+  with_survey("900 - - - - -", _ => {
+    want_copper()
     _ = propose_at(50)
     _ = send("APPROVE 1")
     for row in 0..2 { expect send("ROW 1 {row} 900 900 900 10").starts_with("OK") }
@@ -823,8 +832,8 @@ test "the rows that an aborted survey never reported are gaps" {
 // ## Ground that needs a finer step
 
 test "when a thin scan rules out a rich cell, the reply says that a finer step is needed" {
-  with_row("10 900 10", () => {
-    _ = send("WANT rich Fe threshold=100")
+  with_survey("10 900 10", _ => {
+    want_copper()
     scan_evenly(send("QUOTE x=100 y=40 columns=10 rows=2 step=10 dwell=10ms").lines()[0], 900)
     expect propose_at(50) == "OK offers=0 time=0s lacking=step"
 
@@ -837,8 +846,8 @@ test "when a thin scan rules out a rich cell, the reply says that a finer step i
 }
 
 test "a gap that a finer scan has partly measured needs a finer step than the survey's" {
-  with_row("900 -", () => {
-    _ = send("WANT rich Fe threshold=100")
+  with_survey("900 -", _ => {
+    want_copper()
     scan_evenly(send("QUOTE x=100 y=0 columns=2 rows=1 step=50 dwell=10ms").lines()[0], 10)
     expect propose_at(100) == "OK offers=0 time=0s lacking=step"
   })
@@ -854,16 +863,16 @@ fn too_noisy(strongest: Int) -> Text {
 const no_signal = "ERR threshold the survey has no signal, so give threshold= yourself"
 
 test "a survey of noise gets no default threshold, and its goals and offers stay" {
-  with_row("40 46 38 44 41 52 43", () => {
-    expect send("WANT rich Fe threshold=50") == "OK threshold=50"
+  with_survey("40 46 38 44 41 52 43", _ => {
+    expect send("WANT rich Cu threshold=50") == "OK threshold=50"
     expect propose_at(50).starts_with("OFFER 1 ")
     status = send("STATUS")
-    expect status.starts_with("GOAL rich Fe weight=1 threshold=50\nSCAN 0 ")
+    expect status.starts_with("GOAL rich Cu weight=1 threshold=50\nSCAN 0 ")
 
-    expect send("WANT rich Fe") == too_noisy(52)
-    expect send("WANT edge Fe") == too_noisy(11)
+    expect send("WANT rich Cu") == too_noisy(52)
+    expect send("WANT edge Cu") == too_noisy(11)
     expect send("STATUS") == status
-    expect send("WANT rich Fe weight=0") == "OK"
+    expect send("WANT rich Cu weight=0") == "OK"
     expect send("STATUS").starts_with("SCAN 0 ")
   })
 }
@@ -877,18 +886,18 @@ test "a default threshold is five times the noise, and a signal has to reach it"
     ("0 0", too_noisy(0)),
     ("- -", Text(no_signal)),
   )
-  with_row(survey, () => { expect send("WANT rich Fe") == reply })
+  with_survey(survey, _ => { expect send("WANT rich Cu") == reply })
 }
 
 test "readings with no measured neighbor give no signal for a boundary" {
-  with_row("10 - 900", () => { expect send("WANT edge Fe") == no_signal })
+  with_survey("10 - 900", _ => { expect send("WANT edge Cu") == no_signal })
 }
 
 test "a goal with its own threshold or no weight isn't refused, whatever the survey" {
-  with_row(each("- -", "0 1000000000 0"), () => {
+  with_survey(each("- -", "0 1000000000 0"), _ => {
     kind = each("rich", "edge")
-    expect send("WANT {kind} Fe threshold=1000000001") == "OK threshold=1000000001"
-    expect send("WANT {kind} Fe weight=0") == "OK"
+    expect send("WANT {kind} Cu threshold=1000000001") == "OK threshold=1000000001"
+    expect send("WANT {kind} Cu weight=0") == "OK"
     expect send("STATUS").starts_with("SCAN 0 ")
     expect send("WANT {kind} Zn weight=0") == "ERR bad there's no such element"
   })
@@ -906,7 +915,15 @@ table Cell | reading: Int? {
   highest  | 1_000_000_000
 }
 
-// The reply that README.md gives for a survey of three rows of four cells. `meets` tells which of
+// Three rows of four cells. The drawn readings are of copper, and iron reads 1 or 0.
+fn drawn_survey(cells: [Cell], has_iron: [Bool]) -> Text {
+  grid(4, 3, (column, row) => {
+    at = row * 4 + column
+    if cells[at].reading is some(reading) { "{Int(has_iron[at])},{reading}" } else { "-" }
+  })
+}
+
+// The reply that README.md gives for such a survey. `meets` tells which of
 // them meet the goal's conditions.
 fn default_reply(is_edge: Bool, cells: [Cell], meets: [Bool]) -> Text {
   var jumps = List<Int>(), signals = List<Int>()
@@ -931,18 +948,7 @@ test "on any survey, a default stands clear of the noise and is reached, or it's
   cells: [Cell; 12],
 ) {
   set_time_limit(120s)
-  with_server(() => {
-    _ = open_session()
-    for row in 0..3 {
-      pixels = cells[row * 4..row * 4 + 4].map(cell => if cell.reading is some(reading) {
-        "0,{reading}"
-      } else {
-        "-"
-      })
-
-      expect send("ROW 0 {row} {pixels.join(" ")}").starts_with("OK")
-    }
-
+  with_survey(drawn_survey(cells, [false; 12]), "elements=Fe,Cu", _ => {
     expect send("WANT rich Cu") == default_reply(is_edge: false, cells, [true; 12])
     expect send("WANT edge Cu") == default_reply(is_edge: true, cells, [true; 12])
   })
@@ -955,16 +961,7 @@ test "an aimed goal's default is as if the survey had no readings outside its gr
   skipped: Small,
 ) {
   set_time_limit(120s)
-  with_server(() => {
-    _ = open_session()
-    pixels = List.filled_by(12, at => {
-      if cells[at].reading is some(reading) { "{Int(meets[at])},{reading}" } else { "-" }
-    })
-
-    for number, row in pixels.chunks(4) {
-      expect send("ROW 0 {number} {row.join(" ")}").starts_with("OK")
-    }
-
+  with_survey(drawn_survey(cells, meets), "elements=Fe,Cu", _ => {
     _ = send("REGION a x={first_column * 100} y=0 width={400 - first_column * 100} height=300")
     _ = send("REGION b x={skipped % 4 * 100} y={skipped / 4 * 100} width=100 height=100 skip=yes")
     ground = List.filled_by(12, at => {
@@ -978,19 +975,7 @@ test "an aimed goal's default is as if the survey had no readings outside its gr
 
 // ## Regions
 
-// Runs `scenario` in a session whose survey is one row, and passes it the token.
-fn with_slice(survey: Str, elements: Str = "Cu,S", scenario: fn(Text)) {
-  with_server(() => {
-    token = open_session(
-      "OPEN elements={elements} columns={survey.words().count()} rows=1 steps=100,50,10 dwell=10ms"
-        + " limit=100ms time=1h setup=1s turnaround=500ms"
-    )
-    expect send("ROW 0 0 {survey}") == "OK left=1h0m0s state=ready"
-    scenario(token)
-  })
-}
-
-// Names a region of such a survey.
+// Names a region of a survey that has one row.
 fn send_region(fields: Str) -> Text { send("REGION {fields} y=0 height=100") }
 
 fn status_lines(tag: Str) -> List<Text> {
@@ -998,7 +983,7 @@ fn status_lines(tag: Str) -> List<Text> {
 }
 
 test "regions are listed after the zones, and can be replaced and forgotten" {
-  with_survey(_ => {
+  with_sample(_ => {
     map = send("MAP Fe")
     expect send("REGION clip x=0 y=0 width=200 height=100 skip=yes") == "OK"
     expect send("REGION 16LettersOrDigit x=100 y=0 width=300 height=300") == "OK"
@@ -1021,7 +1006,7 @@ test "regions are listed after the zones, and can be replaced and forgotten" {
 }
 
 test "a region that makes no sense is refused with the reason" {
-  with_slice("900,10 10,10", _ => {
+  with_survey("900,10 10,10", "elements=Cu,S", _ => {
     off_grid = "a region's edges must be on the survey's grid"
     bad_name = "a region's name is 1 to 16 letters or digits"
     cases = [
@@ -1044,7 +1029,7 @@ test "a region that makes no sense is refused with the reason" {
 }
 
 test "regions can only change between scans" {
-  with_survey(_ => {
+  with_sample(_ => {
     _ = send_region("a x=0 width=100")
     _ = send(quote_request)
     (change, reason) =
@@ -1056,7 +1041,7 @@ test "regions can only change between scans" {
 }
 
 test "there's room for 32 regions, which can still be replaced and forgotten" {
-  with_survey(_ => {
+  with_sample(_ => {
     for name in 0..32 { expect send_region("{name} x=0 width=100") == "OK" }
 
     expect send_region("more x=0 width=100") == "ERR quota too many regions"
@@ -1067,8 +1052,8 @@ test "there's room for 32 regions, which can still be replaced and forgotten" {
 }
 
 test "skipping a region withdraws just the offers that overlap it" {
-  with_slice("900,0{" 10,0".repeat(60)} 900,0", _ => {
-    _ = send("WANT rich Cu threshold=100")
+  with_survey("900,0{" 10,0".repeat(60)} 900,0", "elements=Cu,S", _ => {
+    want_copper()
     expect offered(propose_at(10)).size == 2
     offers = status_lines("OFFER")
     _ = send_region("all x=0 width=6200")
@@ -1080,7 +1065,7 @@ test "skipping a region withdraws just the offers that overlap it" {
 }
 
 test "skipping withdraws a quoted scan too, but one that's quoted afterward can be approved" {
-  with_survey(_ => {
+  with_sample(_ => {
     _ = send(quote_request)
     expect send("REGION clip x=200 y=100 width=200 height=100 skip=yes") == "OK"
     expect send("APPROVE 1") == "ERR offer scan 1 isn't on offer"
@@ -1090,7 +1075,7 @@ test "skipping withdraws a quoted scan too, but one that's quoted afterward can 
 }
 
 test "whatever fails, a confirmed skip is kept, and its offer is withdrawn with it" {
-  with_survey(token => {
+  with_sample(token => {
     request = "REGION clip x=100 y=100 width=100 height=100 skip=yes"
     _ = send(quote_request)
     before = send("STATUS")
@@ -1111,8 +1096,8 @@ test "whatever fails, a confirmed skip is kept, and its offer is withdrawn with 
 const no_patches = "OK offers=0 time=0s lacking=patches"
 
 test "a proposal goes around a skipped region until it's forgotten, and a quote may cross it" {
-  with_slice("900,0 10,0 900,0", _ => {
-    _ = send("WANT rich Cu threshold=100")
+  with_survey("900,0 10,0 900,0", "elements=Cu,S", _ => {
+    want_copper()
     expect offered(propose_at(50)) == ["x=0 y=0 columns=6 rows=2 time=2.12s"]
     expect send_region("clip x=100 width=100 skip=yes") == "OK"
     expect send("APPROVE 1") == "ERR offer scan 1 isn't on offer"
@@ -1129,7 +1114,7 @@ test "a proposal goes around a skipped region until it's forgotten, and a quote 
 }
 
 test "a skipped pixel is never one side of a boundary" {
-  with_slice("10,0 900,0 900,0 10,500", _ => {
+  with_survey("10,0 900,0 900,0 10,500", "elements=Cu,S", _ => {
     _ = send_region("resin x=0 width=100 skip=yes")
     _ = send("WANT edge Cu threshold=100")
     expect offered(propose_at(50)) == ["x=200 y=0 columns=4 rows=2 time=2.08s"]
@@ -1137,8 +1122,8 @@ test "a skipped pixel is never one side of a boundary" {
 }
 
 test "a skipped pixel gives no promise to a gap, and a skipped gap takes none" {
-  with_slice("900,0 -", _ => {
-    _ = send("WANT rich Cu threshold=100")
+  with_survey("900,0 -", "elements=Cu,S", _ => {
+    want_copper()
     _ = send_region("clip x={each(0, 100)} width=100 skip=yes")
     expect propose_at(100) == no_patches
   })
@@ -1147,7 +1132,7 @@ test "a skipped pixel gives no promise to a gap, and a skipped gap takes none" {
 const slice_in_resin = "1,0 1,0 1,0 1,0 150,0 152,0 150,0 152,0 900,0"
 
 test "skipped ground has no part in a default threshold, but a saved goal keeps its own" {
-  with_slice(slice_in_resin, _ => {
+  with_survey(slice_in_resin, "elements=Cu,S", _ => {
     expect send("WANT rich Cu") == "OK threshold=11"
     _ = send_region("resin x=0 width=400 skip=yes")
     expect status_lines("GOAL") == ["GOAL rich Cu weight=1 threshold=11"]
@@ -1158,8 +1143,8 @@ test "skipped ground has no part in a default threshold, but a saved goal keeps 
 }
 
 test "however a proposal races with a skip, no offer is left on the skipped ground" {
-  with_slice("900,0 10,0 900,0", token => {
-    _ = send("WANT rich Cu threshold=100")
+  with_survey("900,0 10,0 900,0", "elements=Cu,S", token => {
+    want_copper()
     _ = send_on("colleague", "RESUME {token}")
     (_, skipped) = simulate(
       only: [],
@@ -1174,8 +1159,8 @@ test "however a proposal races with a skip, no offer is left on the skipped grou
 }
 
 test "a proposal or a default isn't saved if ground was skipped while it was being worked out" {
-  with_slice(slice_in_resin, token => {
-    _ = send("WANT rich Cu threshold=100")
+  with_survey(slice_in_resin, "elements=Cu,S", token => {
+    want_copper()
     _ = send_on("colleague", "RESUME {token}")
     set_disk_fault(:slow(2s))
     _ = write_bytes("colleague", "REGION resin x=0 y=0 width=400 height=100 skip=yes\n", 1s)
@@ -1192,7 +1177,7 @@ test "a proposal or a default isn't saved if ground was skipped while it was bei
 // ## Goals in a region
 
 test "a goal in a region takes its threshold and its patches from there" {
-  with_slice(slice_in_resin, _ => {
+  with_survey(slice_in_resin, "elements=Cu,S", _ => {
     _ = send_region("slice x=400 width=500")
     expect send("WANT rich Cu in=slice") == "OK threshold=160"
     expect offered(propose_at(50)) == ["x=800 y=0 columns=2 rows=2 time=2.04s"]
@@ -1210,7 +1195,7 @@ test "a goal in a region takes its threshold and its patches from there" {
 }
 
 test "a goal follows its region, which can't be forgotten until the goal is dropped" {
-  with_slice("900,0 10,0 900,0", _ => {
+  with_survey("900,0 10,0 900,0", "elements=Cu,S", _ => {
     _ = send_region("a x=0 width=100")
     _ = send("WANT rich Cu threshold=100 in=a")
     expect offered(propose_at(50)) == ["x=0 y=0 columns=2 rows=2 time=2.04s"]
@@ -1229,7 +1214,7 @@ test "a goal follows its region, which can't be forgotten until the goal is drop
 }
 
 test "two regions with the same rectangle make two goals, whose weights add up" {
-  with_slice("900 10 900", "Cu", _ => {
+  with_survey("900 10 900", _ => {
     _ = send_region("middle x=100 width=100 skip=yes")
     for (name, x, weight) in [("a", 0, 3), ("b", 200, 2), ("c", 200, 2)] {
       _ = send_region("{name} x={x} width=100")
@@ -1245,7 +1230,7 @@ test "two regions with the same rectangle make two goals, whose weights add up" 
 }
 
 test "a scan may cross ground that's no goal's" {
-  with_slice("900,0 900,0 900,0", _ => {
+  with_survey("900,0 900,0 900,0", "elements=Cu,S", _ => {
     for x in [0, 200] {
       _ = send_region("{x} x={x} width=100")
       _ = send("WANT rich Cu threshold=100 in={x}")
@@ -1256,7 +1241,7 @@ test "a scan may cross ground that's no goal's" {
 }
 
 test "there's room for 16 goals, which can still be replaced and dropped" {
-  with_survey(_ => {
+  with_sample(_ => {
     for name in 0..16 {
       _ = send_region("{name} x=0 width=100")
       expect send("WANT rich Fe threshold=5 in={name}") == "OK threshold=5"
@@ -1273,7 +1258,7 @@ test "there's room for 16 goals, which can still be replaced and dropped" {
 }
 
 test "when a goal races with the FORGET of its region, just one of them wins" {
-  with_slice("900,0", token => {
+  with_survey("900,0", "elements=Cu,S", token => {
     _ = send_region("a x=0 width=100")
     _ = send_on("colleague", "RESUME {token}")
     replies = simulate(
@@ -1292,7 +1277,7 @@ test "when a goal races with the FORGET of its region, just one of them wins" {
 }
 
 test "a goal isn't saved if its region was forgotten while it was being worked out" {
-  with_slice("900,0", token => {
+  with_survey("900,0", "elements=Cu,S", token => {
     _ = send_region("a x=0 width=100")
     _ = send_on("colleague", "RESUME {token}")
     set_disk_fault(:slow(2s))
@@ -1304,7 +1289,7 @@ test "a goal isn't saved if its region was forgotten while it was being worked o
 // ## Goals with conditions
 
 test "two minerals are two goals, and each finer pixel goes by its own readings" {
-  with_slice("900,900 10,10 900,10", _ => {
+  with_survey("900,900 10,10 900,10", "elements=Cu,S", _ => {
     _ = send("WANT rich Cu threshold=100 where=S<900")
     expect offered(propose_at(50)) == ["x=200 y=0 columns=2 rows=2 time=2.04s"]
     _ = send("WANT rich Cu threshold=100 where=S>=900")
@@ -1322,7 +1307,7 @@ test "two minerals are two goals, and each finer pixel goes by its own readings"
 
 test "a ratio decides what's promising" {
   (survey, is_high) = each(("110,100", true), ("110,0", true), ("110,101", false))
-  with_slice(survey, _ => {
+  with_survey(survey, "elements=Cu,S", _ => {
     wants_high = each(true, false)
     _ = send("WANT rich Cu threshold=100 where=Cu/S{if wants_high { ">=" } else { "<" }}1.1")
     if is_high == wants_high {
@@ -1334,14 +1319,14 @@ test "a ratio decides what's promising" {
 }
 
 test "zero over zero is never promising" {
-  with_slice("900,0,0", "Fe,Cu,S", _ => {
+  with_survey("900,0,0", "elements=Fe,Cu,S", _ => {
     _ = send("WANT rich Fe threshold=100 where={each("Cu/S<1", "Cu/S>=0")}")
     expect propose_at(50) == no_patches
   })
 }
 
 test "the far side of a boundary needn't meet the conditions" {
-  with_slice("10,0 900,0 900,0 10,500", _ => {
+  with_survey("10,0 900,0 900,0 10,500", "elements=Cu,S", _ => {
     _ = send_region("resin x=0 width=100 skip=yes")
     _ = send("WANT edge Cu threshold=100 where=S<100")
     expect offered(propose_at(50)) == ["x=200 y=0 columns=4 rows=2 time=2.08s"]
@@ -1349,7 +1334,7 @@ test "the far side of a boundary needn't meet the conditions" {
 }
 
 test "a boundary with a condition is followed on both sides, down to the finest step" {
-  with_slice("900 10 300 10", "Cu", _ => {
+  with_survey("900 10 300 10", _ => {
     _ = send("WANT edge Cu threshold=100 where=Cu>=500")
     expect offered(propose_at(50)) == ["x=0 y=0 columns=4 rows=2 time=2.08s"]
     _ = send("APPROVE 1")
@@ -1359,7 +1344,7 @@ test "a boundary with a condition is followed on both sides, down to the finest 
 }
 
 test "both sides of a boundary with a condition have to lie in the goal's ground" {
-  with_slice("900 10 300 10", "Cu", _ => {
+  with_survey("900 10 300 10", _ => {
     _ = send_region("first x=0 width=100")
     _ = send("WANT edge Cu threshold=100 where=Cu>=500 in=first")
     expect propose_at(50) == no_patches
@@ -1367,7 +1352,7 @@ test "both sides of a boundary with a condition have to lie in the goal's ground
 }
 
 test "the far side of a boundary gives its promise to a gap, if the near side meets the conditions" {
-  with_slice("900 10 - -", "Cu", _ => {
+  with_survey("900 10 - -", _ => {
     least = each(500, 901)
     _ = send("WANT edge Cu threshold=100 where=Cu>={least}")
     if least == 500 {
@@ -1379,7 +1364,7 @@ test "the far side of a boundary gives its promise to a gap, if the near side me
 }
 
 test "a gap in the ground takes promise only from a neighbor there that meets the conditions" {
-  with_slice("900,900 - 10,10 - 900,10 -", _ => {
+  with_survey("900,900 - 10,10 - 900,10 -", "elements=Cu,S", _ => {
     _ = send_region("a x=0 width=500")
     _ = send("WANT rich Cu threshold=100 in=a where=S<100")
     expect offered(propose_at(50)) == ["x=300 y=0 columns=4 rows=2 time=2.08s"]
@@ -1389,7 +1374,7 @@ test "a gap in the ground takes promise only from a neighbor there that meets th
 }
 
 test "a pixel that's measured again goes by its later readings, but not for a default" {
-  with_slice("10,0 11,0 10,0 11,0 10,0 900,900", _ => {
+  with_survey("10,0 11,0 10,0 11,0 10,0 900,900", "elements=Cu,S", _ => {
     _ = send("QUOTE x=500 y=0 columns=1 rows=1 step=100 dwell=10ms")
     _ = send("APPROVE 1")
     _ = send("ROW 1 0 900,0")
@@ -1402,7 +1387,7 @@ test "a pixel that's measured again goes by its later readings, but not for a de
 }
 
 test "a default comes from all of the ground, and a pixel that meets the conditions has to reach it" {
-  with_slice("10,0 11,0 10,0 11,0 10,0 11,0 900,900", _ => {
+  with_survey("10,0 11,0 10,0 11,0 10,0 11,0 900,900", "elements=Cu,S", _ => {
     expect send("WANT rich Cu where=S>=100") == "OK threshold=15"
     expect send("WANT rich Cu where=S<100") == too_noisy(11)
     expect send("WANT rich Cu where=S>=901") == no_signal
@@ -1412,7 +1397,7 @@ test "a default comes from all of the ground, and a pixel that meets the conditi
 }
 
 test "a goal that names what isn't there, or breaks a condition's form, is refused" {
-  with_slice("900,10 10,10", _ => {
+  with_survey("900,10 10,10", "elements=Cu,S", _ => {
     cases = [
       ("in=a", "there's no such region"),
       ("in=", "a region's name is 1 to 16 letters or digits"),
@@ -1430,7 +1415,7 @@ test "a goal that names what isn't there, or breaks a condition's form, is refus
 }
 
 test "a goal only replaces one with the same set of conditions" {
-  with_slice("900,10 10,10", _ => {
+  with_survey("900,10 10,10", "elements=Cu,S", _ => {
     lists = ["S<9", "S>=9", "S<8", "Cu<9", "S/Cu<9", "S<9,Cu<9", "S<1,S<2,S<3,S<4"]
     for list in lists { _ = send("WANT rich Cu threshold=5 where={list}") }
     _ = send("WANT rich Cu weight=0")
@@ -1442,7 +1427,7 @@ test "a goal only replaces one with the same set of conditions" {
 }
 
 test "conditions match in any order, and goals and regions outlast a restart" {
-  with_slice("900,10 10,10", token => {
+  with_survey("900,10 10,10", "elements=Cu,S", token => {
     _ = send_region("a x=0 width=100")
     _ = send_region("b x=100 width=100 skip=yes")
     _ = send("WANT rich Cu threshold=50 in=a where=Cu/S>=2.50,S<100")
@@ -1462,34 +1447,33 @@ test "conditions match in any order, and goals and regions outlast a restart" {
 
 // ## Margins
 
-// Runs `scenario` with a goal set, on a survey that's dull except at each (x, y, reading).
-fn with_grains(grains: [(Int, Int, Int)], scenario: fn()) {
-  with_server(() => {
-    _ = open_session(
-      "OPEN elements=Cu columns=5 rows=3 steps=100,50,10 dwell=10ms limit=100ms time=1h setup=1s"
-        + " turnaround=500ms"
-    )
-    for row in 0..3 {
-      var readings = List.filled(5, 10)
-      for (x, y, reading) in grains {
-        if y == row * 100 { readings[x / 100] = reading }
-      }
+const middle_grain = """
+  10 10 10 10 10
+  10 10 900 10 10
+  10 10 10 10 10
+  """
 
-      expect send("ROW 0 {row} {readings.map(each => "{each}").join(" ")}").starts_with("OK")
-    }
+const corner_grain = """
+  900 10 10 10 10
+  10 10 10 10 10
+  10 10 10 10 10
+  """
 
-    expect send("WANT rich Cu threshold=100") == "OK threshold=100"
-    scenario()
-  })
+const two_grains = """
+  10 10 500 10 10
+  10 10 10 10 10
+  10 10 900 10 10
+  """
+
+fn want_copper() {
+  expect send("WANT rich Cu threshold=100") == "OK threshold=100"
 }
-
-const middle_grain: List<(Int, Int, Int)> = [(200, 100, 900)]
-const two_grains: List<(Int, Int, Int)> = [(200, 0, 500), (200, 200, 900)]
 
 fn propose_with(options: Str) -> Text { send("PROPOSE step=50 dwell=10ms {options}") }
 
 test "a margin is rounded up to whole pixels, and holds for one request" {
-  with_grains(middle_grain, () => {
+  with_survey(middle_grain, _ => {
+    want_copper()
     expect offered(propose_with(each("margin=50", "margin=1")))
       == ["x=150 y=50 columns=4 rows=4 time=3.16s"]
     expect offered(propose_with(each("margin=0", "")))
@@ -1500,14 +1484,16 @@ test "a margin is rounded up to whole pixels, and holds for one request" {
 }
 
 test "a margin stops at the sample's edge, and the other sides still get theirs" {
-  with_grains([(0, 0, 900)], () => {
+  with_survey(corner_grain, _ => {
+    want_copper()
     expect offered(propose_with("margin=50")) == ["x=0 y=0 columns=3 rows=3 time=2.59s"]
     expect offered(propose_with("margin=100000")) == ["x=0 y=0 columns=10 rows=6 time=4.6s"]
   })
 }
 
 test "a margin may leave a goal's region, and is charged, reported and mapped like the rest" {
-  with_grains(middle_grain, () => {
+  with_survey(middle_grain, _ => {
+    want_copper()
     _ = send("WANT rich Cu weight=0")
     _ = send("REGION a x=200 y=100 width=100 height=100")
     _ = send("WANT rich Cu threshold=100 in=a")
@@ -1517,13 +1503,14 @@ test "a margin may leave a goal's region, and is charged, reported and mapped li
     expect send("ROW 1 0 900 10 10 10").starts_with("OK")
     for row in 1..4 { expect send("ROW 1 {row} 10 10 10 10").starts_with("OK") }
     expect send("MAP").contains("AREA x=150 y=50 width=200 height=200 step=50\n")
-    _ = send("WANT rich Cu threshold=100")
+    want_copper()
     expect offered(propose_at(10)) == ["x=150 y=50 columns=5 rows=5 time=3.75s"]
   })
 }
 
 test "where two margins would meet, the earlier scan is served first" {
-  with_grains(two_grains, () => {
+  with_survey(two_grains, _ => {
+    want_copper()
     reply = propose_with("margin=100")
     expect offered(reply)
       == ["x=100 y=100 columns=6 rows=4 time=3.24s", "x=100 y=0 columns=6 rows=2 time=2.12s"]
@@ -1532,7 +1519,8 @@ test "where two margins would meet, the earlier scan is served first" {
 }
 
 test "margins only get the time that's spare, and the earlier scan gets it first" {
-  with_grains(two_grains, () => {
+  with_survey(two_grains, _ => {
+    want_copper()
     later = "x=200 y=0 columns=2 rows=2 time=2.04s"
     expect offered(propose_with("margin=50 time=4.66s"))
       == ["x=150 y=150 columns=4 rows=3 time=2.62s", later]
@@ -1543,7 +1531,8 @@ test "margins only get the time that's spare, and the earlier scan gets it first
 }
 
 test "a margin changes nothing that's lacking, and one that makes no sense is refused" {
-  with_grains([], () => {
+  with_survey(grid(5, 3, (_, _) => "10"), _ => {
+    want_copper()
     expect propose_with("margin=50") == no_patches
     for value in ["100001", "-1", "2.5", ""] {
       expect propose_with("margin={value}")
@@ -1555,7 +1544,8 @@ test "a margin changes nothing that's lacking, and one that makes no sense is re
 }
 
 test "a margin stops at ground that's skipped, out of exposure or already measured" {
-  with_grains(middle_grain, () => {
+  with_survey(middle_grain, _ => {
+    want_copper()
     _ = send("REGION clip x=100 y=100 width=100 height=100 skip=yes")
     _ = send("PROTECT x=399 y=150 width=1 height=1 limit=19ms")
     scan_evenly(send("QUOTE x=250 y=0 columns=1 rows=1 step={each(50, 10)} dwell=10ms"), 10)
@@ -1565,15 +1555,6 @@ test "a margin stops at ground that's skipped, out of exposure or already measur
 }
 
 // ## Playing proposals out
-
-// Opens a session on a square survey, whose cells are 100 micrometers across.
-fn open_square(fields: Str, side: Int, cell_at: fn(Int, Int) -> Text) {
-  _ = open_session("OPEN columns={side} rows={side} dwell=10ms limit=100ms setup=1s {fields}")
-  for row in 0..side {
-    cells = List.filled_by(side, column => cell_at(column, row))
-    expect send("ROW 0 {row} {cells.join(" ")}").starts_with("OK")
-  }
-}
 
 fn propose_passes(request: Str) -> List<Pass> { offer_lines(send(request)).map(Pass.of_offer) }
 
@@ -1621,10 +1602,14 @@ fn whole_cells(passes: [Pass], grain: Str, cell_at: fn(Int, Int) -> Text) -> Int
 const gold = "500,900"
 const fine_request = "PROPOSE step=10 dwell=10ms"
 
-fn open_gold_in_iron(time: Str, side: Int, cell_at: fn(Int, Int) -> Text) {
-  open_square("elements=Fe,Au steps=100,10 time={time} turnaround=500ms", side, cell_at)
-  expect send("WANT rich Au weight=100 threshold=100") == "OK threshold=100"
-  expect send("WANT rich Fe weight=1 threshold=500") == "OK threshold=500"
+// Runs `scenario` on a square survey, with a weighty goal for gold and a light one for its iron
+// host.
+fn with_gold_in_iron(time: Str, side: Int, cell_at: fn(Int, Int) -> Text, scenario: fn()) {
+  with_survey(grid(side, side, cell_at), "elements=Fe,Au steps=100,10 time={time}", _ => {
+    expect send("WANT rich Au weight=100 threshold=100") == "OK threshold=100"
+    expect send("WANT rich Fe weight=1 threshold=500") == "OK threshold=500"
+    scenario()
+  })
 }
 
 fn gold_in_corners(column: Int, row: Int) -> Text {
@@ -1632,16 +1617,14 @@ fn gold_in_corners(column: Int, row: Int) -> Text {
 }
 
 test "when time is short, a light goal doesn't push out a weighty one's grains" {
-  with_server(() => {
-    (time, option) = each(("20s", ""), ("2m30s", ""), ("1h", "time=20s"), ("2m31s", "time=14s"))
-    open_gold_in_iron(time, 10, gold_in_corners)
+  (time, option) = each(("20s", ""), ("2m30s", ""), ("1h", "time=20s"), ("2m31s", "time=14s"))
+  with_gold_in_iron(time, 10, gold_in_corners, () => {
     expect whole_cells(propose_passes("{fine_request} {option}"), gold, gold_in_corners) == 2
   })
 }
 
 test "with time for it all, grains are scanned along with their host" {
-  with_server(() => {
-    open_gold_in_iron(each("1h", "2m31s"), 10, gold_in_corners)
+  with_gold_in_iron(each("1h", "2m31s"), 10, gold_in_corners, () => {
     expect offered(send(fine_request)) == ["x=0 y=0 columns=100 rows=100 time=2m31s"]
   })
 }
@@ -1652,8 +1635,7 @@ fn twenty_grains(column: Int, row: Int) -> Text {
 
 test "every weighty grain is scanned, and the rest of the time goes to its host" {
   set_time_limit(120s)
-  with_server(() => {
-    open_gold_in_iron(each("5m", "30m", "1h"), 100, twenty_grains)
+  with_gold_in_iron(each("5m", "30m", "1h"), 100, twenty_grains, () => {
     (passes, lacking) = play_out(fine_request, twenty_grains)
     expect whole_cells(passes, gold, twenty_grains) == 20
     expect lacking == "time"
@@ -1669,8 +1651,7 @@ fn gold_above_specks(column: Int, row: Int) -> Text {
 }
 
 test "a grain inside its host comes before lesser specks that stand alone" {
-  with_server(() => {
-    open_gold_in_iron("2m", 100, gold_above_specks)
+  with_gold_in_iron("2m", 100, gold_above_specks, () => {
     expect whole_cells(propose_passes(fine_request), gold, gold_above_specks) == 1
   })
 }
@@ -1683,10 +1664,9 @@ fn thirty_grains(column: Int, row: Int) -> Text {
 
 test "margins leave the time for the grains that wait for a later round" {
   set_time_limit(120s)
-  with_server(() => {
-    time = each("5m", "1h")
-    open_square("elements=Cu steps=100,10 time={time} turnaround=500ms", 100, thirty_grains)
-    _ = send("WANT rich Cu threshold=100")
+  time = each("5m", "1h")
+  with_survey(grid(100, 100, thirty_grains), "steps=100,10 time={time}", _ => {
+    want_copper()
     (passes, lacking) = play_out("{fine_request} margin=100", thirty_grains)
     expect (whole_cells(passes, "900", thirty_grains), lacking) == (30, "patches")
     expect (passes[0].columns, passes[0].rows) == (30, 30)
@@ -1697,9 +1677,8 @@ test "margins leave the time for the grains that wait for a later round" {
 }
 
 test "time= limits a proposal's margins, and isn't what the later rounds have to fit" {
-  with_server(() => {
-    open_square("elements=Cu steps=100,10 time=1h turnaround=500ms", 100, thirty_grains)
-    _ = send("WANT rich Cu threshold=100")
+  with_survey(grid(100, 100, thirty_grains), "steps=100,10 time=1h", _ => {
+    want_copper()
     passes = propose_passes("{fine_request} margin=100 time=158s")
     expect passes.map(pass => pass.columns * pass.rows)
       == List.filled(1, 900) + List.filled(19, 100)
@@ -1709,7 +1688,7 @@ test "time= limits a proposal's margins, and isn't what the later rounds have to
 // ## Discarding
 
 test "only a finished session can be discarded, and then it's gone for everyone" {
-  with_survey(token => {
+  with_sample(token => {
     _ = send_on("colleague", "RESUME {token}")
     expect send("DISCARD") == "ERR state FINISH the session first"
     _ = send("FINISH")
@@ -1721,7 +1700,7 @@ test "only a finished session can be discarded, and then it's gone for everyone"
 }
 
 test "whatever fails during a discard, the session is either whole or gone" {
-  with_survey(token => {
+  with_sample(token => {
     map = send("FINISH")
     reply = simulate(() => send("DISCARD"))
     _ = send_on("later", "RESUME {token}")
@@ -1734,7 +1713,7 @@ test "whatever fails during a discard, the session is either whole or gone" {
 }
 
 test "a discard that's cut short by a power failure is finished after the restart" {
-  with_survey(token => {
+  with_sample(token => {
     _ = send("FINISH")
     set_disk_fault(:slow(2s))
     _ = write_bytes("visitor", "DISCARD\n", 3s)
@@ -1766,7 +1745,7 @@ fn send_patiently(request: Str) -> Text {
 }
 
 test "a FINISH whose map can't be sent doesn't say that it was refused" {
-  with_survey(_ => {
+  with_sample(_ => {
     stall_the_maps()
     reply = send_patiently("FINISH")
     expect last_line(send("STATUS")) == "OK left=1m0s state=finished"
@@ -1775,7 +1754,7 @@ test "a FINISH whose map can't be sent doesn't say that it was refused" {
 }
 
 test "a reply isn't held back while the next request waits its turn" {
-  with_survey(_ => {
+  with_sample(_ => {
     _ = send(quote_request)
     stall_the_maps()
     expect send("APPROVE 1\nMAP") == "OK left=56.6s state=scanning scan=1 next=0"
@@ -1807,7 +1786,7 @@ fn with_shift(length: Duration, scenario: fn(Moment)) {
   scenarios.run(main_with_studies, settings: ["--listen", "127.0.0.1:8090"], () => {
     end = Clock.now() + length
     _ = open_session("{open_request} until={end}")
-    send_survey()
+    report_sample()
     _ = send("WANT rich Fe")
     scenario(end)
   })
@@ -2203,7 +2182,7 @@ test "no reply depends on what another visitor does" (turns: Turns) {
 // ## Lost replies
 
 test "whichever change lost its reply, the next RESUME or STATUS tells how it ended" {
-  with_survey(token => {
+  with_sample(token => {
     _ = send("WANT rich Fe")
     _ = send(quote_request)
     _ = send(each("STATUS", "APPROVE 1", "FINISH"))
@@ -2221,7 +2200,7 @@ test "whichever change lost its reply, the next RESUME or STATUS tells how it en
 }
 
 test "a session can still be resumed and read while the disk is full" {
-  with_survey(token => {
+  with_sample(token => {
     status = send("STATUS")
     set_disk_fault(:full)
     expect send(quote_request) == "ERR down nothing was saved"
