@@ -301,7 +301,7 @@ test "a shift that has already ended leaves no time, and its end has to be a who
     report(0, "900", left: 0s)
     want_copper()
     expect last_line(send("STATUS")) == "OK left=0s state=ready"
-    expect propose_at(50) == "OK offers=0 time=0s lacking=time"
+    expect propose(50) == lacking("time")
     expect send(pixel_quote) == "ERR time it needs 1.51s, and 0s is left"
     expect send(opening(1, 1, "until=18:00")) == "ERR bad until must be like 2027-01-09T18:00:00Z"
   })
@@ -575,9 +575,9 @@ test "each round of results steers the next proposal" {
     _ = send("ROW 1 0 10,5 3000,5 3000,5 10,5")
     _ = send("ROW 1 1 10,5 10,5 10,5 10,5")
 
-    expect send("PROPOSE step=50 dwell=20ms") == "OK offers=0 time=0s lacking=patches"
-    expect send("PROPOSE step=10 dwell=71ms") == "OK offers=0 time=0s lacking=exposure"
-    expect send("PROPOSE step=10 dwell=70ms time=2s") == "OK offers=0 time=0s lacking=time"
+    expect send("PROPOSE step=50 dwell=20ms") == lacking("patches")
+    expect send("PROPOSE step=10 dwell=71ms") == lacking("exposure")
+    expect send("PROPOSE step=10 dwell=70ms time=2s") == lacking("time")
     expect send("PROPOSE step=10 dwell=70ms").lines()
       == ["OFFER 2 x=150 y=100 columns=10 rows=5 step=10 dwell=70ms time=8s", "OK offers=1 time=8s"]
   })
@@ -626,7 +626,7 @@ test "a proposal goes around a cell of which a finer scan has measured a part" {
 test "a hole in an even sample isn't proposed as a boundary" {
   with_survey("500,0 - 500,0 500,0", "elements=Fe,Cu", _ => {
     _ = send("WANT edge Fe threshold=1")
-    expect send("PROPOSE step=50 dwell=1ms") == "OK offers=0 time=0s lacking=patches"
+    expect send("PROPOSE step=50 dwell=1ms") == lacking("patches")
   })
 }
 
@@ -661,15 +661,15 @@ test "a proposal isn't offered if a zone was saved while it was being planned" {
 test "a refused request leaves the offers, and a proposal with no scans withdraws them" {
   with_survey("900", _ => {
     want_copper()
-    offers = offer_lines(propose_at(50)).map(line => Text(line))
+    offers = offer_lines(propose(50)).map(line => Text(line))
     expect offers == ["OFFER 1 x=0 y=0 columns=2 rows=2 step=50 dwell=10ms time=2.04s"]
-    expect propose_at(25) == "ERR bad step must be one of the session's steps"
+    expect propose(25) == "ERR bad step must be one of the session's steps"
     expect send(pixel_quote.replace("10ms", "91ms")).starts_with("ERR exposure ")
     expect status_lines("OFFER") == offers
 
-    expect propose_with("time=1s") == "OK offers=0 time=0s lacking=time"
+    expect propose(50, "time=1s") == lacking("time")
     expect send("APPROVE 1") == "ERR offer scan 1 isn't on offer"
-    expect propose_at(50).starts_with("OFFER 2 ")
+    expect propose(50).starts_with("OFFER 2 ")
   })
 }
 
@@ -681,10 +681,10 @@ test "a survey's exposed rows use up the session's pixels, even those with no re
     _ = send("ABORT 0 exposed={exposed}")
     want_copper()
     if exposed == 1_000 {
-      expect propose_at(50) == "OK offers=0 time=0s lacking=quota"
+      expect propose(50) == lacking("quota")
       expect send(pixel_quote) == "ERR quota too many pixels"
     } else {
-      expect offered(propose_at(50)) == ["x=0 y=0 columns=2 rows=4 time=3.08s"]
+      expect offered(propose(50)) == ["x=0 y=0 columns=2 rows=4 time=3.08s"]
     }
   })
 }
@@ -701,7 +701,12 @@ test "the weights decide which element comes first" {
 
 // ## The survey's gaps
 
-fn propose_at(step: Int) -> Text { send("PROPOSE step={step} dwell=10ms") }
+fn propose(step: Int, options: Str = "") -> Text {
+  send("PROPOSE step={step} dwell=10ms {options}")
+}
+
+// The reply to a proposal that has no scans.
+fn lacking(reason: Str) -> Text { "OK offers=0 time=0s lacking={reason}" }
 
 fn offer_lines(reply: Str) -> List<Str> { reply.lines().filter(line => line.starts_with("OFFER")) }
 
@@ -713,14 +718,22 @@ fn offered(reply: Str) -> List<Text> {
   })
 }
 
-// Approves an offer, and reports one reading in every pixel.
-fn scan_evenly(offer: Str, reading: Int) {
-  id = offer.words().get(1) else panic("an offer has a number")
+fn passes_in(reply: Str) -> List<Pass> { offer_lines(reply).map(Pass.of_offer) }
+
+fn id_of(offer: Str) -> Int {
+  offer.words().get(1)?.to_int() else panic("an offer has a number")
+}
+
+// Approves an offer and reports its rows, given the pixel at each x and y.
+fn run_offer(offer: Str, pixel_at: fn(Int, Int) -> Text) {
   pass = Pass.of_offer(offer)
-  expect send("APPROVE {id}").starts_with("OK")
-  for row in 0..pass.rows {
-    expect send("ROW {id} {row}{" {reading}".repeat(pass.columns)}").starts_with("OK")
-  }
+  approved = send("APPROVE {id_of(offer)}")
+  expect approved.starts_with("OK")
+  readings = grid(pass.columns, pass.rows, (column, row) => {
+    pixel_at(pass.x + column * pass.step, pass.y + row * pass.step)
+  })
+
+  report(id_of(offer), readings, left: model.micros(approved, "left") * 1us)
 }
 
 test "a lost survey row through a vein is scanned with it, and a row of zeros isn't" {
@@ -747,7 +760,7 @@ test "a lost survey row through a vein is scanned with it, and a row of zeros is
 test "a gap beside a rich cell is proposed, passes nothing on, and stays unmeasured" {
   with_survey("10 900 - - 10", _ => {
     want_copper()
-    expect offered(propose_at(50)) == ["x=100 y=0 columns=4 rows=2 time=2.08s"]
+    expect offered(propose(50)) == ["x=100 y=0 columns=4 rows=2 time=2.08s"]
     expect send("MAP Cu").lines().has("AREA x=200 y=0 width=200 height=100 unmeasured")
   })
 }
@@ -755,15 +768,15 @@ test "a gap beside a rich cell is proposed, passes nothing on, and stays unmeasu
 test "a gap can be filled at the survey's step, and its reading then decides the next gap" {
   with_survey("10 900 - - 10", _ => {
     want_copper()
-    reply = propose_at(100)
+    reply = propose(100)
     expect offered(reply) == ["x=200 y=0 columns=1 rows=1 time=1.51s"]
 
     reading = each(900, 10)
-    scan_evenly(reply.lines()[0], reading)
+    run_offer(reply.lines()[0], (_, _) => "{reading}")
     if reading == 900 {
-      expect offered(propose_at(100)) == ["x=300 y=0 columns=1 rows=1 time=1.51s"]
+      expect offered(propose(100)) == ["x=300 y=0 columns=1 rows=1 time=1.51s"]
     } else {
-      expect propose_at(100) == "OK offers=0 time=0s lacking=patches"
+      expect propose(100) == lacking("patches")
     }
   })
 }
@@ -771,40 +784,40 @@ test "a gap can be filled at the survey's step, and its reading then decides the
 test "a gap between a dull cell and a rich one makes no boundary" {
   with_survey("10 - 900", _ => {
     _ = send("WANT edge Cu threshold=100")
-    expect propose_at(50) == "OK offers=0 time=0s lacking=patches"
+    expect propose(50) == lacking("patches")
   })
 }
 
 test "a gap beside a boundary is proposed with it" {
   with_survey("10 900 - 900", _ => {
     _ = send("WANT edge Cu threshold=100")
-    expect offered(propose_at(50)) == ["x=0 y=0 columns=6 rows=2 time=2.12s"]
+    expect offered(propose(50)) == ["x=0 y=0 columns=6 rows=2 time=2.12s"]
   })
 }
 
 test "a finer scan of its neighbor doesn't change a gap's promise, and a zone still protects it" {
   with_survey("900 -", _ => {
     want_copper()
-    scan_evenly(send("QUOTE x=0 y=0 columns=2 rows=2 step=50 dwell=10ms").lines()[0], 10)
-    expect offered(propose_at(50)) == ["x=100 y=0 columns=2 rows=2 time=2.04s"]
+    run_offer(send("QUOTE x=0 y=0 columns=2 rows=2 step=50 dwell=10ms").lines()[0], (_, _) => "10")
+    expect offered(propose(50)) == ["x=100 y=0 columns=2 rows=2 time=2.04s"]
     expect send("PROTECT x=100 y=0 width=100 height=100 limit=15ms") == "OK"
-    expect propose_at(50) == "OK offers=0 time=0s lacking=exposure"
+    expect propose(50) == lacking("exposure")
   })
 }
 
 test "a wide gap fills in at a finer step than the survey's" {
   with_survey("900 - - - - -", _ => {
     want_copper()
-    var reply = propose_at(50)
+    var reply = propose(50)
     expect offered(reply) == ["x=0 y=0 columns=4 rows=2 time=2.08s"]
     for x in 200..600 by 100 {
-      scan_evenly(reply.lines()[0], 900)
-      reply = propose_at(50)
+      run_offer(reply.lines()[0], (_, _) => "900")
+      reply = propose(50)
       expect offered(reply) == ["x={x} y=0 columns=2 rows=2 time=2.04s"]
     }
 
-    scan_evenly(reply.lines()[0], 900)
-    expect propose_at(50) == no_patches
+    run_offer(reply.lines()[0], (_, _) => "900")
+    expect propose(50) == lacking("patches")
     expect send("MAP") == "AREA x=0 y=0 width=600 height=100 step=50\nOK areas=1"
   })
 }
@@ -812,10 +825,10 @@ test "a wide gap fills in at a finer step than the survey's" {
 test "a finer pixel only gives promise to a gap that it touches" {
   with_survey("900 - - - - -", _ => {
     want_copper()
-    _ = propose_at(50)
+    _ = propose(50)
     _ = send("APPROVE 1")
     for row in 0..2 { expect send("ROW 1 {row} 900 900 900 10").starts_with("OK") }
-    expect propose_at(50) == no_patches
+    expect propose(50) == lacking("patches")
   })
 }
 
@@ -825,7 +838,7 @@ test "the rows that an aborted survey never reported are gaps" {
     _ = send("ROW 0 0 10,5 900,5 10,5 10,5")
     _ = send("ABORT 0 exposed={each(1, 3)}")
     _ = send("WANT rich Fe threshold=100")
-    expect offered(propose_at(100)) == ["x=100 y=100 columns=1 rows=1 time=2.51s"]
+    expect offered(propose(100)) == ["x=100 y=100 columns=1 rows=1 time=2.51s"]
   })
 }
 
@@ -834,22 +847,28 @@ test "the rows that an aborted survey never reported are gaps" {
 test "when a thin scan rules out a rich cell, the reply says that a finer step is needed" {
   with_survey("10 900 10", _ => {
     want_copper()
-    scan_evenly(send("QUOTE x=100 y=40 columns=10 rows=2 step=10 dwell=10ms").lines()[0], 900)
-    expect propose_at(50) == "OK offers=0 time=0s lacking=step"
+    run_offer(
+      send("QUOTE x=100 y=40 columns=10 rows=2 step=10 dwell=10ms").lines()[0],
+      (_, _) => "900",
+    )
+    expect propose(50) == lacking("step")
 
-    reply = propose_at(10)
+    reply = propose(10)
     expect offered(reply)
       == ["x=100 y=0 columns=10 rows=4 time=3.4s", "x=100 y=60 columns=10 rows=4 time=3.4s"]
-    for offer in reply.lines()[..2] { scan_evenly(offer, 900) }
-    expect propose_at(50) == "OK offers=0 time=0s lacking=patches"
+    for offer in reply.lines()[..2] { run_offer(offer, (_, _) => "900") }
+    expect propose(50) == lacking("patches")
   })
 }
 
 test "a gap that a finer scan has partly measured needs a finer step than the survey's" {
   with_survey("900 -", _ => {
     want_copper()
-    scan_evenly(send("QUOTE x=100 y=0 columns=2 rows=1 step=50 dwell=10ms").lines()[0], 10)
-    expect propose_at(100) == "OK offers=0 time=0s lacking=step"
+    run_offer(
+      send("QUOTE x=100 y=0 columns=2 rows=1 step=50 dwell=10ms").lines()[0],
+      (_, _) => "10",
+    )
+    expect propose(100) == lacking("step")
   })
 }
 
@@ -865,7 +884,7 @@ const no_signal = "ERR threshold the survey has no signal, so give threshold= yo
 test "a survey of noise gets no default threshold, and its goals and offers stay" {
   with_survey("40 46 38 44 41 52 43", _ => {
     expect send("WANT rich Cu threshold=50") == "OK threshold=50"
-    expect propose_at(50).starts_with("OFFER 1 ")
+    expect propose(50).starts_with("OFFER 1 ")
     status = send("STATUS")
     expect status.starts_with("GOAL rich Cu weight=1 threshold=50\nSCAN 0 ")
 
@@ -1054,7 +1073,7 @@ test "there's room for 32 regions, which can still be replaced and forgotten" {
 test "skipping a region withdraws just the offers that overlap it" {
   with_survey("900,0{" 10,0".repeat(60)} 900,0", "elements=Cu,S", _ => {
     want_copper()
-    expect offered(propose_at(10)).size == 2
+    expect offered(propose(10)).size == 2
     offers = status_lines("OFFER")
     _ = send_region("all x=0 width=6200")
     _ = send_region("between x=100 width=6000 skip=yes")
@@ -1093,23 +1112,21 @@ test "whatever fails, a confirmed skip is kept, and its offer is withdrawn with 
 
 // ## Skipped ground
 
-const no_patches = "OK offers=0 time=0s lacking=patches"
-
 test "a proposal goes around a skipped region until it's forgotten, and a quote may cross it" {
   with_survey("900,0 10,0 900,0", "elements=Cu,S", _ => {
     want_copper()
-    expect offered(propose_at(50)) == ["x=0 y=0 columns=6 rows=2 time=2.12s"]
+    expect offered(propose(50)) == ["x=0 y=0 columns=6 rows=2 time=2.12s"]
     expect send_region("clip x=100 width=100 skip=yes") == "OK"
     expect send("APPROVE 1") == "ERR offer scan 1 isn't on offer"
-    expect offered(propose_at(50))
+    expect offered(propose(50))
       == ["x=0 y=0 columns=2 rows=2 time=2.04s", "x=200 y=0 columns=2 rows=2 time=2.04s"]
     expect offered(send("QUOTE x=100 y=0 columns=2 rows=2 step=50 dwell=10ms"))
       == ["x=100 y=0 columns=2 rows=2 time=2.04s"]
 
     expect send("FORGET clip") == "OK"
-    expect offered(propose_at(50)) == ["x=0 y=0 columns=6 rows=2 time=2.12s"]
+    expect offered(propose(50)) == ["x=0 y=0 columns=6 rows=2 time=2.12s"]
     _ = send_region("all x=0 width=300 skip=yes")
-    expect propose_at(50) == no_patches
+    expect propose(50) == lacking("patches")
   })
 }
 
@@ -1117,7 +1134,7 @@ test "a skipped pixel is never one side of a boundary" {
   with_survey("10,0 900,0 900,0 10,500", "elements=Cu,S", _ => {
     _ = send_region("resin x=0 width=100 skip=yes")
     _ = send("WANT edge Cu threshold=100")
-    expect offered(propose_at(50)) == ["x=200 y=0 columns=4 rows=2 time=2.08s"]
+    expect offered(propose(50)) == ["x=200 y=0 columns=4 rows=2 time=2.08s"]
   })
 }
 
@@ -1125,7 +1142,7 @@ test "a skipped pixel gives no promise to a gap, and a skipped gap takes none" {
   with_survey("900,0 -", "elements=Cu,S", _ => {
     want_copper()
     _ = send_region("clip x={each(0, 100)} width=100 skip=yes")
-    expect propose_at(100) == no_patches
+    expect propose(100) == lacking("patches")
   })
 }
 
@@ -1149,7 +1166,7 @@ test "however a proposal races with a skip, no offer is left on the skipped grou
     (_, skipped) = simulate(
       only: [],
       () => tasks.all(
-        () => propose_at(50),
+        () => propose(50),
         () => send_on("colleague", "REGION clip x=100 y=0 width=100 height=100 skip=yes"),
       ),
     )
@@ -1180,7 +1197,7 @@ test "a goal in a region takes its threshold and its patches from there" {
   with_survey(slice_in_resin, "elements=Cu,S", _ => {
     _ = send_region("slice x=400 width=500")
     expect send("WANT rich Cu in=slice") == "OK threshold=160"
-    expect offered(propose_at(50)) == ["x=800 y=0 columns=2 rows=2 time=2.04s"]
+    expect offered(propose(50)) == ["x=800 y=0 columns=2 rows=2 time=2.04s"]
     expect send("WANT rich Cu") == "OK threshold=11"
     both: List<Text> = [
       "GOAL rich Cu weight=1 threshold=160 in=slice",
@@ -1198,11 +1215,11 @@ test "a goal follows its region, which can't be forgotten until the goal is drop
   with_survey("900,0 10,0 900,0", "elements=Cu,S", _ => {
     _ = send_region("a x=0 width=100")
     _ = send("WANT rich Cu threshold=100 in=a")
-    expect offered(propose_at(50)) == ["x=0 y=0 columns=2 rows=2 time=2.04s"]
+    expect offered(propose(50)) == ["x=0 y=0 columns=2 rows=2 time=2.04s"]
     _ = send_region("a x=100 width=200")
-    expect offered(propose_at(50)) == ["x=200 y=0 columns=2 rows=2 time=2.04s"]
+    expect offered(propose(50)) == ["x=200 y=0 columns=2 rows=2 time=2.04s"]
     _ = send_region("a x=100 width=200 skip=yes")
-    expect propose_at(50) == no_patches
+    expect propose(50) == lacking("patches")
 
     expect send("WANT rich Cu weight=0") == "OK"
     expect send("FORGET a") == "ERR state a goal uses that region"
@@ -1223,9 +1240,9 @@ test "two regions with the same rectangle make two goals, whose weights add up" 
 
     first = "x=0 y=0 columns=2 rows=2 time=2.04s"
     last = "x=200 y=0 columns=2 rows=2 time=2.04s"
-    expect offered(propose_at(50)) == [last, first]
+    expect offered(propose(50)) == [last, first]
     _ = send("WANT rich Cu weight=0 in=c")
-    expect offered(propose_at(50)) == [first, last]
+    expect offered(propose(50)) == [first, last]
   })
 }
 
@@ -1236,7 +1253,7 @@ test "a scan may cross ground that's no goal's" {
       _ = send("WANT rich Cu threshold=100 in={x}")
     }
 
-    expect offered(propose_at(50)) == ["x=0 y=0 columns=6 rows=2 time=2.12s"]
+    expect offered(propose(50)) == ["x=0 y=0 columns=6 rows=2 time=2.12s"]
   })
 }
 
@@ -1291,17 +1308,17 @@ test "a goal isn't saved if its region was forgotten while it was being worked o
 test "two minerals are two goals, and each finer pixel goes by its own readings" {
   with_survey("900,900 10,10 900,10", "elements=Cu,S", _ => {
     _ = send("WANT rich Cu threshold=100 where=S<900")
-    expect offered(propose_at(50)) == ["x=200 y=0 columns=2 rows=2 time=2.04s"]
+    expect offered(propose(50)) == ["x=200 y=0 columns=2 rows=2 time=2.04s"]
     _ = send("WANT rich Cu threshold=100 where=S>=900")
-    expect offered(propose_at(50)) == ["x=0 y=0 columns=6 rows=2 time=2.12s"]
+    expect offered(propose(50)) == ["x=0 y=0 columns=6 rows=2 time=2.12s"]
     expect send("WANT rich Cu weight=0 where=S>=900") == "OK"
     expect status_lines("GOAL") == ["GOAL rich Cu weight=1 threshold=100 where=S<900"]
 
-    expect propose_at(50).starts_with("OFFER 3 x=200 y=0 columns=2 rows=2 ")
+    expect propose(50).starts_with("OFFER 3 x=200 y=0 columns=2 rows=2 ")
     _ = send("APPROVE 3")
     _ = send("ROW 3 0 900,10 900,900")
     _ = send("ROW 3 1 10,10 10,10")
-    expect offered(propose_at(10)) == ["x=200 y=0 columns=5 rows=5 time=3.75s"]
+    expect offered(propose(10)) == ["x=200 y=0 columns=5 rows=5 time=3.75s"]
   })
 }
 
@@ -1311,9 +1328,9 @@ test "a ratio decides what's promising" {
     wants_high = each(true, false)
     _ = send("WANT rich Cu threshold=100 where=Cu/S{if wants_high { ">=" } else { "<" }}1.1")
     if is_high == wants_high {
-      expect offered(propose_at(50)) == ["x=0 y=0 columns=2 rows=2 time=2.04s"]
+      expect offered(propose(50)) == ["x=0 y=0 columns=2 rows=2 time=2.04s"]
     } else {
-      expect propose_at(50) == no_patches
+      expect propose(50) == lacking("patches")
     }
   })
 }
@@ -1321,7 +1338,7 @@ test "a ratio decides what's promising" {
 test "zero over zero is never promising" {
   with_survey("900,0,0", "elements=Fe,Cu,S", _ => {
     _ = send("WANT rich Fe threshold=100 where={each("Cu/S<1", "Cu/S>=0")}")
-    expect propose_at(50) == no_patches
+    expect propose(50) == lacking("patches")
   })
 }
 
@@ -1329,17 +1346,17 @@ test "the far side of a boundary needn't meet the conditions" {
   with_survey("10,0 900,0 900,0 10,500", "elements=Cu,S", _ => {
     _ = send_region("resin x=0 width=100 skip=yes")
     _ = send("WANT edge Cu threshold=100 where=S<100")
-    expect offered(propose_at(50)) == ["x=200 y=0 columns=4 rows=2 time=2.08s"]
+    expect offered(propose(50)) == ["x=200 y=0 columns=4 rows=2 time=2.08s"]
   })
 }
 
 test "a boundary with a condition is followed on both sides, down to the finest step" {
   with_survey("900 10 300 10", _ => {
     _ = send("WANT edge Cu threshold=100 where=Cu>=500")
-    expect offered(propose_at(50)) == ["x=0 y=0 columns=4 rows=2 time=2.08s"]
+    expect offered(propose(50)) == ["x=0 y=0 columns=4 rows=2 time=2.08s"]
     _ = send("APPROVE 1")
     for row in 0..2 { expect send("ROW 1 {row} 900 900 10 10").starts_with("OK") }
-    expect offered(propose_at(10)) == ["x=50 y=0 columns=10 rows=10 time=7s"]
+    expect offered(propose(10)) == ["x=50 y=0 columns=10 rows=10 time=7s"]
   })
 }
 
@@ -1347,7 +1364,7 @@ test "both sides of a boundary with a condition have to lie in the goal's ground
   with_survey("900 10 300 10", _ => {
     _ = send_region("first x=0 width=100")
     _ = send("WANT edge Cu threshold=100 where=Cu>=500 in=first")
-    expect propose_at(50) == no_patches
+    expect propose(50) == lacking("patches")
   })
 }
 
@@ -1356,9 +1373,9 @@ test "the far side of a boundary gives its promise to a gap, if the near side me
     least = each(500, 901)
     _ = send("WANT edge Cu threshold=100 where=Cu>={least}")
     if least == 500 {
-      expect offered(propose_at(50)) == ["x=0 y=0 columns=6 rows=2 time=2.12s"]
+      expect offered(propose(50)) == ["x=0 y=0 columns=6 rows=2 time=2.12s"]
     } else {
-      expect propose_at(50) == no_patches
+      expect propose(50) == lacking("patches")
     }
   })
 }
@@ -1367,9 +1384,9 @@ test "a gap in the ground takes promise only from a neighbor there that meets th
   with_survey("900,900 - 10,10 - 900,10 -", "elements=Cu,S", _ => {
     _ = send_region("a x=0 width=500")
     _ = send("WANT rich Cu threshold=100 in=a where=S<100")
-    expect offered(propose_at(50)) == ["x=300 y=0 columns=4 rows=2 time=2.08s"]
+    expect offered(propose(50)) == ["x=300 y=0 columns=4 rows=2 time=2.08s"]
     _ = send_region("a x=0 width=400")
-    expect propose_at(50) == no_patches
+    expect propose(50) == lacking("patches")
   })
 }
 
@@ -1379,10 +1396,10 @@ test "a pixel that's measured again goes by its later readings, but not for a de
     _ = send("APPROVE 1")
     _ = send("ROW 1 0 900,0")
     expect send("WANT rich Cu where=S>=100") == "OK threshold=15"
-    expect propose_at(50) == no_patches
+    expect propose(50) == lacking("patches")
     expect send("WANT rich Cu where=S<100") == too_noisy(11)
     _ = send("WANT rich Cu threshold=100 where=S<100")
-    expect offered(propose_at(50)) == ["x=500 y=0 columns=2 rows=2 time=2.04s"]
+    expect offered(propose(50)) == ["x=500 y=0 columns=2 rows=2 time=2.04s"]
   })
 }
 
@@ -1469,25 +1486,21 @@ fn want_copper() {
   expect send("WANT rich Cu threshold=100") == "OK threshold=100"
 }
 
-fn propose_with(options: Str) -> Text { send("PROPOSE step=50 dwell=10ms {options}") }
-
 test "a margin is rounded up to whole pixels, and holds for one request" {
   with_survey(middle_grain, _ => {
     want_copper()
-    expect offered(propose_with(each("margin=50", "margin=1")))
+    expect offered(propose(50, each("margin=50", "margin=1")))
       == ["x=150 y=50 columns=4 rows=4 time=3.16s"]
-    expect offered(propose_with(each("margin=0", "")))
-      == ["x=200 y=100 columns=2 rows=2 time=2.04s"]
-    expect offered(send("PROPOSE step=10 dwell=10ms margin=25"))
-      == ["x=170 y=70 columns=16 rows=16 time=11.56s"]
+    expect offered(propose(50, each("margin=0", ""))) == ["x=200 y=100 columns=2 rows=2 time=2.04s"]
+    expect offered(propose(10, "margin=25")) == ["x=170 y=70 columns=16 rows=16 time=11.56s"]
   })
 }
 
 test "a margin stops at the sample's edge, and the other sides still get theirs" {
   with_survey(corner_grain, _ => {
     want_copper()
-    expect offered(propose_with("margin=50")) == ["x=0 y=0 columns=3 rows=3 time=2.59s"]
-    expect offered(propose_with("margin=100000")) == ["x=0 y=0 columns=10 rows=6 time=4.6s"]
+    expect offered(propose(50, "margin=50")) == ["x=0 y=0 columns=3 rows=3 time=2.59s"]
+    expect offered(propose(50, "margin=100000")) == ["x=0 y=0 columns=10 rows=6 time=4.6s"]
   })
 }
 
@@ -1498,20 +1511,20 @@ test "a margin may leave a goal's region, and is charged, reported and mapped li
     _ = send("REGION a x=200 y=100 width=100 height=100")
     _ = send("WANT rich Cu threshold=100 in=a")
     expect status_lines("GOAL") == ["GOAL rich Cu weight=1 threshold=100 in=a"]
-    expect offered(propose_with("margin=50")) == ["x=150 y=50 columns=4 rows=4 time=3.16s"]
+    expect offered(propose(50, "margin=50")) == ["x=150 y=50 columns=4 rows=4 time=3.16s"]
     expect send("APPROVE 1") == "OK left=59m56.84s state=scanning scan=1 next=0"
     expect send("ROW 1 0 900 10 10 10").starts_with("OK")
     for row in 1..4 { expect send("ROW 1 {row} 10 10 10 10").starts_with("OK") }
     expect send("MAP").contains("AREA x=150 y=50 width=200 height=200 step=50\n")
     want_copper()
-    expect offered(propose_at(10)) == ["x=150 y=50 columns=5 rows=5 time=3.75s"]
+    expect offered(propose(10)) == ["x=150 y=50 columns=5 rows=5 time=3.75s"]
   })
 }
 
 test "where two margins would meet, the earlier scan is served first" {
   with_survey(two_grains, _ => {
     want_copper()
-    reply = propose_with("margin=100")
+    reply = propose(50, "margin=100")
     expect offered(reply)
       == ["x=100 y=100 columns=6 rows=4 time=3.24s", "x=100 y=0 columns=6 rows=2 time=2.12s"]
     expect last_line(reply) == "OK offers=2 time=5.36s"
@@ -1522,20 +1535,20 @@ test "margins only get the time that's spare, and the earlier scan gets it first
   with_survey(two_grains, _ => {
     want_copper()
     later = "x=200 y=0 columns=2 rows=2 time=2.04s"
-    expect offered(propose_with("margin=50 time=4.66s"))
+    expect offered(propose(50, "margin=50 time=4.66s"))
       == ["x=150 y=150 columns=4 rows=3 time=2.62s", later]
-    expect offered(propose_with("margin=50 time=4.08s"))
+    expect offered(propose(50, "margin=50 time=4.08s"))
       == ["x=200 y=200 columns=2 rows=2 time=2.04s", later]
-    expect propose_with("margin=50 time=1s") == "OK offers=0 time=0s lacking=time"
+    expect propose(50, "margin=50 time=1s") == lacking("time")
   })
 }
 
 test "a margin changes nothing that's lacking, and one that makes no sense is refused" {
   with_survey(grid(5, 3, (_, _) => "10"), _ => {
     want_copper()
-    expect propose_with("margin=50") == no_patches
+    expect propose(50, "margin=50") == lacking("patches")
     for value in ["100001", "-1", "2.5", ""] {
-      expect propose_with("margin={value}")
+      expect propose(50, "margin={value}")
         == "ERR bad margin must be a whole number from 0 to 100000"
     }
 
@@ -1548,38 +1561,26 @@ test "a margin stops at ground that's skipped, out of exposure or already measur
     want_copper()
     _ = send("REGION clip x=100 y=100 width=100 height=100 skip=yes")
     _ = send("PROTECT x=399 y=150 width=1 height=1 limit=19ms")
-    scan_evenly(send("QUOTE x=250 y=0 columns=1 rows=1 step={each(50, 10)} dwell=10ms"), 10)
-    expect offered(propose_with("margin=100")) == ["x=200 y=50 columns=3 rows=5 time=3.65s"]
+    run_offer(
+      send("QUOTE x=250 y=0 columns=1 rows=1 step={each(50, 10)} dwell=10ms"),
+      (_, _) => "10",
+    )
+    expect offered(propose(50, "margin=100")) == ["x=200 y=50 columns=3 rows=5 time=3.65s"]
     expect send("APPROVE 2").starts_with("OK")
   })
 }
 
 // ## Playing proposals out
 
-fn propose_passes(request: Str) -> List<Pass> { offer_lines(send(request)).map(Pass.of_offer) }
-
-// Runs every offer, with the survey's reading in each pixel, until the request offers nothing.
-// Returns the scans, and what was lacking then.
-fn play_out(request: Str, cell_at: fn(Int, Int) -> Text) -> (List<Pass>, Text) {
+// Runs every offer at step 10, with its cell's reading in each pixel, until nothing is offered.
+// Returns the scans, and the last reply.
+fn play_out(cell_at: fn(Int, Int) -> Text, options: Str = "") -> (List<Pass>, Text) {
   var passes = List<Pass>()
   loop {
-    reply = send(request)
-    if model.field(reply, "lacking") is some(lacking) { return (passes, Text(lacking)) }
-    expect reply.starts_with("OFFER")
-    for offer in offer_lines(reply) {
-      id = offer.words().get(1) else panic("an offer has a number")
-      pass = Pass.of_offer(offer)
-      expect send("APPROVE {id}").starts_with("OK")
-      for row in 0..pass.rows {
-        pixels = List.filled_by(pass.columns, column => {
-          cell_at((pass.x + column * pass.step) / 100, (pass.y + row * pass.step) / 100)
-        })
-
-        expect send("ROW {id} {row} {pixels.join(" ")}").starts_with("OK")
-      }
-
-      passes.push(pass)
-    }
+    reply = propose(10, options)
+    if not reply.starts_with("OFFER") { return (passes, reply) }
+    for offer in offer_lines(reply) { run_offer(offer, (x, y) => cell_at(x / 100, y / 100)) }
+    passes.append(passes_in(reply))
   }
 }
 
@@ -1600,7 +1601,6 @@ fn whole_cells(passes: [Pass], grain: Str, cell_at: fn(Int, Int) -> Text) -> Int
 // ## Rich ground in a poorer host
 
 const gold = "500,900"
-const fine_request = "PROPOSE step=10 dwell=10ms"
 
 // Runs `scenario` on a square survey, with a weighty goal for gold and a light one for its iron
 // host.
@@ -1619,13 +1619,13 @@ fn gold_in_corners(column: Int, row: Int) -> Text {
 test "when time is short, a light goal doesn't push out a weighty one's grains" {
   (time, option) = each(("20s", ""), ("2m30s", ""), ("1h", "time=20s"), ("2m31s", "time=14s"))
   with_gold_in_iron(time, 10, gold_in_corners, () => {
-    expect whole_cells(propose_passes("{fine_request} {option}"), gold, gold_in_corners) == 2
+    expect whole_cells(passes_in(propose(10, option)), gold, gold_in_corners) == 2
   })
 }
 
 test "with time for it all, grains are scanned along with their host" {
   with_gold_in_iron(each("1h", "2m31s"), 10, gold_in_corners, () => {
-    expect offered(send(fine_request)) == ["x=0 y=0 columns=100 rows=100 time=2m31s"]
+    expect offered(propose(10)) == ["x=0 y=0 columns=100 rows=100 time=2m31s"]
   })
 }
 
@@ -1636,9 +1636,9 @@ fn twenty_grains(column: Int, row: Int) -> Text {
 test "every weighty grain is scanned, and the rest of the time goes to its host" {
   set_time_limit(120s)
   with_gold_in_iron(each("5m", "30m", "1h"), 100, twenty_grains, () => {
-    (passes, lacking) = play_out(fine_request, twenty_grains)
+    (passes, last_reply) = play_out(twenty_grains)
     expect whole_cells(passes, gold, twenty_grains) == 20
-    expect lacking == "time"
+    expect last_reply == lacking("time")
   })
 }
 
@@ -1652,7 +1652,7 @@ fn gold_above_specks(column: Int, row: Int) -> Text {
 
 test "a grain inside its host comes before lesser specks that stand alone" {
   with_gold_in_iron("2m", 100, gold_above_specks, () => {
-    expect whole_cells(propose_passes(fine_request), gold, gold_above_specks) == 1
+    expect whole_cells(passes_in(propose(10)), gold, gold_above_specks) == 1
   })
 }
 
@@ -1667,8 +1667,8 @@ test "margins leave the time for the grains that wait for a later round" {
   time = each("5m", "1h")
   with_survey(grid(100, 100, thirty_grains), "steps=100,10 time={time}", _ => {
     want_copper()
-    (passes, lacking) = play_out("{fine_request} margin=100", thirty_grains)
-    expect (whole_cells(passes, "900", thirty_grains), lacking) == (30, "patches")
+    (passes, last_reply) = play_out(thirty_grains, "margin=100")
+    expect (whole_cells(passes, "900", thirty_grains), last_reply) == (30, lacking("patches"))
     expect (passes[0].columns, passes[0].rows) == (30, 30)
     if time == "1h" {
       expect passes.all(pass => (pass.columns, pass.rows) == (30, 30))
@@ -1679,7 +1679,7 @@ test "margins leave the time for the grains that wait for a later round" {
 test "time= limits a proposal's margins, and isn't what the later rounds have to fit" {
   with_survey(grid(100, 100, thirty_grains), "steps=100,10 time=1h", _ => {
     want_copper()
-    passes = propose_passes("{fine_request} margin=100 time=158s")
+    passes = passes_in(propose(10, "margin=100 time=158s"))
     expect passes.map(pass => pass.columns * pass.rows)
       == List.filled(1, 900) + List.filled(19, 100)
   })
@@ -1796,7 +1796,7 @@ test "a proposal that waited for its turn still stops a minute short of the shif
   with_shift(2m, _ => {
     expect send("PROPOSE step=50 dwell=20ms").starts_with("OFFER 1 ")
     wait(10s, jumps: 1)
-    expect send_patiently("PROPOSE step=50 dwell=20ms") == "OK offers=0 time=0s lacking=time"
+    expect send_patiently("PROPOSE step=50 dwell=20ms") == lacking("time")
   })
 }
 
@@ -1896,7 +1896,7 @@ fn Visitor.report(edit self, id: Int, pass: Pass, outcome: Outcome) -> Pass {
 }
 
 fn Visitor.run(edit self, offer: Str, outcome: Outcome) {
-  id = offer.words().get(1)?.to_int() else panic("an offer has a number")
+  id = id_of(offer)
   expect send("APPROVE {id}").starts_with("OK")
   exposed = @report(id, Pass.of_offer(offer), outcome)
   @model.time_left -= exposed.time()
@@ -1941,7 +1941,7 @@ fn Visitor.propose(edit self, step: Int, dwell: Int, outcome: Outcome) {
   }
 
   if passes.is_empty() {
-    lacking = if not @model.has_ground_to_refine(step) {
+    reason = if not @model.has_ground_to_refine(step) {
       "patches"
     } else if wanted.is_empty() {
       "step"
@@ -1951,7 +1951,7 @@ fn Visitor.propose(edit self, step: Int, dwell: Int, outcome: Outcome) {
       "time"
     }
 
-    expect reply == "OK offers=0 time=0s lacking={lacking}"
+    expect reply == lacking(reason)
   }
 
   for offer in offers.first_items(2) { @run(offer, outcome) }
@@ -1961,7 +1961,7 @@ fn Visitor.propose(edit self, step: Int, dwell: Int, outcome: Outcome) {
 fn Visitor.widen(edit self, step: Int, dwell: Int, margin: Int, time: Int?, outcome: Outcome) {
   request = "PROPOSE step={step} dwell={dwell}us {time.map(micros => "time={micros}us") else ""}"
   plain_reply = send(request)
-  plain = offer_lines(plain_reply).map(Pass.of_offer)
+  plain = passes_in(plain_reply)
   reply = send("{request} margin={margin}")
   if plain.is_empty() { expect reply == plain_reply }
 
