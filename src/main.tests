@@ -1,194 +1,18 @@
-// These tests run the real main on a simulated network, disk and clock.
+// Runs the real main on a simulated network, disk and clock, for the tests here and in scenes/.
 import tasks
-import time
-import server/scenarios {
-  becomes_true, close, power_loss, set_disk_fault, start, stored_rows, wait, write_bytes,
-}
+import server/scenarios { close, power_loss, set_disk_fault, start, wait, write_bytes }
 import server/slots
 import ./model { Mineral, Model, Pass }
+import ./scenes/client {
+  grid, id_of, lacking, last_line, offer_lines, offered, open_request, open_session, opening,
+  passes_in, pixel_quote, play_out, propose, quote_request, report, report_sample, run_offer, send,
+  send_on, send_region, status_lines, want_copper, whole_cells, with_sample, with_survey,
+}
 
 with scenarios
 
-fn with_server(scenario: fn()) {
+pub fn with_server(scenario: fn()) {
   scenarios.run(main, settings: ["--listen", "127.0.0.1:8090"], scenario)
-}
-
-// Sends a request on the named connection, which stays open. Returns the reply, which is empty if
-// there wasn't one.
-fn send_on(connection: Str, request: Str) -> Text {
-  write_bytes(connection, "{request}\n", 10s).bytes().utf8_lossy().trim_end()
-}
-
-fn send(request: Str) -> Text { send_on("visitor", request) }
-
-fn last_line(reply: Str) -> Text { reply.lines().last() else "" }
-
-// ## Sending a survey
-
-// Returns the token.
-fn open_session(request: Str = open_request) -> Text {
-  reply = send(request)
-  expect reply.ends_with(" state=scanning scan=0 next=0")
-  reply.trim_prefix("OK token=").cut(' ').0
-}
-
-// Reports the whole of the running scan, whose rows are the lines of `readings`. Each reply has to
-// give this much time as left.
-fn report(id: Int, readings: Str, left: Duration) {
-  rows = readings.lines()
-  for at, row in rows {
-    state = if at + 1 < rows.size { "scanning scan={id} next={at + 1}" } else { "ready" }
-    expect send("ROW {id} {at} {row}") == "OK left={time.format_duration(left)} state={state}"
-  }
-}
-
-// Readings with a line for each row, given the pixel in each column and row.
-fn grid(columns: Int, rows: Int, pixel_at: fn(Int, Int) -> Text) -> Text {
-  List
-    .filled_by(rows, row => List.filled_by(columns, column => pixel_at(column, row)).join(" "))
-    .join("\n")
-}
-
-const usual_fields =
-  "elements=Cu steps=100,50,10 dwell=10ms limit=100ms time=1h setup=1s turnaround=500ms"
-
-// An OPEN with the usual fields, except those that `changes` gives.
-fn opening(columns: Int, rows: Int, changes: Str = "") -> Text {
-  kept = usual_fields.words().filter(word => model.field(changes, word.cut('=').0) is none)
-  "OPEN columns={columns} rows={rows} {kept.join(" ")} {changes}"
-}
-
-// Runs `scenario` in a session whose survey has a row for each line, and passes it the token.
-fn with_survey(survey: Str, changes: Str = "", scenario: fn(Text)) {
-  rows = survey.lines()
-  request = opening(rows[0].words().count(), rows.size, changes)
-  with_server(() => {
-    token = open_session(request)
-    report(0, survey, left: model.micros(request, "time") * 1us)
-    scenario(token)
-  })
-}
-
-// ## The sample that most tests use
-
-// It's 400 by 300 micrometers.
-const open_request = "OPEN elements=Fe,Cu columns=4 rows=3 steps=100,50,10 dwell=10ms limit=100ms"
-  + " time=1m setup=2s turnaround=500ms"
-
-// Two cells are rich in iron, one is rich in copper, and one wasn't measured.
-const sample_survey = """
-  10,5 10,5 10,5 10,5
-  10,5 900,5 800,5 10,5
-  10,400 10,5 10,5 -
-  """
-
-fn report_sample() { report(0, sample_survey, left: 1m) }
-
-// Runs `scenario` in a session that has that survey, and passes it the token.
-fn with_sample(scenario: fn(Text)) {
-  with_server(() => {
-    token = open_session()
-    report_sample()
-    scenario(token)
-  })
-}
-
-// ## Sessions
-
-test "each session gets a token of its own" {
-  with_server(() => {
-    first = open_session()
-    expect first.size == 32
-    expect open_session() != first
-  })
-}
-
-test "a setup that makes no sense is refused with the reason" {
-  with_server(() => {
-    cases = [
-      (" time=1m", "", "bad time= is missing"),
-      ("time=1m", "time=1m time=2m", "bad a field is given twice"),
-      ("time=1m", "time=1m color=red", "bad a field doesn't belong to this command"),
-      ("time=1m", "1m", "bad expected name=value"),
-      ("rows=3", "rows=0", "bad rows must be a whole number from 1 to 4096"),
-      ("10ms", "1500ns", "bad dwell must be a time from 1us to 1h0m0s, in whole microseconds"),
-      ("1m", "-1m", "bad time must be a time from 0s to 1000h0m0s, in whole microseconds"),
-      ("10ms", "101ms", "bad the survey's dwell is already over the limit"),
-      ("50,10", "50,20", "bad each step must be finer than the one before, and divide it"),
-      ("Fe,Cu", "Fe,Fe", "bad Fe is listed twice"),
-      ("Fe,Cu", "Fe,", "bad an element's name is 1 to 16 letters or digits"),
-      ("Fe,Cu", "a,b,c,d,e,f,g,h,i", "quota too many elements"),
-      ("100,50,10", "64,32,16,8,4,2,1", "quota too many steps"),
-      ("columns=4 rows=3", "columns=2000 rows=1001", "quota too many pixels"),
-    ]
-    for (good, bad, reason) in cases {
-      expect send(open_request.replace(good, bad)) == "ERR {reason}"
-    }
-  })
-}
-
-test "a line that isn't a command closes the connection, and the lines after it aren't run" {
-  with_server(() => {
-    reply = write_bytes("stranger", "HELLO\n{open_request}\n", 1s)
-    expect reply.bytes() == "ERR unknown there's no such command\n"
-    expect reply.is_closed()
-  })
-}
-
-test "a line may end in a carriage return and a line feed" {
-  with_survey("900", _ => {
-    want_copper()
-    status = send("STATUS")
-    expect last_line(status) == "OK left=1h0m0s state=ready"
-    expect send("STATUS\r") == status
-  })
-}
-
-test "an empty, lowercase or overlong line closes the connection, and the session can be resumed" {
-  with_survey("900", token => {
-    want_copper()
-    (line, reason) = each(
-      ("", "unknown there's no such command"),
-      ("status", "unknown there's no such command"),
-      ("STATUS{" ".repeat(600_000)}", "bad the line is too long"),
-    )
-    reply = write_bytes("visitor", "{line}\n", 10s)
-    expect reply.bytes() == "ERR {reason}\n"
-    expect reply.is_closed()
-    expect send_on("later", "RESUME {token}") == "OK left=1h0m0s state=ready"
-  })
-}
-
-test "a session that can't be saved isn't confirmed" {
-  with_server(() => {
-    set_disk_fault(:full)
-    expect send(open_request) == "ERR down nothing was saved"
-  })
-}
-
-test "a session can only be reached by its token" {
-  with_sample(token => {
-    no_session = "ERR session OPEN a session, or RESUME one by its token"
-    for request in [
-      "MAP",
-      "FINISH",
-      "ROW 0 0 - - - -",
-      "RESUME {token.first_bytes(31)}",
-      "STATUS",
-    ] {
-      expect send_on("stranger", request) == no_session
-    }
-
-    expect send_on("colleague", "RESUME {token}") == "OK left=1m0s state=ready"
-  })
-}
-
-test "after a failed OPEN or RESUME, rows don't go to the previous session" {
-  with_server(() => {
-    _ = open_session()
-    expect send(each("OPEN rows=0", "RESUME wrong", "RESUME")).starts_with("ERR")
-    expect send("ROW 0 0 - - - -").starts_with("ERR session")
-  })
 }
 
 // ## The survey
@@ -219,12 +43,6 @@ test "a survey carries on after a power failure" {
 }
 
 // ## Approval
-
-// This takes 2s + 2 * (4 * 50ms + 500ms), which is 3.4s.
-const quote_request = "QUOTE x=100 y=100 columns=4 rows=2 step=50 dwell=50ms"
-
-// This takes 1.51s where the setup is 1s.
-const pixel_quote = "QUOTE x=0 y=0 columns=1 rows=1 step=50 dwell=10ms"
 
 fn send_results(id: Int) {
   for row in 0..2 {
@@ -701,41 +519,6 @@ test "the weights decide which element comes first" {
 
 // ## The survey's gaps
 
-fn propose(step: Int, options: Str = "") -> Text {
-  send("PROPOSE step={step} dwell=10ms {options}")
-}
-
-// The reply to a proposal that has no scans.
-fn lacking(reason: Str) -> Text { "OK offers=0 time=0s lacking={reason}" }
-
-fn offer_lines(reply: Str) -> List<Str> { reply.lines().filter(line => line.starts_with("OFFER")) }
-
-// Each offer's rectangle and time.
-fn offered(reply: Str) -> List<Text> {
-  offer_lines(reply).map(line => {
-    words = line.words().list()
-    "{words[2..6].join(" ")} {words[8]}"
-  })
-}
-
-fn passes_in(reply: Str) -> List<Pass> { offer_lines(reply).map(Pass.of_offer) }
-
-fn id_of(offer: Str) -> Int {
-  offer.words().get(1)?.to_int() else panic("an offer has a number")
-}
-
-// Approves an offer and reports its rows, given the pixel at each x and y.
-fn run_offer(offer: Str, pixel_at: fn(Int, Int) -> Text) {
-  pass = Pass.of_offer(offer)
-  approved = send("APPROVE {id_of(offer)}")
-  expect approved.starts_with("OK")
-  readings = grid(pass.columns, pass.rows, (column, row) => {
-    pixel_at(pass.x + column * pass.step, pass.y + row * pass.step)
-  })
-
-  report(id_of(offer), readings, left: model.micros(approved, "left") * 1us)
-}
-
 test "a lost survey row through a vein is scanned with it, and a row of zeros isn't" {
   middle = each("-", "0")
   survey = grid(60, 30, (column, row) => {
@@ -973,11 +756,14 @@ test "on any survey, a default stands clear of the noise and is reached, or it's
   })
 }
 
+type Column = Int where 0 <= it <= 2
+type CellNumber = Int where 0 <= it < 12
+
 test "an aimed goal's default is as if the survey had no readings outside its ground" (
   cells: [Cell; 12],
   meets: [Bool; 12],
-  first_column: Level,
-  skipped: Small,
+  first_column: Column,
+  skipped: CellNumber,
 ) {
   set_time_limit(120s)
   with_survey(drawn_survey(cells, meets), "elements=Fe,Cu", _ => {
@@ -993,13 +779,6 @@ test "an aimed goal's default is as if the survey had no readings outside its gr
 }
 
 // ## Regions
-
-// Names a region of a survey that has one row.
-fn send_region(fields: Str) -> Text { send("REGION {fields} y=0 height=100") }
-
-fn status_lines(tag: Str) -> List<Text> {
-  send("STATUS").lines().filter(line => line.starts_with("{tag} ")).map(line => Text(line))
-}
 
 test "regions are listed after the zones, and can be replaced and forgotten" {
   with_sample(_ => {
@@ -1482,10 +1261,6 @@ const two_grains = """
   10 10 900 10 10
   """
 
-fn want_copper() {
-  expect send("WANT rich Cu threshold=100") == "OK threshold=100"
-}
-
 test "a margin is rounded up to whole pixels, and holds for one request" {
   with_survey(middle_grain, _ => {
     want_copper()
@@ -1568,34 +1343,6 @@ test "a margin stops at ground that's skipped, out of exposure or already measur
     expect offered(propose(50, "margin=100")) == ["x=200 y=50 columns=3 rows=5 time=3.65s"]
     expect send("APPROVE 2").starts_with("OK")
   })
-}
-
-// ## Playing proposals out
-
-// Runs every offer at step 10, with its cell's reading in each pixel, until nothing is offered.
-// Returns the scans, and the last reply.
-fn play_out(cell_at: fn(Int, Int) -> Text, options: Str = "") -> (List<Pass>, Text) {
-  var passes = List<Pass>()
-  loop {
-    reply = propose(10, options)
-    if not reply.starts_with("OFFER") { return (passes, reply) }
-    for offer in offer_lines(reply) { run_offer(offer, (x, y) => cell_at(x / 100, y / 100)) }
-    passes.append(passes_in(reply))
-  }
-}
-
-// How many of the survey's cells the passes hold the whole of, among those that read `grain`.
-fn whole_cells(passes: [Pass], grain: Str, cell_at: fn(Int, Int) -> Text) -> Int {
-  var spots = Map<(Int, Int), Int>()
-  for pass in passes {
-    for y in pass.y..pass.y + pass.rows * pass.step by pass.step {
-      for x in pass.x..pass.x + pass.columns * pass.step by pass.step {
-        spots.get_or_insert((x / 100, y / 100), 0) += pass.step * pass.step
-      }
-    }
-  }
-
-  spots.count((cell, count) => count == 100 * 100 and cell_at(cell.0, cell.1) == grain)
 }
 
 // ## Rich ground in a poorer host
@@ -1682,47 +1429,6 @@ test "time= limits a proposal's margins, and isn't what the later rounds have to
     passes = passes_in(propose(10, "margin=100 time=158s"))
     expect passes.map(pass => pass.columns * pass.rows)
       == List.filled(1, 900) + List.filled(19, 100)
-  })
-}
-
-// ## Discarding
-
-test "only a finished session can be discarded, and then it's gone for everyone" {
-  with_sample(token => {
-    _ = send_on("colleague", "RESUME {token}")
-    expect send("DISCARD") == "ERR state FINISH the session first"
-    _ = send("FINISH")
-    expect send("DISCARD") == "OK"
-    for request in ["MAP", "DISCARD", "RESUME {token}"] {
-      expect send_on("colleague", request).starts_with("ERR session")
-    }
-  })
-}
-
-test "whatever fails during a discard, the session is either whole or gone" {
-  with_sample(token => {
-    map = send("FINISH")
-    reply = simulate(() => send("DISCARD"))
-    _ = send_on("later", "RESUME {token}")
-    after = send_on("later", "MAP")
-    expect after.starts_with("ERR session") or (after == map and reply != "OK")
-
-    // Gone means that its readings leave the store too, with no further request.
-    expect becomes_true(2m, () => stored_rows("rows").size == if after == map { 3 } else { 0 })
-  })
-}
-
-test "a discard that's cut short by a power failure is finished after the restart" {
-  with_sample(token => {
-    _ = send("FINISH")
-    set_disk_fault(:slow(2s))
-    _ = write_bytes("visitor", "DISCARD\n", 3s)
-    power_loss()
-    set_disk_fault(:ok)
-    start([])
-    expect send_on("later", "RESUME {token}").starts_with("ERR session")
-    wait(10s, jumps: 1)
-    expect stored_rows("rows").size == 0
   })
 }
 
@@ -2196,15 +1902,5 @@ test "whichever change lost its reply, the next RESUME or STATUS tells how it en
     told = send_on("colleague", question)
     _ = tasks.sleep(10s)
     expect told != "" and send_on("colleague", question) == told
-  })
-}
-
-test "a session can still be resumed and read while the disk is full" {
-  with_sample(token => {
-    status = send("STATUS")
-    set_disk_fault(:full)
-    expect send(quote_request) == "ERR down nothing was saved"
-    expect send_on("later", "RESUME {token}") == "OK left=1m0s state=ready"
-    expect send_on("later", "STATUS") == status
   })
 }
