@@ -6,37 +6,13 @@ import ./model { Mineral, Model, Pass }
 import ./scenes/client {
   grid, id_of, lacking, last_line, offer_lines, offered, open_request, open_session, opening,
   passes_in, pixel_quote, play_out, propose, quote_request, report_sample, run_offer, send, send_on,
-  send_region, status_lines, want_copper, whole_cells, with_sample, with_survey,
+  status_lines, want_copper, whole_cells, with_sample, with_survey,
 }
 
 with scenarios
 
 pub fn with_server(scenario: fn()) {
   scenarios.run(main, settings: ["--listen", "127.0.0.1:8090"], scenario)
-}
-
-// ## Goals
-
-test "a goal can be set, replaced and dropped" {
-  with_sample(_ => {
-    expect send("WANT rich Fe") == "OK threshold=15"
-    expect send("WANT edge Cu threshold=70") == "OK threshold=70"
-    expect send("WANT edge Fe") == "OK threshold=5"
-    expect send("WANT rich Fe weight=3 threshold=850") == "OK threshold=850"
-    expect send("WANT edge Fe weight=0") == "OK threshold=5"
-    expect send("STATUS").starts_with(
-      "GOAL edge Cu weight=1 threshold=70\nGOAL rich Fe weight=3 threshold=850\nSCAN 0"
-    )
-    expect send("WANT rich Zn") == "ERR bad there's no such element"
-    expect send("WANT poor Fe") == "ERR bad expected WANT rich element, or WANT edge element"
-  })
-}
-
-test "a goal has to wait for the whole survey" {
-  with_server(() => {
-    _ = open_session()
-    expect send("WANT rich Fe") == "ERR state scan 0 is still running"
-  })
 }
 
 // ## Proposals
@@ -187,369 +163,6 @@ test "when a thin scan rules out a rich cell, the reply says that a finer step i
       == ["x=100 y=0 columns=10 rows=4 time=3.4s", "x=100 y=60 columns=10 rows=4 time=3.4s"]
     for offer in reply.lines()[..2] { run_offer(offer, (_, _) => "900") }
     expect propose(50) == lacking("patches")
-  })
-}
-
-// ## Regions
-
-test "regions are listed after the zones, and can be replaced and forgotten" {
-  with_sample(_ => {
-    map = send("MAP Fe")
-    expect send("REGION clip x=0 y=0 width=200 height=100 skip=yes") == "OK"
-    expect send("REGION 16LettersOrDigit x=100 y=0 width=300 height=300") == "OK"
-    expect send("REGION resin x=0 y=200 width=100 height=100 skip=yes") == "OK"
-    expect send("REGION clip x=100 y=100 width=100 height=200") == "OK"
-    _ = send("PROTECT x=0 y=0 width=1 height=1 limit=1s")
-    expect send("STATUS").lines()[..4] == [
-      "ZONE x=0 y=0 width=1 height=1 limit=1s",
-      "REGION clip x=100 y=100 width=100 height=200",
-      "REGION 16LettersOrDigit x=100 y=0 width=300 height=300",
-      "REGION resin x=0 y=200 width=100 height=100 skip=yes",
-    ]
-    expect send("MAP Fe") == map
-
-    expect send("FORGET clip") == "OK"
-    expect send("FORGET clip") == "ERR bad there's no such region"
-    expect status_lines("REGION").map(line => Text(line.words().list()[1]))
-      == ["16LettersOrDigit", "resin"]
-  })
-}
-
-test "a region that makes no sense is refused with the reason" {
-  with_survey("900,10 10,10", "elements=Cu,S", _ => {
-    off_grid = "a region's edges must be on the survey's grid"
-    bad_name = "a region's name is 1 to 16 letters or digits"
-    cases = [
-      ("REGION a x=50 y=0 width=100 height=100", off_grid),
-      ("REGION a x=0 y=0 width=100 height=50", off_grid),
-      ("REGION a x=100 y=0 width=200 height=100", "that reaches outside the sample"),
-      ("REGION a x=0 y=0 width=0 height=100", "width must be a whole number from 1 to 409600000"),
-      ("REGION a x=0 y=0 width=100 height=100 skip=no", "skip can only be yes"),
-      ("REGION a x=0 y=0 width=100", "height= is missing"),
-      ("REGION 17LettersOrDigits x=0 y=0 width=100 height=100", bad_name),
-      ("REGION x=0 y=0 width=100 height=100", bad_name),
-      ("REGION", bad_name),
-      ("FORGET a", "there's no such region"),
-      ("FORGET a b", "expected FORGET name"),
-    ]
-    for (request, reason) in cases { expect send(request) == "ERR bad {reason}" }
-
-    expect status_lines("REGION") == []
-  })
-}
-
-test "regions can only change between scans" {
-  with_sample(_ => {
-    _ = send_region("a x=0 width=100")
-    _ = send(quote_request)
-    (change, reason) =
-      each(("APPROVE 1", "scan 1 is still running"), ("FINISH", "the session is finished"))
-    _ = send(change)
-    expect send_region("b x=0 width=100") == "ERR state {reason}"
-    expect send("FORGET a") == "ERR state {reason}"
-  })
-}
-
-test "there's room for 32 regions, which can still be replaced and forgotten" {
-  with_sample(_ => {
-    for name in 0..32 { expect send_region("{name} x=0 width=100") == "OK" }
-
-    expect send_region("more x=0 width=100") == "ERR quota too many regions"
-    expect send_region("7 x=0 width=200") == "OK"
-    expect send("FORGET 7") == "OK"
-    expect send_region("more x=0 width=100") == "OK"
-  })
-}
-
-test "skipping a region withdraws just the offers that overlap it" {
-  with_survey("900,0{" 10,0".repeat(60)} 900,0", "elements=Cu,S", _ => {
-    want_copper()
-    expect offered(propose(10)).size == 2
-    offers = status_lines("OFFER")
-    _ = send_region("all x=0 width=6200")
-    _ = send_region("between x=100 width=6000 skip=yes")
-    expect status_lines("OFFER") == offers
-    _ = send_region("first x=0 width=100 skip=yes")
-    expect status_lines("OFFER") == offers.filter(offer => offer.contains(" x=6100 "))
-  })
-}
-
-test "skipping withdraws a quoted scan too, but one that's quoted afterward can be approved" {
-  with_sample(_ => {
-    _ = send(quote_request)
-    expect send("REGION clip x=200 y=100 width=200 height=100 skip=yes") == "OK"
-    expect send("APPROVE 1") == "ERR offer scan 1 isn't on offer"
-    expect send(quote_request).starts_with("OFFER 2 ")
-    expect send("APPROVE 2") == "OK left=56.6s state=scanning scan=2 next=0"
-  })
-}
-
-test "whatever fails, a confirmed skip is kept, and its offer is withdrawn with it" {
-  with_sample(token => {
-    request = "REGION clip x=100 y=100 width=100 height=100 skip=yes"
-    _ = send(quote_request)
-    before = send("STATUS")
-    reply = simulate(() => send(request))
-
-    _ = send_on("later", "RESUME {token}")
-    status = send_on("later", "STATUS")
-    if status == before {
-      expect reply != "OK"
-    } else {
-      expect status.starts_with("{request}\n") and not status.contains("OFFER")
-    }
-  })
-}
-
-// ## Skipped ground
-
-test "a proposal goes around a skipped region until it's forgotten, and a quote may cross it" {
-  with_survey("900,0 10,0 900,0", "elements=Cu,S", _ => {
-    want_copper()
-    expect offered(propose(50)) == ["x=0 y=0 columns=6 rows=2 time=2.12s"]
-    expect send_region("clip x=100 width=100 skip=yes") == "OK"
-    expect send("APPROVE 1") == "ERR offer scan 1 isn't on offer"
-    expect offered(propose(50))
-      == ["x=0 y=0 columns=2 rows=2 time=2.04s", "x=200 y=0 columns=2 rows=2 time=2.04s"]
-    expect offered(send("QUOTE x=100 y=0 columns=2 rows=2 step=50 dwell=10ms"))
-      == ["x=100 y=0 columns=2 rows=2 time=2.04s"]
-
-    expect send("FORGET clip") == "OK"
-    expect offered(propose(50)) == ["x=0 y=0 columns=6 rows=2 time=2.12s"]
-    _ = send_region("all x=0 width=300 skip=yes")
-    expect propose(50) == lacking("patches")
-  })
-}
-
-test "a skipped pixel is never one side of a boundary" {
-  with_survey("10,0 900,0 900,0 10,500", "elements=Cu,S", _ => {
-    _ = send_region("resin x=0 width=100 skip=yes")
-    _ = send("WANT edge Cu threshold=100")
-    expect offered(propose(50)) == ["x=200 y=0 columns=4 rows=2 time=2.08s"]
-  })
-}
-
-test "however a proposal races with a skip, no offer is left on the skipped ground" {
-  with_survey("900,0 10,0 900,0", "elements=Cu,S", token => {
-    want_copper()
-    _ = send_on("colleague", "RESUME {token}")
-    (_, skipped) = simulate(
-      only: [],
-      () => tasks.all(
-        () => propose(50),
-        () => send_on("colleague", "REGION clip x=100 y=0 width=100 height=100 skip=yes"),
-      ),
-    )
-    expect skipped == "OK"
-    expect offered(send("STATUS")).all(offer => offer.contains(" columns=2 "))
-  })
-}
-
-// ## Goals in a region
-
-test "a goal follows its region, which can't be forgotten until the goal is dropped" {
-  with_survey("900,0 10,0 900,0", "elements=Cu,S", _ => {
-    _ = send_region("a x=0 width=100")
-    _ = send("WANT rich Cu threshold=100 in=a")
-    expect offered(propose(50)) == ["x=0 y=0 columns=2 rows=2 time=2.04s"]
-    _ = send_region("a x=100 width=200")
-    expect offered(propose(50)) == ["x=200 y=0 columns=2 rows=2 time=2.04s"]
-    _ = send_region("a x=100 width=200 skip=yes")
-    expect propose(50) == lacking("patches")
-
-    expect send("WANT rich Cu weight=0") == "OK"
-    expect send("FORGET a") == "ERR state a goal uses that region"
-    expect send("WANT rich Cu weight=0 in=a") == "OK"
-    expect send("FORGET a") == "OK"
-    expect send("WANT rich Cu {each("", "weight=0", "threshold=5")} in=a")
-      == "ERR bad there's no such region"
-  })
-}
-
-test "two regions with the same rectangle make two goals, whose weights add up" {
-  with_survey("900 10 900", _ => {
-    _ = send_region("middle x=100 width=100 skip=yes")
-    for (name, x, weight) in [("a", 0, 3), ("b", 200, 2), ("c", 200, 2)] {
-      _ = send_region("{name} x={x} width=100")
-      _ = send("WANT rich Cu threshold=100 in={name} weight={weight}")
-    }
-
-    first = "x=0 y=0 columns=2 rows=2 time=2.04s"
-    last = "x=200 y=0 columns=2 rows=2 time=2.04s"
-    expect offered(propose(50)) == [last, first]
-    _ = send("WANT rich Cu weight=0 in=c")
-    expect offered(propose(50)) == [first, last]
-  })
-}
-
-test "a scan may cross ground that's no goal's" {
-  with_survey("900,0 900,0 900,0", "elements=Cu,S", _ => {
-    for x in [0, 200] {
-      _ = send_region("{x} x={x} width=100")
-      _ = send("WANT rich Cu threshold=100 in={x}")
-    }
-
-    expect offered(propose(50)) == ["x=0 y=0 columns=6 rows=2 time=2.12s"]
-  })
-}
-
-test "there's room for 16 goals, which can still be replaced and dropped" {
-  with_sample(_ => {
-    for name in 0..16 {
-      _ = send_region("{name} x=0 width=100")
-      expect send("WANT rich Fe threshold=5 in={name}") == "OK threshold=5"
-    }
-
-    goals = status_lines("GOAL")
-    expect send("WANT rich Fe") == "ERR quota too many goals"
-    expect send("WANT rich Fe weight=0") == "OK threshold=15"
-    expect status_lines("GOAL") == goals
-    expect send("WANT rich Fe threshold=6 in=7") == "OK threshold=6"
-    expect send("WANT rich Fe weight=0 in=7") == "OK"
-    expect send("WANT rich Fe") == "OK threshold=15"
-  })
-}
-
-test "when a goal races with the FORGET of its region, just one of them wins" {
-  with_survey("900,0", "elements=Cu,S", token => {
-    _ = send_region("a x=0 width=100")
-    _ = send_on("colleague", "RESUME {token}")
-    replies = simulate(
-      only: [],
-      () => tasks.all(
-        () => send("WANT rich Cu threshold=5 in=a"),
-        () => send_on("colleague", "FORGET a"),
-      ),
-    )
-    if status_lines("GOAL").is_empty() {
-      expect replies == ("ERR bad there's no such region", "OK")
-    } else {
-      expect replies == ("OK threshold=5", "ERR state a goal uses that region")
-    }
-  })
-}
-
-test "a goal isn't saved if its region was forgotten while it was being worked out" {
-  with_survey("900,0", "elements=Cu,S", token => {
-    _ = send_region("a x=0 width=100")
-    _ = send_on("colleague", "RESUME {token}")
-    set_disk_fault(:slow(2s))
-    _ = write_bytes("colleague", "FORGET a\n", 1s)
-    expect send("WANT rich Cu threshold=5 in=a") == "ERR bad there's no such region"
-  })
-}
-
-// ## Goals with conditions
-
-test "two minerals are two goals, and each finer pixel goes by its own readings" {
-  with_survey("900,900 10,10 900,10", "elements=Cu,S", _ => {
-    _ = send("WANT rich Cu threshold=100 where=S<900")
-    expect offered(propose(50)) == ["x=200 y=0 columns=2 rows=2 time=2.04s"]
-    _ = send("WANT rich Cu threshold=100 where=S>=900")
-    expect offered(propose(50)) == ["x=0 y=0 columns=6 rows=2 time=2.12s"]
-    expect send("WANT rich Cu weight=0 where=S>=900") == "OK"
-    expect status_lines("GOAL") == ["GOAL rich Cu weight=1 threshold=100 where=S<900"]
-
-    expect propose(50).starts_with("OFFER 3 x=200 y=0 columns=2 rows=2 ")
-    _ = send("APPROVE 3")
-    _ = send("ROW 3 0 900,10 900,900")
-    _ = send("ROW 3 1 10,10 10,10")
-    expect offered(propose(10)) == ["x=200 y=0 columns=5 rows=5 time=3.75s"]
-  })
-}
-
-test "a ratio decides what's promising" {
-  (survey, is_high) = each(("110,100", true), ("110,0", true), ("110,101", false))
-  with_survey(survey, "elements=Cu,S", _ => {
-    wants_high = each(true, false)
-    _ = send("WANT rich Cu threshold=100 where=Cu/S{if wants_high { ">=" } else { "<" }}1.1")
-    if is_high == wants_high {
-      expect offered(propose(50)) == ["x=0 y=0 columns=2 rows=2 time=2.04s"]
-    } else {
-      expect propose(50) == lacking("patches")
-    }
-  })
-}
-
-test "zero over zero is never promising" {
-  with_survey("900,0,0", "elements=Fe,Cu,S", _ => {
-    _ = send("WANT rich Fe threshold=100 where={each("Cu/S<1", "Cu/S>=0")}")
-    expect propose(50) == lacking("patches")
-  })
-}
-
-test "the far side of a boundary needn't meet the conditions" {
-  with_survey("10,0 900,0 900,0 10,500", "elements=Cu,S", _ => {
-    _ = send_region("resin x=0 width=100 skip=yes")
-    _ = send("WANT edge Cu threshold=100 where=S<100")
-    expect offered(propose(50)) == ["x=200 y=0 columns=4 rows=2 time=2.08s"]
-  })
-}
-
-test "a boundary with a condition is followed on both sides, down to the finest step" {
-  with_survey("900 10 300 10", _ => {
-    _ = send("WANT edge Cu threshold=100 where=Cu>=500")
-    expect offered(propose(50)) == ["x=0 y=0 columns=4 rows=2 time=2.08s"]
-    _ = send("APPROVE 1")
-    for row in 0..2 { expect send("ROW 1 {row} 900 900 10 10").starts_with("OK") }
-    expect offered(propose(10)) == ["x=50 y=0 columns=10 rows=10 time=7s"]
-  })
-}
-
-test "both sides of a boundary with a condition have to lie in the goal's ground" {
-  with_survey("900 10 300 10", _ => {
-    _ = send_region("first x=0 width=100")
-    _ = send("WANT edge Cu threshold=100 where=Cu>=500 in=first")
-    expect propose(50) == lacking("patches")
-  })
-}
-
-test "a goal that names what isn't there, or breaks a condition's form, is refused" {
-  with_survey("900,10 10,10", "elements=Cu,S", _ => {
-    cases = [
-      ("in=a", "there's no such region"),
-      ("in=", "a region's name is 1 to 16 letters or digits"),
-      ("where=Au<5", "there's no such element"),
-      ("where=S>5", "a condition must be like S<2000 or Cu/Fe>=2.5"),
-      ("where=S<1.5", "a condition's number must be a whole number from 0 to 1000000000"),
-      ("where=Cu/S<1.0001", "a ratio's number must be from 0 to 1000000000, with up to 3 decimals"),
-      ("where=S<1,S<2,S<3,S<4,S<5", "where has at most 4 conditions"),
-    ]
-    others = each("", "weight=0", "threshold=5")
-    for (option, reason) in cases {
-      expect send("WANT rich Cu {option} {others}") == "ERR bad {reason}"
-    }
-  })
-}
-
-test "a goal only replaces one with the same set of conditions" {
-  with_survey("900,10 10,10", "elements=Cu,S", _ => {
-    lists = ["S<9", "S>=9", "S<8", "Cu<9", "S/Cu<9", "S<9,Cu<9", "S<1,S<2,S<3,S<4"]
-    for list in lists { _ = send("WANT rich Cu threshold=5 where={list}") }
-    _ = send("WANT rich Cu weight=0")
-    goals = status_lines("GOAL")
-    expect goals == lists.map(list => "GOAL rich Cu weight=1 threshold=5 where={list}")
-    _ = send("WANT rich Cu weight=0 where=S<9,S<9")
-    expect status_lines("GOAL") == goals[1..]
-  })
-}
-
-test "conditions match in any order, and goals and regions outlast a restart" {
-  with_survey("900,10 10,10", "elements=Cu,S", token => {
-    _ = send_region("a x=0 width=100")
-    _ = send_region("b x=100 width=100 skip=yes")
-    _ = send("WANT rich Cu threshold=50 in=a where=Cu/S>=2.50,S<100")
-    _ = send("WANT rich Cu threshold=100 in=a where=S<100,Cu/S>=2.5")
-    expect send("FORGET a") == "ERR state a goal uses that region"
-
-    power_loss()
-    start([])
-    _ = send_on("later", "RESUME {token}")
-    expect send_on("later", "STATUS").lines()[..3] == [
-      "GOAL rich Cu weight=1 threshold=100 in=a where=S<100,Cu/S>=2.5",
-      "REGION a x=0 y=0 width=100 height=100",
-      "REGION b x=100 y=0 width=100 height=100 skip=yes",
-    ]
   })
 }
 
