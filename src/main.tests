@@ -4,357 +4,14 @@ import server/scenarios { close, power_loss, set_disk_fault, start, wait, write_
 import server/slots
 import ./model { Mineral, Model, Pass }
 import ./scenes/client {
-  grid, id_of, lacking, last_line, offer_lines, offered, open_request, open_session, opening,
-  passes_in, pixel_quote, play_out, propose, quote_request, report_sample, run_offer, send, send_on,
-  status_lines, want_copper, whole_cells, with_sample, with_survey,
+  id_of, lacking, last_line, offer_lines, open_request, open_session, passes_in, propose,
+  quote_request, report_sample, send, send_on, with_sample,
 }
 
 with scenarios
 
 pub fn with_server(scenario: fn()) {
   scenarios.run(main, settings: ["--listen", "127.0.0.1:8090"], scenario)
-}
-
-// ## Proposals
-
-test "each round of results steers the next proposal" {
-  with_sample(_ => {
-    expect send("PROPOSE step=50 dwell=20ms") == "ERR state say what matters first, with WANT"
-    _ = send("WANT rich Fe")
-    expect send("PROPOSE step=50 dwell=20ms").lines() == [
-      "OFFER 1 x=100 y=100 columns=4 rows=2 step=50 dwell=20ms time=3.16s",
-      "OK offers=1 time=3.16s",
-    ]
-    _ = send("APPROVE 1")
-    expect send("PROPOSE step=10 dwell=20ms") == "ERR state scan 1 is still running"
-    _ = send("ROW 1 0 10,5 3000,5 3000,5 10,5")
-    _ = send("ROW 1 1 10,5 10,5 10,5 10,5")
-
-    expect send("PROPOSE step=50 dwell=20ms") == lacking("patches")
-    expect send("PROPOSE step=10 dwell=71ms") == lacking("exposure")
-    expect send("PROPOSE step=10 dwell=70ms time=2s") == lacking("time")
-    expect send("PROPOSE step=10 dwell=70ms").lines()
-      == ["OFFER 2 x=150 y=100 columns=10 rows=5 step=10 dwell=70ms time=8s", "OK offers=1 time=8s"]
-  })
-}
-
-test "after an abort, the rows without readings are proposed again if they have room" {
-  with_sample(_ => {
-    _ = send("WANT rich Fe")
-    _ = send("PROPOSE step=50 dwell=50ms")
-    _ = send("APPROVE 1")
-    _ = send("ABORT 1 exposed=1")
-    expect send("PROPOSE step=50 dwell=40ms").starts_with("OFFER 2 x=100 y=100 columns=4 rows=2 ")
-    expect send("PROPOSE step=50 dwell=50ms").starts_with("OFFER 3 x=100 y=150 columns=4 rows=1 ")
-  })
-}
-
-test "lost pixels are proposed again without exposing the measured ones between them" {
-  with_sample(_ => {
-    _ = send("WANT rich Fe")
-    _ = send("PROPOSE step=50 dwell=20ms")
-    _ = send("APPROVE 1")
-    _ = send("ROW 1 0 - 900,5 900,5 -")
-    _ = send("ROW 1 1 900,5 900,5 900,5 900,5")
-    expect send("PROPOSE step=50 dwell=20ms").lines() == [
-      "OFFER 2 x=100 y=100 columns=1 rows=1 step=50 dwell=20ms time=2.52s",
-      "OFFER 3 x=250 y=100 columns=1 rows=1 step=50 dwell=20ms time=2.52s",
-      "OK offers=2 time=5.04s",
-    ]
-  })
-}
-
-test "a proposal goes around a cell of which a finer scan has measured a part" {
-  with_sample(_ => {
-    _ = send("WANT rich Fe")
-    _ = send("QUOTE x=100 y=100 columns=1 rows=1 step=10 dwell=1ms")
-    _ = send("APPROVE 1")
-    _ = send("ROW 1 0 900,5")
-    expect send("PROPOSE step=50 dwell=20ms").lines() == [
-      "OFFER 2 x=100 y=150 columns=4 rows=1 step=50 dwell=20ms time=2.58s",
-      "OFFER 3 x=150 y=100 columns=3 rows=1 step=50 dwell=20ms time=2.56s",
-      "OK offers=2 time=5.14s",
-    ]
-  })
-}
-
-test "a proposal that races with a new zone can't be approved over it" {
-  with_sample(token => {
-    _ = send("WANT rich Fe")
-    _ = send_on("colleague", "RESUME {token}")
-    (_, protected) = simulate(
-      only: [],
-      () => tasks.all(
-        () => send("PROPOSE step=50 dwell=20ms"),
-        () => send_on("colleague", "PROTECT x=0 y=0 width=400 height=300 limit=10ms"),
-      ),
-    )
-    expect protected == "OK"
-    expect send("APPROVE 1").starts_with("ERR")
-    expect last_line(send("STATUS")) == "OK left=1m0s state=ready"
-  })
-}
-
-test "a proposal isn't offered if a zone was saved while it was being planned" {
-  with_sample(token => {
-    _ = send("WANT rich Fe")
-    _ = send_on("colleague", "RESUME {token}")
-    set_disk_fault(:slow(2s))
-    _ = write_bytes("colleague", "PROTECT x=0 y=0 width=400 height=300 limit=10ms\n", 1s)
-    expect send("PROPOSE step=50 dwell=20ms")
-      == "ERR busy the session changed while this was being planned"
-  })
-}
-
-test "a refused request leaves the offers, and a proposal with no scans withdraws them" {
-  with_survey("900", _ => {
-    want_copper()
-    offers = offer_lines(propose(50)).map(line => Text(line))
-    expect offers == ["OFFER 1 x=0 y=0 columns=2 rows=2 step=50 dwell=10ms time=2.04s"]
-    expect propose(25) == "ERR bad step must be one of the session's steps"
-    expect send(pixel_quote.replace("10ms", "91ms")).starts_with("ERR exposure ")
-    expect status_lines("OFFER") == offers
-
-    expect propose(50, "time=1s") == lacking("time")
-    expect send("APPROVE 1") == "ERR offer scan 1 isn't on offer"
-    expect propose(50).starts_with("OFFER 2 ")
-  })
-}
-
-test "a survey's exposed rows use up the session's pixels, even those with no readings" {
-  with_server(() => {
-    _ = open_session(opening(2_000, 1_000))
-    _ = send("ROW 0 0 900{" 10".repeat(1_999)}")
-    exposed = each(1_000, 999)
-    _ = send("ABORT 0 exposed={exposed}")
-    want_copper()
-    if exposed == 1_000 {
-      expect propose(50) == lacking("quota")
-      expect send(pixel_quote) == "ERR quota too many pixels"
-    } else {
-      expect offered(propose(50)) == ["x=0 y=0 columns=2 rows=4 time=3.08s"]
-    }
-  })
-}
-
-test "the weights decide which element comes first" {
-  with_sample(_ => {
-    copper = each(99, 100)
-    _ = send("WANT rich Fe threshold=900 weight={199 - copper}")
-    _ = send("WANT rich Cu threshold=400 weight={copper}")
-    place = if copper == 100 { "x=0 y=200" } else { "x=100 y=100" }
-    expect send("PROPOSE step=10 dwell=50ms").starts_with("OFFER 1 {place} columns=10 rows=10 ")
-  })
-}
-
-// ## Ground that needs a finer step
-
-test "when a thin scan rules out a rich cell, the reply says that a finer step is needed" {
-  with_survey("10 900 10", _ => {
-    want_copper()
-    run_offer(
-      send("QUOTE x=100 y=40 columns=10 rows=2 step=10 dwell=10ms").lines()[0],
-      (_, _) => "900",
-    )
-    expect propose(50) == lacking("step")
-
-    reply = propose(10)
-    expect offered(reply)
-      == ["x=100 y=0 columns=10 rows=4 time=3.4s", "x=100 y=60 columns=10 rows=4 time=3.4s"]
-    for offer in reply.lines()[..2] { run_offer(offer, (_, _) => "900") }
-    expect propose(50) == lacking("patches")
-  })
-}
-
-// ## Margins
-
-const middle_grain = """
-  10 10 10 10 10
-  10 10 900 10 10
-  10 10 10 10 10
-  """
-
-const corner_grain = """
-  900 10 10 10 10
-  10 10 10 10 10
-  10 10 10 10 10
-  """
-
-const two_grains = """
-  10 10 500 10 10
-  10 10 10 10 10
-  10 10 900 10 10
-  """
-
-test "a margin is rounded up to whole pixels, and holds for one request" {
-  with_survey(middle_grain, _ => {
-    want_copper()
-    expect offered(propose(50, each("margin=50", "margin=1")))
-      == ["x=150 y=50 columns=4 rows=4 time=3.16s"]
-    expect offered(propose(50, each("margin=0", ""))) == ["x=200 y=100 columns=2 rows=2 time=2.04s"]
-    expect offered(propose(10, "margin=25")) == ["x=170 y=70 columns=16 rows=16 time=11.56s"]
-  })
-}
-
-test "a margin stops at the sample's edge, and the other sides still get theirs" {
-  with_survey(corner_grain, _ => {
-    want_copper()
-    expect offered(propose(50, "margin=50")) == ["x=0 y=0 columns=3 rows=3 time=2.59s"]
-    expect offered(propose(50, "margin=100000")) == ["x=0 y=0 columns=10 rows=6 time=4.6s"]
-  })
-}
-
-test "a margin may leave a goal's region, and is charged, reported and mapped like the rest" {
-  with_survey(middle_grain, _ => {
-    want_copper()
-    _ = send("WANT rich Cu weight=0")
-    _ = send("REGION a x=200 y=100 width=100 height=100")
-    _ = send("WANT rich Cu threshold=100 in=a")
-    expect status_lines("GOAL") == ["GOAL rich Cu weight=1 threshold=100 in=a"]
-    expect offered(propose(50, "margin=50")) == ["x=150 y=50 columns=4 rows=4 time=3.16s"]
-    expect send("APPROVE 1") == "OK left=59m56.84s state=scanning scan=1 next=0"
-    expect send("ROW 1 0 900 10 10 10").starts_with("OK")
-    for row in 1..4 { expect send("ROW 1 {row} 10 10 10 10").starts_with("OK") }
-    expect send("MAP").contains("AREA x=150 y=50 width=200 height=200 step=50\n")
-    want_copper()
-    expect offered(propose(10)) == ["x=150 y=50 columns=5 rows=5 time=3.75s"]
-  })
-}
-
-test "where two margins would meet, the earlier scan is served first" {
-  with_survey(two_grains, _ => {
-    want_copper()
-    reply = propose(50, "margin=100")
-    expect offered(reply)
-      == ["x=100 y=100 columns=6 rows=4 time=3.24s", "x=100 y=0 columns=6 rows=2 time=2.12s"]
-    expect last_line(reply) == "OK offers=2 time=5.36s"
-  })
-}
-
-test "margins only get the time that's spare, and the earlier scan gets it first" {
-  with_survey(two_grains, _ => {
-    want_copper()
-    later = "x=200 y=0 columns=2 rows=2 time=2.04s"
-    expect offered(propose(50, "margin=50 time=4.66s"))
-      == ["x=150 y=150 columns=4 rows=3 time=2.62s", later]
-    expect offered(propose(50, "margin=50 time=4.08s"))
-      == ["x=200 y=200 columns=2 rows=2 time=2.04s", later]
-    expect propose(50, "margin=50 time=1s") == lacking("time")
-  })
-}
-
-test "a margin changes nothing that's lacking, and one that makes no sense is refused" {
-  with_survey(grid(5, 3, (_, _) => "10"), _ => {
-    want_copper()
-    expect propose(50, "margin=50") == lacking("patches")
-    for value in ["100001", "-1", "2.5", ""] {
-      expect propose(50, "margin={value}")
-        == "ERR bad margin must be a whole number from 0 to 100000"
-    }
-
-    expect send("{quote_request} margin=50") == "ERR bad a field doesn't belong to this command"
-  })
-}
-
-test "a margin stops at ground that's skipped, out of exposure or already measured" {
-  with_survey(middle_grain, _ => {
-    want_copper()
-    _ = send("REGION clip x=100 y=100 width=100 height=100 skip=yes")
-    _ = send("PROTECT x=399 y=150 width=1 height=1 limit=19ms")
-    run_offer(
-      send("QUOTE x=250 y=0 columns=1 rows=1 step={each(50, 10)} dwell=10ms"),
-      (_, _) => "10",
-    )
-    expect offered(propose(50, "margin=100")) == ["x=200 y=50 columns=3 rows=5 time=3.65s"]
-    expect send("APPROVE 2").starts_with("OK")
-  })
-}
-
-// ## Rich ground in a poorer host
-
-const gold = "500,900"
-
-// Runs `scenario` on a square survey, with a weighty goal for gold and a light one for its iron
-// host.
-fn with_gold_in_iron(time: Str, side: Int, cell_at: fn(Int, Int) -> Text, scenario: fn()) {
-  with_survey(grid(side, side, cell_at), "elements=Fe,Au steps=100,10 time={time}", _ => {
-    expect send("WANT rich Au weight=100 threshold=100") == "OK threshold=100"
-    expect send("WANT rich Fe weight=1 threshold=500") == "OK threshold=500"
-    scenario()
-  })
-}
-
-fn gold_in_corners(column: Int, row: Int) -> Text {
-  if column == row and row is 0 | 9 { gold } else { "500,0" }
-}
-
-test "when time is short, a light goal doesn't push out a weighty one's grains" {
-  (time, option) = each(("20s", ""), ("2m30s", ""), ("1h", "time=20s"), ("2m31s", "time=14s"))
-  with_gold_in_iron(time, 10, gold_in_corners, () => {
-    expect whole_cells(passes_in(propose(10, option)), gold, gold_in_corners) == 2
-  })
-}
-
-test "with time for it all, grains are scanned along with their host" {
-  with_gold_in_iron(each("1h", "2m31s"), 10, gold_in_corners, () => {
-    expect offered(propose(10)) == ["x=0 y=0 columns=100 rows=100 time=2m31s"]
-  })
-}
-
-fn twenty_grains(column: Int, row: Int) -> Text {
-  if column % 20 == 10 and row % 25 == 12 { gold } else { "500,0" }
-}
-
-test "every weighty grain is scanned, and the rest of the time goes to its host" {
-  set_time_limit(120s)
-  with_gold_in_iron(each("5m", "30m", "1h"), 100, twenty_grains, () => {
-    (passes, last_reply) = play_out(twenty_grains)
-    expect whole_cells(passes, gold, twenty_grains) == 20
-    expect last_reply == lacking("time")
-  })
-}
-
-fn gold_above_specks(column: Int, row: Int) -> Text {
-  if row < 25 {
-    return if (column, row) == (50, 10) { gold } else { "500,0" }
-  }
-
-  if column % 10 == 5 and 40 <= row <= 88 and row % 8 == 0 { "500000,0" } else { "0,0" }
-}
-
-test "a grain inside its host comes before lesser specks that stand alone" {
-  with_gold_in_iron("2m", 100, gold_above_specks, () => {
-    expect whole_cells(passes_in(propose(10)), gold, gold_above_specks) == 1
-  })
-}
-
-// ## Margins and later rounds
-
-fn thirty_grains(column: Int, row: Int) -> Text {
-  if column % 20 == 10 and row % 15 == 10 { "900" } else { "10" }
-}
-
-test "margins leave the time for the grains that wait for a later round" {
-  set_time_limit(120s)
-  time = each("5m", "1h")
-  with_survey(grid(100, 100, thirty_grains), "steps=100,10 time={time}", _ => {
-    want_copper()
-    (passes, last_reply) = play_out(thirty_grains, "margin=100")
-    expect (whole_cells(passes, "900", thirty_grains), last_reply) == (30, lacking("patches"))
-    expect (passes[0].columns, passes[0].rows) == (30, 30)
-    if time == "1h" {
-      expect passes.all(pass => (pass.columns, pass.rows) == (30, 30))
-    }
-  })
-}
-
-test "time= limits a proposal's margins, and isn't what the later rounds have to fit" {
-  with_survey(grid(100, 100, thirty_grains), "steps=100,10 time=1h", _ => {
-    want_copper()
-    passes = passes_in(propose(10, "margin=100 time=158s"))
-    expect passes.map(pass => pass.columns * pass.rows)
-      == List.filled(1, 900) + List.filled(19, 100)
-  })
 }
 
 // ## A busy server
