@@ -1,7 +1,9 @@
+// Single proposals, on a sample that's small enough to work out by hand. rounds.tests plays whole
+// visits.
 import ./logbook { Zone }
 import ./setup { Overheads, Setup }
 
-const now = Moment.epoch()
+pub const now = Moment.epoch()
 
 // A sample of 8 by 8 cells, each of which takes 4 by 4 pixels at the finer step.
 fn surveyed(beam_time: Int, shift_end: Moment? = none) -> Logbook {
@@ -21,7 +23,8 @@ fn surveyed(beam_time: Int, shift_end: Moment? = none) -> Logbook {
   logbook
 }
 
-fn cell(column: Int, row: Int, promise: F64) -> Patch {
+// The patch for one of its cells.
+fn patch_at(column: Int, row: Int, promise: F64) -> Patch {
   area = Rect { left: column * 8, top: row * 8, right: column * 8 + 8, bottom: row * 8 + 8 }
   Patch { area, promise }
 }
@@ -29,14 +32,14 @@ fn cell(column: Int, row: Int, promise: F64) -> Patch {
 // At this dwell, one cell takes 10 + 4 * (4 + 3), which is 38.
 const order = Order { step: 2, dwell: 1, time: none }
 
-fn areas(planned: Plan) -> List<Rect> {
+pub fn areas(planned: Plan) -> List<Rect> {
   :scans(scans) = planned else return []
   scans.map(scan => scan.area())
 }
 
 test "the most promising patch comes first, and is the one kept when time is short" {
-  weak = cell(0, 0, 1.0)
-  strong = cell(7, 7, 2.0)
+  weak = patch_at(0, 0, 1.0)
+  strong = patch_at(7, 7, 2.0)
   expect areas(plan(surveyed(76), [weak, strong], [], order, now)) == [strong.area, weak.area]
   expect areas(plan(surveyed(38), [weak, strong], [], order, now)) == [strong.area]
   expect areas(plan(surveyed(76), [weak, strong], [], Order { ..order, time: 38 }, now))
@@ -44,29 +47,52 @@ test "the most promising patch comes first, and is the one kept when time is sho
 }
 
 test "a patch that's too large is trimmed down to its richest part" {
-  found = List.filled_by(8, column => cell(column, 0, if column == 5 { 9.0 } else { 1.0 }))
+  found = List.filled_by(8, column => patch_at(column, 0, if column == 5 { 9.0 } else { 1.0 }))
   expect areas(plan(surveyed(38), found, [], order, now)) == [found[5].area]
 }
 
 test "a patch that's trimmed to a richer part than the others comes first" {
-  modest = cell(0, 0, 5.0)
-  strip = List.filled_by(8, column => cell(column, 7, if column == 5 { 6.0 } else { 1.0 }))
+  modest = patch_at(0, 0, 5.0)
+  strip = List.filled_by(8, column => patch_at(column, 7, if column == 5 { 6.0 } else { 1.0 }))
   expect areas(plan(surveyed(76), strip + [modest], [], order, now)) == [strip[5].area, modest.area]
 }
 
 test "a proposal leaves a minute to answer before the shift ends" {
-  found = [cell(0, 0, 1.0), cell(7, 7, 2.0)]
+  found = [patch_at(0, 0, 1.0), patch_at(7, 7, 2.0)]
   expect areas(plan(surveyed(999, shift_end: now + 1m + 38us), found, [], order, now)).size == 1
 }
 
 test "a margin leaves that minute too" {
   logbook = surveyed(999, shift_end: now + 1m + 42us)
-  expect areas(plan(logbook, [cell(0, 0, 1.0)], [], Order { ..order, margin: 8 }, now))
+  expect areas(plan(logbook, [patch_at(0, 0, 1.0)], [], Order { ..order, margin: 8 }, now))
     == [Rect { left: 0, top: 0, right: 10, bottom: 8 }]
 }
 
+test "there's no margin when the ground that waits would take longer than can be counted" {
+  var logbook = Logbook(Setup {
+    ..surveyed(units.max_time).setup,
+    steps: [4_096, 1],
+    columns: 40,
+    rows: 40,
+    exposure_limit: units.max_time,
+  })
+
+  logbook.abort(0, 40)
+  found = List.filled_by(400, at => Patch {
+    area: Rect { left: 0, top: 0, right: 4_096, bottom: 4_096 }.moved(
+      at % 20 * 8_192,
+      at / 20 * 8_192,
+    ),
+    promise: 1.0,
+  })
+
+  slowest = Order { step: 1, dwell: units.max_dwell, time: none }
+  expect plan(logbook, found, [], Order { ..slowest, margin: 1 }, now)
+    == plan(logbook, found, [], slowest, now)
+}
+
 test "an empty proposal says why" {
-  found = [cell(0, 0, 1.0)]
+  found = [patch_at(0, 0, 1.0)]
   expect plan(surveyed(99), [], [], order, now) == :nothing(:patches)
   expect plan(surveyed(99), found, [], Order { ..order, dwell: 6 }, now) == :nothing(:exposure)
   expect plan(surveyed(99), found, [found[0].area], Order { ..order, dwell: each(1, 6) }, now)
@@ -82,7 +108,7 @@ test "a proposal has no more scans than the session has left" {
     logbook.abort(id, 0)
   }
 
-  expect areas(plan(logbook, [cell(0, 0, 1.0), cell(7, 7, 2.0)], [], order, now)).size == 1
+  expect areas(plan(logbook, [patch_at(0, 0, 1.0), patch_at(7, 7, 2.0)], [], order, now)).size == 1
 }
 
 test "a proposal's scans together have no more pixels than the session has left" {
@@ -93,10 +119,10 @@ test "a proposal's scans together have no more pixels than the session has left"
   logbook.abort(1, 1)
   expect logbook.pixels_left() == 20
 
-  planned = areas(plan(logbook, [cell(0, 0, 1.0), cell(7, 7, 2.0)], [], order, now))
+  planned = areas(plan(logbook, [patch_at(0, 0, 1.0), patch_at(7, 7, 2.0)], [], order, now))
   expect planned.map(area => area.spot_count() / 4) == [16, 4]
 
-  widened = areas(plan(logbook, [cell(0, 0, 1.0)], [], Order { ..order, margin: 8 }, now))
+  widened = areas(plan(logbook, [patch_at(0, 0, 1.0)], [], Order { ..order, margin: 8 }, now))
   expect widened.map(area => area.spot_count() / 4) == [20]
 }
 
@@ -115,7 +141,7 @@ test "round after round, a proposal can be approved, and overlaps nothing of its
     logbook.protect(Zone { area: Rect { left, top, right: left + 3, bottom: top + 5 }, limit: 3 })
   }
 
-  found = cells.map(((column, row, promise)) => cell(column, row, F64(promise + 1)))
+  found = cells.map(((column, row, promise)) => patch_at(column, row, F64(promise + 1)))
   settled = measured.map(((left, top, size)) => {
     Rect { left, top, right: left + size + 1, bottom: top + 8 - size }.snap_out(order.step)
   })
@@ -147,386 +173,7 @@ test "however they were trimmed, the scans come best first" (
   beam_time: ShortBudget,
 ) {
   logbook = surveyed(beam_time)
-  found = List.filled_by(32, at => cell(at % 8, at / 8 * 2, F64(1 << promises[at])))
+  found = List.filled_by(32, at => patch_at(at % 8, at / 8 * 2, F64(1 << promises[at])))
   :scans(scans) = plan(logbook, found, [], order, now) else return
   expect scans.map(scan => -worth_per_time(scan, found, logbook)).is_sorted()
-}
-
-// ## Whole visits
-
-// In microseconds.
-table Beamline | dwell: Int | setup: Int | turnaround: Int {
-  ordinary     | 10_000     | 1_000_000  | 500_000
-  quick_dwell  | 100        | 1_000_000  | 500_000
-  slow_setup   | 1_000      | 30_000_000 | 100_000
-  quick_turns  | 20_000     | 1_000_000  | 10_000
-}
-
-fn Beamline.order(self) -> Order { Order { step: 10, dwell: @dwell, time: none } }
-
-fn Beamline.time_for(self, area: Rect) -> Int {
-  @setup + area.height() / 10 * (area.width() / 10 * @dwell + @turnaround)
-}
-
-// A session with cells of 10 by 10 pixels, and just this much left.
-fn Beamline.session(self, time: Int, pixels: Int, scans: Int) -> Logbook {
-  rows = (units.max_pixels - pixels - 1) / 1_000
-  columns = units.max_pixels - pixels - rows * 1_000
-  filler = Scan { x: 0, y: 90_000, columns, rows: 1, step: 10, dwell: 1 }
-  overheads = Overheads { setup: @setup, turnaround: @turnaround }
-  var logbook = Logbook(Setup {
-    ..surveyed(0).setup,
-    steps: [100, 10],
-    columns: 1_000,
-    rows,
-    exposure_limit: units.second,
-    beam_time: time + filler.time(overheads) + (units.max_scans - scans - 1) * @setup,
-    overheads,
-  })
-
-  logbook.abort(0, rows)
-  for id in 1..=units.max_scans - scans {
-    logbook.approve(id, filler, now)
-    logbook.abort(id, Int(id == units.max_scans - scans))
-  }
-
-  expect (logbook.time_left(now), logbook.pixels_left(), logbook.scans_left())
-    == (time, pixels, scans)
-  logbook
-}
-
-fn cells(column: Int, row: Int, columns: Int, rows: Int) -> Rect {
-  (left, top) = (column * 100, row * 100)
-  Rect { left, top, right: left + columns * 100, bottom: top + rows * 100 }
-}
-
-// What's left of the patches once an area has been scanned.
-fn outside(found: [Patch], area: Rect) -> List<Patch> {
-  found.flat_map(patch => {
-    if area.covers(patch.area) { return [] }
-    if not area.overlaps(patch.area) { return [patch] }
-    (first, second) = patch.area.cut_along(area)
-    outside([Patch { ..patch, area: first }, Patch { ..patch, area: second }], area)
-  })
-}
-
-// A session, with the promising ground that's left and the ground that's been scanned.
-type Visit { logbook: Logbook, found: List<Patch>, scanned: List<Rect> = [] }
-
-// Runs every scan of a proposal. Returns false if there were none.
-fn Visit.play_round(edit self, wanted: Order) -> Bool {
-  :scans(scans) = plan(@logbook, @found, @scanned, wanted, now) else return false
-  for each in scans {
-    id = @logbook.runs.size
-    @logbook.approve(id, each, now)
-    @logbook.abort(id, each.rows)
-    @found = outside(@found, each.area())
-    @scanned.push(each.area())
-  }
-
-  true
-}
-
-fn Visit.play_out(edit self, wanted: Order) {
-  while @play_round(wanted) {}
-}
-
-type Shift = Int where 0 <= it <= 1
-type Length = Int where 1 <= it <= 3
-
-// A rectangle of cells. Each has a plot of 5 by 5 cells to itself, so no two touch.
-data Grain { across: Shift, down: Shift, columns: Length, rows: Length }
-
-// The grains of a sample that has so many plots on a side.
-fn grain_areas(plots: [Grain?], side: Int) -> List<Rect> {
-  List.filled_by(plots.size, at => at).filter_map(at => {
-    grain = try plots[at]
-    cells(at % side * 5 + grain.across, at / side * 5 + grain.down, grain.columns, grain.rows)
-  })
-}
-
-// A patch for each cell of a square sample that has any promise.
-fn by_cell(side: Int, promise_of: fn(Rect) -> F64) -> List<Patch> {
-  List
-    .filled_by(side * side, at => cells(at % side, at / side, 1, 1))
-    .map(area => Patch { area, promise: promise_of(area) })
-    .filter(patch => patch.promise > 0.0)
-}
-
-// What a host's cells are worth, in a pattern that repeats.
-type Host = Int where 0 <= it <= 3
-type Tenths = Int where 0 <= it <= 30
-
-test "with time for a scan of each grain, no far poorer ground pushes one out" (
-  plots: [Grain?; 16],
-  host: [Host; 7],
-  is_richer: [Bool; 11],
-  spare: Tenths,
-  beamline: Beamline,
-  is_held_back: Bool,
-) {
-  set_time_limit(120s)
-  grains = grain_areas(plots, 4)
-  found = by_cell(20, area => {
-    at = area.left / 100 + area.top / 100 * 20
-    if grains.any(grain => grain.covers(area)) {
-      if is_richer[at % 11] { 50_000.0 } else { 10_000.0 }
-    } else {
-      F64(3 - host[at % 7])
-    }
-  })
-
-  // The limit is the session's, or one that the caller keeps to with `time=`. It has at least a
-  // fifth to spare, since the planner can miss the quickest scans for the grains.
-  time = grains.sum(grain => beamline.time_for(grain)) * (12 + spare) / 10
-  logbook = beamline.session(if is_held_back { 100 * time } else { time }, 1_000_000, 499)
-  var visit = Visit { logbook, found }
-  loop {
-    left = time - visit.scanned.sum(area => beamline.time_for(area))
-    wanted = Order { ..beamline.order(), time: if is_held_back { left } else { none } }
-    if not visit.play_round(wanted) { break }
-  }
-
-  expect visit.found.all(patch => patch.promise <= 3.0)
-}
-
-test "grains that a streaky host has cut into rows are put together again for one proposal" {
-  grains = [cells(15, 5, 1, 1), cells(0, 10, 1, 1), cells(5, 10, 1, 2), cells(0, 16, 3, 3)][..]
-    + [(10, 10), (15, 10), (5, 15), (10, 15), (15, 15)].map(((x, y)) => cells(x, y, 3, 3))
-  found = by_cell(20, area => {
-    at = area.left / 100 + area.top / 100 * 20
-    if grains.any(grain => grain.covers(area)) {
-      10_000.0
-    } else if at % 7 is 1 | 3 | 6 {
-      0.0
-    } else {
-      3.0
-    }
-  })
-
-  beamline = Beamline.quick_turns
-  time = 3 * grains.sum(grain => beamline.time_for(grain))
-  var visit = Visit { logbook: beamline.session(100 * time, 1_000_000, 499), found }
-  expect visit.play_round(Order { ..beamline.order(), time })
-  expect visit.found.all(patch => patch.promise <= 3.0)
-}
-
-test "two grains with richer cells are scanned whole when there's just the time for that" {
-  grains = [cells(0, 5, 1, 2), cells(5, 6, 1, 3)]
-  found = by_cell(20, area => {
-    at = area.left / 100 + area.top / 100 * 20
-    if grains.any(grain => grain.covers(area)) {
-      if at is 120 | 145 { 50_000.0 } else { 10_000.0 }
-    } else {
-      if at % 7 is 3 | 4 { 0.0 } else { 3.0 }
-    }
-  })
-
-  beamline = Beamline.ordinary
-  logbook = beamline.session(grains.sum(grain => beamline.time_for(grain)), 1_000_000, 499)
-  expect areas(plan(logbook, found, [], beamline.order(), now)) == grains
-}
-
-test "ground that takes far less time for its worth comes first, even in a patch of one promise" {
-  // Two wide veins and a narrow one make an I. At this dwell, each row takes about as long.
-  veins = [cells(0, 0, 40, 1), cells(0, 39, 40, 1)]
-  found = (veins[..] + [cells(20, 1, 1, 38)]).map(area => Patch { area, promise: 1.0 })
-  beamline = Beamline.quick_dwell
-  logbook = beamline.session(veins.sum(vein => beamline.time_for(vein)), 1_000_000, 499)
-  expect areas(plan(logbook, found, [], beamline.order(), now)) == veins
-}
-
-// ## Pixels and scans
-
-fn pixels_in(area: Rect) -> Int { area.spot_count() / 100 }
-
-// How much more there is than what's needed.
-table Slack | percent: Int {
-  exact     | 0
-  little    | 5
-  half      | 50
-  ample     | 400
-}
-
-fn Slack.on(self, needed: Int) -> Int { needed * (100 + @percent) / 100 }
-
-data Slacks { time: Slack, pixels: Slack, scans: Slack }
-
-// A session with room for a scan of each of the areas, and some slack.
-fn Beamline.session_for(self, wanted: [Rect], slack: Slacks) -> Logbook {
-  @session(
-    slack.time.on(wanted.sum(area => @time_for(area))),
-    slack.pixels.on(wanted.sum(pixels_in)),
-    min(slack.scans.on(wanted.size), units.max_scans - 1),
-  )
-}
-
-// A sample of 10 by 10 plots. A grain that's 3 by 3 has no corners, and a richer middle.
-fn grains_by_cell(grains: [Rect]) -> List<Patch> {
-  by_cell(50, area => {
-    grain = grains.first_where(each => each.covers(area)) else return 0.0
-    if grain.spot_count() < 9 * area.spot_count() { return 1.0 }
-    [0.0, 1.0, 9.0][Int(area.left == grain.left + 100) + Int(area.top == grain.top + 100)]
-  })
-}
-
-test "if a scan for each grain would fit, every grain gets scanned" (
-  plots: [Grain?; 100],
-  slack: Slacks,
-  beamline: Beamline,
-) {
-  set_time_limit(120s)
-  grains = grain_areas(plots, 10)
-  var visit = Visit { logbook: beamline.session_for(grains, slack), found: grains_by_cell(grains) }
-  visit.play_out(beamline.order())
-  expect visit.found.is_empty()
-}
-
-// These grains may touch, and each cell counts as one.
-test "no round takes the pixels that the ground still needs, however it's limited" (
-  promises: [Host; 144],
-  measured: [(Place, Place); 3],
-  slack: Slacks,
-  beamline: Beamline,
-  cells_in_a_round: Spot?,
-  margin: Spot,
-) {
-  set_time_limit(120s)
-  scanned = measured[..].map(((column, row)) => cells(column, row, 1, 1))
-  found = by_cell(12, area => {
-    promise = promises[area.left / 100 + area.top / 100 * 12]
-    if scanned.has(area) { 0.0 } else { [0.0, 0.0, 1.0, 50.0][promise] }
-  })
-
-  logbook = beamline.session_for(found.map(patch => patch.area), slack)
-  time = cells_in_a_round.map(count => count * beamline.time_for(cells(0, 0, 1, 1)))
-  var visit = Visit { logbook, found, scanned }
-  expect visit.play_round(Order { ..beamline.order(), time, margin })
-    or found.is_empty()
-    or time == 0
-  expect visit.logbook.pixels_left() >= visit.found.sum(patch => pixels_in(patch.area))
-}
-
-type Share = Int where 1 <= it <= 9
-
-test "with time to spare and too few pixels for every grain, none goes to dull rock" (
-  plots: [Grain?; 100],
-  tenths: Share,
-  beamline: Beamline,
-) {
-  set_time_limit(120s)
-  grains = grain_areas(plots, 10)
-  time = 2 * grains.sum(grain => beamline.time_for(grain))
-  pixels = grains.sum(pixels_in) * tenths / 10
-  found = grains.map(area => Patch { area, promise: 1.0 })
-  var visit = Visit { logbook: beamline.session(time, pixels, 499), found }
-  visit.play_out(beamline.order())
-  expect visit.scanned.all(area => grains.any(grain => grain.covers(area)))
-}
-
-test "the last few pixels don't go to dull rock, though that would be quicker" {
-  grains = [cells(0, 0, 3, 30), cells(0, 50, 2, 1), cells(3, 50, 2, 1)]
-  beamline = Beamline.ordinary
-  logbook = beamline.session(3_600 * units.second, 50, 499)
-  found = grains[..].map(area => Patch { area, promise: 1.0 })
-  planned = areas(plan(logbook, found, [], beamline.order(), now))
-  expect not planned.is_empty() and planned.all(area => grains.any(grain => grain.covers(area)))
-}
-
-type Few = Int where 1 <= it <= 30
-
-test "with too few scans for one each, grains share them" (
-  plots: [Grain?; 100],
-  scans: Few,
-  beamline: Beamline,
-) {
-  set_time_limit(120s)
-  everything = cells(0, 0, 50, 50)
-  logbook = beamline.session(2 * beamline.time_for(everything), 2 * pixels_in(everything), scans)
-  var visit = Visit { logbook, found: grains_by_cell(grain_areas(plots, 10)) }
-  visit.play_out(beamline.order())
-  expect visit.found.is_empty()
-}
-
-// ## Margins and later rounds
-
-type Wide = Int where 1 <= it <= 600
-
-// The widest of these margins reach into the grains that wait, and cut them up.
-test "whatever the margin, every grain gets scanned if a scan for each would fit" (
-  plots: [Grain?; 100],
-  slack: Slacks,
-  beamline: Beamline,
-  margin: Wide,
-) {
-  set_time_limit(120s)
-  grains = grain_areas(plots, 10)
-  var visit = Visit { logbook: beamline.session_for(grains, slack), found: grains_by_cell(grains) }
-  visit.play_out(Order { ..beamline.order(), margin })
-  expect visit.found.is_empty()
-}
-
-// Twenty grains for the first round, far apart, and a poorer one that's left for the second.
-fn one_waiting(waiting: Rect) -> List<Patch> {
-  List.filled_by(20, at => Patch { area: cells(5, at * 20 + 5, 1, 1), promise: 3.0 })
-    + [Patch { area: waiting, promise: 1.0 }]
-}
-
-// What a margin of one cell makes of the first scan, with this much left.
-fn first_widened(waiting: Rect, time: Int, pixels: Int, scans: Int) -> Rect {
-  logbook = Beamline.ordinary.session(time, pixels, scans)
-  wanted = Order { ..Beamline.ordinary.order(), margin: 100 }
-  areas(plan(logbook, one_waiting(waiting), [], wanted, now))[0]
-}
-
-test "a margin leaves a quarter more than the waiting ground needs, or there's no margin" {
-  far_off = cells(50, 900, 1, 1)
-  (plain, wide) = (cells(5, 5, 1, 1), cells(4, 4, 3, 3))
-  hour = 3_600 * units.second
-
-  // A grain takes 7s and 100 pixels, and its margin takes 18s and 800 more.
-  expect first_widened(far_off, 148_750_000 + 18_000_000, 9_999, 99) == wide
-  expect first_widened(far_off, each(140_000_000, 147_000_000, 148_750_000), 9_999, 99) == plain
-  expect first_widened(far_off, hour, 2_125 + 800, 99) == wide
-  expect first_widened(far_off, hour, each(2_000, 2_100, 2_125), 99) == plain
-}
-
-test "a margin only cuts into waiting ground if there are scans for the pieces" {
-  vein = cells(4, 6, 1, 10).moved(-50, 0)
-  hour = 3_600 * units.second
-  expect first_widened(vein, hour, 99_999, 22) == cells(4, 4, 3, 3)
-  expect not first_widened(vein, hour, 99_999, 21).overlaps(vein)
-}
-
-test "a margin leaves a later round its minute before the shift ends" {
-  roomy = Beamline.ordinary.session(3_600 * units.second, 99_999, 99).setup
-  spare = each(0s, 18s)
-  var logbook = Logbook(Setup { ..roomy, shift_end: now + 2m + 148_750ms + spare })
-  logbook.abort(0, roomy.rows)
-  wanted = Order { ..Beamline.ordinary.order(), margin: 100 }
-  first = areas(plan(logbook, one_waiting(cells(50, 900, 1, 1)), [], wanted, now))[0]
-  expect first == if spare == 0s { cells(5, 5, 1, 1) } else { cells(4, 4, 3, 3) }
-}
-
-test "there's no margin when the ground that waits would take longer than can be counted" {
-  var logbook = Logbook(Setup {
-    ..surveyed(units.max_time).setup,
-    steps: [4_096, 1],
-    columns: 40,
-    rows: 40,
-    exposure_limit: units.max_time,
-  })
-
-  logbook.abort(0, 40)
-  found = List.filled_by(400, at => Patch {
-    area: Rect { left: 0, top: 0, right: 4_096, bottom: 4_096 }.moved(
-      at % 20 * 8_192,
-      at / 20 * 8_192,
-    ),
-    promise: 1.0,
-  })
-
-  slowest = Order { step: 1, dwell: units.max_dwell, time: none }
-  expect plan(logbook, found, [], Order { ..slowest, margin: 1 }, now)
-    == plan(logbook, found, [], slowest, now)
 }
