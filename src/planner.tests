@@ -126,14 +126,16 @@ test "a proposal's scans together have no more pixels than the session has left"
   expect widened.map(area => area.spot_count() / 4) == [20]
 }
 
-type Place = Int where 0 <= it < 8
-type Spot = Int where 0 <= it < 60
+type CellIndex = Int where 0 <= it < 8  // A column or a row.
+type Position = Int where 0 <= it < 60  // In micrometers.
+type Richness = Int where 0 <= it < 8
+type Width = Int where 1 <= it <= 8
 type Budget = Int where 0 <= it <= 3_000
 
 test "round after round, a proposal can be approved, and overlaps nothing of its own or settled" (
-  cells: List<(Place, Place, Place)>,
-  fragile: [(Spot, Spot); 3],
-  measured: List<(Spot, Spot, Place)>,
+  cells: List<(CellIndex, CellIndex, Richness)>,
+  fragile: [(Position, Position); 3],
+  measured: List<(Position, Position, Width)>,
   beam_time: Budget,
 ) {
   var logbook = surveyed(beam_time)
@@ -141,9 +143,9 @@ test "round after round, a proposal can be approved, and overlaps nothing of its
     logbook.protect(Zone { area: Rect { left, top, right: left + 3, bottom: top + 5 }, limit: 3 })
   }
 
-  found = cells.map(((column, row, promise)) => patch_at(column, row, F64(promise + 1)))
-  settled = measured.map(((left, top, size)) => {
-    Rect { left, top, right: left + size + 1, bottom: top + 8 - size }.snap_out(order.step)
+  found = cells.map(((column, row, richness)) => patch_at(column, row, F64(richness + 1)))
+  settled = measured.map(((left, top, width)) => {
+    Rect { left, top, right: left + width, bottom: top + 9 - width }.snap_out(order.step)
   })
 
   for _ in 0..4 {
@@ -169,11 +171,11 @@ fn worth_per_time(scan: Scan, found: [Patch], logbook: Logbook) -> F64 {
 type ShortBudget = Int where 0 <= it <= 300
 
 test "however they were trimmed, the scans come best first" (
-  promises: [Place; 32],
+  richness: [Richness; 32],
   beam_time: ShortBudget,
 ) {
   logbook = surveyed(beam_time)
-  found = List.filled_by(32, at => patch_at(at % 8, at / 8 * 2, F64(1 << promises[at])))
+  found = List.filled_by(32, at => patch_at(at % 8, at / 8 * 2, F64(1 << richness[at])))
   :scans(scans) = plan(logbook, found, [], order, now) else return
   expect scans.map(scan => -worth_per_time(scan, found, logbook)).is_sorted()
 }

@@ -1,10 +1,11 @@
 // Plays whole visits on the planner, round after round. The sample's cells are 100 micrometers
 // across, and are scanned at a step of 10, so each has 100 pixels.
+import arrays
 import ./logbook { Logbook }
 import ./patches { Patch }
 import ./planner { Order, areas, now, plan }
 import ./rect { Rect }
-import ./scan { Scan }
+import ./scan { Scan, survey_id }
 import ./setup { Overheads, Setup }
 import ./units
 
@@ -22,32 +23,44 @@ fn Beamline.time_for(self, area: Rect) -> Int {
   @setup + area.height() / 10 * (area.width() / 10 * @dwell + @turnaround)
 }
 
-// A session with cells of 10 by 10 pixels, and just this much left.
+// A session with just this much left. A logbook's quotas can't be set, so this uses up the rest of
+// them:
+// - The survey takes the pixels a thousand at a time.
+// - A filler scan of one row takes the 1 to 1,000 that remain. Its dwell is too brief to matter.
+// - Before that, each further scan goes to a filler that's aborted at once, and pays just its
+//   setup.
+// The beam time has those charges added to it.
 fn Beamline.session(self, time: Int, pixels: Int, scans: Int) -> Logbook {
-  rows = (units.max_pixels - pixels - 1) / 1_000
-  columns = units.max_pixels - pixels - rows * 1_000
-  filler = Scan { x: 0, y: 90_000, columns, rows: 1, step: 10, dwell: 1 }
+  used_pixels = units.max_pixels - pixels
+  survey_rows = (used_pixels - 1) / 1_000
+  odd_pixels = used_pixels - survey_rows * 1_000
+  filler = Scan { x: 0, y: 90_000, columns: odd_pixels, rows: 1, step: 10, dwell: 1 }
+  empty_scans = units.max_scans - scans - 1
   overheads = Overheads { setup: @setup, turnaround: @turnaround }
   var logbook = Logbook(Setup {
     elements: ["Fe"],
     steps: [100, 10],
     columns: 1_000,
-    rows,
+    rows: survey_rows,
     survey_dwell: 1,
     exposure_limit: units.second,
-    beam_time: time + filler.time(overheads) + (units.max_scans - scans - 1) * @setup,
+    beam_time: time + empty_scans * @setup + filler.time(overheads),
     overheads,
   })
 
-  logbook.abort(0, rows)
-  for id in 1..=units.max_scans - scans {
-    logbook.approve(id, filler, now)
-    logbook.abort(id, Int(id == units.max_scans - scans))
-  }
-
+  logbook.abort(survey_id, exposed_rows: survey_rows)
+  for _ in 0..empty_scans { charge(edit logbook, filler, exposed_rows: 0) }
+  charge(edit logbook, filler, exposed_rows: 1)
   expect (logbook.time_left(now), logbook.pixels_left(), logbook.scans_left())
     == (time, pixels, scans)
   logbook
+}
+
+// Approves a scan and ends it, which needs no readings.
+fn charge(edit logbook: Logbook, scan: Scan, exposed_rows: Int) {
+  id = logbook.runs.size
+  logbook.approve(id, scan, now)
+  logbook.abort(id, exposed_rows)
 }
 
 // A rectangle of cells.
@@ -73,9 +86,7 @@ type Visit { logbook: Logbook, found: List<Patch>, scanned: List<Rect> = [] }
 fn Visit.play_round(edit self, wanted: Order) -> Bool {
   :scans(scans) = plan(@logbook, @found, @scanned, wanted, now) else return false
   for each in scans {
-    id = @logbook.runs.size
-    @logbook.approve(id, each, now)
-    @logbook.abort(id, each.rows)
+    charge(edit @logbook, each, exposed_rows: each.rows)
     @found = outside(@found, each.area())
     @scanned.push(each.area())
   }
@@ -109,28 +120,39 @@ fn by_cell(side: Int, promise_of: fn(Rect) -> F64) -> List<Patch> {
     .filter(patch => patch.promise > 0.0)
 }
 
-// What a host's cells are worth, in a pattern that repeats.
-type Host = Int where 0 <= it <= 3
-type Tenths = Int where 0 <= it <= 30
+// ## Grains in a host
+
+const best_host = 3
+
+// A sample of 20 by 20 cells, numbered in reading order. Those outside the grains take their
+// promise from `host`, which repeats.
+fn in_host(grains: [Rect], host: [Int; 7], is_richer: fn(Int) -> Bool) -> List<Patch> {
+  by_cell(20, area => {
+    at = area.left / 100 + area.top / 100 * 20
+    if not grains.any(grain => grain.covers(area)) { return F64(host[at % 7]) }
+    if is_richer(at) { 50_000.0 } else { 10_000.0 }
+  })
+}
+
+fn Visit.has_only_host_left(self) -> Bool { @found.all(patch => patch.promise <= F64(best_host)) }
+
+// How far a host's cell falls short of the best. Drawn numbers lean toward 0, so most hosts are
+// rich.
+type Dimming = Int where 0 <= it <= best_host
+type SpareTenths = Int where 0 <= it <= 30
 
 test "with time for a scan of each grain, no far poorer ground pushes one out" (
   plots: [Grain?; 16],
-  host: [Host; 7],
+  dimming: [Dimming; 7],
   is_richer: [Bool; 11],
-  spare: Tenths,
+  spare: SpareTenths,
   beamline: Beamline,
   is_held_back: Bool,
 ) {
   set_time_limit(120s)
   grains = grain_areas(plots, 4)
-  found = by_cell(20, area => {
-    at = area.left / 100 + area.top / 100 * 20
-    if grains.any(grain => grain.covers(area)) {
-      if is_richer[at % 11] { 50_000.0 } else { 10_000.0 }
-    } else {
-      F64(3 - host[at % 7])
-    }
-  })
+  host = arrays.map(dimming, less => best_host - less)
+  found = in_host(grains, host, at => is_richer[at % 11])
 
   // The limit is the session's, or one that the caller keeps to with `time=`. It has at least a
   // fifth to spare, since the planner can miss the quickest scans for the grains.
@@ -143,40 +165,24 @@ test "with time for a scan of each grain, no far poorer ground pushes one out" (
     if not visit.play_round(wanted) { break }
   }
 
-  expect visit.found.all(patch => patch.promise <= 3.0)
+  expect visit.has_only_host_left()
 }
 
 test "grains that a streaky host has cut into rows are put together again for one proposal" {
   grains = [block(15, 5, 1, 1), block(0, 10, 1, 1), block(5, 10, 1, 2), block(0, 16, 3, 3)][..]
     + [(10, 10), (15, 10), (5, 15), (10, 15), (15, 15)].map(((x, y)) => block(x, y, 3, 3))
-  found = by_cell(20, area => {
-    at = area.left / 100 + area.top / 100 * 20
-    if grains.any(grain => grain.covers(area)) {
-      10_000.0
-    } else if at % 7 is 1 | 3 | 6 {
-      0.0
-    } else {
-      3.0
-    }
-  })
+  found = in_host(grains, [3, 0, 3, 0, 3, 3, 0], _ => false)
 
   beamline = Beamline.quick_turns
   time = 3 * grains.sum(grain => beamline.time_for(grain))
   var visit = Visit { logbook: beamline.session(100 * time, 1_000_000, 499), found }
   expect visit.play_round(Order { ..beamline.order(), time })
-  expect visit.found.all(patch => patch.promise <= 3.0)
+  expect visit.has_only_host_left()
 }
 
 test "two grains with richer cells are scanned whole when there's just the time for that" {
   grains = [block(0, 5, 1, 2), block(5, 6, 1, 3)]
-  found = by_cell(20, area => {
-    at = area.left / 100 + area.top / 100 * 20
-    if grains.any(grain => grain.covers(area)) {
-      if at is 120 | 145 { 50_000.0 } else { 10_000.0 }
-    } else {
-      if at % 7 is 3 | 4 { 0.0 } else { 3.0 }
-    }
-  })
+  found = in_host(grains, [3, 3, 3, 0, 0, 3, 3], at => at is 120 | 145)
 
   beamline = Beamline.ordinary
   logbook = beamline.session(grains.sum(grain => beamline.time_for(grain)), 1_000_000, 499)
@@ -194,7 +200,7 @@ test "ground that takes far less time for its worth comes first, even in a patch
 
 // ## Pixels and scans
 
-fn pixels_in(area: Rect) -> Int { area.spot_count() / 100 }
+fn pixel_count(area: Rect) -> Int { area.spot_count() / 100 }
 
 // How much more there is than what's needed.
 table Slack | percent: Int {
@@ -212,7 +218,7 @@ data Slacks { time: Slack, pixels: Slack, scans: Slack }
 fn Beamline.session_for(self, wanted: [Rect], slack: Slacks) -> Logbook {
   @session(
     slack.time.on(wanted.sum(area => @time_for(area))),
-    slack.pixels.on(wanted.sum(pixels_in)),
+    slack.pixels.on(wanted.sum(pixel_count)),
     min(slack.scans.on(wanted.size), units.max_scans - 1),
   )
 }
@@ -238,23 +244,32 @@ test "if a scan for each grain would fit, every grain gets scanned" (
   expect visit.found.is_empty()
 }
 
-type Place = Int where 0 <= it < 8
-type Spot = Int where 0 <= it < 60
+// Half of the cells are dull.
+table Grade | promise: F64 {
+  dull      | 0.0
+  also_dull | 0.0
+  modest    | 1.0
+  rich      | 50.0
+}
+
+type CellIndex = Int where 0 <= it < 8  // A column or a row.
+type CellCount = Int where 0 <= it < 60
+type NarrowMargin = Int where 0 <= it < 60
 
 // These grains may touch, and each cell counts as one.
 test "no round takes the pixels that the ground still needs, however it's limited" (
-  promises: [Host; 144],
-  measured: [(Place, Place); 3],
+  grades: [Grade; 144],
+  measured: [(CellIndex, CellIndex); 3],
   slack: Slacks,
   beamline: Beamline,
-  cells_in_a_round: Spot?,
-  margin: Spot,
+  cells_in_a_round: CellCount?,
+  margin: NarrowMargin,
 ) {
   set_time_limit(120s)
   scanned = measured[..].map(((column, row)) => block(column, row, 1, 1))
   found = by_cell(12, area => {
-    promise = promises[area.left / 100 + area.top / 100 * 12]
-    if scanned.has(area) { 0.0 } else { [0.0, 0.0, 1.0, 50.0][promise] }
+    grade = grades[area.left / 100 + area.top / 100 * 12]
+    if scanned.has(area) { 0.0 } else { grade.promise }
   })
 
   logbook = beamline.session_for(found.map(patch => patch.area), slack)
@@ -263,7 +278,7 @@ test "no round takes the pixels that the ground still needs, however it's limite
   expect visit.play_round(Order { ..beamline.order(), time, margin })
     or found.is_empty()
     or time == 0
-  expect visit.logbook.pixels_left() >= visit.found.sum(patch => pixels_in(patch.area))
+  expect visit.logbook.pixels_left() >= visit.found.sum(patch => pixel_count(patch.area))
 }
 
 type Share = Int where 1 <= it <= 9
@@ -276,7 +291,7 @@ test "with time to spare and too few pixels for every grain, none goes to dull r
   set_time_limit(120s)
   grains = grain_areas(plots, 10)
   time = 2 * grains.sum(grain => beamline.time_for(grain))
-  pixels = grains.sum(pixels_in) * tenths / 10
+  pixels = grains.sum(pixel_count) * tenths / 10
   found = grains.map(area => Patch { area, promise: 1.0 })
   var visit = Visit { logbook: beamline.session(time, pixels, 499), found }
   visit.play_out(beamline.order())
@@ -292,16 +307,16 @@ test "the last few pixels don't go to dull rock, though that would be quicker" {
   expect not planned.is_empty() and planned.all(area => grains.any(grain => grain.covers(area)))
 }
 
-type Few = Int where 1 <= it <= 30
+type FewScans = Int where 1 <= it <= 30
 
 test "with too few scans for one each, grains share them" (
   plots: [Grain?; 100],
-  scans: Few,
+  scans: FewScans,
   beamline: Beamline,
 ) {
   set_time_limit(120s)
   everything = block(0, 0, 50, 50)
-  logbook = beamline.session(2 * beamline.time_for(everything), 2 * pixels_in(everything), scans)
+  logbook = beamline.session(2 * beamline.time_for(everything), 2 * pixel_count(everything), scans)
   var visit = Visit { logbook, found: grains_by_cell(grain_areas(plots, 10)) }
   visit.play_out(beamline.order())
   expect visit.found.is_empty()
@@ -309,14 +324,14 @@ test "with too few scans for one each, grains share them" (
 
 // ## Margins and later rounds
 
-type Wide = Int where 1 <= it <= 600
+type WideMargin = Int where 1 <= it <= 600
 
 // The widest of these margins reach into the grains that wait, and cut them up.
 test "whatever the margin, every grain gets scanned if a scan for each would fit" (
   plots: [Grain?; 100],
   slack: Slacks,
   beamline: Beamline,
-  margin: Wide,
+  margin: WideMargin,
 ) {
   set_time_limit(120s)
   grains = grain_areas(plots, 10)
