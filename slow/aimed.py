@@ -7,40 +7,27 @@ and a free port in PORT.
 import os
 import random
 import sys
-import time
 
 sys.dont_write_bytecode = True
 TOP = os.path.dirname(os.path.dirname(os.path.abspath(__file__)))
 sys.path.insert(0, os.path.join(TOP, "test", "support"))
-from client import Client, fields, server
+from client import Client, offers, server
+from load import BEAMLINE, ELEMENTS, timed, want_everything
 
-ELEMENTS = ["Fe", "Cu", "Zn", "Mn", "Ni", "Ti", "Ca", "Pb"]
 SIDE, STEP = 1400, 2
 SKIPPED = [(80 * i + 40, 80 * i, 20, 200) for i in range(31)]
 noise = random.Random(1)
 
 
-def timed(client, request):
-    start = time.monotonic()
-    lines = client.ok(request)
-    print(f"{time.monotonic() - start:6.2f}s {request}: {lines[-1]}", flush=True)
-    return lines
-
-
-def is_clear(offer):
-    x, y, columns, rows, step = (int(offer[name]) for name in ["x", "y", "columns", "rows", "step"])
-    return not any(
-        x < left + width and left < x + columns * step
-        and y < top + height and top < y + rows * step
-        for left, top, width, height in SKIPPED
-    )
+def is_clear(scan):
+    return not any(scan.overlaps(x, y, x + width, y + height) for x, y, width, height in SKIPPED)
 
 
 def aimed_survey(lost_in_100, conditions):
     client = Client()
     client.ok(
         f"OPEN elements={','.join(ELEMENTS)} columns={SIDE} rows={SIDE} steps={STEP},1"
-        " dwell=1ms limit=1s time=1000h setup=10ms turnaround=1ms"
+        f" dwell=1ms limit=1s {BEAMLINE}"
     )
     pixels = [",".join(str(noise.randrange(1000)) for _ in ELEMENTS) for _ in range(100)]
     pixels[:lost_in_100] = ["-"] * lost_in_100
@@ -54,13 +41,11 @@ def aimed_survey(lost_in_100, conditions):
 
     aim = f"in=all where={conditions}"
     timed(client, f"WANT edge Fe {aim}")
-    for element in ELEMENTS:
-        client.ok(f"WANT rich {element} threshold=1 {aim}")
-        client.ok(f"WANT edge {element} threshold=1 {aim}")
+    want_everything(client, aim=aim)
 
-    offers = timed(client, "PROPOSE step=1 dwell=1ms")[:-1]
-    assert offers and all(is_clear(fields(offer)) for offer in offers)
-    assert len(timed(client, "STATUS")) == 16 + 32 + 1 + len(offers) + 1
+    scans = offers(timed(client, "PROPOSE step=1 dwell=1ms"))
+    assert scans and all(is_clear(scan) for scan in scans)
+    assert len(timed(client, "STATUS")) == 16 + 32 + 1 + len(scans) + 1
     client.ok("FINISH")
     client.ok("DISCARD")
 

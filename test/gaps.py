@@ -6,7 +6,7 @@ import sys
 sys.dont_write_bytecode = True
 sys.path.insert(0, os.path.join(os.path.dirname(os.path.abspath(__file__)), "support"))
 from client import Client
-from load import BEAMLINE, ELEMENTS, shared_server, timed
+from load import BEAMLINE, ELEMENTS, shared_server, timed, want_everything
 
 
 def gappy_survey(reported_rows):
@@ -22,9 +22,7 @@ def gappy_survey(reported_rows):
     if reported_rows < 1400:
         client.ok("ABORT 0 exposed=1400")
 
-    for element in ELEMENTS:
-        client.ok(f"WANT rich {element} threshold=1")
-        client.ok(f"WANT edge {element} threshold=1")
+    want_everything(client)
     assert len(timed(client, "PROPOSE step=2 dwell=1ms")) == 20 + 1
     assert len(timed(client, "PROPOSE step=1 dwell=1ms")) > 1
     client.ok("FINISH")

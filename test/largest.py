@@ -6,8 +6,8 @@ import sys
 
 sys.dont_write_bytecode = True
 sys.path.insert(0, os.path.join(os.path.dirname(os.path.abspath(__file__)), "support"))
-from client import Client, fields
-from load import BEAMLINE, ELEMENTS, shared_server, timed
+from client import Client, offers
+from load import BEAMLINE, ELEMENTS, shared_server, timed, want_everything
 
 noise = random.Random(1)
 
@@ -25,9 +25,7 @@ def speckled_survey():
         client.ok(f"ROW 0 {row} " + " ".join(noise.choices(pixels, k=4096)))
 
     timed(client, "WANT edge Fe")
-    for element in ELEMENTS:
-        client.ok(f"WANT rich {element} threshold=990")
-        client.ok(f"WANT edge {element} threshold=950")
+    want_everything(client, rich=990, edge=950)
     assert len(timed(client, "PROPOSE step=50000 dwell=1ms")) > 1
     client.ok("WANT rich Fe threshold=1")
     assert len(timed(client, "PROPOSE step=50000 dwell=1ms")) > 1
@@ -45,8 +43,8 @@ def vast_cells():
         client.ok(f"ROW 0 {row} " + " ".join(readings))
 
     client.ok("WANT rich Fe threshold=1")
-    best = fields(timed(client, "PROPOSE step=1 dwell=1ms")[0])
-    assert (int(best["x"]) // 100_000, int(best["y"]) // 100_000) == (200, 100)
+    best = offers(timed(client, "PROPOSE step=1 dwell=1ms"))[0]
+    assert (best.x // 100_000, best.y // 100_000) == (200, 100)
 
 
 def checkered_scan():
@@ -76,9 +74,9 @@ def crossed_scans():
     for i in range(499):
         place = i // 2 * 4
         shape = f"x={place} y=0 columns=1 rows=500" if i % 2 else f"x=0 y={place} columns=500 rows=1"
-        number = client.ok(f"QUOTE {shape} step=2 dwell=1ms")[0].split()[1]
-        client.ok(f"APPROVE {number}")
-        client.ok(f"ABORT {number} exposed={fields(shape)['rows']}")
+        [scan] = offers(client.ok(f"QUOTE {shape} step=2 dwell=1ms"))
+        client.ok(f"APPROVE {scan.number}")
+        client.ok(f"ABORT {scan.number} exposed={scan.rows}")
     for i in range(32):
         client.ok(f"PROTECT x={i} y=0 width={1000 - i} height=1000 limit=4ms")
 
@@ -86,8 +84,8 @@ def crossed_scans():
     assert len(timed(client, "PROPOSE step=1 dwell=2ms")) == 2
     whole = "QUOTE x=0 y=0 columns=1000 rows=1000 step=1"
     assert client.send(f"{whole} dwell=2ms")[0].startswith("ERR exposure")
-    number = timed(client, f"{whole} dwell=1ms")[0].split()[1]
-    timed(client, f"APPROVE {number}")
+    [scan] = offers(timed(client, f"{whole} dwell=1ms"))
+    timed(client, f"APPROVE {scan.number}")
     assert len(timed(client, "STATUS")) == 1 + 32 + 501 + 1
 
 

@@ -3,42 +3,33 @@
 import itertools
 import os
 import sys
-import time
 
 sys.dont_write_bytecode = True
 sys.path.insert(0, os.path.join(os.path.dirname(os.path.abspath(__file__)), "support"))
-from client import Client, fields, server
+from client import Client, offers, server
+from load import timed
 
 BEAMLINE = "dwell=1ms limit=1s time=1000h setup=1us turnaround=1us"
 MAX_PIXELS = 2_000_000
 
 
 def propose(client, margin):
-    """Returns each offer's number, and its left, top, right and bottom edges."""
-    request = f"PROPOSE step=1 dwell=1ms margin={margin}"
-    start = time.monotonic()
-    lines = client.ok(request)
-    print(f"{time.monotonic() - start:6.2f}s {request}: {lines[-1]}", flush=True)
-    offers = {}
-    for line in lines[:-1]:
-        x, y, columns, rows = (int(fields(line)[name]) for name in ["x", "y", "columns", "rows"])
-        offers[line.split()[1]] = (x, y, x + columns, y + rows)
-    return offers
+    return offers(timed(client, f"PROPOSE step=1 dwell=1ms margin={margin}"))
 
 
 def check_margins(client, margin):
-    """Checks a proposal against the one without a margin, approves it and returns its areas."""
+    """Checks a proposal against the one without a margin, approves it and returns its scans."""
     plain, widened = propose(client, 0), propose(client, margin)
     assert len(plain) == len(widened) > 0
-    for before, after in zip(plain.values(), widened.values()):
-        gains = [before[i] - after[i] for i in (0, 1)] + [after[i] - before[i] for i in (2, 3)]
+    for old, new in zip(plain, widened):
+        gains = [old.x - new.x, old.y - new.y, new.right - old.right, new.bottom - old.bottom]
         assert all(0 <= gain <= margin for gain in gains)
-    for a, b in itertools.combinations(widened.values(), 2):
-        assert a[2] <= b[0] or b[2] <= a[0] or a[3] <= b[1] or b[3] <= a[1], "two scans overlap"
-    for number, (_, top, _, bottom) in widened.items():
-        client.ok(f"APPROVE {number}")
-        client.ok(f"ABORT {number} exposed={bottom - top}")
-    return list(widened.values())
+    for a, b in itertools.combinations(widened, 2):
+        assert not a.overlaps(b.x, b.y, b.right, b.bottom), "two scans overlap"
+    for scan in widened:
+        client.ok(f"APPROVE {scan.number}")
+        client.ok(f"ABORT {scan.number} exposed={scan.rows}")
+    return widened
 
 
 def beside_a_checkered_scan():
@@ -55,8 +46,8 @@ def beside_a_checkered_scan():
         client.ok(f"ROW 1 {row} " + ("7 - " if row % 2 else "- 7 ") * 2048)
 
     client.ok("WANT rich Fe threshold=100")
-    areas = check_margins(client, 55)
-    assert [(right - left, bottom - top) for left, top, right, bottom in areas] == [(120, 120)] * 20
+    scans = check_margins(client, 55)
+    assert [(scan.columns, scan.rows) for scan in scans] == [(120, 120)] * 20
 
 
 def one_grain(rows):
@@ -68,8 +59,8 @@ def one_grain(rows):
         client.ok(f"ROW 0 {row} " + " ".join(readings))
 
     client.ok("WANT rich Fe threshold=100")
-    [(left, top, right, bottom)] = check_margins(client, 100_000)
-    return right - left, bottom - top
+    [scan] = check_margins(client, 100_000)
+    return scan.columns, scan.rows
 
 
 with server():

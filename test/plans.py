@@ -6,8 +6,8 @@ import sys
 
 sys.dont_write_bytecode = True
 sys.path.insert(0, os.path.join(os.path.dirname(os.path.abspath(__file__)), "support"))
-from client import Client
-from load import BEAMLINE, ELEMENTS, shared_server, timed
+from client import Client, offers
+from load import BEAMLINE, ELEMENTS, shared_server, timed, want_everything
 
 noise = random.Random(1)
 
@@ -40,11 +40,9 @@ def gaps_beside_finer_pixels():
     for row in range(1400):
         client.ok(f"ROW 1 {row} {pixels}")
 
-    for element in ELEMENTS:
-        client.ok(f"WANT rich {element} threshold=1")
-        client.ok(f"WANT edge {element} threshold=1")
-    [offer, _] = timed(client, "PROPOSE step=1 dwell=1ms")
-    assert " x=1400 y=0 columns=2 rows=1400 " in offer
+    want_everything(client)
+    [scan] = offers(timed(client, "PROPOSE step=1 dwell=1ms"))
+    assert (scan.x, scan.y, scan.columns, scan.rows) == (1400, 0, 2, 1400)
 
 
 with shared_server():

@@ -6,7 +6,7 @@ import sys
 
 sys.dont_write_bytecode = True
 sys.path.insert(0, os.path.join(os.path.dirname(os.path.abspath(__file__)), "support"))
-from client import Client, fields, server
+from client import Client, Scan, fields, offers, server
 
 CELL = 100
 
@@ -15,26 +15,25 @@ def play_out(setup, side, is_rich, request):
     """Runs every offer. Returns how many rich cells were scanned whole, and what was lacking."""
     client = Client()
 
-    def report(number, x, y, columns, rows, step):
-        for row in range(rows):
-            cells = [((x + i * step) // CELL, (y + row * step) // CELL) for i in range(columns)]
+    def report(scan):
+        for row, y in enumerate(range(scan.y, scan.bottom, scan.step)):
+            cells = [(x // CELL, y // CELL) for x in range(scan.x, scan.right, scan.step)]
             readings = ["900" if is_rich(*cell) else "10" for cell in cells]
-            client.ok(f"ROW {number} {row} " + " ".join(readings))
+            client.ok(f"ROW {scan.number} {row} " + " ".join(readings))
             yield from cells
 
     client.ok(
         f"OPEN elements=Cu columns={side} rows={side} dwell=10ms limit=100ms setup=1s {setup}"
     )
-    rich = [cell for cell in report(0, 0, 0, side, side, CELL) if is_rich(*cell)]
+    survey = Scan(number=0, x=0, y=0, columns=side, rows=side, step=CELL)
+    rich = [cell for cell in report(survey) if is_rich(*cell)]
     client.ok("WANT rich Cu threshold=100")
 
     pixels = collections.Counter()
     while len(reply := client.ok(request)) > 1:
-        for offer in reply[:-1]:
-            number = offer.split()[1]
-            client.ok(f"APPROVE {number}")
-            shape = [int(fields(offer)[name]) for name in ["x", "y", "columns", "rows", "step"]]
-            pixels.update(report(number, *shape))
+        for scan in offers(reply):
+            client.ok(f"APPROVE {scan.number}")
+            pixels.update(report(scan))
 
     whole = (CELL // int(fields(request)["step"])) ** 2
     outcome = sum(pixels[cell] == whole for cell in rich), fields(reply[0])["lacking"]

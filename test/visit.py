@@ -11,7 +11,7 @@ import sys
 
 sys.dont_write_bytecode = True
 sys.path.insert(0, os.path.join(os.path.dirname(os.path.abspath(__file__)), "support"))
-from client import Client, fields, server
+from client import Client, fields, offers, server
 
 WIDTH, HEIGHT = 800, 600
 LIMIT_MS, TIME_MS, SETUP_MS, TURNAROUND_MS = 60, 1_200_000, 5_000, 300
@@ -61,11 +61,8 @@ class Instrument:
                 self.lost.update(spots(x + column * step, y, step, step))
         return " ".join(pixels)
 
-    def run(self, client, offer, dwell, aborts):
-        number = offer.split()[1]
-        x, y, columns, rows, step = (
-            int(fields(offer)[name]) for name in ("x", "y", "columns", "rows", "step")
-        )
+    def run(self, client, scan, dwell, aborts):
+        number, x, y, columns, rows, step = scan
         client.ok(f"APPROVE {number}")
         self.time_used += SETUP_MS
         for row in range(rows):
@@ -79,10 +76,10 @@ class Instrument:
 
     def refine(self, client, step, dwell):
         """Runs every scan of a proposal, and aborts the second."""
-        offers = client.ok(f"PROPOSE step={step} dwell={dwell}ms")[:-1]
-        for index, offer in enumerate(offers):
-            self.run(client, offer, dwell, aborts=index == 1)
-        return offers
+        scans = offers(client.ok(f"PROPOSE step={step} dwell={dwell}ms"))
+        for index, scan in enumerate(scans):
+            self.run(client, scan, dwell, aborts=index == 1)
+        return scans
 
 
 def check_map(lines, instrument):

@@ -3,6 +3,7 @@ import contextlib
 import os
 import socket
 import subprocess
+from typing import NamedTuple
 
 
 @contextlib.contextmanager
@@ -19,6 +20,34 @@ def server():
 
 def fields(line):
     return dict(word.split("=") for word in line.split() if "=" in word)
+
+
+class Scan(NamedTuple):
+    number: int
+    x: int
+    y: int
+    columns: int
+    rows: int
+    step: int
+
+    @property
+    def right(self):
+        return self.x + self.columns * self.step
+
+    @property
+    def bottom(self):
+        return self.y + self.rows * self.step
+
+    def overlaps(self, left, top, right, bottom):
+        return self.x < right and left < self.right and self.y < bottom and top < self.bottom
+
+
+def offers(reply):
+    """Returns the scans in the reply to a PROPOSE or a QUOTE."""
+    return [
+        Scan(int(line.split()[1]), *(int(fields(line)[name]) for name in Scan._fields[1:]))
+        for line in reply[:-1]
+    ]
 
 
 class Client:

@@ -16,6 +16,13 @@ def timed(client, request):
     return lines
 
 
+def want_everything(client, rich=1, edge=1, aim=""):
+    """Sets the most goals that a session can have, with these thresholds."""
+    for element in ELEMENTS:
+        client.ok(f"WANT rich {element} threshold={rich} {aim}")
+        client.ok(f"WANT edge {element} threshold={edge} {aim}")
+
+
 def bystander(stop, waits):
     """Another visitor, who keeps making small changes meanwhile."""
     client = Client()
