@@ -224,9 +224,9 @@ If there's too little for it anyway, there's no margin. `time` still limits only
 
 ## What's proved, and what's only tested
 
-It's proved that no approved scan overruns the beam time or overexposes a spot. How good the proposed
-scans are is only tested. The lists below give the details. `stet prove` checks the proofs, and
-`stet test --scripts` runs the tests.
+It's proved that no approved scan overruns the beam time or overexposes a spot. How good the
+proposed scans are is only tested. The lists below give the details. `stet prove` checks the proofs,
+and `stet test --scripts` runs the tests.
 
 The proofs don't show that every request gets an answer, and they trust the store library. Most
 begin with a request that's been parsed, and end before its reply is worded. Those two jobs are only
@@ -341,6 +341,6 @@ replies. test/visit.py plays a whole visit with a made-up rock.
 - **main** starts the server. **units**, **rect**, **scan**, **setup** and **refusal** have the
   small types that the rest share.
 
-A module's own tests are beside it, and src/rounds.tests plays whole visits on the planner. The tests
-in src/scenes/ talk to the whole server on a simulated network and disk, with a file for each
+A module's own tests are beside it, and src/rounds.tests plays whole visits on the planner. The
+tests in src/scenes/ talk to the whole server on a simulated network and disk, with a file for each
 subject. The scripts in test/ run the built server, and slow/aimed.py is run by hand.
