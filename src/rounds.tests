@@ -1,6 +1,5 @@
 // Plays whole visits on the planner, round after round. The sample's cells are 100 micrometers
 // across, and are scanned at a step of 10, so each has 100 pixels.
-import arrays
 import ./logbook { Logbook }
 import ./patches { Patch }
 import ./planner { Order, areas, now, plan }
@@ -126,10 +125,10 @@ const best_host = 3
 
 // A sample of 20 by 20 cells, numbered in reading order. Those outside the grains take their
 // promise from `host`, which repeats.
-fn in_host(grains: [Rect], host: [Int; 7], is_richer: fn(Int) -> Bool) -> List<Patch> {
+fn in_host(grains: [Rect], host: [Int], is_richer: fn(Int) -> Bool) -> List<Patch> {
   by_cell(20, area => {
     at = area.left / 100 + area.top / 100 * 20
-    if not grains.any(grain => grain.covers(area)) { return F64(host[at % 7]) }
+    if not grains.any(grain => grain.covers(area)) { return F64(host[at % host.size]) }
     if is_richer(at) { 50_000.0 } else { 10_000.0 }
   })
 }
@@ -151,7 +150,7 @@ test "with time for a scan of each grain, no far poorer ground pushes one out" (
 ) {
   set_time_limit(120s)
   grains = grain_areas(plots, 4)
-  host = arrays.map(dimming, less => best_host - less)
+  host = dimming[..].map(less => best_host - less)
   found = in_host(grains, host, at => is_richer[at % 11])
 
   // The limit is the session's, or one that the caller keeps to with `time=`. It has at least a
