@@ -3,9 +3,9 @@ import tasks
 import server/scenarios { set_disk_fault, write_bytes }
 import ../main { with_server }
 import ./client {
-  grid, lacking, last_line, offer_lines, offered, open_session, opening, passes_in, pixel_quote,
-  play_out, propose, run_offer, send, send_on, status_lines, want_copper, whole_cells, with_sample,
-  with_survey,
+  grid, id_of, lacking, last_line, offer_lines, offered, open_session, opening, passes_in,
+  pixel_quote, play_out, propose, run_offer, send, send_on, send_region, status_lines, want_copper,
+  whole_cells, with_sample, with_survey,
 }
 
 with scenarios
@@ -98,6 +98,35 @@ test "a proposal isn't offered if a zone was saved while it was being planned" {
     _ = write_bytes("colleague", "PROTECT x=0 y=0 width=400 height=300 limit=10ms\n", 1s)
     expect send("PROPOSE step=50 dwell=20ms")
       == "ERR busy the session changed while this was being planned"
+  })
+}
+
+// Runs `scenario` on two rich cells. The cell between them is skipped, so each needs its own scan.
+fn with_two_grains(scenario: fn()) {
+  with_survey("900 10 900", _ => {
+    expect send_region("middle x=100 width=100 skip=yes") == "OK"
+    want_copper()
+    scenario()
+  })
+}
+
+const middle_quote = "QUOTE x=100 y=0 columns=1 rows=1 step=50 dwell=10ms"
+
+test "a quote replaces all of a proposal's offers" {
+  with_two_grains(() => {
+    expect offer_lines(propose(50)).map(id_of) == [1, 2]
+    expect offer_lines(send(middle_quote)).map(id_of) == [3]
+    expect offer_lines(send("STATUS")).map(id_of) == [3]
+    expect send("APPROVE 1") == "ERR offer scan 1 isn't on offer"
+    expect send("APPROVE 3") == "OK left=59m58.49s state=scanning scan=3 next=0"
+  })
+}
+
+test "a proposal replaces a quoted offer" {
+  with_two_grains(() => {
+    expect offer_lines(send(middle_quote)).map(id_of) == [1]
+    expect offer_lines(propose(50)).map(id_of) == [2, 3]
+    expect send("APPROVE 1") == "ERR offer scan 1 isn't on offer"
   })
 }
 
