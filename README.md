@@ -119,14 +119,19 @@ Times look like `250us`, `1.5s` or `2h30m`. A scan takes
 | `REGION name x= y= width= height= [skip=yes]` | Names a rectangle, or replaces the one of that name. A name is 1 to 16 letters or digits, and the edges are on the survey's grid. Regions may overlap, and change no charge, limit or map. |
 | `FORGET name` | Removes a region, unless a goal uses it. |
 | `PROTECT x= y= width= height= limit=` | Gives a fragile zone a lower limit, for good. |
-| `PROPOSE step= dwell= [time=] [margin=]` | Offers up to 20 scans, best first, that together fit the time left and `time`. `margin` widens each one. If there are none, `lacking=` says `patches`, `step`, `exposure`, `time` or `quota`. |
-| `QUOTE x= y= columns= rows= step= dwell=` | Offers a scan of your own. `x` and `y` are multiples of the step. |
+| `PROPOSE step= dwell= [time=] [margin=]` | Offers up to 20 scans in place of all your earlier offers. They come best first, and together fit the time left and `time`. `margin` widens each one. If there are none, `lacking=` says `patches`, `step`, `exposure`, `time` or `quota`. |
+| `QUOTE x= y= columns= rows= step= dwell=` | Offers a scan of your own in place of all your earlier offers. `x` and `y` are multiples of the step. |
 | `APPROVE scan` | Checks an offer again, charges it in full and starts it. One scan runs at a time. |
 | `ABORT scan exposed=` | Ends the running scan. `exposed` counts every row that the beam began, and the rest are given back. If you don't know, give all its rows. |
 | `STATUS` | Lists the goals, zones, regions, scans and offers. |
 | `MAP [element]` | Lists rectangles that cover the sample, each with the finest step measured there. With an element, each has its latest reading at that step too. |
 | `FINISH` | Ends the session, and replies as `MAP` does, or with `ERR unsure` if the server is too busy for the map. Its maps can still be read. |
 | `DISCARD` | Deletes a finished session. |
+
+A `PROPOSE` or a `QUOTE` that gets `OK` replaces all of the earlier offers, even if it says
+`offers=0`. You can then approve only the offers in its reply, so run the ones that you want before
+you propose or quote again. One that's refused leaves the earlier offers as they were. After
+`ERR unsure` or no reply, they may have been replaced.
 
 `ERR` is followed by a code and a reason. The codes are `time`, `exposure`, `state`, `offer`,
 `order`, `session`, `threshold`, `quota`, `bad`, `busy`, `down`, `unsure` and `unknown`. After
